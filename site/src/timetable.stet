@@ -1,0 +1,45 @@
+// A timetable, which can't be made to break its own gap.
+import ./railway { Train }
+
+// The least time from one train leaving a station to the next on its track reaching it.
+pub type Gap = Int where it >= 1
+
+// Trains on one track run in the order of `trains`, and never overtake each other.
+pub type Timetable { pub readonly gap: Gap, pub readonly trains: List<Train> }
+  claim every later in 0..@trains.size {
+    every earlier in 0..later { keeps_gap(@trains[earlier], @trains[later], @gap) }
+  }
+
+pub spec fn keeps_gap(ahead: Train, behind: Train, gap: Int) -> Bool {
+  ahead.track != behind.track or every left in ahead.calls {
+    every reached in behind.calls {
+      if left.station == reached.station { reached.arrive - left.leave >= gap }
+    }
+  }
+}
+
+pub fn Timetable.new(gap: Gap) -> Timetable { Timetable { gap, trains: [] } }
+
+// Books a train behind all those on its track. Returns false if it would run too close to one.
+pub fn Timetable.add(edit self, train: Train) -> Bool {
+  claim result == every ahead in old @trains { keeps_gap(ahead, train, @gap) }
+  claim @gap == old @gap
+  claim @trains == if result { old @trains + [train] } else { old @trains }
+
+  if @trains.any(ahead => is_too_close(ahead, train, @gap)) { return false }
+  @trains.push(train)
+  true
+}
+
+fn is_too_close(ahead: Train, behind: Train, gap: Gap) -> Bool {
+  ahead.track == behind.track and ahead.calls.any(left => {
+    behind.calls.any(call => call.station == left.station and call.arrive < left.leave + gap)
+  })
+}
+
+// A train's name, such as "F3". As on the real line, Down trains are odd and Up trains are even.
+pub fn Timetable.name(self, index: Int) -> Text {
+  train = @trains[index]
+  ahead = @trains[..index].count(other => other.track == train.track)
+  "{train.service.letter}{2 * ahead + if train.track == :down { 1 } else { 2 }}"
+}
