@@ -1,0 +1,107 @@
+// A delay to one train, and where it first holds up another.
+import ./railway { Call, Station, Train }
+import ./timetable { Gap, Timetable }
+
+// The train at index `late` stands for `minutes` longer than booked at its call number `stop`, and
+// makes none of that up.
+pub data Incident { timetable: Timetable, late: Size, stop: Size, minutes: Size }
+  where late < timetable.trains.size and stop < timetable.trains[late].calls.size
+
+// The train at this index is due at `station` in this minute, and can't be let in.
+pub data Conflict { train: Size, station: Station, minute: Int }
+
+pub fn Incident.booked_train(self) -> read Train { @timetable.trains[@late] }
+
+// The call at which the train is delayed, with its booked times.
+pub fn Incident.booked_stop(self) -> Call { @booked_train().calls[@stop] }
+
+pub fn Incident.late_train(self) -> Train {
+  booked = @booked_train()
+  Train { ..booked, calls: List.filled_by(booked.calls.size, stop => @late_call(stop)) }
+}
+
+fn Incident.late_call(self, stop: Size) -> Call {
+  call = @booked_train().calls[stop]
+  Call {
+    station: call.station,
+    arrive: if stop > @stop { call.arrive + @minutes } else { call.arrive },
+    leave: if stop >= @stop { call.leave + @minutes } else { call.leave },
+  }
+}
+
+// The rule: a train that's booked behind the late one, on its track, is held up at a call if it's
+// due there less than the gap after the late train leaves.
+spec fn holds_up(incident: Incident, gap: Int, index: Int, call: Call) -> Bool {
+  trains = incident.timetable.trains
+  late = trains[incident.late]
+  index > incident.late and trains[index].track == late.track and any stop in 0..late.calls.size {
+    lateness = if stop < incident.stop { 0 } else { incident.minutes }
+    late.calls[stop].station == call.station
+      and call.arrive - (late.calls[stop].leave + lateness) < gap
+  }
+}
+
+spec fn is_real(incident: Incident, gap: Int, conflict: Conflict) -> Bool {
+  conflict.train < incident.timetable.trains.size
+    and any call in incident.timetable.trains[conflict.train].calls {
+      call.station == conflict.station
+        and call.arrive == conflict.minute
+        and holds_up(incident, gap, conflict.train, call)
+    }
+}
+
+// Every call that the late train is in the way of, if the others run as booked. The gap is a
+// parameter so that we can also ask what someone who forgot it would see.
+pub fn Incident.conflicts(self, gap: Gap) -> List<Conflict> {
+  claim every conflict in result { is_real(self, gap, conflict) }
+  claim every index in 0..@timetable.trains.size {
+    every call in @timetable.trains[index].calls {
+      if holds_up(self, gap, index, call) {
+        result.has(Conflict { train: index, station: call.station, minute: call.arrive })
+      }
+    }
+  }
+
+  late = @late_train()
+  var found = List<Conflict>()
+  for index, train in @timetable.trains {
+    if index <= @late or train.track != late.track { continue }
+    for call in train.calls {
+      if late.calls.any(
+        ahead => ahead.station == call.station and call.arrive < ahead.leave + gap
+      ) {
+        found.push(Conflict { train: index, station: call.station, minute: call.arrive })
+      }
+    }
+  }
+
+  found
+}
+
+// The conflicts of the earliest minute that has any. There are several if they tie.
+pub fn Incident.first_conflicts(self, gap: Gap) -> List<Conflict> {
+  claim every conflict in result { is_real(self, gap, conflict) }
+  claim every index in 0..@timetable.trains.size {
+    every call in @timetable.trains[index].calls {
+      if holds_up(self, gap, index, call) {
+        not result.is_empty() and every first in result {
+          first.minute < call.arrive
+            or (first.minute == call.arrive
+              and result.has(Conflict { train: index, station: call.station, minute: call.arrive }))
+        }
+      }
+    }
+  }
+
+  // However the lines cross, a train on the other track is never in a conflict.
+  claim every conflict in result {
+    @timetable.trains[conflict.train].track == @timetable.trains[@late].track
+  }
+
+  // Nobody is asked to find a conflict that the delay didn't cause.
+  claim if @minutes == 0 and gap <= @timetable.gap { result.is_empty() }
+
+  all = @conflicts(gap)
+  earliest = all.min_by(conflict => conflict.minute) else return []
+  all.filter(conflict => conflict.minute == earliest.minute)
+}

@@ -1,0 +1,49 @@
+// Incidents that are small enough to work out by hand, for other tests to share.
+import ./incident { Incident }
+import ./railway { Train }
+import ./timetable { Timetable }
+
+pub fn timetable_of(trains: [Train]) -> Timetable {
+  var timetable = Timetable(3)
+  for train in trains {
+    if not timetable.add(train) { panic("The sample breaks its gap.") }
+  }
+
+  timetable
+}
+
+// S1 is delayed at Mahim, where it's booked from 5 to 6. F3 follows it, and S2 comes the other way.
+//
+//          Dadar  Matunga  Mahim  Bandra  Khar   Santacruz  Vile Parle  Andheri
+//     S1   0      2-3      5-6    8-9     11-12  14-15      17-18       20
+//     F3   16     17       18     19-20   21     22         23          24
+//     S2   22     19-20    16-17  13-14   10-11  7-8        4-5         2
+pub fn fast_behind_stopping(minutes: Size) -> Incident {
+  trains = [Train(:down, :stopping, 0), Train(:down, :fast, 16), Train(:up, :stopping, 2)]
+  Incident { timetable: timetable_of(trains), late: 0, stop: 2, minutes }
+}
+
+// S3 is delayed at Mahim, where it's booked from 9 to 10. F1 is ahead, and S5 and S7 are behind.
+//
+//          Dadar  Matunga  Mahim  Bandra  Khar   Santacruz  Vile Parle  Andheri
+//     S3   4      6-7      9-10   12-13   15-16  18-19      21-22       24
+//     S5   9      11-12    14-15  17-18   20-21  23-24      26-27       29
+//     S7   14     16-17    19-20  22-23   25-26  28-29      31-32       34
+pub fn queue_of_stopping(minutes: Size) -> Incident {
+  trains = [
+    Train(:down, :fast, 0), Train(:down, :stopping, 4), Train(:down, :stopping, 9),
+    Train(:down, :stopping, 14),
+  ]
+  Incident { timetable: timetable_of(trains), late: 1, stop: 2, minutes }
+}
+
+// F1 leaves Mahim at 7 in place of 2, and Bandra at 9. At 8, F3 is due out of the siding at Bandra,
+// and S5 is due at Mahim.
+pub fn tie() -> Incident {
+  trains = [
+    Train(:down, :fast, 0),
+    Train(:down, :fast, 8, origin: :bandra),
+    Train(:down, :stopping, 3),
+  ]
+  Incident { timetable: timetable_of(trains), late: 0, stop: 2, minutes: 5 }
+}
