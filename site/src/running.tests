@@ -1,0 +1,28 @@
+import ./samples
+
+test "a delay shrinks as it passes down a queue, by the slack between the trains" {
+  expect knock_ons(samples.queue_of_stopping(1)) == []
+  expect knock_ons(samples.queue_of_stopping(2)) == [KnockOn { train: 2, minutes: 1 }]
+  expect knock_ons(samples.queue_of_stopping(6))
+    == [KnockOn { train: 2, minutes: 5 }, KnockOn { train: 3, minutes: 4 }]
+}
+
+test "a fast train that has caught up is held again at each station" {
+  actual = actual_trains(samples.fast_behind_stopping(5))
+  expect actual[1].calls.map(call => call.arrive) == [16, 17, 18, 19, 21, 23, 26, 28]
+}
+
+test "a train on the other track runs as booked, however long the delay" {
+  incident = samples.fast_behind_stopping(40)
+  expect actual_trains(incident)[2] == incident.timetable.trains[2]
+}
+
+test "a second train waits at the platform while the first stands at the signal" {
+  actual = actual_trains(samples.queue_of_stopping(6))
+  expect actual[2].calls[2] == Call { station: :mahim, arrive: 19, leave: 20 }
+  expect actual[3].calls[1] == Call { station: :matunga_road, arrive: 16, leave: 19 }
+}
+
+test "a train in the siding waits there for its turn" {
+  expect actual_trains(samples.tie())[1].first_call().arrive == 12
+}
