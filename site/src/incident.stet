@@ -1,6 +1,6 @@
 // A delay to one train, and where it first holds up another.
 import ./railway { Call, Station, Train }
-import ./timetable { Gap, Timetable }
+import ./timetable { Timetable }
 
 // The train at index `late` stands for `minutes` longer than booked at its call number `stop`, and
 // makes none of that up.
@@ -31,38 +31,38 @@ fn Incident.late_call(self, stop: Size) -> Call {
 
 // The rule: a train that's booked behind the late one, on its track, is held up at a call if it's
 // due there less than the gap after the late train leaves.
-spec fn holds_up(incident: Incident, gap: Int, index: Int, call: Call) -> Bool {
+spec fn holds_up(incident: Incident, index: Int, call: Call) -> Bool {
   trains = incident.timetable.trains
   late = trains[incident.late]
   index > incident.late and trains[index].track == late.track and any stop in 0..late.calls.size {
     lateness = if stop < incident.stop { 0 } else { incident.minutes }
     late.calls[stop].station == call.station
-      and call.arrive - (late.calls[stop].leave + lateness) < gap
+      and call.arrive - (late.calls[stop].leave + lateness) < incident.timetable.gap
   }
 }
 
-spec fn is_real(incident: Incident, gap: Int, conflict: Conflict) -> Bool {
+spec fn is_real(incident: Incident, conflict: Conflict) -> Bool {
   conflict.train < incident.timetable.trains.size
     and any call in incident.timetable.trains[conflict.train].calls {
       call.station == conflict.station
         and call.arrive == conflict.minute
-        and holds_up(incident, gap, conflict.train, call)
+        and holds_up(incident, conflict.train, call)
     }
 }
 
-// Every call that the late train is in the way of, if the others run as booked. The gap is a
-// parameter so that we can also ask what someone who forgot it would see.
-pub fn Incident.conflicts(self, gap: Gap) -> List<Conflict> {
-  claim every conflict in result { is_real(self, gap, conflict) }
+// Every call that the late train is in the way of, if the others run as booked.
+pub fn Incident.conflicts(self) -> List<Conflict> {
+  claim every conflict in result { is_real(self, conflict) }
   claim every index in 0..@timetable.trains.size {
     every call in @timetable.trains[index].calls {
-      if holds_up(self, gap, index, call) {
+      if holds_up(self, index, call) {
         result.has(Conflict { train: index, station: call.station, minute: call.arrive })
       }
     }
   }
 
   late = @late_train()
+  gap = @timetable.gap
   var found = List<Conflict>()
   for index, train in @timetable.trains {
     if index <= @late or train.track != late.track { continue }
@@ -79,11 +79,11 @@ pub fn Incident.conflicts(self, gap: Gap) -> List<Conflict> {
 }
 
 // The conflicts of the earliest minute that has any. There are several if they tie.
-pub fn Incident.first_conflicts(self, gap: Gap) -> List<Conflict> {
-  claim every conflict in result { is_real(self, gap, conflict) }
+pub fn Incident.first_conflicts(self) -> List<Conflict> {
+  claim every conflict in result { is_real(self, conflict) }
   claim every index in 0..@timetable.trains.size {
     every call in @timetable.trains[index].calls {
-      if holds_up(self, gap, index, call) {
+      if holds_up(self, index, call) {
         not result.is_empty() and every first in result {
           first.minute < call.arrive
             or (first.minute == call.arrive
@@ -99,9 +99,17 @@ pub fn Incident.first_conflicts(self, gap: Gap) -> List<Conflict> {
   }
 
   // Nobody is asked to find a conflict that the delay didn't cause.
-  claim if @minutes == 0 and gap <= @timetable.gap { result.is_empty() }
+  claim if @minutes == 0 { result.is_empty() }
 
-  all = @conflicts(gap)
+  all = @conflicts()
   earliest = all.min_by(conflict => conflict.minute) else return []
   all.filter(conflict => conflict.minute == earliest.minute)
+}
+
+// The minutes from the late train leaving a station to this train being due there. It's zero or
+// less where their lines touch or have crossed, and none unless both call there.
+pub fn Incident.headway(self, train: Size, station: Station) -> Int? {
+  due = try @timetable.trains[train].call_at(station)
+  ahead = try @late_train().call_at(station)
+  due.arrive - ahead.leave
 }

@@ -7,11 +7,11 @@ test "the late train stands longer at one station, and is that late from there o
 }
 
 test "a delay that leaves exactly the gap holds nobody, though the lines of two tracks cross" {
-  expect samples.fast_behind_stopping(1).first_conflicts(3) == []
+  expect samples.fast_behind_stopping(1).first_conflicts() == []
 }
 
 test "the longer the delay, the sooner the fast train catches up" {
-  first = [2, 3, 4, 5, 6].map(minutes => samples.fast_behind_stopping(minutes).first_conflicts(3))
+  first = [2, 3, 4, 5, 6].map(minutes => samples.fast_behind_stopping(minutes).first_conflicts())
   expect first == [
     [Conflict { train: 1, station: :andheri, minute: 24 }],
     [Conflict { train: 1, station: :vile_parle, minute: 23 }],
@@ -22,12 +22,12 @@ test "the longer the delay, the sooner the fast train catches up" {
 }
 
 test "a train can be held at the very station where the late one stands" {
-  expect samples.queue_of_stopping(6).first_conflicts(3)
+  expect samples.queue_of_stopping(6).first_conflicts()
     == [Conflict { train: 2, station: :mahim, minute: 14 }]
 }
 
 test "two trains that are held in the same minute are both first" {
-  expect samples.tie().first_conflicts(3) == [
+  expect samples.tie().first_conflicts() == [
     Conflict { train: 1, station: :bandra, minute: 8 },
     Conflict { train: 2, station: :mahim, minute: 8 },
   ]
@@ -35,5 +35,5 @@ test "two trains that are held in the same minute are both first" {
 
 test "the last train on a track holds nobody" {
   incident = Incident { ..samples.queue_of_stopping(30), late: 3 }
-  expect incident.first_conflicts(3) == []
+  expect incident.first_conflicts() == []
 }

@@ -1,0 +1,105 @@
+// Marks an answer, and works out which misreading would have led to a wrong one.
+import ./incident { Conflict, Incident }
+import ./railway { Station }
+
+// A train is named by its index in the timetable.
+pub type Answer = nobody | held(train: Size, station: Station)
+
+// The misreadings that the drill recognizes, and has charts to practise.
+pub table Misreading | title: Str {
+  flat               | "Flat lines"
+  opposite           | "Opposite tracks"
+  spacing            | "Spacing"
+}
+
+// Wrong answers that none of the misreadings explains.
+pub type Slip = train_ahead | had_room | not_first | overlooked
+
+pub type Verdict = right | misread(Misreading) | slip(Slip)
+
+// Whether the answer names a call that some other train than the late one makes.
+pub fn can_answer(incident: Incident, answer: Answer) -> Bool {
+  :held(train, station) = answer else return true
+  trains = incident.timetable.trains
+  train < trains.size and train != incident.late and trains[train].call_at(station) is not none
+}
+
+pub fn judge(incident: Incident, answer: Answer) -> Verdict {
+  require can_answer(incident, answer)
+
+  // Every conflict of the first minute is accepted, and nothing else is.
+  claim (result == :right) == match answer {
+    :nobody => incident.first_conflicts().is_empty()
+    :held(train, station) => any first in incident.first_conflicts() {
+      first.train == train and first.station == station
+    }
+  }
+
+  // Naming a train on the other track is always caught as that, and so is never right.
+  claim (result == :misread(:opposite))
+    == (answer is :held(train, _)
+      and incident.timetable.trains[train].track != incident.timetable.trains[incident.late].track)
+
+  firsts = incident.first_conflicts()
+  match answer {
+    :nobody if firsts.is_empty() => :right
+    :nobody => explain_nobody(incident, firsts)
+    :held(train, station)
+      if firsts.any(first => first.train == train and first.station == station) => :right
+    :held(train, station) => explain_hold(incident, firsts, train, station)
+  }
+}
+
+fn explain_nobody(incident: Incident, firsts: [Conflict]) -> Verdict {
+  if firsts.any(first => is_on_the_flat(incident, first)) { return :misread(:flat) }
+  if incident.conflicts().all(conflict => has_daylight(incident, conflict)) {
+    return :misread(:spacing)
+  }
+
+  :slip(:overlooked)
+}
+
+fn explain_hold(incident: Incident, firsts: [Conflict], train: Size, station: Station) -> Verdict {
+  if incident.timetable.trains[train].track != incident.booked_train().track {
+    return :misread(:opposite)
+  }
+
+  if train < incident.late { return :slip(:train_ahead) }
+
+  // The right train at a station farther on suggests that the standing train was taken to move.
+  is_farther = stop_at(incident, station) > incident.stop
+  if is_farther and firsts.any(first => first.train == train and is_on_the_flat(incident, first)) {
+    return :misread(:flat)
+  }
+
+  named = incident.conflicts().first_where(it => it.train == train and it.station == station)
+    else return :slip(:had_room)
+
+  // Whoever waits for the lines to close up further than they have to has left out the gap.
+  is_tighter = firsts.any(first => {
+    first.train == train
+      and has_daylight(incident, first)
+      and headway(incident, named) < headway(incident, first)
+  })
+
+  if is_tighter { :misread(:spacing) } else { :slip(:not_first) }
+}
+
+// Whether the held train is due while the late one still stands where it was delayed.
+pub fn is_on_the_flat(incident: Incident, conflict: Conflict) -> Bool {
+  conflict.station == incident.booked_stop().station and not has_daylight(incident, conflict)
+}
+
+// Whether the two lines are still apart at this conflict, so that only the gap makes it one.
+pub fn has_daylight(incident: Incident, conflict: Conflict) -> Bool {
+  headway(incident, conflict) > 0
+}
+
+fn headway(incident: Incident, conflict: Conflict) -> Int {
+  incident.headway(conflict.train, conflict.station) else panic("Both trains call at a conflict.")
+}
+
+// Which of the late train's calls is at this station, or -1 if it starts beyond it.
+fn stop_at(incident: Incident, station: Station) -> Int {
+  incident.booked_train().calls.find_where(call => call.station == station) else -1
+}
