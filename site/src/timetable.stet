@@ -26,9 +26,13 @@ pub fn Timetable.add(edit self, train: Train) -> Bool {
   claim @gap == old @gap
   claim @trains == if result { old @trains + [train] } else { old @trains }
 
-  if @trains.any(ahead => is_too_close(ahead, train, @gap)) { return false }
+  if not @has_room_for(train) { return false }
   @trains.push(train)
   true
+}
+
+pub fn Timetable.has_room_for(self, train: Train) -> Bool {
+  not @trains.any(ahead => is_too_close(ahead, train, @gap))
 }
 
 fn is_too_close(ahead: Train, behind: Train, gap: Gap) -> Bool {

@@ -1,0 +1,165 @@
+// Makes up a chart that tempts its reader into one misreading.
+import random { Rng }
+import ./incident { Conflict, Incident }
+import ./railway { Service, Station, Track, Train }
+import ./running
+import ./timetable { Timetable }
+import ./verdict { Misreading }
+
+// Every chart fits in one hour of the clock, with room for the last train to run off the strip.
+pub const last_minute = 54
+
+// From the thinnest chart to the most crowded.
+pub table Crowding | title: Str   | trains: Int | hour: Int {
+  dawn             | "Dawn"       | 3           | 5
+  midday           | "Midday"     | 5           | 12
+  evening          | "Evening"    | 8           | 16
+  crush            | "Crush hour" | 11          | 18
+}
+
+// The same recipe always gives the same chart, so this is all that has to be saved.
+pub data Recipe { trap: Misreading, crowding: Crowding, seed: Int }
+
+// How many of the trains share the late train's track. The rest come the other way.
+table trains_on_late_track(trap: Misreading, crowding: Crowding) -> Int {
+  :opposite | :dawn or :midday => 2
+  :opposite | :evening         => 3
+  :opposite | :crush           => 5
+  _         | :dawn            => 3
+  :flat     | :midday          => 3
+  :spacing  | :midday          => 4
+  _         | :evening         => 5
+  _         | :crush           => 6
+}
+
+// What the answer is like. Without this, nearly every answer would be the station of the delay.
+type Twist = plain | nobody_held | farther_on | tie
+
+// Some twists are rare, so the search drops its twist after this many timetables.
+const tries_with_twist = 400
+
+// Makes timetables and delays at random, until one of them suits.
+pub fn generate(recipe: Recipe) -> Incident {
+  var rng = random.new(recipe.seed)
+  twist = pick_twist(edit rng, recipe)
+  track = if rng.chance(0.5) { Track.down } else { Track.up }
+  var tries = 0
+  loop {
+    tries += 1
+    timetable = book_timetable(edit rng, recipe, track)
+    if not is_presentable(timetable.trains) { continue }
+    for incident in some_delays(edit rng, timetable, track) {
+      if tries < tries_with_twist and not has_twist(incident, twist) { continue }
+      if sets_trap(incident, recipe.trap) and is_fair(incident) { return incident }
+    }
+  }
+}
+
+fn pick_twist(edit rng: Rng, recipe: Recipe) -> Twist {
+  match recipe.trap {
+    :flat => :plain
+    :opposite if has_siding_trains(recipe.crowding) and rng.chance(0.4) => :tie
+    :opposite => if rng.chance(0.35) { :nobody_held } else { :farther_on }
+    :spacing => if rng.chance(0.75) { :farther_on } else { :plain }
+  }
+}
+
+// A tie needs two trains to come up behind the late one at once, so it needs the siding.
+fn has_siding_trains(crowding: Crowding) -> Bool { crowding is :evening | :crush }
+
+fn book_timetable(edit rng: Rng, recipe: Recipe, late_track: Track) -> Timetable {
+  var timetable = Timetable(if rng.chance(0.6) { 3 } else { 4 })
+  sharing = trains_on_late_track(recipe.trap, recipe.crowding)
+  opposing = recipe.crowding.trains - sharing
+  siding_chance = if has_siding_trains(recipe.crowding) { 0.2 } else { 0.0 }
+  for _ in 0..sharing {
+    book_train(edit rng, edit timetable, late_track, 3, siding_chance)
+  }
+
+  // The fewer trains come the other way, the more they're spread out.
+  for _ in 0..opposing {
+    book_train(edit rng, edit timetable, late_track.opposite(), 15 / opposing, 0.0)
+  }
+
+  timetable
+}
+
+// Books a train as early as the gap allows, and then up to `most_slack` minutes later.
+fn book_train(
+  edit rng: Rng,
+  edit timetable: Timetable,
+  track: Track,
+  most_slack: Int,
+  siding_chance: F64,
+) {
+  is_first = not timetable.trains.any(train => train.track == track)
+  origin: Station? = if not is_first and rng.chance(siding_chance) { :bandra } else { none }
+  service = if rng.chance(0.45) { Service.fast } else { Service.stopping }
+  var start = 1
+  while not timetable.has_room_for(Train(track, service, start, origin: origin)) { start += 1 }
+  train = Train(track, service, start + rng.between(0, most_slack), origin: origin)
+  if not timetable.add(train) { panic("A later start only widens the gap.") }
+}
+
+fn is_presentable(trains: [Train]) -> Bool {
+  fits_the_hour(trains)
+    and Service.all.all(service => trains.any(train => train.service == service))
+}
+
+fn fits_the_hour(trains: [Train]) -> Bool {
+  trains.all(train => train.last_call().arrive <= last_minute)
+}
+
+// Delays on the way, never at either end, to trains that have another behind them. This track's
+// trains were booked first, so they have the lowest indexes.
+fn some_delays(edit rng: Rng, timetable: Timetable, track: Track) -> List<Incident> {
+  leaders = timetable.trains.count(train => train.track == track) - 1
+  List.filled_by(16, _ => {
+    late = rng.below(leaders)
+    stop = rng.between(1, timetable.trains[late].calls.size - 2)
+    Incident { timetable, late, stop, minutes: rng.between(2, 9) }
+  })
+}
+
+fn has_twist(incident: Incident, twist: Twist) -> Bool {
+  firsts = incident.first_conflicts()
+  match twist {
+    :plain => true
+    :nobody_held => firsts.is_empty()
+    :farther_on => firsts.any(first => first.station != incident.booked_stop().station)
+    :tie => firsts.size > 1
+  }
+}
+
+// Whether the chart gives its reader the chance to make this misreading.
+fn sets_trap(incident: Incident, trap: Misreading) -> Bool {
+  firsts = incident.first_conflicts()
+  match trap {
+    :flat => firsts.any(first => verdict.is_on_the_flat(incident, first))
+    :opposite => passes_another_before(incident, firsts.first()?.minute else last_minute)
+    :spacing => not firsts.is_empty() and firsts.all(first => verdict.has_daylight(incident, first))
+  }
+}
+
+// Whether the late train, once it's delayed, shares a station with a train going the other way.
+fn passes_another_before(incident: Incident, deadline: Int) -> Bool {
+  late = incident.late_train()
+  incident.timetable.trains.any(
+    other => other.track != late.track and late.calls.any(call => {
+      passing = other.call_at(call.station) else return false
+      minute = max(call.arrive, passing.arrive)
+      incident.booked_stop().leave < minute < deadline and minute <= min(call.leave, passing.leave)
+    })
+  )
+}
+
+fn is_fair(incident: Incident) -> Bool {
+  incident.first_conflicts().all(first => comes_from_behind(incident, first))
+    and fits_the_hour(running.actual_trains(incident))
+}
+
+// A real controller might let a train out of the siding ahead of the late one, so no answer depends
+// on keeping it there.
+fn comes_from_behind(incident: Incident, conflict: Conflict) -> Bool {
+  incident.late_train().call_at(conflict.station) is some(call) and call.arrive <= conflict.minute
+}
