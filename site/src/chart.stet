@@ -1,0 +1,88 @@
+// The train graph: time runs across, the stations run down, and each train is a line.
+import ./exercise { Exercise }
+import ./frame { Frame }
+import ./incident { Incident }
+import ./path { Path }
+import ./railway { Station, Train }
+
+// `children` are drawn over the lines. Once `is_revealed`, the chart holds back none of its help.
+pub view Chart(exercise: Exercise, frame: Frame, is_revealed: Bool, children: view(), ...svg) {
+  incident = exercise.incident
+
+  <svg class="chart" viewBox="0 0 {frame.width()} {frame.height()}" role="img" ...>
+    <Grid exercise={exercise} frame={frame}/>
+    if is_revealed or exercise.shades_gap() { <GapBand incident={incident} frame={frame}/> }
+    for index, train in incident.timetable.trains key index {
+      <g
+        class="train {train.service.name}"
+        class.late={index == incident.late}
+        data-train={exercise.name(index)}
+      >
+        <polyline class="booked" points={frame.outline(Path.of(train))}/>
+        <TrainLabel name={exercise.name(index)} train={train} frame={frame}/>
+      </g>
+    }
+    <LateLine
+      incident={incident}
+      frame={frame}
+      is_whole={is_revealed or exercise.draws_late_line()}
+    />
+    children()
+  </svg>
+}
+
+view Grid(exercise: Exercise, frame: Frame) {
+  <g class="grid">
+    for minute in 0..=frame.span {
+      x = frame.column(minute)
+      <line class.major={minute % 5 == 0} x1={x} x2={x} y1={frame.top()} y2={frame.bottom()}/>
+      if minute % (if frame.is_narrow { 10 } else { 5 }) == 0 {
+        <text class="time" x={x} y="16">{exercise.clock(minute)}</text>
+      }
+    }
+    for station in Station.all {
+      y = frame.row(station)
+      <line class="major" x1={frame.left()} x2={frame.right()} y1={y} y2={y}/>
+      <text class="station" class.major={station.is_major} x={frame.left() - 8.0} y={y}>
+        if frame.is_narrow { {station.title.replace(" Road", "")} } else { {station.title} }
+      </text>
+    }
+  </g>
+}
+
+// A train is named where its line begins, on the side away from the line.
+view TrainLabel(name: Str, train: Train, frame: Frame) {
+  start = train.first_call()
+  (x, y) = (frame.column(start.arrive), frame.row(start.station))
+
+  <circle cx={x} cy={y} r="3"/>
+  <text class="name" x={x} y={y - 13.0 * path.heading(train.track)}>{name}</text>
+}
+
+// A line that reaches a station inside this band is too close behind the late train.
+view GapBand(incident: Incident, frame: Frame) {
+  late = incident.late_train()
+  edge = Path.of(late).between(late.calls[incident.stop].leave, late.last_call().arrive)
+  far_edge = edge.later_by(incident.timetable.gap)
+
+  <polygon
+    class="gap-band"
+    points={frame.outline(Path { points: edge.points + far_edge.points.reversed() })}
+  />
+}
+
+view LateLine(incident: Incident, frame: Frame, is_whole: Bool) {
+  late = incident.late_train()
+  stop = incident.booked_stop()
+  moves_off = stop.leave + incident.minutes
+  line = Path.of(late).between(0, if is_whole { late.last_call().arrive } else { moves_off })
+  (from, to, y) = (frame.column(stop.leave), frame.column(moves_off), frame.row(stop.station))
+
+  <g class="late-line">
+    <polyline points={frame.outline(line)}/>
+    <line class="flat" x1={from} x2={to} y1={y} y2={y}/>
+    <text x={(from + to) / 2.0} y={y - 13.0 * path.heading(late.track)}>
+      "+{incident.minutes} min"
+    </text>
+  </g>
+}

@@ -1,0 +1,27 @@
+// One chart as the trainee meets it: the incident, its clock, and how much help is drawn on it.
+import ./generator { Recipe }
+import ./incident { Incident }
+import ./running
+
+// The chart runs from minute 0 to minute `span`.
+pub data Exercise { recipe: Recipe, incident: Incident, span: Int }
+
+pub fn Exercise.new(recipe: Recipe) -> Exercise {
+  incident = generator.generate(recipe)
+  last = running.actual_trains(incident).map(train => train.last_call().arrive).max() else 0
+  Exercise { recipe, incident, span: (last + 1).ceil_div(5) * 5 }
+}
+
+pub fn Exercise.clock(self, minute: Int) -> Text {
+  "{@recipe.crowding.hour.zero_pad(2)}:{minute.zero_pad(2)}"
+}
+
+pub fn Exercise.name(self, train: Size) -> Text { @incident.timetable.name(train) }
+
+pub fn Exercise.late_name(self) -> Text { @name(@incident.late) }
+
+// The thinnest charts shade the gap behind the late train from the start.
+pub fn Exercise.shades_gap(self) -> Bool { @recipe.crowding == :dawn }
+
+// The most crowded leave the trainee to carry the late line on from the end of its flat.
+pub fn Exercise.draws_late_line(self) -> Bool { @recipe.crowding != :crush }

@@ -1,0 +1,43 @@
+// Where minutes and places fall in a drawing. The chart and the strips share their heights, so a
+// train on a strip is level with its line.
+import ./path { Path }
+import ./railway { Station }
+
+const margin_top = 46.0
+const margin_bottom = 30.0
+const margin_right = 20.0
+
+pub data Frame { is_narrow: Bool, span: Int }
+
+pub fn Frame.width(self) -> F64 {
+  if @is_narrow { 400.0 } else { 880.0 }
+}
+
+pub fn Frame.height(self) -> F64 {
+  if @is_narrow { 400.0 } else { 440.0 }
+}
+
+pub fn Frame.left(self) -> F64 {
+  if @is_narrow { 58.0 } else { 104.0 }
+}
+
+pub fn Frame.right(self) -> F64 { @width() - margin_right }
+
+pub fn Frame.top(self) -> F64 { margin_top }
+
+pub fn Frame.bottom(self) -> F64 { @height() - margin_bottom }
+
+pub fn Frame.x(self, minute: F64) -> F64 { @left() + (@right() - @left()) * minute / F64(@span) }
+
+pub fn Frame.y(self, place: F64) -> F64 {
+  @top() + (@bottom() - @top()) * place / F64(Station.all.size - 1)
+}
+
+pub fn Frame.column(self, minute: Int) -> F64 { @x(F64(minute)) }
+
+pub fn Frame.row(self, station: Station) -> F64 { @y(path.place_of(station)) }
+
+// The path as the `points` of a polyline or a polygon.
+pub fn Frame.outline(self, line: Path) -> Text {
+  line.points.map(point => "{@x(point.minute).to_fixed(1)},{@y(point.place).to_fixed(1)}").join(" ")
+}

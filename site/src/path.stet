@@ -1,0 +1,45 @@
+// A train's way through time and along the line. The chart draws it, and the strips follow it.
+import ./railway { Station, Track, Train }
+
+// `place` counts stations from Dadar, so 2.5 is halfway between Mahim and Bandra.
+pub data Point { minute: F64, place: F64 }
+
+pub data Path { points: List<Point> }
+
+pub fn place_of(station: Station) -> F64 { F64(Int(station)) }
+
+pub fn point_at(minute: Int, station: Station) -> Point {
+  Point { minute: F64(minute), place: place_of(station) }
+}
+
+// Which way `place` changes as a train goes along this track.
+pub fn heading(track: Track) -> F64 {
+  if track == :down { 1.0 } else { -1.0 }
+}
+
+// A train that takes longer than usual between two stations spends the extra at the signal halfway.
+pub fn Path.of(train: Train) -> Path {
+  usual = train.service.section_minutes
+  var points = List<Point>()
+  for stop, call in train.calls {
+    if stop > 0 and call.arrive - train.calls[stop - 1].leave > usual {
+      place = place_of(call.station) - heading(train.track) / 2.0
+      points.push(Point { minute: F64(train.calls[stop - 1].leave) + F64(usual) / 2.0, place })
+      points.push(Point { minute: F64(call.arrive) - F64(usual) / 2.0, place })
+    }
+
+    points.push(point_at(call.arrive, call.station))
+    if call.leave > call.arrive { points.push(point_at(call.leave, call.station)) }
+  }
+
+  Path { points }
+}
+
+// The part that's run between these minutes, which have to be at corners of the path.
+pub fn Path.between(self, from: Int, to: Int) -> Path {
+  Path { points: @points.filter(point => F64(from) <= point.minute <= F64(to)) }
+}
+
+pub fn Path.later_by(self, minutes: Int) -> Path {
+  Path { points: @points.map(point => Point { ..point, minute: point.minute + F64(minutes) }) }
+}

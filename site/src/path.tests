@@ -1,0 +1,15 @@
+import ./running
+import ./samples
+
+fn corners(path: Path) -> List<(F64, F64)> { path.points.map(point => (point.minute, point.place)) }
+
+test "a halt is a flat piece of the path" {
+  path = Path.of(Train(:up, :fast, 0))
+  expect corners(path.between(3, 6)) == [(3.0, 4.0), (4.0, 3.0), (5.0, 3.0), (6.0, 2.0)]
+}
+
+test "a train that's held waits at the signal outside the station" {
+  held = running.actual_trains(samples.queue_of_stopping(6))[2]
+  expect corners(Path.of(held).between(12, 19))
+    == [(12.0, 1.0), (13.0, 1.5), (18.0, 1.5), (19.0, 2.0)]
+}
