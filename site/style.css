@@ -13,6 +13,38 @@
   --stopping: light-dark(#1f62a8, #7db8f5);
   --late: light-dark(#221c14, #ffd257);
   --band: light-dark(#f5b81f55, #ffd2572e);
+  --yours: light-dark(#6d3fc4, #c3a6ff);
+  --truth: light-dark(#0b7a55, #5ad9a8);
 }
 
 html, body { background: var(--desk); }
+
+main {
+  display: grid;
+  grid-template-columns: minmax(0, 1fr);
+  gap: 0.9rem;
+  max-width: 84rem;
+  margin-inline: auto;
+  padding: 0.9rem 1.75rem 3rem;
+}
+
+/* The question and the debrief take turns here, and its height keeps the chart from jumping. */
+.desk {
+  display: grid;
+  grid-template-columns: minmax(0, 1fr) auto;
+  align-items: center;
+  gap: 0.75rem 2.5rem;
+  min-height: 7.5rem;
+}
+
+.desk .words { display: grid; gap: 0.3rem; }
+.desk h2 { font-size: 1.65rem; line-height: 1.2; outline: none; }
+
+@media (width < 1000px) {
+  .desk { grid-template-columns: minmax(0, 1fr); }
+}
+
+@media (width < 760px) {
+  main { padding-inline: 0.6rem; }
+  .desk h2 { font-size: 1.35rem; }
+}

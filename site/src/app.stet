@@ -1,17 +1,25 @@
 import ./chart { Chart }
-import ./exercise { Exercise }
+import ./drill
 import ./frame { Frame }
-import ./generator { Recipe }
-
-live shown = Exercise(Recipe { trap: :spacing, crowding: :midday, seed: 20 })
+import ./question { Question }
 
 view Page() {
   <main>
     <h1>"Reading the Train Graph"</h1>
+    if drill.attempt is some(attempt) {
+      <section class="desk">
+        <h2>
+          if attempt.verdict == :right { "Right" } else { "Wrong" }
+        </h2>
+        <button class="primary" on.click={drill.next_chart()}>"Next chart"</button>
+      </section>
+    } else {
+      <Question exercise={drill.shown}/>
+    }
     <Chart
-      exercise={@shown}
-      frame={Frame { is_narrow: false, span: @shown.span }}
-      is_revealed={false}
+      exercise={drill.shown}
+      frame={Frame { is_narrow: false, span: drill.shown.span }}
+      is_revealed={drill.attempt is not none}
       aria-label="The train graph"
     ></Chart>
   </main>

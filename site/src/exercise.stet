@@ -25,3 +25,12 @@ pub fn Exercise.shades_gap(self) -> Bool { @recipe.crowding == :dawn }
 
 // The most crowded leave the trainee to carry the late line on from the end of its flat.
 pub fn Exercise.draws_late_line(self) -> Bool { @recipe.crowding != :crush }
+
+// The trains that might be held, Down before Up, since their booked order would point to the
+// answer.
+pub fn Exercise.other_trains(self) -> List<Size> {
+  trains = @incident.timetable.trains
+  others =
+    List.filled_by(trains.size, index => Size(index)).filter(index => index != @incident.late)
+  others.sorted_by(index => Int(trains[index].track))
+}

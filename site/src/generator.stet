@@ -1,4 +1,5 @@
 // Makes up a chart that tempts its reader into one misreading.
+import json { Json }
 import random { Rng }
 import ./incident { Conflict, Incident }
 import ./railway { Service, Station, Track, Train }
@@ -19,6 +20,8 @@ pub table Crowding | title: Str   | trains: Int | hour: Int {
 
 // The same recipe always gives the same chart, so this is all that has to be saved.
 pub data Recipe { trap: Misreading, crowding: Crowding, seed: Int }
+pub Recipe is Json
+pub Crowding is Json
 
 // How many of the trains share the late train's track. The rest come the other way.
 table trains_on_late_track(trap: Misreading, crowding: Crowding) -> Int {

@@ -1,9 +1,11 @@
 // Marks an answer, and works out which misreading would have led to a wrong one.
+import json { Json }
 import ./incident { Conflict, Incident }
 import ./railway { Station }
 
 // A train is named by its index in the timetable.
 pub type Answer = nobody | held(train: Size, station: Station)
+pub Answer is Json
 
 // The misreadings that the drill recognizes, and has charts to practise.
 pub table Misreading | title: Str {
@@ -16,6 +18,9 @@ pub table Misreading | title: Str {
 pub type Slip = train_ahead | had_room | not_first | overlooked
 
 pub type Verdict = right | misread(Misreading) | slip(Slip)
+pub Verdict is Json
+pub Misreading is Json
+pub Slip is Json
 
 // Whether the answer names a call that some other train than the late one makes.
 pub fn can_answer(incident: Incident, answer: Answer) -> Bool {

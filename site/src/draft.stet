@@ -1,0 +1,35 @@
+// An answer that's still being put together.
+import ./incident { Incident }
+import ./railway { Station }
+import ./verdict { Answer }
+
+pub data Draft { train: Size? = none, station: Station? = none, is_nobody: Bool = false }
+
+// The answer, once there's enough of one to mark.
+pub fn Draft.answer(self, incident: Incident) -> Answer? {
+  claim if result is some(answer) { verdict.can_answer(incident, answer) }
+
+  if @is_nobody { return :nobody }
+  answer = Answer.held(try @train, try @station)
+  if verdict.can_answer(incident, answer) { answer } else { none }
+}
+
+// A train from the siding misses some stations, so choosing it may clear the station.
+pub fn Draft.choose_train(edit self, incident: Incident, train: Size?) {
+  @train = train
+  @is_nobody = false
+  if @answer(incident) is none and train is not none { @station = none }
+}
+
+pub fn Draft.choose_station(edit self, station: Station?) {
+  @station = station
+  @is_nobody = false
+}
+
+pub fn Draft.toggle_nobody(edit self) { self = Draft { is_nobody: not @is_nobody } }
+
+// The stations that can be named along with the chosen train.
+pub fn Draft.stations(self, incident: Incident) -> List<Station> {
+  train = @train else return Station.all
+  Station.all.filter(station => verdict.can_answer(incident, :held(train, station)))
+}

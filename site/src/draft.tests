@@ -1,0 +1,27 @@
+import ./samples
+
+test "there's no answer until both a train and a station are chosen" {
+  incident = samples.tie()
+  var draft = Draft {}
+  draft.choose_station(:mahim)
+  expect draft.answer(incident) is none
+  draft.choose_train(incident, 2)
+  expect draft.answer(incident) == Answer.held(2, :mahim)
+}
+
+test "choosing a train from the siding clears a station that it never reaches" {
+  incident = samples.tie()
+  var draft = Draft { train: 2, station: :mahim }
+  draft.choose_train(incident, 1)
+  expect draft == Draft { train: 1 }
+  expect draft.stations(incident) == [:bandra, :khar_road, :santacruz, :vile_parle, :andheri]
+}
+
+test "nobody replaces a train, and a train replaces nobody" {
+  incident = samples.tie()
+  var draft = Draft { train: 2, station: :mahim }
+  draft.toggle_nobody()
+  expect draft.answer(incident) == Answer.nobody
+  draft.choose_train(incident, 2)
+  expect draft.answer(incident) is none
+}

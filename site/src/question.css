@@ -1,0 +1,21 @@
+form { display: grid; gap: 0.6rem; }
+
+.choices {
+  display: flex;
+  flex-wrap: wrap;
+  gap: 0.5rem;
+}
+
+select { width: auto; }
+select[aria-label="Station"] { width: 9.5rem; }
+
+button[aria-pressed="true"] {
+  background: var(--yours);
+  border-color: var(--yours);
+  color: var(--paper);
+}
+
+@media (width < 760px) {
+  .choices { display: grid; grid-template-columns: 1fr 1fr; }
+  .choices select { width: 100%; }
+}

@@ -1,0 +1,71 @@
+// The question about the chart on the desk, and the controls that answer it.
+import icons { Icon }
+import ./drill
+import ./exercise { Exercise }
+import ./railway { Station }
+
+pub view Question(exercise: Exercise) {
+  incident = exercise.incident
+  stop = incident.booked_stop()
+  gap = incident.timetable.gap
+
+  <section class="desk" aria-labelledby="prompt">
+    <div class="words">
+      <h2 id="prompt" tabindex="-1">
+        "Where does {exercise.late_name()} first hold up another train?"
+      </h2>
+      <p class="situation">
+        "{exercise.late_name()} is kept at {stop.station.title} for {incident.minutes} extra minutes, "
+        "until {exercise.clock(stop.leave + incident.minutes)}. "
+        <strong>"The gap is {gap} minutes:"</strong>
+        " no train may reach a station sooner than that after the one ahead on its track has left."
+      </p>
+    </div>
+    <AnswerForm exercise={exercise}/>
+  </section>
+}
+
+view AnswerForm(exercise: Exercise) {
+  <form on.submit={drill.submit()}>
+    <div class="choices">
+      <TrainField exercise={exercise}/>
+      <StationField exercise={exercise}/>
+      <button type="button" aria-pressed={drill.draft.is_nobody} on.click={drill.toggle_nobody()}>
+        "Nobody is held"
+      </button>
+      <button class="primary" disabled={drill.drafted_answer is none}>
+        <Icon name={icons.play}/>"Run the trains"
+      </button>
+    </div>
+  </form>
+}
+
+view TrainField(exercise: Exercise) {
+  live chosen = drill.draft.train.map(train => "{train}") else ""
+
+  <select
+    aria-label="Train"
+    value={@chosen}
+    on.change={drill.choose_train(Size.of(value.to_int() else -1))}
+  >
+    <option value="">"Train…"</option>
+    for index in exercise.other_trains() {
+      <option value="{index}">{exercise.name(index)}</option>
+    }
+  </select>
+}
+
+view StationField(exercise: Exercise) {
+  live chosen = drill.draft.station.map(station => "{station.name}") else ""
+
+  <select
+    aria-label="Station"
+    value={@chosen}
+    on.change={drill.choose_station(Station.from_name(value))}
+  >
+    <option value="">"Station…"</option>
+    for station in drill.draft.stations(exercise.incident) {
+      <option value={station.name}>{station.title}</option>
+    }
+  </select>
+}

@@ -1,0 +1,17 @@
+// What a trainee does, for the page tests to share.
+//
+// The first chart is always this one. The gap is 3, and S3 leaves Bandra at 18 in place of 14.
+//
+//               Dadar  Matunga  Mahim  Bandra  Khar   Santacruz  Vile Parle  Andheri
+//     F1        2      3        4      5-6     7      8          9           10
+//     S3, late  5      7-8      10-11  13-18   20-21  23-24      26-27       29
+//     F5        21     22       23     24-25   26     27         28          29
+//     F7        27     28       29     30-31   32     33         34          35
+//     S2        30     27-28    24-25  21-22   18-19  15-16      12-13       10
+import test_tabs { BrowserTab }
+
+pub fn answer(tab: BrowserTab, train: Str, station: Str) {
+  tab.type("Train", train)
+  tab.type("Station", station)
+  tab.click("Run the trains")
+}
