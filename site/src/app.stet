@@ -1,4 +1,6 @@
+import icons { Icon }
 import ./chart { Chart }
+import ./debrief { Debrief }
 import ./drill
 import ./frame { Frame }
 import ./question { Question }
@@ -7,12 +9,11 @@ view Page() {
   <main>
     <h1>"Reading the Train Graph"</h1>
     if drill.attempt is some(attempt) {
-      <section class="desk">
-        <h2>
-          if attempt.verdict == :right { "Right" } else { "Wrong" }
-        </h2>
-        <button class="primary" on.click={drill.next_chart()}>"Next chart"</button>
-      </section>
+      <Debrief exercise={drill.shown} attempt={attempt}>
+        <button class="primary" on.click={drill.next_chart()}>
+          "Next chart"<Icon name={icons.arrow_right}/>
+        </button>
+      </Debrief>
     } else {
       <Question exercise={drill.shown}/>
     }

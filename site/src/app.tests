@@ -36,7 +36,7 @@ test "a reload gives no second try, and the next chart starts with an empty answ
   tab = open_tab("/")
   answer(tab, "F5", "Vile Parle")
   tab.reload()
-  expect tab.is_visible("Right") and not tab.is_visible("Run the trains")
+  expect tab.is_visible("Read correctly") and not tab.is_visible("Run the trains")
   tab.click("Next chart")
   expect tab.is_disabled("Run the trains") and tab.value("Train") == ""
 }
@@ -45,7 +45,30 @@ test "a second tab follows the first, and drops its half-made answer" {
   (first, second) = (open_tab("/"), open_tab("/"))
   second.click("Nobody is held")
   answer(first, "F5", "Vile Parle")
-  expect second.is_visible("Right")
+  expect second.is_visible("Read correctly")
   first.click("Next chart")
   expect second.is_disabled("Run the trains")
+}
+
+test "a right answer is confirmed with its minute, and takes the focus" {
+  tab = open_tab("/")
+  answer(tab, "F5", "Vile Parle")
+  expect tab.is_focused(css("h2", text: "Read correctly")) and tab.count(css(".correction")) == 0
+  expect tab.is_visible("F5 is due at Vile Parle at 12:28, 1 minute after S3 leaves.")
+  tab.click("Next chart")
+  expect tab.is_focused(css("#prompt"))
+}
+
+test "naming the place where the lines meet is forgetting the spacing" {
+  tab = open_tab("/")
+  answer(tab, "F5", "Andheri")
+  expect tab.is_visible("Spacing forgotten")
+  expect tab.texts(css(".onward dd")) == ["F5 at Andheri", "F5 at Vile Parle"]
+}
+
+test "naming the train that crosses the late line is misreading the opposite track" {
+  tab = open_tab("/")
+  answer(tab, "S2", "Khar Road")
+  expect tab.is_visible("Opposite track read as a conflict")
+  expect tab.is_visible("S2 slopes the other way, so it's on the Up track and passes S3 freely.")
 }

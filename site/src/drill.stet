@@ -26,12 +26,14 @@ pub fn submit() {
   answer = @drafted_answer else return
   (answered, outcome) = (@recipe, verdict.judge(@shown.incident, answer))
   @saved.change(it => it.record(answered, answer, outcome))
+  Window.focus("verdict")
 }
 
 pub fn next_chart() {
   seed = new_seed()
   @saved.change(it => it.advance(seed))
   @draft = Draft {}
+  Window.focus("prompt")
 }
 
 fn new_seed() -> Size { Random.below(1_000_000_000) }

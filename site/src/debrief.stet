@@ -1,0 +1,32 @@
+// What the trainee is told once they've answered.
+import icons { Icon }
+import ./exercise { Exercise }
+import ./session { Attempt }
+import ./wording
+
+// `children` is the button that leads on from here.
+pub view Debrief(exercise: Exercise, attempt: Attempt, children: view()) {
+  is_right = attempt.verdict == :right
+
+  <section class="desk" aria-labelledby="verdict">
+    <div class="words">
+      <h2 id="verdict" tabindex="-1" class.right={is_right}>
+        <Icon name={if is_right { icons.circle_check } else { icons.triangle_alert }}/>
+        {wording.headline(attempt.verdict)}
+      </h2>
+      if wording.correction(exercise, attempt.answer, attempt.verdict) is some(correction) {
+        <p class="correction">{correction}</p>
+      }
+      <p class="reason">{wording.truth(exercise)}</p>
+    </div>
+    <div class="onward">
+      <dl>
+        <dt class="yours">"You said"</dt>
+        <dd>{wording.answer_text(exercise, attempt.answer)}</dd>
+        <dt class="truth">"The truth"</dt>
+        <dd>{wording.truth_text(exercise)}</dd>
+      </dl>
+      children()
+    </div>
+  </section>
+}

@@ -1,0 +1,82 @@
+// The sentences that explain a chart's answer, and what went wrong with the trainee's.
+import ./exercise { Exercise }
+import ./railway { Station }
+import ./verdict { Answer, Verdict }
+
+pub table headline(outcome: Verdict) -> Str {
+  :right              => "Read correctly"
+  :misread(:flat)     => "Flat line read as movement"
+  :misread(:opposite) => "Opposite track read as a conflict"
+  :misread(:spacing)  => "Spacing forgotten"
+  :slip(:train_ahead) => "That train is ahead"
+  :slip(:had_room)    => "There was room there"
+  :slip(:not_first)   => "A conflict, but not the first"
+  :slip(:overlooked)  => "A conflict was overlooked"
+}
+
+pub fn minutes(count: Int) -> Text { count.with_noun("minute", "minutes") }
+
+pub fn answer_text(exercise: Exercise, answer: Answer) -> Text {
+  :held(train, station) = answer else return "Nobody is held"
+  "{exercise.name(train)} at {station.title}"
+}
+
+// Why the answer is wrong, or none if it's right.
+pub fn correction(exercise: Exercise, answer: Answer, outcome: Verdict) -> Text? {
+  late = exercise.late_name()
+  gap = minutes(exercise.incident.timetable.gap)
+  match (outcome, answer) {
+    (:right, _) => none
+    (:misread(:flat), _) => {
+      stop = exercise.incident.booked_stop()
+      until = exercise.clock(stop.leave + exercise.incident.minutes)
+      "Along a flat line only the clock moves. {late} is still at {stop.station.title} at {until}."
+    }
+    (:misread(:spacing), _) =>
+      "Lines needn't touch. A train is held once it's less than {gap} behind."
+    (_, :nobody) =>
+      "Follow the next line behind {late}, and count the minutes between them at each station."
+    (:misread(:opposite), :held(train, _)) => {
+      track = exercise.incident.timetable.trains[train].track.title
+      "{exercise.name(train)} slopes the other way, so it's on the {track} track and passes {late} freely."
+    }
+    (:slip(:train_ahead), :held(train, _)) => "{exercise.name(train)} runs in front of {late}, and a delay only spreads to the trains behind."
+    (:slip(_), :held(train, station)) => timing(exercise, train, station)
+  }
+}
+
+// What really happens, and why.
+pub fn truth(exercise: Exercise) -> Text {
+  firsts = exercise.incident.first_conflicts()
+  if firsts.is_empty() {
+    gap = minutes(exercise.incident.timetable.gap)
+    return "Nobody is held. Every train behind {exercise.late_name()} stays at least {gap} clear of it."
+  }
+
+  reasons = firsts.map(first => timing(exercise, first.train, first.station)).join(" ")
+  if firsts.size > 1 { "It's a tie, and either answer counts. {reasons}" } else { reasons }
+}
+
+// When a train is due at a station, compared with the late train.
+fn timing(exercise: Exercise, train: Size, station: Station) -> Text {
+  late = exercise.late_name()
+  incident = exercise.incident
+  headway =
+    incident.headway(train, station) else return "{late} doesn't run through {station.title}."
+  due = incident.timetable.trains[train].call_at(station) else panic("It has a headway there.")
+  comparison = if headway > 0 {
+    "{minutes(headway)} after {late} leaves"
+  } else if headway == 0 {
+    "just as {late} leaves"
+  } else {
+    "{minutes(-headway)} before {late} leaves"
+  }
+
+  "{exercise.name(train)} is due at {station.title} at {exercise.clock(due.arrive)}, {comparison}."
+}
+
+pub fn truth_text(exercise: Exercise) -> Text {
+  firsts = exercise.incident.first_conflicts()
+  if firsts.is_empty() { return answer_text(exercise, :nobody) }
+  firsts.map(first => answer_text(exercise, :held(first.train, first.station))).join(", or ")
+}

@@ -1,0 +1,44 @@
+import ./generator { Recipe }
+import ./incident { Incident }
+import ./samples
+
+fn exercise_of(incident: Incident) -> Exercise {
+  Exercise { recipe: Recipe { trap: :flat, crowding: :dawn, seed: 0 }, incident, span: 40 }
+}
+
+fn correct(incident: Incident, answer: Answer) -> Text? {
+  correction(exercise_of(incident), answer, verdict.judge(incident, answer))
+}
+
+test "the truth gives the minute, and how close the trains come" {
+  expect truth(exercise_of(samples.queue_of_stopping(3)))
+    == "S5 is due at Mahim at 05:14, 1 minute after S3 leaves."
+  expect truth(exercise_of(samples.queue_of_stopping(4)))
+    == "S5 is due at Mahim at 05:14, just as S3 leaves."
+  expect truth(exercise_of(samples.queue_of_stopping(6)))
+    == "S5 is due at Mahim at 05:14, 2 minutes before S3 leaves."
+  expect truth(exercise_of(samples.queue_of_stopping(1)))
+    == "Nobody is held. Every train behind S3 stays at least 3 minutes clear of it."
+}
+
+test "a tie names both answers" {
+  expect truth_text(exercise_of(samples.tie())) == "F3 at Bandra, or S5 at Mahim"
+  expect truth(exercise_of(samples.tie()))
+    .starts_with("It's a tie, and either answer counts. F3 is due")
+}
+
+test "a correction speaks of the train that was named" {
+  incident = samples.queue_of_stopping(6)
+  expect correct(incident, :held(2, :mahim)) is none
+  expect correct(incident, :held(2, :bandra))
+    == "Along a flat line only the clock moves. S3 is still at Mahim at 05:16."
+  expect correct(incident, :held(0, :bandra))
+    == "F1 runs in front of S3, and a delay only spreads to the trains behind."
+  expect correct(incident, :held(3, :dadar))
+    == "S7 is due at Dadar at 05:14, 10 minutes after S3 leaves."
+}
+
+test "a station before the late train's siding has no headway to quote" {
+  incident = Incident { ..samples.tie(), late: 1, stop: 1 }
+  expect correct(incident, :held(2, :mahim)) == "F3 doesn't run through Mahim."
+}
