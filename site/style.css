@@ -37,6 +37,9 @@ main {
   min-height: 7.5rem;
 }
 
+main :is(h1, h2, h3, p) { margin: 0; }
+main :is(h2, h3) { font-family: var(--font-heading); }
+
 .desk .words { display: grid; gap: 0.3rem; }
 .desk h2 { font-size: 1.65rem; line-height: 1.2; outline: none; }
 

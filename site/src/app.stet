@@ -1,8 +1,7 @@
 import icons { Icon }
-import ./chart { Chart }
+import ./board { Board }
 import ./debrief { Debrief }
 import ./drill
-import ./frame { Frame }
 import ./question { Question }
 
 view Page() {
@@ -17,11 +16,6 @@ view Page() {
     } else {
       <Question exercise={drill.shown}/>
     }
-    <Chart
-      exercise={drill.shown}
-      frame={Frame { is_narrow: false, span: drill.shown.span }}
-      is_revealed={drill.attempt is not none}
-      aria-label="The train graph"
-    ></Chart>
+    <Board exercise={drill.shown} attempt={drill.attempt}/>
   </main>
 }

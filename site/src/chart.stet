@@ -9,7 +9,13 @@ import ./railway { Station, Train }
 pub view Chart(exercise: Exercise, frame: Frame, is_revealed: Bool, children: view(), ...svg) {
   incident = exercise.incident
 
-  <svg class="chart" viewBox="0 0 {frame.width()} {frame.height()}" role="img" ...>
+  <svg
+    class="chart"
+    viewBox="0 0 {frame.width()} {frame.height()}"
+    role="img"
+    aria-label={description(exercise)}
+    ...
+  >
     <Grid exercise={exercise} frame={frame}/>
     if is_revealed or exercise.shades_gap() { <GapBand incident={incident} frame={frame}/> }
     for index, train in incident.timetable.trains key index {
@@ -85,4 +91,18 @@ view LateLine(incident: Incident, frame: Frame, is_whole: Bool) {
       "+{incident.minutes} min"
     </text>
   </g>
+}
+
+// The booked times in words, so that the chart can be answered without seeing it.
+fn description(exercise: Exercise) -> Text {
+  var text = "A train graph."
+  for index, train in exercise.incident.timetable.trains {
+    start = train.first_call()
+    text += " {exercise.name(index)}, {train.service.title}, {train.track.title}, leaves {start.station.title}"
+    text += " at {exercise.clock(start.leave)}."
+  }
+
+  text
+    + " A fast train takes one minute between stations, and halts for one at Bandra."
+    + " A stopping train takes two, and halts for one at each."
 }

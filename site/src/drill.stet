@@ -20,6 +20,11 @@ pub fn choose_train(train: Size?) { @draft.choose_train(@shown.incident, train) 
 
 pub fn choose_station(station: Station?) { @draft.choose_station(station) }
 
+pub fn choose_call(train: Size, station: Station) {
+  choose_train(train)
+  choose_station(station)
+}
+
 pub fn toggle_nobody() { @draft.toggle_nobody() }
 
 pub fn submit() {

@@ -1,4 +1,5 @@
-form { display: grid; gap: 0.6rem; }
+form { display: grid; gap: 0.45rem; }
+.hint { color: var(--muted-foreground); font-size: 0.85rem; }
 
 .choices {
   display: flex;

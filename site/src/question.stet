@@ -27,6 +27,7 @@ pub view Question(exercise: Exercise) {
 
 view AnswerForm(exercise: Exercise) {
   <form on.submit={drill.submit()}>
+    <p class="hint">"Click a line where it reaches a station, or choose here."</p>
     <div class="choices">
       <TrainField exercise={exercise}/>
       <StationField exercise={exercise}/>

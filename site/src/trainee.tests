@@ -8,10 +8,21 @@
 //     F5        21     22       23     24-25   26     27         28          29
 //     F7        27     28       29     30-31   32     33         34          35
 //     S2        30     27-28    24-25  21-22   18-19  15-16      12-13       10
-import test_tabs { BrowserTab }
+import test_tabs { BrowserTab, css }
 
 pub fn answer(tab: BrowserTab, train: Str, station: Str) {
   tab.type("Train", train)
   tab.type("Station", station)
   tab.click("Run the trains")
+}
+
+// Points at a minute and a station's row on the first chart, on a wide screen.
+pub fn point_at(tab: BrowserTab, minute: F64, row: F64) {
+  tab.point_at(css(".chart"), 104.0 + 18.9 * minute, 46.0 + 52.0 * row)
+}
+
+pub fn click_at(tab: BrowserTab, minute: F64, row: F64) {
+  point_at(tab, minute, row)
+  tab.pointer_down()
+  tab.pointer_up()
 }

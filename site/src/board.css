@@ -1,0 +1,40 @@
+.board {
+  overflow: hidden;
+  border: 1px solid var(--rule);
+  border-radius: 12px;
+  background: var(--paper);
+  box-shadow: 0 10px 28px -18px #3b2a1099;
+}
+
+.paper > header {
+  display: flex;
+  flex-wrap: wrap;
+  align-items: center;
+  justify-content: space-between;
+  gap: 0.2rem 1rem;
+  min-height: 2.9rem;
+  padding: 0.4rem 1rem 0;
+}
+
+h3 { font-size: 1.05rem; }
+.pointing { cursor: pointer; }
+
+.legend {
+  display: flex;
+  flex-wrap: wrap;
+  gap: 0.1rem 0.9rem;
+  margin: 0;
+  padding: 0;
+  color: var(--muted-foreground);
+  font-size: 0.78rem;
+  list-style: none;
+}
+
+.legend li { display: flex; align-items: center; gap: 0.35rem; margin: 0; }
+.legend li::before { content: ""; width: 1.1rem; border-top: var(--line); }
+.fast { --line: 2px solid var(--fast); }
+.stopping { --line: 2px solid var(--stopping); }
+.late { --line: 4px solid var(--late); }
+.booked { --line: 2px dotted var(--late); }
+.band { --line: 10px solid var(--band); }
+.knocked { --line: 2px dashed var(--muted-foreground); }

@@ -1,0 +1,22 @@
+.mark, .knock-on { pointer-events: none; }
+.pointed { color: var(--muted-foreground); }
+.yours { color: var(--yours); }
+.truth { color: var(--truth); }
+
+text {
+  dominant-baseline: central;
+  font-weight: 700;
+  text-anchor: middle;
+}
+
+polyline { fill: none; stroke-linecap: round; stroke-linejoin: round; }
+
+.mark circle { fill: none; stroke: currentColor; stroke-width: 3; }
+.mark rect { fill: currentColor; }
+.mark text { fill: var(--paper); font-size: 12px; }
+.pointed polyline { opacity: 0.22; stroke: var(--yours); stroke-width: 9; }
+
+.knock-on.fast { color: var(--fast); }
+.knock-on.stopping { color: var(--stopping); }
+.knock-on polyline { opacity: 0.8; stroke: currentColor; stroke-dasharray: 5 4; stroke-width: 1.6; }
+.knock-on text { fill: currentColor; }
