@@ -95,8 +95,10 @@ fn book_train(
   most_slack: Int,
   siding_chance: F64,
 ) {
-  is_first = not timetable.trains.any(train => train.track == track)
-  origin: Station? = if not is_first and rng.chance(siding_chance) { :bandra } else { none }
+  // The siding holds one train, which leaves behind some other.
+  has_siding = timetable.trains.any(train => train.track == track)
+    and not timetable.trains.any(train => train.starts_from_siding())
+  origin: Station? = if has_siding and rng.chance(siding_chance) { :bandra } else { none }
   service = if rng.chance(0.45) { Service.fast } else { Service.stopping }
   var start = 1
   while not timetable.has_room_for(Train(track, service, start, origin: origin)) { start += 1 }

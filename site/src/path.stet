@@ -43,3 +43,26 @@ pub fn Path.between(self, from: Int, to: Int) -> Path {
 pub fn Path.later_by(self, minutes: Int) -> Path {
   Path { points: @points.map(point => Point { ..point, minute: point.minute + F64(minutes) }) }
 }
+
+// The path of a train that's never held between stations, however slowly it goes.
+pub fn Path.unbroken(train: Train) -> Path {
+  Path {
+    points: train.calls.flat_map(call => [
+      point_at(call.arrive, call.station),
+      point_at(call.leave, call.station),
+    ]),
+  }
+}
+
+// Where the train is, or none if it hasn't begun or has ended.
+pub fn Path.place_at(self, minute: F64) -> F64? {
+  for i in 1..@points.size {
+    (from, to) = (@points[i - 1], @points[i])
+    if from.minute <= minute < to.minute {
+      return from.place
+        + (to.place - from.place) * (minute - from.minute) / (to.minute - from.minute)
+    }
+  }
+
+  none
+}

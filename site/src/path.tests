@@ -13,3 +13,9 @@ test "a train that's held waits at the signal outside the station" {
   expect corners(Path.of(held).between(12, 19))
     == [(12.0, 1.0), (13.0, 1.5), (18.0, 1.5), (19.0, 2.0)]
 }
+
+test "a train moves along a slope, and stands still along a flat" {
+  path = Path.of(Train(:down, :stopping, 10))
+  expect [9.0, 11.0, 12.0, 12.5, 13.5, 31.0].map(minute => path.place_at(minute))
+    == [none, some(0.5), some(1.0), some(1.0), some(1.25), none]
+}

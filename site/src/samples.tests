@@ -1,9 +1,15 @@
 // Incidents that are small enough to work out by hand, for other tests to share.
+import ./exercise { Exercise }
+import ./generator { Recipe }
 import ./incident { Incident }
 import ./railway { Train }
 import ./timetable { Timetable }
 
-pub fn timetable_of(trains: [Train]) -> Timetable {
+pub fn exercise_of(incident: Incident) -> Exercise {
+  Exercise { recipe: Recipe { trap: :flat, crowding: :dawn, seed: 0 }, incident, span: 40 }
+}
+
+fn timetable_of(trains: [Train]) -> Timetable {
   var timetable = Timetable(3)
   for train in trains {
     if not timetable.add(train) { panic("The sample breaks its gap.") }

@@ -1,10 +1,5 @@
-import ./generator { Recipe }
 import ./incident { Incident }
-import ./samples
-
-fn exercise_of(incident: Incident) -> Exercise {
-  Exercise { recipe: Recipe { trap: :flat, crowding: :dawn, seed: 0 }, incident, span: 40 }
-}
+import ./samples { exercise_of }
 
 fn correct(incident: Incident, answer: Answer) -> Text? {
   correction(exercise_of(incident), answer, verdict.judge(incident, answer))

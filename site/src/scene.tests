@@ -1,0 +1,57 @@
+import ./generator { Recipe }
+import ./samples
+
+fn seen(scene: Scene, minute: F64) -> List<(Text, F64, State)> {
+  scene.sightings(minute).map(train => (train.name, train.place, train.state))
+}
+
+test "in truth the late train stands, and those behind it queue" {
+  scene = truth(samples.exercise_of(samples.queue_of_stopping(6)))
+  expect seen(scene, 9.5) == [("S3", 2.0, :running), ("S5", 0.25, :running)]
+  expect seen(scene, 14.0) == [("S3", 2.0, :delayed), ("S5", 1.5, :held), ("S7", 0.0, :running)]
+  expect seen(scene, 17.5) == [("S3", 2.75, :running), ("S5", 1.5, :held), ("S7", 1.0, :held)]
+}
+
+test "a signal stays red until the held train may pass it" {
+  scene = truth(samples.exercise_of(samples.queue_of_stopping(6)))
+  expect [8.5, 9.0, 17.9, 18.0].map(minute => scene.is_red(:down, :mahim, minute))
+    == [false, true, true, false]
+  expect not scene.is_red(:up, :mahim, 14.0)
+}
+
+test "a train in the siding is held only once it's due out" {
+  scene = truth(samples.exercise_of(samples.tie()))
+  expect seen(scene, 7.0).has(("F3", 3.0, :running)) and seen(scene, 8.0).has(("F3", 3.0, :held))
+}
+
+test "in truth no train is ever too close, runs a red signal or overlaps another" (recipe: Recipe) {
+  exercise = Exercise(recipe)
+  scene = truth(exercise)
+  for tick in 0..exercise.span * 4 {
+    minute = F64(tick) / 4.0
+    trains = scene.sightings(minute)
+      .filter(train => train.siding_offset < 1.0 and 0.0 <= train.place <= 7.0)
+    for train in trains {
+      expect train.state != :too_close
+      expect not trains.any(
+        other => other.train < train.train
+          and other.lane == train.lane
+          and (other.place - train.place).abs() < 0.45
+      )
+      ahead = train.place + path.heading(train.track) / 4.0
+      if Station.all.first_where(station => path.place_of(station) == ahead) is some(station)
+          and train.siding_offset == 0.0 {
+        expect not scene.is_red(train.track, station, minute)
+      }
+    }
+  }
+}
+
+test "the strip shows a train as held in the minute of the first conflict" (recipe: Recipe) {
+  scene = truth(Exercise(recipe))
+  for hold in scene.holds {
+    expect scene.sightings(hold.minute - 0.01).any(
+      train => train.train == hold.train and (train.state == :held or train.siding_offset == 1.0)
+    )
+  }
+}
