@@ -1,0 +1,63 @@
+import ./generator { Recipe }
+import ./samples
+import ./scene { State }
+
+fn replay_of(incident: Incident, answer: Answer) -> Scene {
+  replay(samples.exercise_of(incident), answer, verdict.judge(incident, answer))
+}
+
+fn seen(imagined: Scene, minute: F64) -> List<(Text, F64, State)> {
+  imagined.sightings(imagined.clock(minute)).map(train => (train.name, train.place, train.state))
+}
+
+test "a right answer replays as the truth" {
+  incident = samples.queue_of_stopping(6)
+  expect replay_of(incident, :held(2, :mahim)) == scene.truth(samples.exercise_of(incident))
+}
+
+test "with its flat line read as movement, the late train rolls on to the named station" {
+  imagined = replay_of(samples.queue_of_stopping(6), :held(2, :khar_road))
+  expect seen(imagined, 14.0)[..2] == [("S3", 3.0, :running), ("S5", 2.0, :running)]
+  expect imagined.movers[1].actual.call_at(:khar_road)?.leave == 18
+  expect imagined.ends == 20.0 and seen(imagined, 30.0)[1] == ("S5", 3.5, :held)
+}
+
+test "with the flat read as movement and nobody held, the late train gets clean away" {
+  imagined = replay_of(samples.queue_of_stopping(6), :nobody)
+  expect imagined.ends is none
+    and seen(imagined, 15.0)[..2] == [("S3", 4.0, :running), ("S5", 2.0, :running)]
+}
+
+test "with the spacing forgotten, the follower runs too close before it's stopped" {
+  imagined = replay_of(samples.fast_behind_stopping(5), :held(1, :andheri))
+  expect seen(imagined, 21.0).has(("F3", 4.0, :running))
+  expect seen(imagined, 22.0).has(("F3", 5.0, :too_close))
+  expect seen(imagined, 40.0).has(("F3", 6.5, :held)) and imagined.is_red(:down, :andheri, 24.0)
+}
+
+test "with the tracks confused, two trains meet head on, on one track" {
+  imagined = replay_of(samples.fast_behind_stopping(5), :held(2, :bandra))
+  trains = imagined.sightings(imagined.clock(40.0))
+  expect trains.map(train => (train.name, train.lane, train.state))
+    == [("S1", :down, :running), ("S2", :down, :head_on)]
+  expect 2.5 < trains[0].place < trains[1].place < 3.5
+}
+
+test "an opposite train that's named far from the crossing is stopped on its own track" {
+  imagined = replay_of(samples.fast_behind_stopping(5), :held(2, :andheri))
+  expect imagined.oncoming is none and seen(imagined, 40.0).has(("S2", 7.5, :held))
+}
+
+test "every answer can be replayed, and ends with its train stopped" (recipe: Recipe) {
+  exercise = Exercise(recipe)
+  for train in exercise.other_trains() {
+    for call in exercise.incident.timetable.trains[train].calls {
+      answer = Answer.held(train, call.station)
+      imagined = replay(exercise, answer, verdict.judge(exercise.incident, answer))
+      points = imagined.movers[imagined.late].path.points
+      expect every i in 1..points.size { points[i - 1].minute <= points[i].minute }
+      ends = imagined.ends else continue
+      expect imagined.sightings(ends).any(it => it.train == train and it.state is :held | :head_on)
+    }
+  }
+}
