@@ -16,6 +16,6 @@ view Page() {
     } else {
       <Question exercise={drill.shown}/>
     }
-    <Board exercise={drill.shown} attempt={drill.attempt}/>
+    <Board exercise={drill.shown} attempt={drill.attempt} key={(drill.recipe, drill.attempt)}/>
   </main>
 }

@@ -1,4 +1,8 @@
+/* The columns are in proportion to the drawings in them, which keeps their stations level. */
 .board {
+  display: grid;
+  grid-template-columns: minmax(0, 884fr) minmax(0, 160fr) minmax(0, 160fr);
+  grid-template-rows: auto auto auto;
   overflow: hidden;
   border: 1px solid var(--rule);
   border-radius: 12px;
@@ -6,7 +10,9 @@
   box-shadow: 0 10px 28px -18px #3b2a1099;
 }
 
-.paper > header {
+.paper { display: grid; grid-row: span 3; grid-template: subgrid / minmax(0, 1fr); }
+
+header {
   display: flex;
   flex-wrap: wrap;
   align-items: center;
@@ -17,6 +23,7 @@
 }
 
 h3 { font-size: 1.05rem; }
+
 .pointing { cursor: pointer; }
 
 .legend {
@@ -38,3 +45,8 @@ h3 { font-size: 1.05rem; }
 .booked { --line: 2px dotted var(--late); }
 .band { --line: 10px solid var(--band); }
 .knocked { --line: 2px dashed var(--muted-foreground); }
+
+@media (width < 760px) {
+  .board { grid-template: none / repeat(2, minmax(0, 1fr)); }
+  .paper { grid-column: span 2; }
+}

@@ -1,10 +1,14 @@
-// The chart, with the pointing that answers on it.
+// The chart, with the pointing that answers on it, and the track strips beside it.
 import ./chart { Chart }
+import ./controls { Controls }
 import ./drill
 import ./exercise { Exercise }
 import ./frame { Frame }
 import ./marks
+import ./panels { Panels }
 import ./picking { Pick, Spot }
+import ./playback
+import ./replay { Replay }
 import ./session { Attempt }
 
 const narrow_screen = "(width < 760px)"
@@ -18,10 +22,16 @@ task follow_screen_width {
   }
 }
 
+// Give it a key that changes with the chart or its answer, so that it starts its replay over.
 pub view Board(exercise: Exercise, attempt: Attempt?) {
   live frame = Frame { is_narrow: @is_narrow, span: exercise.span }
+  live film = Replay(exercise, attempt)
 
-  <section class="board" aria-label="The chart">
+  <section
+    class="board"
+    aria-label="The chart and the track"
+    on.mount={playback.autoplay(@film.start, @film.stops)}
+  >
     <div class="paper">
       <header>
         <h3>
@@ -30,15 +40,17 @@ pub view Board(exercise: Exercise, attempt: Attempt?) {
         <Legend exercise={exercise} is_revealed={attempt is not none}/>
       </header>
       if attempt is some(answered) {
-        <MarkedChart exercise={exercise} frame={@frame} attempt={answered}/>
+        <MarkedChart exercise={exercise} frame={@frame} film={@film} attempt={answered}/>
       } else {
-        <OpenChart exercise={exercise} frame={@frame} key={exercise.recipe}/>
+        <OpenChart exercise={exercise} frame={@frame} film={@film}/>
       }
+      <Controls exercise={exercise} frame={@frame} film={@film}/>
     </div>
+    <Panels exercise={exercise} frame={@frame} film={@film} attempt={attempt}/>
   </section>
 }
 
-view OpenChart(exercise: Exercise, frame: Frame) {
+view OpenChart(exercise: Exercise, frame: Frame, film: Replay) {
   var pointed: Pick? = none
 
   fn pick_at(event: PointerEvent) -> Pick? {
@@ -55,6 +67,7 @@ view OpenChart(exercise: Exercise, frame: Frame) {
     on.pointerleave={@pointed = none}
     on.click={if pick_at(event) is some(pick) { drill.choose_call(pick.train, pick.call.station) }}
   >
+    <marks.Cursor truth={film.truth} frame={frame} minute={playback.minute}/>
     if @pointed is some(pick) {
       <marks.Pointed exercise={exercise} frame={frame} pick={pick}/>
     }
@@ -64,8 +77,12 @@ view OpenChart(exercise: Exercise, frame: Frame) {
   </Chart>
 }
 
-view MarkedChart(exercise: Exercise, frame: Frame, attempt: Attempt) {
+view MarkedChart(exercise: Exercise, frame: Frame, film: Replay, attempt: Attempt) {
   <Chart exercise={exercise} frame={frame} is_revealed={true}>
+    <marks.Cursor truth={film.truth} frame={frame} minute={playback.minute}/>
+    if attempt.verdict == :misread(:flat) and film.yours is some(yours) {
+      <marks.Imagined yours={yours} frame={frame} exercise={exercise}/>
+    }
     <marks.Truth exercise={exercise} frame={frame}/>
     if attempt.verdict != :right {
       <marks.Chosen exercise={exercise} frame={frame} answer={attempt.answer} is_marked={true}/>

@@ -16,6 +16,8 @@ pub fn Exercise.clock(self, minute: Int) -> Text {
   "{@recipe.crowding.hour.zero_pad(2)}:{minute.zero_pad(2)}"
 }
 
+pub fn Exercise.clock_at(self, minute: F64) -> Text { @clock(minute.to_int_clamped(0, @span)) }
+
 pub fn Exercise.name(self, train: Size) -> Text { @incident.timetable.name(train) }
 
 pub fn Exercise.late_name(self) -> Text { @name(@incident.late) }

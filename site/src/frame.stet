@@ -4,17 +4,22 @@ import ./path { Path }
 import ./railway { Station }
 
 const margin_top = 46.0
-const margin_bottom = 30.0
-const margin_right = 20.0
+const margin_bottom = 42.0
+const margin_right = 24.0
 
 pub data Frame { is_narrow: Bool, span: Int }
 
 pub fn Frame.width(self) -> F64 {
-  if @is_narrow { 400.0 } else { 880.0 }
+  if @is_narrow { 400.0 } else { 884.0 }
 }
 
 pub fn Frame.height(self) -> F64 {
-  if @is_narrow { 400.0 } else { 440.0 }
+  if @is_narrow { 400.0 } else { 452.0 }
+}
+
+// The width of one track strip. There's room for two.
+pub fn Frame.strip_width(self) -> F64 {
+  if @is_narrow { 200.0 } else { 160.0 }
 }
 
 pub fn Frame.left(self) -> F64 {

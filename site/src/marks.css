@@ -12,6 +12,7 @@ text {
 polyline { fill: none; stroke-linecap: round; stroke-linejoin: round; }
 
 .mark circle { fill: none; stroke: currentColor; stroke-width: 3; }
+.mark line { stroke: currentColor; stroke-width: 1.5; }
 .mark rect { fill: currentColor; }
 .mark text { fill: var(--paper); font-size: 12px; }
 .pointed polyline { opacity: 0.22; stroke: var(--yours); stroke-width: 9; }
@@ -20,3 +21,12 @@ polyline { fill: none; stroke-linecap: round; stroke-linejoin: round; }
 .knock-on.stopping { color: var(--stopping); }
 .knock-on polyline { opacity: 0.8; stroke: currentColor; stroke-dasharray: 5 4; stroke-width: 1.6; }
 .knock-on text { fill: currentColor; }
+
+.imagined { stroke: var(--yours); stroke-dasharray: 7 5; stroke-width: 2.6; }
+
+.cursor { pointer-events: none; }
+.cursor line { opacity: 0.55; stroke: var(--primary-text); stroke-width: 1.5; }
+.cursor circle { stroke: var(--paper); stroke-width: 1.5; }
+.cursor .fast { fill: var(--fast); }
+.cursor .stopping { fill: var(--stopping); }
+.cursor .late { fill: var(--late); }

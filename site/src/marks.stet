@@ -6,30 +6,29 @@ import ./path { Path }
 import ./picking { Pick }
 import ./railway { Call }
 import ./running
+import ./scene { Scene }
 import ./verdict { Answer }
 
 // The call under the pointer, with its whole line lit so that it's plain which train is meant.
 pub view Pointed(exercise: Exercise, frame: Frame, pick: Pick) {
   <g class="mark pointed">
     <polyline points={frame.outline(Path.of(exercise.incident.timetable.trains[pick.train]))}/>
-    <Ring frame={frame} call={pick.call}/>
-    <Tag
-      frame={frame}
-      call={pick.call}
-      text={call_text(exercise, pick.train, pick.call)}
-      is_below={false}
-    />
+    <Pin frame={frame} call={pick.call} text={call_text(exercise, pick.train, pick.call)}/>
   </g>
 }
 
 pub view Chosen(exercise: Exercise, frame: Frame, answer: Answer, is_marked: Bool) {
   :held(train, station) = answer else return
   call = exercise.incident.timetable.trains[train].call_at(station) else return
-  text = if is_marked { "You said" } else { call_text(exercise, train, call) }
 
   <g class="mark yours">
-    <Ring frame={frame} call={call}/>
-    <Tag frame={frame} call={call} text={text} is_below={is_marked}/>
+    if is_marked {
+      is_beside_truth = exercise.incident.first_conflicts().any(first => first.station == station)
+      side = clear_side(exercise) * if is_beside_truth { -1.0 } else { 1.0 }
+      <Pin frame={frame} call={call} text="You said" dx={-clearance(exercise, frame)} dy={side}/>
+    } else {
+      <Pin frame={frame} call={call} text={call_text(exercise, train, call)}/>
+    }
   </g>
 }
 
@@ -55,33 +54,77 @@ pub view Truth(exercise: Exercise, frame: Frame) {
   }
 }
 
+// The slice of the chart that the strips are showing, with a dot where each train truly is.
+pub view Cursor(truth: Scene, frame: Frame, minute: F64) {
+  x = frame.x(minute)
+
+  <g class="cursor">
+    <line x1={x} x2={x} y1={frame.top() - 4.0} y2={frame.height()}/>
+    for train in truth.sightings(minute) {
+      if 0.0 <= train.place <= 7.0 and train.siding_offset < 1.0 {
+        <circle
+          class={train.service.name}
+          class.late={train.train == truth.late}
+          cx={x}
+          cy={frame.y(train.place)}
+          r="4.5"
+        />
+      }
+    }
+  </g>
+}
+
+// Where the late train would be if a flat line were movement.
+pub view Imagined(yours: Scene, frame: Frame, exercise: Exercise) {
+  late = yours.movers[yours.late].actual
+  line = Path.unbroken(late).between(exercise.incident.booked_stop().leave, frame.span)
+
+  <polyline class="imagined" points={frame.outline(line)}/>
+}
+
 view FirstHold(exercise: Exercise, frame: Frame, conflict: Conflict) {
   call = Call { station: conflict.station, arrive: conflict.minute, leave: conflict.minute }
+  text = "{exercise.name(conflict.train)} held {exercise.clock(conflict.minute)}"
 
   <g class="mark truth">
-    <Ring frame={frame} call={call}/>
-    <Tag
+    <Pin
       frame={frame}
       call={call}
-      text="{exercise.name(conflict.train)} held {exercise.clock(conflict.minute)}"
-      is_below={false}
+      text={text}
+      dx={-clearance(exercise, frame)}
+      dy={clear_side(exercise)}
     />
   </g>
 }
 
-view Ring(frame: Frame, call: Call) {
-  <circle cx={frame.column(call.arrive)} cy={frame.row(call.station)} r="8"/>
+// The trains that a delay touches are all to the right of the late line, so once they're drawn, a
+// label goes this far to the left, and on the side of its row that the late line has moved away to.
+fn clearance(exercise: Exercise, frame: Frame) -> F64 {
+  frame.column(exercise.incident.timetable.gap - 1) - frame.left()
 }
 
-// A label beside a ring. It goes to the right unless that would take it off the chart.
-view Tag(frame: Frame, call: Call, text: Str, is_below: Bool) {
-  width = F64(text.char_count()) * 6.6 + 14.0
-  ring = frame.column(call.arrive)
-  x = if ring + 12.0 + width < frame.width() { ring + 12.0 } else { max(ring - 12.0 - width, 0.0) }
-  y = frame.row(call.station) + if is_below { 4.0 } else { -24.0 }
+fn clear_side(exercise: Exercise) -> F64 {
+  18.0 * path.heading(exercise.incident.booked_train().track)
+}
 
-  <rect x={x} y={y} width={width} height="20" rx="5"/>
-  <text x={x + width / 2.0} y={y + 10.0}>{text}</text>
+// A ring round a call, and a label that begins `dx` from it, or on its other side if it wouldn't
+// fit.
+view Pin(frame: Frame, call: Call, text: Str, dx: F64 = 14.0, dy: F64 = -17.0) {
+  (x, y) = (frame.column(call.arrive), frame.row(call.station))
+  width = F64(text.char_count()) * 6.6 + 14.0
+  (leftward, rightward) = (x - dx.abs() - width, x + dx.abs())
+  goes_left = if dx < 0.0 { leftward >= 0.0 } else { rightward + width > frame.width() }
+  left = if goes_left { max(leftward, 0.0) } else { rightward }
+
+  <line
+    x1={x + if goes_left { -8.0 } else { 8.0 }}
+    y1={y}
+    x2={if goes_left { left + width } else { left }}
+    y2={y + dy}
+  />
+  <circle cx={x} cy={y} r="8"/>
+  <rect x={left} y={y + dy - 10.0} width={width} height="20" rx="5"/>
+  <text x={left + width / 2.0} y={y + dy}>{text}</text>
 }
 
 fn call_text(exercise: Exercise, train: Size, call: Call) -> Text {

@@ -10,6 +10,8 @@ form { display: grid; gap: 0.45rem; }
 select { width: auto; }
 select[aria-label="Station"] { width: 9.5rem; }
 
+button[aria-pressed] { border: 1px solid var(--input); background: var(--card); }
+
 button[aria-pressed="true"] {
   background: var(--yours);
   border-color: var(--yours);
