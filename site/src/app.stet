@@ -2,20 +2,36 @@ import icons { Icon }
 import ./board { Board }
 import ./debrief { Debrief }
 import ./drill
+import ./masthead { Masthead }
 import ./question { Question }
+import ./skills { Passed, Skills }
+import ./wording
 
 view Page() {
-  <main>
-    <h1>"Reading the Train Graph"</h1>
-    if drill.attempt is some(attempt) {
-      <Debrief exercise={drill.shown} attempt={attempt}>
-        <button class="primary" on.click={drill.next_chart()}>
-          "Next chart"<Icon name={icons.arrow_right}/>
-        </button>
-      </Debrief>
-    } else {
-      <Question exercise={drill.shown}/>
+  live standing = drill.current.progress
+
+  <main id="top">
+    <Masthead standing={@standing}/>
+    if @standing.is_complete() {
+      <Passed right={drill.current.right} answered={drill.current.answered}/>
     }
+    <Desk/>
     <Board exercise={drill.shown} attempt={drill.attempt} key={(drill.recipe, drill.attempt)}/>
+    <Skills standing={@standing}/>
   </main>
+}
+
+view Desk() {
+  if drill.attempt is some(attempt) {
+    <Debrief exercise={drill.shown} attempt={attempt}>
+      <p class="consequence muted">
+        {wording.consequence(drill.current.progress, attempt.recipe.trap, attempt.verdict)}
+      </p>
+      <button class="primary" on.click={drill.next_chart()}>
+        "Next chart"<Icon name={icons.arrow_right}/>
+      </button>
+    </Debrief>
+  } else {
+    <Question exercise={drill.shown} is_trap_named={drill.current.is_trap_named}/>
+  }
 }

@@ -63,7 +63,7 @@ test "naming the place where the lines meet is forgetting the spacing" {
   tab = open_tab("/")
   answer(tab, "F5", "Andheri")
   expect tab.is_visible("Spacing forgotten")
-  expect tab.texts(css(".onward dd")) == ["F5 at Andheri", "F5 at Vile Parle"]
+  expect tab.texts(css("figcaption")) == ["F5 at Andheri", "F5 at Vile Parle"]
 }
 
 test "naming the train that crosses the late line is misreading the opposite track" {

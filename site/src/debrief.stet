@@ -4,7 +4,7 @@ import ./exercise { Exercise }
 import ./session { Attempt }
 import ./wording
 
-// `children` is the button that leads on from here.
+// `children` holds the button that leads on from here.
 pub view Debrief(exercise: Exercise, attempt: Attempt, children: view()) {
   is_right = attempt.verdict == :right
 
@@ -19,14 +19,6 @@ pub view Debrief(exercise: Exercise, attempt: Attempt, children: view()) {
       }
       <p class="reason">{wording.truth(exercise)}</p>
     </div>
-    <div class="onward">
-      <dl>
-        <dt class="yours">"You said"</dt>
-        <dd>{wording.answer_text(exercise, attempt.answer)}</dd>
-        <dt class="truth">"The truth"</dt>
-        <dd>{wording.truth_text(exercise)}</dd>
-      </dl>
-      children()
-    </div>
+    <div class="onward">children()</div>
   </section>
 }

@@ -4,7 +4,7 @@ import ./draft { Draft }
 import ./exercise { Exercise }
 import ./railway { Station }
 import ./session { Session }
-import ./verdict
+import ./verdict { Misreading }
 
 live saved = storage.slot("session", Session {}, on.outside_change: @draft = Draft {})
 
@@ -37,6 +37,17 @@ pub fn submit() {
 pub fn next_chart() {
   seed = new_seed()
   @saved.change(it => it.advance(seed))
+  open_question()
+}
+
+pub fn practise(skill: Misreading) {
+  seed = new_seed()
+  @saved.change(it => it.practise(skill, seed))
+  open_question()
+  Window.scroll_to("top")
+}
+
+fn open_question() {
   @draft = Draft {}
   Window.focus("prompt")
 }

@@ -22,3 +22,11 @@ button[aria-pressed="true"] {
   .choices { display: grid; grid-template-columns: 1fr 1fr; }
   .choices select { width: 100%; }
 }
+
+.practising {
+  color: var(--yours);
+  font-size: 0.75rem;
+  font-weight: 700;
+  letter-spacing: 0.06em;
+  text-transform: uppercase;
+}

@@ -4,13 +4,16 @@ import ./drill
 import ./exercise { Exercise }
 import ./railway { Station }
 
-pub view Question(exercise: Exercise) {
+pub view Question(exercise: Exercise, is_trap_named: Bool) {
   incident = exercise.incident
   stop = incident.booked_stop()
   gap = incident.timetable.gap
 
   <section class="desk" aria-labelledby="prompt">
     <div class="words">
+      if is_trap_named {
+        <p class="practising">"Practising: {exercise.recipe.trap.title}"</p>
+      }
       <h2 id="prompt" tabindex="-1">
         "Where does {exercise.late_name()} first hold up another train?"
       </h2>
@@ -19,6 +22,7 @@ pub view Question(exercise: Exercise) {
         "until {exercise.clock(stop.leave + incident.minutes)}. "
         <strong>"The gap is {gap} minutes:"</strong>
         " no train may reach a station sooner than that after the one ahead on its track has left."
+        if not exercise.draws_late_line() { " On this chart, you carry its line on yourself." }
       </p>
     </div>
     <AnswerForm exercise={exercise}/>

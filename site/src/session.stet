@@ -49,6 +49,8 @@ pub fn Session.advance(edit self, seed: Size) {
   @deal(trap, seed, attempt.verdict is :misread(_))
 }
 
+pub fn Session.practise(edit self, skill: Misreading, seed: Size) { @deal(skill, seed, true) }
+
 fn Session.deal(edit self, trap: Misreading, seed: Size, is_trap_named: Bool) {
   @recipe = Recipe { trap, crowding: @progress.crowding(trap), seed }
   @is_trap_named = is_trap_named

@@ -8,7 +8,10 @@
 //     F5        21     22       23     24-25   26     27         28          29
 //     F7        27     28       29     30-31   32     33         34          35
 //     S2        30     27-28    24-25  21-22   18-19  15-16      12-13       10
+import json
 import test_tabs { BrowserTab, css }
+import ./exercise { Exercise }
+import ./session { Session }
 
 pub fn answer(tab: BrowserTab, train: Str, station: Str) {
   tab.type("Train", train)
@@ -25,4 +28,23 @@ pub fn click_at(tab: BrowserTab, minute: F64, row: F64) {
   point_at(tab, minute, row)
   tab.pointer_down()
   tab.pointer_up()
+}
+
+// The chart on the desk, made again from the recipe that the page has saved.
+pub fn on_desk(tab: BrowserTab) -> Exercise {
+  saved = json.try_decode<Session>(tab.stored(:local, "session") else "") else Session {}
+  Exercise(saved.recipe)
+}
+
+pub fn answer_rightly(tab: BrowserTab) {
+  exercise = on_desk(tab)
+  match exercise.incident.first_conflicts().last() {
+    some(first) => answer(tab, exercise.name(first.train), first.station.title)
+    none => answer_nobody(tab)
+  }
+}
+
+pub fn answer_nobody(tab: BrowserTab) {
+  tab.click("Nobody is held")
+  tab.click("Run the trains")
 }

@@ -1,7 +1,8 @@
 // The sentences that explain a chart's answer, and what went wrong with the trainee's.
 import ./exercise { Exercise }
+import ./progress { Progress }
 import ./railway { Station }
-import ./verdict { Answer, Verdict }
+import ./verdict { Answer, Misreading, Verdict }
 
 pub table headline(outcome: Verdict) -> Str {
   :right              => "Read correctly"
@@ -79,4 +80,14 @@ pub fn truth_text(exercise: Exercise) -> Text {
   firsts = exercise.incident.first_conflicts()
   if firsts.is_empty() { return answer_text(exercise, :nobody) }
   firsts.map(first => answer_text(exercise, :held(first.train, first.station))).join(", or ")
+}
+
+// What the answer has done to the trainee's progress, which is `standing` now.
+pub fn consequence(standing: Progress, trap: Misreading, outcome: Verdict) -> Text {
+  match outcome {
+    :right if standing.has_mastered(trap) => "{trap.title}: mastered"
+    :right => "{trap.title}: up to {standing.crowding(trap).trains} trains"
+    :misread(skill) => "{skill.title} next, with {standing.crowding(skill).trains} trains"
+    :slip(_) => "Another like this next"
+  }
 }

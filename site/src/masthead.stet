@@ -1,0 +1,51 @@
+// The top of the page, and the guide that opens from it.
+import icons { Icon }
+import widgets/dialog
+import ./progress { Progress }
+import ./skills { Lamps }
+
+pub view Masthead(standing: Progress) {
+  var shows_guide = false
+
+  <header class="masthead">
+    <img src="/roundel.svg" alt="" width="40" height="40"/>
+    <div class="title">
+      <h1>"Reading the Train Graph"</h1>
+      <p>"A controller's drill on Mumbai's Western line"</p>
+    </div>
+    <Lamps standing={standing}/>
+    <button type="button" class="ghost" on.click={@shows_guide = true}>
+      <Icon name={icons.book_open}/>"How to read it"
+    </button>
+  </header>
+  if @shows_guide { <Guide on.close={@shows_guide = false}/> }
+}
+
+view Guide(on.close) {
+  <dialog.Dialog aria-labelledby="guide" on.close={on.close()}>
+    <h2 id="guide">"How to read a train graph"</h2>
+    <ul>
+      <li>
+        <strong>"Each line is a train."</strong>
+        " Time runs to the right, a minute to each fine rule, and the stations run down the side. The steeper the line, the faster the train."
+      </li>
+      <li>
+        <strong>"There are two tracks."</strong>
+        " Lines that fall are on the Down track, and lines that rise are on the Up. Fast and stopping trains share their track, and can't overtake."
+      </li>
+      <li>
+        <strong>"The gap is counted at stations,"</strong>
+        " from one train leaving to the next arriving or running through. Exactly the gap is enough."
+      </li>
+      <li>
+        <strong>"One train is delayed,"</strong>
+        " and makes up no time. Name the first train that's due at a station inside the gap behind it, and that station. If two tie, either is right. Sometimes nobody is held."
+      </li>
+      <li>
+        <strong>"A line that begins at Bandra"</strong>
+        " is a train coming out of the siding there. It waits for its turn like any other."
+      </li>
+    </ul>
+    <footer><button type="button" class="primary" on.click={on.close()}>"Got it"</button></footer>
+  </dialog.Dialog>
+}

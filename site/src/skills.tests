@@ -1,0 +1,67 @@
+import test_tabs { BrowserTab, css, open_tab }
+import ./trainee { answer, answer_nobody, answer_rightly }
+
+with test_tabs
+
+fn lit_lamps(tab: BrowserTab) -> List<Int> {
+  Misreading.all.map(skill => tab.count(css(".lamps [data-skill={skill.name}] .lit")))
+}
+
+test "a misreading thins the next chart, which is named for it and shades the gap" {
+  tab = open_tab("/")
+  expect lit_lamps(tab) == [1, 1, 1] and tab.count(css(".practising")) == 0
+  answer(tab, "S2", "Khar Road")
+  expect tab.is_visible("Opposite tracks next, with 3 trains") and lit_lamps(tab) == [1, 0, 1]
+  tab.click("Next chart")
+  expect tab.has_text(css(".practising"), "Opposite tracks")
+  expect tab.count(css(".chart .train")) == 3 and tab.count(css(".gap-band")) == 1
+}
+
+test "a right answer crowds that skill's charts" {
+  tab = open_tab("/")
+  answer(tab, "F5", "Vile Parle")
+  expect tab.is_visible("Spacing: up to 8 trains") and lit_lamps(tab) == [1, 1, 2]
+  expect tab.texts(css(".skills .level"))
+    == ["Midday, 5 trains", "Midday, 5 trains", "Evening, 8 trains"]
+  tab.click("Practise Spacing")
+  expect tab.count(css(".chart .train")) == 8 and tab.is_focused(css("#prompt"))
+}
+
+test "a slip leaves the levels alone" {
+  tab = open_tab("/")
+  answer(tab, "F1", "Mahim")
+  expect tab.is_visible("Another like this next") and lit_lamps(tab) == [1, 1, 1]
+}
+
+test "choosing a practice drops a half-made answer, and its chart catches its misreading" {
+  tab = open_tab("/")
+  tab.type("Train", "F7")
+  tab.click("Practise Flat lines")
+  expect tab.value("Train") == ""
+  answer_nobody(tab)
+  expect tab.is_visible("Flat line read as movement") and tab.count(css(".imagined")) == 1
+}
+
+test "nine right answers pass the drill, and the last three charts leave the late line undrawn" {
+  set_time_limit(120s)
+  tab = open_tab("/")
+  for trains in [5, 5, 5, 8, 8, 8, 11, 11, 11] {
+    expect tab.count(css(".chart .train")) == trains and tab.count(css(".passed")) == 0
+    before = tab.attribute(css(".late-line polyline"), "points")
+    answer_rightly(tab)
+    expect (tab.attribute(css(".late-line polyline"), "points") != before) == (trains == 11)
+    tab.click("Next chart")
+  }
+
+  expect tab.has_text(css(".passed"), "with 9 of 9 charts right")
+  expect tab.texts(css(".skills .level")) == ["Mastered", "Mastered", "Mastered"]
+}
+
+test "the guide opens and closes, and leaves the answer as it was" {
+  tab = open_tab("/")
+  tab.type("Train", "F7")
+  tab.click("How to read it")
+  expect tab.is_visible("How to read a train graph")
+  tab.click("Got it")
+  expect not tab.is_visible("How to read a train graph") and tab.value("Train") == "3"
+}
