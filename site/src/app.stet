@@ -2,6 +2,7 @@ import icons { Icon }
 import ./board { Board }
 import ./debrief { Debrief }
 import ./drill
+import ./logbook { Logbook }
 import ./masthead { Masthead }
 import ./question { Question }
 import ./skills { Passed, Skills }
@@ -10,19 +11,31 @@ import ./wording
 view Page() {
   live standing = drill.current.progress
 
-  <main id="top">
+  <main>
     <Masthead standing={@standing}/>
     if @standing.is_complete() {
       <Passed right={drill.current.right} answered={drill.current.answered}/>
     }
-    <Desk/>
-    <Board exercise={drill.shown} attempt={drill.attempt} key={(drill.recipe, drill.attempt)}/>
+    <div id="desk"><Desk/></div>
+    <Board
+      exercise={drill.shown}
+      attempt={drill.attempt}
+      key={(drill.recipe, drill.attempt, drill.reviewed is none)}
+    />
     <Skills standing={@standing}/>
+    <Logbook kept={drill.current}/>
   </main>
 }
 
 view Desk() {
-  if drill.attempt is some(attempt) {
+  if drill.reviewed is some(attempt) {
+    <Debrief exercise={drill.shown} attempt={attempt}>
+      <p class="muted">"Replaying chart {attempt.number}"</p>
+      <button class="primary" on.click={drill.end_review()}>
+        <Icon name={icons.arrow_left}/>"Back to the drill"
+      </button>
+    </Debrief>
+  } else if drill.attempt is some(attempt) {
     <Debrief exercise={drill.shown} attempt={attempt}>
       <p class="consequence muted">
         {wording.consequence(drill.current.progress, attempt.recipe.trap, attempt.verdict)}

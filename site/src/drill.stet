@@ -3,18 +3,21 @@ import storage
 import ./draft { Draft }
 import ./exercise { Exercise }
 import ./railway { Station }
-import ./session { Session }
+import ./session { Attempt, Session }
 import ./verdict { Misreading }
 
 live saved = storage.slot("session", Session {}, on.outside_change: @draft = Draft {})
 
 pub var draft = Draft {}
 
+// An earlier chart from the logbook, which is shown in place of the one on the desk.
+pub var reviewed: Attempt? = none
+
 pub live current = @saved.value
-pub live recipe = @current.recipe
+pub live recipe = @reviewed?.recipe else @current.recipe
 pub live shown = Exercise(@recipe)
-pub live attempt = @current.attempt
-pub live drafted_answer = @draft.answer(@shown.incident)
+pub live attempt = if @reviewed is none { @current.attempt } else { @reviewed }
+pub live drafted_answer = if @attempt is none { @draft.answer(@shown.incident) } else { none }
 
 pub fn choose_train(train: Size?) { @draft.choose_train(@shown.incident, train) }
 
@@ -31,7 +34,7 @@ pub fn submit() {
   answer = @drafted_answer else return
   (answered, outcome) = (@recipe, verdict.judge(@shown.incident, answer))
   @saved.change(it => it.record(answered, answer, outcome))
-  Window.focus("verdict")
+  go_to_desk()
 }
 
 pub fn next_chart() {
@@ -44,12 +47,33 @@ pub fn practise(skill: Misreading) {
   seed = new_seed()
   @saved.change(it => it.practise(skill, seed))
   open_question()
-  Window.scroll_to("top")
+}
+
+pub fn start_over() {
+  @saved.set(Session {})
+  open_question()
+}
+
+pub fn review(number: Size) {
+  @reviewed = @current.logbook.first_where(entry => entry.number == number)
+  go_to_desk()
+}
+
+pub fn end_review() {
+  @reviewed = none
+  go_to_desk()
 }
 
 fn open_question() {
   @draft = Draft {}
-  Window.focus("prompt")
+  end_review()
+}
+
+// The control that was pressed may have gone, or be far down the page, so the focus and the view
+// move to the heading that has just changed.
+fn go_to_desk() {
+  Window.focus(if @attempt is none { "prompt" } else { "verdict" })
+  Window.scroll_into_view("desk")
 }
 
 fn new_seed() -> Size { Random.below(1_000_000_000) }

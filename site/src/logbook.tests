@@ -1,0 +1,57 @@
+import test_tabs { BrowserTab, css, open_tab }
+import ./trainee { answer, answer_rightly }
+
+with test_tabs
+
+// Misreads the first chart, gets the second right, and leaves the third unanswered.
+fn after_two_charts() -> BrowserTab {
+  tab = open_tab("/")
+  answer(tab, "F5", "Andheri")
+  tab.click("Next chart")
+  answer_rightly(tab)
+  tab.click("Next chart")
+  tab
+}
+
+test "the logbook starts empty" {
+  tab = open_tab("/")
+  expect tab.has_text(css(".logbook"), "are kept here") and not tab.is_visible("Start over")
+}
+
+test "the logbook lists each chart, newest first, and outlasts a reload" {
+  tab = after_two_charts()
+  tab.reload()
+  expect tab.texts(css(".score")) == ["1 right out of 2"]
+  expect tab.texts(css(".logbook .result")) == ["Read correctly", "Spacing forgotten"]
+  expect tab.has_text(css("tr", showing: "Read correctly"), "Dawn, 3 trains")
+  expect tab.has_text(css("tr", showing: "Spacing forgotten"), "Midday, 5 trains")
+}
+
+test "replaying an old chart changes nothing, and keeps a half-made answer" {
+  tab = after_two_charts()
+  prompt = tab.texts(css("#prompt"))
+  tab.type("Station", "Mahim")
+  tab.click("Replay chart 1")
+  expect tab.texts(css("figcaption")) == ["F5 at Andheri", "F5 at Vile Parle"]
+  expect tab.is_focused(css("#verdict")) and not tab.is_visible("Next chart")
+  tab.click("Back to the drill")
+  expect tab.texts(css("#prompt")) == prompt and tab.value("Station") == "mahim"
+  expect tab.texts(css(".score")) == ["1 right out of 2"]
+}
+
+test "choosing a practice ends a replay" {
+  tab = after_two_charts()
+  tab.click("Replay chart 1")
+  tab.click("Practise Flat lines")
+  expect tab.is_visible("Run the trains") and not tab.is_visible("Back to the drill")
+}
+
+test "starting over asks first, and then returns to the first chart" {
+  tab = after_two_charts()
+  tab.click("Start over")
+  tab.click("Cancel")
+  expect tab.count(css(".logbook .result")) == 2
+  tab.click("Start over")
+  tab.click("Erase")
+  expect tab.count(css(".logbook .result")) == 0 and tab.has_text(css(".situation"), "until 12:18")
+}
