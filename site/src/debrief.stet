@@ -17,7 +17,16 @@ pub view Debrief(exercise: Exercise, attempt: Attempt, children: view()) {
       if wording.correction(exercise, attempt.answer, attempt.verdict) is some(correction) {
         <p class="correction">{correction}</p>
       }
-      <p class="reason">{wording.truth(exercise)}</p>
+      <p>
+        <span class="reason">{wording.truth(exercise)}</span>
+        if wording.spread(exercise) is some(spread) { " " <span class="spread">{spread}</span> }
+        if exercise.asks_for_others() {
+          " "
+          <strong class="foresight">
+            {wording.foresight(exercise, attempt.answer, attempt.others)}
+          </strong>
+        }
+      </p>
     </div>
     <div class="onward">children()</div>
   </section>

@@ -3,7 +3,12 @@ import ./incident { Incident }
 import ./railway { Station }
 import ./verdict { Answer }
 
-pub data Draft { train: Size? = none, station: Station? = none, is_nobody: Bool = false }
+pub data Draft {
+  train: Size? = none,
+  station: Station? = none,
+  is_nobody: Bool = false,
+  others: List<Size> = [],
+}
 
 // The answer, once there's enough of one to mark.
 pub fn Draft.answer(self, incident: Incident) -> Answer? {
@@ -17,6 +22,7 @@ pub fn Draft.answer(self, incident: Incident) -> Answer? {
 // A train from the siding misses some stations, so choosing it may clear the station.
 pub fn Draft.choose_train(edit self, incident: Incident, train: Size?) {
   @train = train
+  @others.retain(other => other != train)
   @is_nobody = false
   if @answer(incident) is none and train is not none { @station = none }
 }
@@ -27,6 +33,12 @@ pub fn Draft.choose_station(edit self, station: Station?) {
 }
 
 pub fn Draft.toggle_nobody(edit self) { self = Draft { is_nobody: not @is_nobody } }
+
+// Adds or removes a train that's expected to be touched after the first.
+pub fn Draft.toggle_other(edit self, train: Size) {
+  if @others.has(train) { @others.retain(other => other != train) } else { @others.push(train) }
+  @is_nobody = false
+}
 
 // The stations that can be named along with the chosen train.
 pub fn Draft.stations(self, incident: Incident) -> List<Station> {

@@ -25,3 +25,15 @@ test "nobody replaces a train, and a train replaces nobody" {
   draft.choose_train(incident, 2)
   expect draft.answer(incident) is none
 }
+
+test "the first train is never also one of the others, and nobody means no others" {
+  var draft = Draft {}
+  draft.toggle_other(1)
+  draft.toggle_other(2)
+  draft.choose_train(samples.tie(), 2)
+  expect draft.others == [1]
+  draft.toggle_nobody()
+  expect draft.others == []
+  draft.toggle_other(1)
+  expect not draft.is_nobody
+}

@@ -30,10 +30,13 @@ pub fn choose_call(train: Size, station: Station) {
 
 pub fn toggle_nobody() { @draft.toggle_nobody() }
 
+pub fn toggle_other(train: Size) { @draft.toggle_other(train) }
+
 pub fn submit() {
   answer = @drafted_answer else return
-  (answered, outcome) = (@recipe, verdict.judge(@shown.incident, answer))
-  @saved.change(it => it.record(answered, answer, outcome))
+  (answered, others) = (@recipe, @draft.others)
+  outcome = verdict.judge(@shown.incident, answer)
+  @saved.change(it => it.record(answered, answer, outcome, others: others))
   go_to_desk()
 }
 

@@ -25,6 +25,9 @@ pub fn Exercise.late_name(self) -> Text { @name(@incident.late) }
 // The thinnest charts shade the gap behind the late train from the start.
 pub fn Exercise.shades_gap(self) -> Bool { @recipe.crowding == :dawn }
 
+// The busier ones also ask which other trains the delay will touch.
+pub fn Exercise.asks_for_others(self) -> Bool { @recipe.crowding is :evening | :crush }
+
 // The most crowded leave the trainee to carry the late line on from the end of its flat.
 pub fn Exercise.draws_late_line(self) -> Bool { @recipe.crowding != :crush }
 

@@ -42,6 +42,10 @@ view Guide(on.close) {
         " and makes up no time. Name the first train that's due at a station inside the gap behind it, and that station. If two tie, either is right. Sometimes nobody is held."
       </li>
       <li>
+        <strong>"A held train holds up others."</strong>
+        " Busier charts also ask which trains end up late. That's marked, but only the first hold moves you up or down."
+      </li>
+      <li>
         <strong>"A line that begins at Bandra"</strong>
         " is a train coming out of the siding there. It waits for its turn like any other."
       </li>

@@ -42,7 +42,25 @@ view AnswerForm(exercise: Exercise) {
         <Icon name={icons.play}/>"Run the trains"
       </button>
     </div>
+    if exercise.asks_for_others() { <OthersField exercise={exercise}/> }
   </form>
+}
+
+view OthersField(exercise: Exercise) {
+  <div class="others" role="group" aria-labelledby="others">
+    <span id="others" class="hint">"Who else will it touch?"</span>
+    for index in exercise.other_trains() {
+      <button
+        type="button"
+        aria-label="Also {exercise.name(index)}"
+        aria-pressed={drill.draft.others.has(index)}
+        disabled={drill.draft.train == index}
+        on.click={drill.toggle_other(index)}
+      >
+        {exercise.name(index)}
+      </button>
+    }
+  </div>
 }
 
 view TrainField(exercise: Exercise) {

@@ -9,8 +9,16 @@ const logbook_size = 50
 // The first chart is always this one, which has a clear example of a fast train catching up.
 const first_recipe = Recipe { trap: :spacing, crowding: :midday, seed: 20 }
 
-// `number` counts the charts that have been answered, from 1.
-pub data Attempt { number: Size, recipe: Recipe, answer: Answer, verdict: Verdict }
+// `number` counts the charts that have been answered, from 1. `others` are the trains that the
+// trainee expected the delay to go on to touch, which don't affect the verdict.
+pub data Attempt {
+  number: Size,
+  recipe: Recipe,
+  answer: Answer,
+  others: List<Size> = [],
+  verdict: Verdict,
+}
+
 Attempt is Json
 
 pub data Session {
@@ -27,7 +35,13 @@ pub data Session {
 pub Session is Json
 
 // Records an answer, if it's to the chart on the desk. Another tab may have moved on from that.
-pub fn Session.record(edit self, recipe: Recipe, answer: Answer, verdict: Verdict) {
+pub fn Session.record(
+  edit self,
+  recipe: Recipe,
+  answer: Answer,
+  verdict: Verdict,
+  others: [Size] = [],
+) {
   // A chart counts once, so nobody can climb by answering again after seeing the truth.
   claim if old @attempt is not none or recipe != old @recipe { identical(self, old self) }
   claim if recipe == old @recipe { @attempt is not none }
@@ -36,7 +50,7 @@ pub fn Session.record(edit self, recipe: Recipe, answer: Answer, verdict: Verdic
   @answered += 1
   if verdict == :right { @right += 1 }
   @progress.learn(recipe.trap, verdict)
-  attempt = Attempt { number: @answered, recipe, answer, verdict }
+  attempt = Attempt { number: @answered, recipe, answer, others: others.list(), verdict }
   @attempt = attempt
   @logbook.insert(0, attempt)
   @logbook.truncate(logbook_size)

@@ -9,8 +9,9 @@
 //     F7        27     28       29     30-31   32     33         34          35
 //     S2        30     27-28    24-25  21-22   18-19  15-16      12-13       10
 import json
-import test_tabs { BrowserTab, css }
+import test_tabs { BrowserTab, css, open_tab }
 import ./exercise { Exercise }
+import ./generator { Recipe }
 import ./session { Session }
 
 pub fn answer(tab: BrowserTab, train: Str, station: Str) {
@@ -47,4 +48,12 @@ pub fn answer_rightly(tab: BrowserTab) {
 pub fn answer_nobody(tab: BrowserTab) {
   tab.click("Nobody is held")
   tab.click("Run the trains")
+}
+
+// Opens the page with this chart on the desk.
+pub fn open_chart(recipe: Recipe) -> BrowserTab {
+  tab = open_tab("/")
+  tab.store(:local, "session", json.encode(Session { recipe }))
+  tab.reload()
+  tab
 }

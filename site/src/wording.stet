@@ -1,7 +1,9 @@
 // The sentences that explain a chart's answer, and what went wrong with the trainee's.
 import ./exercise { Exercise }
+import ./forecast { Forecast }
 import ./progress { Progress }
 import ./railway { Station }
+import ./running
 import ./verdict { Answer, Misreading, Verdict }
 
 pub table headline(outcome: Verdict) -> Str {
@@ -80,6 +82,34 @@ pub fn truth_text(exercise: Exercise) -> Text {
   firsts = exercise.incident.first_conflicts()
   if firsts.is_empty() { return answer_text(exercise, :nobody) }
   firsts.map(first => answer_text(exercise, :held(first.train, first.station))).join(", or ")
+}
+
+// Every train that the delay reaches in the end, or none if it reaches no other.
+pub fn spread(exercise: Exercise) -> Text? {
+  touched = running.knock_ons(exercise.incident)
+  if touched.is_empty() { return none }
+  "In all, the delay touches {listed(touched.map(it => "{exercise.name(it.train)} (+{it.minutes} min)"))}."
+}
+
+// How well the trainee foresaw those trains.
+pub fn foresight(exercise: Exercise, answer: Answer, others: [Size]) -> Text {
+  Forecast { missed, untouched } =
+    forecast.compare(running.knock_ons(exercise.incident), answer, others)
+  var faults = List<Text>()
+  if not missed.is_empty() {
+    faults.push("You missed {listed(missed.map(train => exercise.name(train)))}.")
+  }
+
+  if not untouched.is_empty() {
+    faults.push("It doesn't reach {listed(untouched.map(train => exercise.name(train)))}.")
+  }
+
+  if faults.is_empty() { "You foresaw exactly that." } else { faults.join(" ") }
+}
+
+fn listed(items: [Text]) -> Text {
+  last = items.size - 1
+  if last <= 0 { items.join("") } else { "{items[..last].join(", ")} and {items[last]}" }
 }
 
 // What the answer has done to the trainee's progress, which is `standing` now.

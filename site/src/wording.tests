@@ -37,3 +37,16 @@ test "a station before the late train's siding has no headway to quote" {
   incident = Incident { ..samples.tie(), late: 1, stop: 1 }
   expect correct(incident, :held(2, :mahim)) == "F3 doesn't run through Mahim."
 }
+
+test "the spread lists each touched train with its lateness" {
+  expect spread(exercise_of(samples.queue_of_stopping(6)))
+    == "In all, the delay touches S5 (+5 min) and S7 (+4 min)."
+  expect spread(exercise_of(samples.queue_of_stopping(1))) is none
+}
+
+test "foresight counts the first train, and names those missed and those untouched" {
+  exercise = exercise_of(samples.queue_of_stopping(6))
+  expect foresight(exercise, :held(2, :mahim), [3]) == "You foresaw exactly that."
+  expect foresight(exercise, :held(2, :mahim), [0]) == "You missed S7. It doesn't reach F1."
+  expect foresight(exercise, :nobody, []) == "You missed S5 and S7."
+}

@@ -1,0 +1,51 @@
+import test_tabs { css, open_tab }
+import ./generator { Recipe }
+import ./trainee { answer, answer_nobody, open_chart }
+
+with test_tabs
+
+// The gap is 3. F2 leaves Santacruz at 9 in place of 3, and Bandra at 12. At 11, S6 is due at
+// Santacruz and S4 is due out of the siding at Bandra. S4 gets out at 15, so it ends 4 late. S6
+// gets in at 12, and so reaches Bandra at 18, exactly the gap behind S4.
+const tied = Recipe { trap: :opposite, crowding: :evening, seed: 2 }
+
+test "either answer to a tie is accepted" (side: Bool) {
+  tab = open_chart(tied)
+  if side { answer(tab, "S4", "Bandra") } else { answer(tab, "S6", "Santacruz") }
+  expect tab.is_visible("Read correctly") and tab.is_visible("S4 at Bandra, or S6 at Santacruz")
+  expect tab.texts(css(".mark text")) == ["S4 held 16:11", "S6 held 16:11"]
+}
+
+test "a busy chart asks who else is touched, and marks that too" {
+  tab = open_chart(tied)
+  tab.click("Also S6")
+  answer(tab, "S4", "Bandra")
+  expect tab.texts(css(".spread")) == ["In all, the delay touches S4 (+4 min) and S6 (+1 min)."]
+  expect tab.texts(css(".foresight")) == ["You foresaw exactly that."]
+}
+
+test "a wrong guess at the others is pointed out, and doesn't spoil a right answer" {
+  tab = open_chart(tied)
+  tab.click("Also S6")
+  tab.click("Also S3")
+  tab.click("Also S6")
+  answer(tab, "S4", "Bandra")
+  expect tab.is_visible("Read correctly")
+  expect tab.texts(css(".foresight")) == ["You missed S6. It doesn't reach S3."]
+}
+
+test "a thin chart doesn't ask" {
+  tab = open_tab("/")
+  expect tab.count(css(".others")) == 0
+  answer(tab, "F5", "Vile Parle")
+  expect tab.count(css(".foresight")) == 0 and tab.count(css(".spread")) == 1
+}
+
+test "a delay that's absorbed is answered with nobody, however many lines it crosses" {
+  tab = open_chart(Recipe { trap: :opposite, crowding: :evening, seed: 9 })
+  answer_nobody(tab)
+  expect tab.is_visible("Read correctly") and tab.count(css(".mark, .knock-on, .spread")) == 0
+  expect tab.is_visible(
+    "Nobody is held. Every train behind F3 stays at least 4 minutes clear of it."
+  )
+}
