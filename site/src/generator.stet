@@ -159,7 +159,8 @@ fn passes_another_before(incident: Incident, deadline: Int) -> Bool {
 }
 
 fn is_fair(incident: Incident) -> Bool {
-  incident.first_conflicts().all(first => comes_from_behind(incident, first))
+  incident.first_conflicts()
+      .all(first => comes_from_behind(incident, first) and can_be_pointed_at(incident, first))
     and fits_the_hour(running.actual_trains(incident))
 }
 
@@ -167,4 +168,12 @@ fn is_fair(incident: Incident) -> Bool {
 // on keeping it there.
 fn comes_from_behind(incident: Incident, conflict: Conflict) -> Bool {
   incident.late_train().call_at(conflict.station) is some(call) and call.arrive <= conflict.minute
+}
+
+// If a train going the other way shared the right answer's point, a click there might name that.
+fn can_be_pointed_at(incident: Incident, conflict: Conflict) -> Bool {
+  not incident.timetable.trains.any(other => {
+    call = other.call_at(conflict.station) else return false
+    other.track != incident.booked_train().track and call.arrive <= conflict.minute <= call.leave
+  })
 }

@@ -1,3 +1,5 @@
+import ./exercise { Exercise }
+import ./generator { Recipe }
 import ./railway { Station }
 import ./samples
 
@@ -22,4 +24,16 @@ test "where two lines cross, each side of the crossing picks its own" {
 test "the late train and empty paper pick nothing" {
   expect pick_at(2.5, 1.0) is none
   expect pick_at(35.0, 3.0) is none
+}
+
+test "a click within a few pixels of a first conflict picks it" (recipe: Recipe) {
+  exercise = Exercise(recipe)
+  frame = Frame { is_narrow: false, span: exercise.span }
+  for first in exercise.incident.first_conflicts() {
+    for (dx, dy) in [(0.0, 0.0), (3.0, 3.0), (3.0, -3.0), (-3.0, 3.0), (-3.0, -3.0)] {
+      spot = Spot { x: frame.column(first.minute) + dx, y: frame.row(first.station) + dy }
+      found = pick(exercise.incident, frame, spot)
+      expect found?.train == first.train and found?.call.station == first.station
+    }
+  }
 }

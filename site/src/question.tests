@@ -9,9 +9,10 @@ with test_tabs
 // gets in at 12, and so reaches Bandra at 18, exactly the gap behind S4.
 const tied = Recipe { trap: :opposite, crowding: :evening, seed: 2 }
 
-test "either answer to a tie is accepted" (side: Bool) {
+test "either answer to a tie is accepted" {
   tab = open_chart(tied)
-  if side { answer(tab, "S4", "Bandra") } else { answer(tab, "S6", "Santacruz") }
+  (train, station) = each(("S4", "Bandra"), ("S6", "Santacruz"))
+  answer(tab, train, station)
   expect tab.is_visible("Read correctly") and tab.is_visible("S4 at Bandra, or S6 at Santacruz")
   expect tab.texts(css(".mark text")) == ["S4 held 16:11", "S6 held 16:11"]
 }
