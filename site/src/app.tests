@@ -1,5 +1,6 @@
 import test_tabs { css, open_tab }
-import ./trainee { answer }
+import ./generator { Recipe }
+import ./trainee { answer, answer_nobody, open_chart }
 
 with test_tabs
 
@@ -71,4 +72,21 @@ test "naming the train that crosses the late line is misreading the opposite tra
   answer(tab, "S2", "Khar Road")
   expect tab.is_visible("Opposite track read as a conflict")
   expect tab.is_visible("S2 slopes the other way, so it's on the Up track and passes S3 freely.")
+}
+
+test "the page fits a phone, where the replay comes before the chart" {
+  tab = open_chart(Recipe { trap: :spacing, crowding: :crush, seed: 1 })
+  tab.resize(360, 740)
+  expect not tab.overflows_horizontally(css("html"))
+  expect tab.bounding_box(css(".chart")).y < tab.bounding_box(css("figure")).y
+  answer_nobody(tab)
+  expect not tab.overflows_horizontally(css("html"))
+  expect tab.bounding_box(css("figure.yours")).y < tab.bounding_box(css(".chart")).y
+}
+
+test "on a wide screen, the strips are level with the chart" {
+  tab = open_tab("/")
+  answer_nobody(tab)
+  (chart, strip) = (tab.bounding_box(css(".chart")), tab.bounding_box(css("figure.truth > svg")))
+  expect (chart.y - strip.y).abs() < 1.0 and (chart.height - strip.height).abs() < 1.0
 }

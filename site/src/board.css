@@ -49,4 +49,8 @@ h3 { font-size: 1.05rem; }
 @media (width < 760px) {
   .board { grid-template: none / repeat(2, minmax(0, 1fr)); }
   .paper { grid-column: span 2; }
+
+  /* The replay comes first, so that it doesn't play out of sight, and its controls stay next to it. */
+  .answered .paper { order: 1; }
+  .answered .paper > :global(.controls) { order: -1; padding-block: 0.5rem 0; }
 }

@@ -29,6 +29,7 @@ pub view Board(exercise: Exercise, attempt: Attempt?) {
 
   <section
     class="board"
+    class.answered={attempt is not none}
     aria-label="The chart and the track"
     on.mount={playback.autoplay(@film.start, @film.stops)}
   >

@@ -23,7 +23,7 @@ test "each line is drawn through its train's times" {
   ]
   expect corners(tab, "[data-train=S2] .booked")[..3] == [(10.0, 7.0), (12.0, 6.0), (13.0, 6.0)]
   expect corners(tab, ".late-line polyline")[5..8] == [(13.0, 3.0), (18.0, 3.0), (20.0, 4.0)]
-  expect tab.texts(css(".late-line text")) == ["+4 min"]
+  expect tab.texts(css(".chart .delay")) == ["+4 min"]
 }
 
 test "pointing names a call, and clicking chooses it" {

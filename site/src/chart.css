@@ -28,10 +28,11 @@ polyline {
 .train.late { color: var(--late); }
 .train .booked { stroke: currentColor; stroke-width: 1.8; }
 .train.late .booked { stroke-dasharray: 1 5; }
+.train.faded .booked { opacity: 0.35; }
 .train circle { fill: currentColor; }
 
 .name,
-.late-line text {
+.delay {
   fill: currentColor;
   font-weight: 700;
   paint-order: stroke;
@@ -40,13 +41,17 @@ polyline {
 }
 
 .gap-band { fill: var(--band); }
-.late-line { color: var(--late); }
-.late-line polyline { stroke: currentColor; stroke-width: 3.2; }
-.late-line .flat { stroke: currentColor; stroke-linecap: round; stroke-width: 6; }
+.late-line, .delay { color: var(--late); }
+.late-line polyline { stroke: currentColor; stroke-width: 4; }
+.late-line .flat { stroke: currentColor; stroke-linecap: round; stroke-width: 6.5; }
+
+@media (760px <= width < 1050px) {
+  .chart { font-size: 14px; }
+}
 
 @media (width < 760px) {
   .chart { font-size: 10.5px; }
   .train .booked { stroke-width: 1.4; }
-  .late-line polyline { stroke-width: 2.4; }
+  .late-line polyline { stroke-width: 3; }
   .late-line .flat { stroke-width: 5; }
 }

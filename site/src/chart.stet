@@ -5,7 +5,8 @@ import ./incident { Incident }
 import ./path { Path }
 import ./railway { Station, Train }
 
-// `children` are drawn over the lines. Once `is_revealed`, the chart holds back none of its help.
+// `children` are drawn over the lines. Once `is_revealed`, the chart holds back none of its help,
+// and fades the other track.
 pub view Chart(exercise: Exercise, frame: Frame, is_revealed: Bool, children: view(), ...svg) {
   incident = exercise.incident
 
@@ -18,21 +19,23 @@ pub view Chart(exercise: Exercise, frame: Frame, is_revealed: Bool, children: vi
   >
     <Grid exercise={exercise} frame={frame}/>
     if is_revealed or exercise.shades_gap() { <GapBand incident={incident} frame={frame}/> }
+    <LateLine
+      incident={incident}
+      frame={frame}
+      is_whole={is_revealed or exercise.draws_late_line()}
+    />
     for index, train in incident.timetable.trains key index {
       <g
         class="train {train.service.name}"
         class.late={index == incident.late}
+        class.faded={is_revealed and train.track != incident.booked_train().track}
         data-train={exercise.name(index)}
       >
         <polyline class="booked" points={frame.outline(Path.of(train))}/>
         <TrainLabel name={exercise.name(index)} train={train} frame={frame}/>
       </g>
     }
-    <LateLine
-      incident={incident}
-      frame={frame}
-      is_whole={is_revealed or exercise.draws_late_line()}
-    />
+    <DelayLabel incident={incident} frame={frame}/>
     children()
   </svg>
 }
@@ -43,7 +46,7 @@ view Grid(exercise: Exercise, frame: Frame) {
       x = frame.column(minute)
       <line class.major={minute % 5 == 0} x1={x} x2={x} y1={frame.top()} y2={frame.bottom()}/>
       if minute % (if frame.is_narrow { 10 } else { 5 }) == 0 {
-        <text class="time" x={x} y="16">{exercise.clock(minute)}</text>
+        <text class="time" x={x} y="13">{exercise.clock(minute)}</text>
       }
     }
     for station in Station.all {
@@ -62,7 +65,7 @@ view TrainLabel(name: Str, train: Train, frame: Frame) {
   (x, y) = (frame.column(start.arrive), frame.row(start.station))
 
   <circle cx={x} cy={y} r="3"/>
-  <text class="name" x={x} y={y - 13.0 * path.heading(train.track)}>{name}</text>
+  <text class="name" x={x} y={y - 15.0 * path.heading(train.track)}>{name}</text>
 }
 
 // A line that reaches a station inside this band is too close behind the late train.
@@ -77,6 +80,7 @@ view GapBand(incident: Incident, frame: Frame) {
   />
 }
 
+// This goes under the other lines, since one of them may run exactly along it.
 view LateLine(incident: Incident, frame: Frame, is_whole: Bool) {
   late = incident.late_train()
   stop = incident.booked_stop()
@@ -87,10 +91,15 @@ view LateLine(incident: Incident, frame: Frame, is_whole: Bool) {
   <g class="late-line">
     <polyline points={frame.outline(line)}/>
     <line class="flat" x1={from} x2={to} y1={y} y2={y}/>
-    <text x={(from + to) / 2.0} y={y - 13.0 * path.heading(late.track)}>
-      "+{incident.minutes} min"
-    </text>
   </g>
+}
+
+view DelayLabel(incident: Incident, frame: Frame) {
+  stop = incident.booked_stop()
+  x = frame.x(F64(stop.leave) + F64(incident.minutes) / 2.0)
+  y = frame.row(stop.station) - 13.0 * path.heading(incident.booked_train().track)
+
+  <text class="delay" x={x} y={y}>"+{incident.minutes} min"</text>
 }
 
 // The booked times in words, so that the chart can be answered without seeing it.

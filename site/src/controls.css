@@ -3,3 +3,7 @@
 
 /* The thumb's middle stops half its width short of each end, so the track overhangs by that much. */
 input { display: block; width: calc(100% + 16px); max-width: none; margin: 0 -8px; }
+
+@media (width < 1000px) {
+  .rewind { display: none; }
+}

@@ -15,7 +15,7 @@ pub view Controls(exercise: Exercise, frame: Frame, film: Replay) {
     <div class="buttons" style.width="{percent(frame, frame.left())}%">
       <button
         type="button"
-        class="ghost icon wide-only"
+        class="ghost icon rewind"
         aria-label="Replay from the start"
         on.click={playback.play(film.start, film.stops)}
       >

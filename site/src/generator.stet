@@ -140,10 +140,16 @@ fn has_twist(incident: Incident, twist: Twist) -> Bool {
 fn sets_trap(incident: Incident, trap: Misreading) -> Bool {
   firsts = incident.first_conflicts()
   match trap {
-    :flat => firsts.any(first => verdict.is_on_the_flat(incident, first))
+    :flat =>
+      has_far_to_go(incident) and firsts.any(first => verdict.is_on_the_flat(incident, first))
     :opposite => passes_another_before(incident, firsts.first()?.minute else last_minute)
     :spacing => not firsts.is_empty() and firsts.all(first => verdict.has_daylight(incident, first))
   }
+}
+
+// A train that's taken to be moving needs a couple of stations to move through.
+fn has_far_to_go(incident: Incident) -> Bool {
+  incident.stop + 2 < incident.booked_train().calls.size
 }
 
 // Whether the late train, once it's delayed, shares a station with a train going the other way.

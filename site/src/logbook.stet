@@ -26,7 +26,7 @@ pub view Logbook(kept: Session) {
     data_table.column("number", "Chart"),
     data_table.column("chart", "Traffic", sortable: false),
     data_table.column("trap", "Set to test"),
-    data_table.actions_column("Replay"),
+    data_table.actions_column("Replay", width: 96),
   ]
   live table = data_table.table(
     kept.logbook.map(entry_for),
@@ -48,22 +48,24 @@ pub view Logbook(kept: Session) {
     if kept.logbook.is_empty() {
       <p class="muted">"The charts that you answer are kept here, so that you can replay them."</p>
     } else {
-      <data_table.Table table={@table} label="Answered charts" style.max-height="26rem">
-        view cell(entry, field) {
-          match field {
-            "result" => <span class="result" class.right={entry.is_right}>{entry.result}</span>
-            "number" | "chart" | "trap" => "{@table.cell_text(entry, field)}"
-            else => <button
-              type="button"
-              class="small"
-              aria-label="Replay chart {entry.number}"
-              on.click={drill.review(entry.number)}
-            >
-              "Replay"
-            </button>
+      <div class="entries">
+        <data_table.Table table={@table} label="Answered charts" style.max-height="26rem">
+          view cell(entry, field) {
+            match field {
+              "result" => <span class="result" class.right={entry.is_right}>{entry.result}</span>
+              "number" | "chart" | "trap" => "{@table.cell_text(entry, field)}"
+              else => <button
+                type="button"
+                class="small"
+                aria-label="Replay chart {entry.number}"
+                on.click={drill.review(entry.number)}
+              >
+                "Replay"
+              </button>
+            }
           }
-        }
-      </data_table.Table>
+        </data_table.Table>
+      </div>
     }
   </section>
   <dialog.ConfirmDialog/>

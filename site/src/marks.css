@@ -20,7 +20,7 @@ polyline { fill: none; stroke-linecap: round; stroke-linejoin: round; }
 .knock-on.fast { color: var(--fast); }
 .knock-on.stopping { color: var(--stopping); }
 .knock-on polyline { opacity: 0.8; stroke: currentColor; stroke-dasharray: 5 4; stroke-width: 1.6; }
-.knock-on text { fill: currentColor; }
+.knock-on text { fill: currentColor; paint-order: stroke; stroke: var(--paper); stroke-width: 3; }
 
 .imagined { stroke: var(--yours); stroke-dasharray: 7 5; stroke-width: 2.6; }
 

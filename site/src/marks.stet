@@ -42,8 +42,8 @@ pub view Truth(exercise: Exercise, frame: Frame) {
     <g class="knock-on {train.service.name}">
       <polyline points={frame.outline(Path.of(train))}/>
       <text
-        x={frame.column(end.arrive)}
-        y={frame.row(end.station) + 13.0 * path.heading(train.track)}
+        x={frame.column(end.arrive) + 9.0}
+        y={frame.row(end.station) - 10.0 * path.heading(train.track)}
       >
         "+{touched.minutes}"
       </text>
@@ -67,7 +67,7 @@ pub view Cursor(truth: Scene, frame: Frame, minute: F64) {
           class.late={train.train == truth.late}
           cx={x}
           cy={frame.y(train.place)}
-          r="4.5"
+          r={if frame.is_narrow { 3.0 } else { 4.5 }}
         />
       }
     }

@@ -15,5 +15,5 @@ h1 { color: var(--primary-text); font-size: 1.3rem; line-height: 1.15; }
 ul { display: grid; gap: 0.6rem; margin: 1rem 0; padding: 0; list-style: none; }
 
 @media (width < 760px) {
-  .masthead button { margin-left: auto; padding-inline: 0.2rem; }
+  .masthead button { margin-left: 0; }
 }

@@ -14,8 +14,8 @@ pub view Masthead(standing: Progress) {
       <p>"A controller's drill on Mumbai's Western line"</p>
     </div>
     <Lamps standing={standing}/>
-    <button type="button" class="ghost" on.click={@shows_guide = true}>
-      <Icon name={icons.book_open}/>"How to read it"
+    <button type="button" class="ghost" aria-label="How to read it" on.click={@shows_guide = true}>
+      <Icon name={icons.book_open}/><span class="wide-only">"How to read it"</span>
     </button>
   </header>
   if @shows_guide { <Guide on.close={@shows_guide = false}/> }

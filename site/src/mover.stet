@@ -60,5 +60,5 @@ pub fn Mover.is_waiting(self, minute: F64) -> Bool {
 pub fn Mover.siding_offset(self, place: F64) -> F64 {
   if not @booked.starts_from_siding() { return 0.0 }
   run = (place - path.place_of(@booked.first_call().station)).abs()
-  (1.5 - run * 2.5).clamp(0.0, 1.0)
+  (1.5 - run * 2.0).clamp(0.0, 1.0)
 }

@@ -82,7 +82,10 @@ pub fn Scene.sightings(self, minute: F64) -> List<Sighting> {
 
 fn Scene.state(self, train: Size, minute: F64) -> State {
   if @oncoming == train and @ends == minute { return :head_on }
-  if @movers[train].is_waiting(minute) {
+
+  // A wait may end in the very minute that the replay stops to show it.
+  waits = @movers[train].is_waiting(minute) or @movers[train].is_waiting(minute - 0.02)
+  if waits {
     return if train == @late { :delayed } else { :held }
   }
 

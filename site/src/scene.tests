@@ -50,8 +50,7 @@ test "in truth no train is ever too close, runs a red signal or overlaps another
 test "the strip shows a train as held in the minute of the first conflict" (recipe: Recipe) {
   scene = truth(Exercise(recipe))
   for hold in scene.holds {
-    expect scene.sightings(hold.minute - 0.01).any(
-      train => train.train == hold.train and (train.state == :held or train.siding_offset == 1.0)
-    )
+    expect scene.sightings(hold.minute)
+      .any(train => train.train == hold.train and train.state == :held)
   }
 }

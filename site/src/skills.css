@@ -17,6 +17,7 @@ article {
   background: var(--paper);
 }
 
+h2 { font-size: 1.35rem; }
 article h3 { font-size: 1.15rem; }
 article svg { grid-row: span 3; align-self: center; width: 100%; overflow: visible; }
 footer { display: flex; align-items: center; justify-content: space-between; gap: 0.5rem; }
@@ -49,3 +50,7 @@ text { fill: var(--muted-foreground); font-size: 11px; text-anchor: middle; }
 }
 
 .passed :global(svg) { flex: none; width: 1.6rem; height: 1.6rem; }
+
+@media (width < 760px) {
+  .lamps { order: 1; justify-content: space-between; width: 100%; }
+}

@@ -20,7 +20,6 @@ text { dominant-baseline: central; }
 .unit:not(.running, .too_close) .beam { opacity: 0; }
 
 .unit text { fill: currentColor; paint-order: stroke; stroke: var(--panel); stroke-width: 3; }
-.unit.left text { text-anchor: end; }
 .name { font-weight: 700; }
 .unit .state { fill: #fff; font-size: 10.5px; }
 

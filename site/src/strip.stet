@@ -5,7 +5,7 @@ import ./railway { Station, Track }
 import ./scene { Scene, Sighting }
 
 const lane_offset = 15.0
-const siding_offset = 15.0
+const siding_offset = 40.0
 
 // A wide strip stands alone, and has room for the stations' names.
 pub view Strip(shown: Scene, minute: F64, frame: Frame, is_wide: Bool, label: Str) {
@@ -78,7 +78,7 @@ view Rails(shown: Scene, frame: Frame, lane: Track) {
     (side, bandra) = (x + heading * siding_offset, path.place_of(:bandra))
     <polyline
       class="rail"
-      points="{side},{frame.y(bandra - heading * 0.3)} {side},{frame.y(bandra + heading * 0.2)} {x},{frame.y(bandra + heading * 0.6)}"
+      points="{side},{frame.y(bandra - heading * 0.3)} {side},{frame.y(bandra + heading * 0.25)} {x},{frame.y(bandra + heading * 0.75)}"
     />
   }
 }
@@ -96,7 +96,6 @@ view Unit(frame: Frame, train: Sighting, is_late: Bool) {
   <g
     class="unit {train.service.name} {train.state.name}"
     class.late={is_late}
-    class.left={side < 0.0}
     data-train={train.name}
     transform="translate({x.to_fixed(1)} {frame.y(train.place).to_fixed(1)})"
   >
@@ -105,11 +104,23 @@ view Unit(frame: Frame, train: Sighting, is_late: Bool) {
       <path class="body" d="M-5.5 -12 H5.5 V7 Q5.5 12 0 12 Q-5.5 12 -5.5 7 Z"/>
       <path class="joints" d="M-5.5 -5 H5.5 M-5.5 2 H5.5 M-3 8 H3"/>
     </g>
-    <text class="name" x={side * 11.0} y={if train.state == :running { 0.0 } else { -6.0 }}>
+    <UnitLabel train={train}/>
+  </g>
+}
+
+// A label is on the outer side of its train. The siding has no room there, so its label is ahead.
+view UnitLabel(train: Sighting) {
+  side = path.heading(train.lane)
+  is_in_siding = train.siding_offset > 0.5
+  (x, y) = if is_in_siding { (0.0, side * 27.0) } else { (side * 12.0, 0.0) }
+  anchor: Literal = if is_in_siding { "middle" } else if side < 0.0 { "end" } else { "start" }
+
+  <g text-anchor={anchor}>
+    <text class="name" x={x} y={if train.state == :running { y } else { y - 6.0 }}>
       {train.name}
     </text>
     if train.state != :running {
-      <text class="state" x={side * 11.0} y="7">{train.state.label}</text>
+      <text class="state" x={x} y={y + 7.0}>{train.state.label}</text>
     }
   </g>
 }
