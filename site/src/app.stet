@@ -1,4 +1,5 @@
 import icons { Icon }
+import widgets/toasts
 import ./board { Board }
 import ./debrief { Debrief }
 import ./drill
@@ -24,6 +25,7 @@ view Page() {
     />
     <Skills standing={@standing}/>
     <Logbook kept={drill.current}/>
+    <toasts.ToastList/>
   </main>
 }
 
@@ -40,7 +42,8 @@ view Desk() {
       <p class="consequence muted">
         {wording.consequence(drill.current.progress, attempt.recipe.trap, attempt.verdict)}
       </p>
-      <button class="primary" on.click={drill.next_chart()}>
+      // This appears where Run was, so it ignores the second half of a double click.
+      <button class="primary" on.click={if event.click_count < 2 { drill.next_chart() }}>
         "Next chart"<Icon name={icons.arrow_right}/>
       </button>
     </Debrief>

@@ -1,5 +1,7 @@
+import json
 import test_tabs { css, open_tab }
 import ./generator { Recipe }
+import ./session { Attempt, Session }
 import ./trainee { answer, answer_nobody, open_chart }
 
 with test_tabs
@@ -89,4 +91,63 @@ test "on a wide screen, the strips are level with the chart" {
   answer_nobody(tab)
   (chart, strip) = (tab.bounding_box(css(".chart")), tab.bounding_box(css("figure.truth > svg")))
   expect (chart.y - strip.y).abs() < 1.0 and (chart.height - strip.height).abs() < 1.0
+}
+
+test "a double click on Run doesn't fall through to Next, and skip the replay" {
+  tab = open_tab("/")
+  tab.click("Nobody is held")
+  run_button = tab.bounding_box("Run the trains")
+  tab.double_click("Run the trains")
+  expect tab.bounding_box("Next chart").overlaps(run_button)
+  expect tab.is_visible("A conflict was overlooked")
+    and tab.texts(css(".score")) == ["0 right out of 1"]
+}
+
+test "the drill goes on when the browser's storage is full" {
+  tab = open_tab("/")
+  tab.set_storage_full(true)
+  answer(tab, "F5", "Vile Parle")
+  expect tab.is_visible("Read correctly")
+  tab.click("Next chart")
+  answer_nobody(tab)
+  expect tab.count(css(".logbook .result")) == 2
+}
+
+test "a saved answer that doesn't fit its chart is asked again" {
+  tab = open_tab("/")
+  stale = Attempt {
+    number: 1,
+    recipe: (Session {}).recipe,
+    answer: :held(9, :mahim),
+    verdict: :right,
+  }
+
+  tab.store(:local, "session", json.encode(Session {
+    attempt: stale,
+    answered: 1,
+    logbook: [stale],
+  }))
+
+  tab.reload()
+  tab.click("Replay chart 1")
+  expect tab.is_visible(
+    "That chart was saved by another version of the page, and can't be replayed."
+  )
+  answer(tab, "F5", "Vile Parle")
+  expect tab.is_visible("Read correctly")
+}
+
+test "saved text that can't be read starts the drill afresh" {
+  tab = open_tab("/")
+  tab.store(:local, "session", `{"progress":{"flat":99}}`)
+  tab.reload()
+  expect tab.is_visible("Where does S3 first hold up another train?")
+}
+
+test "clicking at random never breaks the page" {
+  set_time_limit(120s)
+  tab = open_tab("/")
+  tab.set_frame_rate(2)
+  answer_nobody(tab)
+  tab.run_random_steps(80)
 }

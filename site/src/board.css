@@ -44,6 +44,7 @@ h3 { font-size: 1.05rem; }
 .late { --line: 4px solid var(--late); }
 .booked { --line: 2px dotted var(--late); }
 .band { --line: 10px solid var(--band); }
+.as-read { --line: 3px dashed var(--yours); }
 .knocked { --line: 2px dashed var(--muted-foreground); }
 
 @media (width < 760px) {

@@ -38,7 +38,7 @@ pub view Board(exercise: Exercise, attempt: Attempt?) {
         <h3>
           "{exercise.recipe.crowding.title}, {exercise.incident.timetable.trains.size} trains"
         </h3>
-        <Legend exercise={exercise} is_revealed={attempt is not none}/>
+        <Legend exercise={exercise} attempt={attempt}/>
       </header>
       if attempt is some(answered) {
         <MarkedChart exercise={exercise} frame={@frame} film={@film} attempt={answered}/>
@@ -59,23 +59,24 @@ view OpenChart(exercise: Exercise, frame: Frame, film: Replay) {
     picking.pick(exercise.incident, frame, Spot { x: event.x * scale, y: event.y * scale })
   }
 
-  <Chart
-    exercise={exercise}
-    frame={frame}
-    is_revealed={false}
+  // Pointing is a shortcut. The form above the chart gives the same answers from a keyboard.
+  <div
+    role="presentation"
     class.pointing={@pointed is not none}
     on.pointermove={@pointed = if event.touch { none } else { pick_at(event) }}
     on.pointerleave={@pointed = none}
     on.click={if pick_at(event) is some(pick) { drill.choose_call(pick.train, pick.call.station) }}
   >
-    <marks.Cursor truth={film.truth} frame={frame} minute={playback.minute}/>
-    if @pointed is some(pick) {
-      <marks.Pointed exercise={exercise} frame={frame} pick={pick}/>
-    }
-    if drill.drafted_answer is some(answer) {
-      <marks.Chosen exercise={exercise} frame={frame} answer={answer} is_marked={false}/>
-    }
-  </Chart>
+    <Chart exercise={exercise} frame={frame} is_revealed={false}>
+      <marks.Cursor truth={film.truth} frame={frame} minute={playback.minute}/>
+      if @pointed is some(pick) {
+        <marks.Pointed exercise={exercise} frame={frame} pick={pick}/>
+      }
+      if drill.drafted_answer is some(answer) {
+        <marks.Chosen exercise={exercise} frame={frame} answer={answer} is_marked={false}/>
+      }
+    </Chart>
+  </div>
 }
 
 view MarkedChart(exercise: Exercise, frame: Frame, film: Replay, attempt: Attempt) {
@@ -91,7 +92,9 @@ view MarkedChart(exercise: Exercise, frame: Frame, film: Replay, attempt: Attemp
   </Chart>
 }
 
-view Legend(exercise: Exercise, is_revealed: Bool) {
+view Legend(exercise: Exercise, attempt: Attempt?) {
+  is_revealed = attempt is not none
+
   <ul class="legend" aria-label="Key">
     <li class="fast">"Fast"</li>
     <li class="stopping">"Stopping"</li>
@@ -99,5 +102,6 @@ view Legend(exercise: Exercise, is_revealed: Bool) {
     <li class="booked">"As booked"</li>
     if is_revealed or exercise.shades_gap() { <li class="band">"The gap"</li> }
     if is_revealed { <li class="knocked">"Held up"</li> }
+    if attempt?.verdict == :misread(:flat) { <li class="as-read">"As you read it"</li> }
   </ul>
 }

@@ -7,7 +7,7 @@ import ./railway { Station, Train }
 
 // `children` are drawn over the lines. Once `is_revealed`, the chart holds back none of its help,
 // and fades the other track.
-pub view Chart(exercise: Exercise, frame: Frame, is_revealed: Bool, children: view(), ...svg) {
+pub view Chart(exercise: Exercise, frame: Frame, is_revealed: Bool, children: view()) {
   incident = exercise.incident
 
   <svg
@@ -15,7 +15,6 @@ pub view Chart(exercise: Exercise, frame: Frame, is_revealed: Bool, children: vi
     viewBox="0 0 {frame.width()} {frame.height()}"
     role="img"
     aria-label={description(exercise)}
-    ...
   >
     <Grid exercise={exercise} frame={frame}/>
     if is_revealed or exercise.shades_gap() { <GapBand incident={incident} frame={frame}/> }

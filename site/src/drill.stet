@@ -1,12 +1,18 @@
 // The state of the drill, and the steps that change it.
 import storage
+import widgets/toasts
 import ./draft { Draft }
 import ./exercise { Exercise }
 import ./railway { Station }
 import ./session { Attempt, Session }
 import ./verdict { Misreading }
 
-live saved = storage.slot("session", Session {}, on.outside_change: @draft = Draft {})
+live saved = storage.slot(
+  "session",
+  Session {},
+  from_text: session.decode,
+  on.outside_change: @draft = Draft {},
+)
 
 pub var draft = Draft {}
 
@@ -58,7 +64,13 @@ pub fn start_over() {
 }
 
 pub fn review(number: Size) {
-  @reviewed = @current.logbook.first_where(entry => entry.number == number)
+  entry = @current.logbook.first_where(it => it.number == number) else return
+  if not entry.fits_its_chart() {
+    toasts.show("That chart was saved by another version of the page, and can't be replayed.")
+    return
+  }
+
+  @reviewed = entry
   go_to_desk()
 }
 

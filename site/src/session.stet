@@ -21,6 +21,14 @@ pub data Attempt {
 
 Attempt is Json
 
+// Only a chart's recipe is saved, so an answer from another version of the page may not fit it.
+pub fn Attempt.fits_its_chart(self) -> Bool {
+  incident = generator.generate(@recipe)
+  verdict.can_answer(incident, @answer)
+    and verdict.judge(incident, @answer) == @verdict
+    and @others.all(train => train < incident.timetable.trains.size)
+}
+
 pub data Session {
   progress: Progress = Progress {},
   recipe: Recipe = first_recipe,
@@ -34,12 +42,23 @@ pub data Session {
 
 pub Session is Json
 
+// Reads a saved session. If its answer doesn't fit the chart on the desk, that's asked again.
+pub fn decode(text: Str) -> Session? {
+  var saved = try json.try_decode<Session>(text)
+  if saved.attempt is some(attempt)
+      and not (attempt.recipe == saved.recipe and attempt.fits_its_chart()) {
+    saved.attempt = none
+  }
+
+  saved
+}
+
 // Records an answer, if it's to the chart on the desk. Another tab may have moved on from that.
 pub fn Session.record(
   edit self,
   recipe: Recipe,
   answer: Answer,
-  verdict: Verdict,
+  outcome: Verdict,
   others: [Size] = [],
 ) {
   // A chart counts once, so nobody can climb by answering again after seeing the truth.
@@ -48,9 +67,9 @@ pub fn Session.record(
 
   if @attempt is not none or recipe != @recipe { return }
   @answered += 1
-  if verdict == :right { @right += 1 }
-  @progress.learn(recipe.trap, verdict)
-  attempt = Attempt { number: @answered, recipe, answer, others: others.list(), verdict }
+  if outcome == :right { @right += 1 }
+  @progress.learn(recipe.trap, outcome)
+  attempt = Attempt { number: @answered, recipe, answer, others: others.list(), verdict: outcome }
   @attempt = attempt
   @logbook.insert(0, attempt)
   @logbook.truncate(logbook_size)
