@@ -42,8 +42,7 @@ view Desk() {
       <p class="consequence muted">
         {wording.consequence(drill.current.progress, attempt.recipe.trap, attempt.verdict)}
       </p>
-      // This appears where Run was, so it ignores the second half of a double click.
-      <button class="primary" on.click={if event.click_count < 2 { drill.next_chart() }}>
+      <button class="primary" on.click={drill.next_chart()}>
         "Next chart"<Icon name={icons.arrow_right}/>
       </button>
     </Debrief>

@@ -1,8 +1,8 @@
 import json
-import test_tabs { css, open_tab }
+import test_tabs { css, open_tab, wait }
 import ./generator { Recipe }
 import ./session { Attempt, Session }
-import ./trainee { answer, answer_nobody, open_chart }
+import ./trainee { answer, answer_nobody, move_on, open_chart }
 
 with test_tabs
 
@@ -40,7 +40,7 @@ test "a reload gives no second try, and the next chart starts with an empty answ
   answer(tab, "F5", "Vile Parle")
   tab.reload()
   expect tab.is_visible("Read correctly") and not tab.is_visible("Run the trains")
-  tab.click("Next chart")
+  move_on(tab)
   expect tab.is_disabled("Run the trains") and tab.value("Train") == ""
 }
 
@@ -49,7 +49,7 @@ test "a second tab follows the first, and drops its half-made answer" {
   second.click("Nobody is held")
   answer(first, "F5", "Vile Parle")
   expect second.is_visible("Read correctly")
-  first.click("Next chart")
+  move_on(first)
   expect second.is_disabled("Run the trains")
 }
 
@@ -58,7 +58,7 @@ test "a right answer is confirmed with its minute, and takes the focus" {
   answer(tab, "F5", "Vile Parle")
   expect tab.is_focused(css("h2", text: "Read correctly")) and tab.count(css(".correction")) == 0
   expect tab.is_visible("F5 is due at Vile Parle at 12:28, 1 minute after S3 leaves.")
-  tab.click("Next chart")
+  move_on(tab)
   expect tab.is_focused(css("#prompt"))
 }
 
@@ -96,9 +96,9 @@ test "on a wide screen, the strips are level with the chart" {
 test "a double click on Run doesn't fall through to Next, and skip the replay" {
   tab = open_tab("/")
   tab.click("Nobody is held")
-  run_button = tab.bounding_box("Run the trains")
-  tab.double_click("Run the trains")
-  expect tab.bounding_box("Next chart").overlaps(run_button)
+  tab.click("Run the trains")
+  wait(150ms)
+  tab.click("Next chart")
   expect tab.is_visible("A conflict was overlooked")
     and tab.texts(css(".score")) == ["0 right out of 1"]
 }
@@ -108,7 +108,7 @@ test "the drill goes on when the browser's storage is full" {
   tab.set_storage_full(true)
   answer(tab, "F5", "Vile Parle")
   expect tab.is_visible("Read correctly")
-  tab.click("Next chart")
+  move_on(tab)
   answer_nobody(tab)
   expect tab.count(css(".logbook .result")) == 2
 }

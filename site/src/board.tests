@@ -51,3 +51,27 @@ test "the truth, the gap and the held train's new line are drawn only after the 
   band = corners(tab, ".gap-band")
   expect band.first() == (18.0, 3.0) and band.last() == (21.0, 3.0) and band.has((32.0, 7.0))
 }
+
+// An attribute of a drawn shape, to the nearest unit.
+fn number(tab: BrowserTab, target: Str, name: Str) -> Int? {
+  value = try (try tab.attribute(target, name)).to_float()
+  value.round().to_int()
+}
+
+test "the axes are labeled where their minutes and stations are" {
+  tab = open_tab("/")
+  expect tab.texts(css(".chart .time")) == List.filled_by(9, i => "12:{(i * 5).zero_pad(2)}")
+  expect number(tab, css(".chart .time", text: "12:10"), "x") == 104 + 189
+  expect number(tab, css(".chart .station", text: "Bandra"), "y") == 46 + 3 * 52
+}
+
+test "the heavy flat covers the delay, and each ring is on its call" {
+  tab = open_tab("/")
+  answer(tab, "F7", "Mahim")
+
+  // Minutes 14, 18, 28 and 29 are at 369, 444, 633 and 652.
+  expect ["x1", "x2", "y1"].map(name => number(tab, css(".late-line .flat"), name) else 0)
+    == [369, 444, 202]
+  expect ["cx", "cy"].map(name => number(tab, css(".mark.truth circle"), name) else 0) == [633, 358]
+  expect ["cx", "cy"].map(name => number(tab, css(".mark.yours circle"), name) else 0) == [652, 150]
+}

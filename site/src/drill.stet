@@ -44,9 +44,18 @@ pub fn submit() {
   outcome = verdict.judge(@shown.incident, answer)
   @saved.change(it => it.record(answered, answer, outcome, others: others))
   go_to_desk()
+  outlast_double_click()
+}
+
+// Next appears where Run was, so the second half of a double click would skip the replay.
+action outlast_double_click() {
+  restart if running
+
+  await sleep(400ms)
 }
 
 pub fn next_chart() {
+  if outlast_double_click.running { return }
   seed = new_seed()
   @saved.change(it => it.advance(seed))
   open_question()

@@ -1,5 +1,5 @@
 import test_tabs { BrowserTab, css, open_tab }
-import ./trainee { answer, answer_rightly }
+import ./trainee { answer, answer_rightly, move_on }
 
 with test_tabs
 
@@ -7,9 +7,9 @@ with test_tabs
 fn after_two_charts() -> BrowserTab {
   tab = open_tab("/")
   answer(tab, "F5", "Andheri")
-  tab.click("Next chart")
+  move_on(tab)
   answer_rightly(tab)
-  tab.click("Next chart")
+  move_on(tab)
   tab
 }
 

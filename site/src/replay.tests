@@ -1,5 +1,6 @@
 import test_tabs { BrowserTab, css, open_tab, wait }
-import ./trainee { answer }
+import ./generator { Recipe }
+import ./trainee { answer, move_on, open_chart }
 
 with test_tabs
 
@@ -77,7 +78,7 @@ test "moving on in the middle of a replay doesn't run the next chart past its de
   tab = open()
   answer(tab, "F5", "Vile Parle")
   wait(2s)
-  tab.click("Next chart")
+  move_on(tab)
   wait(30s)
   expect tab.attribute("Time", "max") == tab.value("Time")
   expect tab.texts(css(".so-far .state")) == ["delayed"]
@@ -88,4 +89,29 @@ test "with reduced motion, the replay opens at the first hold" {
   tab.set_reduced_motion(true)
   answer(tab, "F5", "Vile Parle")
   expect clocks(tab) == ["12:28", "12:28"] and tab.is_visible("Play")
+}
+
+test "the cursor's dots, the signals and the ring follow the truth" {
+  tab = open()
+  answer(tab, "F5", "Vile Parle")
+
+  // S3 has just left Bandra, and S2 is at Khar Road, having left Santacruz at 16.
+  tab.type("Time", "18.5")
+  expect tab.attribute(css(".cursor .late"), "cy") == "215"
+  expect tab.count(css("figure.truth .signal.red")) == 2
+    and tab.count(css("figure.truth .ring")) == 0
+  expect tab.attribute(css("figure.truth .signal.red[cx='4.5']"), "cy")?.starts_with("186.9")
+    == true
+  tab.type("Time", "28")
+  expect tab.attribute(css("figure.truth .ring"), "cy") == "358"
+}
+
+test "a flat line read as movement replays as a train that rolls on while in truth it stands" {
+  // F1 stands at Bandra from 6 until 14, and F3 is due there at 13.
+  tab = open_chart(Recipe { trap: :flat, crowding: :dawn, seed: 2 })
+  answer(tab, "F3", "Santacruz")
+  tab.type("Time", "13")
+  expect position(tab, "yours", "F1") == "translate(15.0 306.0)"
+  expect position(tab, "truth", "F1") == "translate(15.0 202.0)"
+  expect tab.texts(css("figure.truth .state")) == ["delayed", "held"]
 }

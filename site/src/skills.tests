@@ -1,5 +1,5 @@
 import test_tabs { BrowserTab, css, open_tab }
-import ./trainee { answer, answer_nobody, answer_rightly }
+import ./trainee { answer, answer_nobody, answer_rightly, move_on }
 
 with test_tabs
 
@@ -12,7 +12,7 @@ test "a misreading thins the next chart, which is named for it and shades the ga
   expect lit_lamps(tab) == [1, 1, 1] and tab.count(css(".practising")) == 0
   answer(tab, "S2", "Khar Road")
   expect tab.is_visible("Opposite tracks next, with 3 trains") and lit_lamps(tab) == [1, 0, 1]
-  tab.click("Next chart")
+  move_on(tab)
   expect tab.has_text(css(".practising"), "Opposite tracks")
   expect tab.count(css(".chart .train")) == 3 and tab.count(css(".gap-band")) == 1
 }
@@ -50,7 +50,7 @@ test "nine right answers pass the drill, and the last three charts leave the lat
     before = tab.attribute(css(".late-line polyline"), "points")
     answer_rightly(tab)
     expect (tab.attribute(css(".late-line polyline"), "points") != before) == (trains == 11)
-    tab.click("Next chart")
+    move_on(tab)
   }
 
   expect tab.has_text(css(".passed"), "with 9 of 9 charts right")

@@ -9,7 +9,7 @@
 //     F7        27     28       29     30-31   32     33         34          35
 //     S2        30     27-28    24-25  21-22   18-19  15-16      12-13       10
 import json
-import test_tabs { BrowserTab, css, open_tab }
+import test_tabs { BrowserTab, css, open_tab, wait }
 import ./exercise { Exercise }
 import ./generator { Recipe }
 import ./session { Session }
@@ -56,4 +56,9 @@ pub fn open_chart(recipe: Recipe) -> BrowserTab {
   tab.store(:local, "session", json.encode(Session { recipe }))
   tab.reload()
   tab
+}
+
+pub fn move_on(tab: BrowserTab) {
+  wait(500ms)
+  tab.click("Next chart")
 }
