@@ -2,7 +2,7 @@ import json
 import test_tabs { css, open_tab, wait }
 import ./generator { Recipe }
 import ./session { Attempt, Session }
-import ./trainee { answer, answer_nobody, move_on, open_chart }
+import ./trainee { answer, answer_nobody, headline, move_on, open_chart }
 
 with test_tabs
 
@@ -39,7 +39,7 @@ test "a reload gives no second try, and the next chart starts with an empty answ
   tab = open_tab("/")
   answer(tab, "F5", "Vile Parle")
   tab.reload()
-  expect tab.is_visible("Read correctly") and not tab.is_visible("Run the trains")
+  expect headline(tab) == "Read correctly" and not tab.is_visible("Run the trains")
   move_on(tab)
   expect tab.is_disabled("Run the trains") and tab.value("Train") == ""
 }
@@ -48,7 +48,7 @@ test "a second tab follows the first, and drops its half-made answer" {
   (first, second) = (open_tab("/"), open_tab("/"))
   second.click("Nobody is held")
   answer(first, "F5", "Vile Parle")
-  expect second.is_visible("Read correctly")
+  expect headline(second) == "Read correctly"
   move_on(first)
   expect second.is_disabled("Run the trains")
 }
@@ -65,14 +65,14 @@ test "a right answer is confirmed with its minute, and takes the focus" {
 test "naming the place where the lines meet is forgetting the spacing" {
   tab = open_tab("/")
   answer(tab, "F5", "Andheri")
-  expect tab.is_visible("Spacing forgotten")
+  expect headline(tab) == "Spacing forgotten"
   expect tab.texts(css("figcaption")) == ["F5 at Andheri", "F5 at Vile Parle"]
 }
 
 test "naming the train that crosses the late line is misreading the opposite track" {
   tab = open_tab("/")
   answer(tab, "S2", "Khar Road")
-  expect tab.is_visible("Opposite track read as a conflict")
+  expect headline(tab) == "Opposite track read as a conflict"
   expect tab.is_visible("S2 slopes the other way, so it's on the Up track and passes S3 freely.")
 }
 
@@ -99,7 +99,7 @@ test "a double click on Run doesn't fall through to Next, and skip the replay" {
   tab.click("Run the trains")
   wait(150ms)
   tab.click("Next chart")
-  expect tab.is_visible("A conflict was overlooked")
+  expect headline(tab) == "A conflict was overlooked"
     and tab.texts(css(".score")) == ["0 right out of 1"]
 }
 
@@ -107,7 +107,7 @@ test "the drill goes on when the browser's storage is full" {
   tab = open_tab("/")
   tab.set_storage_full(true)
   answer(tab, "F5", "Vile Parle")
-  expect tab.is_visible("Read correctly")
+  expect headline(tab) == "Read correctly"
   move_on(tab)
   answer_nobody(tab)
   expect tab.count(css(".logbook .result")) == 2
@@ -134,7 +134,7 @@ test "a saved answer that doesn't fit its chart is asked again" {
     "That chart was saved by another version of the page, and can't be replayed."
   )
   answer(tab, "F5", "Vile Parle")
-  expect tab.is_visible("Read correctly")
+  expect headline(tab) == "Read correctly"
 }
 
 test "saved text that can't be read starts the drill afresh" {

@@ -1,5 +1,5 @@
 import test_tabs { BrowserTab, css, open_tab }
-import ./trainee { answer, click_at, point_at }
+import ./trainee { answer, click_at, headline, point_at }
 
 with test_tabs
 
@@ -37,7 +37,7 @@ test "pointing names a call, and clicking chooses it" {
   // A click on empty paper leaves the answer alone.
   click_at(tab, 38.0, 1.0)
   tab.click("Run the trains")
-  expect tab.is_visible("Read correctly")
+  expect headline(tab) == "Read correctly"
 }
 
 test "the truth, the gap and the held train's new line are drawn only after the answer" {

@@ -1,6 +1,6 @@
 import test_tabs { css, open_tab }
 import ./generator { Recipe }
-import ./trainee { answer, answer_nobody, open_chart }
+import ./trainee { answer, answer_nobody, headline, open_chart }
 
 with test_tabs
 
@@ -13,7 +13,7 @@ test "either answer to a tie is accepted" {
   tab = open_chart(tied)
   (train, station) = each(("S4", "Bandra"), ("S6", "Santacruz"))
   answer(tab, train, station)
-  expect tab.is_visible("Read correctly") and tab.is_visible("S4 at Bandra, or S6 at Santacruz")
+  expect headline(tab) == "Read correctly" and tab.is_visible("S4 at Bandra, or S6 at Santacruz")
   expect tab.texts(css(".mark text")) == ["S4 held 16:11", "S6 held 16:11"]
 }
 
@@ -31,7 +31,7 @@ test "a wrong guess at the others is pointed out, and doesn't spoil a right answ
   tab.click("Also S3")
   tab.click("Also S6")
   answer(tab, "S4", "Bandra")
-  expect tab.is_visible("Read correctly")
+  expect headline(tab) == "Read correctly"
   expect tab.texts(css(".foresight")) == ["You missed S6. It doesn't reach S3."]
 }
 
@@ -45,7 +45,7 @@ test "a thin chart doesn't ask" {
 test "a delay that's absorbed is answered with nobody, however many lines it crosses" {
   tab = open_chart(Recipe { trap: :opposite, crowding: :evening, seed: 9 })
   answer_nobody(tab)
-  expect tab.is_visible("Read correctly") and tab.count(css(".mark, .knock-on, .spread")) == 0
+  expect headline(tab) == "Read correctly" and tab.count(css(".mark, .knock-on, .spread")) == 0
   expect tab.is_visible(
     "Nobody is held. Every train behind F3 stays at least 4 minutes clear of it."
   )

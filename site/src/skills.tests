@@ -1,5 +1,5 @@
 import test_tabs { BrowserTab, css, open_tab }
-import ./trainee { answer, answer_nobody, answer_rightly, move_on }
+import ./trainee { answer, answer_nobody, answer_rightly, headline, move_on }
 
 with test_tabs
 
@@ -39,7 +39,7 @@ test "choosing a practice drops a half-made answer, and its chart catches its mi
   tab.click("Practise Flat lines")
   expect tab.value("Train") == ""
   answer_nobody(tab)
-  expect tab.is_visible("Flat line read as movement") and tab.count(css(".imagined")) == 1
+  expect headline(tab) == "Flat line read as movement" and tab.count(css(".imagined")) == 1
 }
 
 test "nine right answers pass the drill, and the last three charts leave the late line undrawn" {

@@ -62,3 +62,6 @@ pub fn move_on(tab: BrowserTab) {
   wait(500ms)
   tab.click("Next chart")
 }
+
+// The heading over the chart. The logbook repeats a verdict, so seeing its words isn't enough.
+pub fn headline(tab: BrowserTab) -> Text { tab.texts(css("#desk h2")).join("") }
