@@ -52,8 +52,8 @@ thinking, so any other wrong answer is explained, and leaves your levels alone.
 - An answer is marked right exactly when it names one of those, or says nobody when there are none.
   It's marked as the opposite track exactly when it names a train on that track.
 - After the delay, the times that the trains really keep still leave the gap at every station.
-- A misreading sets its skill to fewer trains than the chart's own skill had, unless it's at the
-  thinnest. A right answer sets its skill to more, or masters it. A wrong answer never moves you up,
+- After a misreading, that skill's level has fewer trains than the level you were answering at, or is
+  the thinnest. After a right answer it has more, or is mastered. A wrong answer never moves you up,
   and only a right answer at the most crowded level masters a skill.
 - A second answer to a chart that has been answered, or to one that's no longer on the desk, changes
   nothing.
