@@ -5,7 +5,7 @@ import ./incident { Conflict, Incident }
 import ./railway { Service, Station, Track, Train }
 import ./running
 import ./timetable { Timetable }
-import ./verdict { Misreading }
+import ./verdict { Answer, Misreading }
 
 // Every chart fits in one hour of the clock, with room for the last train to run off the strip.
 pub const last_minute = 54
@@ -143,8 +143,16 @@ fn sets_trap(incident: Incident, trap: Misreading) -> Bool {
     :flat =>
       has_far_to_go(incident) and firsts.any(first => verdict.is_on_the_flat(incident, first))
     :opposite => passes_another_before(incident, firsts.first()?.minute else last_minute)
-    :spacing => not firsts.is_empty() and firsts.all(first => verdict.has_daylight(incident, first))
+    :spacing =>
+      firsts.all(first => verdict.has_daylight(incident, first)) and can_show_spacing(incident)
   }
+}
+
+// Whether some answer would be recognized as having left out the gap.
+fn can_show_spacing(incident: Incident) -> Bool {
+  answers = incident.conflicts().map(conflict => Answer.held(conflict.train, conflict.station))
+    + [Answer.nobody]
+  answers.any(answer => verdict.judge(incident, answer) == :misread(:spacing))
 }
 
 // A train that's taken to be moving needs a couple of stations to move through.

@@ -1,5 +1,3 @@
-import ./verdict { Answer }
-
 // A slow model that shares no rule with the code. It steps through the minutes with a clock for
 // each platform, and stops at the first minute in which a train finds its platform closed.
 fn first_holds_by_the_minute(incident: Incident) -> List<Conflict> {
@@ -89,4 +87,11 @@ test "the charts include ties, delays that hold nobody, and both tracks" {
   expect incidents.any(incident => incident.first_conflicts().size > 1)
   expect incidents.any(incident => incident.first_conflicts().is_empty())
   expect Track.all.all(track => incidents.any(incident => incident.booked_train().track == track))
+}
+
+// This once gave parallel lines, and a later train from the siding that touched the late line, so
+// that no answer counted as forgetting the gap.
+test "a spacing chart with a train from the siding can still show that misreading" {
+  incident = generate(Recipe { trap: :spacing, crowding: :evening, seed: 1355 })
+  expect all_answers(incident).any(answer => verdict.judge(incident, answer) == :misread(:spacing))
 }
