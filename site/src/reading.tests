@@ -61,3 +61,24 @@ test "every answer can be replayed, and ends with its train stopped" (recipe: Re
     }
   }
 }
+
+test "a train that rolls on is first caught inside the chart's gap at the named station" (
+  recipe: Recipe,
+) {
+  exercise = Exercise(Recipe { ..recipe, trap: :flat })
+  incident = exercise.incident
+  for train in exercise.other_trains() {
+    for call in incident.timetable.trains[train].calls {
+      answer = Answer.held(train, call.station)
+      if verdict.judge(incident, answer) != :misread(:flat) { continue }
+      rolling = replay(exercise, answer, :misread(:flat)).movers[incident.late].actual
+      caught = incident.timetable.trains[train].calls.first_where(behind => {
+        rolling.call_at(behind.station) is some(ahead)
+          and behind.arrive - ahead.leave < incident.timetable.gap
+      })
+
+      expect caught == call
+      expect rolling.call_at(call.station)?.leave == call.arrive - (incident.timetable.gap - 1)
+    }
+  }
+}

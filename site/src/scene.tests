@@ -54,3 +54,18 @@ test "the strip shows a train as held in the minute of the first conflict" (reci
       .any(train => train.train == hold.train and train.state == :held)
   }
 }
+
+test "a signal is red from each arrival until a minute before the chart's gap ends" (
+  recipe: Recipe,
+) {
+  exercise = Exercise(recipe)
+  (scene, gap) = (truth(exercise), exercise.incident.timetable.gap)
+  for train in running.actual_trains(exercise.incident) {
+    for call in train.calls {
+      clears = F64(call.leave + gap - 1)
+      expect [F64(call.arrive) - 0.25, F64(call.arrive), clears - 0.25, clears].map(
+        minute => scene.is_red(train.track, call.station, minute)
+      ) == [false, true, true, false]
+    }
+  }
+}

@@ -1,0 +1,52 @@
+// Reads a drawing back as a trainee would, by the labels on the chart's axes. It shares nothing with
+// the code that draws it.
+import test_tabs { BrowserTab, css }
+import ./railway { Station, Track }
+
+pub data Axes { tab: BrowserTab, left: F64, per_minute: F64, top: F64, per_row: F64 }
+
+pub fn axes_of(tab: BrowserTab) -> Axes {
+  hour = tab.texts(css(".chart .time"))[0].cut(':').0
+  left = number(tab, css(".chart .time", text: "{hour}:00"), "x")
+  top = number(tab, css(".chart .station", text: "Dadar"), "y")
+  Axes {
+    tab,
+    left,
+    per_minute: (number(tab, css(".chart .time", text: "{hour}:10"), "x") - left) / 10.0,
+    top,
+    per_row: (number(tab, css(".chart .station", text: "Andheri"), "y") - top) / 7.0,
+  }
+}
+
+pub fn number(tab: BrowserTab, target: Str, name: Str) -> F64 {
+  tab.attribute(target, name)?.to_float() else panic("{target} has no {name}.")
+}
+
+// A point as a minute and a row, each to a tenth. Dadar is row 0, and Andheri is row 7.
+pub fn Axes.at(self, x: F64, y: F64) -> (F64, F64) {
+  (tenths((x - @left) / @per_minute), tenths((y - @top) / @per_row))
+}
+
+fn tenths(value: F64) -> F64 { (value * 10.0).round() / 10.0 }
+
+pub fn Axes.corners(self, selector: Str) -> List<(F64, F64)> {
+  points = @tab.attribute(css(selector), "points") else panic("{selector} has no points.")
+  points.split(' ').list().map(point => {
+    (x, y) = point.cut(',')
+    @at(x.to_float() else panic("It has no x."), y?.to_float() else panic("It has no y."))
+  })
+}
+
+// A strip's red signals, by the track that each stands beside and the station that it's nearest.
+pub fn Axes.red_signals(self, strip: Str) -> List<(Track, Station)> {
+  var red = List<(Track, Station)>()
+  for nth in 1..=@tab.count(css("figure.{strip} .signal")) {
+    signal = css("figure.{strip} > svg > .signal.red:nth-of-type({nth})")
+    if @tab.count(signal) == 0 { continue }
+    track = if number(@tab, signal, "cx") > 0.0 { Track.down } else { Track.up }
+    row = @at(0.0, number(@tab, signal, "cy")).1
+    red.push((track, Station.all[row.round().to_int_clamped(0, 7)]))
+  }
+
+  red
+}
