@@ -50,3 +50,26 @@ pub fn Axes.red_signals(self, strip: Str) -> List<(Track, Station)> {
 
   red
 }
+
+// Where a circle or a text is.
+pub fn Axes.center(self, selector: Str) -> (F64, F64) {
+  @at(number(@tab, css(selector), "cx"), number(@tab, css(selector), "cy"))
+}
+
+pub fn Axes.anchor(self, target: Str) -> (F64, F64) {
+  @at(number(@tab, target, "x"), number(@tab, target, "y"))
+}
+
+pub fn Axes.ends(self, selector: Str) -> List<(F64, F64)> {
+  ["1", "2"].map(end => {
+    @at(number(@tab, css(selector), "x{end}"), number(@tab, css(selector), "y{end}"))
+  })
+}
+
+// Which of these classes an element has.
+pub fn classes(tab: BrowserTab, selector: Str, names: [Str]) -> List<Text> {
+  all = tab.attribute(css(selector), "class") else ""
+  names.filter(name => all.words().any(word => word == name)).map(name => "{name}")
+}
+
+pub fn spot(minute: Int, station: Station) -> (F64, F64) { (F64(minute), F64(Int(station))) }

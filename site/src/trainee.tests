@@ -9,7 +9,7 @@
 //     F7        27     28       29     30-31   32     33         34          35
 //     S2        30     27-28    24-25  21-22   18-19  15-16      12-13       10
 import json
-import test_tabs { BrowserTab, css, open_tab, wait }
+import test_tabs { BrowserTab, css, open_blank_tab, wait }
 import ./exercise { Exercise }
 import ./generator { Recipe }
 import ./session { Session }
@@ -51,10 +51,11 @@ pub fn answer_nobody(tab: BrowserTab) {
 }
 
 // Opens the page with this chart on the desk.
-pub fn open_chart(recipe: Recipe) -> BrowserTab {
-  tab = open_tab("/")
+pub fn open_chart(recipe: Recipe, width: Int = 1280) -> BrowserTab {
+  tab = open_blank_tab()
+  tab.resize(width, 800)
   tab.store(:local, "session", json.encode(Session { recipe }))
-  tab.reload()
+  tab.visit("/")
   tab
 }
 
