@@ -54,9 +54,14 @@ pub fn answer_nobody(tab: BrowserTab) {
 pub fn open_chart(recipe: Recipe, width: Int = 1280) -> BrowserTab {
   tab = open_blank_tab()
   tab.resize(width, 800)
-  tab.store(:local, "session", json.encode(Session { recipe }))
+  put_on_desk(tab, recipe)
   tab.visit("/")
   tab
+}
+
+// An open page hears of this as it would of another tab's chart.
+pub fn put_on_desk(tab: BrowserTab, recipe: Recipe) {
+  tab.store(:local, "session", json.encode(Session { recipe }))
 }
 
 pub fn move_on(tab: BrowserTab) {

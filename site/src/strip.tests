@@ -1,0 +1,83 @@
+// Reads back the strips on a busy Up chart, on a wide screen and on a phone.
+//
+// F2 leaves Santacruz at 9 in place of 3. The Down trains F1, S3 and S5 start at 1, 5 and 10.
+//
+//               Andheri  Vile Parle  Santacruz  Khar   Bandra
+//     F2, late  1        2           3-9        10     11-12
+//     S4                                               11, from the siding
+//     S6        6        8-9         11-12      14-15  17-18
+import test_tabs { BrowserTab, css }
+import ./drawing { Axes, axes_of, classes, number }
+import ./generator { Recipe }
+import ./trainee { answer, open_chart }
+
+with test_tabs
+
+fn open() -> BrowserTab {
+  open_chart(Recipe { trap: :opposite, crowding: :evening, seed: 2 }, width: each(1280, 390))
+}
+
+// A train's distance from the platforms, to the left for Up, and the chart's row that it's beside.
+fn position(axes: Axes, strip: Str, train: Str) -> (F64, F64) {
+  shift = axes.tab.attribute(css("figure.{strip} [data-train={train}]"), "transform") else ""
+  (x, y) = shift.trim_prefix("translate(").trim_suffix(")").cut(' ')
+  (
+    x.to_float() else panic("It has no x."),
+    axes.at(0.0, y?.to_float() else panic("It has no y.")).1,
+  )
+}
+
+test "each train is on its own track, level with its line, in its own color, facing its way" {
+  tab = open()
+  answer(tab, "S4", "Bandra")
+  tab.type("Time", "11")
+  axes = axes_of(tab)
+  expect tab.texts(css("figure.truth .name")) == ["F2", "S4", "S6", "S3", "S5"]
+  for (train, place, looks, facing) in [
+    ("F2", (-15.0, 3.0), "fast late running", -1),
+    ("S4", (-55.0, 3.0), "stopping held", -1),
+    ("S6", (-15.0, 5.5), "stopping held", -1),
+    ("S3", (15.0, 2.0), "stopping running", 1),
+    ("S5", (15.0, 0.5), "stopping running", 1),
+  ] {
+    unit = "figure.truth [data-train={train}]"
+    expect position(axes, "truth", train) == place
+    expect classes(tab, unit, ["fast", "stopping", "late", "running", "held"]).join(" ") == looks
+    expect tab.attribute(css("{unit} > g[transform]"), "transform") == "scale(1 {facing})"
+  }
+}
+
+test "each hold of a tie is ringed on its track, from its minute on" {
+  tab = open()
+  answer(tab, "S4", "Bandra")
+  tab.type("Time", "10.75")
+  expect tab.count(css(".ring")) == 0
+  tab.type("Time", "11")
+  axes = axes_of(tab)
+  rings = [1, 2].map(nth => "figure.truth > svg > :nth-child({nth} of .ring)")
+  expect rings.map(ring => (number(tab, css(ring), "cx"), axes.center(ring).1))
+    == [(-15.0, 3.0), (-15.0, 5.0)]
+}
+
+test "the chart's cursor has a dot for each train that's out on the line" {
+  tab = open()
+  answer(tab, "S4", "Bandra")
+  tab.type("Time", "11")
+  axes = axes_of(tab)
+  dots =
+    List.filled_by(tab.count(css(".cursor circle")), i => ".cursor circle:nth-of-type({i + 1})")
+  expect axes.ends(".cursor line").map(end => end.0) == [11.0, 11.0]
+  expect dots.map(dot => axes.center(dot)) == [(11.0, 3.0), (11.0, 5.5), (11.0, 2.0), (11.0, 0.5)]
+  expect dots.map(dot => classes(tab, dot, ["fast", "stopping", "late"]).join(" "))
+    == ["fast late", "stopping", "stopping", "stopping"]
+}
+
+test "a click chooses the call under it, at either scale" {
+  tab = open()
+  axes = axes_of(tab)
+  tab.point_at(css(".chart"), axes.left + 14.0 * axes.per_minute, axes.top + 4.0 * axes.per_row)
+  tab.pointer_down()
+  tab.pointer_up()
+  expect tab.texts(css(".mark.yours text")) == ["S6 at Khar Road, 16:14"]
+  expect axes.center(".mark.yours circle") == (14.0, 4.0)
+}
