@@ -1,5 +1,5 @@
-// Reads a drawing back as a trainee would, by the labels on the chart's axes. It shares nothing with
-// the code that draws it.
+// Reads a drawing back as a trainee would, by the labels on the chart's axes. It shares nothing
+// with the code that draws it.
 import test_tabs { BrowserTab, css }
 import ./railway { Station, Track }
 

@@ -38,8 +38,18 @@ pub data Call { station: Station, arrive: Int, leave: Int }
 
 pub data Train { track: Track, service: Service, calls: List<Call> }
 
+// A train that nothing holds up takes its service's time between stations.
+pub spec fn runs_freely(train: Train) -> Bool {
+  every stop, call in train.calls {
+    call.arrive <= call.leave
+      and (stop == 0 or call.arrive == train.calls[stop - 1].leave + train.service.section_minutes)
+  }
+}
+
 // Books a train from `origin` to the end of the line, with a minute for each halt on the way.
 pub fn Train.new(track: Track, service: Service, start: Int, origin: Station? = none) -> Train {
+  claim runs_freely(result)
+
   stations = track.stations()
   route = stations[stations.find(origin else stations[0]) else panic("It isn't on the line.")..]
   var calls = List<Call>(), minute = start

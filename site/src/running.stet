@@ -6,6 +6,58 @@ import ./timetable { Gap, keeps_gap }
 // A train other than the late one that the delay touches, and how late it ends its run.
 pub data KnockOn { train: Size, minutes: Int }
 
+// The rule for one call. A train comes and goes no sooner than its own running allows, and is later
+// than that only to the very minute in which a train ahead of it, on its track, lets it go on.
+spec fn waits_only_as_it_must(
+  ahead: [Train],
+  planned: Train,
+  calls: [Call],
+  stop: Int,
+  gap: Int,
+) -> Bool {
+  (plan, call) = (planned.calls[stop], calls[stop])
+  lateness = if stop == 0 { 0 } else { calls[stop - 1].leave - planned.calls[stop - 1].leave }
+  (due, ready) = (plan.arrive + lateness, call.arrive + plan.leave - plan.arrive)
+  call.station == plan.station
+    and call.arrive >= due
+    and (call.arrive == due or one_leaves(ahead, planned.track, call.station, call.arrive - gap))
+    and call.leave >= ready
+    and (call.leave == ready
+      or (stop + 1 < planned.calls.size
+        and one_arrives(ahead, planned.track, planned.calls[stop + 1].station, call.leave)))
+}
+
+spec fn one_leaves(trains: [Train], track: Track, station: Station, minute: Int) -> Bool {
+  any train in trains {
+    train.track == track
+      and any call in train.calls { call.station == station and call.leave == minute }
+  }
+}
+
+spec fn one_arrives(trains: [Train], track: Track, station: Station, minute: Int) -> Bool {
+  any train in trains {
+    train.track == track
+      and any call in train.calls { call.station == station and call.arrive == minute }
+  }
+}
+
+spec fn leaves_the_signal_to(ahead: Train, behind: Train) -> Bool {
+  ahead.track != behind.track or every stop in 1..behind.calls.size {
+    every call in ahead.calls {
+      if call.station == behind.calls[stop].station { behind.calls[stop - 1].leave >= call.arrive }
+    }
+  }
+}
+
+spec fn follows(ahead: [Train], planned: Train, actual: Train, gap: Int) -> Bool {
+  actual.track == planned.track
+    and actual.service == planned.service
+    and actual.calls.size == planned.calls.size
+    and every stop in 0..planned.calls.size {
+      waits_only_as_it_must(ahead, planned, actual.calls, stop, gap)
+    }
+}
+
 // The timetable's trains, in the same order, with the times that they really keep.
 pub fn actual_trains(incident: Incident) -> List<Train> {
   claim result.size == incident.timetable.trains.size
@@ -13,6 +65,16 @@ pub fn actual_trains(incident: Incident) -> List<Train> {
     every earlier in 0..later {
       keeps_gap(result[earlier], result[later], incident.timetable.gap)
     }
+  }
+
+  // Only one train waits at a signal, so none sets off for a station before those ahead are in.
+  claim every later in 0..result.size {
+    every earlier in 0..later { leaves_the_signal_to(result[earlier], result[later]) }
+  }
+
+  claim every index, booked in incident.timetable.trains {
+    index == incident.late
+      or follows(result[..index], booked, result[index], incident.timetable.gap)
   }
 
   var actual = List<Train>()
@@ -36,10 +98,29 @@ pub fn knock_ons(incident: Incident) -> List<KnockOn> {
 
 // The train waits outside each station until the gap has passed, and makes up no time afterward.
 fn run_behind(ahead: [Train], train: Train, gap: Gap) -> Train {
-  claim every other in ahead { keeps_gap(other, result, gap) }
+  claim every other in ahead {
+    keeps_gap(other, result, gap) and leaves_the_signal_to(other, result)
+  }
+
+  claim follows(ahead, train, result, gap)
 
   var calls = List<Call>(), lateness = 0
   for stop, call in train.calls {
+    invariant calls.size == stop
+    invariant lateness
+      == if stop == 0 { 0 } else { calls[stop - 1].leave - train.calls[stop - 1].leave }
+    invariant every done in 0..stop { waits_only_as_it_must(ahead, train, calls, done, gap) }
+    invariant every other in ahead { keeps_gap(other, Train { ..train, calls }, gap) }
+    invariant every other in ahead {
+      every done in 1..min(stop + 1, train.calls.size) {
+        every theirs in other.calls {
+          if other.track == train.track and theirs.station == train.calls[done].station {
+            calls[done - 1].leave >= theirs.arrive
+          }
+        }
+      }
+    }
+
     arrive = admitted(ahead, train.track, call.station, call.arrive + lateness, gap)
     ready = arrive + call.leave - call.arrive
     leave = match train.calls.get(stop + 1) {
@@ -62,6 +143,9 @@ fn admitted(ahead: [Train], track: Track, station: Station, wanted: Int, gap: Ga
     }
   }
 
+  claim result >= wanted
+  claim result == wanted or one_leaves(ahead, track, station, result - gap)
+
   var minute = wanted
   for other in ahead {
     for call in other.calls {
@@ -75,10 +159,19 @@ fn admitted(ahead: [Train], track: Track, station: Station, wanted: Int, gap: Ga
 // There's room for one train at the signal outside a station, so the next waits at the platform
 // before it. Returns the first minute, from `ready` on, in which it may set off toward `next`.
 fn released(ahead: [Train], track: Track, next: Station, ready: Int) -> Int {
+  claim every other in ahead {
+    every call in other.calls {
+      if other.track == track and call.station == next { result >= call.arrive }
+    }
+  }
+
+  claim result >= ready
+  claim result == ready or one_arrives(ahead, track, next, result)
+
   var minute = ready
   for other in ahead {
-    if other.track == track and other.call_at(next) is some(call) {
-      minute = max(minute, call.arrive)
+    for call in other.calls {
+      if other.track == track and call.station == next { minute = max(minute, call.arrive) }
     }
   }
 
