@@ -15,7 +15,22 @@ pub fn Incident.booked_train(self) -> read Train { @timetable.trains[@late] }
 // The call at which the train is delayed, with its booked times.
 pub fn Incident.booked_stop(self) -> Call { @booked_train().calls[@stop] }
 
+// The late train arrives on time where it's delayed, and is late by just the delay from there on.
+pub spec fn is_delayed(incident: Incident, late: Train) -> Bool {
+  booked = incident.timetable.trains[incident.late]
+  (late.track, late.service, late.calls.size) == (booked.track, booked.service, booked.calls.size)
+    and every stop, call in booked.calls {
+      late.calls[stop].station == call.station
+        and late.calls[stop].arrive - call.arrive
+          == (if stop <= incident.stop { 0 } else { incident.minutes })
+        and late.calls[stop].leave - call.leave
+          == (if stop < incident.stop { 0 } else { incident.minutes })
+    }
+}
+
 pub fn Incident.late_train(self) -> Train {
+  claim is_delayed(self, result)
+
   booked = @booked_train()
   Train { ..booked, calls: List.filled_by(booked.calls.size, stop => @late_call(stop)) }
 }

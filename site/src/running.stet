@@ -1,7 +1,9 @@
 // How the trains really run after a delay, as each one waits for those ahead of it.
-import ./incident { Incident }
-import ./railway { Call, Station, Track, Train }
+import ./incident { Incident, is_delayed }
+import ./railway { Call, Station, Track, Train, runs_freely }
 import ./timetable { Gap, keeps_gap }
+
+part proofs/running
 
 // A train other than the late one that the delay touches, and how late it ends its run.
 pub data KnockOn { train: Size, minutes: Int }
@@ -58,6 +60,23 @@ spec fn follows(ahead: [Train], planned: Train, actual: Train, gap: Int) -> Bool
     }
 }
 
+// At every call, the train is from `least` to `most` minutes behind its plan.
+spec fn is_late_by(planned: Train, actual: Train, least: Int, most: Int) -> Bool {
+  actual.track == planned.track
+    and actual.calls.size == planned.calls.size
+    and every stop, plan in planned.calls {
+      call = actual.calls[stop]
+      call.station == plan.station
+        and least <= call.arrive - plan.arrive <= call.leave - plan.leave <= most
+    }
+}
+
+spec fn most_lateness(incident: Incident, index: Int) -> Int {
+  trains = incident.timetable.trains
+  is_exposed = index >= incident.late and trains[index].track == trains[incident.late].track
+  if is_exposed { incident.minutes } else { 0 }
+}
+
 // The timetable's trains, in the same order, with the times that they really keep.
 pub fn actual_trains(incident: Incident) -> List<Train> {
   claim result.size == incident.timetable.trains.size
@@ -77,10 +96,26 @@ pub fn actual_trains(incident: Incident) -> List<Train> {
       or follows(result[..index], booked, result[index], incident.timetable.gap)
   }
 
+  // The late train keeps the times that are drawn for it. No other is ever early, or later than the
+  // delay itself, and one that's ahead of it or on the other track isn't late at all.
+  claim is_delayed(incident, result[incident.late])
+  claim every index, booked in incident.timetable.trains {
+    is_late_by(booked, result[index], 0, most_lateness(incident, index))
+  }
+
   var actual = List<Train>()
   for index, booked in incident.timetable.trains {
+    invariant actual.size == index
+    invariant every done in 0..index {
+      is_late_by(incident.timetable.trains[done], actual[done], 0, most_lateness(incident, done))
+    }
+
+    invariant index <= incident.late or is_delayed(incident, actual[incident.late])
+
     train = if index == incident.late { incident.late_train() } else { booked }
-    actual.push(run_behind(actual, train, incident.timetable.gap))
+    kept = run_behind(actual, train, incident.timetable.gap)
+    proof stays_within_the_delay(incident, actual, train, kept)
+    actual.push(kept)
   }
 
   actual
