@@ -46,7 +46,7 @@ fn Incident.late_call(self, stop: Size) -> Call {
 
 // The rule: a train that's booked behind the late one, on its track, is held up at a call if it's
 // due there less than the gap after the late train leaves.
-spec fn holds_up(incident: Incident, index: Int, call: Call) -> Bool {
+pub spec fn holds_up(incident: Incident, index: Int, call: Call) -> Bool {
   trains = incident.timetable.trains
   late = trains[incident.late]
   index > incident.late and trains[index].track == late.track and any stop in 0..late.calls.size {

@@ -1,5 +1,5 @@
 // How the trains really run after a delay, as each one waits for those ahead of it.
-import ./incident { Incident, is_delayed }
+import ./incident { Incident, holds_up, is_delayed }
 import ./railway { Call, Station, Track, Train, runs_freely }
 import ./timetable { Gap, keeps_gap }
 
@@ -71,6 +71,24 @@ spec fn is_late_by(planned: Train, actual: Train, least: Int, most: Int) -> Bool
     }
 }
 
+spec fn lateness_at(booked: Train, actual: Train, stop: Int) -> Int {
+  actual.calls[stop].arrive - booked.calls[stop].arrive
+}
+
+spec fn makes_up_no_time(booked: Train, actual: Train) -> Bool {
+  every later in 0..booked.calls.size {
+    every earlier in 0..later {
+      lateness_at(booked, actual, earlier) <= lateness_at(booked, actual, later)
+    }
+  }
+}
+
+spec fn holds_up_nobody(incident: Incident) -> Bool {
+  every index, train in incident.timetable.trains {
+    every call in train.calls { not holds_up(incident, index, call) }
+  }
+}
+
 spec fn most_lateness(incident: Incident, index: Int) -> Int {
   trains = incident.timetable.trains
   is_exposed = index >= incident.late and trains[index].track == trains[incident.late].track
@@ -103,6 +121,15 @@ pub fn actual_trains(incident: Incident) -> List<Train> {
     is_late_by(booked, result[index], 0, most_lateness(incident, index))
   }
 
+  claim every index, booked in incident.timetable.trains { makes_up_no_time(booked, result[index]) }
+
+  // If the late train is in nobody's way, everyone else is on time.
+  claim if holds_up_nobody(incident) {
+    every index, booked in incident.timetable.trains {
+      index == incident.late or is_late_by(booked, result[index], 0, 0)
+    }
+  }
+
   var actual = List<Train>()
   for index, booked in incident.timetable.trains {
     invariant actual.size == index
@@ -111,10 +138,16 @@ pub fn actual_trains(incident: Incident) -> List<Train> {
     }
 
     invariant index <= incident.late or is_delayed(incident, actual[incident.late])
+    invariant if holds_up_nobody(incident) {
+      every done in 0..index {
+        done == incident.late or is_late_by(incident.timetable.trains[done], actual[done], 0, 0)
+      }
+    }
 
     train = if index == incident.late { incident.late_train() } else { booked }
     kept = run_behind(actual, train, incident.timetable.gap)
     proof stays_within_the_delay(incident, actual, train, kept)
+    proof stays_on_time(incident, actual, train, kept)
     actual.push(kept)
   }
 
@@ -122,6 +155,36 @@ pub fn actual_trains(incident: Incident) -> List<Train> {
 }
 
 pub fn knock_ons(incident: Incident) -> List<KnockOn> {
+  spec booked = incident.timetable.trains
+  spec actual = actual_trains(incident)
+
+  // Each touched train is listed once, with how late it ends its run.
+  claim every i in 1..result.size { result[i - 1].train < result[i].train }
+  claim every knock_on in result {
+    index = knock_on.train
+    incident.late < index < booked.size
+      and booked[index].track == booked[incident.late].track
+      and 0 < knock_on.minutes <= incident.minutes
+      and knock_on.minutes
+        == lateness_at(booked[index], actual[index], booked[index].calls.size - 1)
+  }
+
+  // A train that's late anywhere is among them.
+  claim every index, train in booked {
+    every stop in 0..train.calls.size {
+      if index != incident.late and lateness_at(train, actual[index], stop) != 0 {
+        any knock_on in result { knock_on.train == index }
+      }
+    }
+  }
+
+  // They agree with the answer: whoever is held first is touched, and if nobody is held, nobody is.
+  claim if incident.first_conflicts() returns firsts {
+    result.is_empty() == firsts.is_empty() and every first in firsts {
+      any knock_on in result { knock_on.train == first.train }
+    }
+  }
+
   var touched = List<KnockOn>()
   for index, train in actual_trains(incident) {
     minutes = train.last_call().arrive - incident.timetable.trains[index].last_call().arrive
@@ -138,12 +201,21 @@ fn run_behind(ahead: [Train], train: Train, gap: Gap) -> Train {
   }
 
   claim follows(ahead, train, result, gap)
+  claim makes_up_no_time(train, result)
 
   var calls = List<Call>(), lateness = 0
   for stop, call in train.calls {
     invariant calls.size == stop
     invariant lateness
       == if stop == 0 { 0 } else { calls[stop - 1].leave - train.calls[stop - 1].leave }
+    invariant every done in 0..stop { calls[done].arrive - train.calls[done].arrive <= lateness }
+    invariant every later in 0..stop {
+      every earlier in 0..later {
+        calls[earlier].arrive - train.calls[earlier].arrive
+          <= calls[later].arrive - train.calls[later].arrive
+      }
+    }
+
     invariant every done in 0..stop { waits_only_as_it_must(ahead, train, calls, done, gap) }
     invariant every other in ahead { keeps_gap(other, Train { ..train, calls }, gap) }
     invariant every other in ahead {

@@ -91,3 +91,37 @@ proof fn stays_within_the_delay(incident: Incident, ahead: [Train], planned: Tra
 
   loses_at_most(ahead, planned, actual, incident.timetable.gap, most)
 }
+
+proof fn stays_on_time(incident: Incident, ahead: [Train], planned: Train, actual: Train) {
+  spec booked = incident.timetable.trains
+
+  require ahead.size < booked.size
+  require ahead.size <= incident.late or is_delayed(incident, ahead[incident.late])
+  require ahead.size == incident.late or planned == booked[ahead.size]
+  require follows(ahead, planned, actual, incident.timetable.gap)
+  require if holds_up_nobody(incident) {
+    every index, other in ahead {
+      index == incident.late or is_late_by(booked[index], other, 0, 0)
+    }
+  }
+
+  claim if holds_up_nobody(incident) and ahead.size != incident.late {
+    is_late_by(planned, actual, 0, 0)
+  }
+
+  if holds_up_nobody(incident) and ahead.size != incident.late {
+    prove runs_freely(planned)
+    prove every index, other in ahead { keeps_gap(other, planned, incident.timetable.gap) } by {
+      prove keeps_gap(booked[index], planned, incident.timetable.gap)
+      prove every call in planned.calls { not holds_up(incident, ahead.size, call) }
+    }
+
+    prove every index, other in ahead {
+      every call in other.calls { call.arrive <= call.leave }
+    } by {
+      prove runs_freely(booked[index])
+    }
+
+    loses_at_most(ahead, planned, actual, incident.timetable.gap, 0)
+  }
+}
