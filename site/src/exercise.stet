@@ -7,6 +7,9 @@ import ./running
 pub data Exercise { recipe: Recipe, incident: Incident, span: Int }
 
 pub fn Exercise.new(recipe: Recipe) -> Exercise {
+  claim result.recipe == recipe and result.incident == generator.generate(recipe)
+  claim result.incident.timetable.trains.size == recipe.crowding.trains
+
   incident = generator.generate(recipe)
   last = running.actual_trains(incident).map(train => train.last_call().arrive).max() else 0
   Exercise { recipe, incident, span: (last + 1).ceil_div(5) * 5 }

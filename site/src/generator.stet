@@ -43,6 +43,8 @@ const tries_with_twist = 400
 
 // Makes timetables and delays at random, until one of them suits.
 pub fn generate(recipe: Recipe) -> Incident {
+  claim result.timetable.trains.size == recipe.crowding.trains
+
   var rng = random.new(recipe.seed)
   twist = pick_twist(edit rng, recipe)
   track = if rng.chance(0.5) { Track.down } else { Track.up }
@@ -71,6 +73,8 @@ fn pick_twist(edit rng: Rng, recipe: Recipe) -> Twist {
 fn has_siding_trains(crowding: Crowding) -> Bool { crowding is :evening | :crush }
 
 fn book_timetable(edit rng: Rng, recipe: Recipe, late_track: Track) -> Timetable {
+  claim result.trains.size == recipe.crowding.trains
+
   var timetable = Timetable(if rng.chance(0.6) { 3 } else { 4 })
   sharing = trains_on_late_track(recipe.trap, recipe.crowding)
   opposing = recipe.crowding.trains - sharing
@@ -95,6 +99,8 @@ fn book_train(
   most_slack: Int,
   siding_chance: F64,
 ) {
+  claim timetable.trains.size == old timetable.trains.size + 1
+
   // The siding holds one train, which leaves behind some other.
   has_siding = timetable.trains.any(train => train.track == track)
     and not timetable.trains.any(train => train.starts_from_siding())
@@ -118,6 +124,8 @@ fn fits_the_hour(trains: [Train]) -> Bool {
 // Delays on the way, never at either end, to trains that have another behind them. This track's
 // trains were booked first, so they have the lowest indexes.
 fn some_delays(edit rng: Rng, timetable: Timetable, track: Track) -> List<Incident> {
+  claim every incident in result { incident.timetable == timetable }
+
   leaders = timetable.trains.count(train => train.track == track) - 1
   List.filled_by(16, _ => {
     late = rng.below(leaders)

@@ -69,6 +69,17 @@ pub fn Progress.learn(edit self, trap: Misreading, verdict: Verdict) {
     }
   }
 
+  // Reading that chart is enough, and making the misreading again takes its mastery away.
+  claim if verdict == :right and (old self).crowding(trap) == :crush { @has_mastered(trap) }
+  claim if verdict is :misread(skill) { not @has_mastered(skill) }
+
+  // Only the skill that was read or misread moves, so a slip leaves every level alone.
+  claim every skill: Misreading {
+    @rung(skill) == old @rung(skill)
+      or verdict == :misread(skill)
+      or (verdict == :right and skill == trap)
+  }
+
   match verdict {
     :right => @set_rung(trap, min(@rung(trap) + 1, top_rung))
     :misread(skill) => {
@@ -82,6 +93,12 @@ pub fn Progress.learn(edit self, trap: Misreading, verdict: Verdict) {
 // A misreading is practised at once, and a slip gets another chart of the same kind. Otherwise it's
 // the weakest skill's turn, and `roll` picks among equals.
 pub fn Progress.next_trap(self, trap: Misreading, verdict: Verdict, roll: Size) -> Misreading {
+  claim if verdict is :misread(skill) { result == skill }
+  claim if verdict is :slip(_) { result == trap }
+  claim if verdict == :right {
+    every skill: Misreading { @rung(result) <= @rung(skill) }
+  }
+
   match verdict {
     :misread(skill) => skill
     :slip(_) => trap
