@@ -1,7 +1,7 @@
 import json
 import test_tabs { css, open_tab, wait }
 import ./generator { Recipe }
-import ./session { Attempt, Session }
+import ./session { Attempt, Saved }
 import ./trainee { answer, answer_nobody, headline, move_on, open_chart }
 
 with test_tabs
@@ -117,16 +117,12 @@ test "a saved answer that doesn't fit its chart is asked again" {
   tab = open_tab("/")
   stale = Attempt {
     number: 1,
-    recipe: (Session {}).recipe,
+    recipe: (Saved {}).recipe,
     answer: :held(9, :mahim),
     verdict: :right,
   }
 
-  tab.store(:local, "session", json.encode(Session {
-    attempt: stale,
-    answered: 1,
-    logbook: [stale],
-  }))
+  tab.store(:local, "session", json.encode(Saved { attempt: stale, answered: 1, logbook: [stale] }))
 
   tab.reload()
   tab.click("Replay chart 1")

@@ -4,22 +4,17 @@ import widgets/toasts
 import ./draft { Draft }
 import ./exercise { Exercise }
 import ./railway { Station }
-import ./session { Attempt, Session }
+import ./session { Attempt, Saved, Session }
 import ./verdict { Misreading }
 
-live saved = storage.slot(
-  "session",
-  Session {},
-  from_text: session.decode,
-  on.outside_change: @draft = Draft {},
-)
+live saved = storage.slot("session", Saved {}, on.outside_change: @draft = Draft {})
 
 pub var draft = Draft {}
 
 // An earlier chart from the logbook, which is shown in place of the one on the desk.
 pub var reviewed: Attempt? = none
 
-pub live current = @saved.value
+pub live current = Session.restore(@saved.value)
 pub live recipe = @reviewed?.recipe else @current.recipe
 pub live shown = Exercise(@recipe)
 pub live attempt = if @reviewed is none { @current.attempt } else { @reviewed }
@@ -41,8 +36,7 @@ pub fn toggle_other(train: Size) { @draft.toggle_other(train) }
 pub fn submit() {
   answer = @drafted_answer else return
   (answered, others) = (@recipe, @draft.others)
-  outcome = verdict.judge(@shown.incident, answer)
-  @saved.change(it => it.record(answered, answer, outcome, others: others))
+  change_session((edit it) => it.record(answered, answer, others: others))
   go_to_desk()
   outlast_double_click()
 }
@@ -57,18 +51,18 @@ action outlast_double_click() {
 pub fn next_chart() {
   if outlast_double_click.running { return }
   seed = new_seed()
-  @saved.change(it => it.advance(seed))
+  change_session((edit it) => it.advance(seed))
   open_question()
 }
 
 pub fn practise(skill: Misreading) {
   seed = new_seed()
-  @saved.change(it => it.practise(skill, seed))
+  change_session((edit it) => it.practise(skill, seed))
   open_question()
 }
 
 pub fn start_over() {
-  @saved.set(Session {})
+  @saved.set(Saved {})
   open_question()
 }
 
@@ -86,6 +80,14 @@ pub fn review(number: Size) {
 pub fn end_review() {
   @reviewed = none
   go_to_desk()
+}
+
+fn change_session(step: pure fn(edit Session)) {
+  @saved.change(stored => {
+    var newest = Session.restore(stored)
+    step(edit newest)
+    stored = newest.saved()
+  })
 }
 
 fn open_question() {

@@ -21,18 +21,50 @@ pub data Attempt {
 
 Attempt is Json
 
+spec fn is_marked_by_its_chart(attempt: Attempt) -> Bool {
+  incident = generator.generate(attempt.recipe)
+  verdict.can_answer(incident, attempt.answer)
+    and verdict.judge(incident, attempt.answer) == attempt.verdict
+}
+
 // Only a chart's recipe is saved, so an answer from another version of the page may not fit it.
 pub fn Attempt.fits_its_chart(self) -> Bool {
+  claim if result { is_marked_by_its_chart(self) }
+
   incident = generator.generate(@recipe)
   verdict.can_answer(incident, @answer)
     and verdict.judge(incident, @answer) == @verdict
     and @others.all(train => train < incident.timetable.trains.size)
 }
 
-pub data Session {
+pub type Session {
+  pub readonly progress: Progress,
+  pub readonly recipe: Recipe,
+  // Knowing the trap is half the answer, so it's only named when it's being practised on purpose.
+  pub readonly is_trap_named: Bool,
+  pub readonly attempt: Attempt?,
+  pub readonly answered: Size,
+  pub readonly right: Size,
+  pub readonly logbook: List<Attempt>,
+}
+  // A chart that's waiting for its answer is as crowded as its skill's level.
+  claim if @attempt is none { @recipe.crowding == @progress.crowding(@recipe.trap) }
+
+  // Once it's answered, the verdict is the one that this chart gives to that answer.
+  claim if @attempt is some(attempt) {
+    attempt.recipe == @recipe and is_marked_by_its_chart(attempt)
+  }
+
+  // Nothing but an answer moves a level or the score.
+  claim every method except [record] {
+    (@progress, @answered, @right, @logbook) == old (@progress, @answered, @right, @logbook)
+  }
+
+// A session as it's stored. It has no claims, since another version of the page may have written
+// it, and the trainee shouldn't lose their progress over one answer that no longer fits.
+pub data Saved {
   progress: Progress = Progress {},
   recipe: Recipe = first_recipe,
-  // Knowing the trap is half the answer, so it's only named when it's being practised on purpose.
   is_trap_named: Bool = false,
   attempt: Attempt? = none,
   answered: Size = 0,
@@ -40,32 +72,44 @@ pub data Session {
   logbook: List<Attempt> = [],
 }
 
-pub Session is Json
+pub Saved is Json
 
-// Reads a saved session. If its answer doesn't fit the chart on the desk, that's asked again.
-pub fn decode(text: Str) -> Session? {
-  var saved = try json.try_decode<Session>(text)
-  if saved.attempt is some(attempt)
-      and not (attempt.recipe == saved.recipe and attempt.fits_its_chart()) {
-    saved.attempt = none
-  }
-
-  saved
+pub fn Session.saved(self) -> Saved {
+  Session { progress, recipe, is_trap_named, attempt, answered, right, logbook } = self
+  Saved { progress, recipe, is_trap_named, attempt, answered, right, logbook }
 }
 
-// Records an answer, if it's to the chart on the desk. Another tab may have moved on from that.
-pub fn Session.record(
-  edit self,
-  recipe: Recipe,
-  answer: Answer,
-  outcome: Verdict,
-  others: [Size] = [],
-) {
+// An answer that doesn't fit the chart on the desk is dropped. It may already have moved the
+// trainee up, so the chart that's asked in its place is dealt at the level that they're on now.
+pub fn Session.restore(take saved: Saved) -> Session {
+  claim result.progress == saved.progress and result.logbook == saved.logbook
+
+  Saved { progress, recipe, is_trap_named, attempt, answered, right, logbook } = take saved
+  fits = attempt is some(kept) and kept.recipe == recipe and kept.fits_its_chart()
+  Session {
+    recipe: if fits {
+      recipe
+    } else {
+      Recipe { ..recipe, crowding: progress.crowding(recipe.trap) }
+    },
+    attempt: if fits { attempt } else { none },
+    progress,
+    is_trap_named,
+    answered,
+    right,
+    logbook,
+  }
+}
+
+// Marks and records an answer, if it's to the chart on the desk. Another tab may have moved on from
+// that.
+pub fn Session.record(edit self, recipe: Recipe, answer: Answer, others: [Size] = []) {
   // A chart counts once, so nobody can climb by answering again after seeing the truth.
   claim if old @attempt is not none or recipe != old @recipe { identical(self, old self) }
   claim if recipe == old @recipe { @attempt is not none }
 
   if @attempt is not none or recipe != @recipe { return }
+  outcome = verdict.judge(generator.generate(recipe), answer)
   @answered += 1
   if outcome == :right { @right += 1 }
   @progress.learn(recipe.trap, outcome)

@@ -1,28 +1,77 @@
+fn newcomer() -> Session { Session.restore(Saved {}) }
+
+fn answer_rightly(edit session: Session) {
+  first = generator.generate(session.recipe).first_conflicts().first()
+  session.record(session.recipe, first.map(it => Answer.held(it.train, it.station)) else :nobody)
+}
+
 test "a misreading is named on the next chart, which is thinner" {
-  var session = Session {}
-  session.record(first_recipe, :nobody, :misread(:flat))
+  var session = newcomer()
+  session.record(first_recipe, :held(4, :khar_road))
   session.advance(7)
-  expect session.recipe == Recipe { trap: :flat, crowding: :dawn, seed: 7 }
+  expect session.recipe == Recipe { trap: :opposite, crowding: :dawn, seed: 7 }
     and session.is_trap_named
-  session.record(session.recipe, :nobody, :right)
+  answer_rightly(edit session)
   session.advance(9)
   expect session.recipe.crowding == :midday and not session.is_trap_named
   expect (session.right, session.answered) == (1, 2)
 }
 
 test "a chart can't be moved on from until it's answered" {
-  var session = Session {}
+  var session = newcomer()
   session.advance(7)
-  expect session == Session {}
+  expect session == newcomer()
 }
 
 test "the logbook keeps the newest fifty, and the totals keep counting" {
-  var session = Session {}
+  var session = newcomer()
   for seed in 0..60 {
-    session.record(session.recipe, :nobody, :right)
+    answer_rightly(edit session)
     session.advance(seed)
   }
 
   expect session.logbook.map(attempt => attempt.number) == List.filled_by(50, i => Size(60 - i))
   expect session.right == 60
+}
+
+// This once asked the chart of 8 trains again, and a right answer to that mastered the skill.
+test "when a saved answer no longer fits, the chart in its place is at the trainee's level" {
+  recipe = Recipe { trap: :spacing, crowding: :evening, seed: 1 }
+  stale = Attempt { number: 1, recipe, answer: :held(20, :mahim), verdict: :right }
+  saved = Saved { progress: Progress { spacing: 3 }, recipe, attempt: stale }
+  var session = Session.restore(saved)
+  expect session.attempt is none and session.recipe == Recipe { ..recipe, crowding: :crush }
+  session.record(recipe, :nobody)
+  expect session.attempt is none
+}
+
+test "a saved verdict that its chart doesn't give is dropped, and one that it does is kept" {
+  for (outcome, is_kept) in [(Verdict.right, false), (Verdict.misread(:spacing), true)] {
+    attempt = Attempt {
+      number: 1,
+      recipe: first_recipe,
+      answer: :held(2, :andheri),
+      verdict: outcome,
+    }
+
+    expect (Session.restore(Saved { attempt }).attempt == attempt) == is_kept
+  }
+}
+
+test "a session is saved and read just as the first version of the page did it" {
+  recipe = `{"trap":"spacing","crowding":"midday","seed":20}`
+  attempt = `{"number":1,"recipe":`
+    + recipe
+    + `,"answer":{"held":[2,"andheri"]},"others":[3],`
+    + `"verdict":{"misread":"spacing"}}`
+  text = `{"progress":{"flat":1,"opposite":1,"spacing":0},"recipe":`
+    + recipe
+    + `,"is_trap_named":false,"attempt":`
+    + attempt
+    + `,"answered":1,"right":0,"logbook":[`
+    + attempt
+    + "]}"
+  session = Session.restore(json.decode<Saved>(text))
+  expect session.attempt?.verdict == :misread(:spacing) and session.progress.spacing == 0
+  expect json.encode(session.saved()) == text
 }

@@ -12,7 +12,8 @@ import json
 import test_tabs { BrowserTab, css, open_blank_tab, wait }
 import ./exercise { Exercise }
 import ./generator { Recipe }
-import ./session { Session }
+import ./progress { Progress }
+import ./session { Saved }
 
 pub fn answer(tab: BrowserTab, train: Str, station: Str) {
   tab.type("Train", train)
@@ -33,7 +34,7 @@ pub fn click_at(tab: BrowserTab, minute: F64, row: F64) {
 
 // The chart on the desk, made again from the recipe that the page has saved.
 pub fn on_desk(tab: BrowserTab) -> Exercise {
-  saved = json.try_decode<Session>(tab.stored(:local, "session") else "") else Session {}
+  saved = json.try_decode<Saved>(tab.stored(:local, "session") else "") else Saved {}
   Exercise(saved.recipe)
 }
 
@@ -59,9 +60,11 @@ pub fn open_chart(recipe: Recipe, width: Int = 1280) -> BrowserTab {
   tab
 }
 
-// An open page hears of this as it would of another tab's chart.
+// This puts every skill at the chart's level. An open page hears of it as it would of another tab.
 pub fn put_on_desk(tab: BrowserTab, recipe: Recipe) {
-  tab.store(:local, "session", json.encode(Session { recipe }))
+  rung = Int(recipe.crowding)
+  progress = Progress { flat: rung, opposite: rung, spacing: rung }
+  tab.store(:local, "session", json.encode(Saved { progress, recipe }))
 }
 
 pub fn move_on(tab: BrowserTab) {
