@@ -1,4 +1,5 @@
 import icons { Icon }
+import widgets/dialog
 import widgets/toasts
 import ./board { Board }
 import ./debrief { Debrief }
@@ -8,6 +9,10 @@ import ./masthead { Masthead }
 import ./question { Question }
 import ./skills { Passed, Skills }
 import ./wording
+
+// Progress is erased only once the trainee has said yes.
+claim before drill.start_over() { dialog.confirm returned true }
+claim never uses Storage.set except [drill.change_session, drill.start_over]
 
 view Page() {
   live standing = drill.current.progress

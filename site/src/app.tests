@@ -1,7 +1,7 @@
 import json
 import test_tabs { css, open_tab, wait }
 import ./generator { Recipe }
-import ./session { Attempt, Saved }
+import ./session { Attempt, Saved, Session }
 import ./trainee { answer, answer_nobody, headline, move_on, open_chart }
 
 with test_tabs
@@ -51,6 +51,30 @@ test "a second tab follows the first, and drops its half-made answer" {
   expect headline(second) == "Read correctly"
   move_on(first)
   expect second.is_disabled("Run the trains")
+}
+
+// The session that another tab saves when it misreads the first chart, and perhaps moves on.
+fn misread_elsewhere(moves_on: Bool) -> Text {
+  var other = Session.restore(Saved {})
+  other.record(other.recipe, :held(2, :andheri))
+  if moves_on { other.advance(1) }
+  json.encode(other.saved())
+}
+
+test "a tab that hasn't heard of another's answer can't answer that chart again" {
+  tab = open_tab("/")
+  tab.store(:local, "session", misread_elsewhere(false), is_heard: false)
+  answer(tab, "F5", "Vile Parle")
+  expect headline(tab) == "Spacing forgotten" and tab.texts(css(".score")) == ["0 right out of 1"]
+  expect tab.texts(css("figcaption")) == ["F5 at Andheri", "F5 at Vile Parle"]
+}
+
+test "an answer to a chart that another tab has moved on from isn't given to the new one" {
+  tab = open_tab("/")
+  tab.store(:local, "session", misread_elsewhere(true), is_heard: false)
+  answer_nobody(tab)
+  expect tab.count(css(".chart .train")) == 3 and tab.is_disabled("Run the trains")
+  expect tab.texts(css(".score")) == ["0 right out of 1"]
 }
 
 test "a right answer is confirmed with its minute, and takes the focus" {

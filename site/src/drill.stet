@@ -20,6 +20,15 @@ pub live shown = Exercise(@recipe)
 pub live attempt = if @reviewed is none { @current.attempt } else { @reviewed }
 pub live drafted_answer = if @attempt is none { @draft.answer(@shown.incident) } else { none }
 
+// The chart that's drawn is the one that gave the verdict beside it, or else is at its skill's
+// level.
+tested claim match @attempt {
+  some(marked) => marked.recipe == @shown.recipe
+    and verdict.judge(@shown.incident, marked.answer) == marked.verdict
+  none =>
+    @shown.incident.timetable.trains.size == @current.progress.crowding(@shown.recipe.trap).trains
+}
+
 pub fn choose_train(train: Size?) { @draft.choose_train(@shown.incident, train) }
 
 pub fn choose_station(station: Station?) { @draft.choose_station(station) }

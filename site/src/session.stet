@@ -25,11 +25,29 @@ spec fn is_marked_by_its_chart(attempt: Attempt) -> Bool {
   incident = generator.generate(attempt.recipe)
   verdict.can_answer(incident, attempt.answer)
     and verdict.judge(incident, attempt.answer) == attempt.verdict
+    and every train in attempt.others { train < attempt.recipe.crowding.trains }
+}
+
+// How an answer moves each skill, by the trains that were really on its chart.
+spec fn moves_by_the_chart(before: Progress, after: Progress, attempt: Attempt) -> Bool {
+  seen = generator.generate(attempt.recipe).timetable.trains.size
+  every skill: Misreading {
+    next = after.crowding(skill).trains
+    if attempt.verdict == :right and skill == attempt.recipe.trap {
+      after.has_mastered(skill) == (seen == 11) and (next > seen or next == 11)
+    } else if attempt.verdict == :misread(skill) {
+      after.rung(skill) <= before.rung(skill)
+        and not after.has_mastered(skill)
+        and (next < seen or next == 3)
+    } else {
+      after.rung(skill) == before.rung(skill)
+    }
+  }
 }
 
 // Only a chart's recipe is saved, so an answer from another version of the page may not fit it.
 pub fn Attempt.fits_its_chart(self) -> Bool {
-  claim if result { is_marked_by_its_chart(self) }
+  claim result == is_marked_by_its_chart(self)
 
   incident = generator.generate(@recipe)
   verdict.can_answer(incident, @answer)
@@ -101,12 +119,30 @@ pub fn Session.restore(take saved: Saved) -> Session {
   }
 }
 
+// A session comes back from storage as it was, so a reload gives no second try.
+pub proof fn restores_what_was_saved(session: Session) {
+  claim if Session.restore(session.saved()) returns restored { restored == session }
+}
+
 // Marks and records an answer, if it's to the chart on the desk. Another tab may have moved on from
 // that.
 pub fn Session.record(edit self, recipe: Recipe, answer: Answer, others: [Size] = []) {
+  require every train in others { train < recipe.crowding.trains }
+
   // A chart counts once, so nobody can climb by answering again after seeing the truth.
   claim if old @attempt is not none or recipe != old @recipe { identical(self, old self) }
   claim if recipe == old @recipe { @attempt is not none }
+
+  // Otherwise this very answer is kept, scored, and put at the top of the logbook.
+  claim if old @attempt is none and recipe == old @recipe {
+    @attempt is some(kept)
+      and (kept.recipe, kept.answer, kept.number) == (recipe, answer, @answered)
+      and kept.others == others
+      and @answered == old @answered + 1
+      and @right == old @right + (if kept.verdict == :right { 1 } else { 0 })
+      and @logbook == [kept] + (old @logbook)[..min(old @logbook.size, 49)]
+      and moves_by_the_chart(old @progress, @progress, kept)
+  }
 
   if @attempt is not none or recipe != @recipe { return }
   outcome = verdict.judge(generator.generate(recipe), answer)
@@ -121,12 +157,26 @@ pub fn Session.record(edit self, recipe: Recipe, answer: Answer, others: [Size] 
 
 // Moves on from a chart that has been answered.
 pub fn Session.advance(edit self, seed: Size) {
+  claim if old @attempt is none { identical(self, old self) }
+  claim if old @attempt is some(answered) {
+    @attempt is none and @recipe.seed == seed and match answered.verdict {
+      :misread(skill) => @recipe.trap == skill and @is_trap_named
+      :slip(_) => @recipe.trap == answered.recipe.trap and not @is_trap_named
+      :right => not @is_trap_named
+        and every skill: Misreading { @progress.rung(@recipe.trap) <= @progress.rung(skill) }
+    }
+  }
+
   attempt = @attempt else return
   trap = @progress.next_trap(attempt.recipe.trap, attempt.verdict, seed)
   @deal(trap, seed, attempt.verdict is :misread(_))
 }
 
-pub fn Session.practise(edit self, skill: Misreading, seed: Size) { @deal(skill, seed, true) }
+pub fn Session.practise(edit self, skill: Misreading, seed: Size) {
+  claim @attempt is none and (@recipe.trap, @recipe.seed) == (skill, seed) and @is_trap_named
+
+  @deal(skill, seed, true)
+}
 
 fn Session.deal(edit self, trap: Misreading, seed: Size, is_trap_named: Bool) {
   @recipe = Recipe { trap, crowding: @progress.crowding(trap), seed }

@@ -1,4 +1,7 @@
+import json
 import test_tabs { BrowserTab, css, open_tab }
+import ./progress { Progress }
+import ./session { Saved }
 import ./trainee { answer, answer_nobody, answer_rightly, headline, move_on }
 
 with test_tabs
@@ -25,6 +28,23 @@ test "a right answer crowds that skill's charts" {
     == ["Midday, 5 trains", "Midday, 5 trains", "Evening, 8 trains"]
   tab.click("Practise Spacing")
   expect tab.count(css(".chart .train")) == 8 and tab.is_focused(css("#prompt"))
+}
+
+test "practice deals each skill's own level, whatever the others' are" {
+  set_time_limit(120s)
+  tab = open_tab("/")
+  for (progress, trains) in [
+    (Progress { flat: 0, opposite: 2, spacing: 4 }, [3, 8, 11]),
+    (Progress { flat: 2, opposite: 3, spacing: 1 }, [8, 11, 5]),
+    (Progress { flat: 3, opposite: 1, spacing: 0 }, [11, 5, 3]),
+  ] {
+    tab.store(:local, "session", json.encode(Saved { progress }))
+    for index, skill in ["Flat lines", "Opposite tracks", "Spacing"] {
+      tab.click("Practise {skill}")
+      expect tab.texts(css(".practising")) == ["Practising: {skill}"]
+      expect tab.count(css(".chart .train")) == trains[index]
+    }
+  }
 }
 
 test "a slip leaves the levels alone" {
