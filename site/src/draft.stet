@@ -14,6 +14,19 @@ pub data Draft {
 pub fn Draft.answer(self, incident: Incident) -> Answer? {
   claim if result is some(answer) { verdict.can_answer(incident, answer) }
 
+  // It's the answer that was chosen, and none that can be given is held back.
+  claim (result == Answer.nobody) == @is_nobody
+  claim every train: Size {
+    every station: Station {
+      chosen = Answer.held(train, station)
+      (result == chosen)
+        == (not @is_nobody
+          and @train == train
+          and @station == station
+          and verdict.can_answer(incident, chosen))
+    }
+  }
+
   if @is_nobody { return :nobody }
   answer = Answer.held(try @train, try @station)
   if verdict.can_answer(incident, answer) { answer } else { none }

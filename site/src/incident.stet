@@ -56,7 +56,7 @@ pub spec fn holds_up(incident: Incident, index: Int, call: Call) -> Bool {
   }
 }
 
-spec fn is_real(incident: Incident, conflict: Conflict) -> Bool {
+pub spec fn is_real(incident: Incident, conflict: Conflict) -> Bool {
   conflict.train < incident.timetable.trains.size
     and any call in incident.timetable.trains[conflict.train].calls {
       call.station == conflict.station

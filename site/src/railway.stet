@@ -46,9 +46,15 @@ pub spec fn runs_freely(train: Train) -> Bool {
   }
 }
 
+pub spec fn calls_once_at_each(train: Train) -> Bool {
+  every later in 0..train.calls.size {
+    every earlier in 0..later { train.calls[earlier].station != train.calls[later].station }
+  }
+}
+
 // Books a train from `origin` to the end of the line, with a minute for each halt on the way.
 pub fn Train.new(track: Track, service: Service, start: Int, origin: Station? = none) -> Train {
-  claim runs_freely(result)
+  claim runs_freely(result) and calls_once_at_each(result)
 
   stations = track.stations()
   route = stations[stations.find(origin else stations[0]) else panic("It isn't on the line.")..]

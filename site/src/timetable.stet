@@ -1,5 +1,5 @@
 // A timetable, which can't be made to break its own gap.
-import ./railway { Train, runs_freely }
+import ./railway { Train, calls_once_at_each, runs_freely }
 
 // The least time from one train leaving a station to the next on its track reaching it.
 pub type Gap = Int where 3 <= it <= 4
@@ -9,7 +9,7 @@ pub type Timetable { pub readonly gap: Gap, pub readonly trains: List<Train> }
   claim every later in 0..@trains.size {
     every earlier in 0..later { keeps_gap(@trains[earlier], @trains[later], @gap) }
   }
-  claim every train in @trains { runs_freely(train) }
+  claim every train in @trains { runs_freely(train) and calls_once_at_each(train) }
 
 pub spec fn keeps_gap(ahead: Train, behind: Train, gap: Int) -> Bool {
   ahead.track != behind.track or every left in ahead.calls {
@@ -23,7 +23,7 @@ pub fn Timetable.new(gap: Gap) -> Timetable { Timetable { gap, trains: [] } }
 
 // Books a train behind all those on its track. Returns false if it would run too close to one.
 pub fn Timetable.add(edit self, train: Train) -> Bool {
-  proved require runs_freely(train)
+  proved require runs_freely(train) and calls_once_at_each(train)
   claim result == every ahead in old @trains { keeps_gap(ahead, train, @gap) }
   claim @gap == old @gap
   claim @trains == if result { old @trains + [train] } else { old @trains }

@@ -1,6 +1,6 @@
 // Marks an answer, and works out which misreading would have led to a wrong one.
 import json { Json }
-import ./incident { Conflict, Incident }
+import ./incident { Conflict, Incident, is_real }
 import ./railway { Station }
 
 // A train is named by its index in the timetable.
@@ -24,9 +24,55 @@ pub Slip is Json
 
 // Whether the answer names a call that some other train than the late one makes.
 pub fn can_answer(incident: Incident, answer: Answer) -> Bool {
+  // The right answer can always be given.
+  claim every conflict: Conflict {
+    if is_real(incident, conflict) and answer == :held(conflict.train, conflict.station) { result }
+  }
+
   :held(train, station) = answer else return true
   trains = incident.timetable.trains
   train < trains.size and train != incident.late and trains[train].call_at(station) is not none
+}
+
+// The minutes from the late train leaving a conflict's station to the other being due there.
+spec fn minutes_behind(incident: Incident, conflict: Conflict) -> Int {
+  calls = incident.timetable.trains[incident.late].calls
+  stop = calls.find_where(call => call.station == conflict.station) else return 0
+  conflict.minute - calls[stop].leave - if stop < incident.stop { 0 } else { incident.minutes }
+}
+
+// The follower meets the late train where it stands, but the answer is a station farther on, or
+// nobody.
+spec fn reads_flat_as_moving(incident: Incident, firsts: [Conflict], answer: Answer) -> Bool {
+  calls = incident.timetable.trains[incident.late].calls
+  any first in firsts {
+    first.station == calls[incident.stop].station
+      and minutes_behind(incident, first) <= 0
+      and match answer {
+        :nobody => true
+        :held(train, station) => train == first.train
+          and any stop in incident.stop + 1..calls.size { calls[stop].station == station }
+      }
+  }
+}
+
+// The lines are still apart at the first conflict, and the answer is one where they're closer, or
+// nobody when they never touch.
+spec fn forgets_spacing(
+  incident: Incident,
+  firsts: [Conflict],
+  all: [Conflict],
+  answer: Answer,
+) -> Bool {
+  :held(train, station) = answer
+    else return every conflict in all { minutes_behind(incident, conflict) > 0 }
+  any first in firsts {
+    first.train == train and minutes_behind(incident, first) > 0 and any named in all {
+      named.train == train
+        and named.station == station
+        and minutes_behind(incident, named) < minutes_behind(incident, first)
+    }
+  }
 }
 
 pub fn judge(incident: Incident, answer: Answer) -> Verdict {
@@ -44,6 +90,17 @@ pub fn judge(incident: Incident, answer: Answer) -> Verdict {
   claim (result == :misread(:opposite))
     == (answer is :held(train, _)
       and incident.timetable.trains[train].track != incident.timetable.trains[incident.late].track)
+
+  // Any other wrong answer is put down to a misreading in just these cases.
+  claim if result != :right {
+    (result == :misread(:flat))
+      == reads_flat_as_moving(incident, incident.first_conflicts(), answer)
+  }
+
+  claim if result != :right and result != :misread(:flat) {
+    (result == :misread(:spacing))
+      == forgets_spacing(incident, incident.first_conflicts(), incident.conflicts(), answer)
+  }
 
   firsts = incident.first_conflicts()
   match answer {
@@ -101,6 +158,8 @@ pub fn has_daylight(incident: Incident, conflict: Conflict) -> Bool {
 }
 
 fn headway(incident: Incident, conflict: Conflict) -> Int {
+  claim if is_real(incident, conflict) { result == minutes_behind(incident, conflict) }
+
   incident.headway(conflict.train, conflict.station) else panic("Both trains call at a conflict.")
 }
 
