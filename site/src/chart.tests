@@ -184,3 +184,14 @@ test "after the answer, the truth is drawn where the trains really run" {
     expect is_faded == (train.track != late.track)
   }
 }
+
+test "a flat line read as movement is drawn rolling on, and the key names every kind of line" {
+  // F1 is booked to leave Bandra at 7. F3 is due at Santacruz at 16, and the gap is 4.
+  tab = open_chart(Recipe { trap: :flat, crowding: :dawn, seed: 2 })
+  answer(tab, "F3", "Santacruz")
+  rolling = axes_of(tab).corners(".imagined")
+  expect rolling.first() == (7.0, 3.0) and rolling.has((13.0, 5.0))
+  kinds = ["fast", "stopping", "late", "booked", "band", "knocked", "as-read"]
+  expect kinds.map(kind => tab.texts(css(".legend .{kind}")).join(" "))
+    == ["Fast", "Stopping", "F1, late", "As booked", "The gap", "Held up", "As you read it"]
+}

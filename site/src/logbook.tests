@@ -27,6 +27,20 @@ test "the logbook lists each chart, newest first, and outlasts a reload" {
   expect tab.has_text(css("tr", showing: "Spacing forgotten"), "Midday, 5 trains")
 }
 
+test "a row gives the skill that its chart was set for, and only a right answer is marked so" {
+  tab = open_tab("/")
+  answer(tab, "S2", "Khar Road")
+  expect tab.count(css("#verdict.right")) == 0
+  move_on(tab)
+  answer_rightly(tab)
+  expect tab.count(css("#verdict.right")) == 1
+  expect tab.texts(css(".logbook tbody tr")) == [
+    "Read correctly 2 Dawn, 3 trains Opposite tracks Replay",
+    "Opposite track read as a conflict 1 Midday, 5 trains Spacing Replay",
+  ]
+  expect tab.texts(css(".logbook .result.right")) == ["Read correctly"]
+}
+
 test "replaying an old chart changes nothing, and keeps a half-made answer" {
   tab = after_two_charts()
   prompt = tab.texts(css("#prompt"))

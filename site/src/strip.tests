@@ -59,6 +59,21 @@ test "each hold of a tie is ringed on its track, from its minute on" {
     == [(-15.0, 3.0), (-15.0, 5.0)]
 }
 
+test "a strip names its stations level with the chart's, and has its siding at Bandra" {
+  tab = open()
+  axes = axes_of(tab)
+  names = tab.texts(css("figure.so-far .station"))
+  expect names
+    == ["Dadar", "Matunga", "Mahim", "Bandra", "Khar", "Santacruz", "Vile Parle", "Andheri"]
+  for row, name in names {
+    expect axes.anchor(css("figure.so-far .station", text: name)).1.round() == F64(row)
+  }
+
+  // It runs beside the Up track, and joins that on the way to Mahim.
+  expect axes.corners("figure.so-far polyline.rail").map(corner => corner.1.round())
+    == [3.0, 3.0, 2.0]
+}
+
 test "the chart's cursor has a dot for each train that's out on the line" {
   tab = open()
   answer(tab, "S4", "Bandra")
@@ -76,6 +91,7 @@ test "a click chooses the call under it, at either scale" {
   tab = open()
   axes = axes_of(tab)
   tab.point_at(css(".chart"), axes.left + 14.0 * axes.per_minute, axes.top + 4.0 * axes.per_row)
+  expect axes.corners(".pointed polyline") == axes.corners(".chart [data-train=S6] .booked")
   tab.pointer_down()
   tab.pointer_up()
   expect tab.texts(css(".mark.yours text")) == ["S6 at Khar Road, 16:14"]

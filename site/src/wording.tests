@@ -50,3 +50,29 @@ test "foresight counts the first train, and names those missed and those untouch
   expect foresight(exercise, :held(2, :mahim), [0]) == "You missed S7. It doesn't reach F1."
   expect foresight(exercise, :nobody, []) == "You missed S5 and S7."
 }
+
+test headline {
+  :right              => "Read correctly"
+  :misread(:flat)     => "Flat line read as movement"
+  :misread(:opposite) => "Opposite track read as a conflict"
+  :misread(:spacing)  => "Spacing forgotten"
+  :slip(:train_ahead) => "That train is ahead"
+  :slip(:had_room)    => "There was room there"
+  :slip(:not_first)   => "A conflict, but not the first"
+  :slip(:overlooked)  => "A conflict was overlooked"
+}
+
+test "a train that goes the other way is put on its own track, whichever that is" {
+  incident = samples.fast_behind_stopping(5)
+  expect correct(incident, :held(2, :bandra))
+    == "S2 slopes the other way, so it's on the Up track and passes S1 freely."
+  expect correct(Incident { ..incident, late: 2 }, :held(1, :bandra))
+    == "F3 slopes the other way, so it's on the Down track and passes S2 freely."
+}
+
+test "the consequence gives the level of the skill that moved" {
+  standing = Progress { flat: 3, opposite: 1, spacing: 4 }
+  expect consequence(standing, :flat, :right) == "Flat lines: up to 11 trains"
+  expect consequence(standing, :spacing, :right) == "Spacing: mastered"
+  expect consequence(standing, :flat, :misread(:opposite)) == "Opposite tracks next, with 5 trains"
+}

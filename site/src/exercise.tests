@@ -1,0 +1,21 @@
+test "the chart is wide enough for every train's real run, and stays in its hour" (recipe: Recipe) {
+  exercise = Exercise(recipe)
+  last = running.actual_trains(exercise.incident)
+    .flat_map(train => train.calls.map(call => call.leave))
+    .max()
+  expect last is some(minute) and exercise.span - 5 <= minute < exercise.span < 60
+}
+
+test "every train but the late one can be chosen, Down before Up, by a name of its own" (
+  recipe: Recipe,
+) {
+  exercise = Exercise(recipe)
+  (trains, listed) = (exercise.incident.timetable.trains, exercise.other_trains())
+  expect not listed.has(exercise.incident.late)
+  expect Set.of(listed.map(train => exercise.name(train)) + [exercise.late_name()]).size
+    == trains.size
+  expect listed.size == trains.size - 1
+  expect every i in 1..listed.size {
+    not (trains[listed[i - 1]].track == :up and trains[listed[i]].track == :down)
+  }
+}
