@@ -60,14 +60,14 @@ spec fn follows(ahead: [Train], planned: Train, actual: Train, gap: Int) -> Bool
     }
 }
 
-// At every call, the train is from `least` to `most` minutes behind its plan.
-spec fn is_late_by(planned: Train, actual: Train, least: Int, most: Int) -> Bool {
+// At every call, the train is on time or up to `most` minutes late.
+spec fn is_within(planned: Train, actual: Train, most: Int) -> Bool {
   actual.track == planned.track
     and actual.calls.size == planned.calls.size
     and every stop, plan in planned.calls {
       call = actual.calls[stop]
       call.station == plan.station
-        and least <= call.arrive - plan.arrive <= call.leave - plan.leave <= most
+        and 0 <= call.arrive - plan.arrive <= call.leave - plan.leave <= most
     }
 }
 
@@ -109,6 +109,7 @@ pub fn actual_trains(incident: Incident) -> List<Train> {
     every earlier in 0..later { leaves_the_signal_to(result[earlier], result[later]) }
   }
 
+  // No train leaves early, and none waits longer than it must.
   claim every index, booked in incident.timetable.trains {
     index == incident.late
       or follows(result[..index], booked, result[index], incident.timetable.gap)
@@ -118,7 +119,7 @@ pub fn actual_trains(incident: Incident) -> List<Train> {
   // delay itself, and one that's ahead of it or on the other track isn't late at all.
   claim is_delayed(incident, result[incident.late])
   claim every index, booked in incident.timetable.trains {
-    is_late_by(booked, result[index], 0, most_lateness(incident, index))
+    is_within(booked, result[index], most_lateness(incident, index))
   }
 
   claim every index, booked in incident.timetable.trains { makes_up_no_time(booked, result[index]) }
@@ -126,24 +127,12 @@ pub fn actual_trains(incident: Incident) -> List<Train> {
   // If the late train is in nobody's way, everyone else is on time.
   claim if holds_up_nobody(incident) {
     every index, booked in incident.timetable.trains {
-      index == incident.late or is_late_by(booked, result[index], 0, 0)
+      index == incident.late or is_within(booked, result[index], 0)
     }
   }
 
   var actual = List<Train>()
   for index, booked in incident.timetable.trains {
-    invariant actual.size == index
-    invariant every done in 0..index {
-      is_late_by(incident.timetable.trains[done], actual[done], 0, most_lateness(incident, done))
-    }
-
-    invariant index <= incident.late or is_delayed(incident, actual[incident.late])
-    invariant if holds_up_nobody(incident) {
-      every done in 0..index {
-        done == incident.late or is_late_by(incident.timetable.trains[done], actual[done], 0, 0)
-      }
-    }
-
     train = if index == incident.late { incident.late_train() } else { booked }
     kept = run_behind(actual, train, incident.timetable.gap)
     proof stays_within_the_delay(incident, actual, train, kept)
@@ -205,19 +194,10 @@ fn run_behind(ahead: [Train], train: Train, gap: Gap) -> Train {
 
   var calls = List<Call>(), lateness = 0
   for stop, call in train.calls {
-    invariant calls.size == stop
     invariant lateness
       == if stop == 0 { 0 } else { calls[stop - 1].leave - train.calls[stop - 1].leave }
-    invariant every done in 0..stop { calls[done].arrive - train.calls[done].arrive <= lateness }
-    invariant every later in 0..stop {
-      every earlier in 0..later {
-        calls[earlier].arrive - train.calls[earlier].arrive
-          <= calls[later].arrive - train.calls[later].arrive
-      }
-    }
 
     invariant every done in 0..stop { waits_only_as_it_must(ahead, train, calls, done, gap) }
-    invariant every other in ahead { keeps_gap(other, Train { ..train, calls }, gap) }
     invariant every other in ahead {
       every done in 1..min(stop + 1, train.calls.size) {
         every theirs in other.calls {
