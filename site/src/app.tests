@@ -90,6 +90,7 @@ test "naming the place where the lines meet is forgetting the spacing" {
   tab = open_tab("/")
   answer(tab, "F5", "Andheri")
   expect headline(tab) == "Spacing forgotten"
+  expect tab.has_text(css(".correction"), "once it's less than 3 minutes behind")
   expect tab.texts(css("figcaption")) == ["F5 at Andheri", "F5 at Vile Parle"]
 }
 
