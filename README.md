@@ -29,8 +29,9 @@ The brief leaves most of these open, so they're this page's choices.
   minute is the one in which it's due. The first conflict has the earliest minute, and if several
   share that, any of them is right. Ties come from trains that start out of the siding at Bandra.
 - **Lines on different tracks never conflict,** wherever they cross.
-- **A held train waits** at the signal before the station, and may hold up others in turn. Charts of
-  8 or 11 trains also ask which those are. That's marked, but doesn't move you up or down.
+- **A held train waits** at the signal before the station, and may hold up others in turn. There's
+  room for one there, so the next waits at the platform before it. Charts of 8 or 11 trains also ask
+  which trains end up late. That's marked, but doesn't move you up or down.
 - **The thinnest charts shade the gap,** and the most crowded leave you to carry the late line on.
   Reading one of those masters its skill, until you make that misreading again.
 
@@ -39,38 +40,79 @@ thinking, so any other wrong answer is explained, and leaves your levels alone.
 
 | Misreading | The answer | Its replay |
 |-|-|-|
-| A flat line read as movement | The follower meets the late train where it stands, but you name a station farther on, or nobody | The late train rolls on |
+| A flat line read as movement | The follower meets the late train where it stands, but you name it at a station farther on, or say nobody | The late train rolls on |
 | The opposite track read as a conflict | You name a train that's going the other way | The two meet head on, if they cross near that station |
-| Spacing forgotten | You name a later station where the lines are closer, or nobody when they never touch | The follower runs too close |
+| Spacing forgotten | The lines are still apart at the first conflict, and you name that train where they're closer, or say nobody when they never touch | The follower runs too close |
 
 ## What's proved
 
-- Every timetable keeps its gap between trains on the same track, at every station that both reach.
-  A train is refused only if it would break that.
+The proofs are about the values that the page works out. None says what it draws, or that a call
+ends.
+
+**The railway**
+
+- Every timetable has a gap of 3 or 4, and keeps it between trains on the same track, at every
+  station that both reach. A train is refused only if it would break that.
 - The first conflicts that are found are real, none is earlier, and none that ties is left out. None
   is on the other track, and a delay of no minutes causes none.
-- An answer is marked right exactly when it names one of those, or says nobody when there are none.
-  It's marked as the opposite track exactly when it names a train on that track.
-- After the delay, the times that the trains really keep still leave the gap at every station.
-- After a misreading, that skill's level has fewer trains than the level you were answering at, or is
-  the thinnest. After a right answer it has more, or is mastered. A wrong answer never moves you up,
-  and only a right answer at the most crowded level masters a skill.
+- After the delay, the times that the trains really keep still leave the gap at every station. The
+  late train loses just the delay. No train is early or makes up time, and none waits a minute
+  longer than a train ahead on its own track demands.
+- No train is later than the delay itself. One that's ahead of the late train, or on the other
+  track, keeps its booked times.
+- The trains that the delay is said to touch are exactly the others that are late anywhere, each
+  with how late it ends. They include whoever is held first, and there are none if nobody is held.
+  Your forecast is faulted for just those that you missed, and those that you named in vain.
+
+**The marking**
+
+- An answer is marked right exactly when it names a first conflict, or says nobody when there are
+  none. The train and station of any conflict can be given as an answer.
+- A wrong answer is put down to each misreading in just the cases in the table above.
+- The verdict that's kept for the chart on the desk is the one that this chart gives to that answer.
+  That holds for a session that's read from storage too, whatever was stored. A new answer is scored
+  and put in the logbook with that verdict.
 - A second answer to a chart that has been answered, or to one that's no longer on the desk, changes
-  nothing.
+  nothing. Turning a session into what's stored, and back, changes nothing either.
+
+**The levels**
+
+- A chart that's waiting for its answer has the trains of its skill's level.
+- After a misreading, that skill isn't mastered, and its level has fewer trains than the chart that
+  you misread, or is the thinnest. After a right answer, the level has more trains than that chart,
+  or the skill is mastered. It's mastered exactly if that chart had 11 trains.
+- No other skill moves, a wrong answer never moves you up, and dealing a chart moves nothing.
+- A misreading is practised next, a slip gets the same skill again, and a right answer is followed
+  by one of the weakest skills.
+- The page starts over only after you've said yes.
+
+## What's checked as the page runs
+
+- A chart is dealt only once it has passed the generator's own checks: that it sets its trap, is
+  fair and fits in the hour.
+- A logbook entry is replayed only if its chart still gives the verdict that was saved. The
+  logbook's rows, the score and the levels are read from storage on trust.
 
 ## What's only tested
 
-- That the search for a chart ends, and that the chart has its level's trains and sets its trap.
+- That the search for a chart ends, and that every chart has an answer that shows its misreading.
+- The stations that a train calls at, its halts and its name.
 - That the first conflicts match a separate minute-by-minute model, on generated charts.
-- Which trains a delay touches in the end, and by how much.
-- Telling a flat line from forgotten spacing, and choosing which skill comes next.
-- All that's drawn or written, including the stated gap, the lines, the strips and their signals, and
-  which train a click means.
-- Saving, a second tab, full storage, and the layout on a phone.
+- Which kind of slip a wrong answer is, when it's no misreading.
+- That the chart that's drawn is the one that gave the verdict beside it, or else is at its skill's
+  level. This is tested after every event in every page test.
+- All that's drawn or written. The lines, labels and marks are read back by the chart's own axes, on
+  six unlike charts, half of them on a phone. The question, the corrections, the band and the
+  signals are read back with a gap of 4 as well as 3. Sixty charts are answered from the page's
+  words alone.
+- The replays of wrong answers, the strips, and which train a click means.
+- The stored JSON, a second tab, full storage, and the layout on a phone.
+
+A line's class is tested, but nothing tests the color that the style sheets give to it.
 
 ## The code
 
-It's all in site/src. The rules have no vars or views.
+It's all in site/src. The rules have no vars or views, and their lemmas are in site/src/proofs.
 
 | | |
 |-|-|
@@ -81,7 +123,8 @@ It's all in site/src. The rules have no vars or views.
 | Views | app, masthead, question, debrief, board, chart, marks, panels, strip, controls, skills, logbook |
 
 A chart is saved as the seed that makes it. So a change to the generator changes old charts, and the
-page then declines to replay an answer that no longer fits.
+page then declines to replay an answer that no longer fits. If that answer is to the chart on the
+desk, you're asked again, at the level that you're on now.
 
 The page uses Stet's look, icons, dialog, toasts and data table. It leaves out extra/zoomable, since
 zooming the chart would take it out of level with the strips. It leaves out widgets/tooltips, since
