@@ -50,3 +50,15 @@ test "a delay that's absorbed is answered with nobody, however many lines it cro
     "Nobody is held. Every train behind F3 stays at least 4 minutes clear of it."
   )
 }
+
+// An arrow key chooses each train that it passes. S4 is from the siding, and misses Santacruz.
+test "arrowing down the list of trains keeps the station and the others that were chosen" {
+  tab = open_chart(tied)
+  tab.type("Station", "Santacruz")
+  tab.click("Also S4")
+  for train in ["F1", "S3", "S5", "S7", "S9", "S4", "S6"] { tab.type("Train", train) }
+  expect tab.value("Station") == "santacruz" and tab.texts(css("[aria-pressed=true]")) == ["S4"]
+  tab.click("Run the trains")
+  expect headline(tab) == "Read correctly"
+  expect tab.texts(css(".foresight")) == ["You foresaw exactly that."]
+}
