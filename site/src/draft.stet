@@ -3,12 +3,19 @@ import ./incident { Incident }
 import ./railway { Station }
 import ./verdict { Answer }
 
-pub data Draft {
-  train: Size? = none,
-  station: Station? = none,
-  is_nobody: Bool = false,
-  others: List<Size> = [],
+pub type Draft {
+  pub readonly train: Size? = none,
+  pub readonly station: Station? = none,
+  pub readonly is_nobody: Bool = false,
+  pub readonly others: List<Size> = [],
 }
+  // An arrow key chooses each entry that it passes in a list, so no choice may undo another. Only
+  // saying that nobody is held clears them.
+  claim every method except [choose_train, toggle_nobody] { @train == old @train }
+  claim every method except [choose_station, toggle_nobody] { @station == old @station }
+  claim every method except [toggle_other, toggle_nobody] { @others == old @others }
+
+pub fn Draft.new() -> Draft { Draft {} }
 
 // The answer, once there's enough of one to mark.
 pub fn Draft.answer(self, incident: Incident) -> Answer? {

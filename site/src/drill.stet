@@ -7,9 +7,9 @@ import ./railway { Station }
 import ./session { Attempt, Saved, Session }
 import ./verdict { Misreading }
 
-live saved = storage.slot("session", Saved {}, on.outside_change: @draft = Draft {})
+live saved = storage.slot("session", Saved {}, on.outside_change: @draft = Draft())
 
-pub var draft = Draft {}
+pub var draft = Draft()
 
 // An earlier chart from the logbook, which is shown in place of the one on the desk.
 pub var reviewed: Attempt? = none
@@ -100,7 +100,7 @@ fn change_session(step: pure fn(edit Session)) {
 }
 
 fn open_question() {
-  @draft = Draft {}
+  @draft = Draft()
   end_review()
 }
 
