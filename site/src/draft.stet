@@ -39,12 +39,18 @@ pub fn Draft.answer(self, incident: Incident) -> Answer? {
   if verdict.can_answer(incident, answer) { answer } else { none }
 }
 
-// A train from the siding misses some stations, so choosing it may clear the station.
-pub fn Draft.choose_train(edit self, incident: Incident, train: Size?) {
+// The others that are expected to be touched. The train that's held first doesn't count as one.
+pub fn Draft.touched_later(self) -> List<Size> {
+  claim every train: Size {
+    result.has(train) == (@others.has(train) and @train != train)
+  }
+
+  @others.filter(other => other != @train)
+}
+
+pub fn Draft.choose_train(edit self, train: Size?) {
   @train = train
-  @others.retain(other => other != train)
   @is_nobody = false
-  if @answer(incident) is none and train is not none { @station = none }
 }
 
 pub fn Draft.choose_station(edit self, station: Station?) {

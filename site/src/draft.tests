@@ -5,15 +5,15 @@ test "there's no answer until both a train and a station are chosen" {
   var draft = Draft {}
   draft.choose_station(:mahim)
   expect draft.answer(incident) is none
-  draft.choose_train(incident, 2)
+  draft.choose_train(2)
   expect draft.answer(incident) == Answer.held(2, :mahim)
 }
 
-test "choosing a train from the siding clears a station that it never reaches" {
+test "choosing a train from the siding leaves no answer at a station that it never reaches" {
   incident = samples.tie()
   var draft = Draft { train: 2, station: :mahim }
-  draft.choose_train(incident, 1)
-  expect draft == Draft { train: 1 }
+  draft.choose_train(1)
+  expect draft.answer(incident) is none
   expect draft.stations(incident) == [:bandra, :khar_road, :santacruz, :vile_parle, :andheri]
 }
 
@@ -22,7 +22,7 @@ test "nobody replaces a train, and a train replaces nobody" {
   var draft = Draft { train: 2, station: :mahim }
   draft.toggle_nobody()
   expect draft.answer(incident) == Answer.nobody
-  draft.choose_train(incident, 2)
+  draft.choose_train(2)
   expect draft.answer(incident) is none
 }
 
@@ -30,8 +30,8 @@ test "the first train is never also one of the others, and nobody means no other
   var draft = Draft {}
   draft.toggle_other(1)
   draft.toggle_other(2)
-  draft.choose_train(samples.tie(), 2)
-  expect draft.others == [1]
+  draft.choose_train(2)
+  expect draft.touched_later() == [1]
   draft.toggle_nobody()
   expect draft.others == []
   draft.toggle_other(1)

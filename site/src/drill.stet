@@ -29,7 +29,7 @@ tested claim match @attempt {
     @shown.incident.timetable.trains.size == @current.progress.crowding(@shown.recipe.trap).trains
 }
 
-pub fn choose_train(train: Size?) { @draft.choose_train(@shown.incident, train) }
+pub fn choose_train(train: Size?) { @draft.choose_train(train) }
 
 pub fn choose_station(station: Station?) { @draft.choose_station(station) }
 
@@ -44,7 +44,7 @@ pub fn toggle_other(train: Size) { @draft.toggle_other(train) }
 
 pub fn submit() {
   answer = @drafted_answer else return
-  (answered, others) = (@recipe, @draft.others)
+  (answered, others) = (@recipe, @draft.touched_later())
   change_session((edit it) => it.record(answered, answer, others: others))
   go_to_desk()
   outlast_double_click()

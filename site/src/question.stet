@@ -53,7 +53,7 @@ view OthersField(exercise: Exercise) {
       <button
         type="button"
         aria-label="Also {exercise.name(index)}"
-        aria-pressed={drill.draft.others.has(index)}
+        aria-pressed={drill.draft.touched_later().has(index)}
         disabled={drill.draft.train == index}
         on.click={drill.toggle_other(index)}
       >
@@ -79,7 +79,14 @@ view TrainField(exercise: Exercise) {
 }
 
 view StationField(exercise: Exercise) {
-  live chosen = drill.draft.station.map(station => "{station.name}") else ""
+  live offered = drill.draft.stations(exercise.incident)
+
+  // A train from the siding misses some stations, and the field is blank while it's chosen.
+  live chosen = if drill.draft.station is some(station) and @offered.has(station) {
+    "{station.name}"
+  } else {
+    ""
+  }
 
   <select
     aria-label="Station"
@@ -87,7 +94,7 @@ view StationField(exercise: Exercise) {
     on.change={drill.choose_station(Station.from_name(value))}
   >
     <option value="">"Station…"</option>
-    for station in drill.draft.stations(exercise.incident) {
+    for station in @offered {
       <option value={station.name}>{station.title}</option>
     }
   </select>

@@ -56,7 +56,10 @@ test "arrowing down the list of trains keeps the station and the others that wer
   tab = open_chart(tied)
   tab.type("Station", "Santacruz")
   tab.click("Also S4")
-  for train in ["F1", "S3", "S5", "S7", "S9", "S4", "S6"] { tab.type("Train", train) }
+  for train in ["F1", "S3", "S5", "S7", "S9", "S4"] { tab.type("Train", train) }
+  expect tab.value("Station") == "" and tab.is_disabled("Run the trains")
+  expect tab.count(css("[aria-pressed=true]")) == 0
+  tab.type("Train", "S6")
   expect tab.value("Station") == "santacruz" and tab.texts(css("[aria-pressed=true]")) == ["S4"]
   tab.click("Run the trains")
   expect headline(tab) == "Read correctly"
