@@ -76,3 +76,12 @@ test "the consequence gives the level of the skill that moved" {
   expect consequence(standing, :spacing, :right) == "Spacing: mastered"
   expect consequence(standing, :flat, :misread(:opposite)) == "Opposite tracks next, with 5 trains"
 }
+
+// S7 is well clear of S3 at Mahim, but waits outside it for S5.
+test "a train that's held as a knock-on isn't said to have had room" {
+  (incident, answer) = (samples.queue_of_stopping(6), Answer.held(3, :mahim))
+  expect headline(verdict.judge(incident, answer)) == "The late train left room there"
+  expect correct(incident, answer)
+    == "S7 is due at Mahim at 05:19, 3 minutes after S3 leaves. "
+      + "It's held there, but only as a knock-on from another train."
+}
