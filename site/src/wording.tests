@@ -1,5 +1,8 @@
+import ./generator { Recipe }
 import ./incident { Incident }
+import ./path
 import ./samples { exercise_of }
+import ./scene
 
 fn correct(incident: Incident, answer: Answer) -> Text? {
   correction(exercise_of(incident), answer, verdict.judge(incident, answer))
@@ -84,4 +87,34 @@ test "a train that's held as a knock-on isn't said to have had room" {
   expect correct(incident, answer)
     == "S7 is due at Mahim at 05:19, 3 minutes after S3 leaves. "
       + "It's held there, but only as a knock-on from another train."
+}
+
+// Each train that the truth's strip ever shows as held, with the station that it's at or outside.
+fn shown_as_held(exercise: Exercise) -> Set<(Size, Station)> {
+  strip = scene.truth(exercise)
+  var held = Set<(Size, Station)>()
+  for tick in 0..exercise.span * 2 {
+    for train in strip.sightings(F64(tick) / 2.0).filter(it => it.state == :held) {
+      for station in Station.all {
+        to_go = (path.place_of(station) - train.place) * path.heading(train.track)
+        if 0.0 <= to_go <= 0.5 { held.add((train.train, station)) }
+      }
+    }
+  }
+
+  held
+}
+
+test "what's said of a place with room agrees with what the truth's strip shows" (recipe: Recipe) {
+  exercise = Exercise(recipe)
+  held = shown_as_held(exercise)
+  for train in exercise.other_trains() {
+    for call in exercise.incident.timetable.trains[train].calls {
+      answer = Answer.held(train, call.station)
+      outcome = verdict.judge(exercise.incident, answer)
+      if outcome is not :slip(:had_room) | :slip(:train_ahead) | :misread(:opposite) { continue }
+      said = correction(exercise, answer, outcome) else ""
+      expect said.contains("held there") == held.has((train, call.station))
+    }
+  }
 }
