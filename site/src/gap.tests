@@ -40,7 +40,7 @@ test "the answer that a gap of 3 would give is corrected with the gap of 4" {
 test "exactly 4 minutes is room enough" {
   tab = open()
   answer(tab, "F6", "Bandra")
-  expect headline(tab) == "There was room there"
+  expect headline(tab) == "The late train left room there"
   expect tab.texts(css(".correction"))
     == ["F6 is due at Bandra at 05:34, 4 minutes after S4 leaves."]
 }

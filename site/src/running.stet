@@ -183,6 +183,14 @@ pub fn knock_ons(incident: Incident) -> List<KnockOn> {
   touched
 }
 
+// Whether the train loses any time at this station, or at the signal outside it.
+pub fn loses_time_at(incident: Incident, train: Size, station: Station) -> Bool {
+  (booked, actual) = (incident.timetable.trains[train].calls, actual_trains(incident)[train].calls)
+  stop = booked.find_where(call => call.station == station) else return false
+  before = if stop == 0 { 0 } else { actual[stop - 1].leave - booked[stop - 1].leave }
+  actual[stop].leave - booked[stop].leave > before
+}
+
 // The train waits outside each station until the gap has passed, and makes up no time afterward.
 fn run_behind(ahead: [Train], train: Train, gap: Gap) -> Train {
   claim every other in ahead {

@@ -12,7 +12,7 @@ pub table headline(outcome: Verdict) -> Str {
   :misread(:opposite) => "Opposite track read as a conflict"
   :misread(:spacing)  => "Spacing forgotten"
   :slip(:train_ahead) => "That train is ahead"
-  :slip(:had_room)    => "There was room there"
+  :slip(:had_room)    => "The late train left room there"
   :slip(:not_first)   => "A conflict, but not the first"
   :slip(:overlooked)  => "A conflict was overlooked"
 }
@@ -44,6 +44,8 @@ pub fn correction(exercise: Exercise, answer: Answer, outcome: Verdict) -> Text?
       "{exercise.name(train)} slopes the other way, so it's on the {track} track and passes {late} freely."
     }
     (:slip(:train_ahead), :held(train, _)) => "{exercise.name(train)} runs in front of {late}, and a delay only spreads to the trains behind."
+    (:slip(:had_room), :held(train, station))
+      if running.loses_time_at(exercise.incident, train, station) => "{timing(exercise, train, station)} It's held there, but only as a knock-on from another train."
     (:slip(_), :held(train, station)) => timing(exercise, train, station)
   }
 }

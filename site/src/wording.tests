@@ -60,7 +60,7 @@ test headline {
   :misread(:opposite) => "Opposite track read as a conflict"
   :misread(:spacing)  => "Spacing forgotten"
   :slip(:train_ahead) => "That train is ahead"
-  :slip(:had_room)    => "There was room there"
+  :slip(:had_room)    => "The late train left room there"
   :slip(:not_first)   => "A conflict, but not the first"
   :slip(:overlooked)  => "A conflict was overlooked"
 }
