@@ -82,3 +82,28 @@ test "a train that rolls on is first caught inside the chart's gap at the named 
     }
   }
 }
+
+// How far in front of the late train the other is when they're stopped head on, if they are.
+fn room_when_head_on(exercise: Exercise, train: Size, station: Station) -> F64? {
+  imagined = replay(exercise, :held(train, station), :misread(:opposite))
+  trains = imagined.sightings(imagined.clock(F64(exercise.span)))
+  other = try trains.first_where(it => it.train == train and it.state == :head_on)
+  late = trains.first_where(it => it.train == imagined.late) else panic("It meets nothing.")
+  expect (late.lane, late.siding_offset) == (other.lane, other.siding_offset)
+  (other.place - late.place) * path.heading(late.track)
+}
+
+test "trains meet nose to nose at the end of the line, and where one comes from the siding" {
+  (recipe, name, station) = each(
+    // S4 sets out from Andheri in the minute that the late train gets there.
+    (Recipe { trap: :flat, crowding: :midday, seed: 9 }, "S4", Station.andheri),
+    // F5 passes the late train as it's pulling out of the siding.
+    (Recipe { trap: :flat, crowding: :evening, seed: 1 }, "F5", Station.mahim),
+    // S1 is at Bandra in the minute that the late train is due out there.
+    (Recipe { trap: :flat, crowding: :evening, seed: 53 }, "S1", Station.bandra),
+  )
+  exercise = Exercise(recipe)
+  train = exercise.other_trains().first_where(it => exercise.name(it) == name)
+    else panic("No such train.")
+  expect room_when_head_on(exercise, train, station) is some(room) and 0.39 < room <= 0.5
+}
