@@ -107,3 +107,32 @@ test "trains meet nose to nose at the end of the line, and where one comes from 
     else panic("No such train.")
   expect room_when_head_on(exercise, train, station) is some(room) and 0.39 < room <= 0.5
 }
+
+// Whether the two lines share this station in some minute, or cross on the way to it or from it.
+fn cross_beside(late: Train, other: Train, station: Station) -> Bool {
+  any stop, call in late.calls {
+    theirs = other.call_at(call.station) else panic("Only the late track has a siding train.")
+    (call.station == station and max(call.arrive, theirs.arrive) <= min(call.leave, theirs.leave))
+      or (late.calls.get(stop + 1) is some(next)
+        and (call.station == station or next.station == station)
+        and call.leave < theirs.arrive
+        and other.call_at(next.station) is some(before)
+        and before.leave < next.arrive)
+  }
+}
+
+test "trains that cross beside the named station meet head on, and always nose to nose" (
+  recipe: Recipe,
+) {
+  exercise = Exercise(recipe)
+  late = exercise.incident.late_train()
+  for train, other in exercise.incident.timetable.trains {
+    if other.track == late.track { continue }
+    for station in Station.all {
+      match room_when_head_on(exercise, train, station) {
+        some(room) => expect 0.39 < room <= 0.5
+        none => expect not cross_beside(late, other, station)
+      }
+    }
+  }
+}
