@@ -79,13 +79,19 @@ fn due(train: Train, station: Station) -> Int {
 // The minute at which this train and the late one come nose to nose, if that's beside `station`.
 fn meeting(imagined: Scene, train: Size, station: Station) -> F64? {
   (late, other) = (imagined.movers[imagined.late], imagined.movers[train])
-  for tick in other.actual.first_call().arrive * 20..other.actual.last_call().arrive * 20 {
+
+  // The search begins at the signal before its first station, since they may meet at that station.
+  first_tick = other.actual.first_call().arrive * 20 - other.actual.service.section_minutes * 10
+  var were_apart = false
+  for tick in first_tick..other.actual.last_call().arrive * 20 {
     minute = F64(tick) / 20.0
     here = late.path.place_at(minute) else continue
     there = other.path.place_at(minute) else continue
-    if (here - there).abs() <= nose_to_nose and late.siding_offset(here) == 0.0 {
-      return if (here - path.place_of(station)).abs() <= 1.5 { minute } else { none }
+    if (there - here) * path.heading(late.lane) <= nose_to_nose {
+      return if were_apart and (here - path.place_of(station)).abs() <= 1.5 { minute } else { none }
     }
+
+    were_apart = true
   }
 
   none

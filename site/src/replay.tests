@@ -115,3 +115,11 @@ test "a flat line read as movement replays as a train that rolls on while in tru
   expect position(tab, "truth", "F1") == "translate(15.0 202.0)"
   expect tab.texts(css("figure.truth .state")) == ["delayed", "held"]
 }
+
+test "the single track of a head-on meeting has no siding, even for a late train from there" {
+  tab = open_chart(Recipe { trap: :flat, crowding: :evening, seed: 1 })
+  answer(tab, "F5", "Mahim")
+  tab.type("Time", "27")
+  expect tab.texts(css("figure.yours .state")) == ["head on"]
+  expect ["yours", "truth"].map(strip => tab.count(css("figure.{strip} polyline.rail"))) == [0, 1]
+}

@@ -15,7 +15,7 @@ pub data Scene {
   holds: List<Hold>,
   // An answer says nothing of what follows its hold, so its scene goes no further.
   ends: F64? = none,
-  // The train that's taken to be coming head on at the late one.
+  // The train that's taken to be coming head on at the late one, on a single track with no siding.
   oncoming: Size? = none,
 }
 
@@ -72,7 +72,7 @@ pub fn Scene.sightings(self, minute: F64) -> List<Sighting> {
       track: mover.actual.track,
       lane: mover.lane,
       place,
-      siding_offset: mover.siding_offset(place),
+      siding_offset: if @oncoming is none { mover.siding_offset(place) } else { 0.0 },
       state: @state(train, minute),
     })
   }
