@@ -69,3 +69,10 @@ test "a signal is red from each arrival until a minute before the chart's gap en
     }
   }
 }
+
+// S7 is held outside Dadar until 20, and S9 is due at that signal at 19.
+test "a queue that reaches back past the first station doesn't put two trains at its signal" {
+  scene = truth(Exercise(Recipe { trap: :flat, crowding: :crush, seed: 3285 }))
+  at_signal = [19.0, 21.0].map(minute => seen(scene, minute).filter(train => train.1 == -0.5))
+  expect at_signal[0] == [("S7", -0.5, :held)] and at_signal[1] == [("S9", -0.5, :held)]
+}
