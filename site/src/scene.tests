@@ -1,5 +1,8 @@
 import ./generator { Recipe }
+import ./incident { Incident }
+import ./railway { Train }
 import ./samples
+import ./timetable { Gap, Timetable }
 
 fn seen(scene: Scene, minute: F64) -> List<(Text, F64, State)> {
   scene.sightings(minute).map(train => (train.name, train.place, train.state))
@@ -24,13 +27,11 @@ test "a train in the siding is held only once it's due out" {
   expect seen(scene, 7.0).has(("F3", 3.0, :running)) and seen(scene, 8.0).has(("F3", 3.0, :held))
 }
 
-test "in truth no train is ever too close, runs a red signal or overlaps another" (recipe: Recipe) {
-  exercise = Exercise(recipe)
+fn expect_safe_running(exercise: Exercise) {
   scene = truth(exercise)
   for tick in 0..exercise.span * 4 {
     minute = F64(tick) / 4.0
-    trains = scene.sightings(minute)
-      .filter(train => train.siding_offset < 1.0 and 0.0 <= train.place <= 7.0)
+    trains = scene.sightings(minute).filter(train => train.siding_offset < 1.0)
     for train in trains {
       expect train.state != :too_close
       expect not trains.any(
@@ -45,6 +46,28 @@ test "in truth no train is ever too close, runs a red signal or overlaps another
       }
     }
   }
+}
+
+test "in truth no train is ever too close, runs a red signal or overlaps another" (recipe: Recipe) {
+  expect_safe_running(Exercise(recipe))
+}
+
+type Delay = Size where 2 <= it <= 9
+
+// The generator rarely books trains this tightly, so its queues seldom reach the end of the line.
+test "nor in a queue of trains that are booked as close as the gap allows" (
+  track: Track,
+  gap: Gap,
+  services: [Service; 6],
+  minutes: Delay,
+) {
+  var timetable = Timetable(gap), start = 1
+  for service in services {
+    while not timetable.add(Train(track, service, start)) { start += 1 }
+  }
+
+  incident = Incident { timetable, late: 0, stop: each(1, 2), minutes }
+  expect_safe_running(Exercise { ..samples.exercise_of(incident), span: start + 30 })
 }
 
 test "the strip shows a train as held in the minute of the first conflict" (recipe: Recipe) {
