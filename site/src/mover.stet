@@ -1,6 +1,7 @@
 // One train in a replay, from before it comes onto the strip until it has left.
 import ./path { Path, Point }
 import ./railway { Track, Train }
+import ./running
 
 // How long a train stands in the siding, in view, before it's due out.
 const siding_minutes = 3
@@ -15,14 +16,15 @@ pub data Mover {
   lane: Track,
 }
 
-pub fn Mover.new(name: Text, booked: Train, actual: Train, route: Path) -> Mover {
+// It comes onto the strip only when those `ahead` have left its first signal free.
+pub fn Mover.new(name: Text, booked: Train, actual: Train, route: Path, ahead: [Train] = []) -> Mover {
   end = path.point_at(actual.last_call().leave, actual.last_call().station)
   away = Point { minute: end.minute + pace(actual), place: end.place + path.heading(actual.track) }
   Mover {
     name,
     booked,
     actual,
-    path: Path { points: approach(booked, actual) + route.points + [away] },
+    path: Path { points: approach(booked, actual, ahead) + route.points + [away] },
     lane: actual.track,
   }
 }
@@ -30,7 +32,7 @@ pub fn Mover.new(name: Text, booked: Train, actual: Train, route: Path) -> Mover
 fn pace(train: Train) -> F64 { F64(train.service.section_minutes) }
 
 // A train begins in the siding, or runs in from beyond the strip as far as the first signal.
-fn approach(booked: Train, actual: Train) -> List<Point> {
+fn approach(booked: Train, actual: Train, ahead: [Train]) -> List<Point> {
   due = booked.first_call()
   if booked.starts_from_siding() {
     return [path.point_at(due.arrive - siding_minutes, due.station)]
@@ -38,9 +40,11 @@ fn approach(booked: Train, actual: Train) -> List<Point> {
 
   (place, heading) = (path.place_of(due.station), path.heading(booked.track))
   signal = place - heading / 2.0
+  ready = due.arrive - booked.service.section_minutes
+  sets_off = F64(running.released(ahead, booked.track, due.station, ready))
   [
-    Point { minute: F64(due.arrive) - pace(booked), place: place - heading },
-    Point { minute: F64(due.arrive) - pace(booked) / 2.0, place: signal },
+    Point { minute: sets_off, place: place - heading },
+    Point { minute: sets_off + pace(booked) / 2.0, place: signal },
     Point { minute: F64(actual.first_call().arrive) - pace(booked) / 2.0, place: signal },
   ]
 }

@@ -253,7 +253,7 @@ fn admitted(ahead: [Train], track: Track, station: Station, wanted: Int, gap: Ga
 
 // There's room for one train at the signal outside a station, so the next waits at the platform
 // before it. Returns the first minute, from `ready` on, in which it may set off toward `next`.
-fn released(ahead: [Train], track: Track, next: Station, ready: Int) -> Int {
+pub fn released(ahead: [Train], track: Track, next: Station, ready: Int) -> Int {
   claim every other in ahead {
     every call in other.calls {
       if other.track == track and call.station == next { result >= call.arrive }

@@ -47,6 +47,7 @@ pub fn truth(exercise: Exercise) -> Scene {
       incident.timetable.trains[index],
       actual[index],
       Path.of(actual[index]),
+      ahead: actual[..index],
     )
   })
 
