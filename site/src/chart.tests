@@ -195,3 +195,23 @@ test "a flat line read as movement is drawn rolling on, and the key names every 
   expect kinds.map(kind => tab.texts(css(".legend .{kind}")).join(" "))
     == ["Fast", "Stopping", "F1, late", "As booked", "The gap", "Held up", "As you read it"]
 }
+
+// Each pair of labels that are drawn over one another.
+fn clashes(tab: BrowserTab) -> List<Text> {
+  labels = css(".chart :is(.name, .delay)")
+  (texts, boxes) = (tab.texts(labels), tab.bounding_boxes(labels))
+  var found = List<Text>()
+  for later, box in boxes {
+    for earlier in 0..later {
+      if box.overlaps(boxes[earlier]) { found.push("{texts[later]} over {texts[earlier]}") }
+    }
+  }
+
+  found
+}
+
+test "the delay's label doesn't hide the name of a train that starts on its flat" {
+  // F7 stands at Bandra from 33 to 39. S9 is due out of the siding at 36, and is the answer.
+  tab = open_chart(Recipe { trap: :flat, crowding: :evening, seed: 95 })
+  expect clashes(tab) == []
+}
