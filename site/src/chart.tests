@@ -1,10 +1,10 @@
 // Reads back all that's drawn on charts of every kind, by their own axes.
 import test_tabs { BrowserTab, css }
-import ./drawing { axes_of, classes, spot }
+import ./drawing { axes_of, classes, number, spot }
 import ./generator { Recipe }
 import ./railway { Call }
 import ./running
-import ./trainee { answer, open_chart }
+import ./trainee { answer, open_chart, put_on_desk }
 
 with test_tabs
 
@@ -214,4 +214,30 @@ test "the delay's label doesn't hide the name of a train that starts on its flat
   // F7 stands at Bandra from 33 to 39. S9 is due out of the siding at 36, and is the answer.
   tab = open_chart(Recipe { trap: :flat, crowding: :evening, seed: 95 })
   expect clashes(tab) == []
+}
+
+// A train from the siding is the only one that's named in mid-chart, where the delay's label is.
+fn starts_at_the_delay(recipe: Recipe) -> Bool {
+  incident = generator.generate(recipe)
+  incident.timetable.trains.any(
+    train => train.first_call().station == incident.booked_stop().station
+  )
+}
+
+test "no label covers another, and the delay's stays by its flat, at any size of lettering" {
+  set_time_limit(120s)
+  tab = open_chart(recipes[0], width: each(360, 800, 1280))
+  busy = List.filled_by(120, seed => {
+    Recipe { trap: :flat, crowding: if seed % 2 == 0 { :evening } else { :crush }, seed }
+  })
+
+  tight = busy.filter(starts_at_the_delay)
+  expect tight.size >= 10
+  for recipe in tight + busy[..6] {
+    put_on_desk(tab, recipe)
+    expect clashes(tab) == []
+    (from, to) =
+      (number(tab, css(".late-line .flat"), "x1"), number(tab, css(".late-line .flat"), "x2"))
+    expect from - 20.0 <= number(tab, css(".chart .delay"), "x") <= to + 20.0
+  }
 }
