@@ -95,10 +95,21 @@ view LateLine(incident: Incident, frame: Frame, is_whole: Bool) {
 
 view DelayLabel(incident: Incident, frame: Frame) {
   stop = incident.booked_stop()
-  x = frame.x(F64(stop.leave) + F64(incident.minutes) / 2.0)
+  x = delay_label_x(incident, frame)
   y = frame.row(stop.station) - 13.0 * path.heading(incident.booked_train().track)
 
   <text class="delay" x={x} y={y}>"+{incident.minutes} min"</text>
+}
+
+// It's over the middle of the flat, unless it has to make way for the name of a train that starts
+// from the siding there.
+fn delay_label_x(incident: Incident, frame: Frame) -> F64 {
+  stop = incident.booked_stop()
+  middle = frame.x(F64(stop.leave) + F64(incident.minutes) / 2.0)
+  starts = incident.timetable.trains.map(train => train.first_call())
+  start = starts.first_where(call => call.station == stop.station) else return middle
+  (name, room) = (frame.column(start.arrive), if frame.is_narrow { 30.0 } else { 40.0 })
+  if start.arrive > stop.leave { min(middle, name - room) } else { max(middle, name + room) }
 }
 
 // The booked times in words, so that the chart can be answered without seeing it.
