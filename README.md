@@ -18,6 +18,19 @@ practised next. Your progress and your last 50 answers stay in your browser.
 It's written in Stet, whose pages are experimental. It has been tried only in Chromium. The stations
 are real, but the times, the even spacing and the two tracks are a simplification.
 
+## Questions for the owner
+
+- **Should every chart's clock run to :55?** Today it runs just far enough for the held trains' new
+  lines. On about a quarter of charts that's farther than the lines that are shown need, which hints
+  that somebody is held. A fixed length would hide that, but squeeze the thin charts.
+- **Should a train in the siding wait for a late train that hasn't reached Bandra yet?** Today it
+  does, though a controller might let it out first. No first conflict depends on that, but "Who
+  else will it touch?" does, on about 1 busy chart in 300. Leaving those charts out would change
+  some saved ones.
+- **Should a damaged session be rescued?** If any part of what's stored can't be read, even one row
+  of the logbook, the drill starts afresh without a word, and keeps the old text under
+  `session.unread`. The page never writes such a thing itself. It could keep the levels, or say so.
+
 ## The rules
 
 The brief leaves most of these open, so they're this page's choices.
@@ -69,6 +82,7 @@ ends.
 - An answer is marked right exactly when it names a first conflict, or says nobody when there are
   none. The train and station of any conflict can be given as an answer.
 - A wrong answer is put down to each misreading in just the cases in the table above.
+- Choosing a train, a station or another touched train leaves the other two choices as they were.
 - The verdict that's kept for the chart on the desk is the one that this chart gives to that answer.
   That holds for a session that's read from storage too, whatever was stored. A new answer is scored
   and put in the logbook with that verdict.
@@ -84,7 +98,7 @@ ends.
 - No other skill moves, a wrong answer never moves you up, and dealing a chart moves nothing.
 - A misreading is practised next, a slip gets the same skill again, and a right answer is followed
   by one of the weakest skills.
-- The page starts over only after you've said yes.
+- **Start over** erases your progress only after you've said yes.
 
 ## What's checked as the page runs
 
@@ -98,14 +112,18 @@ ends.
 - That the search for a chart ends, and that every chart has an answer that shows its misreading.
 - The stations that a train calls at, its halts and its name.
 - That the first conflicts match a separate minute-by-minute model, on generated charts.
-- Which kind of slip a wrong answer is, when it's no misreading.
+- Which kind of slip a wrong answer is, when it's no misreading. Whether a train is said to be held
+  there as a knock-on is tested against the truth's strip.
 - That the chart that's drawn is the one that gave the verdict beside it, or else is at its skill's
   level. This is tested after every event in every page test.
 - All that's drawn or written. The lines, labels and marks are read back by the chart's own axes, on
   six unlike charts, half of them on a phone. The question, the corrections, the band and the
   signals are read back with a gap of 4 as well as 3. Sixty charts are answered from the page's
   words alone.
-- The replays of wrong answers, the strips, and which train a click means.
+- That no train's name is covered by another or by the delay's label. The pins that mark an answer
+  may still cover one.
+- The replays of wrong answers, the strips, and which train a click means. Trains that meet head on
+  are nose to nose, and on the truth's strip no two overlap, even in a queue past the first station.
 - The stored JSON, a second tab, full storage, and the layout on a phone.
 
 A line's class is tested, but nothing tests the color that the style sheets give to it.

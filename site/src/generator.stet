@@ -186,8 +186,8 @@ fn is_fair(incident: Incident) -> Bool {
     and fits_the_hour(running.actual_trains(incident))
 }
 
-// A real controller might let a train out of the siding ahead of the late one, so no answer depends
-// on keeping it there.
+// A real controller might let a train out of the siding ahead of the late one, so no first conflict
+// depends on keeping it there. A later knock-on may.
 fn comes_from_behind(incident: Incident, conflict: Conflict) -> Bool {
   incident.late_train().call_at(conflict.station) is some(call) and call.arrive <= conflict.minute
 }

@@ -17,7 +17,13 @@ pub data Mover {
 }
 
 // It comes onto the strip only when those `ahead` have left its first signal free.
-pub fn Mover.new(name: Text, booked: Train, actual: Train, route: Path, ahead: [Train] = []) -> Mover {
+pub fn Mover.new(
+  name: Text,
+  booked: Train,
+  actual: Train,
+  route: Path,
+  ahead: [Train] = [],
+) -> Mover {
   end = path.point_at(actual.last_call().leave, actual.last_call().station)
   away = Point { minute: end.minute + pace(actual), place: end.place + path.heading(actual.track) }
   Mover {

@@ -74,7 +74,8 @@ view Rails(shown: Scene, frame: Frame, lane: Track) {
 
   <line class="sleepers" x1={x} x2={x} y1="0" y2={frame.height()}/>
   <line class="rail" x1={x} x2={x} y1="0" y2={frame.height()}/>
-  if shown.oncoming is none and shown.movers.any(mover => mover.lane == lane and mover.booked.starts_from_siding()) {
+  if shown.oncoming is none
+      and shown.movers.any(mover => mover.lane == lane and mover.booked.starts_from_siding()) {
     (side, bandra) = (x + heading * siding_offset, path.place_of(:bandra))
     <polyline
       class="rail"
