@@ -6,9 +6,31 @@ import ./running
 // The chart runs from minute 0 to minute `span`.
 pub data Exercise { recipe: Recipe, incident: Incident, span: Int }
 
+// Whether the clock ends at the first five-minute mark after any train could end its run, or at :55
+// if that's sooner. It goes only by what's shown before the answer, and not by who is held.
+spec fn is_set_by_what_is_shown(span: Int, incident: Incident) -> Bool {
+  trains = incident.timetable.trains
+  ends = trains.map(train => {
+    delay = if train.track == trains[incident.late].track { incident.minutes } else { 0 }
+    train.calls[train.calls.size - 1].arrive + delay
+  })
+
+  span % 5 == 0
+    and span <= 55
+    and (span == 55 or every end in ends { end < span })
+    and any end in ends { span - 5 <= end }
+}
+
 pub fn Exercise.new(recipe: Recipe) -> Exercise {
   claim result.recipe == recipe and result.incident == generator.generate(recipe)
   claim result.incident.timetable.trains.size == recipe.crowding.trains
+  claim is_set_by_what_is_shown(result.span, result.incident)
+
+  // Every line ends on the chart, both as it's booked and as it's really run.
+  claim every train in result.incident.timetable.trains { train.last_call().arrive < result.span }
+  claim every train in running.actual_trains(result.incident) {
+    train.last_call().arrive < result.span
+  }
 
   incident = generator.generate(recipe)
   last = running.actual_trains(incident).map(train => train.last_call().arrive).max() else 0
