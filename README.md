@@ -20,9 +20,6 @@ are real, but the times, the even spacing and the two tracks are a simplificatio
 
 ## Questions for the owner
 
-- **Should every chart's clock run to :55?** Today it runs just far enough for the held trains' new
-  lines. On about a quarter of charts that's farther than the lines that are shown need, which hints
-  that somebody is held. A fixed length would hide that, but squeeze the thin charts.
 - **Should a train in the siding wait for a late train that hasn't reached Bandra yet?** Today it
   does, though a controller might let it out first. No first conflict depends on that, but "Who
   else will it touch?" does, on about 1 busy chart in 300. Leaving those charts out would change
@@ -45,6 +42,9 @@ The brief leaves most of these open, so they're this page's choices.
 - **A held train waits** at the signal before the station, and may hold up others in turn. There's
   room for one there, so the next waits at the platform before it. Charts of 8 or 11 trains also ask
   which trains end up late. That's marked, but doesn't move you up or down.
+- **The clock** is set by what's shown, so its length is no hint. Take each train's booked arrival
+  at its last station, and add the delay if it's on the late train's track. The clock ends at the
+  first five-minute mark after the latest of those, or at :55 if that's sooner.
 - **The thinnest charts shade the gap,** and the most crowded leave you to carry the late line on.
   Reading one of those masters its skill, until you make that misreading again.
 
@@ -76,6 +76,8 @@ ends.
 - The trains that the delay is said to touch are exactly the others that are late anywhere, each
   with how late it ends. They include whoever is held first, and there are none if nobody is held.
   Your forecast is faulted for just those that you missed, and those that you named in vain.
+- The clock's length is the one that its rule gives, whoever is held. Every train ends its run
+  before the clock does, both as it's booked and as it really runs.
 
 **The marking**
 
@@ -110,6 +112,7 @@ ends.
 ## What's only tested
 
 - That the search for a chart ends, and that every chart has an answer that shows its misreading.
+- That the gap's band fits on the clock, and so does the line of a train that's taken to roll on.
 - The stations that a train calls at, its halts and its name.
 - That the first conflicts match a separate minute-by-minute model, on generated charts.
 - Which kind of slip a wrong answer is, when it's no misreading. Whether a train is said to be held

@@ -1,6 +1,7 @@
 // One chart as the trainee meets it: the incident, its clock, and how much help is drawn on it.
 import ./generator { Recipe }
 import ./incident { Incident }
+import ./railway { Train }
 import ./running
 
 // The chart runs from minute 0 to minute `span`.
@@ -10,15 +11,15 @@ pub data Exercise { recipe: Recipe, incident: Incident, span: Int }
 // if that's sooner. It goes only by what's shown before the answer, and not by who is held.
 spec fn is_set_by_what_is_shown(span: Int, incident: Incident) -> Bool {
   trains = incident.timetable.trains
-  ends = trains.map(train => {
-    delay = if train.track == trains[incident.late].track { incident.minutes } else { 0 }
-    train.calls[train.calls.size - 1].arrive + delay
-  })
-
   span % 5 == 0
     and span <= 55
-    and (span == 55 or every end in ends { end < span })
-    and any end in ends { span - 5 <= end }
+    and (span == 55 or every train in trains { latest_end(incident, train) < span })
+    and any train in trains { span - 5 <= latest_end(incident, train) }
+}
+
+spec fn latest_end(incident: Incident, train: Train) -> Int {
+  is_exposed = train.track == incident.timetable.trains[incident.late].track
+  train.calls[train.calls.size - 1].arrive + if is_exposed { incident.minutes } else { 0 }
 }
 
 pub fn Exercise.new(recipe: Recipe) -> Exercise {
@@ -33,8 +34,20 @@ pub fn Exercise.new(recipe: Recipe) -> Exercise {
   }
 
   incident = generator.generate(recipe)
-  last = running.actual_trains(incident).map(train => train.last_call().arrive).max() else 0
-  Exercise { recipe, incident, span: (last + 1).ceil_div(5) * 5 }
+  Exercise { recipe, incident, span: span_for(incident) }
+}
+
+// There's room for every train on the late one's track to lose the whole delay, held or not.
+fn span_for(incident: Incident) -> Int {
+  claim is_set_by_what_is_shown(result, incident)
+
+  ends = incident.timetable.trains.map(train => {
+    delay = if train.track == incident.booked_train().track { incident.minutes } else { 0 }
+    train.last_call().arrive + delay
+  })
+
+  last = ends.max() else panic("The late train is among them.")
+  min(last + 1, generator.last_minute).ceil_div(5) * 5
 }
 
 pub fn Exercise.clock(self, minute: Int) -> Text {

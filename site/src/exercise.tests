@@ -1,9 +1,25 @@
+import ./reading
+import ./samples { all_answers }
+import ./verdict
+
 test "the chart is wide enough for every train's real run, and stays in its hour" (recipe: Recipe) {
   exercise = Exercise(recipe)
   last = running.actual_trains(exercise.incident)
     .flat_map(train => train.calls.map(call => call.leave))
     .max()
-  expect last is some(minute) and exercise.span - 5 <= minute < exercise.span < 60
+  expect last is some(minute) and minute < exercise.span < 60
+}
+
+test "it's wide enough for the gap's band, and for a late train that's taken to roll on" (
+  recipe: Recipe,
+) {
+  exercise = Exercise(recipe)
+  incident = exercise.incident
+  expect incident.late_train().last_call().leave + incident.timetable.gap < exercise.span
+  for answer in all_answers(incident) {
+    yours = reading.replay(exercise, answer, verdict.judge(incident, answer))
+    expect yours.movers[yours.late].actual.last_call().leave < exercise.span
+  }
 }
 
 test "every train but the late one can be chosen, Down before Up, by a name of its own" (

@@ -1,3 +1,5 @@
+import ./samples { all_answers }
+
 // A slow model that shares no rule with the code. It steps through the minutes with a clock for
 // each platform, and stops at the first minute in which a train finds its platform closed.
 fn first_holds_by_the_minute(incident: Incident) -> List<Conflict> {
@@ -35,17 +37,6 @@ fn first_missed_calls(incident: Incident) -> List<Conflict> {
   }
 
   missed.filter(call => missed.all(other => call.minute <= other.minute))
-}
-
-fn all_answers(incident: Incident) -> List<Answer> {
-  var answers: List<Answer> = [:nobody]
-  for index, train in incident.timetable.trains {
-    if index != incident.late {
-      answers.extend(train.calls.map(call => Answer.held(index, call.station)))
-    }
-  }
-
-  answers
 }
 
 test "the first conflict agrees with a model, and with how the trains really run" (recipe: Recipe) {

@@ -4,9 +4,21 @@ import ./generator { Recipe }
 import ./incident { Incident }
 import ./railway { Train }
 import ./timetable { Timetable }
+import ./verdict { Answer }
 
 pub fn exercise_of(incident: Incident) -> Exercise {
   Exercise { recipe: Recipe { trap: :flat, crowding: :dawn, seed: 0 }, incident, span: 40 }
+}
+
+pub fn all_answers(incident: Incident) -> List<Answer> {
+  var answers: List<Answer> = [:nobody]
+  for index, train in incident.timetable.trains {
+    if index != incident.late {
+      answers.extend(train.calls.map(call => Answer.held(index, call.station)))
+    }
+  }
+
+  answers
 }
 
 fn timetable_of(trains: [Train]) -> Timetable {
