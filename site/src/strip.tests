@@ -6,7 +6,7 @@
 //     F2, late  1        2           3-9        10     11-12
 //     S4                                               11, from the siding
 //     S6        6        8-9         11-12      14-15  17-18
-import test_tabs { BrowserTab, css }
+import test_tabs { BrowserTab, css, wait }
 import ./drawing { Axes, axes_of, classes, number }
 import ./generator { Recipe }
 import ./trainee { answer, open_chart }
@@ -96,4 +96,21 @@ test "a click chooses the call under it, at either scale" {
   tab.pointer_up()
   expect tab.texts(css(".mark.yours text")) == ["S6 at Khar Road, 16:14"]
   expect axes.center(".mark.yours circle") == (14.0, 4.0)
+}
+
+test "a train that's marked as held at a signal has a red one in front of it, until it moves off" {
+  tab = open()
+  tab.set_frame_rate(5)
+  answer(tab, "S6", "Santacruz")
+  wait(20s)
+  axes = axes_of(tab)
+  expect tab.texts(css(".clock")) == ["16:11", "16:11"]
+  for strip in ["yours", "truth"] {
+    expect tab.texts(css("figure.{strip} [data-train=S6] .state")) == ["held"]
+    expect axes.red_signals(strip).has((:up, :santacruz))
+  }
+
+  tab.type("Time", "12")
+  expect position(axes, "truth", "S6") == (-15.0, 5.0)
+  expect tab.count(css("figure.truth [data-train=S6] .state")) == 0
 }
