@@ -42,6 +42,9 @@ The brief leaves most of these open, so they're this page's choices.
 - **A held train waits** at the signal before the station, and may hold up others in turn. There's
   room for one there, so the next waits at the platform before it. Charts of 8 or 11 trains also ask
   which trains end up late. That's marked, but doesn't move you up or down.
+- **A signal is red** from a train's arrival until a minute before the gap behind it ends, and for
+  as long as a strip marks a train as held at it. One that's held in the siding or at a platform
+  isn't at a signal.
 - **The clock** is set by what's shown, so its length is no hint. Take each train's booked arrival
   at its last station, and add the delay if it's on the late train's track. The clock ends at the
   first five-minute mark after the latest of those, or at :55 if that's sooner.
@@ -127,6 +130,7 @@ ends.
   may still cover one.
 - The replays of wrong answers, the strips, and which train a click means. Trains that meet head on
   are nose to nose, and on the truth's strip no two overlap, even in a queue past the first station.
+- That no strip marks a train as held at a green signal, on generated charts with every answer.
 - The stored JSON, a second tab, full storage, and the layout on a phone.
 
 A line's class is tested, but nothing tests the color that the style sheets give to it.

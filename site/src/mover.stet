@@ -55,8 +55,14 @@ fn approach(booked: Train, actual: Train, ahead: [Train]) -> List<Point> {
   ]
 }
 
+// Where it's shown to be waiting, if it is. A wait may end in the very minute that the replay stops
+// to show it, so it counts for a moment longer.
+pub fn Mover.waits_at(self, minute: F64) -> F64? {
+  @path.place_at(try [minute, minute - 0.02].first_where(moment => @is_waiting(moment)))
+}
+
 // Whether it's standing still where the timetable has it moving.
-pub fn Mover.is_waiting(self, minute: F64) -> Bool {
+fn Mover.is_waiting(self, minute: F64) -> Bool {
   place = @path.place_at(minute) else return false
   if @path.place_at(minute + 0.01) != place { return false }
 

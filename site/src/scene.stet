@@ -83,10 +83,7 @@ pub fn Scene.sightings(self, minute: F64) -> List<Sighting> {
 
 fn Scene.state(self, train: Size, minute: F64) -> State {
   if @oncoming == train and @ends == minute { return :head_on }
-
-  // A wait may end in the very minute that the replay stops to show it.
-  waits = @movers[train].is_waiting(minute) or @movers[train].is_waiting(minute - 0.02)
-  if waits {
+  if @movers[train].waits_at(minute) is not none {
     return if train == @late { :delayed } else { :held }
   }
 
@@ -102,14 +99,13 @@ fn Scene.is_too_close(self, train: Size, minute: F64) -> Bool {
 }
 
 // A station's signal is red from when a train comes in until the next may pass it. That's a minute
-// before the gap ends, since the signal stands short of the station.
+// before the gap ends, since the signal stands short of the station, or when one that's held at it
+// moves off.
 pub fn Scene.is_red(self, track: Track, station: Station, minute: F64) -> Bool {
   signal = path.place_of(station) - path.heading(track) / 2.0
   @movers.any(mover => {
     call = mover.actual.call_at(station) else return false
     is_occupied = F64(call.arrive) <= minute < F64(call.leave + @gap - 1)
-    is_stopped_by_answer =
-      @ends is not none and mover.path.place_at(minute) == signal and mover.is_waiting(minute)
-    mover.lane == track and (is_occupied or is_stopped_by_answer)
+    mover.lane == track and (is_occupied or mover.waits_at(minute) == signal)
   })
 }

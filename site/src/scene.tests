@@ -17,9 +17,19 @@ test "in truth the late train stands, and those behind it queue" {
 
 test "a signal stays red until the held train may pass it" {
   scene = truth(samples.exercise_of(samples.queue_of_stopping(6)))
-  expect [8.5, 9.0, 17.9, 18.0].map(minute => scene.is_red(:down, :mahim, minute))
-    == [false, true, true, false]
+  expect [8.5, 9.0, 17.9, 18.0, 18.05].map(minute => scene.is_red(:down, :mahim, minute))
+    == [false, true, true, true, false]
   expect not scene.is_red(:up, :mahim, 14.0)
+}
+
+test "a train that's held at a platform or in the siding turns no signal red" {
+  // S7 is held at Matunga Road until 19, and S5 has passed the signal outside Mahim.
+  queue = truth(samples.exercise_of(samples.queue_of_stopping(6)))
+  expect seen(queue, 18.5).has(("S7", 1.0, :held)) and not queue.is_red(:down, :mahim, 18.5)
+
+  // F3 is held in the siding until 12, and F1 left Bandra at 9.
+  tie = truth(samples.exercise_of(samples.tie()))
+  expect seen(tie, 11.5).has(("F3", 3.0, :held)) and not tie.is_red(:down, :bandra, 11.5)
 }
 
 test "a train in the siding is held only once it's due out" {
@@ -78,17 +88,33 @@ test "the strip shows a train as held in the minute of the first conflict" (reci
   }
 }
 
-test "a signal is red from each arrival until a minute before the chart's gap ends" (
+// Whether the train comes into this station in this minute, having lost time on the way in.
+fn comes_from_signal(mover: Mover, station: Station, minute: Int) -> Bool {
+  (calls, booked) = (mover.actual.calls, mover.booked)
+  stop =
+    calls.find_where(call => (call.station, call.arrive) == (station, minute)) else return false
+  if stop == 0 {
+    return minute > booked.first_call().arrive and not booked.starts_from_siding()
+  }
+
+  minute > calls[stop - 1].leave + booked.service.section_minutes
+}
+
+test "a signal is red from each arrival until a minute before the gap ends, or a held train goes" (
   recipe: Recipe,
 ) {
   exercise = Exercise(recipe)
   (scene, gap) = (truth(exercise), exercise.incident.timetable.gap)
   for train in running.actual_trains(exercise.incident) {
     for call in train.calls {
-      clears = F64(call.leave + gap - 1)
-      expect [F64(call.arrive) - 0.25, F64(call.arrive), clears - 0.25, clears].map(
+      (arrives, clears) = (F64(call.arrive), F64(call.leave + gap - 1))
+      holds_one = scene.movers.any(next => {
+        next.lane == train.track and comes_from_signal(next, call.station, call.leave + gap)
+      })
+
+      expect [arrives - 0.25, arrives, clears - 0.25, clears, clears + 0.55].map(
         minute => scene.is_red(train.track, call.station, minute)
-      ) == [false, true, true, false]
+      ) == [false, true, true, holds_one, false]
     }
   }
 }
