@@ -73,7 +73,7 @@ view OpenChart(exercise: Exercise, frame: Frame, film: Replay) {
         <marks.Pointed exercise={exercise} frame={frame} pick={pick}/>
       }
       if drill.drafted_answer is some(answer) {
-        <marks.Chosen exercise={exercise} frame={frame} answer={answer} is_marked={false}/>
+        <marks.Chosen exercise={exercise} frame={frame} answer={answer}/>
       }
     </Chart>
   </div>
@@ -85,10 +85,11 @@ view MarkedChart(exercise: Exercise, frame: Frame, film: Replay, attempt: Attemp
     if attempt.verdict == :misread(:flat) and film.yours is some(yours) {
       <marks.Imagined yours={yours} frame={frame} exercise={exercise}/>
     }
-    <marks.Truth exercise={exercise} frame={frame}/>
-    if attempt.verdict != :right {
-      <marks.Chosen exercise={exercise} frame={frame} answer={attempt.answer} is_marked={true}/>
-    }
+    <marks.Truth
+      exercise={exercise}
+      frame={frame}
+      wrong={if attempt.verdict == :right { none } else { attempt.answer }}
+    />
   </Chart>
 }
 

@@ -2,6 +2,7 @@
 import ./exercise { Exercise }
 import ./frame { Frame }
 import ./incident { Incident }
+import ./labels { Label }
 import ./path { Path }
 import ./railway { Station, Train }
 
@@ -31,10 +32,10 @@ pub view Chart(exercise: Exercise, frame: Frame, is_revealed: Bool, children: vi
         data-train={exercise.name(index)}
       >
         <polyline class="booked" points={frame.outline(Path.of(train))}/>
-        <TrainLabel name={exercise.name(index)} train={train} frame={frame}/>
+        <TrainLabel name={labels.name(exercise, frame, index)} train={train} frame={frame}/>
       </g>
     }
-    <DelayLabel incident={incident} frame={frame}/>
+    <DelayLabel delay={labels.delay(incident, frame)}/>
     children()
   </svg>
 }
@@ -58,13 +59,11 @@ view Grid(exercise: Exercise, frame: Frame) {
   </g>
 }
 
-// A train is named where its line begins, on the side away from the line.
-view TrainLabel(name: Str, train: Train, frame: Frame) {
+view TrainLabel(name: Label, train: Train, frame: Frame) {
   start = train.first_call()
-  (x, y) = (frame.column(start.arrive), frame.row(start.station))
 
-  <circle cx={x} cy={y} r="3"/>
-  <text class="name" x={x} y={y - 15.0 * path.heading(train.track)}>{name}</text>
+  <circle cx={frame.column(start.arrive)} cy={frame.row(start.station)} r="3"/>
+  <text class="name" x={name.area.x} y={name.area.y}>{name.text}</text>
 }
 
 // A line that reaches a station inside this band is too close behind the late train.
@@ -93,23 +92,8 @@ view LateLine(incident: Incident, frame: Frame, is_whole: Bool) {
   </g>
 }
 
-view DelayLabel(incident: Incident, frame: Frame) {
-  stop = incident.booked_stop()
-  x = delay_label_x(incident, frame)
-  y = frame.row(stop.station) - 13.0 * path.heading(incident.booked_train().track)
-
-  <text class="delay" x={x} y={y}>"+{incident.minutes} min"</text>
-}
-
-// It's over the middle of the flat, unless it has to make way for the name of a train that starts
-// from the siding there.
-fn delay_label_x(incident: Incident, frame: Frame) -> F64 {
-  stop = incident.booked_stop()
-  middle = frame.x(F64(stop.leave) + F64(incident.minutes) / 2.0)
-  starts = incident.timetable.trains.map(train => train.first_call())
-  start = starts.first_where(call => call.station == stop.station) else return middle
-  (name, room) = (frame.column(start.arrive), if frame.is_narrow { 30.0 } else { 40.0 })
-  if start.arrive > stop.leave { min(middle, name - room) } else { max(middle, name + room) }
+view DelayLabel(delay: Label) {
+  <text class="delay" x={delay.area.x} y={delay.area.y}>{delay.text}</text>
 }
 
 // The booked times in words, so that the chart can be answered without seeing it.

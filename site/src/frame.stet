@@ -1,5 +1,6 @@
 // Where minutes and places fall in a drawing. The chart and the strips share their heights, so a
 // train on a strip is level with its line.
+import ./area { Area }
 import ./path { Path }
 import ./railway { Station }
 
@@ -41,6 +42,14 @@ pub fn Frame.y(self, place: F64) -> F64 {
 pub fn Frame.column(self, minute: Int) -> F64 { @x(F64(minute)) }
 
 pub fn Frame.row(self, station: Station) -> F64 { @y(path.place_of(station)) }
+
+// Whether all of the area is on the chart.
+pub fn Frame.holds(self, area: Area) -> Bool {
+  area.left() >= 0.0
+    and area.right() <= @width()
+    and area.top() >= 0.0
+    and area.bottom() <= @height()
+}
 
 // The path as the `points` of a polyline or a polygon.
 pub fn Frame.outline(self, line: Path) -> Text {

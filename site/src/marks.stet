@@ -1,57 +1,47 @@
 // What's drawn over the chart: the answer as it's chosen, and afterward the truth beside it.
 import ./exercise { Exercise }
 import ./frame { Frame }
-import ./incident { Conflict }
+import ./labels
 import ./path { Path }
 import ./picking { Pick }
-import ./railway { Call }
 import ./running
 import ./scene { Scene }
+import ./tags { Tag }
 import ./verdict { Answer }
 
 // The call under the pointer, with its whole line lit so that it's plain which train is meant.
 pub view Pointed(exercise: Exercise, frame: Frame, pick: Pick) {
   <g class="mark pointed">
     <polyline points={frame.outline(Path.of(exercise.incident.timetable.trains[pick.train]))}/>
-    <Pin frame={frame} call={pick.call} text={call_text(exercise, pick.train, pick.call)}/>
+    <Pin tag={tags.for_call(exercise, frame, pick.train, pick.call)}/>
   </g>
 }
 
-pub view Chosen(exercise: Exercise, frame: Frame, answer: Answer, is_marked: Bool) {
+pub view Chosen(exercise: Exercise, frame: Frame, answer: Answer) {
   :held(train, station) = answer else return
   call = exercise.incident.timetable.trains[train].call_at(station) else return
 
-  <g class="mark yours">
-    if is_marked {
-      is_beside_truth = exercise.incident.first_conflicts().any(first => first.station == station)
-      side = clear_side(exercise) * if is_beside_truth { -1.0 } else { 1.0 }
-      <Pin frame={frame} call={call} text="You said" dx={-clearance(exercise, frame)} dy={side}/>
-    } else {
-      <Pin frame={frame} call={call} text={call_text(exercise, train, call)}/>
-    }
-  </g>
+  <g class="mark yours"><Pin tag={tags.for_call(exercise, frame, train, call)}/></g>
 }
 
-pub view Truth(exercise: Exercise, frame: Frame) {
+// `wrong` is the trainee's answer, unless that was right.
+pub view Truth(exercise: Exercise, frame: Frame, wrong: Answer?) {
   incident = exercise.incident
   actual = running.actual_trains(incident)
+  marking = tags.for_marking(exercise, frame, wrong)
 
   for touched in running.knock_ons(incident) key touched.train {
     train = actual[touched.train]
-    end = train.last_call()
+    lateness = labels.lateness(train, touched.minutes, frame)
     <g class="knock-on {train.service.name}">
       <polyline points={frame.outline(Path.of(train))}/>
-      <text
-        x={frame.column(end.arrive) + 9.0}
-        y={frame.row(end.station) - 10.0 * path.heading(train.track)}
-      >
-        "+{touched.minutes}"
-      </text>
+      <text x={lateness.area.x} y={lateness.area.y}>{lateness.text}</text>
     </g>
   }
-  for first in incident.first_conflicts() key first.train {
-    <FirstHold exercise={exercise} frame={frame} conflict={first}/>
+  for tag in marking.holds key tag.text {
+    <g class="mark truth"><Pin tag={tag}/></g>
   }
+  if marking.said is some(tag) { <g class="mark yours"><Pin tag={tag}/></g> }
 }
 
 // The slice of the chart that the strips are showing, with a dot where each train truly is.
@@ -82,51 +72,12 @@ pub view Imagined(yours: Scene, frame: Frame, exercise: Exercise) {
   <polyline class="imagined" points={frame.outline(line)}/>
 }
 
-view FirstHold(exercise: Exercise, frame: Frame, conflict: Conflict) {
-  call = Call { station: conflict.station, arrive: conflict.minute, leave: conflict.minute }
-  text = "{exercise.name(conflict.train)} held {exercise.clock(conflict.minute)}"
+view Pin(tag: Tag) {
+  ((x1, y1), (x2, y2)) = tag.leader()
+  plate = tag.plate
 
-  <g class="mark truth">
-    <Pin
-      frame={frame}
-      call={call}
-      text={text}
-      dx={-clearance(exercise, frame)}
-      dy={clear_side(exercise)}
-    />
-  </g>
-}
-
-// The trains that a delay touches are all to the right of the late line, so once they're drawn, a
-// label goes this far to the left, and on the side of its row that the late line has moved away to.
-fn clearance(exercise: Exercise, frame: Frame) -> F64 {
-  frame.column(exercise.incident.timetable.gap - 1) - frame.left()
-}
-
-fn clear_side(exercise: Exercise) -> F64 {
-  18.0 * path.heading(exercise.incident.booked_train().track)
-}
-
-// A ring round a call, and a label that begins `dx` from it, or on its other side if it wouldn't
-// fit.
-view Pin(frame: Frame, call: Call, text: Str, dx: F64 = 14.0, dy: F64 = -17.0) {
-  (x, y) = (frame.column(call.arrive), frame.row(call.station))
-  width = F64(text.char_count()) * 6.6 + 14.0
-  (leftward, rightward) = (x - dx.abs() - width, x + dx.abs())
-  goes_left = if dx < 0.0 { leftward >= 0.0 } else { rightward + width > frame.width() }
-  left = if goes_left { max(leftward, 0.0) } else { rightward }
-
-  <line
-    x1={x + if goes_left { -8.0 } else { 8.0 }}
-    y1={y}
-    x2={if goes_left { left + width } else { left }}
-    y2={y + dy}
-  />
-  <circle cx={x} cy={y} r="8"/>
-  <rect x={left} y={y + dy - 10.0} width={width} height="20" rx="5"/>
-  <text x={left + width / 2.0} y={y + dy}>{text}</text>
-}
-
-fn call_text(exercise: Exercise, train: Size, call: Call) -> Text {
-  "{exercise.name(train)} at {call.station.title}, {exercise.clock(call.arrive)}"
+  <line x1={x1} y1={y1} x2={x2} y2={y2}/>
+  <circle cx={tag.ring.x} cy={tag.ring.y} r={tags.ring_radius}/>
+  <rect x={plate.left()} y={plate.top()} width={plate.width} height={plate.height} rx="5"/>
+  <text x={plate.x} y={plate.y}>{tag.text}</text>
 }

@@ -1,0 +1,27 @@
+import ./generator { Recipe }
+import ./samples { all_answers }
+import ./verdict
+
+fn expect_clear(exercise: Exercise, frame: Frame, tags: [Tag]) {
+  words = labels.all(exercise, frame).map(label => label.area)
+  for nth, tag in tags {
+    expect tag.plate.is_clear_of(words) and frame.holds(tag.plate)
+    expect tag.plate.is_clear_of(tags.map(it => it.ring) + tags[..nth].map(it => it.plate))
+  }
+}
+
+test "whatever the answer, each tag finds room on the chart, clear of the labels and the other tags" (
+  recipe: Recipe,
+  is_narrow: Bool,
+) {
+  exercise = Exercise(recipe)
+  (incident, frame) = (exercise.incident, Frame { is_narrow, span: exercise.span })
+  for answer in all_answers(incident) {
+    is_right = verdict.judge(incident, answer) == :right
+    marking = for_marking(exercise, frame, if is_right { none } else { answer })
+    expect_clear(exercise, frame, marking.holds + [marking.said].filter_map(tag => tag))
+    :held(train, station) = answer else continue
+    call = incident.timetable.trains[train].call_at(station) else panic("It can be answered.")
+    expect_clear(exercise, frame, [for_call(exercise, frame, train, call)])
+  }
+}
