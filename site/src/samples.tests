@@ -3,6 +3,8 @@ import ./exercise { Exercise }
 import ./generator { Recipe }
 import ./incident { Incident }
 import ./railway { Train }
+import ./replay { Replay }
+import ./session { Attempt }
 import ./timetable { Timetable }
 import ./verdict { Answer }
 
@@ -20,6 +22,16 @@ pub fn all_answers(incident: Incident) -> List<Answer> {
 
   answers
 }
+
+// What the board plays once this answer has been given, or before any.
+pub fn replay_of(exercise: Exercise, given: Answer?) -> Replay {
+  answer = given else return Replay(exercise, none)
+  outcome = verdict.judge(exercise.incident, answer)
+  Replay(exercise, Attempt { number: 1, recipe: exercise.recipe, answer, verdict: outcome })
+}
+
+// Play carries on from the last stop to the limit, and stops there too.
+pub fn stops_of(film: Replay) -> List<F64> { film.stops + [film.limit] }
 
 fn timetable_of(trains: [Train]) -> Timetable {
   var timetable = Timetable(3)

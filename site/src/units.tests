@@ -1,7 +1,11 @@
 // Measures the labels of the strips' trains, as Chromium draws them.
 import test_tabs { BrowserTab, css }
+import ./exercise { Exercise }
 import ./generator { Recipe }
-import ./trainee { answer, open_chart }
+import ./running
+import ./samples
+import ./verdict { Answer }
+import ./trainee { answer, answer_nobody, open_chart, put_on_desk }
 
 with test_tabs
 
@@ -43,4 +47,38 @@ test "the late train and the one that it holds can be read whole, by the siding 
   }
 
   expect covered(tab) == []
+}
+
+fn expect_readable(tab: BrowserTab, exercise: Exercise, given: Answer?) {
+  for stop in samples.stops_of(samples.replay_of(exercise, given)) {
+    tab.type("Time", "{stop}")
+    expect covered(tab) == []
+  }
+}
+
+test "no label is covered wherever the replay stops, in queues and by the siding, at any size" {
+  set_time_limit(120s)
+  busy = List.filled_by(120, seed => Exercise(Recipe { trap: :flat, crowding: :crush, seed }))
+  by_siding = busy.filter(it => {
+    it.incident.booked_stop().station == :bandra
+      and it.incident.timetable.trains[it.incident.late + 1].starts_from_siding()
+  })
+
+  queues = busy.filter(it => running.knock_ons(it.incident).size >= 4)
+  tab = open_chart(busy[0].recipe, width: each(360, 800, 1280))
+  tab.set_reduced_motion(true)
+  for exercise in by_siding[..3] + queues[..2] {
+    put_on_desk(tab, exercise.recipe)
+    expect_readable(tab, exercise, none)
+
+    // If nobody is held, the trains behind run through the late one.
+    answer_nobody(tab)
+    expect_readable(tab, exercise, Answer.nobody)
+
+    // By the time that the last of them is held, the others are queuing on the truth's strip.
+    put_on_desk(tab, exercise.recipe)
+    last = running.knock_ons(exercise.incident).last()?.train else panic("A flat holds somebody.")
+    answer(tab, exercise.name(last), "Bandra")
+    expect_readable(tab, exercise, Answer.held(last, :bandra))
+  }
 }
