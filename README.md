@@ -48,7 +48,9 @@ The brief leaves most of these open, so they're this page's choices.
 - **The clock** is set by what's shown, so its length is no hint. Take each train's booked arrival
   at its last station, and add the delay if it's on the late train's track. The clock ends at the
   first five-minute mark after the latest of those, or at :55 if that's sooner.
-- **An answer's tag** goes round the trains' names, the delay's label and the other tags.
+- **Labels make way.** An answer's tag goes round the trains' names, the delay's label and the other
+  tags. On a strip, a train's name and state slide clear of the other trains and their labels, and
+  a line leads to them if they've gone far.
 - **The thinnest charts shade the gap,** and the most crowded leave you to carry the late line on.
   Reading one of those masters its skill, until you make that misreading again.
 
@@ -128,8 +130,9 @@ ends.
   signals are read back with a gap of 4 as well as 3. Sixty charts are answered from the page's
   words alone.
 - That on the chart, no train's name is covered by another or by the delay's label, and that no
-  answer's tag covers either. That's measured in Chromium at three widths. On generated charts,
-  every answer's tags find room by the page's own estimate of the lettering.
+  answer's tag covers either. That wherever the replay stops, no name or state on a strip is covered
+  by another's or by a train. These are measured in Chromium on busy charts, at three widths. On
+  generated charts they're tried with every answer, by the page's own estimate of the lettering.
 - The replays of wrong answers, the strips, and which train a click means. Trains that meet head on
   are nose to nose, and on the truth's strip no two overlap, even in a queue past the first station.
 - That no strip marks a train as held at a green signal, on generated charts with every answer.
@@ -146,7 +149,7 @@ It's all in site/src. The rules have no vars or views, and their lemmas are in s
 | The railway | railway, timetable, incident, running |
 | The drill | generator, exercise, draft, verdict, forecast, progress, session, wording |
 | Motion and geometry | path, mover, scene, reading, replay, frame, picking |
-| Where words go | area, labels, tags |
+| Where words go | area, labels, tags, nameplates |
 | State | drill, playback |
 | Views | app, masthead, question, debrief, board, chart, marks, panels, strip, controls, skills, logbook |
 

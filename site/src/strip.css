@@ -20,6 +20,7 @@ text { dominant-baseline: central; }
 .unit:not(.running, .too_close) .beam { opacity: 0; }
 
 .unit text { fill: currentColor; paint-order: stroke; stroke: var(--panel); stroke-width: 3; }
+.leader { stroke: currentColor; }
 .name { font-weight: 700; }
 .unit .state { fill: #fff; font-size: 10.5px; }
 

@@ -1,11 +1,9 @@
 // A track strip: the line seen from above, with its trains where they are at one moment.
 import ./frame { Frame }
+import ./nameplates { Nameplate, lane_x, siding_offset }
 import ./path
 import ./railway { Station, Track }
-import ./scene { Scene, Sighting }
-
-const lane_offset = 15.0
-const siding_offset = 40.0
+import ./scene { Scene }
 
 // A wide strip stands alone, and has room for the stations' names.
 pub view Strip(shown: Scene, minute: F64, frame: Frame, is_wide: Bool, label: Str) {
@@ -39,14 +37,11 @@ pub view Strip(shown: Scene, minute: F64, frame: Frame, is_wide: Bool, label: St
         />
       }
     }
-    for train in shown.sightings(minute) {
-      <Unit frame={frame} train={train} is_late={train.train == shown.late}/>
+    for plate in nameplates.arrange(shown.sightings(minute), frame, @width) key plate.train.train {
+      <Unit plate={plate} is_late={plate.train.train == shown.late}/>
     }
   </svg>
 }
-
-// Trains keep left, so the Down track is on the right of the screen.
-fn lane_x(lane: Track) -> F64 { path.heading(lane) * lane_offset }
 
 view Platforms(frame: Frame, width: F64) {
   for station in Station.all {
@@ -90,38 +85,26 @@ view Signal(frame: Frame, lane: Track, station: Station, is_red: Bool) {
   <circle class="signal" class.red={is_red} cx={path.heading(lane) * 4.5} cy={y} r="2.6"/>
 }
 
-view Unit(frame: Frame, train: Sighting, is_late: Bool) {
-  side = path.heading(train.lane)
-  x = lane_x(train.lane) + side * siding_offset * train.siding_offset
+view Unit(plate: Nameplate, is_late: Bool) {
+  train = plate.train
 
   <g
     class="unit {train.service.name} {train.state.name}"
     class.late={is_late}
     data-train={train.name}
-    transform="translate({x.to_fixed(1)} {frame.y(train.place).to_fixed(1)})"
+    transform="translate({plate.body.x.to_fixed(1)} {plate.body.y.to_fixed(1)})"
   >
+    if plate.is_adrift() { <line class="leader" x2={plate.x} y2={plate.name_y()}/> }
     <g transform="scale(1 {path.heading(train.track)})">
       <path class="beam" d="M-3 11 L-7 24 H7 L3 11 Z"/>
       <path class="body" d="M-5.5 -12 H5.5 V7 Q5.5 12 0 12 Q-5.5 12 -5.5 7 Z"/>
       <path class="joints" d="M-5.5 -5 H5.5 M-5.5 2 H5.5 M-3 8 H3"/>
     </g>
-    <UnitLabel train={train}/>
-  </g>
-}
-
-// A label is on the outer side of its train. The siding has no room there, so its label is ahead.
-view UnitLabel(train: Sighting) {
-  side = path.heading(train.lane)
-  is_in_siding = train.siding_offset > 0.5
-  (x, y) = if is_in_siding { (0.0, side * 27.0) } else { (side * 12.0, 0.0) }
-  anchor: Literal = if is_in_siding { "middle" } else if side < 0.0 { "end" } else { "start" }
-
-  <g text-anchor={anchor}>
-    <text class="name" x={x} y={if train.state == :running { y } else { y - 6.0 }}>
-      {train.name}
-    </text>
-    if train.state != :running {
-      <text class="state" x={x} y={y + 7.0}>{train.state.label}</text>
-    }
+    <g text-anchor={plate.anchor.name}>
+      <text class="name" x={plate.x} y={plate.name_y()}>{train.name}</text>
+      if train.state != :running {
+        <text class="state" x={plate.x} y={plate.state_y()}>{train.state.label}</text>
+      }
+    </g>
   </g>
 }

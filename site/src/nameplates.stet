@@ -1,0 +1,145 @@
+// Where a strip's trains are drawn, and where their names and states go so that all can be read.
+import ./area { Area }
+import ./frame { Frame }
+import ./path
+import ./railway { Track }
+import ./scene { Sighting }
+
+const lane_offset = 15.0
+pub const siding_offset = 40.0
+
+// These are the sizes that strip.css gives to the lettering.
+const name_size = 12.0
+const state_size = 10.5
+
+// Which part of a text is at its `x`, by SVG's name for it.
+pub table Anchor | share: F64 {
+  start          | 0.0
+  middle         | 0.5
+  end            | 1.0
+}
+
+// A train's name, over its state if it has one. `x` and `y` are from the middle of the train's
+// `body`, and it has been `slid` that far along the strip to get clear.
+pub data Nameplate { train: Sighting, body: Area, anchor: Anchor, x: F64, y: F64, slid: F64 = 0.0 }
+
+// Trains keep left, so the Down track is on the right of the screen.
+pub fn lane_x(lane: Track) -> F64 { path.heading(lane) * lane_offset }
+
+fn body_of(train: Sighting, frame: Frame) -> Area {
+  x = lane_x(train.lane) + path.heading(train.lane) * siding_offset * train.siding_offset
+  Area { x, y: frame.y(train.place), width: 12.0, height: 25.0 }
+}
+
+pub fn Nameplate.name_y(self) -> F64 {
+  @y + @slid - if @train.state == :running { 0.0 } else { 6.0 }
+}
+
+pub fn Nameplate.state_y(self) -> F64 { @y + @slid + 7.0 }
+
+// Whether it's so far from its train that it needs a line to lead there.
+pub fn Nameplate.is_adrift(self) -> Bool { @slid.abs() > 14.0 }
+
+fn Nameplate.areas(self) -> List<Area> {
+  name = @area_of(@train.name, name_size, @name_y())
+  if @train.state == :running { return [name] }
+  [name, @area_of(@train.state.label, state_size, @state_y())]
+}
+
+fn Nameplate.area_of(self, text: Str, size: F64, y: F64) -> Area {
+  centered = Area.of_text(text, size, @body.x + @x, @body.y + y)
+  Area { ..centered, x: centered.x + (0.5 - @anchor.share) * centered.width }
+}
+
+// A plate for each train, in the same order, on a strip of this width. None touches another, or any
+// train.
+pub fn arrange(trains: [Sighting], frame: Frame, width: F64) -> List<Nameplate> {
+  plates = Track.all.flat_map(lane => {
+    column = trains.filter(train => train.lane == lane).sorted_by(train => train.place)
+    best_spread(column, frame, width)
+  })
+
+  plates.sorted_by(plate => plate.train.train)
+}
+
+// Of all the ways to part one lane's trains, this moves their plates the least.
+fn best_spread(column: [Sighting], frame: Frame, width: F64) -> List<Nameplate> {
+  var choices = List<List<Nameplate>>()
+  for parting in 0..=column.size {
+    // With a head start, the two plates at the parting share the move between them.
+    for head_start in [0.0, 3.0] {
+      choices.push(spread(column, parting, head_start, frame, width))
+    }
+  }
+
+  choices.min_by(plates => cost(plates, frame)) else panic("It can always be parted at its top.")
+}
+
+fn cost(plates: [Nameplate], frame: Frame) -> (Int, F64) {
+  (plates.count(plate => plate.has_slid_off(frame)), plates.sum(plate => plate.slid * plate.slid))
+}
+
+fn Nameplate.has_slid_off(self, frame: Frame) -> Bool {
+  @slid != 0.0 and @areas().any(area => area.top() < 0.0 or area.bottom() > frame.height())
+}
+
+// A plate is on the outer side of its train. Those from `parting` on slide down the strip as far as
+// they have to, and those before it slide up. The siding's plate then takes what room is left.
+fn spread(
+  column: [Sighting],
+  parting: Size,
+  head_start: F64,
+  frame: Frame,
+  width: F64,
+) -> List<Nameplate> {
+  var taken = column.map(train => body_of(train, frame)), plates = List<Nameplate>()
+  moves = column[parting..].map(train => (train, 1.0))
+    + column[..parting].reversed().map(train => (train, -1.0))
+  for (train, way) in moves.sorted_by(((train, _)) => is_in_siding(train)) {
+    body = body_of(train, frame)
+    plate = if is_in_siding(train) {
+      at_an_end(train, body, width, taken)
+    } else {
+      anchor = if train.lane == :down { Anchor.start } else { Anchor.end }
+      x = 12.0 * path.heading(train.lane)
+      slid = if plates.is_empty() { head_start * way } else { 0.0 }
+      beside = Nameplate { train, body, anchor, x, y: 0.0, slid }
+      beside.inside(width).slid_clear(way, taken)
+    }
+
+    taken.extend(plate.areas())
+    plates.push(plate)
+  }
+
+  plates
+}
+
+fn is_in_siding(train: Sighting) -> Bool { train.siding_offset > 0.5 }
+
+// The siding has no room beside it, so its plate is ahead. If that's taken, it goes behind, or
+// nearer the strip's edge.
+fn at_an_end(train: Sighting, body: Area, width: F64, taken: [Area]) -> Nameplate {
+  side = path.heading(train.lane)
+  [(0.0, side), (0.0, -side), (12.0, side), (12.0, -side)]
+      .map(((out, way)) => {
+        plate = Nameplate { train, body, anchor: :middle, x: out * side, y: 27.0 * way }
+        plate.inside(width).slid_clear(way, taken)
+      })
+      .min_by(plate => plate.slid.abs())
+    else panic("There are four to choose from.")
+}
+
+// Draws it in from the strip's edge, if it would be cut off there.
+fn Nameplate.inside(self, width: F64) -> Nameplate {
+  var overhang = 0.0
+  for area in @areas() {
+    overhang = max(overhang, area.x.abs() + (area.width - width) / 2.0)
+  }
+
+  Nameplate { ..self, x: @x - overhang * path.heading(@train.lane) }
+}
+
+fn Nameplate.slid_clear(take self, way: F64, taken: [Area]) -> Nameplate {
+  while not @areas().all(area => area.is_clear_of(taken)) { @slid += way }
+  self
+}
