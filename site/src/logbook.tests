@@ -1,5 +1,5 @@
 import test_tabs { BrowserTab, css, open_tab }
-import ./trainee { answer, answer_rightly, move_on }
+import ./trainee { answer, answer_rightly, headline, move_on }
 
 with test_tabs
 
@@ -68,4 +68,33 @@ test "starting over asks first, and then returns to the first chart" {
   tab.click("Start over")
   tab.click("Erase")
   expect tab.count(css(".logbook .result")) == 0 and tab.has_text(css(".situation"), "until 12:18")
+}
+
+const notice = "Your saved progress couldn't be read, so the drill has started afresh."
+
+// Spoils one row of the stored logbook and reloads. Returns the text that's then stored.
+fn spoil(tab: BrowserTab) -> Text {
+  stored = tab.stored(:local, "session") else panic("Nothing has been answered.")
+  spoiled = stored.replace(`"number":1,`, `"number":"x",`)
+  tab.store(:local, "session", spoiled, is_heard: false)
+  tab.reload()
+  spoiled
+}
+
+test "progress that can't be read is owned up to above the question, until the next answer" {
+  tab = after_two_charts()
+  spoiled = spoil(tab)
+  expect headline(tab) == "Where does S3 first hold up another train?" and tab.is_visible(notice)
+  expect tab.bounding_box(css("p", text: notice)).y < tab.bounding_box(css("#prompt")).y
+
+  // Neither half an answer nor a reload takes it away.
+  tab.type("Train", "F5")
+  tab.reload()
+  expect tab.is_visible(notice) and tab.stored(:local, "session") == spoiled
+  answer(tab, "F5", "Vile Parle")
+  expect not tab.is_visible(notice) and tab.stored(:local, "session.unread") == spoiled
+  move_on(tab)
+  expect not tab.is_visible(notice)
+  tab.reload()
+  expect not tab.is_visible(notice) and tab.texts(css(".score")) == ["1 right out of 1"]
 }
