@@ -98,3 +98,37 @@ test "progress that can't be read is owned up to above the question, until the n
   tab.reload()
   expect not tab.is_visible(notice) and tab.texts(css(".score")) == ["1 right out of 1"]
 }
+
+test "the notice shows whatever is wrong with what's stored, and goes on choosing a practice" {
+  tab = open_tab("/")
+  spoiled = each("", "null", `{"answered":`, `{"progress":{"flat":99}}`, `{"recipe":{"trap":"x"}}`)
+  tab.store(:local, "session", spoiled, is_heard: false)
+  tab.reload()
+  expect tab.is_visible(notice)
+  tab.click("Practise Flat lines")
+  expect not tab.is_visible(notice) and tab.stored(:local, "session.unread") == spoiled
+}
+
+test "the notice goes with the next answer in every tab, and even if that can't be saved" {
+  tab = after_two_charts()
+  _ = spoil(tab)
+  other = open_tab("/")
+  expect other.is_visible(notice)
+  is_full = each(false, true)
+  tab.set_storage_full(is_full)
+  answer(tab, "F5", "Vile Parle")
+  move_on(tab)
+  expect not tab.is_visible(notice) and other.is_visible(notice) == is_full
+}
+
+test "a first visit has no notice, and nor does starting over, though old text is still kept" {
+  expect not open_tab("/", browser: "newcomer").is_visible(notice)
+  tab = after_two_charts()
+  _ = spoil(tab)
+  answer(tab, "F5", "Vile Parle")
+  tab.click("Start over")
+  tab.click("Erase")
+  expect tab.is_visible("Run the trains") and not tab.is_visible(notice)
+  tab.reload()
+  expect not tab.is_visible(notice)
+}
