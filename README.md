@@ -8,7 +8,9 @@ Click a line where it reaches a station, or choose from the lists, or say that n
 press **Run the trains**. The slider under the chart winds the replay back and forth.
 
 A right answer crowds that skill's charts, from 3 trains up to 11. A misreading thins them, and is
-practised next. Your progress and your last 50 answers stay in your browser.
+practised next. Your progress and your last 50 answers stay in your browser. If any part of them
+can't be read, the drill starts afresh, and says so above the question until you next answer or
+choose a skill to practise. The old text is then kept under `session.unread`.
 
     stet run --watch    # serves it at http://127.0.0.1:8080
     stet prove          # proves the claims
@@ -24,9 +26,6 @@ are real, but the times, the even spacing and the two tracks are a simplificatio
   does, though a controller might let it out first. No first conflict depends on that, but "Who
   else will it touch?" does, on about 1 busy chart in 300. Leaving those charts out would change
   some saved ones.
-- **Should a damaged session be rescued?** If any part of what's stored can't be read, even one row
-  of the logbook, the drill starts afresh without a word, and keeps the old text under
-  `session.unread`. The page never writes such a thing itself. It could keep the levels, or say so.
 
 ## The rules
 
@@ -136,7 +135,8 @@ ends.
 - The replays of wrong answers, the strips, and which train a click means. Trains that meet head on
   are nose to nose, and on the truth's strip no two overlap, even in a queue past the first station.
 - That no strip marks a train as held at a green signal, on generated charts with every answer.
-- The stored JSON, a second tab, full storage, and the layout on a phone.
+- The stored JSON, the notice when it can't be read, a second tab, full storage, and the layout on a
+  phone.
 
 A line's class is tested, but nothing tests the color that the style sheets give to it.
 

@@ -40,6 +40,7 @@ main {
 main :is(h1, h2, h3, p) { margin: 0; }
 main :is(h2, h3) { font-family: var(--font-heading); }
 
+#desk > .alert { margin-bottom: 0.75rem; }
 .desk .words { display: grid; gap: 0.3rem; }
 .desk h2 { font-size: 1.65rem; line-height: 1.2; outline: none; }
 

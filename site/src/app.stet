@@ -52,6 +52,12 @@ view Desk() {
       </button>
     </Debrief>
   } else {
+    if drill.has_lost_progress {
+      <p class="alert warning" role="status">
+        <Icon name={icons.triangle_alert}/>
+        "Your saved progress couldn't be read, so the drill has started afresh."
+      </p>
+    }
     <Question exercise={drill.shown} is_trap_named={drill.current.is_trap_named}/>
   }
 }

@@ -9,6 +9,10 @@ import ./verdict { Misreading }
 
 live saved = storage.slot("session", Saved {}, on.outside_change: @draft = Draft())
 
+// What's stored couldn't be read, and nothing has been answered or practised since. If storage is
+// full, the unreadable text outlasts that, but the slot then has a value of its own.
+pub live has_lost_progress = @saved.is_unreadable and @saved.found is none
+
 pub var draft = Draft()
 
 // An earlier chart from the logbook, which is shown in place of the one on the desk.

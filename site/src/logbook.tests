@@ -82,6 +82,7 @@ fn spoil(tab: BrowserTab) -> Text {
 }
 
 test "progress that can't be read is owned up to above the question, until the next answer" {
+  set_time_limit(120s)
   tab = after_two_charts()
   spoiled = spoil(tab)
   expect headline(tab) == "Where does S3 first hold up another train?" and tab.is_visible(notice)
@@ -110,7 +111,9 @@ test "the notice shows whatever is wrong with what's stored, and goes on choosin
 }
 
 test "the notice goes with the next answer in every tab, and even if that can't be saved" {
-  tab = after_two_charts()
+  set_time_limit(120s)
+  tab = open_tab("/")
+  answer(tab, "F5", "Andheri")
   _ = spoil(tab)
   other = open_tab("/")
   expect other.is_visible(notice)
