@@ -100,8 +100,8 @@ ends.
 
 - A chart that's waiting for its answer has the trains of its skill's level.
 - After a misreading, that skill isn't mastered, and its level has fewer trains than the chart that
-  you misread, or is the thinnest. After a right answer, the level has more trains than that chart,
-  or the skill is mastered. It's mastered exactly if that chart had 11 trains.
+  you misread, or is the thinnest. A right answer moves its skill up exactly one step, from 3 trains
+  to 5, 5 to 8, or 8 to 11. It's mastered exactly if that chart had 11 trains.
 - No other skill moves, a wrong answer never moves you up, and dealing a chart moves nothing.
 - A misreading is practised next, a slip gets the same skill again, and a right answer is followed
   by one of the weakest skills.

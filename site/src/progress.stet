@@ -53,6 +53,11 @@ pub fn Progress.learn(edit self, trap: Misreading, verdict: Verdict) {
     @has_mastered(trap) or @crowding(trap).trains > (old self).crowding(trap).trains
   }
 
+  // It skips no level on the way, since it moves that skill up exactly one step.
+  claim if verdict == :right and not (old self).has_mastered(trap) {
+    @rung(trap) == old @rung(trap) + 1
+  }
+
   // A wrong answer never moves anyone up, and a right one never moves them down.
   claim every skill: Misreading {
     if verdict == :right {

@@ -34,7 +34,8 @@ spec fn moves_by_the_chart(before: Progress, after: Progress, attempt: Attempt) 
   every skill: Misreading {
     next = after.crowding(skill).trains
     if attempt.verdict == :right and skill == attempt.recipe.trap {
-      after.has_mastered(skill) == (seen == 11) and (next > seen or next == 11)
+      after.has_mastered(skill) == (seen == 11)
+        and (seen, next) is (3, 5) | (5, 8) | (8, 11) | (11, 11)
     } else if attempt.verdict == :misread(skill) {
       after.rung(skill) <= before.rung(skill)
         and not after.has_mastered(skill)

@@ -1,8 +1,9 @@
 import json
 import test_tabs { BrowserTab, css, open_tab }
+import ./generator { Recipe }
 import ./progress { Progress }
 import ./session { Saved }
-import ./trainee { answer, answer_nobody, answer_rightly, headline, move_on }
+import ./trainee { answer, answer_nobody, answer_rightly, headline, move_on, open_chart }
 
 with test_tabs
 
@@ -28,6 +29,14 @@ test "a right answer crowds that skill's charts" {
     == ["Midday, 5 trains", "Midday, 5 trains", "Evening, 8 trains"]
   tab.click("Practise Spacing")
   expect tab.count(css(".chart .train")) == 8 and tab.is_focused(css("#prompt"))
+}
+
+test "a right answer at dawn moves its skill up one step, to midday, and no other" {
+  tab = open_chart(Recipe { trap: :opposite, crowding: :dawn, seed: 5 })
+  answer_nobody(tab)
+  expect headline(tab) == "Read correctly"
+  expect tab.texts(css(".skills .level"))
+    == ["Dawn, 3 trains", "Midday, 5 trains", "Dawn, 3 trains"]
 }
 
 test "practice deals each skill's own level, whatever the others' are" {
