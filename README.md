@@ -15,6 +15,7 @@ choose a skill to practise. The old text is then kept under `session.unread`.
     stet run --watch    # serves it at http://127.0.0.1:8080
     stet prove          # proves the claims
     stet test           # runs the tests, some of them in Chromium
+    stet test --scripts # also checks the built page's colors, for which it needs Python
     stet release        # writes the site to site/dist
 
 It's written in Stet, whose pages are experimental. It has been tried only in Chromium. The stations
@@ -137,8 +138,9 @@ ends.
 - That no strip marks a train as held at a green signal, on generated charts with every answer.
 - The stored JSON, the notice when it can't be read, a second tab, full storage, and the layout on a
   phone.
-
-A line's class is tested, but nothing tests the color that the style sheets give to it.
+- That a line has the key's color for its service, and that a signal at danger looks red and a clear
+  one green. test/colors.py sees that in Chromium, on the first chart, in light and in dark. No
+  other color is tested.
 
 ## The code
 
