@@ -21,13 +21,6 @@ choose a skill to practise. The old text is then kept under `session.unread`.
 It's written in Stet, whose pages are experimental. It has been tried only in Chromium. The stations
 are real, but the times, the even spacing and the two tracks are a simplification.
 
-## Questions for the owner
-
-- **Should a train in the siding wait for a late train that hasn't reached Bandra yet?** Today it
-  does, though a controller might let it out first. No first conflict depends on that, but "Who
-  else will it touch?" does, on about 1 busy chart in 300. Leaving those charts out would change
-  some saved ones.
-
 ## The rules
 
 The brief leaves most of these open, so they're this page's choices.
@@ -35,6 +28,9 @@ The brief leaves most of these open, so they're this page's choices.
 - **The gap** is 3 or 4 minutes, and each chart states it. It's counted at stations, from one train
   leaving to the next on its track arriving or running through. Exactly the gap is enough.
 - **Trains keep their booked order** on each track, and make up no time.
+- **A train in the siding keeps its booked turn,** even behind a late train that hasn't reached
+  Bandra. No first conflict depends on that, but "Who else will it touch?" can, and those charts
+  stay in the drill.
 - **A conflict** is a train that's due at a station less than the gap after the late one leaves. Its
   minute is the one in which it's due. The first conflict has the earliest minute, and if several
   share that, any of them is right. Ties come from trains that start out of the siding at Bandra.
