@@ -216,6 +216,11 @@ test "the delay's label doesn't hide the name of a train that starts on its flat
   expect clashes(tab) == []
 }
 
+test "on a phone, two long names that start 3 minutes apart don't run together" {
+  tab = open_chart(Recipe { trap: :flat, crowding: :crush, seed: 48 }, width: 390)
+  expect clashes(tab) == []
+}
+
 // A train from the siding is the only one that's named in mid-chart, where the delay's label is.
 fn starts_at_the_delay(recipe: Recipe) -> Bool {
   incident = generator.generate(recipe)
