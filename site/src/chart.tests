@@ -229,6 +229,15 @@ fn starts_at_the_delay(recipe: Recipe) -> Bool {
   )
 }
 
+// Two names of three characters are the widest pair, and the gap of 3 is the closest they can be.
+fn has_crowded_names(recipe: Recipe) -> Bool {
+  exercise = Exercise(recipe)
+  starts = exercise.incident.timetable.trains.map(train => train.first_call().arrive)
+  any i in 1..starts.size {
+    exercise.name(i - 1).size == 3 and starts[i] - starts[i - 1] == 3
+  }
+}
+
 test "no label covers another, and the delay's stays by its flat, at any size of lettering" {
   set_time_limit(120s)
   tab = open_chart(recipes[0], width: each(360, 800, 1280))
@@ -238,7 +247,11 @@ test "no label covers another, and the delay's stays by its flat, at any size of
 
   tight = busy.filter(starts_at_the_delay)
   expect tight.size >= 10
-  for recipe in tight + busy[..6] {
+  crowded = List
+    .filled_by(400, seed => Recipe { trap: :spacing, crowding: :crush, seed })
+    .filter(has_crowded_names)
+  expect crowded.size >= 3
+  for recipe in tight + crowded + busy[..6] {
     put_on_desk(tab, recipe)
     expect clashes(tab) == []
     (from, to) =
