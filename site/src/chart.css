@@ -51,6 +51,7 @@ polyline {
 
 @media (width < 760px) {
   .chart { font-size: 10.5px; }
+  .name { font-size: 10px; letter-spacing: -0.05em; }
   .train .booked { stroke-width: 1.4; }
   .late-line polyline { stroke-width: 3; }
   .late-line .flat { stroke-width: 5; }
