@@ -12,11 +12,11 @@ practised next. Your progress and your last 50 answers stay in your browser. If 
 can't be read, the drill starts afresh, and says so above the question until you next answer or
 choose a skill to practise. The old text is then kept under `session.unread`.
 
-    stet run --watch    # serves it at http://127.0.0.1:8080
-    stet prove          # proves the claims
-    stet test           # runs the tests, some of them in Chromium
-    stet test --scripts # also checks the built page's colors, for which it needs Python
-    stet release        # writes the site to site/dist
+    stet run --watch       # serves it at http://127.0.0.1:8080
+    stet prove             # proves the claims
+    stet test              # runs the tests, some of them in Chromium
+    stet test --scripts    # also checks the built page's colors, for which it needs Python
+    stet release           # writes the site to site/dist
 
 It's written in Stet, whose pages are experimental. It has been tried only in Chromium. The stations
 are real, but the times, the even spacing and the two tracks are a simplification.
@@ -127,11 +127,13 @@ ends.
   words alone.
 - That on the chart, no train's name is covered by another or by the delay's label, and that no
   answer's tag covers either. That wherever the replay stops, no name or state on a strip is covered
-  by another's or by a train. These are measured in Chromium on busy charts, at three widths. On
-  generated charts they're tried with every answer, by the page's own estimate of the lettering.
+  by another's or by a train. These are measured in Chromium on busy charts, at three widths. The
+  tags and the strips are also tried with every answer to generated charts, by the page's own
+  estimate of the lettering. A much wider font than Arial could still make labels touch.
 - The replays of wrong answers, the strips, and which train a click means. Trains that meet head on
   are nose to nose, and on the truth's strip no two overlap, even in a queue past the first station.
-- That no strip marks a train as held at a green signal, on generated charts with every answer.
+- That no strip marks a train as held at a green signal. On generated charts, that's tried all
+  through the truth, and in the last minute of each answer's replay.
 - The stored JSON, the notice when it can't be read, a second tab, full storage, and the layout on a
   phone.
 - That a line has the key's color for its service, and that a signal at danger looks red and a clear
