@@ -8,9 +8,10 @@ Click a line where it reaches a station, or choose from the lists, or say that n
 press **Run the trains**. The slider under the chart winds the replay back and forth.
 
 A right answer crowds that skill's charts, from 3 trains up to 11. A misreading thins them, and is
-practised next. Your progress and your last 50 answers stay in your browser. If any part of them
-can't be read, the drill starts afresh, and says so above the question until you next answer or
-choose a skill to practise. The old text is then kept under `session.unread`.
+practised next. Passing takes all four skills. Your progress and your last 50 answers stay in your
+browser, and what was saved before there were four opens with Parallel tracks at Midday. If any part
+of it can't be read, the drill starts afresh, and says so above the question until you next answer
+or choose a skill to practise. The old text is then kept under `session.unread`.
 
     stet run --watch       # serves it at http://127.0.0.1:8080
     stet prove             # proves the claims
@@ -19,7 +20,7 @@ choose a skill to practise. The old text is then kept under `session.unread`.
     stet release           # writes the site to site/dist
 
 It's written in Stet, whose pages are experimental. It has been tried only in Chromium. The stations
-are real, but the times, the even spacing and the two tracks are a simplification.
+are real, but the times, the even spacing and the layout of the tracks are a simplification.
 
 ## The rules
 
@@ -42,7 +43,7 @@ The brief leaves most of these open, so they're this page's choices.
   as long as a strip marks a train as held at it. One that's held in the siding or at a platform
   isn't at a signal.
 - **The clock** is set by what's shown, so its length is no hint. Take each train's booked arrival
-  at its last station, and add the delay if it's on the late train's track. The clock ends at the
+  at its last station, and add the delay if it's going the late train's way. The clock ends at the
   first five-minute mark after the latest of those, or at :55 if that's sooner.
 - **Labels make way.** An answer's tag goes round the trains' names, the delay's label and the other
   tags. On a strip, a train's name and state slide clear of the other trains and their labels, and
@@ -50,11 +51,29 @@ The brief leaves most of these open, so they're this page's choices.
 - **The thinnest charts shade the gap,** and the most crowded leave you to carry the late line on.
   Reading one of those masters its skill, until you make that misreading again.
 
+Charts of **Parallel tracks** have a slow and a fast track each way, and no siding trains. The other
+skills' charts have one track each way.
+
+- **Stopping trains keep to the slow track,** and a fast train may be booked on either. Each way,
+  trains start in different minutes, and are numbered in that order.
+- **At most one train crosses over.** It's a fast train, and is on its old track as far as the
+  signal outside Bandra, and on its new one from Bandra on. If it's held for Bandra, it waits at its
+  old track's signal, so the next train on that track may have to wait at the platform before.
+- **The gap, the booked order and conflicts** go by the track that each train is on at that station.
+  As with the siding, a train keeps its booked turn, but no first conflict depends on a late train
+  that hasn't yet reached that station.
+- **Every chart has a decoy.** That's a train on the parallel track, due at the delay's station or
+  beyond, no earlier than the late train arrives there, less than the gap after it leaves, and in an
+  earlier minute than any first conflict.
+- **A line is double on a fast track,** and single on a slow one. Before the answer, no two sloping
+  stretches lie on top of each other, and no train on another track shares a right answer's point.
+
 A wrong answer is put down to a misreading only in these cases. That's a guess at what you were
 thinking, so any other wrong answer is explained, and leaves your levels alone.
 
 | Misreading | The answer | Its replay |
 |-|-|-|
+| A parallel track read as a conflict | You name a train that's going the late one's way, at a station where the two are on different tracks. This comes before the flat line and spacing. If that train really loses time there, it's a slip instead, and is explained as a knock-on | That train is put on the late one's track, and held there |
 | A flat line read as movement | The follower meets the late train where it stands, but you name it at a station farther on, or say nobody | The late train rolls on |
 | The opposite track read as a conflict | You name a train that's going the other way | The two meet head on, if they cross near that station |
 | Spacing forgotten | The lines are still apart at the first conflict, and you name that train where they're closer, or say nobody when they never touch | The follower runs too close |
