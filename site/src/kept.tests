@@ -1,0 +1,42 @@
+// A logbook keeps only the seed of each chart, so a chart that has been dealt must never change.
+import codec
+import sha256
+import ./exercise { Exercise }
+import ./generator { Crowding, Recipe }
+import ./running
+import ./samples { all_answers }
+import ./verdict { Misreading }
+import ./wording
+
+// A chart's clock, its trains as they're booked and as they run, and the verdict on every answer.
+fn account_of(exercise: Exercise) -> Text {
+  incident = exercise.incident
+  var text = "{exercise.span} {incident.timetable.gap} {exercise.late_name()} {incident.minutes}"
+  for trains in [incident.timetable.trains, running.actual_trains(incident)] {
+    for index, train in trains {
+      text += " {exercise.name(index)}"
+      for call in train.calls { text += " {call.station.name} {call.arrive} {call.leave}" }
+    }
+  }
+
+  for answer in all_answers(incident) {
+    text += " {wording.headline(verdict.judge(incident, answer))}"
+  }
+
+  text
+}
+
+fn fingerprint(trap: Misreading) -> Text {
+  accounts = List.filled_by(100, seed => {
+    account_of(Exercise(Recipe { trap, crowding: Crowding.all[seed % 4], seed }))
+  })
+
+  codec.hex(sha256.sha256(accounts.join("\n")))[..16]
+}
+
+// These were taken from the page as it was before it had four tracks.
+test fingerprint {
+  :flat     => "8549e52f5f3e5812"
+  :opposite => "47404a8b9685200f"
+  :spacing  => "b00b33e55a833f48"
+}
