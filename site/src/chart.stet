@@ -28,7 +28,7 @@ pub view Chart(exercise: Exercise, frame: Frame, is_revealed: Bool, children: vi
       <g
         class="train {train.service.name}"
         class.late={index == incident.late}
-        class.faded={is_revealed and train.track != incident.booked_train().track}
+        class.faded={is_revealed and train.direction != incident.booked_train().direction}
         data-train={exercise.name(index)}
       >
         <polyline class="booked" points={frame.outline(Path.of(train))}/>
@@ -101,7 +101,7 @@ fn description(exercise: Exercise) -> Text {
   var text = "A train graph."
   for index, train in exercise.incident.timetable.trains {
     start = train.first_call()
-    text += " {exercise.name(index)}, {train.service.title}, {train.track.title}, leaves {start.station.title}"
+    text += " {exercise.name(index)}, {train.service.title}, {train.direction.title}, leaves {start.station.title}"
     text += " at {exercise.clock(start.leave)}."
   }
 

@@ -20,7 +20,7 @@ const recipes = [
 test "the charts that are read back differ in all that's drawn" {
   incidents = recipes.map(recipe => generator.generate(recipe))
   expect Set.of(incidents.map(it => it.timetable.gap)).size == 2
-  expect Set.of(incidents.map(it => it.booked_train().track)).size == 2
+  expect Set.of(incidents.map(it => it.booked_train().direction)).size == 2
   expect Set.of(incidents.map(it => it.booked_train().service)).size == 2
   expect Set.of(incidents.map(it => it.minutes)).size >= 3
   expect Set.of(incidents.map(it => it.first_conflicts().size)).size == 3
@@ -61,7 +61,7 @@ test "each train has its own line, color, dot and name" {
     expect axes.center("{drawn} circle") == start
 
     // The name is straight above a line that falls, and below one that rises.
-    side = if train.track == :down { -0.3 } else { 0.3 }
+    side = if train.direction == :down { -0.3 } else { 0.3 }
     (minute, row) = axes.anchor(css("{drawn} .name", text: name))
     expect minute == start.0 and (row - start.1 - side).abs() < 0.05
     expect classes(tab, drawn, ["fast", "stopping"])
@@ -181,7 +181,7 @@ test "after the answer, the truth is drawn where the trains really run" {
     == edge + edge.reversed().map(((minute, row)) => (minute + F64(incident.timetable.gap), row))
   for index, train in incident.timetable.trains {
     is_faded = classes(tab, ".chart [data-train={exercise.name(index)}]", ["faded"]).size == 1
-    expect is_faded == (train.track != late.track)
+    expect is_faded == (train.direction != late.direction)
   }
 }
 

@@ -1,7 +1,7 @@
 // Reads a drawing back as a trainee would, by the labels on the chart's axes. It shares nothing
 // with the code that draws it.
 import test_tabs { BrowserTab, css }
-import ./railway { Station, Track }
+import ./railway { Station, Direction }
 
 pub data Axes { tab: BrowserTab, left: F64, per_minute: F64, top: F64, per_row: F64 }
 
@@ -38,14 +38,14 @@ pub fn Axes.corners(self, selector: Str) -> List<(F64, F64)> {
 }
 
 // A strip's red signals, by the track that each stands beside and the station that it's nearest.
-pub fn Axes.red_signals(self, strip: Str) -> List<(Track, Station)> {
-  var red = List<(Track, Station)>()
+pub fn Axes.red_signals(self, strip: Str) -> List<(Direction, Station)> {
+  var red = List<(Direction, Station)>()
   for nth in 1..=@tab.count(css("figure.{strip} .signal")) {
     signal = css("figure.{strip} > svg > .signal.red:nth-of-type({nth})")
     if @tab.count(signal) == 0 { continue }
-    track = if number(@tab, signal, "cx") > 0.0 { Track.down } else { Track.up }
+    direction = if number(@tab, signal, "cx") > 0.0 { Direction.down } else { Direction.up }
     row = @at(0.0, number(@tab, signal, "cy")).1
-    red.push((track, Station.all[row.round().to_int_clamped(0, 7)]))
+    red.push((direction, Station.all[row.round().to_int_clamped(0, 7)]))
   }
 
   red

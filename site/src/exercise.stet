@@ -18,7 +18,7 @@ spec fn is_set_by_what_is_shown(span: Int, incident: Incident) -> Bool {
 }
 
 spec fn latest_end(incident: Incident, train: Train) -> Int {
-  is_exposed = train.track == incident.timetable.trains[incident.late].track
+  is_exposed = train.direction == incident.timetable.trains[incident.late].direction
   train.calls[train.calls.size - 1].arrive + if is_exposed { incident.minutes } else { 0 }
 }
 
@@ -42,7 +42,7 @@ fn span_for(incident: Incident) -> Int {
   claim is_set_by_what_is_shown(result, incident)
 
   ends = incident.timetable.trains.map(train => {
-    delay = if train.track == incident.booked_train().track { incident.minutes } else { 0 }
+    delay = if train.direction == incident.booked_train().direction { incident.minutes } else { 0 }
     train.last_call().arrive + delay
   })
 
@@ -75,5 +75,5 @@ pub fn Exercise.other_trains(self) -> List<Size> {
   trains = @incident.timetable.trains
   others =
     List.filled_by(trains.size, index => Size(index)).filter(index => index != @incident.late)
-  others.sorted_by(index => Int(trains[index].track))
+  others.sorted_by(index => Int(trains[index].direction))
 }

@@ -32,6 +32,6 @@ test "every train but the late one can be chosen, Down before Up, by a name of i
     == trains.size
   expect listed.size == trains.size - 1
   expect every i in 1..listed.size {
-    not (trains[listed[i - 1]].track == :up and trains[listed[i]].track == :down)
+    not (trains[listed[i - 1]].direction == :up and trains[listed[i]].direction == :down)
   }
 }

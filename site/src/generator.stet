@@ -2,7 +2,7 @@
 import json { Json }
 import random { Rng }
 import ./incident { Conflict, Incident }
-import ./railway { Service, Station, Track, Train }
+import ./railway { Service, Station, Direction, Train }
 import ./running
 import ./timetable { Timetable }
 import ./verdict { Answer, Misreading }
@@ -24,7 +24,7 @@ pub Recipe is Json
 pub Crowding is Json
 
 // How many of the trains share the late train's track. The rest come the other way.
-table trains_on_late_track(trap: Misreading, crowding: Crowding) -> Int {
+table trains_going_the_late_way(trap: Misreading, crowding: Crowding) -> Int {
   :opposite | :dawn or :midday => 2
   :opposite | :evening         => 3
   :opposite | :crush           => 5
@@ -47,13 +47,13 @@ pub fn generate(recipe: Recipe) -> Incident {
 
   var rng = random.new(recipe.seed)
   twist = pick_twist(edit rng, recipe)
-  track = if rng.chance(0.5) { Track.down } else { Track.up }
+  direction = if rng.chance(0.5) { Direction.down } else { Direction.up }
   var tries = 0
   loop {
     tries += 1
-    timetable = book_timetable(edit rng, recipe, track)
+    timetable = book_timetable(edit rng, recipe, direction)
     if not is_presentable(timetable.trains) { continue }
-    for incident in some_delays(edit rng, timetable, track) {
+    for incident in some_delays(edit rng, timetable, direction) {
       if tries < tries_with_twist and not has_twist(incident, twist) { continue }
       if sets_trap(incident, recipe.trap) and is_fair(incident) { return incident }
     }
@@ -72,20 +72,20 @@ fn pick_twist(edit rng: Rng, recipe: Recipe) -> Twist {
 // A tie needs two trains to come up behind the late one at once, so it needs the siding.
 fn has_siding_trains(crowding: Crowding) -> Bool { crowding is :evening | :crush }
 
-fn book_timetable(edit rng: Rng, recipe: Recipe, late_track: Track) -> Timetable {
+fn book_timetable(edit rng: Rng, recipe: Recipe, late_direction: Direction) -> Timetable {
   claim result.trains.size == recipe.crowding.trains
 
   var timetable = Timetable(if rng.chance(0.6) { 3 } else { 4 })
-  sharing = trains_on_late_track(recipe.trap, recipe.crowding)
+  sharing = trains_going_the_late_way(recipe.trap, recipe.crowding)
   opposing = recipe.crowding.trains - sharing
   siding_chance = if has_siding_trains(recipe.crowding) { 0.2 } else { 0.0 }
   for _ in 0..sharing {
-    book_train(edit rng, edit timetable, late_track, 3, siding_chance)
+    book_train(edit rng, edit timetable, late_direction, 3, siding_chance)
   }
 
   // The fewer trains come the other way, the more they're spread out.
   for _ in 0..opposing {
-    book_train(edit rng, edit timetable, late_track.opposite(), 15 / opposing, 0.0)
+    book_train(edit rng, edit timetable, late_direction.opposite(), 15 / opposing, 0.0)
   }
 
   timetable
@@ -95,20 +95,20 @@ fn book_timetable(edit rng: Rng, recipe: Recipe, late_track: Track) -> Timetable
 fn book_train(
   edit rng: Rng,
   edit timetable: Timetable,
-  track: Track,
+  direction: Direction,
   most_slack: Int,
   siding_chance: F64,
 ) {
   claim timetable.trains.size == old timetable.trains.size + 1
 
   // The siding holds one train, which leaves behind some other.
-  has_siding = timetable.trains.any(train => train.track == track)
+  has_siding = timetable.trains.any(train => train.direction == direction)
     and not timetable.trains.any(train => train.starts_from_siding())
   origin: Station? = if has_siding and rng.chance(siding_chance) { :bandra } else { none }
   service = if rng.chance(0.45) { Service.fast } else { Service.stopping }
   var start = 1
-  while not timetable.has_room_for(Train(track, service, start, origin: origin)) { start += 1 }
-  train = Train(track, service, start + rng.between(0, most_slack), origin: origin)
+  while not timetable.has_room_for(Train(direction, service, start, origin: origin)) { start += 1 }
+  train = Train(direction, service, start + rng.between(0, most_slack), origin: origin)
   if not timetable.add(train) { panic("A later start only widens the gap.") }
 }
 
@@ -123,10 +123,10 @@ fn fits_the_hour(trains: [Train]) -> Bool {
 
 // Delays on the way, never at either end, to trains that have another behind them. This track's
 // trains were booked first, so they have the lowest indexes.
-fn some_delays(edit rng: Rng, timetable: Timetable, track: Track) -> List<Incident> {
+fn some_delays(edit rng: Rng, timetable: Timetable, direction: Direction) -> List<Incident> {
   claim every incident in result { incident.timetable == timetable }
 
-  leaders = timetable.trains.count(train => train.track == track) - 1
+  leaders = timetable.trains.count(train => train.direction == direction) - 1
   List.filled_by(16, _ => {
     late = rng.below(leaders)
     stop = rng.between(1, timetable.trains[late].calls.size - 2)
@@ -172,7 +172,7 @@ fn has_far_to_go(incident: Incident) -> Bool {
 fn passes_another_before(incident: Incident, deadline: Int) -> Bool {
   late = incident.late_train()
   incident.timetable.trains.any(
-    other => other.track != late.track and late.calls.any(call => {
+    other => other.direction != late.direction and late.calls.any(call => {
       passing = other.call_at(call.station) else return false
       minute = max(call.arrive, passing.arrive)
       incident.booked_stop().leave < minute < deadline and minute <= min(call.leave, passing.leave)
@@ -196,6 +196,7 @@ fn comes_from_behind(incident: Incident, conflict: Conflict) -> Bool {
 fn can_be_pointed_at(incident: Incident, conflict: Conflict) -> Bool {
   not incident.timetable.trains.any(other => {
     call = other.call_at(conflict.station) else return false
-    other.track != incident.booked_train().track and call.arrive <= conflict.minute <= call.leave
+    other.direction != incident.booked_train().direction
+      and call.arrive <= conflict.minute <= call.leave
   })
 }

@@ -3,19 +3,19 @@ import ./samples { all_answers }
 // A slow model that shares no rule with the code. It steps through the minutes with a clock for
 // each platform, and stops at the first minute in which a train finds its platform closed.
 fn first_holds_by_the_minute(incident: Incident) -> List<Conflict> {
-  var opens = Map<(Track, Station), Int>()
+  var opens = Map<(Direction, Station), Int>()
   for minute in 0..=last_minute {
     var held = List<Conflict>()
     for index, train in incident.timetable.trains {
       for stop, call in train.calls {
         extra = if index == incident.late { incident.minutes } else { 0 }
         if call.arrive + (if stop > incident.stop { extra } else { 0 }) != minute { continue }
-        if minute < (opens.get((train.track, call.station)) else 0) {
+        if minute < (opens.get((train.direction, call.station)) else 0) {
           held.push(Conflict { train: index, station: call.station, minute })
         }
 
         leaves = call.leave + (if stop >= incident.stop { extra } else { 0 })
-        opens[(train.track, call.station)] = leaves + incident.timetable.gap
+        opens[(train.direction, call.station)] = leaves + incident.timetable.gap
       }
     }
 
@@ -64,7 +64,7 @@ test "a delay touches only trains behind the late one, on its track" (recipe: Re
   incident = generate(recipe)
   for index, train in running.actual_trains(incident) {
     booked = incident.timetable.trains[index]
-    if index < incident.late or train.track != incident.booked_train().track {
+    if index < incident.late or train.direction != incident.booked_train().direction {
       expect train == booked
     }
 
@@ -77,7 +77,9 @@ test "the charts include ties, delays that hold nobody, and both tracks" {
     List.filled_by(40, seed => generate(Recipe { trap: :opposite, crowding: :crush, seed }))
   expect incidents.any(incident => incident.first_conflicts().size > 1)
   expect incidents.any(incident => incident.first_conflicts().is_empty())
-  expect Track.all.all(track => incidents.any(incident => incident.booked_train().track == track))
+  expect Direction.all.all(
+    direction => incidents.any(incident => incident.booked_train().direction == direction)
+  )
 }
 
 // This once gave parallel lines, and a later train from the siding that touched the late line, so

@@ -18,7 +18,8 @@ pub fn Incident.booked_stop(self) -> Call { @booked_train().calls[@stop] }
 // The late train arrives on time where it's delayed, and is late by just the delay from there on.
 pub spec fn is_delayed(incident: Incident, late: Train) -> Bool {
   booked = incident.timetable.trains[incident.late]
-  (late.track, late.service, late.calls.size) == (booked.track, booked.service, booked.calls.size)
+  (late.direction, late.service, late.calls.size)
+      == (booked.direction, booked.service, booked.calls.size)
     and every stop, call in booked.calls {
       late.calls[stop].station == call.station
         and late.calls[stop].arrive - call.arrive
@@ -49,11 +50,13 @@ fn Incident.late_call(self, stop: Size) -> Call {
 pub spec fn holds_up(incident: Incident, index: Int, call: Call) -> Bool {
   trains = incident.timetable.trains
   late = trains[incident.late]
-  index > incident.late and trains[index].track == late.track and any stop in 0..late.calls.size {
-    lateness = if stop < incident.stop { 0 } else { incident.minutes }
-    late.calls[stop].station == call.station
-      and call.arrive - (late.calls[stop].leave + lateness) < incident.timetable.gap
-  }
+  index > incident.late
+    and trains[index].direction == late.direction
+    and any stop in 0..late.calls.size {
+      lateness = if stop < incident.stop { 0 } else { incident.minutes }
+      late.calls[stop].station == call.station
+        and call.arrive - (late.calls[stop].leave + lateness) < incident.timetable.gap
+    }
 }
 
 pub spec fn is_real(incident: Incident, conflict: Conflict) -> Bool {
@@ -80,7 +83,7 @@ pub fn Incident.conflicts(self) -> List<Conflict> {
   gap = @timetable.gap
   var found = List<Conflict>()
   for index, train in @timetable.trains {
-    if index <= @late or train.track != late.track { continue }
+    if index <= @late or train.direction != late.direction { continue }
     for call in train.calls {
       if late.calls.any(
         ahead => ahead.station == call.station and call.arrive < ahead.leave + gap
@@ -110,7 +113,7 @@ pub fn Incident.first_conflicts(self) -> List<Conflict> {
 
   // However the lines cross, a train on the other track is never in a conflict.
   claim every conflict in result {
-    @timetable.trains[conflict.train].track == @timetable.trains[@late].track
+    @timetable.trains[conflict.train].direction == @timetable.trains[@late].direction
   }
 
   // Nobody is asked to find a conflict that the delay didn't cause.

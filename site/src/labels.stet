@@ -23,12 +23,13 @@ pub fn all(exercise: Exercise, frame: Frame) -> List<Label> {
 pub fn name(exercise: Exercise, frame: Frame, index: Size) -> Label {
   train = exercise.incident.timetable.trains[index]
   start = train.first_call()
-  y = frame.row(start.station) - 15.0 * path.heading(train.track)
+  y = frame.row(start.station) - 15.0 * path.heading(train.direction)
   label(exercise.name(index), frame, frame.column(start.arrive), y)
 }
 
 pub fn delay(incident: Incident, frame: Frame) -> Label {
-  y = frame.row(incident.booked_stop().station) - 13.0 * path.heading(incident.booked_train().track)
+  y = frame.row(incident.booked_stop().station)
+    - 13.0 * path.heading(incident.booked_train().direction)
   label("+{incident.minutes} min", frame, delay_x(incident, frame), y)
 }
 
@@ -46,6 +47,6 @@ fn delay_x(incident: Incident, frame: Frame) -> F64 {
 // How late a held train is, beside the end of the line that it really runs.
 pub fn lateness(actual: Train, minutes: Int, frame: Frame) -> Label {
   end = actual.last_call()
-  y = frame.row(end.station) - 10.0 * path.heading(actual.track)
+  y = frame.row(end.station) - 10.0 * path.heading(actual.direction)
   label("+{minutes}", frame, frame.column(end.arrive) + 9.0, y)
 }

@@ -1,6 +1,6 @@
 // One train in a replay, from before it comes onto the strip until it has left.
 import ./path { Path, Point }
-import ./railway { Track, Train }
+import ./railway { Direction, Train }
 import ./running
 
 // How long a train stands in the siding, in view, before it's due out.
@@ -13,7 +13,7 @@ pub data Mover {
   actual: Train,
   path: Path,
   // The track that it's drawn on, which is its own unless the trainee has misread that.
-  lane: Track,
+  lane: Direction,
 }
 
 // It comes onto the strip only when those `ahead` have left its first signal free.
@@ -25,13 +25,17 @@ pub fn Mover.new(
   ahead: [Train] = [],
 ) -> Mover {
   end = path.point_at(actual.last_call().leave, actual.last_call().station)
-  away = Point { minute: end.minute + pace(actual), place: end.place + path.heading(actual.track) }
+  away = Point {
+    minute: end.minute + pace(actual),
+    place: end.place + path.heading(actual.direction),
+  }
+
   Mover {
     name,
     booked,
     actual,
     path: Path { points: approach(booked, actual, ahead) + route.points + [away] },
-    lane: actual.track,
+    lane: actual.direction,
   }
 }
 
@@ -44,10 +48,10 @@ fn approach(booked: Train, actual: Train, ahead: [Train]) -> List<Point> {
     return [path.point_at(due.arrive - siding_minutes, due.station)]
   }
 
-  (place, heading) = (path.place_of(due.station), path.heading(booked.track))
+  (place, heading) = (path.place_of(due.station), path.heading(booked.direction))
   signal = place - heading / 2.0
   ready = due.arrive - booked.service.section_minutes
-  sets_off = F64(running.released(ahead, booked.track, due.station, ready))
+  sets_off = F64(running.released(ahead, booked.direction, due.station, ready))
   [
     Point { minute: sets_off, place: place - heading },
     Point { minute: sets_off + pace(booked) / 2.0, place: signal },

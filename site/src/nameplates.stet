@@ -2,7 +2,7 @@
 import ./area { Area }
 import ./frame { Frame }
 import ./path
-import ./railway { Track }
+import ./railway { Direction }
 import ./scene { Sighting }
 
 const lane_offset = 15.0
@@ -24,7 +24,7 @@ pub table Anchor | share: F64 {
 pub data Nameplate { train: Sighting, body: Area, anchor: Anchor, x: F64, y: F64, slid: F64 = 0.0 }
 
 // Trains keep left, so the Down track is on the right of the screen.
-pub fn lane_x(lane: Track) -> F64 { path.heading(lane) * lane_offset }
+pub fn lane_x(lane: Direction) -> F64 { path.heading(lane) * lane_offset }
 
 fn body_of(train: Sighting, frame: Frame) -> Area {
   x = lane_x(train.lane) + path.heading(train.lane) * siding_offset * train.siding_offset
@@ -54,7 +54,7 @@ fn Nameplate.area_of(self, text: Str, size: F64, y: F64) -> Area {
 // A plate for each train, in the same order, on a strip of this width. None touches another, or any
 // train.
 pub fn arrange(trains: [Sighting], frame: Frame, width: F64) -> List<Nameplate> {
-  plates = Track.all.flat_map(lane => {
+  plates = Direction.all.flat_map(lane => {
     column = trains.filter(train => train.lane == lane).sorted_by(train => train.place)
     best_spread(column, frame, width)
   })

@@ -1,5 +1,5 @@
 // A train's way through time and along the line. The chart draws it, and the strips follow it.
-import ./railway { Station, Track, Train }
+import ./railway { Station, Direction, Train }
 
 // `place` counts stations from Dadar, so 2.5 is halfway between Mahim and Bandra.
 pub data Point { minute: F64, place: F64 }
@@ -12,9 +12,9 @@ pub fn point_at(minute: Int, station: Station) -> Point {
   Point { minute: F64(minute), place: place_of(station) }
 }
 
-// Which way `place` changes as a train goes along this track.
-pub fn heading(track: Track) -> F64 {
-  if track == :down { 1.0 } else { -1.0 }
+// Which way `place` changes as a train goes in this direction.
+pub fn heading(direction: Direction) -> F64 {
+  if direction == :down { 1.0 } else { -1.0 }
 }
 
 // A train that takes longer than usual between two stations spends the extra at the signal halfway.
@@ -23,7 +23,7 @@ pub fn Path.of(train: Train) -> Path {
   var points = List<Point>()
   for stop, call in train.calls {
     if stop > 0 and call.arrive - train.calls[stop - 1].leave > usual {
-      place = place_of(call.station) - heading(train.track) / 2.0
+      place = place_of(call.station) - heading(train.direction) / 2.0
       points.push(Point { minute: F64(train.calls[stop - 1].leave) + F64(usual) / 2.0, place })
       points.push(Point { minute: F64(call.arrive) - F64(usual) / 2.0, place })
     }

@@ -13,17 +13,17 @@ pub table Station | title: Str     | is_major: Bool {
 }
 
 // Down is away from Churchgate, which is also down the chart.
-pub table Track | title: Str {
-  down          | "Down"
-  up            | "Up"
+pub table Direction | title: Str {
+  down              | "Down"
+  up                | "Up"
 }
 
-pub fn Track.opposite(self) -> Track {
+pub fn Direction.opposite(self) -> Direction {
   if self == :down { :up } else { :down }
 }
 
-// The stations in the order that a train on this track reaches them.
-pub fn Track.stations(self) -> List<Station> {
+// The stations in the order that a train going this way reaches them.
+pub fn Direction.stations(self) -> List<Station> {
   if self == :down { Station.all } else { Station.all.reversed() }
 }
 
@@ -36,7 +36,7 @@ pub table Service | title: Str | letter: Str | section_minutes: Int {
 // arrives and leaves in the same minute.
 pub data Call { station: Station, arrive: Int, leave: Int }
 
-pub data Train { track: Track, service: Service, calls: List<Call> }
+pub data Train { direction: Direction, service: Service, calls: List<Call> }
 
 // A train that nothing holds up takes its service's time between stations.
 pub spec fn runs_freely(train: Train) -> Bool {
@@ -53,10 +53,15 @@ pub spec fn calls_once_at_each(train: Train) -> Bool {
 }
 
 // Books a train from `origin` to the end of the line, with a minute for each halt on the way.
-pub fn Train.new(track: Track, service: Service, start: Int, origin: Station? = none) -> Train {
+pub fn Train.new(
+  direction: Direction,
+  service: Service,
+  start: Int,
+  origin: Station? = none,
+) -> Train {
   claim runs_freely(result) and calls_once_at_each(result)
 
-  stations = track.stations()
+  stations = direction.stations()
   route = stations[stations.find(origin else stations[0]) else panic("It isn't on the line.")..]
   var calls = List<Call>(), minute = start
   for index, station in route {
@@ -66,7 +71,7 @@ pub fn Train.new(track: Track, service: Service, start: Int, origin: Station? = 
     minute = leave + service.section_minutes
   }
 
-  Train { track, service, calls }
+  Train { direction, service, calls }
 }
 
 pub fn Train.call_at(self, station: Station) -> Call? {

@@ -16,7 +16,7 @@ pub fn replay(exercise: Exercise, answer: Answer, outcome: Verdict) -> Scene {
   var imagined = unhindered(exercise, late_mover(exercise, answer, outcome))
   :held(train, station) = answer else return imagined
   if outcome == :misread(:opposite) and meeting(imagined, train, station) is some(minute) {
-    imagined.movers[train].lane = exercise.incident.booked_train().track
+    imagined.movers[train].lane = exercise.incident.booked_train().direction
     return Scene { ..imagined, ends: minute, oncoming: train }
   }
 

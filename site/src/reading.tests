@@ -90,7 +90,7 @@ fn room_when_head_on(exercise: Exercise, train: Size, station: Station) -> F64? 
   other = try trains.first_where(it => it.train == train and it.state == :head_on)
   late = trains.first_where(it => it.train == imagined.late) else panic("It meets nothing.")
   expect (late.lane, late.siding_offset) == (other.lane, other.siding_offset)
-  (other.place - late.place) * path.heading(late.track)
+  (other.place - late.place) * path.heading(late.direction)
 }
 
 test "trains meet nose to nose at the end of the line, and where one comes from the siding" {
@@ -127,7 +127,7 @@ test "trains that cross beside the named station meet head on, and always nose t
   exercise = Exercise(recipe)
   late = exercise.incident.late_train()
   for train, other in exercise.incident.timetable.trains {
-    if other.track == late.track { continue }
+    if other.direction == late.direction { continue }
     for station in Station.all {
       match room_when_head_on(exercise, train, station) {
         some(room) => expect 0.39 < room <= 0.5

@@ -1,6 +1,6 @@
 // How the trains really run after a delay, as each one waits for those ahead of it.
 import ./incident { Incident, holds_up, is_delayed }
-import ./railway { Call, Station, Track, Train, runs_freely }
+import ./railway { Call, Station, Direction, Train, runs_freely }
 import ./timetable { Gap, keeps_gap }
 
 part proofs/running
@@ -22,29 +22,30 @@ spec fn waits_only_as_it_must(
   (due, ready) = (plan.arrive + lateness, call.arrive + plan.leave - plan.arrive)
   call.station == plan.station
     and call.arrive >= due
-    and (call.arrive == due or one_leaves(ahead, planned.track, call.station, call.arrive - gap))
+    and (call.arrive == due
+      or one_leaves(ahead, planned.direction, call.station, call.arrive - gap))
     and call.leave >= ready
     and (call.leave == ready
       or (stop + 1 < planned.calls.size
-        and one_arrives(ahead, planned.track, planned.calls[stop + 1].station, call.leave)))
+        and one_arrives(ahead, planned.direction, planned.calls[stop + 1].station, call.leave)))
 }
 
-spec fn one_leaves(trains: [Train], track: Track, station: Station, minute: Int) -> Bool {
+spec fn one_leaves(trains: [Train], direction: Direction, station: Station, minute: Int) -> Bool {
   any train in trains {
-    train.track == track
+    train.direction == direction
       and any call in train.calls { call.station == station and call.leave == minute }
   }
 }
 
-spec fn one_arrives(trains: [Train], track: Track, station: Station, minute: Int) -> Bool {
+spec fn one_arrives(trains: [Train], direction: Direction, station: Station, minute: Int) -> Bool {
   any train in trains {
-    train.track == track
+    train.direction == direction
       and any call in train.calls { call.station == station and call.arrive == minute }
   }
 }
 
 spec fn leaves_the_signal_to(ahead: Train, behind: Train) -> Bool {
-  ahead.track != behind.track or every stop in 1..behind.calls.size {
+  ahead.direction != behind.direction or every stop in 1..behind.calls.size {
     every call in ahead.calls {
       if call.station == behind.calls[stop].station { behind.calls[stop - 1].leave >= call.arrive }
     }
@@ -52,7 +53,7 @@ spec fn leaves_the_signal_to(ahead: Train, behind: Train) -> Bool {
 }
 
 spec fn follows(ahead: [Train], planned: Train, actual: Train, gap: Int) -> Bool {
-  actual.track == planned.track
+  actual.direction == planned.direction
     and actual.service == planned.service
     and actual.calls.size == planned.calls.size
     and every stop in 0..planned.calls.size {
@@ -62,7 +63,7 @@ spec fn follows(ahead: [Train], planned: Train, actual: Train, gap: Int) -> Bool
 
 // At every call, the train is on time or up to `most` minutes late.
 spec fn is_within(planned: Train, actual: Train, most: Int) -> Bool {
-  actual.track == planned.track
+  actual.direction == planned.direction
     and actual.calls.size == planned.calls.size
     and every stop, plan in planned.calls {
       call = actual.calls[stop]
@@ -91,7 +92,7 @@ spec fn holds_up_nobody(incident: Incident) -> Bool {
 
 spec fn most_lateness(incident: Incident, index: Int) -> Int {
   trains = incident.timetable.trains
-  is_exposed = index >= incident.late and trains[index].track == trains[incident.late].track
+  is_exposed = index >= incident.late and trains[index].direction == trains[incident.late].direction
   if is_exposed { incident.minutes } else { 0 }
 }
 
@@ -152,7 +153,7 @@ pub fn knock_ons(incident: Incident) -> List<KnockOn> {
   claim every knock_on in result {
     index = knock_on.train
     incident.late < index < booked.size
-      and booked[index].track == booked[incident.late].track
+      and booked[index].direction == booked[incident.late].direction
       and 0 < knock_on.minutes <= incident.minutes
       and knock_on.minutes
         == lateness_at(booked[index], actual[index], booked[index].calls.size - 1)
@@ -209,17 +210,17 @@ fn run_behind(ahead: [Train], train: Train, gap: Gap) -> Train {
     invariant every other in ahead {
       every done in 1..min(stop + 1, train.calls.size) {
         every theirs in other.calls {
-          if other.track == train.track and theirs.station == train.calls[done].station {
+          if other.direction == train.direction and theirs.station == train.calls[done].station {
             calls[done - 1].leave >= theirs.arrive
           }
         }
       }
     }
 
-    arrive = admitted(ahead, train.track, call.station, call.arrive + lateness, gap)
+    arrive = admitted(ahead, train.direction, call.station, call.arrive + lateness, gap)
     ready = arrive + call.leave - call.arrive
     leave = match train.calls.get(stop + 1) {
-      some(next) => released(ahead, train.track, next.station, ready)
+      some(next) => released(ahead, train.direction, next.station, ready)
       none => ready
     }
 
@@ -231,20 +232,22 @@ fn run_behind(ahead: [Train], train: Train, gap: Gap) -> Train {
 }
 
 // The first minute, from `wanted` on, in which a train may reach this station.
-fn admitted(ahead: [Train], track: Track, station: Station, wanted: Int, gap: Gap) -> Int {
+fn admitted(ahead: [Train], direction: Direction, station: Station, wanted: Int, gap: Gap) -> Int {
   claim every other in ahead {
     every call in other.calls {
-      if other.track == track and call.station == station { result >= call.leave + gap }
+      if other.direction == direction and call.station == station { result >= call.leave + gap }
     }
   }
 
   claim result >= wanted
-  claim result == wanted or one_leaves(ahead, track, station, result - gap)
+  claim result == wanted or one_leaves(ahead, direction, station, result - gap)
 
   var minute = wanted
   for other in ahead {
     for call in other.calls {
-      if other.track == track and call.station == station { minute = max(minute, call.leave + gap) }
+      if other.direction == direction and call.station == station {
+        minute = max(minute, call.leave + gap)
+      }
     }
   }
 
@@ -253,20 +256,20 @@ fn admitted(ahead: [Train], track: Track, station: Station, wanted: Int, gap: Ga
 
 // There's room for one train at the signal outside a station, so the next waits at the platform
 // before it. Returns the first minute, from `ready` on, in which it may set off toward `next`.
-pub fn released(ahead: [Train], track: Track, next: Station, ready: Int) -> Int {
+pub fn released(ahead: [Train], direction: Direction, next: Station, ready: Int) -> Int {
   claim every other in ahead {
     every call in other.calls {
-      if other.track == track and call.station == next { result >= call.arrive }
+      if other.direction == direction and call.station == next { result >= call.arrive }
     }
   }
 
   claim result >= ready
-  claim result == ready or one_arrives(ahead, track, next, result)
+  claim result == ready or one_arrives(ahead, direction, next, result)
 
   var minute = ready
   for other in ahead {
     for call in other.calls {
-      if other.track == track and call.station == next { minute = max(minute, call.arrive) }
+      if other.direction == direction and call.station == next { minute = max(minute, call.arrive) }
     }
   }
 

@@ -2,7 +2,7 @@
 import ./exercise { Exercise }
 import ./mover { Mover }
 import ./path { Path }
-import ./railway { Service, Station, Track }
+import ./railway { Service, Station, Direction }
 import ./running
 
 // A hold that the strip rings, from its minute on.
@@ -31,8 +31,8 @@ pub data Sighting {
   key train: Size,
   name: Text,
   service: Service,
-  track: Track,
-  lane: Track,
+  direction: Direction,
+  lane: Direction,
   place: F64,
   siding_offset: F64,
   state: State,
@@ -70,7 +70,7 @@ pub fn Scene.sightings(self, minute: F64) -> List<Sighting> {
       train,
       name: mover.name,
       service: mover.actual.service,
-      track: mover.actual.track,
+      direction: mover.actual.direction,
       lane: mover.lane,
       place,
       siding_offset: if @oncoming is none { mover.siding_offset(place) } else { 0.0 },
@@ -93,7 +93,7 @@ fn Scene.state(self, train: Size, minute: F64) -> State {
 // Whether the train reached its latest station inside the gap behind the late one.
 fn Scene.is_too_close(self, train: Size, minute: F64) -> Bool {
   (late, follower) = (@movers[@late].actual, @movers[train].actual)
-  if train <= @late or follower.track != late.track { return false }
+  if train <= @late or follower.direction != late.direction { return false }
   call = follower.calls.last_where(call => F64(call.arrive) <= minute) else return false
   late.call_at(call.station) is some(ahead) and call.arrive < ahead.leave + @gap
 }
@@ -101,11 +101,11 @@ fn Scene.is_too_close(self, train: Size, minute: F64) -> Bool {
 // A station's signal is red from when a train comes in until the next may pass it. That's a minute
 // before the gap ends, since the signal stands short of the station, or when one that's held at it
 // moves off.
-pub fn Scene.is_red(self, track: Track, station: Station, minute: F64) -> Bool {
-  signal = path.place_of(station) - path.heading(track) / 2.0
+pub fn Scene.is_red(self, direction: Direction, station: Station, minute: F64) -> Bool {
+  signal = path.place_of(station) - path.heading(direction) / 2.0
   @movers.any(mover => {
     call = mover.actual.call_at(station) else return false
     is_occupied = F64(call.arrive) <= minute < F64(call.leave + @gap - 1)
-    mover.lane == track and (is_occupied or mover.waits_at(minute) == signal)
+    mover.lane == direction and (is_occupied or mover.waits_at(minute) == signal)
   })
 }

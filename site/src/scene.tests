@@ -49,10 +49,10 @@ fn expect_safe_running(exercise: Exercise) {
           and other.lane == train.lane
           and (other.place - train.place).abs() < 0.45
       )
-      ahead = train.place + path.heading(train.track) / 4.0
+      ahead = train.place + path.heading(train.direction) / 4.0
       if Station.all.first_where(station => path.place_of(station) == ahead) is some(station)
           and train.siding_offset == 0.0 {
-        expect not scene.is_red(train.track, station, minute)
+        expect not scene.is_red(train.direction, station, minute)
       }
     }
   }
@@ -66,14 +66,14 @@ type Delay = Size where 2 <= it <= 9
 
 // The generator rarely books trains this tightly, so its queues seldom reach the end of the line.
 test "nor in a queue of trains that are booked as close as the gap allows" (
-  track: Track,
+  direction: Direction,
   gap: Gap,
   services: [Service; 6],
   minutes: Delay,
 ) {
   var timetable = Timetable(gap), start = 1
   for service in services {
-    while not timetable.add(Train(track, service, start)) { start += 1 }
+    while not timetable.add(Train(direction, service, start)) { start += 1 }
   }
 
   incident = Incident { timetable, late: 0, stop: each(1, 2), minutes }
@@ -109,11 +109,11 @@ test "a signal is red from each arrival until a minute before the gap ends, or a
     for call in train.calls {
       (arrives, clears) = (F64(call.arrive), F64(call.leave + gap - 1))
       holds_one = scene.movers.any(next => {
-        next.lane == train.track and comes_from_signal(next, call.station, call.leave + gap)
+        next.lane == train.direction and comes_from_signal(next, call.station, call.leave + gap)
       })
 
       expect [arrives - 0.25, arrives, clears - 0.25, clears, clears + 0.55].map(
-        minute => scene.is_red(train.track, call.station, minute)
+        minute => scene.is_red(train.direction, call.station, minute)
       ) == [false, true, true, holds_one, false]
     }
   }

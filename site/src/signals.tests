@@ -12,7 +12,7 @@ import ./verdict
 fn expect_red_for_the_held(shown: Scene, minute: F64) {
   for train in shown.sightings(minute) {
     if train.state != :held { continue }
-    ahead = train.place + path.heading(train.track) / 2.0
+    ahead = train.place + path.heading(train.direction) / 2.0
     for station in Station.all {
       if (path.place_of(station) - ahead).abs() < 0.25 {
         expect shown.is_red(train.lane, station, minute)

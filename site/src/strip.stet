@@ -2,14 +2,14 @@
 import ./frame { Frame }
 import ./nameplates { Nameplate, lane_x, siding_offset }
 import ./path
-import ./railway { Station, Track }
+import ./railway { Station, Direction }
 import ./scene { Scene }
 
 // A wide strip stands alone, and has room for the stations' names.
 pub view Strip(shown: Scene, minute: F64, frame: Frame, is_wide: Bool, label: Str) {
   live width = frame.strip_width() * if is_wide { 2.0 } else { 1.0 }
-  live lanes: List<Track> = if shown.oncoming is none {
-    Track.all
+  live lanes: List<Direction> = if shown.oncoming is none {
+    Direction.all
   } else {
     [shown.movers[shown.late].lane]
   }
@@ -64,7 +64,7 @@ view Platforms(frame: Frame, width: F64) {
   }
 }
 
-view Rails(shown: Scene, frame: Frame, lane: Track) {
+view Rails(shown: Scene, frame: Frame, lane: Direction) {
   (x, heading) = (lane_x(lane), path.heading(lane))
 
   <line class="sleepers" x1={x} x2={x} y1="0" y2={frame.height()}/>
@@ -79,7 +79,7 @@ view Rails(shown: Scene, frame: Frame, lane: Track) {
   }
 }
 
-view Signal(frame: Frame, lane: Track, station: Station, is_red: Bool) {
+view Signal(frame: Frame, lane: Direction, station: Station, is_red: Bool) {
   y = frame.y(path.place_of(station) - path.heading(lane) * 0.29)
 
   <circle class="signal" class.red={is_red} cx={path.heading(lane) * 4.5} cy={y} r="2.6"/>
@@ -95,7 +95,7 @@ view Unit(plate: Nameplate, is_late: Bool) {
     transform="translate({plate.body.x.to_fixed(1)} {plate.body.y.to_fixed(1)})"
   >
     if plate.is_adrift() { <line class="leader" x2={plate.x} y2={plate.name_y()}/> }
-    <g transform="scale(1 {path.heading(train.track)})">
+    <g transform="scale(1 {path.heading(train.direction)})">
       <path class="beam" d="M-3 11 L-7 24 H7 L3 11 Z"/>
       <path class="body" d="M-5.5 -12 H5.5 V7 Q5.5 12 0 12 Q-5.5 12 -5.5 7 Z"/>
       <path class="joints" d="M-5.5 -5 H5.5 M-5.5 2 H5.5 M-3 8 H3"/>

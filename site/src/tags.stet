@@ -41,7 +41,7 @@ pub fn for_marking(exercise: Exercise, frame: Frame, wrong: Answer?) -> Marking 
   // The trains that a delay touches are all to the right of the late line, so a plate is best this
   // far to the left, and on the side of its row that the late line has moved away to.
   dx = frame.left() - frame.column(incident.timetable.gap - 1)
-  dy = 18.0 * path.heading(incident.booked_train().track)
+  dy = 18.0 * path.heading(incident.booked_train().direction)
 
   var holds = List<Tag>()
   for first in firsts {

@@ -12,7 +12,7 @@ pub type Timetable { pub readonly gap: Gap, pub readonly trains: List<Train> }
   claim every train in @trains { runs_freely(train) and calls_once_at_each(train) }
 
 pub spec fn keeps_gap(ahead: Train, behind: Train, gap: Int) -> Bool {
-  ahead.track != behind.track or every left in ahead.calls {
+  ahead.direction != behind.direction or every left in ahead.calls {
     every reached in behind.calls {
       if left.station == reached.station { reached.arrive - left.leave >= gap }
     }
@@ -38,7 +38,7 @@ pub fn Timetable.has_room_for(self, train: Train) -> Bool {
 }
 
 fn is_too_close(ahead: Train, behind: Train, gap: Gap) -> Bool {
-  ahead.track == behind.track and ahead.calls.any(left => {
+  ahead.direction == behind.direction and ahead.calls.any(left => {
     behind.calls.any(call => call.station == left.station and call.arrive < left.leave + gap)
   })
 }
@@ -46,6 +46,6 @@ fn is_too_close(ahead: Train, behind: Train, gap: Gap) -> Bool {
 // A train's name, such as "F3". As on the real line, Down trains are odd and Up trains are even.
 pub fn Timetable.name(self, index: Int) -> Text {
   train = @trains[index]
-  ahead = @trains[..index].count(other => other.track == train.track)
-  "{train.service.letter}{2 * ahead + if train.track == :down { 1 } else { 2 }}"
+  ahead = @trains[..index].count(other => other.direction == train.direction)
+  "{train.service.letter}{2 * ahead + if train.direction == :down { 1 } else { 2 }}"
 }

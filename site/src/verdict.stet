@@ -89,7 +89,8 @@ pub fn judge(incident: Incident, answer: Answer) -> Verdict {
   // Naming a train on the other track is always caught as that, and so is never right.
   claim (result == :misread(:opposite))
     == (answer is :held(train, _)
-      and incident.timetable.trains[train].track != incident.timetable.trains[incident.late].track)
+      and incident.timetable.trains[train].direction
+        != incident.timetable.trains[incident.late].direction)
 
   // Any other wrong answer is put down to a misreading in just these cases.
   claim if result != :right {
@@ -122,7 +123,7 @@ fn explain_nobody(incident: Incident, firsts: [Conflict]) -> Verdict {
 }
 
 fn explain_hold(incident: Incident, firsts: [Conflict], train: Size, station: Station) -> Verdict {
-  if incident.timetable.trains[train].track != incident.booked_train().track {
+  if incident.timetable.trains[train].direction != incident.booked_train().direction {
     return :misread(:opposite)
   }
 

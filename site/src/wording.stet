@@ -40,8 +40,8 @@ pub fn correction(exercise: Exercise, answer: Answer, outcome: Verdict) -> Text?
     (_, :nobody) =>
       "Follow the next line behind {late}, and count the minutes between them at each station."
     (:misread(:opposite), :held(train, _)) => {
-      track = exercise.incident.timetable.trains[train].track.title
-      "{exercise.name(train)} slopes the other way, so it's on the {track} track and passes {late} freely."
+      direction = exercise.incident.timetable.trains[train].direction.title
+      "{exercise.name(train)} slopes the other way, so it's on the {direction} track and passes {late} freely."
     }
     (:slip(:train_ahead), :held(train, _)) => "{exercise.name(train)} runs in front of {late}, and a delay only spreads to the trains behind."
     (:slip(:had_room), :held(train, station))

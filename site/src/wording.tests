@@ -96,7 +96,7 @@ fn shown_as_held(exercise: Exercise) -> Set<(Size, Station)> {
   for tick in 0..exercise.span * 2 {
     for train in strip.sightings(F64(tick) / 2.0).filter(it => it.state == :held) {
       for station in Station.all {
-        to_go = (path.place_of(station) - train.place) * path.heading(train.track)
+        to_go = (path.place_of(station) - train.place) * path.heading(train.direction)
         if 0.0 <= to_go <= 0.5 { held.add((train.train, station)) }
       }
     }
