@@ -37,7 +37,8 @@ pub fn Exercise.new(recipe: Recipe) -> Exercise {
   Exercise { recipe, incident, span: span_for(incident) }
 }
 
-// There's room for every train on the late one's track to lose the whole delay, held or not.
+// There's room for every train that's going the late one's way to lose the whole delay, held or
+// not.
 fn span_for(incident: Incident) -> Int {
   claim is_set_by_what_is_shown(result, incident)
 
@@ -75,5 +76,5 @@ pub fn Exercise.other_trains(self) -> List<Size> {
   trains = @incident.timetable.trains
   others =
     List.filled_by(trains.size, index => Size(index)).filter(index => index != @incident.late)
-  others.sorted_by(index => Int(trains[index].direction))
+  others.sorted_by(index => (Int(trains[index].direction), @incident.timetable.number(index)))
 }

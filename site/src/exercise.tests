@@ -35,3 +35,8 @@ test "every train but the late one can be chosen, Down before Up, by a name of i
     not (trains[listed[i - 1]].direction == :up and trains[listed[i]].direction == :down)
   }
 }
+
+// F7 is booked to end at 27, on the track beside the late train's.
+test "the clock adds the delay to every train that's going the late one's way" {
+  expect [9, 4].map(minutes => span_for(samples.crossing_in_behind(minutes))) == [40, 35]
+}

@@ -18,8 +18,8 @@ pub fn Incident.booked_stop(self) -> Call { @booked_train().calls[@stop] }
 // The late train arrives on time where it's delayed, and is late by just the delay from there on.
 pub spec fn is_delayed(incident: Incident, late: Train) -> Bool {
   booked = incident.timetable.trains[incident.late]
-  (late.direction, late.service, late.calls.size)
-      == (booked.direction, booked.service, booked.calls.size)
+  (late.direction, late.route, late.service, late.calls.size)
+      == (booked.direction, booked.route, booked.service, booked.calls.size)
     and every stop, call in booked.calls {
       late.calls[stop].station == call.station
         and late.calls[stop].arrive - call.arrive
@@ -45,13 +45,13 @@ fn Incident.late_call(self, stop: Size) -> Call {
   }
 }
 
-// The rule: a train that's booked behind the late one, on its track, is held up at a call if it's
-// due there less than the gap after the late train leaves.
+// The rule: a train that's booked behind the late one, on its track at a station, is held up there
+// if it's due less than the gap after the late train leaves.
 pub spec fn holds_up(incident: Incident, index: Int, call: Call) -> Bool {
   trains = incident.timetable.trains
   late = trains[incident.late]
   index > incident.late
-    and trains[index].direction == late.direction
+    and trains[index].track_at(call.station) == late.track_at(call.station)
     and any stop in 0..late.calls.size {
       lateness = if stop < incident.stop { 0 } else { incident.minutes }
       late.calls[stop].station == call.station
@@ -83,8 +83,9 @@ pub fn Incident.conflicts(self) -> List<Conflict> {
   gap = @timetable.gap
   var found = List<Conflict>()
   for index, train in @timetable.trains {
-    if index <= @late or train.direction != late.direction { continue }
+    if index <= @late { continue }
     for call in train.calls {
+      if not train.shares_track(late, call.station) { continue }
       if late.calls.any(
         ahead => ahead.station == call.station and call.arrive < ahead.leave + gap
       ) {
@@ -111,9 +112,10 @@ pub fn Incident.first_conflicts(self) -> List<Conflict> {
     }
   }
 
-  // However the lines cross, a train on the other track is never in a conflict.
+  // However the lines cross, a train that's on another track at a station has no conflict there.
   claim every conflict in result {
-    @timetable.trains[conflict.train].direction == @timetable.trains[@late].direction
+    @timetable.trains[conflict.train].track_at(conflict.station)
+      == @timetable.trains[@late].track_at(conflict.station)
   }
 
   // Nobody is asked to find a conflict that the delay didn't cause.

@@ -37,3 +37,23 @@ test "the last train on a track holds nobody" {
   incident = Incident { ..samples.queue_of_stopping(30), late: 3 }
   expect incident.first_conflicts() == []
 }
+
+test "a train that crosses in behind the late one is held, and one that passes it isn't" {
+  expect samples.crossing_in_behind(9).first_conflicts()
+    == [Conflict { train: 2, station: :bandra, minute: 19 }]
+  expect samples.crossing_in_behind(4).first_conflicts()
+    == [Conflict { train: 2, station: :santacruz, minute: 22 }]
+}
+
+test "a train that crosses away from the late one can be held only before Bandra" {
+  expect samples.crossing_to_pass(:bandra, 5).conflicts() == []
+  expect samples.crossing_to_pass(:mahim, 3).conflicts()
+    == [Conflict { train: 1, station: :mahim, minute: 10 }]
+}
+
+test "a late train that crosses over can hold a train on each track in the same minute" {
+  expect samples.late_and_crossing().first_conflicts() == [
+    Conflict { train: 1, station: :bandra, minute: 11 },
+    Conflict { train: 2, station: :mahim, minute: 11 },
+  ]
+}

@@ -51,7 +51,7 @@ fn approach(booked: Train, actual: Train, ahead: [Train]) -> List<Point> {
   (place, heading) = (path.place_of(due.station), path.heading(booked.direction))
   signal = place - heading / 2.0
   ready = due.arrive - booked.service.section_minutes
-  sets_off = F64(running.released(ahead, booked.direction, due.station, ready))
+  sets_off = F64(running.released(ahead, booked, due.station, ready))
   [
     Point { minute: sets_off, place: place - heading },
     Point { minute: sets_off + pace(booked) / 2.0, place: signal },

@@ -27,6 +27,41 @@ pub fn Direction.stations(self) -> List<Station> {
   if self == :down { Station.all } else { Station.all.reversed() }
 }
 
+// Each direction has a slow line and a fast one. A chart with two tracks shows only the slow.
+pub type Line = slow | fast
+
+pub data Track { direction: Direction, line: Line }
+
+pub fn Track.title(self) -> Text { "{@direction.title} {@line.name}" }
+
+// The lines that a train begins and ends on. If they differ, it crosses over at Bandra.
+pub table Route | first: Line | last: Line {
+  slow          | :slow       | :slow
+  fast          | :fast       | :fast
+  slow_to_fast  | :slow       | :fast
+  fast_to_slow  | :fast       | :slow
+}
+
+pub fn Route.crosses(self) -> Bool { @first != @last }
+
+pub fn Route.track_at(self, direction: Direction, station: Station) -> Track {
+  spec is_short_of_bandra = match direction {
+    :down => station is :dadar | :matunga_road | :mahim
+    :up => station is :andheri | :vile_parle | :santacruz | :khar_road
+  }
+
+  claim result == Track { direction, line: if is_short_of_bandra { @first } else { @last } }
+
+  beyond = Int(station) - Int(Station.bandra)
+  has_crossed = if direction == :down { beyond >= 0 } else { beyond <= 0 }
+  Track { direction, line: if has_crossed { @last } else { @first } }
+}
+
+// The track whose signal a train waits at, if it's held outside this station.
+pub fn Route.signal_for(self, direction: Direction, station: Station) -> Track {
+  if station == :bandra { Track { direction, line: @first } } else { @track_at(direction, station) }
+}
+
 pub table Service | title: Str | letter: Str | section_minutes: Int {
   fast            | "Fast"     | "F"         | 1
   stopping        | "Stopping" | "S"         | 2
@@ -36,7 +71,7 @@ pub table Service | title: Str | letter: Str | section_minutes: Int {
 // arrives and leaves in the same minute.
 pub data Call { station: Station, arrive: Int, leave: Int }
 
-pub data Train { direction: Direction, service: Service, calls: List<Call> }
+pub data Train { direction: Direction, route: Route, service: Service, calls: List<Call> }
 
 // A train that nothing holds up takes its service's time between stations.
 pub spec fn runs_freely(train: Train) -> Bool {
@@ -52,30 +87,46 @@ pub spec fn calls_once_at_each(train: Train) -> Bool {
   }
 }
 
+pub spec fn misses_no_station(train: Train) -> Bool {
+  every stop in 1..train.calls.size {
+    Int(train.calls[stop].station) - Int(train.calls[stop - 1].station)
+      == if train.direction == :down { 1 } else { -1 }
+  }
+}
+
 // Books a train from `origin` to the end of the line, with a minute for each halt on the way.
 pub fn Train.new(
   direction: Direction,
   service: Service,
   start: Int,
   origin: Station? = none,
+  route: Route = :slow,
 ) -> Train {
-  claim runs_freely(result) and calls_once_at_each(result)
+  claim runs_freely(result) and calls_once_at_each(result) and misses_no_station(result)
 
   stations = direction.stations()
-  route = stations[stations.find(origin else stations[0]) else panic("It isn't on the line.")..]
+  ahead = stations[stations.find(origin else stations[0]) else panic("It isn't on the line.")..]
   var calls = List<Call>(), minute = start
-  for index, station in route {
-    halts = 0 < index < route.size - 1 and (service == :stopping or station.is_major)
+  for index, station in ahead {
+    halts = 0 < index < ahead.size - 1 and (service == :stopping or station.is_major)
     leave = if halts { minute + 1 } else { minute }
     calls.push(Call { station, arrive: minute, leave })
     minute = leave + service.section_minutes
   }
 
-  Train { direction, service, calls }
+  Train { direction, route, service, calls }
 }
 
 pub fn Train.call_at(self, station: Station) -> Call? {
   @calls.first_where(call => call.station == station)
+}
+
+pub fn Train.track_at(self, station: Station) -> Track { @route.track_at(@direction, station) }
+
+pub fn Train.signal_for(self, station: Station) -> Track { @route.signal_for(@direction, station) }
+
+pub fn Train.shares_track(self, other: Train, station: Station) -> Bool {
+  @track_at(station) == other.track_at(station)
 }
 
 pub fn Train.first_call(self) -> Call { @calls[0] }

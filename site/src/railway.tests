@@ -19,3 +19,12 @@ test "a train can start from the siding at Bandra" {
   expect times(train) == [(10, 10), (12, 13), (15, 16), (18, 18)]
   expect train.starts_from_siding() and train.call_at(:khar_road) is none
 }
+
+test "a crossing train keeps its times, and changes track between Bandra and the signal outside" {
+  train = Train(:up, :fast, 0, route: :fast_to_slow)
+  expect train.calls == Train(:up, :fast, 0).calls
+  expect train.calls.map(call => train.track_at(call.station).line)
+    == [:fast, :fast, :fast, :fast, :slow, :slow, :slow, :slow]
+  expect train.calls.map(call => train.signal_for(call.station).line)
+    == [:fast, :fast, :fast, :fast, :fast, :slow, :slow, :slow]
+}

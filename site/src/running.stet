@@ -1,6 +1,6 @@
 // How the trains really run after a delay, as each one waits for those ahead of it.
 import ./incident { Incident, holds_up, is_delayed }
-import ./railway { Call, Station, Direction, Train, runs_freely }
+import ./railway { Call, Station, Track, Train, misses_no_station, runs_freely }
 import ./timetable { Gap, keeps_gap }
 
 part proofs/running
@@ -23,37 +23,41 @@ spec fn waits_only_as_it_must(
   call.station == plan.station
     and call.arrive >= due
     and (call.arrive == due
-      or one_leaves(ahead, planned.direction, call.station, call.arrive - gap))
+      or one_leaves(ahead, planned.track_at(call.station), call.station, call.arrive - gap))
     and call.leave >= ready
     and (call.leave == ready
       or (stop + 1 < planned.calls.size
-        and one_arrives(ahead, planned.direction, planned.calls[stop + 1].station, call.leave)))
+        and one_arrives(ahead, planned, planned.calls[stop + 1].station, call.leave)))
 }
 
-spec fn one_leaves(trains: [Train], direction: Direction, station: Station, minute: Int) -> Bool {
+spec fn one_leaves(trains: [Train], track: Track, station: Station, minute: Int) -> Bool {
   any train in trains {
-    train.direction == direction
+    train.track_at(station) == track
       and any call in train.calls { call.station == station and call.leave == minute }
   }
 }
 
-spec fn one_arrives(trains: [Train], direction: Direction, station: Station, minute: Int) -> Bool {
+spec fn one_arrives(trains: [Train], behind: Train, station: Station, minute: Int) -> Bool {
   any train in trains {
-    train.direction == direction
+    share_the_way_in(train, behind, station)
       and any call in train.calls { call.station == station and call.arrive == minute }
   }
 }
 
 spec fn leaves_the_signal_to(ahead: Train, behind: Train) -> Bool {
-  ahead.direction != behind.direction or every stop in 1..behind.calls.size {
+  every stop in 1..behind.calls.size {
     every call in ahead.calls {
-      if call.station == behind.calls[stop].station { behind.calls[stop - 1].leave >= call.arrive }
+      if call.station == behind.calls[stop].station
+          and share_the_way_in(ahead, behind, call.station) {
+        behind.calls[stop - 1].leave >= call.arrive
+      }
     }
   }
 }
 
 spec fn follows(ahead: [Train], planned: Train, actual: Train, gap: Int) -> Bool {
   actual.direction == planned.direction
+    and actual.route == planned.route
     and actual.service == planned.service
     and actual.calls.size == planned.calls.size
     and every stop in 0..planned.calls.size {
@@ -64,6 +68,7 @@ spec fn follows(ahead: [Train], planned: Train, actual: Train, gap: Int) -> Bool
 // At every call, the train is on time or up to `most` minutes late.
 spec fn is_within(planned: Train, actual: Train, most: Int) -> Bool {
   actual.direction == planned.direction
+    and actual.route == planned.route
     and actual.calls.size == planned.calls.size
     and every stop, plan in planned.calls {
       call = actual.calls[stop]
@@ -117,7 +122,7 @@ pub fn actual_trains(incident: Incident) -> List<Train> {
   }
 
   // The late train keeps the times that are drawn for it. No other is ever early, or later than the
-  // delay itself, and one that's ahead of it or on the other track isn't late at all.
+  // delay itself, and one that's ahead of it or going the other way isn't late at all.
   claim is_delayed(incident, result[incident.late])
   claim every index, booked in incident.timetable.trains {
     is_within(booked, result[index], most_lateness(incident, index))
@@ -210,17 +215,19 @@ fn run_behind(ahead: [Train], train: Train, gap: Gap) -> Train {
     invariant every other in ahead {
       every done in 1..min(stop + 1, train.calls.size) {
         every theirs in other.calls {
-          if other.direction == train.direction and theirs.station == train.calls[done].station {
+          if theirs.station == train.calls[done].station
+              and share_the_way_in(other, train, theirs.station) {
             calls[done - 1].leave >= theirs.arrive
           }
         }
       }
     }
 
-    arrive = admitted(ahead, train.direction, call.station, call.arrive + lateness, gap)
+    arrive =
+      admitted(ahead, train.track_at(call.station), call.station, call.arrive + lateness, gap)
     ready = arrive + call.leave - call.arrive
     leave = match train.calls.get(stop + 1) {
-      some(next) => released(ahead, train.direction, next.station, ready)
+      some(next) => released(ahead, train, next.station, ready)
       none => ready
     }
 
@@ -232,20 +239,20 @@ fn run_behind(ahead: [Train], train: Train, gap: Gap) -> Train {
 }
 
 // The first minute, from `wanted` on, in which a train may reach this station.
-fn admitted(ahead: [Train], direction: Direction, station: Station, wanted: Int, gap: Gap) -> Int {
+fn admitted(ahead: [Train], track: Track, station: Station, wanted: Int, gap: Gap) -> Int {
   claim every other in ahead {
     every call in other.calls {
-      if other.direction == direction and call.station == station { result >= call.leave + gap }
+      if call.station == station and other.track_at(station) == track { result >= call.leave + gap }
     }
   }
 
   claim result >= wanted
-  claim result == wanted or one_leaves(ahead, direction, station, result - gap)
+  claim result == wanted or one_leaves(ahead, track, station, result - gap)
 
   var minute = wanted
   for other in ahead {
     for call in other.calls {
-      if other.direction == direction and call.station == station {
+      if call.station == station and other.track_at(station) == track {
         minute = max(minute, call.leave + gap)
       }
     }
@@ -256,22 +263,31 @@ fn admitted(ahead: [Train], direction: Direction, station: Station, wanted: Int,
 
 // There's room for one train at the signal outside a station, so the next waits at the platform
 // before it. Returns the first minute, from `ready` on, in which it may set off toward `next`.
-pub fn released(ahead: [Train], direction: Direction, next: Station, ready: Int) -> Int {
+pub fn released(ahead: [Train], train: Train, next: Station, ready: Int) -> Int {
   claim every other in ahead {
     every call in other.calls {
-      if other.direction == direction and call.station == next { result >= call.arrive }
+      if call.station == next and share_the_way_in(other, train, next) { result >= call.arrive }
     }
   }
 
   claim result >= ready
-  claim result == ready or one_arrives(ahead, direction, next, result)
+  claim result == ready or one_arrives(ahead, train, next, result)
 
   var minute = ready
   for other in ahead {
     for call in other.calls {
-      if other.direction == direction and call.station == next { minute = max(minute, call.arrive) }
+      if call.station == next and share_the_way_in(other, train, next) {
+        minute = max(minute, call.arrive)
+      }
     }
   }
 
   minute
+}
+
+// Whether both come into the station by one signal. A train that starts there may come from the
+// siding, and so counts by the track that it joins.
+fn share_the_way_in(ahead: Train, behind: Train, station: Station) -> Bool {
+  if ahead.calls.first()?.station == station { return ahead.shares_track(behind, station) }
+  ahead.signal_for(station) == behind.signal_for(station)
 }

@@ -26,3 +26,27 @@ test "a second train waits at the platform while the first stands at the signal"
 test "a train in the siding waits there for its turn" {
   expect actual_trains(samples.tie())[1].first_call().arrive == 12
 }
+
+test "a crossing train waits at its old track's signal, and keeps the next there at the platform" {
+  incident = samples.crossing_in_behind(9)
+  actual = actual_trains(incident)
+  expect actual[2].calls[3] == Call { station: :bandra, arrive: 22, leave: 23 }
+  expect actual[3].calls[2] == Call { station: :mahim, arrive: 21, leave: 22 }
+  expect knock_ons(incident) == [KnockOn { train: 2, minutes: 9 }, KnockOn { train: 3, minutes: 1 }]
+}
+
+test "once it has crossed, it's in the way of nobody on its old track" {
+  expect knock_ons(samples.crossing_in_behind(4)) == [KnockOn { train: 2, minutes: 4 }]
+}
+
+test "a train that's held before it crosses stays that late, and a late one touches both tracks" {
+  expect knock_ons(samples.crossing_to_pass(:mahim, 3)) == [KnockOn { train: 1, minutes: 3 }]
+  expect knock_ons(samples.late_and_crossing())
+    == [KnockOn { train: 1, minutes: 3 }, KnockOn { train: 2, minutes: 1 }]
+}
+
+test "the next train on the new track goes up to its own signal while a crossing one is still out" {
+  // F1 gets to Bandra at 13, and S3 has left Mahim on time.
+  stopping = actual_trains(Incident { ..samples.late_and_crossing(), minutes: 9 })[1]
+  expect stopping.calls[2..4].map(call => (call.arrive, call.leave)) == [(8, 9), (17, 18)]
+}

@@ -2,7 +2,7 @@
 import ./exercise { Exercise }
 import ./generator { Recipe }
 import ./incident { Incident }
-import ./railway { Train }
+import ./railway { Station, Train }
 import ./replay { Replay }
 import ./session { Attempt }
 import ./timetable { Timetable }
@@ -76,4 +76,45 @@ pub fn tie() -> Incident {
     Train(:down, :stopping, 3),
   ]
   Incident { timetable: timetable_of(trains), late: 0, stop: 2, minutes: 5 }
+}
+
+// S1 is delayed at Bandra. F3 passes it there, and F5 crosses over behind it.
+//
+//                        Dadar  Matunga  Mahim  Bandra  Khar   Santacruz  Vile Parle  Andheri
+//     S1  slow           1      3-4      6-7    9-10    12-13  15-16      18-19       21
+//     F3  fast           9      10       11     12-13   14     15         16          17
+//     F5  fast to slow   16     17       18     19-20   21     22         23          24
+//     F7  fast           19     20       21     22-23   24     25         26          27
+//     S2  Up slow        23     20-21    17-18  14-15   11-12  8-9        5-6         3
+pub fn crossing_in_behind(minutes: Size) -> Incident {
+  trains = [
+    Train(:down, :stopping, 1), Train(:down, :fast, 9, route: :fast),
+    Train(:down, :fast, 16, route: :fast_to_slow), Train(:down, :fast, 19, route: :fast),
+    Train(:up, :stopping, 3),
+  ]
+  Incident { timetable: timetable_of(trains), late: 0, stop: 3, minutes }
+}
+
+// S1 is delayed, and F3 crosses over to pass it.
+//
+//                        Dadar  Matunga  Mahim  Bandra  Khar   Santacruz  Vile Parle  Andheri
+//     S1  slow           1      3-4      6-7    9-10    12-13  15-16      18-19       21
+//     F3  slow to fast   8      9        10     11-12   13     14         15          16
+pub fn crossing_to_pass(station: Station, minutes: Size) -> Incident {
+  trains = [Train(:down, :stopping, 1), Train(:down, :fast, 8, route: :slow_to_fast)]
+  Incident { timetable: timetable_of(trains), late: 0, stop: Int(station), minutes }
+}
+
+// F1 leaves Mahim at 9 in place of 3, and Bandra at 11.
+//
+//                        Dadar  Matunga  Mahim  Bandra  Khar   Santacruz  Vile Parle  Andheri
+//     F1  fast to slow   1      2        3      4-5     6      7          8           9
+//     S3  slow           3      5-6      8-9    11-12   14-15  17-18      20-21       23
+//     F5  fast           9      10       11     12-13   14     15         16          17
+pub fn late_and_crossing() -> Incident {
+  trains = [
+    Train(:down, :fast, 1, route: :fast_to_slow), Train(:down, :stopping, 3),
+    Train(:down, :fast, 9, route: :fast),
+  ]
+  Incident { timetable: timetable_of(trains), late: 0, stop: 2, minutes: 6 }
 }
