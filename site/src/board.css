@@ -10,6 +10,10 @@
   box-shadow: 0 10px 28px -18px #3b2a1099;
 }
 
+@media (width >= 760px) {
+  .four-tracks { grid-template-columns: minmax(0, 804fr) minmax(0, 200fr) minmax(0, 200fr); }
+}
+
 .paper { display: grid; grid-row: span 3; grid-template: subgrid / minmax(0, 1fr); }
 
 header {

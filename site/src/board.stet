@@ -24,11 +24,12 @@ task follow_screen_width {
 
 // Give it a key that changes with the chart or its answer, so that it starts its replay over.
 pub view Board(exercise: Exercise, attempt: Attempt?) {
-  live frame = Frame { is_narrow: @is_narrow, span: exercise.span }
+  live frame = Frame.of(exercise, @is_narrow)
   live film = Replay(exercise, attempt)
 
   <section
     class="board"
+    class.four-tracks={@frame.has_four_tracks}
     class.answered={attempt is not none}
     aria-label="The chart and the track"
     on.mount={playback.autoplay(@film.start, @film.stops)}

@@ -1,6 +1,7 @@
 // Where minutes and places fall in a drawing. The chart and the strips share their heights, so a
 // train on a strip is level with its line.
 import ./area { Area }
+import ./exercise { Exercise }
 import ./path { Path }
 import ./railway { Station }
 
@@ -8,10 +9,15 @@ const margin_top = 46.0
 const margin_bottom = 42.0
 const margin_right = 24.0
 
-pub data Frame { is_narrow: Bool, span: Int }
+pub data Frame { is_narrow: Bool, span: Int, has_four_tracks: Bool = false }
 
+pub fn Frame.of(exercise: Exercise, is_narrow: Bool) -> Frame {
+  Frame { is_narrow, span: exercise.span, has_four_tracks: exercise.incident.timetable.has_four_tracks() }
+}
+
+// On a wide screen, the chart has what its two strips leave.
 pub fn Frame.width(self) -> F64 {
-  if @is_narrow { 400.0 } else { 884.0 }
+  if @is_narrow { 400.0 } else { 1204.0 - 2.0 * @strip_width() }
 }
 
 pub fn Frame.height(self) -> F64 {
@@ -20,7 +26,7 @@ pub fn Frame.height(self) -> F64 {
 
 // The width of one track strip. There's room for two.
 pub fn Frame.strip_width(self) -> F64 {
-  if @is_narrow { 200.0 } else { 160.0 }
+  if @is_narrow or @has_four_tracks { 200.0 } else { 160.0 }
 }
 
 pub fn Frame.left(self) -> F64 {

@@ -1,6 +1,6 @@
 // One train in a replay, from before it comes onto the strip until it has left.
 import ./path { Path, Point }
-import ./railway { Direction, Train }
+import ./railway { Direction, Line, Route, Station, Track, Train }
 import ./running
 
 // How long a train stands in the siding, in view, before it's due out.
@@ -12,8 +12,9 @@ pub data Mover {
   // The times that it keeps in this replay, which `path` follows.
   actual: Train,
   path: Path,
-  // The track that it's drawn on, which is its own unless the trainee has misread that.
-  lane: Direction,
+  // The tracks that it's drawn on, which are its own unless the trainee has misread that.
+  side: Direction,
+  route: Route,
 }
 
 // It comes onto the strip only when those `ahead` have left its first signal free.
@@ -21,7 +22,7 @@ pub fn Mover.new(
   name: Text,
   booked: Train,
   actual: Train,
-  route: Path,
+  run: Path,
   ahead: [Train] = [],
 ) -> Mover {
   end = path.point_at(actual.last_call().leave, actual.last_call().station)
@@ -34,8 +35,9 @@ pub fn Mover.new(
     name,
     booked,
     actual,
-    path: Path { points: approach(booked, actual, ahead) + route.points + [away] },
-    lane: actual.direction,
+    path: Path { points: approach(booked, actual, ahead) + run.points + [away] },
+    side: actual.direction,
+    route: actual.route,
   }
 }
 
@@ -81,4 +83,34 @@ pub fn Mover.siding_offset(self, place: F64) -> F64 {
   if not @booked.starts_from_siding() { return 0.0 }
   run = (place - path.place_of(@booked.first_call().station)).abs()
   (1.5 - run * 2.0).clamp(0.0, 1.0)
+}
+
+pub fn Mover.track_at(self, station: Station) -> Track { @route.track_at(@side, station) }
+
+pub fn Mover.signal_for(self, station: Station) -> Track { @route.signal_for(@side, station) }
+
+// The track that it's on, or is nearer to while it crosses.
+pub fn Mover.lane(self, place: F64) -> Track {
+  Track { direction: @side, line: if @fast_offset(place) < 0.5 { :slow } else { :fast } }
+}
+
+// How far over it is, from 0 on the slow track to 1 on the fast. It crosses between the signal
+// outside Bandra and the station.
+pub fn Mover.fast_offset(self, place: F64) -> F64 {
+  to_go = (path.place_of(:bandra) - place) * path.heading(@side)
+  (from, to) = (offset_of(@route.first), offset_of(@route.last))
+  to + (from - to) * (to_go * 2.0).clamp(0.0, 1.0)
+}
+
+pub fn offset_of(line: Line) -> F64 {
+  if line == :slow { 0.0 } else { 1.0 }
+}
+
+// Whether it's on its way into Bandra by the crossover, with nothing left to wait for.
+pub fn Mover.is_cleared_to_cross(self, minute: F64) -> Bool {
+  call = @actual.call_at(:bandra) else return false
+  @actual.route.crosses()
+    and @route.crosses()
+    and F64(call.arrive - 1) <= minute < F64(call.arrive)
+    and @waits_at(minute) is none
 }

@@ -1,12 +1,17 @@
 // Where a strip's trains are drawn, and where their names and states go so that all can be read.
 import ./area { Area }
 import ./frame { Frame }
+import ./mover
 import ./path
-import ./railway { Direction }
+import ./railway { Direction, Track }
 import ./scene { Sighting }
 
 const lane_offset = 15.0
+const fast_offset = 22.0
 pub const siding_offset = 40.0
+
+// On four tracks, every plate is beyond the fast one's signals.
+const four_track_margin = 51.0
 
 // These are the sizes that strip.css gives to the lettering.
 const name_size = 12.0
@@ -23,13 +28,17 @@ pub table Anchor | share: F64 {
 // `body`, and it has been `slid` that far along the strip to get clear.
 pub data Nameplate { train: Sighting, body: Area, anchor: Anchor, x: F64, y: F64, slid: F64 = 0.0 }
 
-// Trains keep left, so the Down track is on the right of the screen.
-pub fn lane_x(lane: Direction) -> F64 { path.heading(lane) * lane_offset }
+// Trains keep left, so the Down tracks are on the right of the screen. The fast ones are outermost.
+pub fn lane_x(lane: Track) -> F64 {
+  path.heading(lane.direction) * (lane_offset + fast_offset * mover.offset_of(lane.line))
+}
 
 fn body_of(train: Sighting, frame: Frame) -> Area {
-  x = lane_x(train.lane) + path.heading(train.lane) * siding_offset * train.siding_offset
-  Area { x, y: frame.y(train.place), width: 12.0, height: 25.0 }
+  out = lane_offset + fast_offset * train.fast_offset + siding_offset * train.siding_offset
+  Area { x: out * side_of(train), y: frame.y(train.place), width: 12.0, height: 25.0 }
 }
+
+fn side_of(train: Sighting) -> F64 { path.heading(train.lane.direction) }
 
 pub fn Nameplate.name_y(self) -> F64 {
   @y + @slid - if @train.state == :running { 0.0 } else { 6.0 }
@@ -37,10 +46,10 @@ pub fn Nameplate.name_y(self) -> F64 {
 
 pub fn Nameplate.state_y(self) -> F64 { @y + @slid + 7.0 }
 
-// Whether it's so far from its train that it needs a line to lead there.
-pub fn Nameplate.is_adrift(self) -> Bool { @slid.abs() > 14.0 }
+// Whether it's so far from its train, or across another track, that it needs a line to lead there.
+pub fn Nameplate.is_adrift(self) -> Bool { @slid.abs() > 14.0 or @x.abs() > fast_offset }
 
-fn Nameplate.areas(self) -> List<Area> {
+pub fn Nameplate.areas(self) -> List<Area> {
   name = @area_of(@train.name, name_size, @name_y())
   if @train.state == :running { return [name] }
   [name, @area_of(@train.state.label, state_size, @state_y())]
@@ -54,15 +63,15 @@ fn Nameplate.area_of(self, text: Str, size: F64, y: F64) -> Area {
 // A plate for each train, in the same order, on a strip of this width. None touches another, or any
 // train.
 pub fn arrange(trains: [Sighting], frame: Frame, width: F64) -> List<Nameplate> {
-  plates = Direction.all.flat_map(lane => {
-    column = trains.filter(train => train.lane == lane).sorted_by(train => train.place)
+  plates = Direction.all.flat_map(side => {
+    column = trains.filter(train => train.lane.direction == side).sorted_by(train => train.place)
     best_spread(column, frame, width)
   })
 
   plates.sorted_by(plate => plate.train.train)
 }
 
-// Of all the ways to part one lane's trains, this moves their plates the least.
+// Of all the ways to part one side's trains, this moves their plates the least.
 fn best_spread(column: [Sighting], frame: Frame, width: F64) -> List<Nameplate> {
   var choices = List<List<Nameplate>>()
   for parting in 0..=column.size {
@@ -100,8 +109,9 @@ fn spread(
     plate = if is_in_siding(train) {
       at_an_end(train, body, width, taken)
     } else {
-      anchor = if train.lane == :down { Anchor.start } else { Anchor.end }
-      x = 12.0 * path.heading(train.lane)
+      anchor = if train.lane.direction == :down { Anchor.start } else { Anchor.end }
+      x = side_of(train)
+        * if frame.has_four_tracks { four_track_margin - body.x.abs() } else { 12.0 }
       slid = if plates.is_empty() { head_start * way } else { 0.0 }
       beside = Nameplate { train, body, anchor, x, y: 0.0, slid }
       beside.inside(width).slid_clear(way, taken)
@@ -119,7 +129,7 @@ fn is_in_siding(train: Sighting) -> Bool { train.siding_offset > 0.5 }
 // The siding has no room beside it, so its plate is ahead. If that's taken, it goes behind, or
 // nearer the strip's edge.
 fn at_an_end(train: Sighting, body: Area, width: F64, taken: [Area]) -> Nameplate {
-  side = path.heading(train.lane)
+  side = side_of(train)
   [(0.0, side), (0.0, -side), (12.0, side), (12.0, -side)]
       .map(((out, way)) => {
         plate = Nameplate { train, body, anchor: :middle, x: out * side, y: 27.0 * way }
@@ -136,7 +146,7 @@ fn Nameplate.inside(self, width: F64) -> Nameplate {
     overhang = max(overhang, area.x.abs() + (area.width - width) / 2.0)
   }
 
-  Nameplate { ..self, x: @x - overhang * path.heading(@train.lane) }
+  Nameplate { ..self, x: @x - overhang * side_of(@train) }
 }
 
 fn Nameplate.slid_clear(take self, way: F64, taken: [Area]) -> Nameplate {

@@ -21,7 +21,7 @@ test "whatever the answer, each plate is on the strip and clear of the rest at e
   is_narrow: Bool,
 ) {
   exercise = Exercise(recipe)
-  frame = Frame { is_narrow, span: exercise.span }
+  frame = Frame.of(exercise, is_narrow)
   unanswered: List<Answer?> = [none]
   for given in unanswered + all_answers(exercise.incident).map(answer => some(answer)) {
     film = replay_of(exercise, given)
@@ -40,4 +40,13 @@ test "a plate that has room stays beside its train, and a queue's are spread fro
   // apart, and a plate needs 28.
   expect arrange(queue.sightings(14.0), phone, 200.0).map(it => it.slid) == [3.0, -3.0, 0.0]
   expect arrange(queue.sightings(17.5), phone, 200.0).map(it => it.slid) == [6.0, 0.0, -6.0]
+}
+
+test "on four tracks the plates are outside them all, and a line leads across to a slow train" {
+  exercise = samples.exercise_of(samples.crossing_in_behind(9))
+  (trains, frame) = (scene.truth(exercise).sightings(12.0), Frame.of(exercise, each(false, true)))
+  expect_readable(trains, frame)
+  plates = arrange(trains, frame, frame.strip_width())
+  expect plates.map(it => (it.train.name, it.body.x, it.body.x + it.x, it.is_adrift()))
+    == [("S1", 15.0, 51.0, true), ("F3", 37.0, 51.0, false), ("S2", -15.0, -51.0, true)]
 }

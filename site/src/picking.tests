@@ -28,7 +28,7 @@ test "the late train and empty paper pick nothing" {
 
 test "a click within a few pixels of a first conflict picks it" (recipe: Recipe) {
   exercise = Exercise(recipe)
-  frame = Frame { is_narrow: false, span: exercise.span }
+  frame = Frame.of(exercise, false)
   for first in exercise.incident.first_conflicts() {
     for (dx, dy) in [(0.0, 0.0), (3.0, 3.0), (3.0, -3.0), (-3.0, 3.0), (-3.0, -3.0)] {
       spot = Spot { x: frame.column(first.minute) + dx, y: frame.row(first.station) + dy }

@@ -16,7 +16,9 @@ pub fn replay(exercise: Exercise, answer: Answer, outcome: Verdict) -> Scene {
   var imagined = unhindered(exercise, late_mover(exercise, answer, outcome))
   :held(train, station) = answer else return imagined
   if outcome == :misread(:opposite) and meeting(imagined, train, station) is some(minute) {
-    imagined.movers[train].lane = exercise.incident.booked_train().direction
+    late = exercise.incident.booked_train()
+    imagined.movers[train].side = late.direction
+    imagined.movers[train].route = late.route
     return Scene { ..imagined, ends: minute, oncoming: train }
   }
 
@@ -36,7 +38,13 @@ fn unhindered(exercise: Exercise, late: Mover) -> Scene {
     }
   })
 
-  Scene { movers, late: incident.late, gap: incident.timetable.gap, holds: [] }
+  Scene {
+    movers,
+    late: incident.late,
+    gap: incident.timetable.gap,
+    has_four_tracks: incident.timetable.has_four_tracks(),
+    holds: [],
+  }
 }
 
 // The late train as the trainee saw it. To someone who reads its flat line as movement, it never
@@ -87,7 +95,7 @@ fn meeting(imagined: Scene, train: Size, station: Station) -> F64? {
     minute = F64(tick) / 20.0
     here = late.path.place_at(minute) else continue
     there = other.path.place_at(minute) else continue
-    if (there - here) * path.heading(late.lane) <= nose_to_nose {
+    if (there - here) * path.heading(late.side) <= nose_to_nose {
       return if were_apart and (here - path.place_of(station)).abs() <= 1.5 { minute } else { none }
     }
 

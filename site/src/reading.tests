@@ -32,13 +32,14 @@ test "with the spacing forgotten, the follower runs too close before it's stoppe
   imagined = replay_of(samples.fast_behind_stopping(5), :held(1, :andheri))
   expect seen(imagined, 21.0).has(("F3", 4.0, :running))
   expect seen(imagined, 22.0).has(("F3", 5.0, :too_close))
-  expect seen(imagined, 40.0).has(("F3", 6.5, :held)) and imagined.is_red(:down, :andheri, 24.0)
+  expect seen(imagined, 40.0).has(("F3", 6.5, :held))
+    and imagined.is_red(samples.down_slow, :andheri, 24.0)
 }
 
 test "with the tracks confused, two trains meet head on, on one track" {
   imagined = replay_of(samples.fast_behind_stopping(5), :held(2, :bandra))
   trains = imagined.sightings(imagined.clock(40.0))
-  expect trains.map(train => (train.name, train.lane, train.state))
+  expect trains.map(train => (train.name, train.lane.direction, train.state))
     == [("S1", :down, :running), ("S2", :down, :head_on)]
   expect 2.5 < trains[0].place < trains[1].place < 3.5
 }
@@ -135,4 +136,15 @@ test "trains that cross beside the named station meet head on, and always nose t
       }
     }
   }
+}
+
+test "on four tracks, a head-on meeting clears only the late train's" {
+  imagined = replay_of(samples.crossing_in_behind(9), :held(4, :bandra))
+  trains = imagined.sightings(imagined.clock(40.0))
+  expect imagined.tracks().size == 4
+  expect trains.map(train => (train.name, train.lane, train.state)) == [
+    ("S1", samples.down_slow, :delayed),
+    ("F3", samples.down_fast, :running),
+    ("S2", samples.down_slow, :head_on),
+  ]
 }

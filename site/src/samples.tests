@@ -2,11 +2,15 @@
 import ./exercise { Exercise }
 import ./generator { Recipe }
 import ./incident { Incident }
-import ./railway { Station, Train }
+import ./railway { Station, Track, Train }
 import ./replay { Replay }
 import ./session { Attempt }
 import ./timetable { Timetable }
 import ./verdict { Answer }
+
+pub const down_slow = Track { direction: :down, line: :slow }
+pub const down_fast = Track { direction: :down, line: :fast }
+pub const up_slow = Track { direction: :up, line: :slow }
 
 pub fn exercise_of(incident: Incident) -> Exercise {
   Exercise { recipe: Recipe { trap: :flat, crowding: :dawn, seed: 0 }, incident, span: 40 }

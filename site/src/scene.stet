@@ -2,7 +2,7 @@
 import ./exercise { Exercise }
 import ./mover { Mover }
 import ./path { Path }
-import ./railway { Service, Station, Direction }
+import ./railway { Direction, Line, Service, Station, Track }
 import ./running
 
 // A hold that the strip rings, from its minute on.
@@ -12,10 +12,11 @@ pub data Scene {
   movers: List<Mover>,
   late: Size,
   gap: Int,
+  has_four_tracks: Bool,
   holds: List<Hold>,
   // An answer says nothing of what follows its hold, so its scene goes no further.
   ends: F64? = none,
-  // The train that's taken to be coming head on at the late one, on a single track with no siding.
+  // The train that's taken to be coming head on at the late one, on its track, with no siding.
   oncoming: Size? = none,
 }
 
@@ -32,8 +33,9 @@ pub data Sighting {
   name: Text,
   service: Service,
   direction: Direction,
-  lane: Direction,
+  lane: Track,
   place: F64,
+  fast_offset: F64,
   siding_offset: F64,
   state: State,
 }
@@ -53,26 +55,57 @@ pub fn truth(exercise: Exercise) -> Scene {
 
   holds = incident.first_conflicts()
     .map(first => Hold { train: first.train, station: first.station, minute: F64(first.minute) })
-  Scene { movers, late: incident.late, gap: incident.timetable.gap, holds }
+  Scene {
+    movers,
+    late: incident.late,
+    gap: incident.timetable.gap,
+    has_four_tracks: incident.timetable.has_four_tracks(),
+    holds,
+  }
 }
 
 // The minute that the scene shows when the replay's clock reads `minute`.
 pub fn Scene.clock(self, minute: F64) -> F64 { min(minute, @ends else minute) }
 
+// To someone who puts two trains head on, two tracks are one.
+pub fn Scene.tracks(self) -> List<Track> {
+  if @has_four_tracks {
+    return Direction.all.flat_map(direction => Line.all.map(line => Track { direction, line }))
+  }
+
+  sides: List<Direction> = if @oncoming is none { Direction.all } else { [@movers[@late].side] }
+  sides.map(direction => Track { direction, line: :slow })
+}
+
+// A head-on meeting leaves no room for bystanders, unless they have tracks of their own.
+fn Scene.shows(self, train: Size) -> Bool {
+  other = @oncoming else return true
+  if train == other or train == @late { return true }
+  @has_four_tracks
+    and Station.all.all(
+      station => @movers[train].track_at(station) != @movers[@late].track_at(station)
+    )
+}
+
+// The train that the crossover is set for, if any.
+pub fn Scene.crossing(self, minute: F64) -> read Mover? {
+  train = try @movers.find_where(mover => mover.is_cleared_to_cross(minute))
+  if @shows(train) { @movers[train] } else { none }
+}
+
 pub fn Scene.sightings(self, minute: F64) -> List<Sighting> {
   var seen = List<Sighting>()
   for train, mover in @movers {
     place = mover.path.place_at(minute) else continue
-
-    // A single track has no room for the bystanders.
-    if @oncoming is some(other) and train != other and train != @late { continue }
+    if not @shows(train) { continue }
     seen.push(Sighting {
       train,
       name: mover.name,
       service: mover.actual.service,
       direction: mover.actual.direction,
-      lane: mover.lane,
+      lane: mover.lane(place),
       place,
+      fast_offset: mover.fast_offset(place),
       siding_offset: if @oncoming is none { mover.siding_offset(place) } else { 0.0 },
       state: @state(train, minute),
     })
@@ -90,22 +123,26 @@ fn Scene.state(self, train: Size, minute: F64) -> State {
   if @is_too_close(train, minute) { :too_close } else { :running }
 }
 
-// Whether the train reached its latest station inside the gap behind the late one.
+// Whether the train reached its latest station inside the gap behind the late one, on its track.
 fn Scene.is_too_close(self, train: Size, minute: F64) -> Bool {
   (late, follower) = (@movers[@late].actual, @movers[train].actual)
-  if train <= @late or follower.direction != late.direction { return false }
+  if train <= @late { return false }
   call = follower.calls.last_where(call => F64(call.arrive) <= minute) else return false
-  late.call_at(call.station) is some(ahead) and call.arrive < ahead.leave + @gap
+  follower.shares_track(late, call.station)
+    and @movers[train].track_at(call.station) == late.track_at(call.station)
+    and late.call_at(call.station) is some(ahead)
+    and call.arrive < ahead.leave + @gap
 }
 
 // A station's signal is red from when a train comes in until the next may pass it. That's a minute
 // before the gap ends, since the signal stands short of the station, or when one that's held at it
 // moves off.
-pub fn Scene.is_red(self, direction: Direction, station: Station, minute: F64) -> Bool {
-  signal = path.place_of(station) - path.heading(direction) / 2.0
+pub fn Scene.is_red(self, track: Track, station: Station, minute: F64) -> Bool {
+  signal = path.place_of(station) - path.heading(track.direction) / 2.0
   @movers.any(mover => {
     call = mover.actual.call_at(station) else return false
     is_occupied = F64(call.arrive) <= minute < F64(call.leave + @gap - 1)
-    mover.lane == direction and (is_occupied or mover.waits_at(minute) == signal)
+    (is_occupied and mover.track_at(station) == track)
+      or (mover.signal_for(station) == track and mover.waits_at(minute) == signal)
   })
 }

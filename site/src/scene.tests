@@ -1,7 +1,7 @@
 import ./generator { Recipe }
 import ./incident { Incident }
 import ./railway { Train }
-import ./samples
+import ./samples { down_fast, down_slow, up_slow }
 import ./timetable { Gap, Timetable }
 
 fn seen(scene: Scene, minute: F64) -> List<(Text, F64, State)> {
@@ -17,19 +17,19 @@ test "in truth the late train stands, and those behind it queue" {
 
 test "a signal stays red until the held train may pass it" {
   scene = truth(samples.exercise_of(samples.queue_of_stopping(6)))
-  expect [8.5, 9.0, 17.9, 18.0, 18.05].map(minute => scene.is_red(:down, :mahim, minute))
+  expect [8.5, 9.0, 17.9, 18.0, 18.05].map(minute => scene.is_red(down_slow, :mahim, minute))
     == [false, true, true, true, false]
-  expect not scene.is_red(:up, :mahim, 14.0)
+  expect not scene.is_red(up_slow, :mahim, 14.0)
 }
 
 test "a train that's held at a platform or in the siding turns no signal red" {
   // S7 is held at Matunga Road until 19, and S5 has passed the signal outside Mahim.
   queue = truth(samples.exercise_of(samples.queue_of_stopping(6)))
-  expect seen(queue, 18.5).has(("S7", 1.0, :held)) and not queue.is_red(:down, :mahim, 18.5)
+  expect seen(queue, 18.5).has(("S7", 1.0, :held)) and not queue.is_red(down_slow, :mahim, 18.5)
 
   // F3 is held in the siding until 12, and F1 left Bandra at 9.
   tie = truth(samples.exercise_of(samples.tie()))
-  expect seen(tie, 11.5).has(("F3", 3.0, :held)) and not tie.is_red(:down, :bandra, 11.5)
+  expect seen(tie, 11.5).has(("F3", 3.0, :held)) and not tie.is_red(down_slow, :bandra, 11.5)
 }
 
 test "a train in the siding is held only once it's due out" {
@@ -52,7 +52,7 @@ fn expect_safe_running(exercise: Exercise) {
       ahead = train.place + path.heading(train.direction) / 4.0
       if Station.all.first_where(station => path.place_of(station) == ahead) is some(station)
           and train.siding_offset == 0.0 {
-        expect not scene.is_red(train.direction, station, minute)
+        expect not scene.is_red(scene.movers[train.train].track_at(station), station, minute)
       }
     }
   }
@@ -109,11 +109,12 @@ test "a signal is red from each arrival until a minute before the gap ends, or a
     for call in train.calls {
       (arrives, clears) = (F64(call.arrive), F64(call.leave + gap - 1))
       holds_one = scene.movers.any(next => {
-        next.lane == train.direction and comes_from_signal(next, call.station, call.leave + gap)
+        next.signal_for(call.station) == train.track_at(call.station)
+          and comes_from_signal(next, call.station, call.leave + gap)
       })
 
       expect [arrives - 0.25, arrives, clears - 0.25, clears, clears + 0.55].map(
-        minute => scene.is_red(train.direction, call.station, minute)
+        minute => scene.is_red(train.track_at(call.station), call.station, minute)
       ) == [false, true, true, holds_one, false]
     }
   }
@@ -124,4 +125,39 @@ test "a queue that reaches back past the first station doesn't put two trains at
   scene = truth(Exercise(Recipe { trap: :flat, crowding: :crush, seed: 3285 }))
   at_signal = [19.0, 21.0].map(minute => seen(scene, minute).filter(train => train.1 == -0.5))
   expect at_signal[0] == [("S7", -0.5, :held)] and at_signal[1] == [("S9", -0.5, :held)]
+}
+
+fn where_is(scene: Scene, name: Str, minute: F64) -> (Track, F64, State)? {
+  train = try scene.sightings(minute).first_where(it => it.name == name)
+  (train.lane, train.place, train.state)
+}
+
+test "a crossing train is held at its old track's signal, and reaches Bandra on its new track" {
+  scene = truth(samples.exercise_of(samples.crossing_in_behind(9)))
+  expect where_is(scene, "F5", 20.0) == (down_fast, 2.5, State.held)
+  expect scene.is_red(down_fast, :bandra, 20.0)
+  expect where_is(scene, "F5", 22.0) == (down_slow, 3.0, State.running)
+  expect [21.5, 21.75, 22.0].map(minute => scene.sightings(minute)[1].fast_offset)
+    == [1.0, 0.5, 0.0]
+
+  // F7 waits behind it at Mahim, and then has a clear signal.
+  expect [21.0, 21.75].all(minute => where_is(scene, "F7", minute) == (down_fast, 2.0, State.held))
+  expect where_is(scene, "F7", 22.25) == (down_fast, 2.25, State.running)
+  expect scene.is_red(down_slow, :bandra, 22.25) and not scene.is_red(down_fast, :bandra, 22.25)
+}
+
+test "the crossover is set only as the train comes in over it, and never while it's held" {
+  held = truth(samples.exercise_of(samples.crossing_in_behind(9)))
+  expect [18.25, 20.0, 21.25, 21.75, 22.0].map(minute => held.crossing(minute) is not none)
+    == [false, false, false, true, false]
+
+  // The slow track's signal is red behind S1, and F3 leaves that track there.
+  passing = truth(samples.exercise_of(samples.crossing_to_pass(:bandra, 5)))
+  expect passing.is_red(down_slow, :bandra, 10.5) and passing.crossing(10.5)?.name == "F3"
+}
+
+test "a train that passes the late one on the next track isn't too close to it" {
+  scene = truth(samples.exercise_of(samples.crossing_in_behind(9)))
+  expect where_is(scene, "F3", 12.0) == (down_fast, 3.0, State.running)
+  expect where_is(scene, "S1", 12.0) == (down_slow, 3.0, State.delayed)
 }

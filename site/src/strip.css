@@ -3,10 +3,15 @@ text { dominant-baseline: central; }
 
 .level { stroke: #ffffff14; }
 .station { fill: #9aa7b4; font-size: 10.5px; }
+.station.giving-way { opacity: 0; }
 .platform { fill: #3b4754; }
 .platform.major { fill: #647384; }
 .sleepers { stroke: #35404c; stroke-dasharray: 1.5 3.5; stroke-width: 9; }
 .rail { fill: none; stroke: #6b7988; stroke-width: 2; }
+.rail.double { stroke-width: 5; }
+.core { stroke: var(--panel); stroke-width: 2; }
+.crossover { stroke: #6b7988; stroke-width: 1.2; }
+.crossover.set { stroke: #5ad9a8; stroke-width: 3; }
 .signal { fill: #2f8f68; }
 .signal.red { fill: #ff4d4d; filter: drop-shadow(0 0 3px #ff4d4d); }
 .ring { fill: none; stroke: var(--strip-accent); stroke-width: 2.5; }

@@ -1,22 +1,22 @@
 // A track strip: the line seen from above, with its trains where they are at one moment.
+import ./area { Area }
 import ./frame { Frame }
 import ./nameplates { Nameplate, lane_x, siding_offset }
 import ./path
-import ./railway { Station, Direction }
+import ./railway { Direction, Route, Station, Track }
 import ./scene { Scene }
 
 // A wide strip stands alone, and has room for the stations' names.
 pub view Strip(shown: Scene, minute: F64, frame: Frame, is_wide: Bool, label: Str) {
   live width = frame.strip_width() * if is_wide { 2.0 } else { 1.0 }
-  live lanes: List<Direction> = if shown.oncoming is none {
-    Direction.all
-  } else {
-    [shown.movers[shown.late].lane]
-  }
+  live plates = nameplates.arrange(shown.sightings(minute), frame, @width)
 
   <svg viewBox="{-@width / 2.0} 0 {@width} {frame.height()}" role="img" aria-label={label}>
-    <Platforms frame={frame} width={@width}/>
-    for lane in @lanes {
+    <Platforms frame={frame} width={@width} plates={@plates}/>
+    if shown.has_four_tracks {
+      <Crossovers shown={shown} minute={minute} frame={frame}/>
+    }
+    for lane in shown.tracks() key lane {
       <Rails shown={shown} frame={frame} lane={lane}/>
       for station in Station.all {
         <Signal
@@ -31,46 +31,93 @@ pub view Strip(shown: Scene, minute: F64, frame: Frame, is_wide: Bool, label: St
       if minute >= hold.minute {
         <circle
           class="ring"
-          cx={lane_x(shown.movers[hold.train].lane)}
+          cx={lane_x(shown.movers[hold.train].track_at(hold.station))}
           cy={frame.row(hold.station)}
           r="11"
         />
       }
     }
-    for plate in nameplates.arrange(shown.sightings(minute), frame, @width) key plate.train.train {
+    for plate in @plates key plate.train.train {
       <Unit plate={plate} is_late={plate.train.train == shown.late}/>
     }
   </svg>
 }
 
-view Platforms(frame: Frame, width: F64) {
+view Platforms(frame: Frame, width: F64, plates: [Nameplate]) {
   for station in Station.all {
     y = frame.row(station)
     <line class="level" x1={-width / 2.0} x2={width / 2.0} y1={y} y2={y}/>
-    <rect
-      class="platform"
-      class.major={station.is_major}
-      x="-5"
-      y={y - 10.0}
-      width="10"
-      height="20"
-      rx="2"
-    />
+    <Platform station={station} x={0.0} y={y} width={10.0}/>
+    if frame.has_four_tracks {
+      for direction in Direction.all {
+        <Platform
+          station={station}
+          x={signal_x(Track { direction, line: :fast })}
+          y={y}
+          width={4.0}
+        />
+      }
+    }
     if frame.is_narrow or width > frame.strip_width() {
-      <text class="station" x={8.0 - width / 2.0} y={y - 7.0}>
-        {station.title.replace(" Road", "")}
-      </text>
+      <StationName station={station} frame={frame} x={8.0 - width / 2.0} plates={plates}/>
     }
   }
 }
 
-view Rails(shown: Scene, frame: Frame, lane: Direction) {
-  (x, heading) = (lane_x(lane), path.heading(lane))
+view Platform(station: Station, x: F64, y: F64, width: F64) {
+  <rect
+    class="platform"
+    class.major={station.is_major}
+    x={x - width / 2.0}
+    y={y - 10.0}
+    width={width}
+    height="20"
+    rx="2"
+  />
+}
+
+// On a phone, four tracks push the Up trains' plates out among these names, which then give way.
+view StationName(station: Station, frame: Frame, x: F64, plates: [Nameplate]) {
+  (name, y) = (station.title.replace(" Road", ""), frame.row(station) - 7.0)
+  centered = Area.of_text(name, 10.5, x, y)
+  area = Area { ..centered, x: x + centered.width / 2.0 }
+  gives_way = frame.has_four_tracks and plates.any(plate => not area.is_clear_of(plate.areas()))
+
+  <text class="station" class.giving-way={gives_way} x={x} y={y}>{name}</text>
+}
+
+// All four are always drawn, and one is lit while a train is cleared over it.
+view Crossovers(shown: Scene, minute: F64, frame: Frame) {
+  bandra = path.place_of(:bandra)
+
+  for direction in Direction.all {
+    for route in Route.all.filter(it => it.crosses()) {
+      <line
+        class="crossover"
+        class.set={
+          shown.crossing(minute) is some(it) and it.side == direction and it.route == route
+        }
+        x1={lane_x(Track { direction, line: route.first })}
+        y1={frame.y(bandra - path.heading(direction) / 2.0)}
+        x2={lane_x(Track { direction, line: route.last })}
+        y2={frame.y(bandra)}
+      />
+    }
+  }
+}
+
+view Rails(shown: Scene, frame: Frame, lane: Track) {
+  (x, heading) = (lane_x(lane), path.heading(lane.direction))
 
   <line class="sleepers" x1={x} x2={x} y1="0" y2={frame.height()}/>
-  <line class="rail" x1={x} x2={x} y1="0" y2={frame.height()}/>
+  <line class="rail" class.double={lane.line == :fast} x1={x} x2={x} y1="0" y2={frame.height()}/>
+  if lane.line == :fast {
+    <line class="core" x1={x} x2={x} y1="0" y2={frame.height()}/>
+  }
   if shown.oncoming is none
-      and shown.movers.any(mover => mover.lane == lane and mover.booked.starts_from_siding()) {
+      and shown.movers.any(
+        mover => mover.side == lane.direction and mover.booked.starts_from_siding()
+      ) {
     (side, bandra) = (x + heading * siding_offset, path.place_of(:bandra))
     <polyline
       class="rail"
@@ -79,10 +126,15 @@ view Rails(shown: Scene, frame: Frame, lane: Direction) {
   }
 }
 
-view Signal(frame: Frame, lane: Direction, station: Station, is_red: Bool) {
-  y = frame.y(path.place_of(station) - path.heading(lane) * 0.29)
+// A track's signals are in line with its platforms, inside a slow one and outside a fast one.
+fn signal_x(lane: Track) -> F64 {
+  lane_x(lane) + path.heading(lane.direction) * if lane.line == :slow { -10.5 } else { 9.5 }
+}
 
-  <circle class="signal" class.red={is_red} cx={path.heading(lane) * 4.5} cy={y} r="2.6"/>
+view Signal(frame: Frame, lane: Track, station: Station, is_red: Bool) {
+  y = frame.y(path.place_of(station) - path.heading(lane.direction) * 0.29)
+
+  <circle class="signal" class.red={is_red} cx={signal_x(lane)} cy={y} r="2.6"/>
 }
 
 view Unit(plate: Nameplate, is_late: Bool) {

@@ -15,7 +15,7 @@ test "whatever the answer, each tag finds room on the chart, clear of the labels
   is_narrow: Bool,
 ) {
   exercise = Exercise(recipe)
-  (incident, frame) = (exercise.incident, Frame { is_narrow, span: exercise.span })
+  (incident, frame) = (exercise.incident, Frame.of(exercise, is_narrow))
   for answer in all_answers(incident) {
     is_right = verdict.judge(incident, answer) == :right
     marking = for_marking(exercise, frame, if is_right { none } else { answer })
