@@ -129,6 +129,11 @@ pub fn Train.shares_track(self, other: Train, station: Station) -> Bool {
   @track_at(station) == other.track_at(station)
 }
 
+// Whether the two are on parallel tracks at this station.
+pub fn Train.is_beside(self, other: Train, station: Station) -> Bool {
+  @direction == other.direction and not @shares_track(other, station)
+}
+
 pub fn Train.first_call(self) -> Call { @calls[0] }
 
 pub fn Train.last_call(self) -> Call { @calls[@calls.size - 1] }
