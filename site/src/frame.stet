@@ -12,7 +12,11 @@ const margin_right = 24.0
 pub data Frame { is_narrow: Bool, span: Int, has_four_tracks: Bool = false }
 
 pub fn Frame.of(exercise: Exercise, is_narrow: Bool) -> Frame {
-  Frame { is_narrow, span: exercise.span, has_four_tracks: exercise.incident.timetable.has_four_tracks() }
+  Frame {
+    is_narrow,
+    span: exercise.span,
+    has_four_tracks: exercise.incident.timetable.has_four_tracks(),
+  }
 }
 
 // On a wide screen, the chart has what its two strips leave.

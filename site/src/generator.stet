@@ -1,6 +1,7 @@
 // Makes up a chart that tempts its reader into one misreading.
 import json { Json }
 import random { Rng }
+import ./four_tracks
 import ./incident { Conflict, Incident }
 import ./railway { Service, Station, Direction, Train }
 import ./running
@@ -23,11 +24,14 @@ pub data Recipe { trap: Misreading, crowding: Crowding, seed: Int }
 pub Recipe is Json
 pub Crowding is Json
 
-// How many of the trains share the late train's track. The rest come the other way.
+// How many of the trains go the late train's way. The rest come the other way.
 table trains_going_the_late_way(trap: Misreading, crowding: Crowding) -> Int {
   :opposite | :dawn or :midday => 2
   :opposite | :evening         => 3
   :opposite | :crush           => 5
+  :parallel | :midday          => 4
+  :parallel | :evening         => 6
+  :parallel | :crush           => 7
   _         | :dawn            => 3
   :flat     | :midday          => 3
   :spacing  | :midday          => 4
@@ -36,7 +40,9 @@ table trains_going_the_late_way(trap: Misreading, crowding: Crowding) -> Int {
 }
 
 // What the answer is like. Without this, nearly every answer would be the station of the delay.
-type Twist = plain | nobody_held | farther_on | tie
+// On four tracks, it says who is held first, and whether that has to turn on the crossing train.
+type Twist = plain | nobody_held | farther_on | tie | among_four(Held, by_crossing: Bool)
+type Held = nobody | next_train | another_train
 
 // Some twists are rare, so the search drops its twist after this many timetables.
 const tries_with_twist = 400
@@ -44,6 +50,7 @@ const tries_with_twist = 400
 // Makes timetables and delays at random, until one of them suits.
 pub fn generate(recipe: Recipe) -> Incident {
   claim result.timetable.trains.size == recipe.crowding.trains
+  claim if recipe.trap == :parallel { four_tracks.has_decoy(result) }
 
   var rng = random.new(recipe.seed)
   twist = pick_twist(edit rng, recipe)
@@ -66,6 +73,17 @@ fn pick_twist(edit rng: Rng, recipe: Recipe) -> Twist {
     :opposite if has_siding_trains(recipe.crowding) and rng.chance(0.4) => :tie
     :opposite => if rng.chance(0.35) { :nobody_held } else { :farther_on }
     :spacing => if rng.chance(0.75) { :farther_on } else { :plain }
+    :parallel => {
+      held: Held = if rng.chance(0.25) {
+        :nobody
+      } else if rng.chance(0.42) {
+        :next_train
+      } else {
+        :another_train
+      }
+
+      :among_four(held, by_crossing: rng.chance(0.4))
+    }
   }
 }
 
@@ -78,6 +96,11 @@ fn book_timetable(edit rng: Rng, recipe: Recipe, late_direction: Direction) -> T
   var timetable = Timetable(if rng.chance(0.6) { 3 } else { 4 })
   sharing = trains_going_the_late_way(recipe.trap, recipe.crowding)
   opposing = recipe.crowding.trains - sharing
+  if recipe.trap == :parallel {
+    four_tracks.book(edit rng, edit timetable, late_direction, sharing, opposing)
+    return timetable
+  }
+
   siding_chance = if has_siding_trains(recipe.crowding) { 0.2 } else { 0.0 }
   for _ in 0..sharing {
     book_train(edit rng, edit timetable, late_direction, 3, siding_chance)
@@ -121,7 +144,7 @@ fn fits_the_hour(trains: [Train]) -> Bool {
   trains.all(train => train.last_call().arrive <= last_minute)
 }
 
-// Delays on the way, never at either end, to trains that have another behind them. This track's
+// Delays on the way, never at either end, to trains that have another behind them. This direction's
 // trains were booked first, so they have the lowest indexes.
 fn some_delays(edit rng: Rng, timetable: Timetable, direction: Direction) -> List<Incident> {
   claim every incident in result { incident.timetable == timetable }
@@ -141,7 +164,14 @@ fn has_twist(incident: Incident, twist: Twist) -> Bool {
     :nobody_held => firsts.is_empty()
     :farther_on => firsts.any(first => first.station != incident.booked_stop().station)
     :tie => firsts.size > 1
+    :among_four(held, by_crossing) => held == who_is_held(incident, firsts)
+      and (not by_crossing or four_tracks.turns_on_the_crossing(incident))
   }
+}
+
+fn who_is_held(incident: Incident, firsts: [Conflict]) -> Held {
+  if firsts.is_empty() { return :nobody }
+  if four_tracks.holds_the_next_train(incident) { :next_train } else { :another_train }
 }
 
 // Whether the chart gives its reader the chance to make this misreading.
@@ -153,6 +183,9 @@ fn sets_trap(incident: Incident, trap: Misreading) -> Bool {
     :opposite => passes_another_before(incident, firsts.first()?.minute else last_minute)
     :spacing =>
       firsts.all(first => verdict.has_daylight(incident, first)) and can_show_spacing(incident)
+    :parallel => four_tracks.is_followed(incident)
+      and not four_tracks.hides_a_line(incident)
+      and not four_tracks.decoys(incident).is_empty()
   }
 }
 
@@ -186,17 +219,17 @@ fn is_fair(incident: Incident) -> Bool {
     and fits_the_hour(running.actual_trains(incident))
 }
 
-// A real controller might let a train out of the siding ahead of the late one, so no first conflict
-// depends on keeping it there. A later knock-on may.
+// A real controller might let a train out of the siding, or over the crossover, ahead of the late
+// one, so no first conflict depends on keeping it back. A later knock-on may.
 fn comes_from_behind(incident: Incident, conflict: Conflict) -> Bool {
   incident.late_train().call_at(conflict.station) is some(call) and call.arrive <= conflict.minute
 }
 
-// If a train going the other way shared the right answer's point, a click there might name that.
+// If a train on another track shared the right answer's point, a click there might name that.
 fn can_be_pointed_at(incident: Incident, conflict: Conflict) -> Bool {
   not incident.timetable.trains.any(other => {
     call = other.call_at(conflict.station) else return false
-    other.direction != incident.booked_train().direction
+    not other.shares_track(incident.booked_train(), conflict.station)
       and call.arrive <= conflict.minute <= call.leave
   })
 }

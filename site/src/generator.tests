@@ -1,21 +1,29 @@
+import ./railway { Line, Route }
 import ./samples { all_answers }
+
+// A crossing train is on its new track from Bandra on.
+fn line_at(train: Train, stop: Size) -> Line {
+  has_crossed = train.calls[..=stop].any(call => call.station == :bandra)
+  if has_crossed { train.route.last } else { train.route.first }
+}
 
 // A slow model that shares no rule with the code. It steps through the minutes with a clock for
 // each platform, and stops at the first minute in which a train finds its platform closed.
 fn first_holds_by_the_minute(incident: Incident) -> List<Conflict> {
-  var opens = Map<(Direction, Station), Int>()
+  var opens = Map<(Direction, Line, Station), Int>()
   for minute in 0..=last_minute {
     var held = List<Conflict>()
     for index, train in incident.timetable.trains {
       for stop, call in train.calls {
         extra = if index == incident.late { incident.minutes } else { 0 }
         if call.arrive + (if stop > incident.stop { extra } else { 0 }) != minute { continue }
-        if minute < (opens.get((train.direction, call.station)) else 0) {
+        platform = (train.direction, line_at(train, stop), call.station)
+        if minute < (opens.get(platform) else 0) {
           held.push(Conflict { train: index, station: call.station, minute })
         }
 
         leaves = call.leave + (if stop >= incident.stop { extra } else { 0 })
-        opens[(train.direction, call.station)] = leaves + incident.timetable.gap
+        opens[platform] = leaves + incident.timetable.gap
       }
     }
 
@@ -60,7 +68,7 @@ test "every chart has a right answer, and one that shows its misreading" (recipe
   expect verdicts.has(:misread(recipe.trap))
 }
 
-test "a delay touches only trains behind the late one, on its track" (recipe: Recipe) {
+test "a delay touches only trains behind the late one, going its way" (recipe: Recipe) {
   incident = generate(recipe)
   for index, train in running.actual_trains(incident) {
     booked = incident.timetable.trains[index]
@@ -87,4 +95,82 @@ test "the charts include ties, delays that hold nobody, and both tracks" {
 test "a spacing chart with a train from the siding can still show that misreading" {
   incident = generate(Recipe { trap: :spacing, crowding: :evening, seed: 1355 })
   expect all_answers(incident).any(answer => verdict.judge(incident, answer) == :misread(:spacing))
+}
+
+// The right answers by the ticket's words, for trains that needn't keep their gap as booked.
+fn right_answers(incident: Incident, trains: [Train]) -> List<(Size, Station)> {
+  late = trains[incident.late]
+  var held = List<Conflict>()
+  for index in incident.late + 1..trains.size {
+    for stop in incident.stop..8 {
+      (train, call) = (trains[index], trains[index].calls[stop])
+      if (train.direction, line_at(train, stop)) == (late.direction, line_at(late, stop))
+          and call.arrive < late.calls[stop].leave + incident.minutes + incident.timetable.gap {
+        held.push(Conflict { train: index, station: call.station, minute: call.arrive })
+      }
+    }
+  }
+
+  held.filter(it => held.all(other => it.minute <= other.minute)).map(it => (it.train, it.station))
+}
+
+fn without_crossing(train: Train) -> Train {
+  Train { ..train, route: Route.along(train.route.first) }
+}
+
+fn next_to_start(incident: Incident) -> Train? {
+  late = incident.booked_train()
+  incident.timetable.trains
+    .filter(
+      train => train.direction == late.direction and train.calls[0].leave > late.calls[0].leave
+    )
+    .min_by(train => train.calls[0].leave)
+}
+
+test "at each level of Parallel tracks, who is held has to be worked out" {
+  set_time_limit(120s)
+  crowding = Crowding.all[each(0..4)]
+  var nobody = 0, by_crossing = 0, next = 0
+  for seed in 0..400 {
+    incident = generate(Recipe { trap: :parallel, crowding, seed })
+    trains = incident.timetable.trains
+    right = right_answers(incident, trains)
+    expect right == incident.first_conflicts().map(first => (first.train, first.station))
+    expect not four_tracks.decoys(incident).is_empty()
+    if right.is_empty() { nobody += 1 }
+    if right != right_answers(incident, trains.map(without_crossing)) { by_crossing += 1 }
+    if right.any(((train, _)) => trains[train] == next_to_start(incident)) { next += 1 }
+  }
+
+  expect 15 * 400 <= 100 * nobody <= 35 * 400
+  expect 3 * by_crossing >= 400
+  expect 25 * (400 - nobody) <= 100 * next <= 60 * (400 - nobody)
+}
+
+fn slopes(train: Train) -> List<(Station, Int, Station, Int)> {
+  List.filled_by(train.calls.size - 1, stop => {
+    (from, to) = (train.calls[stop], train.calls[stop + 1])
+    (from.station, from.leave, to.station, to.arrive)
+  })
+}
+
+test "on four tracks no slope hides another, and a right answer is fair and has its point to itself" (
+  crowding: Crowding,
+  seed: Int,
+) {
+  incident = generate(Recipe { trap: :parallel, crowding, seed })
+  (trains, late) = (incident.timetable.trains, incident.late_train())
+  drawn = trains.flat_map(slopes) + slopes(late)[incident.stop..]
+  expect Set.of(drawn).size == drawn.size
+  for first in incident.first_conflicts() {
+    expect late.call_at(first.station) is some(call) and call.arrive <= first.minute
+    for index, train in trains {
+      call = train.call_at(first.station) else panic("There are no siding trains.")
+      expect index == first.train or not (call.arrive <= first.minute <= call.leave)
+    }
+  }
+
+  for decoy in four_tracks.decoys(incident) {
+    expect verdict.judge(incident, :held(decoy.train, decoy.station)) == :misread(:parallel)
+  }
 }

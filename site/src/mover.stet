@@ -85,6 +85,12 @@ pub fn Mover.siding_offset(self, place: F64) -> F64 {
   (1.5 - run * 2.0).clamp(0.0, 1.0)
 }
 
+// Draws it on this track from end to end.
+pub fn Mover.put_on(edit self, track: Track) {
+  @side = track.direction
+  @route = Route.along(track.line)
+}
+
 pub fn Mover.track_at(self, station: Station) -> Track { @route.track_at(@side, station) }
 
 pub fn Mover.signal_for(self, station: Station) -> Track { @route.signal_for(@side, station) }
@@ -109,8 +115,7 @@ pub fn offset_of(line: Line) -> F64 {
 // Whether it's on its way into Bandra by the crossover, with nothing left to wait for.
 pub fn Mover.is_cleared_to_cross(self, minute: F64) -> Bool {
   call = @actual.call_at(:bandra) else return false
-  @actual.route.crosses()
-    and @route.crosses()
+  @route.crosses()
     and F64(call.arrive - 1) <= minute < F64(call.arrive)
     and @waits_at(minute) is none
 }

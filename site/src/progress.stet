@@ -9,7 +9,7 @@ pub const top_rung = 4
 pub type Rung = Int where 0 <= it <= top_rung
 
 // A newcomer starts one rung up, so that there's a thinner chart to fall back to.
-pub data Progress { flat: Rung = 1, opposite: Rung = 1, spacing: Rung = 1 }
+pub data Progress { flat: Rung = 1, opposite: Rung = 1, spacing: Rung = 1, parallel: Rung = 1 }
 pub Progress is Json
 
 pub fn Progress.rung(self, skill: Misreading) -> Rung {
@@ -17,6 +17,7 @@ pub fn Progress.rung(self, skill: Misreading) -> Rung {
     :flat => @flat
     :opposite => @opposite
     :spacing => @spacing
+    :parallel => @parallel
   }
 }
 
@@ -25,6 +26,7 @@ fn Progress.set_rung(edit self, skill: Misreading, rung: Rung) {
     :flat => @flat = rung
     :opposite => @opposite = rung
     :spacing => @spacing = rung
+    :parallel => @parallel = rung
   }
 }
 
@@ -108,7 +110,7 @@ pub fn Progress.next_trap(self, trap: Misreading, verdict: Verdict, roll: Size) 
     :misread(skill) => skill
     :slip(_) => trap
     :right => {
-      lowest = min(@flat, min(@opposite, @spacing))
+      lowest = min(min(@flat, @opposite), min(@spacing, @parallel))
       weakest = Misreading.all.filter(skill => @rung(skill) == lowest)
       weakest[roll % weakest.size]
     }

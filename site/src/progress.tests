@@ -1,4 +1,4 @@
-test "nine right answers in a row master everything" (rolls: [u8; 9]) {
+test "twelve right answers in a row master everything" (rolls: [u8; 12]) {
   var progress = Progress {}, trap = Misreading.spacing
   for roll in rolls {
     expect not progress.is_complete()
@@ -24,6 +24,7 @@ test "a slip changes nothing, and gets another chart of the same kind" {
 }
 
 test "after a right answer, the weakest skills take turns" {
-  progress = Progress { flat: 1, opposite: 3, spacing: 1 }
-  expect [0, 1].map(roll => progress.next_trap(:opposite, :right, roll)) == [:flat, :spacing]
+  progress = Progress { flat: 1, opposite: 3, spacing: 1, parallel: 1 }
+  expect [0, 1, 2].map(roll => progress.next_trap(:opposite, :right, roll))
+    == [:flat, :spacing, :parallel]
 }

@@ -42,6 +42,10 @@ pub table Route | first: Line | last: Line {
   fast_to_slow  | :fast       | :slow
 }
 
+pub fn Route.along(line: Line) -> Route {
+  if line == :slow { :slow } else { :fast }
+}
+
 pub fn Route.crosses(self) -> Bool { @first != @last }
 
 pub fn Route.track_at(self, direction: Direction, station: Station) -> Track {

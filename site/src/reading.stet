@@ -16,13 +16,17 @@ pub fn replay(exercise: Exercise, answer: Answer, outcome: Verdict) -> Scene {
   var imagined = unhindered(exercise, late_mover(exercise, answer, outcome))
   :held(train, station) = answer else return imagined
   if outcome == :misread(:opposite) and meeting(imagined, train, station) is some(minute) {
-    late = exercise.incident.booked_train()
-    imagined.movers[train].side = late.direction
-    imagined.movers[train].route = late.route
+    late = imagined.movers[imagined.late]
+    lane = late.lane(late.path.place_at(minute) else panic("It's there to be met."))
+    imagined.movers[train].put_on(lane)
     return Scene { ..imagined, ends: minute, oncoming: train }
   }
 
   hold(edit imagined, train, station)
+  if outcome == :misread(:parallel) {
+    imagined.movers[train].put_on(exercise.incident.booked_train().track_at(station))
+  }
+
   imagined
 }
 

@@ -1,4 +1,4 @@
-import ./generator { Recipe }
+import ./generator { Crowding, Recipe }
 import ./samples
 import ./scene { State }
 
@@ -147,4 +147,26 @@ test "on four tracks, a head-on meeting clears only the late train's" {
     ("F3", samples.down_fast, :running),
     ("S2", samples.down_slow, :head_on),
   ]
+}
+
+test "with parallel tracks confused, the named train is held on the late one's" {
+  imagined = replay_of(samples.crossing_in_behind(9), :held(1, :bandra))
+  expect imagined.ends == 12.0 and imagined.is_red(samples.down_slow, :bandra, 12.0)
+  expect imagined.sightings(12.0)[..2].map(it => (it.name, it.lane, it.place, it.state))
+    == [("S1", samples.down_slow, 3.0, :delayed), ("F3", samples.down_slow, 2.5, :held)]
+}
+
+test "that's the track that the late train is on at the named station" (
+  crowding: Crowding,
+  seed: Int,
+) {
+  exercise = Exercise(Recipe { trap: :parallel, crowding, seed })
+  for answer in samples.all_answers(exercise.incident) {
+    :held(train, station) = answer else continue
+    if verdict.judge(exercise.incident, answer) != :misread(:parallel) { continue }
+    imagined = replay(exercise, answer, :misread(:parallel))
+    named = imagined.sightings(imagined.clock(60.0)).first_where(it => it.train == train)
+    expect named?.lane == exercise.incident.booked_train().track_at(station)
+      and named?.state == :held
+  }
 }

@@ -92,8 +92,10 @@ pub fn tie() -> Incident {
 //     S2  Up slow        23     20-21    17-18  14-15   11-12  8-9        5-6         3
 pub fn crossing_in_behind(minutes: Size) -> Incident {
   trains = [
-    Train(:down, :stopping, 1), Train(:down, :fast, 9, route: :fast),
-    Train(:down, :fast, 16, route: :fast_to_slow), Train(:down, :fast, 19, route: :fast),
+    Train(:down, :stopping, 1),
+    Train(:down, :fast, 9, route: :fast),
+    Train(:down, :fast, 16, route: :fast_to_slow),
+    Train(:down, :fast, 19, route: :fast),
     Train(:up, :stopping, 3),
   ]
   Incident { timetable: timetable_of(trains), late: 0, stop: 3, minutes }
@@ -117,7 +119,8 @@ pub fn crossing_to_pass(station: Station, minutes: Size) -> Incident {
 //     F5  fast           9      10       11     12-13   14     15         16          17
 pub fn late_and_crossing() -> Incident {
   trains = [
-    Train(:down, :fast, 1, route: :fast_to_slow), Train(:down, :stopping, 3),
+    Train(:down, :fast, 1, route: :fast_to_slow),
+    Train(:down, :stopping, 3),
     Train(:down, :fast, 9, route: :fast),
   ]
   Incident { timetable: timetable_of(trains), late: 0, stop: 2, minutes: 6 }

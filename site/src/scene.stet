@@ -81,10 +81,9 @@ pub fn Scene.tracks(self) -> List<Track> {
 fn Scene.shows(self, train: Size) -> Bool {
   other = @oncoming else return true
   if train == other or train == @late { return true }
-  @has_four_tracks
-    and Station.all.all(
-      station => @movers[train].track_at(station) != @movers[@late].track_at(station)
-    )
+  @has_four_tracks and Station.all.all(station => {
+    [@late, other].all(it => @movers[it].track_at(station) != @movers[train].track_at(station))
+  })
 }
 
 // The train that the crossover is set for, if any.

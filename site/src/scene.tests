@@ -44,9 +44,12 @@ fn expect_safe_running(exercise: Exercise) {
     trains = scene.sightings(minute).filter(train => train.siding_offset < 1.0)
     for train in trains {
       expect train.state != :too_close
+
+      // A train is half as wide as parallel tracks are apart.
       expect not trains.any(
         other => other.train < train.train
-          and other.lane == train.lane
+          and other.lane.direction == train.lane.direction
+          and (other.fast_offset - train.fast_offset).abs() < 0.5
           and (other.place - train.place).abs() < 0.45
       )
       ahead = train.place + path.heading(train.direction) / 4.0
@@ -100,6 +103,16 @@ fn comes_from_signal(mover: Mover, station: Station, minute: Int) -> Bool {
   minute > calls[stop - 1].leave + booked.service.section_minutes
 }
 
+// Whether a train stands at this track's signal outside Bandra, having lost time on the way in.
+fn stands_outside_bandra(mover: Mover, track: Track, minute: F64) -> Bool {
+  (train, run) = (mover.actual, F64(mover.actual.service.section_minutes) / 2.0)
+  stop = if train.direction == :down { 3 } else { 4 }
+  (from, to) = (F64(train.calls[stop - 1].leave) + run, F64(train.calls[stop].arrive) - run)
+  track == Track { direction: train.direction, line: train.route.first }
+    and from < to
+    and from <= minute <= to
+}
+
 test "a signal is red from each arrival until a minute before the gap ends, or a held train goes" (
   recipe: Recipe,
 ) {
@@ -113,9 +126,20 @@ test "a signal is red from each arrival until a minute before the gap ends, or a
           and comes_from_signal(next, call.station, call.leave + gap)
       })
 
-      expect [arrives - 0.25, arrives, clears - 0.25, clears, clears + 0.55].map(
-        minute => scene.is_red(train.track_at(call.station), call.station, minute)
-      ) == [false, true, true, holds_one, false]
+      track = train.track_at(call.station)
+      for (minute, is_red) in [
+        (arrives - 0.25, false),
+        (arrives, true),
+        (clears - 0.25, true),
+        (clears, holds_one),
+        (clears + 0.55, false),
+      ] {
+        // At the crossover, a train may also be waiting for one that uses the other track.
+        holds_another = scene.has_four_tracks
+          and call.station == :bandra
+          and scene.movers.any(mover => stands_outside_bandra(mover, track, minute))
+        expect scene.is_red(track, call.station, minute) == (is_red or holds_another)
+      }
     }
   }
 }

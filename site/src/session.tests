@@ -58,7 +58,7 @@ test "a saved verdict that its chart doesn't give is dropped, and one that it do
   }
 }
 
-test "a session is saved and read just as the first version of the page did it" {
+test "a session from the first version of the page is read, and is saved with just the new skill added" {
   recipe = `{"trap":"spacing","crowding":"midday","seed":20}`
   attempt = `{"number":1,"recipe":`
     + recipe
@@ -73,5 +73,5 @@ test "a session is saved and read just as the first version of the page did it" 
     + "]}"
   session = Session.restore(json.decode<Saved>(text))
   expect session.attempt?.verdict == :misread(:spacing) and session.progress.spacing == 0
-  expect json.encode(session.saved()) == text
+  expect json.encode(session.saved()) == text.replace(`"spacing":0`, `"spacing":0,"parallel":1`)
 }

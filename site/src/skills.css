@@ -2,7 +2,7 @@
 
 .cards {
   display: grid;
-  grid-template-columns: repeat(auto-fit, minmax(min(20rem, 100%), 1fr));
+  grid-template-columns: repeat(2, minmax(0, 1fr));
   gap: 1rem;
   margin-top: 0.7rem;
 }
@@ -28,6 +28,8 @@ path { fill: none; stroke-linecap: round; stroke-linejoin: round; stroke-width: 
 .late { stroke: var(--late); stroke-width: 3; }
 .fast { stroke: var(--fast); }
 .stopping { stroke: var(--stopping); }
+.double { stroke-width: 5; }
+.core { stroke: var(--paper); }
 .band { fill: var(--band); }
 circle { fill: var(--paper); stroke: var(--truth); stroke-width: 2.5; }
 text { fill: var(--muted-foreground); font-size: 11px; text-anchor: middle; }
@@ -52,5 +54,7 @@ text { fill: var(--muted-foreground); font-size: 11px; text-anchor: middle; }
 .passed :global(svg) { flex: none; width: 1.6rem; height: 1.6rem; }
 
 @media (width < 760px) {
-  .lamps { order: 1; justify-content: space-between; width: 100%; }
+  .cards { grid-template-columns: minmax(0, 1fr); }
+  .lamps { order: 1; justify-content: space-between; gap: 0.5rem; width: 100%; }
+  .lamps i { width: 0.85rem; }
 }

@@ -1,4 +1,4 @@
-// The three misreadings: what each one is, how far the trainee has got, and a way to practise it.
+// The four misreadings: what each one is, how far the trainee has got, and a way to practise it.
 import icons { Icon }
 import ./drill
 import ./progress { Progress }
@@ -8,11 +8,12 @@ table lesson(skill: Misreading) -> Str {
   :flat     => "A flat line is a train standing still. However long the line, the train has gone nowhere."
   :opposite => "Lines that slope opposite ways are on different tracks. They cross freely, and nobody waits."
   :spacing  => "Lines needn't meet to conflict. Count the minutes between them at every station."
+  :parallel => "A double line is on the fast track, and a single one on the slow. They pass freely, unless one crosses over."
 }
 
 pub view Skills(standing: Progress) {
   <section class="skills" aria-labelledby="skills">
-    <h2 id="skills">"Three ways to misread a chart"</h2>
+    <h2 id="skills">"Four ways to misread a chart"</h2>
     <p class="muted">
       "Each right answer crowds that skill's charts, and each misreading thins them."
     </p>
@@ -64,7 +65,7 @@ pub view Passed(right: Size, answered: Size) {
     <Icon name={icons.award}/>
     <span>
       <strong>"The board is yours."</strong>
-      " You've read the crush hour for all three skills, with {right} of {answered} charts right. Carry on for as long as you like."
+      " You've read the crush hour for all four skills, with {right} of {answered} charts right. Carry on for as long as you like."
     </span>
   </p>
 }
@@ -91,6 +92,13 @@ view Sketch(skill: Misreading) {
         <path class="fast" d="M62 15 L78 75"/>
         <circle cx="78" cy="75" r="4"/>
         <text x="78" y="89">"too close"</text>
+      }
+      :parallel => {
+        <path class="late" d="M8 15 L34 45 H72 L98 75"/>
+        <path class="fast double" d="M44 15 L62 75"/>
+        <path class="core" d="M44 15 L62 75"/>
+        <text x="16" y="10">"slow"</text>
+        <text x="46" y="10">"fast"</text>
       }
     }
   </svg>

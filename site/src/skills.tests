@@ -13,9 +13,9 @@ fn lit_lamps(tab: BrowserTab) -> List<Int> {
 
 test "a misreading thins the next chart, which is named for it and shades the gap" {
   tab = open_tab("/")
-  expect lit_lamps(tab) == [1, 1, 1] and tab.count(css(".practising")) == 0
+  expect lit_lamps(tab) == [1, 1, 1, 1] and tab.count(css(".practising")) == 0
   answer(tab, "S2", "Khar Road")
-  expect tab.is_visible("Opposite tracks next, with 3 trains") and lit_lamps(tab) == [1, 0, 1]
+  expect tab.is_visible("Opposite tracks next, with 3 trains") and lit_lamps(tab) == [1, 0, 1, 1]
   move_on(tab)
   expect tab.has_text(css(".practising"), "Opposite tracks")
   expect tab.count(css(".chart .train")) == 3 and tab.count(css(".gap-band")) == 1
@@ -24,9 +24,9 @@ test "a misreading thins the next chart, which is named for it and shades the ga
 test "a right answer crowds that skill's charts" {
   tab = open_tab("/")
   answer(tab, "F5", "Vile Parle")
-  expect tab.is_visible("Spacing: up to 8 trains") and lit_lamps(tab) == [1, 1, 2]
+  expect tab.is_visible("Spacing: up to 8 trains") and lit_lamps(tab) == [1, 1, 2, 1]
   expect tab.texts(css(".skills .level"))
-    == ["Midday, 5 trains", "Midday, 5 trains", "Evening, 8 trains"]
+    == ["Midday, 5 trains", "Midday, 5 trains", "Evening, 8 trains", "Midday, 5 trains"]
   tab.click("Practise Spacing")
   expect tab.count(css(".chart .train")) == 8 and tab.is_focused(css("#prompt"))
 }
@@ -36,19 +36,19 @@ test "a right answer at dawn moves its skill up one step, to midday, and no othe
   answer_nobody(tab)
   expect headline(tab) == "Read correctly"
   expect tab.texts(css(".skills .level"))
-    == ["Dawn, 3 trains", "Midday, 5 trains", "Dawn, 3 trains"]
+    == ["Dawn, 3 trains", "Midday, 5 trains", "Dawn, 3 trains", "Dawn, 3 trains"]
 }
 
 test "practice deals each skill's own level, whatever the others' are" {
   set_time_limit(120s)
   tab = open_tab("/")
   for (progress, trains) in [
-    (Progress { flat: 0, opposite: 2, spacing: 4 }, [3, 8, 11]),
-    (Progress { flat: 2, opposite: 3, spacing: 1 }, [8, 11, 5]),
-    (Progress { flat: 3, opposite: 1, spacing: 0 }, [11, 5, 3]),
+    (Progress { flat: 0, opposite: 2, spacing: 4, parallel: 1 }, [3, 8, 11, 5]),
+    (Progress { flat: 2, opposite: 3, spacing: 1, parallel: 0 }, [8, 11, 5, 3]),
+    (Progress { flat: 3, opposite: 1, spacing: 0, parallel: 2 }, [11, 5, 3, 8]),
   ] {
     tab.store(:local, "session", json.encode(Saved { progress }))
-    for index, skill in ["Flat lines", "Opposite tracks", "Spacing"] {
+    for index, skill in ["Flat lines", "Opposite tracks", "Spacing", "Parallel tracks"] {
       tab.click("Practise {skill}")
       expect tab.texts(css(".practising")) == ["Practising: {skill}"]
       expect tab.count(css(".chart .train")) == trains[index]
@@ -59,7 +59,7 @@ test "practice deals each skill's own level, whatever the others' are" {
 test "a slip leaves the levels alone" {
   tab = open_tab("/")
   answer(tab, "F1", "Mahim")
-  expect tab.is_visible("Another like this next") and lit_lamps(tab) == [1, 1, 1]
+  expect tab.is_visible("Another like this next") and lit_lamps(tab) == [1, 1, 1, 1]
 }
 
 test "choosing a practice drops a half-made answer, and its chart catches its misreading" {
@@ -71,10 +71,10 @@ test "choosing a practice drops a half-made answer, and its chart catches its mi
   expect headline(tab) == "Flat line read as movement" and tab.count(css(".imagined")) == 1
 }
 
-test "nine right answers pass the drill, and the last three charts leave the late line undrawn" {
+test "twelve right answers pass the drill, and the last four charts leave the late line undrawn" {
   set_time_limit(120s)
   tab = open_tab("/")
-  for trains in [5, 5, 5, 8, 8, 8, 11, 11, 11] {
+  for trains in [5, 5, 5, 5, 8, 8, 8, 8, 11, 11, 11, 11] {
     expect tab.count(css(".chart .train")) == trains and tab.count(css(".passed")) == 0
     before = tab.attribute(css(".late-line polyline"), "points")
     answer_rightly(tab)
@@ -82,8 +82,8 @@ test "nine right answers pass the drill, and the last three charts leave the lat
     move_on(tab)
   }
 
-  expect tab.has_text(css(".passed"), "with 9 of 9 charts right")
-  expect tab.texts(css(".skills .level")) == ["Mastered", "Mastered", "Mastered"]
+  expect tab.has_text(css(".passed"), "all four skills, with 12 of 12 charts right")
+  expect tab.texts(css(".skills .level")) == ["Mastered", "Mastered", "Mastered", "Mastered"]
 }
 
 test "the guide opens and closes, and leaves the answer as it was" {

@@ -63,7 +63,7 @@ pub fn open_chart(recipe: Recipe, width: Int = 1280) -> BrowserTab {
 // This puts every skill at the chart's level. An open page hears of it as it would of another tab.
 pub fn put_on_desk(tab: BrowserTab, recipe: Recipe) {
   rung = Int(recipe.crowding)
-  progress = Progress { flat: rung, opposite: rung, spacing: rung }
+  progress = Progress { flat: rung, opposite: rung, spacing: rung, parallel: rung }
   tab.store(:local, "session", json.encode(Saved { progress, recipe }))
 }
 

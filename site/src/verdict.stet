@@ -2,6 +2,7 @@
 import json { Json }
 import ./incident { Conflict, Incident, is_real }
 import ./railway { Station }
+import ./running
 
 // A train is named by its index in the timetable.
 pub type Answer = nobody | held(train: Size, station: Station)
@@ -12,6 +13,7 @@ pub table Misreading | title: Str {
   flat               | "Flat lines"
   opposite           | "Opposite tracks"
   spacing            | "Spacing"
+  parallel           | "Parallel tracks"
 }
 
 // Wrong answers that none of the misreadings explains.
@@ -39,6 +41,13 @@ spec fn minutes_behind(incident: Incident, conflict: Conflict) -> Int {
   calls = incident.timetable.trains[incident.late].calls
   stop = calls.find_where(call => call.station == conflict.station) else return 0
   conflict.minute - calls[stop].leave - if stop < incident.stop { 0 } else { incident.minutes }
+}
+
+// The answer is a train going the late one's way, at a station where they're on different tracks.
+spec fn names_a_parallel_track(incident: Incident, answer: Answer) -> Bool {
+  :held(train, station) = answer else return false
+  (named, late) = (incident.timetable.trains[train], incident.timetable.trains[incident.late])
+  named.direction == late.direction and named.track_at(station).line != late.track_at(station).line
 }
 
 // The follower meets the late train where it stands, but the answer is a station farther on, or
@@ -86,14 +95,27 @@ pub fn judge(incident: Incident, answer: Answer) -> Verdict {
     }
   }
 
-  // Naming a train on the other track is always caught as that, and so is never right.
+  // Naming a train that's going the other way is always caught as that, and so is never right.
   claim (result == :misread(:opposite))
     == (answer is :held(train, _)
       and incident.timetable.trains[train].direction
         != incident.timetable.trains[incident.late].direction)
 
+  // So is naming one on the parallel track, but that's a slip if it really loses time there.
+  claim if names_a_parallel_track(incident, answer) {
+    answer is :held(train, station)
+      and result
+        == if running.loses_time_at(incident, train, station) {
+          Verdict.slip(:had_room)
+        } else {
+          Verdict.misread(:parallel)
+        }
+  } else {
+    result != :misread(:parallel)
+  }
+
   // Any other wrong answer is put down to a misreading in just these cases.
-  claim if result != :right {
+  claim if result != :right and not names_a_parallel_track(incident, answer) {
     (result == :misread(:flat))
       == reads_flat_as_moving(incident, incident.first_conflicts(), answer)
   }
@@ -125,6 +147,14 @@ fn explain_nobody(incident: Incident, firsts: [Conflict]) -> Verdict {
 fn explain_hold(incident: Incident, firsts: [Conflict], train: Size, station: Station) -> Verdict {
   if incident.timetable.trains[train].direction != incident.booked_train().direction {
     return :misread(:opposite)
+  }
+
+  if incident.timetable.trains[train].is_beside(incident.booked_train(), station) {
+    return if running.loses_time_at(incident, train, station) {
+      :slip(:had_room)
+    } else {
+      :misread(:parallel)
+    }
   }
 
   if train < incident.late { return :slip(:train_ahead) }

@@ -55,3 +55,34 @@ test "an answer has to name a call of another train" {
   expect not can_answer(samples.tie(), :held(1, :mahim))
   expect not can_answer(samples.tie(), :held(3, :bandra))
 }
+
+test "a train on the parallel track is that misreading, unless it really loses time there" {
+  incident = samples.crossing_in_behind(9)
+  expect judge(incident, :held(2, :bandra)) == :right
+  expect judge(incident, :held(1, :bandra)) == :misread(:parallel)
+  expect judge(incident, :held(2, :mahim)) == :misread(:parallel)
+  expect judge(incident, :held(3, :bandra)) == :misread(:parallel)
+  expect judge(incident, :held(3, :mahim)) == :slip(:had_room)
+  expect judge(samples.crossing_in_behind(4), :held(3, :mahim)) == :misread(:parallel)
+}
+
+test "the other misreadings are recognized on four tracks too" {
+  incident = samples.crossing_in_behind(9)
+  expect judge(incident, :held(2, :khar_road)) == :misread(:flat)
+  expect judge(incident, :nobody) == :misread(:flat)
+  expect judge(incident, :held(4, :bandra)) == :misread(:opposite)
+  expect judge(samples.crossing_in_behind(4), :held(2, :vile_parle)) == :misread(:spacing)
+}
+
+test "once a train has crossed away, naming it is the parallel track and not the flat line" {
+  expect judge(samples.crossing_to_pass(:bandra, 5), :nobody) == :right
+  expect judge(samples.crossing_to_pass(:bandra, 5), :held(1, :bandra)) == :misread(:parallel)
+  expect judge(samples.crossing_to_pass(:mahim, 3), :held(1, :mahim)) == :right
+  expect judge(samples.crossing_to_pass(:mahim, 3), :held(1, :khar_road)) == :misread(:parallel)
+}
+
+test "when the late train crosses, each of the others is parallel on one side of Bandra" {
+  answers = [Answer.held(2, :mahim), :held(1, :bandra), :held(1, :mahim), :held(2, :bandra)]
+  expect answers.map(answer => judge(samples.late_and_crossing(), answer))
+    == [:right, :right, :misread(:parallel), :misread(:parallel)]
+}

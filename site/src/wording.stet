@@ -11,6 +11,7 @@ pub table headline(outcome: Verdict) -> Str {
   :misread(:flat)     => "Flat line read as movement"
   :misread(:opposite) => "Opposite track read as a conflict"
   :misread(:spacing)  => "Spacing forgotten"
+  :misread(:parallel) => "Parallel track read as a conflict"
   :slip(:train_ahead) => "That train is ahead"
   :slip(:had_room)    => "The late train left room there"
   :slip(:not_first)   => "A conflict, but not the first"
@@ -37,17 +38,41 @@ pub fn correction(exercise: Exercise, answer: Answer, outcome: Verdict) -> Text?
     }
     (:misread(:spacing), _) =>
       "Lines needn't touch. A train is held once it's less than {gap} behind."
-    (_, :nobody) =>
-      "Follow the next line behind {late}, and count the minutes between them at each station."
-    (:misread(:opposite), :held(train, _)) => {
-      direction = exercise.incident.timetable.trains[train].direction.title
-      "{exercise.name(train)} slopes the other way, so it's on the {direction} track and passes {late} freely."
+    (_, :nobody) => "Follow the next line behind {late}{on_its_track(exercise)}, and count the minutes between them at each station."
+    (:misread(:opposite), :held(train, station)) => {
+      timetable = exercise.incident.timetable
+      track = timetable.trains[train].track_at(station)
+      title = if timetable.has_four_tracks() { track.title() } else { "{track.direction.title}" }
+      "{exercise.name(train)} slopes the other way, so it's on the {title} track and passes {late} freely."
     }
+    (:misread(:parallel), :held(train, station)) =>
+      "{both_tracks(exercise, train, station)} Trains on parallel tracks pass freely."
     (:slip(:train_ahead), :held(train, _)) => "{exercise.name(train)} runs in front of {late}, and a delay only spreads to the trains behind."
     (:slip(:had_room), :held(train, station))
-      if running.loses_time_at(exercise.incident, train, station) => "{timing(exercise, train, station)} It's held there, but only as a knock-on from another train."
+        if running.loses_time_at(exercise.incident, train, station) => {
+      incident = exercise.incident
+      is_beside = incident.timetable.trains[train].is_beside(incident.booked_train(), station)
+      room = if is_beside {
+        both_tracks(exercise, train, station)
+      } else {
+        timing(exercise, train, station)
+      }
+
+      "{room} It's held there, but only as a knock-on from another train."
+    }
     (:slip(_), :held(train, station)) => timing(exercise, train, station)
   }
+}
+
+fn both_tracks(exercise: Exercise, train: Size, station: Station) -> Text {
+  named = exercise.incident.timetable.trains[train].track_at(station).title()
+  late = exercise.incident.booked_train().track_at(station).title()
+  "{exercise.name(train)} is on the {named} track at {station.title}, and {exercise.late_name()} is on the {late} track."
+}
+
+// With one track each way, this goes without saying.
+fn on_its_track(exercise: Exercise) -> Str {
+  if exercise.incident.timetable.has_four_tracks() { " on its track" } else { "" }
 }
 
 // What really happens, and why.
@@ -55,7 +80,7 @@ pub fn truth(exercise: Exercise) -> Text {
   firsts = exercise.incident.first_conflicts()
   if firsts.is_empty() {
     gap = minutes(exercise.incident.timetable.gap)
-    return "Nobody is held. Every train behind {exercise.late_name()} stays at least {gap} clear of it."
+    return "Nobody is held. Every train behind {exercise.late_name()}{on_its_track(exercise)} stays at least {gap} clear of it."
   }
 
   reasons = firsts.map(first => timing(exercise, first.train, first.station)).join(" ")

@@ -59,6 +59,7 @@ test headline {
   :misread(:flat)     => "Flat line read as movement"
   :misread(:opposite) => "Opposite track read as a conflict"
   :misread(:spacing)  => "Spacing forgotten"
+  :misread(:parallel) => "Parallel track read as a conflict"
   :slip(:train_ahead) => "That train is ahead"
   :slip(:had_room)    => "The late train left room there"
   :slip(:not_first)   => "A conflict, but not the first"
@@ -112,9 +113,37 @@ test "what's said of a place with room agrees with what the truth's strip shows"
     for call in exercise.incident.timetable.trains[train].calls {
       answer = Answer.held(train, call.station)
       outcome = verdict.judge(exercise.incident, answer)
-      if outcome is not :slip(:had_room) | :slip(:train_ahead) | :misread(:opposite) { continue }
+      if outcome is not :slip(:had_room)
+          | :slip(:train_ahead)
+          | :misread(:opposite)
+          | :misread(:parallel) {
+        continue
+      }
+
       said = correction(exercise, answer, outcome) else ""
       expect said.contains("held there") == held.has((train, call.station))
     }
   }
+}
+
+test "on four tracks, a correction says which tracks the trains are on at that station" {
+  incident = samples.crossing_in_behind(9)
+  expect correct(incident, :held(1, :bandra))
+    == "F3 is on the Down fast track at Bandra, and S1 is on the Down slow track. "
+      + "Trains on parallel tracks pass freely."
+  expect correct(incident, :held(3, :mahim))
+    == "F7 is on the Down fast track at Mahim, and S1 is on the Down slow track. "
+      + "It's held there, but only as a knock-on from another train."
+  expect correct(incident, :held(4, :bandra))
+    == "S2 slopes the other way, so it's on the Up slow track and passes S1 freely."
+  expect correct(samples.late_and_crossing(), :held(1, :mahim))
+    == "S3 is on the Down slow track at Mahim, and F1 is on the Down fast track. "
+      + "Trains on parallel tracks pass freely."
+}
+
+test "on four tracks, only the trains on the late one's are said to stay clear of it" {
+  expect truth(exercise_of(samples.crossing_to_pass(:bandra, 5)))
+    == "Nobody is held. Every train behind S1 on its track stays at least 3 minutes clear of it."
+  expect spread(exercise_of(samples.crossing_in_behind(9)))
+    == "In all, the delay touches F5 (+9 min) and F7 (+1 min)."
 }
