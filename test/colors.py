@@ -8,6 +8,7 @@ import functools
 import http.server
 import json
 import os
+import re
 import shutil
 import subprocess
 import tempfile
@@ -132,6 +133,31 @@ def check_signals(tab):
     assert tab.style(andheri, "filter") == "none", "A green signal shouldn't glow."
 
 
+def check_double_lines(tab, address):
+    """This chart has the late train on the fast track, and others too."""
+    session = {"progress": {"parallel": 3},
+               "recipe": {"trap": "parallel", "crowding": "crush", "seed": 110}}
+    tab.run(f"localStorage.setItem('session', {json.dumps(json.dumps(session))})")
+    for width in [390, 1280]:
+        tab.call("Emulation.setDeviceMetricsOverride", width=width, height=1000,
+                 deviceScaleFactor=1, mobile=False)
+        tab.call("Page.navigate", url=f"{address}?{width}")
+        tab.wait_until(f"location.search == '?{width}' && {element('.chart .double')}")
+        paper = tab.style(".board", "backgroundColor")
+        scale = tab.run(f"{element('.chart')}.getScreenCTM().a")
+        for line, kind in [(".train.fast:not(.late) .double", "fast"),
+                           (".train.late .double", "late"),
+                           (".late-line polyline.double", "late"),
+                           (".flat.double", "late")]:
+            core = f"{line} + .core"
+            key = tab.style(f".legend .{kind}", "borderTopColor", "::before")
+            assert tab.style(line, "stroke") == key, f"{line} hasn't the key's color."
+            assert tab.style(core, "stroke") == paper, f"{line} has no paper down its middle."
+            whole, middle = [scale * float(re.search(r"[\d.]+", tab.style(it, "strokeWidth"))[0])
+                             for it in [line, core]]
+            assert middle >= 1.5 and whole - middle >= 2, f"{line} is {whole} with {middle} inside."
+
+
 class Files(http.server.SimpleHTTPRequestHandler):
     def log_message(self, *_):
         pass
@@ -157,6 +183,7 @@ def main():
                 tab.wait_until(element(".chart"))
                 check_lines(tab)
                 check_signals(tab)
+                check_double_lines(tab, address)
             finally:
                 tab.close()
 

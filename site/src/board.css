@@ -45,6 +45,18 @@ h3 { font-size: 1.05rem; }
 .legend li::before { content: ""; width: 1.1rem; border-top: var(--line); }
 .fast { --line: 2px solid var(--fast); }
 .stopping { --line: 2px solid var(--stopping); }
+.slow-track { --line: 2px solid var(--muted-foreground); }
+.fast-track { --line: 6px double var(--muted-foreground); }
+.crossing::before { height: 6px; background: var(--single-then-double); }
+
+.crossing {
+  --ink: linear-gradient(var(--muted-foreground) 0 0);
+  --single-then-double:
+    var(--ink) left / 50% 2px no-repeat,
+    var(--ink) right top / 50% 2px no-repeat,
+    var(--ink) right bottom / 50% 2px no-repeat;
+}
+
 .late { --line: 4px solid var(--late); }
 .booked { --line: 2px dotted var(--late); }
 .band { --line: 10px solid var(--band); }

@@ -100,6 +100,11 @@ view Legend(exercise: Exercise, attempt: Attempt?) {
   <ul class="legend" aria-label="Key">
     <li class="fast">"Fast"</li>
     <li class="stopping">"Stopping"</li>
+    if exercise.incident.timetable.has_four_tracks() {
+      <li class="slow-track">"Slow track"</li>
+      <li class="fast-track">"Fast track"</li>
+      <li class="crossing">"Crosses over"</li>
+    }
     <li class="late">"{exercise.late_name()}, late"</li>
     <li class="booked">"As booked"</li>
     if is_revealed or exercise.shades_gap() { <li class="band">"The gap"</li> }

@@ -1,6 +1,7 @@
 .chart {
   display: block;
   width: 100%;
+  --core: 2px;
   font-size: 12px;
   user-select: none;
 }
@@ -8,12 +9,6 @@
 text {
   dominant-baseline: central;
   text-anchor: middle;
-}
-
-polyline {
-  fill: none;
-  stroke-linecap: round;
-  stroke-linejoin: round;
 }
 
 .grid line { stroke: var(--rule-faint); }
@@ -26,9 +21,9 @@ polyline {
 .train.fast { color: var(--fast); }
 .train.stopping { color: var(--stopping); }
 .train.late { color: var(--late); }
-.train .booked { stroke: currentColor; stroke-width: 1.8; }
-.train.late .booked { stroke-dasharray: 1 5; }
-.train.faded .booked { opacity: 0.35; }
+.train { --single: 1.8px; --rail: 1.5px; }
+.train.late { --dashes: 1 5; --double-dashes: 2 4; }
+.train.faded :global(.stroke) { opacity: 0.35; }
 .train circle { fill: currentColor; }
 
 .name,
@@ -42,17 +37,20 @@ polyline {
 
 .gap-band { fill: var(--band); }
 .late-line, .delay { color: var(--late); }
-.late-line polyline { stroke: currentColor; stroke-width: 4; }
+.late-line { --single: 4px; --rail: 2.8px; }
 .late-line .flat { stroke: currentColor; stroke-linecap: round; stroke-width: 6.5; }
+.late-line .flat.double { stroke-linecap: butt; stroke-width: 10; }
+.late-line .core { stroke: var(--paper); stroke-width: var(--core); }
 
 @media (760px <= width < 1050px) {
   .chart { font-size: 14px; }
 }
 
 @media (width < 760px) {
-  .chart { font-size: 10.5px; }
+  .chart { --core: 1.8px; font-size: 10.5px; }
   .name { font-size: 10px; letter-spacing: -0.05em; }
-  .train .booked { stroke-width: 1.4; }
-  .late-line polyline { stroke-width: 3; }
+  .train { --single: 1.4px; --rail: 1.2px; }
+  .late-line { --single: 3px; --rail: 2.1px; }
   .late-line .flat { stroke-width: 5; }
+  .late-line .flat.double { stroke-width: 8; }
 }

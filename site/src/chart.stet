@@ -5,9 +5,11 @@ import ./incident { Incident }
 import ./labels { Label }
 import ./path { Path }
 import ./railway { Station, Train }
+import ./strokes { Stroke }
+import ./wording
 
 // `children` are drawn over the lines. Once `is_revealed`, the chart holds back none of its help,
-// and fades the other track.
+// and fades the trains that go the other way.
 pub view Chart(exercise: Exercise, frame: Frame, is_revealed: Bool, children: view()) {
   incident = exercise.incident
 
@@ -31,7 +33,7 @@ pub view Chart(exercise: Exercise, frame: Frame, is_revealed: Bool, children: vi
         class.faded={is_revealed and train.direction != incident.booked_train().direction}
         data-train={exercise.name(index)}
       >
-        <polyline class="booked" points={frame.outline(Path.of(train))}/>
+        <Stroke kind="booked" way={Path.of(train)} train={train} frame={frame}/>
         <TrainLabel name={labels.name(exercise, frame, index)} train={train} frame={frame}/>
       </g>
     }
@@ -85,10 +87,12 @@ view LateLine(incident: Incident, frame: Frame, is_whole: Bool) {
   moves_off = stop.leave + incident.minutes
   line = Path.of(late).between(0, if is_whole { late.last_call().arrive } else { moves_off })
   (from, to, y) = (frame.column(stop.leave), frame.column(moves_off), frame.row(stop.station))
+  is_double = late.track_at(stop.station).line == :fast
 
   <g class="late-line">
-    <polyline points={frame.outline(line)}/>
-    <line class="flat" x1={from} x2={to} y1={y} y2={y}/>
+    <Stroke way={line} train={late} frame={frame}/>
+    <line class="flat" class.double={is_double} x1={from} x2={to} y1={y} y2={y}/>
+    if is_double { <line class="core" x1={from} x2={to} y1={y} y2={y}/> }
   </g>
 }
 
@@ -102,7 +106,9 @@ fn description(exercise: Exercise) -> Text {
   for index, train in exercise.incident.timetable.trains {
     start = train.first_call()
     text += " {exercise.name(index)}, {train.service.title}, {train.direction.title}, leaves {start.station.title}"
-    text += " at {exercise.clock(start.leave)}."
+    text += " at {exercise.clock(start.leave)}"
+    if exercise.incident.timetable.has_four_tracks() { text += ", {wording.tracks(train)}" }
+    text += "."
   }
 
   text

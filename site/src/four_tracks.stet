@@ -4,8 +4,8 @@ import ./incident { Conflict, Incident, holds_up }
 import ./railway { Call, Direction, Route, Service, Train }
 import ./timetable { Timetable }
 
-// Trains are named where they start, and two names need this many minutes on a phone.
-const between_starts = 3
+// Trains are named where they start, and this many minutes keep two names well apart on a phone.
+const between_starts = 4
 
 // Books these many trains going each way. Usually one of the late train's way crosses over.
 pub fn book(

@@ -44,9 +44,11 @@ fn delay_x(incident: Incident, frame: Frame) -> F64 {
   if start.arrive > stop.leave { min(middle, name_x - room) } else { max(middle, name_x + room) }
 }
 
-// How late a held train is, beside the end of the line that it really runs.
+// How late a held train is, beside the end of the line that it really runs. Trains on parallel
+// tracks may end together, so the fast track's labels have a row of their own.
 pub fn lateness(actual: Train, minutes: Int, frame: Frame) -> Label {
   end = actual.last_call()
-  y = frame.row(end.station) - 10.0 * path.heading(actual.direction)
+  rise = if actual.route.last == :slow { 10.0 } else { 26.0 }
+  y = frame.row(end.station) - rise * path.heading(actual.direction)
   label("+{minutes}", frame, frame.column(end.arrive) + 9.0, y)
 }

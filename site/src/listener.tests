@@ -21,14 +21,25 @@ fn between(text: Str, before: Str, after: Str) -> Text {
 fn whole(text: Str) -> Int { text.to_int() else panic("{text} isn't a number.") }
 
 // Works out every train's times from sentences such as "F1, Fast, Down, leaves Dadar at 12:02".
+// That may go on, "on the Down fast track, and crosses over to the slow at Bandra".
 fn booked_visits(tab: BrowserTab) -> List<Visit> {
   var visits = List<Visit>()
   for sentence in tab.name_of(css(".chart")).split_text(". ") {
-    [train, service, track, start] = sentence.split_text(", ") else continue
-    line = if track == "Down" { going_down } else { going_down.reversed() }
+    [train, service, direction, start, ..] = sentence.split_text(", ") else continue
+    line = if direction == "Down" { going_down } else { going_down.reversed() }
     origin = line.find(between(start, "leaves ", " at ")) else panic("It starts off the line.")
     var minute = whole(start.last_bytes(2))
+    var track = if sentence.contains(" track") {
+      between(sentence, "on the ", " track")
+    } else {
+      "{direction}"
+    }
+
     for at in origin..line.size {
+      if sentence.contains("crosses") and sentence.ends_with(line[at]) {
+        track = "{direction} {between(sentence, "over to the ", " at ")}"
+      }
+
       halts = origin < at < line.size - 1 and (service == "Stopping" or line[at] == "Bandra")
       leave = minute + if halts { 1 } else { 0 }
       visits.push(Visit { train, track, station: line[at], arrive: minute, leave })
@@ -62,7 +73,7 @@ fn held_visits(tab: BrowserTab) -> List<Visit> {
 
 test "whoever follows the page's own words is marked right, at every level of every skill" {
   set_time_limit(120s)
-  (tab, trap) = (open_tab("/"), Misreading.all[each(0..3)])
+  (tab, trap) = (open_tab("/"), Misreading.all[each(0..4)])
   for crowding in Crowding.all {
     for seed in 0..5 {
       put_on_desk(tab, Recipe { trap, crowding, seed })

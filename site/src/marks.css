@@ -19,10 +19,11 @@ polyline { fill: none; stroke-linecap: round; stroke-linejoin: round; }
 
 .knock-on.fast { color: var(--fast); }
 .knock-on.stopping { color: var(--stopping); }
-.knock-on polyline { opacity: 0.8; stroke: currentColor; stroke-dasharray: 5 4; stroke-width: 1.6; }
+.knock-on { --single: 1.6px; --rail: 1.2px; --dashes: 5 4; }
+.knock-on :global(.stroke) { opacity: 0.8; }
 .knock-on text { fill: currentColor; paint-order: stroke; stroke: var(--paper); stroke-width: 3; }
 
-.imagined { stroke: var(--yours); stroke-dasharray: 7 5; stroke-width: 2.6; }
+.rolling { --single: 2.6px; --rail: 2px; --dashes: 7 5; color: var(--yours); }
 
 .cursor { pointer-events: none; }
 .cursor line { opacity: 0.55; stroke: var(--primary-text); stroke-width: 1.5; }

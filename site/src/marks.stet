@@ -6,6 +6,7 @@ import ./path { Path }
 import ./picking { Pick }
 import ./running
 import ./scene { Scene }
+import ./strokes { Stroke }
 import ./tags { Tag }
 import ./verdict { Answer }
 
@@ -34,7 +35,7 @@ pub view Truth(exercise: Exercise, frame: Frame, wrong: Answer?) {
     train = actual[touched.train]
     lateness = labels.lateness(train, touched.minutes, frame)
     <g class="knock-on {train.service.name}">
-      <polyline points={frame.outline(Path.of(train))}/>
+      <Stroke way={Path.of(train)} train={train} frame={frame}/>
       <text x={lateness.area.x} y={lateness.area.y}>{lateness.text}</text>
     </g>
   }
@@ -69,7 +70,7 @@ pub view Imagined(yours: Scene, frame: Frame, exercise: Exercise) {
   late = yours.movers[yours.late].actual
   line = Path.unbroken(late).between(exercise.incident.booked_stop().leave, frame.span)
 
-  <polyline class="imagined" points={frame.outline(line)}/>
+  <g class="rolling"><Stroke kind="imagined" way={line} train={late} frame={frame}/></g>
 }
 
 view Pin(tag: Tag) {

@@ -30,8 +30,16 @@ view Guide(on.close) {
         " Time runs to the right, a minute to each fine rule, and the stations run down the side. The steeper the line, the faster the train."
       </li>
       <li>
-        <strong>"There are two tracks."</strong>
+        <strong>"Most charts have two tracks."</strong>
         " Lines that fall are on the Down track, and lines that rise are on the Up. Fast and stopping trains share their track, and can't overtake."
+      </li>
+      <li>
+        <strong>"Some have a slow and a fast track each way."</strong>
+        " A line is single on a slow track and double on a fast one, whatever its color. Trains on parallel tracks overtake freely. On the strips, the fast tracks are outermost."
+      </li>
+      <li>
+        <strong>"A line that changes at Bandra"</strong>
+        " is a fast train crossing over. It's on its new track from Bandra on, and keeps its booked turn there. If it's held for Bandra, it waits at its old track's signal, and the next train on that track may have to wait behind it."
       </li>
       <li>
         <strong>"The gap is counted at stations,"</strong>
@@ -39,7 +47,7 @@ view Guide(on.close) {
       </li>
       <li>
         <strong>"One train is delayed,"</strong>
-        " and makes up no time. Name the first train that's due at a station inside the gap behind it, and that station. If two tie, either is right. Sometimes nobody is held."
+        " and makes up no time. Name the first train that's due at a station inside the gap behind it, on its track there, and that station. If two tie, either is right. Sometimes nobody is held."
       </li>
       <li>
         <strong>"A held train holds up others."</strong>

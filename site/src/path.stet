@@ -1,10 +1,13 @@
 // A train's way through time and along the line. The chart draws it, and the strips follow it.
-import ./railway { Station, Direction, Train }
+import ./railway { Direction, Line, Station, Train }
 
 // `place` counts stations from Dadar, so 2.5 is halfway between Mahim and Bandra.
 pub data Point { minute: F64, place: F64 }
 
 pub data Path { points: List<Point> }
+
+// A part of a path that's all on the slow track, or all on the fast.
+pub data Stretch { line: Line, path: Path }
 
 pub fn place_of(station: Station) -> F64 { F64(Int(station)) }
 
@@ -38,6 +41,19 @@ pub fn Path.of(train: Train) -> Path {
 // The part that's run between these minutes, which have to be at corners of the path.
 pub fn Path.between(self, from: Int, to: Int) -> Path {
   Path { points: @points.filter(point => F64(from) <= point.minute <= F64(to)) }
+}
+
+// If the train crosses over, its path is parted where it reaches Bandra.
+pub fn Path.stretches(self, train: Train) -> List<Stretch> {
+  route = train.route
+  if not route.crosses() { return [Stretch { line: route.first, path: self }] }
+
+  reaches = (train.call_at(:bandra) else panic("Every train calls at Bandra.")).arrive
+  before = Path { points: @points.filter(point => point.minute <= F64(reaches)) }
+  after = Path { points: @points.filter(point => point.minute >= F64(reaches)) }
+  [Stretch { line: route.first, path: before }, Stretch { line: route.last, path: after }].filter(
+    stretch => stretch.path.points.size > 1
+  )
 }
 
 pub fn Path.later_by(self, minutes: Int) -> Path {

@@ -19,3 +19,13 @@ test "a train moves along a slope, and stands still along a flat" {
   expect [9.0, 11.0, 12.0, 12.5, 13.5, 31.0].map(minute => path.place_at(minute))
     == [none, some(0.5), some(1.0), some(1.0), some(1.25), none]
 }
+
+test "a crossing train's path is parted where it reaches Bandra, after any wait outside" {
+  held = running.actual_trains(samples.crossing_in_behind(9))[2]
+  parts = Path.of(held).between(18, 23).stretches(held)
+  expect parts.map(part => (part.line, corners(part.path))) == [
+    (Line.fast, [(18.0, 2.0), (18.5, 2.5), (21.5, 2.5), (22.0, 3.0)]),
+    (Line.slow, [(22.0, 3.0), (23.0, 3.0)]),
+  ]
+  expect Path.of(held).between(0, 22).stretches(held).map(part => part.line) == [:fast]
+}

@@ -3,6 +3,7 @@ import icons { Icon }
 import ./drill
 import ./exercise { Exercise }
 import ./railway { Station }
+import ./wording
 
 pub view Question(exercise: Exercise, is_trap_named: Bool) {
   incident = exercise.incident
@@ -20,6 +21,11 @@ pub view Question(exercise: Exercise, is_trap_named: Bool) {
       <p class="situation">
         "{exercise.late_name()} is kept at {stop.station.title} for {incident.minutes} extra minutes, "
         "until {exercise.clock(stop.leave + incident.minutes)}. "
+        if incident.timetable.has_four_tracks() {
+          late = incident.booked_train()
+          "It's {wording.tracks(late)}"
+          if late.route.crosses() { ". " } else { ", and doesn't cross over. " }
+        }
         <strong>"The gap is {gap} minutes:"</strong>
         " no train may reach a station sooner than that after the one ahead on its track has left."
         if not exercise.draws_late_line() { " On this chart, you carry its line on yourself." }

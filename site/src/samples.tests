@@ -1,6 +1,6 @@
 // Incidents that are small enough to work out by hand, for other tests to share.
 import ./exercise { Exercise }
-import ./generator { Recipe }
+import ./generator { Crowding, Recipe }
 import ./incident { Incident }
 import ./railway { Station, Track, Train }
 import ./replay { Replay }
@@ -14,6 +14,16 @@ pub const up_slow = Track { direction: :up, line: :slow }
 
 pub fn exercise_of(incident: Incident) -> Exercise {
   Exercise { recipe: Recipe { trap: :flat, crowding: :dawn, seed: 0 }, incident, span: 40 }
+}
+
+// The first Parallel tracks chart of this level that suits.
+pub fn chart_where(crowding: Crowding, suits: fn(Exercise) -> Bool) -> Exercise {
+  for seed in 0..400 {
+    exercise = Exercise(Recipe { trap: :parallel, crowding, seed })
+    if suits(exercise) { return exercise }
+  }
+
+  panic("No chart suits.")
 }
 
 pub fn all_answers(incident: Incident) -> List<Answer> {

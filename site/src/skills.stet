@@ -8,7 +8,7 @@ table lesson(skill: Misreading) -> Str {
   :flat     => "A flat line is a train standing still. However long the line, the train has gone nowhere."
   :opposite => "Lines that slope opposite ways are on different tracks. They cross freely, and nobody waits."
   :spacing  => "Lines needn't meet to conflict. Count the minutes between them at every station."
-  :parallel => "A double line is on the fast track, and a single one on the slow. They pass freely, unless one crosses over."
+  :parallel => "A double line is on the fast track, and a single one on the slow. Trains conflict only where they share a track."
 }
 
 pub view Skills(standing: Progress) {

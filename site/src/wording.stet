@@ -2,7 +2,7 @@
 import ./exercise { Exercise }
 import ./forecast { Forecast }
 import ./progress { Progress }
-import ./railway { Station }
+import ./railway { Station, Train }
 import ./running
 import ./verdict { Answer, Misreading, Verdict }
 
@@ -23,6 +23,16 @@ pub fn minutes(count: Int) -> Text { count.with_noun("minute", "minutes") }
 pub fn answer_text(exercise: Exercise, answer: Answer) -> Text {
   :held(train, station) = answer else return "Nobody is held"
   "{exercise.name(train)} at {station.title}"
+}
+
+// Which of the four tracks a train is booked on.
+pub fn tracks(train: Train) -> Text {
+  first = "on the {train.track_at(train.first_call().station).title()} track"
+  if train.route.crosses() {
+    "{first}, and crosses over to the {train.route.last.name} at Bandra"
+  } else {
+    first
+  }
 }
 
 // Why the answer is wrong, or none if it's right.
