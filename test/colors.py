@@ -136,7 +136,7 @@ def check_signals(tab):
 def check_double_lines(tab, address):
     """This chart has the late train on the fast track, and others too."""
     session = {"progress": {"parallel": 3},
-               "recipe": {"trap": "parallel", "crowding": "crush", "seed": 110}}
+               "recipe": {"trap": "parallel", "crowding": "crush", "seed": 4}}
     tab.run(f"localStorage.setItem('session', {json.dumps(json.dumps(session))})")
     for width in [390, 1280]:
         tab.call("Emulation.setDeviceMetricsOverride", width=width, height=1000,

@@ -251,7 +251,8 @@ test "no label covers another, and the delay's stays by its flat, at any size of
     .filled_by(400, seed => Recipe { trap: :spacing, crowding: :crush, seed })
     .filter(has_crowded_names)
   expect crowded.size >= 3
-  for recipe in tight + crowded + busy[..6] {
+  parallel = List.filled_by(4, seed => Recipe { trap: :parallel, crowding: :crush, seed })
+  for recipe in tight + crowded + busy[..6] + parallel {
     put_on_desk(tab, recipe)
     expect clashes(tab) == []
     (from, to) =

@@ -51,6 +51,13 @@ pub fn Axes.red_signals(self, strip: Str) -> List<(Direction, Station)> {
   red
 }
 
+// A train's distance from the platforms, to the left for Up, and the chart's row that it's beside.
+pub fn Axes.position(self, strip: Str, train: Str) -> (F64, F64) {
+  shift = @tab.attribute(css("figure.{strip} [data-train={train}]"), "transform") else ""
+  (x, y) = shift.trim_prefix("translate(").trim_suffix(")").cut(' ')
+  (x.to_float() else panic("It has no x."), @at(0.0, y?.to_float() else panic("It has no y.")).1)
+}
+
 // Where a circle or a text is.
 pub fn Axes.center(self, selector: Str) -> (F64, F64) {
   @at(number(@tab, css(selector), "cx"), number(@tab, css(selector), "cy"))

@@ -19,11 +19,11 @@ pub fn book(
 
   crossing = if rng.chance(0.8) { rng.below(sharing) } else { -1 }
   for index in 0..sharing {
-    book_train(edit rng, edit timetable, late_direction, 8, index == crossing)
+    book_train(edit rng, edit timetable, late_direction, 12, index == crossing)
   }
 
   for _ in 0..opposing {
-    book_train(edit rng, edit timetable, late_direction.opposite(), 12, false)
+    book_train(edit rng, edit timetable, late_direction.opposite(), 18, false)
   }
 }
 
@@ -46,7 +46,9 @@ fn book_train(
 
   var start = 1
   while not timetable.has_room_for(Train(direction, service, start, route: route)) { start += 1 }
-  start += rng.between(0, most_slack)
+
+  // Half of them follow closely, or a train would seldom have to wait behind a crossing one.
+  if rng.chance(0.5) { start += rng.between(0, most_slack) }
   while starts_near(timetable.trains, direction, start) { start += 1 }
   if not timetable.add(Train(direction, service, start, route: route)) {
     panic("A later start only widens the gap.")

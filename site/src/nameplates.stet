@@ -114,7 +114,8 @@ fn spread(
         * if frame.has_four_tracks { four_track_margin - body.x.abs() } else { 12.0 }
       slid = if plates.is_empty() { head_start * way } else { 0.0 }
       beside = Nameplate { train, body, anchor, x, y: 0.0, slid }
-      beside.inside(width).slid_clear(way, taken)
+      placed = if frame.has_four_tracks { beside.off_the_ends(frame) } else { beside }
+      placed.inside(width).slid_clear(way, taken)
     }
 
     taken.extend(plate.areas())
@@ -147,6 +148,19 @@ fn Nameplate.inside(self, width: F64) -> Nameplate {
   }
 
   Nameplate { ..self, x: @x - overhang * side_of(@train) }
+}
+
+// Draws it in from the top or the bottom, where its train is just coming or going.
+fn Nameplate.off_the_ends(self, frame: Frame) -> Nameplate {
+  var shift = 0.0
+  for area in @areas() {
+    if area.top() < 1.0 { shift = max(shift, 1.0 - area.top()) }
+    if area.bottom() > frame.height() - 1.0 {
+      shift = min(shift, frame.height() - 1.0 - area.bottom())
+    }
+  }
+
+  Nameplate { ..self, y: @y + shift }
 }
 
 fn Nameplate.slid_clear(take self, way: F64, taken: [Area]) -> Nameplate {

@@ -12,6 +12,7 @@ fn expect_readable(trains: [Sighting], frame: Frame) {
     for area in plate.areas() {
       expect area.is_clear_of(others)
       expect max(-area.left(), area.right()) < frame.strip_width() / 2.0 + 0.01
+      if frame.has_four_tracks { expect 0.0 <= area.top() and area.bottom() <= frame.height() }
     }
   }
 }

@@ -55,7 +55,13 @@ fn expect_safe_running(exercise: Exercise) {
       ahead = train.place + path.heading(train.direction) / 4.0
       if Station.all.first_where(station => path.place_of(station) == ahead) is some(station)
           and train.siding_offset == 0.0 {
-        expect not scene.is_red(scene.movers[train.train].track_at(station), station, minute)
+        // A crossing train leaves the track that its signal guards, and goes by the crossover's
+        // light.
+        if 0.0 < train.fast_offset < 1.0 {
+          expect scene.crossing(minute)?.name == train.name
+        } else {
+          expect not scene.is_red(train.lane, station, minute)
+        }
       }
     }
   }
@@ -63,6 +69,10 @@ fn expect_safe_running(exercise: Exercise) {
 
 test "in truth no train is ever too close, runs a red signal or overlaps another" (recipe: Recipe) {
   expect_safe_running(Exercise(recipe))
+}
+
+test "nor where one crosses in front of a train that's held for it" {
+  expect_safe_running(Exercise(Recipe { trap: :parallel, crowding: :evening, seed: 23 }))
 }
 
 type Delay = Size where 2 <= it <= 9

@@ -1,9 +1,10 @@
 import json
 import test_tabs { BrowserTab, css, open_tab }
+import ./four_tracks
 import ./generator { Recipe }
 import ./progress { Progress }
 import ./session { Saved }
-import ./trainee { answer, answer_nobody, answer_rightly, headline, move_on, open_chart }
+import ./trainee { answer, answer_nobody, answer_rightly, headline, move_on, on_desk, open_chart }
 
 with test_tabs
 
@@ -76,14 +77,61 @@ test "twelve right answers pass the drill, and the last four charts leave the la
   tab = open_tab("/")
   for trains in [5, 5, 5, 5, 8, 8, 8, 8, 11, 11, 11, 11] {
     expect tab.count(css(".chart .train")) == trains and tab.count(css(".passed")) == 0
-    before = tab.attribute(css(".late-line polyline"), "points")
+    before = tab.attribute(css(".late-line polyline:last-child"), "points")
     answer_rightly(tab)
-    expect (tab.attribute(css(".late-line polyline"), "points") != before) == (trains == 11)
+    expect (tab.attribute(css(".late-line polyline:last-child"), "points") != before)
+      == (trains == 11)
     move_on(tab)
   }
 
   expect tab.has_text(css(".passed"), "all four skills, with 12 of 12 charts right")
   expect tab.texts(css(".skills .level")) == ["Mastered", "Mastered", "Mastered", "Mastered"]
+}
+
+// The page saved this when it had three skills, after a misreading and then ten right answers.
+const three_skills: Str = embed "three_skills.json"
+
+fn open_with_three_skills() -> BrowserTab {
+  tab = open_tab("/")
+  tab.store(:local, "session", three_skills, is_heard: false)
+  tab.reload()
+  tab
+}
+
+test "progress from before the fourth skill opens with that at midday, and its rows still replay" {
+  set_time_limit(120s)
+  tab = open_with_three_skills()
+  expect tab.count(css(".alert, .passed")) == 0 and headline(tab) == "Read correctly"
+  expect tab.texts(css(".skills .level"))
+    == ["Mastered", "Mastered", "Mastered", "Midday, 5 trains"]
+  for number in 1..=11 {
+    tab.click("Replay chart {number}")
+    expect tab.is_visible("Replaying chart {number}")
+    expect headline(tab) == if number == 1 { "Spacing forgotten" } else { "Read correctly" }
+  }
+}
+
+test "from there, passing takes right answers on parallel tracks at 5, 8 and 11 trains" {
+  set_time_limit(120s)
+  tab = open_with_three_skills()
+  for trains in [5, 8, 11] {
+    move_on(tab)
+    expect tab.count(css(".chart .train")) == trains and tab.count(css(".passed")) == 0
+    expect tab.count(css("figure line.rail")) == 4
+    answer_rightly(tab)
+  }
+
+  expect tab.is_visible("Parallel tracks: mastered") and tab.count(css(".passed")) == 1
+}
+
+test "naming the decoy at 8 trains thins Parallel tracks, and no other skill" {
+  tab = open_chart(Recipe { trap: :parallel, crowding: :evening, seed: 0 })
+  exercise = on_desk(tab)
+  decoy = four_tracks.decoys(exercise.incident)[0]
+  answer(tab, exercise.name(decoy.train), decoy.station.title)
+  expect tab.is_visible("Parallel tracks next, with 5 trains") and lit_lamps(tab) == [2, 2, 2, 1]
+  move_on(tab)
+  expect tab.texts(css(".practising")) == ["Practising: Parallel tracks"]
 }
 
 test "the guide opens and closes, and leaves the answer as it was" {

@@ -13,9 +13,6 @@ pub view Strip(shown: Scene, minute: F64, frame: Frame, is_wide: Bool, label: St
 
   <svg viewBox="{-@width / 2.0} 0 {@width} {frame.height()}" role="img" aria-label={label}>
     <Platforms frame={frame} width={@width} plates={@plates}/>
-    if shown.has_four_tracks {
-      <Crossovers shown={shown} minute={minute} frame={frame}/>
-    }
     for lane in shown.tracks() key lane {
       <Rails shown={shown} frame={frame} lane={lane}/>
       for station in Station.all {
@@ -26,6 +23,9 @@ pub view Strip(shown: Scene, minute: F64, frame: Frame, is_wide: Bool, label: St
           is_red={shown.is_red(lane, station, minute)}
         />
       }
+    }
+    if shown.has_four_tracks {
+      <Crossovers shown={shown} minute={minute} frame={frame}/>
     }
     for hold in shown.holds key hold.train {
       if minute >= hold.minute {
@@ -44,6 +44,8 @@ pub view Strip(shown: Scene, minute: F64, frame: Frame, is_wide: Bool, label: St
 }
 
 view Platforms(frame: Frame, width: F64, plates: [Nameplate]) {
+  margin = if frame.has_four_tracks and width == frame.strip_width() { 3.0 } else { 8.0 }
+
   for station in Station.all {
     y = frame.row(station)
     <line class="level" x1={-width / 2.0} x2={width / 2.0} y1={y} y2={y}/>
@@ -59,7 +61,7 @@ view Platforms(frame: Frame, width: F64, plates: [Nameplate]) {
       }
     }
     if frame.is_narrow or width > frame.strip_width() {
-      <StationName station={station} frame={frame} x={8.0 - width / 2.0} plates={plates}/>
+      <StationName station={station} frame={frame} x={margin - width / 2.0} plates={plates}/>
     }
   }
 }

@@ -7,7 +7,7 @@
 //     S4                                               11, from the siding
 //     S6        6        8-9         11-12      14-15  17-18
 import test_tabs { BrowserTab, css, wait }
-import ./drawing { Axes, axes_of, classes, number }
+import ./drawing { axes_of, classes, number }
 import ./generator { Recipe }
 import ./trainee { answer, open_chart }
 
@@ -15,16 +15,6 @@ with test_tabs
 
 fn open() -> BrowserTab {
   open_chart(Recipe { trap: :opposite, crowding: :evening, seed: 2 }, width: each(1280, 390))
-}
-
-// A train's distance from the platforms, to the left for Up, and the chart's row that it's beside.
-fn position(axes: Axes, strip: Str, train: Str) -> (F64, F64) {
-  shift = axes.tab.attribute(css("figure.{strip} [data-train={train}]"), "transform") else ""
-  (x, y) = shift.trim_prefix("translate(").trim_suffix(")").cut(' ')
-  (
-    x.to_float() else panic("It has no x."),
-    axes.at(0.0, y?.to_float() else panic("It has no y.")).1,
-  )
 }
 
 test "each train is on its own track, level with its line, in its own color, facing its way" {
@@ -41,7 +31,7 @@ test "each train is on its own track, level with its line, in its own color, fac
     ("S5", (15.0, 0.5), "stopping running", 1),
   ] {
     unit = "figure.truth [data-train={train}]"
-    expect position(axes, "truth", train) == place
+    expect axes.position("truth", train) == place
     expect classes(tab, unit, ["fast", "stopping", "late", "running", "held"]).join(" ") == looks
     expect tab.attribute(css("{unit} > g[transform]"), "transform") == "scale(1 {facing})"
   }
@@ -111,6 +101,6 @@ test "a train that's marked as held at a signal has a red one in front of it, un
   }
 
   tab.type("Time", "12")
-  expect position(axes, "truth", "S6") == (-15.0, 5.0)
+  expect axes.position("truth", "S6") == (-15.0, 5.0)
   expect tab.count(css("figure.truth [data-train=S6] .state")) == 0
 }

@@ -1,4 +1,4 @@
-import ./generator { Recipe }
+import ./generator { Crowding, Recipe }
 import ./samples { all_answers }
 import ./verdict
 
@@ -24,4 +24,15 @@ test "whatever the answer, each tag finds room on the chart, clear of the labels
     call = incident.timetable.trains[train].call_at(station) else panic("It can be answered.")
     expect_clear(exercise, frame, [for_call(exercise, frame, train, call)])
   }
+}
+
+test "the labels of how late trains end keep apart, though parallel ones end together" (
+  crowding: Crowding,
+  seed: Int,
+) {
+  exercise = Exercise(Recipe { trap: :parallel, crowding, seed })
+  (actual, frame) = (running.actual_trains(exercise.incident), Frame.of(exercise, true))
+  ends = running.knock_ons(exercise.incident)
+    .map(it => labels.lateness(actual[it.train], it.minutes, frame).area)
+  for nth, area in ends { expect area.is_clear_of(ends[..nth]) }
 }

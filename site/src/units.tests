@@ -1,6 +1,7 @@
 // Measures the labels of the strips' trains, as Chromium draws them.
 import test_tabs { BrowserTab, css }
 import ./exercise { Exercise }
+import ./four_tracks
 import ./generator { Recipe }
 import ./running
 import ./samples
@@ -80,5 +81,33 @@ test "no label is covered wherever the replay stops, in queues and by the siding
     last = running.knock_ons(exercise.incident).last()?.train else panic("A flat holds somebody.")
     answer(tab, exercise.name(last), "Bandra")
     expect_readable(tab, exercise, Answer.held(last, :bandra))
+  }
+}
+
+test "on four tracks too, with the crossing train held, and whichever misreading is replayed" {
+  set_time_limit(120s)
+  exercise = samples.chart_where(:crush, it => {
+    (trains, touched) = (it.incident.timetable.trains, running.knock_ons(it.incident))
+    touched.size >= 2
+      and it.incident.first_conflicts().any(first => trains[first.train].route.crosses())
+  })
+
+  tab = open_chart(exercise.recipe, width: each(360, 390, 800, 1280))
+  tab.set_reduced_motion(true)
+  expect_readable(tab, exercise, none)
+  (first, decoy) =
+    (exercise.incident.first_conflicts()[0], four_tracks.decoys(exercise.incident)[0])
+  for (train, station) in [
+    (first.train, first.station),
+    (decoy.train, decoy.station),
+    (10, :bandra),
+  ] {
+    put_on_desk(tab, exercise.recipe)
+    answer(tab, exercise.name(train), station.title)
+    expect_readable(tab, exercise, Answer.held(train, station))
+    for strip in ["yours", "truth"] {
+      expect tab.count(css("figure.{strip} line.rail")) == 4
+      expect tab.count(css("figure.{strip} .signal")) == 32
+    }
   }
 }
