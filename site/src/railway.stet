@@ -63,6 +63,13 @@ pub fn Route.track_at(self, direction: Direction, station: Station) -> Track {
 
 // The track whose signal a train waits at, if it's held outside this station.
 pub fn Route.signal_for(self, direction: Direction, station: Station) -> Track {
+  // It's the one that it was on at the station before.
+  claim every before: Station {
+    if Int(station) - Int(before) == (if direction == :down { 1 } else { -1 }) {
+      result == @track_at(direction, before)
+    }
+  }
+
   if station == :bandra { Track { direction, line: @first } } else { @track_at(direction, station) }
 }
 

@@ -1,5 +1,5 @@
 // How the trains really run after a delay, as each one waits for those ahead of it.
-import ./incident { Incident, holds_up, is_delayed }
+import ./incident { Conflict, Incident, holds_up, is_delayed, is_real }
 import ./railway { Call, Station, Track, Train, misses_no_station, runs_freely }
 import ./timetable { Gap, keeps_gap }
 
@@ -45,11 +45,16 @@ spec fn one_arrives(trains: [Train], behind: Train, station: Station, minute: In
 }
 
 spec fn leaves_the_signal_to(ahead: Train, behind: Train) -> Bool {
+  leaves_the_signal_within(ahead, behind, 0)
+}
+
+// The train behind would wait no more than these minutes at a platform, for the signal to be free.
+spec fn leaves_the_signal_within(ahead: Train, behind: Train, minutes: Int) -> Bool {
   every stop in 1..behind.calls.size {
     every call in ahead.calls {
       if call.station == behind.calls[stop].station
           and share_the_way_in(ahead, behind, call.station) {
-        behind.calls[stop - 1].leave >= call.arrive
+        behind.calls[stop - 1].leave + minutes >= call.arrive
       }
     }
   }
@@ -182,10 +187,27 @@ pub fn knock_ons(incident: Incident) -> List<KnockOn> {
 
   var touched = List<KnockOn>()
   for index, train in actual_trains(incident) {
+    invariant every done in 0..index { booked[done].calls.size > 0 }
+    invariant every done in 0..index {
+      if done != incident.late
+          and lateness_at(booked[done], actual[done], booked[done].calls.size - 1) > 0 {
+        any knock_on in touched { knock_on.train == done }
+      }
+    }
+
     minutes = train.last_call().arrive - incident.timetable.trains[index].last_call().arrive
     if index != incident.late and minutes > 0 { touched.push(KnockOn { train: index, minutes }) }
   }
 
+  prove every conflict: Conflict {
+    if is_real(incident, conflict) {
+      any knock_on in touched { knock_on.train == conflict.train }
+    }
+  } by {
+    ends_late(incident, actual[incident.late], actual[conflict.train], conflict)
+  }
+
+  prove if holds_up_nobody(incident) { touched.is_empty() }
   touched
 }
 
