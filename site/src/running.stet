@@ -187,7 +187,6 @@ pub fn knock_ons(incident: Incident) -> List<KnockOn> {
 
   var touched = List<KnockOn>()
   for index, train in actual_trains(incident) {
-    invariant every done in 0..index { booked[done].calls.size > 0 }
     invariant every done in 0..index {
       if done != incident.late
           and lateness_at(booked[done], actual[done], booked[done].calls.size - 1) > 0 {
