@@ -111,6 +111,13 @@ test "the page fits a phone, where the replay comes before the chart" {
   expect tab.bounding_box(css("figure.yours")).y < tab.bounding_box(css(".chart")).y
 }
 
+test "on a tablet, the four skills' lamps leave room for the guide's button beside them" {
+  tab = open_tab("/")
+  tab.resize(820, 900)
+  (lamps, button) = (tab.bounding_box(css(".lamps")), tab.bounding_box(css(".masthead button")))
+  expect button.x >= lamps.x + lamps.width
+}
+
 test "on a wide screen, the strips are level with the chart" {
   tab = open_tab("/")
   answer_nobody(tab)

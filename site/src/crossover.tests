@@ -109,3 +109,10 @@ test "on a phone, a station's name gives way to a train's" {
   tab.type("Time", "16")
   expect tab.texts(css("figure.truth .station.giving-way")) == ["Mahim", "Vile Parle"]
 }
+
+test "on a wide screen, the wider strips are still level with the chart" {
+  tab = open_chart(Recipe { trap: :parallel, crowding: :crush, seed: 675 })
+  answer(tab, "F7", "Bandra")
+  (chart, strip) = (tab.bounding_box(css(".chart")), tab.bounding_box(css("figure.truth > svg")))
+  expect (chart.y - strip.y).abs() < 1.0 and (chart.height - strip.height).abs() < 1.0
+}

@@ -53,8 +53,12 @@ text { fill: var(--muted-foreground); font-size: 11px; text-anchor: middle; }
 
 .passed :global(svg) { flex: none; width: 1.6rem; height: 1.6rem; }
 
+@media (width < 1000px) {
+  .lamps { gap: 0.5rem; font-size: 0.75rem; }
+  .lamps i { width: 0.7rem; }
+}
+
 @media (width < 760px) {
   .cards { grid-template-columns: minmax(0, 1fr); }
-  .lamps { order: 1; justify-content: space-between; gap: 0.5rem; width: 100%; }
-  .lamps i { width: 0.85rem; }
+  .lamps { order: 1; justify-content: space-between; width: 100%; }
 }
