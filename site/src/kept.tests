@@ -34,9 +34,10 @@ fn fingerprint(trap: Misreading) -> Text {
   codec.hex(sha256.sha256(accounts.join("\n")))[..16]
 }
 
-// These were taken from the page as it was before it had four tracks.
+// The first three were taken from the page as it was before it had four tracks.
 test fingerprint {
   :flat     => "8549e52f5f3e5812"
   :opposite => "47404a8b9685200f"
   :spacing  => "b00b33e55a833f48"
+  :parallel => "b3e8ca120e970484"
 }
