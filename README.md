@@ -22,6 +22,12 @@ or choose a skill to practise. The old text is then kept under `session.unread`.
 It's written in Stet, whose pages are experimental. It has been tried only in Chromium. The stations
 are real, but the times, the even spacing and the layout of the tracks are a simplification.
 
+## A question for the owner
+
+A train that crosses over to pass the late one at Bandra goes by its old track's signal while that's
+red, since the rule keeps it red for the train at the platform. The page keeps that rule, and lights
+the crossover green for the crossing train. Should the signal itself clear instead?
+
 ## The rules
 
 The brief leaves most of these open, so they're this page's choices.
@@ -55,7 +61,8 @@ Charts of **Parallel tracks** have a slow and a fast track each way, and no sidi
 skills' charts have one track each way.
 
 - **Stopping trains keep to the slow track,** and a fast train may be booked on either. Each way,
-  trains start in different minutes, and are numbered in that order.
+  trains start at least 4 minutes apart, which leaves room for their names, and are numbered in that
+  order.
 - **At most one train crosses over.** It's a fast train, and is on its old track as far as the
   signal outside Bandra, and on its new one from Bandra on. If it's held for Bandra, it waits at its
   old track's signal, so the next train on that track may have to wait at the platform before.
@@ -67,6 +74,10 @@ skills' charts have one track each way.
   earlier minute than any first conflict.
 - **A line is double on a fast track,** and single on a slow one. Before the answer, no two sloping
   stretches lie on top of each other, and no train on another track shares a right answer's point.
+- **On the strips, the fast tracks are outermost.** The crossover is lit while a train is cleared
+  over it. Names and states stand outside all four tracks, with a line across to a train on a slow
+  one, and on a phone a station's name gives way to them. A head-on meeting hides only the trains
+  that use the same tracks as its two.
 
 A wrong answer is put down to a misreading only in these cases. That's a guess at what you were
 thinking, so any other wrong answer is explained, and leaves your levels alone.
@@ -86,14 +97,17 @@ ends.
 **The railway**
 
 - Every timetable has a gap of 3 or 4, and keeps it between trains on the same track, at every
-  station that both reach. A train is refused only if it would break that.
+  station that both reach. A train is refused only if it would break that. A crossing train counts
+  on its old track before Bandra, and on its new one from there.
 - The first conflicts that are found are real, none is earlier, and none that ties is left out. None
-  is on the other track, and a delay of no minutes causes none.
+  is with a train that's on another track at that station, and a delay of no minutes causes none.
 - After the delay, the times that the trains really keep still leave the gap at every station. The
   late train loses just the delay. No train is early or makes up time, and none waits a minute
-  longer than a train ahead on its own track demands.
-- No train is later than the delay itself. One that's ahead of the late train, or on the other
-  track, keeps its booked times.
+  longer than a train ahead demands, on its own track or at its own signal. A train's signal is that
+  of the track that it was on at the station before. Which trains queue for one signal is only
+  tested.
+- No train is later than the delay itself. One that's ahead of the late train, or going the other
+  way, keeps its booked times.
 - The trains that the delay is said to touch are exactly the others that are late anywhere, each
   with how late it ends. They include whoever is held first, and there are none if nobody is held.
   Your forecast is faulted for just those that you missed, and those that you named in vain.
@@ -104,7 +118,8 @@ ends.
 
 - An answer is marked right exactly when it names a first conflict, or says nobody when there are
   none. The train and station of any conflict can be given as an answer.
-- A wrong answer is put down to each misreading in just the cases in the table above.
+- A wrong answer is put down to each misreading in just the cases in the table above. Finding
+  whether a train on the parallel track loses time at that station is only tested.
 - Choosing a train, a station or another touched train leaves the other two choices as they were.
 - The verdict that's kept for the chart on the desk is the one that this chart gives to that answer.
   That holds for a session that's read from storage too, whatever was stored. A new answer is scored
@@ -126,7 +141,7 @@ ends.
 ## What's checked as the page runs
 
 - A chart is dealt only once it has passed the generator's own checks: that it sets its trap, is
-  fair and fits in the hour.
+  fair and fits in the hour. It's proved that a Parallel tracks chart that passes has a decoy.
 - A logbook entry is replayed only if its chart still gives the verdict that was saved. The
   logbook's rows, the score and the levels are read from storage on trust.
 
@@ -135,6 +150,13 @@ ends.
 - That the search for a chart ends, and that every chart has an answer that shows its misreading.
 - That the gap's band fits on the clock, and so does the line of a train that's taken to roll on.
 - The stations that a train calls at, its halts and its name.
+- On four tracks, that stopping trains keep to the slow one, that at most one train crosses, that no
+  slope hides another, and that a right answer has its point to itself.
+- The mix of answers on Parallel tracks, over 400 charts at each level. Nobody is held on 15% to
+  35%, at least a third turn on the crossing train, and the next train to start is right on 25% to
+  60% of those that hold somebody.
+- That the other skills' charts keep their trains, clocks and verdicts, on 300 of them, and that
+  progress which was saved with three skills still opens and replays.
 - That the first conflicts match a separate minute-by-minute model, on generated charts.
 - Which kind of slip a wrong answer is, when it's no misreading. Whether a train is said to be held
   there as a knock-on is tested against the truth's strip.
@@ -142,8 +164,8 @@ ends.
   level. This is tested after every event in every page test.
 - All that's drawn or written. The lines, labels and marks are read back by the chart's own axes, on
   six unlike charts, half of them on a phone. The question, the corrections, the band and the
-  signals are read back with a gap of 4 as well as 3. Sixty charts are answered from the page's
-  words alone.
+  signals are read back with a gap of 4 as well as 3. Single and double lines are read back for each
+  route over the four tracks. Eighty charts are answered from the page's words alone.
 - That on the chart, no train's name is covered by another or by the delay's label, and that no
   answer's tag covers either. That wherever the replay stops, no name or state on a strip is covered
   by another's or by a train. These are measured in Chromium on busy charts, at three widths. The
@@ -151,13 +173,16 @@ ends.
   estimate of the lettering. A much wider font than Arial could still make labels touch.
 - The replays of wrong answers, the strips, and which train a click means. Trains that meet head on
   are nose to nose, and on the truth's strip no two overlap, even in a queue past the first station.
+  That's tried at every quarter of a minute. In between, a train that's changing track can brush the
+  corner of one that's next to the crossover.
 - That no strip marks a train as held at a green signal. On generated charts, that's tried all
   through the truth, and in the last minute of each answer's replay.
 - The stored JSON, the notice when it can't be read, a second tab, full storage, and the layout on a
   phone.
 - That a line has the key's color for its service, and that a signal at danger looks red and a clear
-  one green. test/colors.py sees that in Chromium, on the first chart, in light and in dark. No
-  other color is tested.
+  one green. test/colors.py sees that in Chromium, on the first chart, in light and in dark. It
+  also sees that a double line has the paper's color down its middle, on a phone too. No other color
+  is tested.
 
 ## The code
 
@@ -166,11 +191,11 @@ It's all in site/src. The rules have no vars or views, and their lemmas are in s
 | | |
 |-|-|
 | The railway | railway, timetable, incident, running |
-| The drill | generator, exercise, draft, verdict, forecast, progress, session, wording |
+| The drill | generator, four_tracks, exercise, draft, verdict, forecast, progress, session, wording |
 | Motion and geometry | path, mover, scene, reading, replay, frame, picking |
 | Where words go | area, labels, tags, nameplates |
 | State | drill, playback |
-| Views | app, masthead, question, debrief, board, chart, marks, panels, strip, controls, skills, logbook |
+| Views | app, masthead, question, debrief, board, chart, strokes, marks, panels, strip, controls, skills, logbook |
 
 A chart is saved as the seed that makes it. So a change to the generator changes old charts, and the
 page then declines to replay an answer that no longer fits. If that answer is to the chart on the
