@@ -24,9 +24,9 @@ are real, but the times, the even spacing and the layout of the tracks are a sim
 
 ## A question for the owner
 
-A train that crosses over to pass the late one at Bandra goes by its old track's signal while that's
-red, since the rule keeps it red for the train at the platform. The page keeps that rule, and lights
-the crossover green for the crossing train. Should the signal itself clear instead?
+A link to a chart that you've already answered can still be at your level, as after a slip. Letting
+that count would let anyone climb by answering again after seeing the truth, which the drill has
+never allowed. So such a link is just for practice. Should it count after all?
 
 ## The rules
 
@@ -47,7 +47,8 @@ The brief leaves most of these open, so they're this page's choices.
   which trains end up late. That's marked, but doesn't move you up or down.
 - **A signal is red** from a train's arrival until a minute before the gap behind it ends, and for
   as long as a strip marks a train as held at it. One that's held in the siding or at a platform
-  isn't at a signal.
+  isn't at a signal. While the crossover is lit for a train, its old track's signal outside Bandra
+  is green, even with another train at the platform.
 - **The clock** is set by what's shown, so its length is no hint. Take each train's booked arrival
   at its last station, and add the delay if it's going the late train's way. The clock ends at the
   first five-minute mark after the latest of those, or at :55 if that's sooner.
@@ -78,6 +79,22 @@ skills' charts have one track each way.
   over it. Names and states stand outside all four tracks, with a line across to a train on a slow
   one, and on a phone a station's name gives way to them. A head-on meeting hides only the trains
   that use the same tracks as its two.
+
+Every chart has a **link**, which **Copy link** copies, or shows if the browser won't copy it.
+
+- **A link is the page's address,** ending in `#chart=` and a code. The code comes from the chart's
+  skill, level and seed alone, and doesn't spell out the skill.
+- **Opening one asks its chart's question,** with no "Practising" line and nothing chosen. That
+  never changes a level, the score or the logbook.
+- **At your level for its skill,** the chart takes the place of the one on the desk, and counts like
+  any other. A mastered skill's level is Crush hour.
+- **At another level, it's just for practice.** It's marked and replayed, and nothing is saved.
+  **Back to the drill** returns to your own chart as you left it.
+- **A chart counts once,** so one that's in your logbook is just for practice too. But reloading
+  the page after answering a linked chart on the desk shows its verdict, as for any other.
+- **A code that's cut short or can't be read** is owned up to, and leaves the drill as it was.
+- **The code leaves the address** when you go on to another chart, even in another tab, or to a
+  replay from the logbook.
 
 A wrong answer is put down to a misreading only in these cases. That's a guess at what you were
 thinking, so any other wrong answer is explained, and leaves your levels alone.
