@@ -11,7 +11,7 @@
 import test_tabs { BrowserTab, css }
 import ./drawing { axes_of, number }
 import ./generator { Recipe }
-import ./trainee { answer, headline, open_chart }
+import ./trainee { answer, answer_nobody, headline, open_chart }
 
 with test_tabs
 
@@ -80,6 +80,30 @@ test "the crossing train waits at its old track's red signal, and is then seen t
   expect (number(tab, set, "x1"), number(tab, set, "x2")) == (fast, slow)
   tab.type("Time", "23")
   expect axes_of(tab).position("truth", "F7") == (slow, 3.0)
+}
+
+// On this other chart, S1 stands at Bandra from 9 to 17, and F3 crosses from the slow track to
+// pass.
+test "the signal behind a standing train clears while the crossover is lit for one that passes it" {
+  tab = open_chart(Recipe { trap: :parallel, crowding: :crush, seed: 11 })
+  answer_nobody(tab)
+  [_, _, slow, _] = rails(tab, "truth") else panic("There should be four tracks.")
+  for (minute, is_lit) in [("10", false), ("11.5", true), ("12", false)] {
+    tab.type("Time", minute)
+    expect axes_of(tab).position("truth", "S1") == (slow, 3.0)
+    expect tab.count(css("figure.truth .crossover.set")) == if is_lit { 1 } else { 0 }
+    expect red_rows(tab, "truth", slow).has(3.0) == not is_lit
+  }
+}
+
+test "a train that's held on its own track still has a red signal" {
+  tab = open_chart(Recipe { trap: :parallel, crowding: :crush, seed: 18 })
+  answer(tab, "F8", "Bandra")
+  [up_fast, _, _, _] = rails(tab, "truth") else panic("There should be four tracks.")
+  tab.type("Time", "24")
+  expect axes_of(tab).position("truth", "F8") == (up_fast, 3.5)
+  expect tab.texts(css("figure.truth [data-train=F8] .state")) == ["held"]
+  expect red_rows(tab, "truth", up_fast).has(3.0)
 }
 
 test "the decoy is held on the late train's track in your reading, and passes it in truth" {

@@ -37,6 +37,10 @@ test "a train in the siding is held only once it's due out" {
   expect seen(scene, 7.0).has(("F3", 3.0, :running)) and seen(scene, 8.0).has(("F3", 3.0, :held))
 }
 
+fn old_track(mover: Mover) -> Track {
+  Track { direction: mover.actual.direction, line: mover.actual.route.first }
+}
+
 fn expect_safe_running(exercise: Exercise) {
   scene = truth(exercise)
   for tick in 0..exercise.span * 4 {
@@ -55,13 +59,11 @@ fn expect_safe_running(exercise: Exercise) {
       ahead = train.place + path.heading(train.direction) / 4.0
       if Station.all.first_where(station => path.place_of(station) == ahead) is some(station)
           and train.siding_offset == 0.0 {
-        // A crossing train leaves the track that its signal guards, and goes by the crossover's
-        // light.
-        if 0.0 < train.fast_offset < 1.0 {
-          expect scene.crossing(minute)?.name == train.name
-        } else {
-          expect not scene.is_red(train.lane, station, minute)
-        }
+        // A crossing train goes by the signal of the track that it's leaving.
+        is_crossing = 0.0 < train.fast_offset < 1.0
+        if is_crossing { expect scene.crossing(minute)?.name == train.name }
+        track = if is_crossing { old_track(scene.movers[train.train]) } else { train.lane }
+        expect not scene.is_red(track, station, minute)
       }
     }
   }
@@ -73,6 +75,10 @@ test "in truth no train is ever too close, runs a red signal or overlaps another
 
 test "nor where one crosses in front of a train that's held for it" {
   expect_safe_running(Exercise(Recipe { trap: :parallel, crowding: :evening, seed: 23 }))
+}
+
+test "nor where one crosses over to pass a train at the platform" {
+  expect_safe_running(Exercise(Recipe { trap: :parallel, crowding: :crush, seed: 11 }))
 }
 
 type Delay = Size where 2 <= it <= 9
@@ -118,9 +124,7 @@ fn stands_outside_bandra(mover: Mover, track: Track, minute: F64) -> Bool {
   (train, run) = (mover.actual, F64(mover.actual.service.section_minutes) / 2.0)
   stop = if train.direction == :down { 3 } else { 4 }
   (from, to) = (F64(train.calls[stop - 1].leave) + run, F64(train.calls[stop].arrive) - run)
-  track == Track { direction: train.direction, line: train.route.first }
-    and from < to
-    and from <= minute <= to
+  track == old_track(mover) and from < to and from <= minute <= to
 }
 
 test "a signal is red from each arrival until a minute before the gap ends, or a held train goes" (
@@ -148,7 +152,11 @@ test "a signal is red from each arrival until a minute before the gap ends, or a
         holds_another = scene.has_four_tracks
           and call.station == :bandra
           and scene.movers.any(mover => stands_outside_bandra(mover, track, minute))
-        expect scene.is_red(track, call.station, minute) == (is_red or holds_another)
+        lets_one_cross = call.station == :bandra
+          and scene.crossing(minute) is some(crossing)
+          and old_track(crossing) == track
+        expect scene.is_red(track, call.station, minute)
+          == ((is_red or holds_another) and not lets_one_cross)
       }
     }
   }
@@ -184,10 +192,20 @@ test "the crossover is set only as the train comes in over it, and never while i
   held = truth(samples.exercise_of(samples.crossing_in_behind(9)))
   expect [18.25, 20.0, 21.25, 21.75, 22.0].map(minute => held.crossing(minute) is not none)
     == [false, false, false, true, false]
+}
 
-  // The slow track's signal is red behind S1, and F3 leaves that track there.
+// S1 stands at Bandra from 9 to 15, and F3 runs in beside it from Mahim, between 10 and 11.
+test "the old track's signal clears for just as long as the crossover is lit" {
   passing = truth(samples.exercise_of(samples.crossing_to_pass(:bandra, 5)))
-  expect passing.is_red(down_slow, :bandra, 10.5) and passing.crossing(10.5)?.name == "F3"
+  for (minute, is_lit) in [
+    (9.99, false), (10.0, true), (10.5, true), (10.99, true), (11.0, false),
+  ] {
+    expect (passing.crossing(minute)?.name == "F3") == is_lit
+    expect passing.is_red(down_slow, :bandra, minute) == not is_lit
+  }
+
+  // The signals that F3 has passed stay red behind it.
+  expect passing.is_red(down_slow, :mahim, 10.5)
 }
 
 test "a train that passes the late one on the next track isn't too close to it" {

@@ -1,8 +1,8 @@
 // What the strips' signals show, beside what the strips say of the trains in front of them.
 import ./exercise { Exercise }
-import ./generator { Recipe }
+import ./generator { Crowding, Recipe }
 import ./path
-import ./railway { Station }
+import ./railway { Station, Track }
 import ./reading
 import ./samples { all_answers }
 import ./scene { Scene }
@@ -38,5 +38,20 @@ test "nor on the trainee's, as it runs up to any answer" (recipe: Recipe) {
     yours = reading.replay(exercise, answer, verdict.judge(exercise.incident, answer))
     ends = yours.ends else continue
     for moment in moments { expect_red_for_the_held(yours, ends - moment) }
+  }
+}
+
+test "on either strip, the signal before a lit crossover is green" (crowding: Crowding, seed: Int) {
+  exercise = Exercise(Recipe { trap: :parallel, crowding, seed })
+  for answer in all_answers(exercise.incident) {
+    shown = reading.replay(exercise, answer, verdict.judge(exercise.incident, answer))
+    crossing = shown.movers.first_where(mover => mover.route.crosses()) else continue
+    arrival = crossing.actual.call_at(:bandra) else panic("Every train calls at Bandra.")
+    for moment in moments {
+      minute = shown.clock(F64(arrival.arrive - 1) + moment)
+      if shown.crossing(minute) is none { continue }
+      old_track = Track { direction: crossing.side, line: crossing.route.first }
+      expect not shown.is_red(old_track, :bandra, minute)
+    }
   }
 }
