@@ -10,6 +10,7 @@ import ./picking { Pick, Spot }
 import ./playback
 import ./replay { Replay }
 import ./session { Attempt }
+import ./sharing { CopyLink }
 
 const narrow_screen = "(width < 760px)"
 
@@ -39,6 +40,7 @@ pub view Board(exercise: Exercise, attempt: Attempt?) {
         <h3>
           "{exercise.recipe.crowding.title}, {exercise.incident.timetable.trains.size} trains"
         </h3>
+        <CopyLink recipe={exercise.recipe}/>
         <Legend exercise={exercise} attempt={attempt}/>
       </header>
       if attempt is some(answered) {

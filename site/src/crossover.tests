@@ -96,7 +96,7 @@ test "the signal behind a standing train clears while the crossover is lit for o
   }
 }
 
-test "a train that's held on its own track still has a red signal" {
+test "a crossing train's old signal stays red while it's held there" {
   tab = open_chart(Recipe { trap: :parallel, crowding: :crush, seed: 18 })
   answer(tab, "F8", "Bandra")
   [up_fast, _, _, _] = rails(tab, "truth") else panic("There should be four tracks.")
