@@ -1,6 +1,7 @@
 import icons { Icon }
 import widgets/dialog
 import widgets/toasts
+import ./address
 import ./board { Board }
 import ./debrief { Debrief }
 import ./drill
@@ -35,6 +36,11 @@ view Page() {
 }
 
 view Desk() {
+  if address.is_bad_link {
+    <p class="alert warning" role="alert">
+      <Icon name={icons.triangle_alert}/>"That link doesn't name a chart"
+    </p>
+  }
   if drill.reviewed is some(attempt) {
     <Debrief exercise={drill.shown} attempt={attempt}>
       <p class="muted">"Replaying chart {attempt.number}"</p>

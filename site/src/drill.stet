@@ -1,13 +1,18 @@
 // The state of the drill, and the steps that change it.
 import storage
 import widgets/toasts
+import ./address
 import ./draft { Draft }
 import ./exercise { Exercise }
+import ./generator { Recipe }
 import ./railway { Station }
 import ./session { Attempt, Saved, Session }
 import ./verdict { Misreading }
 
-live saved = storage.slot("session", Saved {}, on.outside_change: @draft = Draft())
+// This stands in for as long as nothing that can be read is stored.
+var fresh = Saved {}
+
+live saved = storage.slot("session", @fresh, on.outside_change: follow_other_tab())
 
 // What's stored couldn't be read, and nothing has been answered or practised since. If storage is
 // full, the unreadable text outlasts that, but the slot then has a value of its own.
@@ -33,6 +38,34 @@ tested claim match @attempt {
     @shown.incident.timetable.trains.size == @current.progress.crowding(@shown.recipe.trap).trains
 }
 
+task follow_links {
+  loop {
+    if address.chart is some(chart) { open_link(chart) }
+    await Window.wait_for(["popstate"])
+  }
+}
+
+fn open_link(chart: Recipe) {
+  if not @current.would_count(chart) { return }
+  if @has_lost_progress {
+    // Saving would take away the notice before it had been seen.
+    var session = copy @current
+    session.take_up(chart)
+    @fresh = session.saved()
+  } else {
+    change_session((edit it) => it.take_up(chart))
+  }
+
+  @draft = Draft()
+  @reviewed = none
+  go_to_desk()
+}
+
+fn follow_other_tab() {
+  @draft = Draft()
+  if address.chart != @recipe { address.drop_code() }
+}
+
 pub fn choose_train(train: Size?) { @draft.choose_train(train) }
 
 pub fn choose_station(station: Station?) { @draft.choose_station(station) }
@@ -50,6 +83,7 @@ pub fn submit() {
   answer = @drafted_answer else return
   (answered, others) = (@recipe, @draft.touched_later())
   change_session((edit it) => it.record(answered, answer, others: others))
+  if address.chart != @recipe { address.drop_code() }
   go_to_desk()
   outlast_double_click()
 }
@@ -87,11 +121,13 @@ pub fn review(number: Size) {
   }
 
   @reviewed = entry
+  address.drop_code()
   go_to_desk()
 }
 
 pub fn end_review() {
   @reviewed = none
+  address.drop_code()
   go_to_desk()
 }
 

@@ -3,9 +3,6 @@
 import ./generator { Crowding, Recipe }
 import ./verdict { Misreading }
 
-// A link ends in "#chart=" and the code.
-pub const fragment_name = "chart"
-
 // A code is the seed and a tag of five digits. The tag stirs the skill and the level in with the
 // seed, so that it gives no hint, and so that a mistyped code doesn't name some other chart.
 pub fn code_of(recipe: Recipe) -> Text { "{recipe.seed}-{tag_of(recipe)}" }

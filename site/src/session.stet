@@ -179,6 +179,29 @@ pub fn Session.practise(edit self, skill: Misreading, seed: Size) {
   @deal(skill, seed, true)
 }
 
+pub fn Session.has_answered(self, chart: Recipe) -> Bool {
+  @attempt?.recipe == chart or @logbook.any(entry => entry.recipe == chart)
+}
+
+// Whether a chart from a link may go on the desk, where its answer moves the trainee up or down.
+pub fn Session.would_count(self, chart: Recipe) -> Bool {
+  chart.crowding == @progress.crowding(chart.trap) and not @has_answered(chart)
+}
+
+// Puts a chart from a link in place of the one on the desk, if it would count.
+pub fn Session.take_up(edit self, chart: Recipe) {
+  spec is_at_level = chart.crowding.trains == old @progress.crowding(chart.trap).trains
+  spec is_new = old @attempt?.recipe != chart
+    and every entry in old @logbook { entry.recipe != chart }
+  claim if is_at_level and is_new {
+    @recipe == chart and @attempt is none and not @is_trap_named
+  } else {
+    identical(self, old self)
+  }
+
+  if @would_count(chart) { @deal(chart.trap, chart.seed, false) }
+}
+
 fn Session.deal(edit self, trap: Misreading, seed: Size, is_trap_named: Bool) {
   @recipe = Recipe { trap, crowding: @progress.crowding(trap), seed }
   @is_trap_named = is_trap_named

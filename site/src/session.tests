@@ -1,3 +1,5 @@
+import ./generator { Crowding }
+
 fn newcomer() -> Session { Session.restore(Saved {}) }
 
 fn answer_rightly(edit session: Session) {
@@ -74,4 +76,35 @@ test "a session from the first version of the page is read, and is saved with ju
   session = Session.restore(json.decode<Saved>(text))
   expect session.attempt?.verdict == :misread(:spacing) and session.progress.spacing == 0
   expect json.encode(session.saved()) == text.replace(`"spacing":0`, `"spacing":0,"parallel":1`)
+}
+
+test "a linked chart takes the desk only at its own skill's level" {
+  before =
+    Session.restore(Saved { progress: Progress { flat: 0, parallel: 4 }, is_trap_named: true })
+  for (trap, level) in [
+    (Misreading.flat, Crowding.dawn),
+    (:spacing, :midday),
+    (:parallel, :crush),
+  ] {
+    for crowding in Crowding.all {
+      chart = Recipe { trap, crowding, seed: 7 }
+      var session = copy before
+      session.take_up(chart)
+      expect if crowding == level {
+        session.recipe == chart and not session.is_trap_named
+      } else {
+        session == before
+      }
+    }
+  }
+}
+
+// A slip leaves the chart at the trainee's level, and shows them the truth.
+test "a link gives no second try at a chart, on the desk or in the logbook" {
+  var session = newcomer()
+  session.record(first_recipe, :held(0, :mahim))
+  if each(false, true) { session.advance(7) }
+  before = copy session
+  session.take_up(first_recipe)
+  expect session == before and session.progress == Progress {}
 }

@@ -1,17 +1,16 @@
 // The button that copies a chart's link.
 import browser
 import icons { Icon }
-import router
 import widgets/toasts
+import ./address
 import ./generator { Recipe }
-import ./link
 
 pub view CopyLink(recipe: Recipe) {
   var is_refused = false
-  live address = "{@origin}{router.url.cut('#').0}#{link.fragment_name}={link.code_of(recipe)}"
+  live link = address.link_to(recipe)
 
   fn copy_link() {
-    @is_refused = not await Clipboard.write(@address)
+    @is_refused = not await Clipboard.write(@link)
     if not @is_refused { toasts.show("Link copied", kind: :success) }
   }
 
@@ -21,12 +20,10 @@ pub view CopyLink(recipe: Recipe) {
   if @is_refused {
     <p class="by-hand" role="status">
       "This browser wouldn't copy the link, so copy it by hand: "
-      <code on.mount={select(element)}>{@address}</code>
+      <code on.mount={select(element)}>{@link}</code>
     </p>
   }
 }
-
-var origin = window.origin
 
 // With the link selected, it can be copied from a keyboard too.
 fn select(element: HTMLElement) {

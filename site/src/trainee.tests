@@ -74,3 +74,6 @@ pub fn move_on(tab: BrowserTab) {
 
 // The heading over the chart. The logbook repeats a verdict, so seeing its words isn't enough.
 pub fn headline(tab: BrowserTab) -> Text { tab.texts(css("#desk h2")).join("") }
+
+// The first sentence of the question, which says who is delayed, where and for how long.
+pub fn situation(tab: BrowserTab) -> Text { tab.texts(css(".situation")).join("").cut('.').0 }

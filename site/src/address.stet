@@ -1,0 +1,22 @@
+// The page's address, which ends in "#chart=" and a code when it's a link to a chart.
+import browser
+import router
+import ./generator { Recipe }
+import ./link
+
+const fragment_name = "chart"
+
+var origin = window.origin
+live page = router.url.cut('#').0
+
+pub live has_code = router.fragment().cut('=').0 == fragment_name
+pub live chart = if @has_code { link.read(router.fragment().cut('=').1 else "") } else { none }
+pub live is_bad_link = @has_code and @chart is none
+
+pub fn link_to(recipe: Recipe) -> Text { "{@origin}{@page}#{fragment_name}={link.code_of(recipe)}" }
+
+// This adds no step to the history, so Back doesn't open the link again.
+pub fn drop_code() {
+  if not @has_code { return }
+  router.replace(Href.on_this_site(@page) else panic("The page is on its own site."))
+}

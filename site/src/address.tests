@@ -1,0 +1,113 @@
+// Opening a link. Most of these use the Parallel tracks chart at Midday with seed 15.
+import test_tabs { BrowserTab, css, open_tab }
+import ./trainee { answer, headline, move_on, on_desk, situation }
+
+with test_tabs
+
+const midday_link = "/#chart=15-84444"
+const midday_delay = "F5 is kept at Mahim for 3 extra minutes, until 12:18"
+const first_delay = "S3 is kept at Bandra for 4 extra minutes, until 12:18"
+const bad_link = "That link doesn't name a chart"
+
+fn has_empty_logbook(tab: BrowserTab) -> Bool { tab.has_text(css(".logbook"), "are kept here") }
+
+test "a link at the trainee's level is asked and counted, and its code goes with the next chart" {
+  tab = open_tab(midday_link)
+  expect situation(tab) == midday_delay and tab.texts(css(".chart .time")).last() == "12:30"
+  expect tab.count(css(".practising, .alert")) == 0 and has_empty_logbook(tab)
+  answer(tab, "F7", "Bandra")
+  expect headline(tab) == "Read correctly" and tab.is_visible("Parallel tracks: up to 8 trains")
+  expect tab.texts(css(".score")) == ["1 right out of 1"] and tab.address() == midday_link
+  move_on(tab)
+  next = tab.name_of(css(".chart"))
+  expect tab.address() == "/" and tab.is_focused(css("#prompt")) and on_desk(tab).recipe.seed != 15
+  tab.reload()
+  expect tab.name_of(css(".chart")) == next and tab.is_visible("Run the trains")
+}
+
+test "a link that's pasted over the page drops a half-made answer, and its row replays" {
+  tab = open_tab("/")
+  tab.type("Train", "F5")
+  tab.visit(midday_link)
+  expect situation(tab) == midday_delay and tab.value("Train") == ""
+  answer(tab, "F7", "Mahim")
+  expect headline(tab) == "Parallel track read as a conflict"
+  expect tab.is_visible("Parallel tracks next, with 3 trains")
+  tab.click("Replay chart 1")
+  expect tab.is_visible("Replaying chart 1") and tab.address() == "/"
+  expect tab.texts(css("figcaption")) == ["F7 at Mahim", "F7 at Bandra"]
+}
+
+test "a link ends a replay, and takes away the line that names the skill" {
+  tab = open_tab("/")
+  answer(tab, "F5", "Andheri")
+  move_on(tab)
+  expect tab.count(css(".practising")) == 1
+  tab.click("Replay chart 1")
+  tab.visit(midday_link)
+  expect situation(tab) == midday_delay and tab.count(css(".practising")) == 0
+  expect tab.texts(css(".score")) == ["0 right out of 1"]
+
+  // It's the chart on the desk now, with or without its code.
+  expect situation(open_tab("/")) == midday_delay
+}
+
+test "a code that's cut short or can't be read is owned up to, and changes nothing" {
+  tab = open_tab("/")
+  answer(tab, "F5", "Vile Parle")
+  stored = tab.stored(:local, "session")
+  for fragment in ["chart=", "chart=no!such", "chart=15-8444", "chart", "chart=%ff%"] {
+    tab.visit("/#logbook")
+    expect not tab.is_visible(bad_link)
+    tab.visit("/#{fragment}")
+    expect tab.is_visible(bad_link) and headline(tab) == "Read correctly"
+    expect tab.texts(css(".score")) == ["1 right out of 1"]
+    expect tab.texts(css("figcaption")) == ["F5 at Vile Parle", "F5 at Vile Parle"]
+    expect tab.stored(:local, "session") == stored
+  }
+
+  move_on(tab)
+  expect not tab.is_visible(bad_link) and tab.address() == "/"
+}
+
+test "a bad link in a new tab shows the drill, and its notice goes with the next answer" {
+  tab = open_tab("/#chart=15-8444")
+  expect tab.is_visible(bad_link) and situation(tab) == first_delay
+  answer(tab, "F5", "Vile Parle")
+  expect not tab.is_visible(bad_link) and tab.address() == "/"
+}
+
+test "the code leaves the address, and the query stays, on choosing a practice" {
+  tab = open_tab("/?class=7%20b#chart=15-84444")
+  tab.click("Practise Flat lines")
+  expect tab.address() == "/?class=7%20b" and tab.is_visible("Practising: Flat lines")
+}
+
+test "it also leaves when another tab moves on, so that a reload doesn't bring its chart back" {
+  (tab, other) = (open_tab(midday_link), open_tab("/"))
+  answer(other, "F7", "Bandra")
+  expect headline(tab) == "Read correctly" and tab.address() == midday_link
+  move_on(other)
+  expect tab.address() == "/" and situation(tab) == situation(other)
+}
+
+test "opening a link keeps both the progress that can't be read, and the notice of it" {
+  notice = "Your saved progress couldn't be read, so the drill has started afresh."
+  tab = open_tab("/")
+  tab.store(:local, "session", "spoiled", is_heard: false)
+  tab.reload()
+  tab.visit(midday_link)
+  if each(false, true) { tab.reload() }
+  expect situation(tab) == midday_delay and tab.is_visible(notice)
+  expect tab.stored(:local, "session") == "spoiled"
+  answer(tab, "F7", "Bandra")
+  expect headline(tab) == "Read correctly" and tab.stored(:local, "session.unread") == "spoiled"
+}
+
+test "a link opens and counts when the browser's storage is full" {
+  tab = open_tab("/")
+  tab.set_storage_full(true)
+  tab.visit(midday_link)
+  answer(tab, "F7", "Bandra")
+  expect tab.texts(css(".score")) == ["1 right out of 1"]
+}
