@@ -41,6 +41,9 @@ main :is(h1, h2, h3, p) { margin: 0; }
 main :is(h2, h3) { font-family: var(--font-heading); }
 
 #desk > .alert { margin-bottom: 0.75rem; }
+.just-for-practice { display: flex; align-items: center; justify-content: space-between; gap: 1rem; margin-bottom: 0.5rem; }
+.just-for-practice p { display: flex; flex-wrap: wrap; align-items: center; gap: 0.1rem 0.6rem; }
+.just-for-practice button { flex: none; }
 .desk .words { display: grid; gap: 0.3rem; }
 .desk h2 { font-size: 1.65rem; line-height: 1.2; outline: none; }
 

@@ -20,3 +20,10 @@ pub fn drop_code() {
   if not @has_code { return }
   router.replace(Href.on_this_site(@page) else panic("The page is on its own site."))
 }
+
+// Whether the page was reloaded or gone back to, and not opened anew.
+pub fn is_revisit() -> Bool {
+  router.arrival == :loaded and window.performance.get_entries_by_type("navigation").any(entry => {
+    entry.as<PerformanceNavigationTiming>()?.type is some(:reload | :back_forward)
+  })
+}

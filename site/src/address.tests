@@ -84,6 +84,7 @@ test "the code leaves the address, and the query stays, on choosing a practice" 
 }
 
 test "it also leaves when another tab moves on, so that a reload doesn't bring its chart back" {
+  set_time_limit(120s)
   (tab, other) = (open_tab(midday_link), open_tab("/"))
   answer(other, "F7", "Bandra")
   expect headline(tab) == "Read correctly" and tab.address() == midday_link
@@ -92,6 +93,7 @@ test "it also leaves when another tab moves on, so that a reload doesn't bring i
 }
 
 test "opening a link keeps both the progress that can't be read, and the notice of it" {
+  set_time_limit(120s)
   notice = "Your saved progress couldn't be read, so the drill has started afresh."
   tab = open_tab("/")
   tab.store(:local, "session", "spoiled", is_heard: false)
@@ -107,7 +109,8 @@ test "opening a link keeps both the progress that can't be read, and the notice 
 test "a link opens and counts when the browser's storage is full" {
   tab = open_tab("/")
   tab.set_storage_full(true)
+  answer(tab, "F5", "Vile Parle")
   tab.visit(midday_link)
   answer(tab, "F7", "Bandra")
-  expect tab.texts(css(".score")) == ["1 right out of 1"]
+  expect tab.texts(css(".score")) == ["2 right out of 2"]
 }

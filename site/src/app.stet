@@ -27,7 +27,7 @@ view Page() {
     <Board
       exercise={drill.shown}
       attempt={drill.attempt}
-      key={(drill.recipe, drill.attempt, drill.reviewed is none)}
+      key={(drill.recipe, drill.attempt, drill.reviewed is none, drill.practice is none)}
     />
     <Skills standing={@standing}/>
     <Logbook kept={drill.current}/>
@@ -41,21 +41,26 @@ view Desk() {
       <Icon name={icons.triangle_alert}/>"That link doesn't name a chart"
     </p>
   }
+  if drill.practice is some(linked) {
+    <JustForPractice is_answered={drill.current.has_answered(linked.recipe)}/>
+  }
   if drill.reviewed is some(attempt) {
     <Debrief exercise={drill.shown} attempt={attempt}>
       <p class="muted">"Replaying chart {attempt.number}"</p>
-      <button class="primary" on.click={drill.end_review()}>
+      <button class="primary" on.click={drill.return_to_drill()}>
         <Icon name={icons.arrow_left}/>"Back to the drill"
       </button>
     </Debrief>
   } else if drill.attempt is some(attempt) {
     <Debrief exercise={drill.shown} attempt={attempt}>
-      <p class="consequence muted">
-        {wording.consequence(drill.current.progress, attempt.recipe.trap, attempt.verdict)}
-      </p>
-      <button class="primary" on.click={drill.next_chart()}>
-        "Next chart"<Icon name={icons.arrow_right}/>
-      </button>
+      if drill.practice is none {
+        <p class="consequence muted">
+          {wording.consequence(drill.current.progress, attempt.recipe.trap, attempt.verdict)}
+        </p>
+        <button class="primary" on.click={drill.next_chart()}>
+          "Next chart"<Icon name={icons.arrow_right}/>
+        </button>
+      }
     </Debrief>
   } else {
     if drill.has_lost_progress {
@@ -64,6 +69,22 @@ view Desk() {
         "Your saved progress couldn't be read, so the drill has started afresh."
       </p>
     }
-    <Question exercise={drill.shown} is_trap_named={drill.current.is_trap_named}/>
+    <Question exercise={drill.shown} is_trap_named={drill.current.is_trap_named and drill.practice is none}/>
   }
+}
+
+// Its button stays clear of Run, so the second half of a double click can't skip the replay.
+view JustForPractice(is_answered: Bool) {
+  <div class="just-for-practice">
+    <p>
+      <strong class="badge">"Just for practice"</strong>
+      <span class="muted">
+        if is_answered { "You've answered this chart before. " }
+        "Nothing is saved."
+      </span>
+    </p>
+    <button type="button" class="small" on.click={drill.return_to_drill()}>
+      <Icon name={icons.arrow_left}/>"Back to the drill"
+    </button>
+  </div>
 }

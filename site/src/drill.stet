@@ -5,6 +5,7 @@ import ./address
 import ./draft { Draft }
 import ./exercise { Exercise }
 import ./generator { Recipe }
+import ./practice { Practice }
 import ./railway { Station }
 import ./session { Attempt, Saved, Session }
 import ./verdict { Misreading }
@@ -18,35 +19,71 @@ live saved = storage.slot("session", @fresh, on.outside_change: follow_other_tab
 // full, the unreadable text outlasts that, but the slot then has a value of its own.
 pub live has_lost_progress = @saved.is_unreadable and @saved.found is none
 
-pub var draft = Draft()
+var desk_draft = Draft()
 
 // An earlier chart from the logbook, which is shown in place of the one on the desk.
 pub var reviewed: Attempt? = none
 
+// A linked chart that doesn't count, which is shown over the one on the desk.
+pub var practice: Practice? = none
+var practice_draft = Draft()
+
 pub live current = Session.restore(@saved.value)
-pub live recipe = @reviewed?.recipe else @current.recipe
+pub live recipe = @reviewed?.recipe else @practice?.recipe else @current.recipe
 pub live shown = Exercise(@recipe)
-pub live attempt = if @reviewed is none { @current.attempt } else { @reviewed }
+pub live attempt = match (@reviewed, @practice) {
+  (some(entry), _) => entry
+  (none, some(linked)) => linked.attempt
+  (none, none) => @current.attempt
+}
+
+pub live draft = if @practice is none { @desk_draft } else { @practice_draft }
 pub live drafted_answer = if @attempt is none { @draft.answer(@shown.incident) } else { none }
 
 // The chart that's drawn is the one that gave the verdict beside it, or else is at its skill's
-// level.
+// level, or is just for practice.
 tested claim match @attempt {
   some(marked) => marked.recipe == @shown.recipe
     and verdict.judge(@shown.incident, marked.answer) == marked.verdict
+  none if @practice is some(linked) => linked.recipe == @shown.recipe
   none =>
     @shown.incident.timetable.trains.size == @current.progress.crowding(@shown.recipe.trap).trains
 }
 
 task follow_links {
+  // A reload leaves the chart on the desk as it was, with its verdict if it has one.
+  if address.chart != @current.recipe or not address.is_revisit() { follow_address() }
   loop {
-    if address.chart is some(chart) { open_link(chart) }
     await Window.wait_for(["popstate"])
+    follow_address()
+  }
+}
+
+fn follow_address() {
+  if address.chart is some(chart) {
+    open_link(chart)
+  } else if address.is_bad_link {
+    Window.scroll_into_view("desk")
+  } else if @practice is not none {
+    return_to_drill()
   }
 }
 
 fn open_link(chart: Recipe) {
-  if not @current.would_count(chart) { return }
+  // It's shown first, so that news from another tab doesn't take its code out of the address.
+  @reviewed = none
+  @practice = Practice(chart)
+  @saved.read_again()
+  if @current.would_count(chart) {
+    put_on_desk(chart)
+    @practice = none
+  }
+
+  change_draft((edit it) => it = Draft())
+  go_to_desk()
+}
+
+fn put_on_desk(chart: Recipe) {
   if @has_lost_progress {
     // Saving would take away the notice before it had been seen.
     var session = copy @current
@@ -55,34 +92,39 @@ fn open_link(chart: Recipe) {
   } else {
     change_session((edit it) => it.take_up(chart))
   }
-
-  @draft = Draft()
-  @reviewed = none
-  go_to_desk()
 }
 
 fn follow_other_tab() {
-  @draft = Draft()
+  @desk_draft = Draft()
   if address.chart != @recipe { address.drop_code() }
 }
 
-pub fn choose_train(train: Size?) { @draft.choose_train(train) }
+pub fn choose_train(train: Size?) { change_draft((edit it) => it.choose_train(train)) }
 
-pub fn choose_station(station: Station?) { @draft.choose_station(station) }
+pub fn choose_station(station: Station?) { change_draft((edit it) => it.choose_station(station)) }
 
 pub fn choose_call(train: Size, station: Station) {
   choose_train(train)
   choose_station(station)
 }
 
-pub fn toggle_nobody() { @draft.toggle_nobody() }
+pub fn toggle_nobody() { change_draft((edit it) => it.toggle_nobody()) }
 
-pub fn toggle_other(train: Size) { @draft.toggle_other(train) }
+pub fn toggle_other(train: Size) { change_draft((edit it) => it.toggle_other(train)) }
+
+fn change_draft(step: pure fn(edit Draft)) {
+  if @practice is none { step(edit @desk_draft) } else { step(edit @practice_draft) }
+}
 
 pub fn submit() {
   answer = @drafted_answer else return
   (answered, others) = (@recipe, @draft.touched_later())
-  change_session((edit it) => it.record(answered, answer, others: others))
+  if edit @practice is some(linked) {
+    linked.mark(answer, others)
+  } else {
+    change_session((edit it) => it.record(answered, answer, others: others))
+  }
+
   if address.chart != @recipe { address.drop_code() }
   go_to_desk()
   outlast_double_click()
@@ -121,12 +163,14 @@ pub fn review(number: Size) {
   }
 
   @reviewed = entry
+  @practice = none
   address.drop_code()
   go_to_desk()
 }
 
-pub fn end_review() {
+pub fn return_to_drill() {
   @reviewed = none
+  @practice = none
   address.drop_code()
   go_to_desk()
 }
@@ -140,8 +184,8 @@ fn change_session(step: pure fn(edit Session)) {
 }
 
 fn open_question() {
-  @draft = Draft()
-  end_review()
+  @desk_draft = Draft()
+  return_to_drill()
 }
 
 // The control that was pressed may have gone, or be far down the page, so the focus and the view

@@ -21,7 +21,7 @@ pub data Attempt {
 
 Attempt is Json
 
-spec fn is_marked_by_its_chart(attempt: Attempt) -> Bool {
+pub spec fn is_marked_by_its_chart(attempt: Attempt) -> Bool {
   incident = generator.generate(attempt.recipe)
   verdict.can_answer(incident, attempt.answer)
     and verdict.judge(incident, attempt.answer) == attempt.verdict
