@@ -18,7 +18,11 @@ pub fn link_to(recipe: Recipe) -> Text { "{@origin}{@page}#{fragment_name}={link
 // This adds no step to the history, so Back doesn't open the link again.
 pub fn drop_code() {
   if not @has_code { return }
-  router.replace(Href.on_this_site(@page) else panic("The page is on its own site."))
+
+  // An Href can't begin with two slashes or have a backslash, though the page's address may.
+  same =
+    Href.on_this_site("/." + @page.replace("\\", "%5C")) else panic("It's a path on this site.")
+  router.replace(same)
 }
 
 // Whether the page was reloaded or gone back to, and not opened anew.

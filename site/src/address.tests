@@ -78,9 +78,10 @@ test "a bad link in a new tab shows the drill, and its notice goes with the next
 }
 
 test "the code leaves the address, and the query stays, on choosing a practice" {
-  tab = open_tab("/?class=7%20b#chart=15-84444")
+  (opened, left) = each(("/?class=7%20b", "/?class=7%20b"), (`/?odd=\|%`, "/?odd=%5C|%"))
+  tab = open_tab("{opened}#chart=15-84444")
   tab.click("Practise Flat lines")
-  expect tab.address() == "/?class=7%20b" and tab.is_visible("Practising: Flat lines")
+  expect tab.address() == left and tab.is_visible("Practising: Flat lines")
 }
 
 test "it also leaves when another tab moves on, so that a reload doesn't bring its chart back" {

@@ -202,7 +202,7 @@ pub fn Session.take_up(edit self, chart: Recipe) {
   if @would_count(chart) { @deal(chart.trap, chart.seed, false) }
 }
 
-fn Session.deal(edit self, trap: Misreading, seed: Size, is_trap_named: Bool) {
+fn Session.deal(edit self, trap: Misreading, seed: Int, is_trap_named: Bool) {
   @recipe = Recipe { trap, crowding: @progress.crowding(trap), seed }
   @is_trap_named = is_trap_named
   @attempt = none

@@ -1,5 +1,7 @@
 import test_tabs { BrowserTab, css, open_tab }
-import ./trainee { answer, move_on }
+import ./generator { Crowding, Recipe }
+import ./trainee { answer, answer_nobody, move_on, put_on_desk, situation }
+import ./verdict { Misreading }
 
 with test_tabs
 
@@ -26,4 +28,26 @@ test "a chart has one link, before its answer, after it and in a replay" {
 
 test "a link keeps the page's query, and replaces its fragment" {
   expect copy_link(open_tab("/?class=7#logbook")).ends_with("/?class=7#chart=20-34204")
+}
+
+// The trains, the delay and the clock.
+fn chart_in(tab: BrowserTab) -> (Text, Text, List<Text>) {
+  (tab.name_of(css(".chart")), situation(tab), tab.texts(css(".chart .time")))
+}
+
+test "a copied link asks a stranger the same chart, at every level of every skill" {
+  set_time_limit(120s)
+  (sender, stranger) = (open_tab("/"), open_tab("/", browser: "stranger"))
+  trap = Misreading.all[each(0..4)]
+  seeds = [0, 999_999_999, Int.max_value(), Int.min_value()]
+  for index, crowding in Crowding.all {
+    put_on_desk(sender, Recipe { trap, crowding, seed: seeds[(index + Int(trap)) % 4] })
+    sent = chart_in(sender)
+    answer_nobody(sender)
+    stranger.visit("/#{copy_link(sender).cut('#').1 else ""}")
+    expect chart_in(stranger) == sent and stranger.is_disabled("Run the trains")
+    expect stranger.is_visible("Just for practice") == (crowding != :midday)
+    expect stranger.texts(css(".skills .level")) == List.filled(4, "Midday, 5 trains")
+    expect stranger.has_text(css(".logbook"), "are kept here")
+  }
 }
