@@ -42,7 +42,7 @@ view Desk() {
     </p>
   }
   if drill.practice is some(linked) {
-    <JustForPractice is_answered={drill.current.has_answered(linked.recipe)}/>
+    <JustForPractice is_repeat={drill.current.has_answered(linked.recipe)}/>
   }
   if drill.reviewed is some(attempt) {
     <Debrief exercise={drill.shown} attempt={attempt}>
@@ -74,16 +74,16 @@ view Desk() {
 }
 
 // Its button stays clear of Run, so the second half of a double click can't skip the replay.
-view JustForPractice(is_answered: Bool) {
+view JustForPractice(is_repeat: Bool) {
   <div class="just-for-practice">
     <p>
-      <strong class="badge">"Just for practice"</strong>
+      <strong class="badge primary">"Just for practice"</strong>
       <span class="muted">
-        if is_answered { "You've answered this chart before. " }
+        if is_repeat { "You've answered this chart before. " }
         "Nothing is saved."
       </span>
     </p>
-    <button type="button" class="small" on.click={drill.return_to_drill()}>
+    <button type="button" class="small" class.primary={drill.attempt is not none} on.click={drill.return_to_drill()}>
       <Icon name={icons.arrow_left}/>"Back to the drill"
     </button>
   </div>
