@@ -69,7 +69,10 @@ view Desk() {
         "Your saved progress couldn't be read, so the drill has started afresh."
       </p>
     }
-    <Question exercise={drill.shown} is_trap_named={drill.current.is_trap_named and drill.practice is none}/>
+    <Question
+      exercise={drill.shown}
+      is_trap_named={drill.current.is_trap_named and drill.practice is none}
+    />
   }
 }
 
@@ -83,7 +86,12 @@ view JustForPractice(is_repeat: Bool) {
         "Nothing is saved."
       </span>
     </p>
-    <button type="button" class="small" class.primary={drill.attempt is not none} on.click={drill.return_to_drill()}>
+    <button
+      type="button"
+      class="small"
+      class.primary={drill.attempt is not none}
+      on.click={drill.return_to_drill()}
+    >
       <Icon name={icons.arrow_left}/>"Back to the drill"
     </button>
   </div>

@@ -31,6 +31,7 @@ var practice_draft = Draft()
 pub live current = Session.restore(@saved.value)
 pub live recipe = @reviewed?.recipe else @practice?.recipe else @current.recipe
 pub live shown = Exercise(@recipe)
+
 pub live attempt = match (@reviewed, @practice) {
   (some(entry), _) => entry
   (none, some(linked)) => linked.attempt

@@ -102,6 +102,7 @@ pub fn Session.saved(self) -> Saved {
 // trainee up, so the chart that's asked in its place is dealt at the level that they're on now.
 pub fn Session.restore(take saved: Saved) -> Session {
   claim result.progress == saved.progress and result.logbook == saved.logbook
+  claim (result.answered, result.right) == (saved.answered, saved.right)
 
   Saved { progress, recipe, is_trap_named, attempt, answered, right, logbook } = take saved
   fits = attempt is some(kept) and kept.recipe == recipe and kept.fits_its_chart()
