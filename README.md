@@ -6,17 +6,18 @@ holds up another. Two track strips then run your answer beside the truth.
 
 Click a line where it reaches a station, or choose from the lists, or say that nobody is held. Then
 press **Run the trains**. The slider under the chart winds the replay back and forth.
+**Copy link**, by the chart's title, lets someone else open the same chart.
 
 A right answer crowds that skill's charts, from 3 trains up to 11. A misreading thins them, and is
 practised next. Passing takes all four skills. Your progress and your last 50 answers stay in your
 browser, and what was saved before there were four opens with Parallel tracks at Midday. If any part
 of it can't be read, the drill starts afresh, and says so above the question until you next answer
-or choose a skill to practise. The old text is then kept under `session.unread`.
+a chart that counts, or choose a skill to practise. The old text is then kept under `session.unread`.
 
     stet run --watch       # serves it at http://127.0.0.1:8080
     stet prove             # proves the claims
     stet test              # runs the tests, some of them in Chromium
-    stet test --scripts    # also checks the built page's colors, for which it needs Python
+    stet test --scripts    # also checks the built page's colors and a refused copy, with Python
     stet release           # writes the site to site/dist
 
 It's written in Stet, whose pages are experimental. It has been tried only in Chromium. The stations
@@ -91,8 +92,10 @@ Every chart has a **link**, which **Copy link** copies, or shows if the browser 
 - **At another level, it's just for practice.** It's marked and replayed, and nothing is saved.
   **Back to the drill** returns to your own chart as you left it.
 - **A chart counts once,** so one that's in your logbook is just for practice too. But reloading
-  the page after answering a linked chart on the desk shows its verdict, as for any other.
-- **A code that's cut short or can't be read** is owned up to, and leaves the drill as it was.
+  the page after answering a linked chart on the desk shows its verdict, as for any other. The page
+  doesn't remember a chart that was just for practice, or one from before your last 50.
+- **A code that's cut short or can't be read** is owned up to until you answer or go on, and leaves
+  the drill as it was.
 - **The code leaves the address** when you go on to another chart, even in another tab, or to a
   replay from the logbook.
 
@@ -146,7 +149,7 @@ ends.
 
 **The levels**
 
-- A chart that's waiting for its answer has the trains of its skill's level.
+- A chart that's waiting on the desk for its answer has the trains of its skill's level.
 - After a misreading, that skill isn't mastered, and its level has fewer trains than the chart that
   you misread, or is the thinnest. A right answer moves its skill up exactly one step, from 3 trains
   to 5, 5 to 8, or 8 to 11. It's mastered exactly if that chart had 11 trains.
@@ -154,6 +157,15 @@ ends.
 - A misreading is practised next, a slip gets the same skill again, and a right answer is followed
   by one of the weakest skills.
 - **Start over** erases your progress only after you've said yes.
+
+**The links**
+
+- A code is worked out from a chart's skill, level and seed alone, and is read back as just those.
+  No other text is read as that chart, and a code that's cut short is read as none.
+- A linked chart takes the desk, unanswered and with its skill unnamed, exactly if it's at your
+  level, isn't in your logbook and isn't already answered on the desk. Either way, that moves no
+  level, and leaves the score and the logbook alone.
+- The verdict on a chart that's just for practice is the one that this chart gives to your answer.
 
 ## What's checked as the page runs
 
@@ -178,7 +190,11 @@ ends.
 - Which kind of slip a wrong answer is, when it's no misreading. Whether a train is said to be held
   there as a knock-on is tested against the truth's strip.
 - That the chart that's drawn is the one that gave the verdict beside it, or else is at its skill's
-  level. This is tested after every event in every page test.
+  level or just for practice. This is tested after every event in every page test.
+- What the page does with a link: copying it, opening it, saving nothing of a practice, and taking
+  the code out of the address. A stranger gets the sender's trains, delay and clock, at every level
+  of every skill. Five codes are pinned, and a code with one wrong digit names no chart.
+  test/links.py has Chromium refuse to copy, at a phone's width.
 - All that's drawn or written. The lines, labels and marks are read back by the chart's own axes, on
   six unlike charts, half of them on a phone. The question, the corrections, the band and the
   signals are read back with a gap of 4 as well as 3. Single and double lines are read back for each
@@ -194,6 +210,8 @@ ends.
   corner of one that's next to the crossover.
 - That no strip marks a train as held at a green signal. On generated charts, that's tried all
   through the truth, and in the last minute of each answer's replay.
+- That no train in the truth passes a red signal, even at the crossover, and that on either strip
+  the signal before a lit crossover is green. Both are tried on generated charts.
 - The stored JSON, the notice when it can't be read, a second tab, full storage, and the layout on a
   phone.
 - That a line has the key's color for its service, and that a signal at danger looks red and a clear
@@ -209,16 +227,20 @@ It's all in site/src. The rules have no vars or views, and their lemmas are in s
 |-|-|
 | The railway | railway, timetable, incident, running |
 | The drill | generator, four_tracks, exercise, draft, verdict, forecast, progress, session, wording |
+| Links | link, practice |
 | Motion and geometry | path, mover, scene, reading, replay, frame, picking |
 | Where words go | area, labels, tags, nameplates |
-| State | drill, playback |
-| Views | app, masthead, question, debrief, board, chart, strokes, marks, panels, strip, controls, skills, logbook |
+| State | drill, address, playback |
+| Views | app, masthead, question, debrief, board, chart, strokes, marks, panels, strip, controls, sharing, skills, logbook |
 
 A chart is saved as the seed that makes it. So a change to the generator changes old charts, and the
 page then declines to replay an answer that no longer fits. If that answer is to the chart on the
-desk, you're asked again, at the level that you're on now.
+desk, you're asked again, at the level that you're on now. A link holds the seed too, so such a
+change would also change the chart that an old link opens.
 
 The page uses Stet's look, icons, dialog, toasts and data table. It leaves out extra/zoomable, since
 zooming the chart would take it out of level with the strips. It leaves out widgets/tooltips, since
 the label under the pointer belongs to the nearest line and not to an element, and widgets/shortcuts,
-since each chart takes only a form and one button.
+since each chart takes only a form and a button or two. A link that can't be copied is shown beside
+its chart and not in a dialog, so that the drill can go on. A bad link gets a notice and not a
+toast, which could be gone before a new tab is looked at.
