@@ -12,7 +12,8 @@ A right answer crowds that skill's charts, from 3 trains up to 11. A misreading 
 practised next. Passing takes all four skills. Your progress and your last 50 answers stay in your
 browser, and what was saved before there were four opens with Parallel tracks at Midday. If any part
 of it can't be read, the drill starts afresh, and says so above the question until you next answer
-a chart that counts, or choose a skill to practise. The old text is then kept under `session.unread`.
+a chart that counts, or choose a skill to practise. The old text is then kept under
+`session.unread`.
 
     stet run --watch       # serves it at http://127.0.0.1:8080
     stet prove             # proves the claims
@@ -240,7 +241,7 @@ change would also change the chart that an old link opens.
 
 The page uses Stet's look, icons, dialog, toasts and data table. It leaves out extra/zoomable, since
 zooming the chart would take it out of level with the strips. It leaves out widgets/tooltips, since
-the label under the pointer belongs to the nearest line and not to an element, and widgets/shortcuts,
-since each chart takes only a form and a button or two. A link that can't be copied is shown beside
-its chart and not in a dialog, so that the drill can go on. A bad link gets a notice and not a
-toast, which could be gone before a new tab is looked at.
+the label under the pointer belongs to the nearest line and not to an element, and
+widgets/shortcuts, since each chart takes only a form and a button or two. A link that can't be
+copied is shown beside its chart and not in a dialog, so that the drill can go on. A bad link gets a
+notice and not a toast, which could be gone before a new tab is looked at.

@@ -1,5 +1,5 @@
 #!/usr/bin/env python3
-"""Checks what the built page does when Chromium won't copy a link, which a page test can't set up."""
+"""Checks the built page when Chromium won't copy a link, which a page test can't set up."""
 import sys
 import tempfile
 
