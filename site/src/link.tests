@@ -16,7 +16,9 @@ test "a code has no letters to spell a skill with" (recipe: Recipe) {
 
 test "a code with one wrong digit names no chart" (recipe: Recipe) {
   code = code_of(recipe)
-  for at in 0..code.size {
+
+  // A minus sign isn't a digit, and the drill deals no seed that has one.
+  for at in (if recipe.seed < 0 { 1 } else { 0 })..code.size {
     for digit in 0..=9 {
       mistyped = "{code[..at]}{digit}{code[at + 1..]}"
       expect mistyped == code or read(mistyped) is none
