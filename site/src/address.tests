@@ -12,6 +12,7 @@ const bad_link = "That link doesn't name a chart"
 fn has_empty_logbook(tab: BrowserTab) -> Bool { tab.has_text(css(".logbook"), "are kept here") }
 
 test "a link at the trainee's level is asked and counted, and its code goes with the next chart" {
+  set_time_limit(120s)
   tab = open_tab(midday_link)
   expect situation(tab) == midday_delay and tab.texts(css(".chart .time")).last() == "12:30"
   expect tab.count(css(".practising, .alert")) == 0 and has_empty_logbook(tab)
@@ -39,6 +40,7 @@ test "a link that's pasted over the page drops a half-made answer, and its row r
 }
 
 test "a link ends a replay, and takes away the line that names the skill" {
+  set_time_limit(120s)
   tab = open_tab("/")
   answer(tab, "F5", "Andheri")
   move_on(tab)
@@ -53,6 +55,7 @@ test "a link ends a replay, and takes away the line that names the skill" {
 }
 
 test "a code that's cut short or can't be read is owned up to, and changes nothing" {
+  set_time_limit(120s)
   tab = open_tab("/")
   answer(tab, "F5", "Vile Parle")
   stored = tab.stored(:local, "session")

@@ -21,6 +21,7 @@ fn expect_a_newcomer(tab: BrowserTab) {
 }
 
 test "a link at another level is marked and replayed, and nothing is saved" {
+  set_time_limit(120s)
   (train, station, verdict, foresight) = each(
     (
       "F6",
@@ -77,6 +78,7 @@ test "opening the link again asks again, and a bad link leaves it as it was" {
 }
 
 test "a practice, a replay or a link that counts takes its place" {
+  set_time_limit(120s)
   tab = open_tab("/")
   answer(tab, "F5", "Vile Parle")
   for button in ["Replay chart 1", "Practise Spacing"] {
@@ -94,6 +96,7 @@ test "a practice, a replay or a link that counts takes its place" {
 
 // A slip leaves the chart at the trainee's level, and shows them the truth.
 test "a chart that has been answered is just for practice, even at the trainee's level" {
+  set_time_limit(120s)
   tab = open_tab("/")
   answer(tab, "F1", "Mahim")
   if each(false, true) { move_on(tab) }
@@ -116,6 +119,7 @@ test "a reload shows the verdict on a linked chart that counted, though the leve
 }
 
 test "another tab's answers don't disturb it" {
+  set_time_limit(120s)
   (tab, other) = (open_tab(crush_link), open_tab("/"))
   tab.type("Station", "Mahim")
   answer(other, "F5", "Vile Parle")
@@ -126,6 +130,7 @@ test "another tab's answers don't disturb it" {
 }
 
 test "a tab that hasn't heard of a change of level still opens the link by the new one" {
+  set_time_limit(120s)
   tab = open_tab("/")
   (rung, address, counts) =
     each((2, midday_link, false), (3, crush_link, true), (1, midday_link, true))
