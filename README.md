@@ -42,7 +42,7 @@ The brief leaves most of these open, so they're this page's choices.
   stay in the drill.
 - **A conflict** is a train that's due at a station less than the gap after the late one leaves. Its
   minute is the one in which it's due. The first conflict has the earliest minute, and if several
-  share that, any of them is right. Ties come from trains that start out of the siding at Bandra.
+  share that, any of them is right. Ties come from the siding at Bandra, or rarely the crossover.
 - **Lines on different tracks never conflict,** wherever they cross.
 - **A held train waits** at the signal before the station, and may hold up others in turn. There's
   room for one there, so the next waits at the platform before it. Charts of 8 or 11 trains also ask
@@ -112,14 +112,14 @@ thinking, so any other wrong answer is explained, and leaves your levels alone.
 
 ## What's proved
 
-The proofs are about the values that the page works out. None says what it draws, or that a call
-ends.
+The proofs are about what the page works out. None says what it draws, or that the working always
+finishes.
 
 **The railway**
 
 - Every timetable has a gap of 3 or 4, and keeps it between trains on the same track, at every
-  station that both reach. A train is refused only if it would break that. A crossing train counts
-  on its old track before Bandra, and on its new one from there.
+  station that both reach. A train can always be added to a timetable if it keeps that gap. A
+  crossing train counts on its old track before Bandra, and on its new one from there.
 - The first conflicts that are found are real, none is earlier, and none that ties is left out. None
   is with a train that's on another track at that station, and a delay of no minutes causes none.
 - After the delay, the times that the trains really keep still leave the gap at every station. The
@@ -145,27 +145,32 @@ ends.
 - The verdict that's kept for the chart on the desk is the one that this chart gives to that answer.
   That holds for a session that's read from storage too, whatever was stored. A new answer is scored
   and put in the logbook with that verdict.
-- A second answer to a chart that has been answered, or to one that's no longer on the desk, changes
-  nothing. Turning a session into what's stored, and back, changes nothing either.
+- Once the chart on the desk is answered, a second answer changes nothing. Nor does an answer to a
+  chart that has left the desk. But a link can put a chart back there, and it then counts even if
+  you've seen its truth, in a practice or before your last 50 answers.
+- Saving your progress and reading it back changes nothing. The JSON that it's stored as is only
+  tested.
 
 **The levels**
+
+These are about the chart on the desk, and not one that's just for practice.
 
 - A chart that's waiting on the desk for its answer has the trains of its skill's level.
 - After a misreading, that skill isn't mastered, and its level has fewer trains than the chart that
   you misread, or is the thinnest. A right answer moves its skill up exactly one step, from 3 trains
   to 5, 5 to 8, or 8 to 11. It's mastered exactly if that chart had 11 trains.
 - No other skill moves, a wrong answer never moves you up, and dealing a chart moves nothing.
-- A misreading is practised next, a slip gets the same skill again, and a right answer is followed
-  by one of the weakest skills.
+- After a misreading, **Next chart** practises that skill. After a slip it gives the same skill
+  again, and after a right answer, one of your weakest.
 - **Start over** erases your progress only after you've said yes.
 
 **The links**
 
 - A code is worked out from a chart's skill, level and seed alone, and is read back as just those.
   No other text is read as that chart, and a code that's cut short is read as none.
-- A linked chart takes the desk, unanswered and with its skill unnamed, exactly if it's at your
-  level, isn't in your logbook and isn't already answered on the desk. Either way, that moves no
-  level, and leaves the score and the logbook alone.
+- A linked chart goes on the desk exactly if it's at your level, isn't in your logbook, and isn't
+  already on the desk with an answer. It arrives unanswered, with its skill unnamed. Whether or not
+  it goes on the desk, your levels, score and logbook stay as they were.
 - The verdict on a chart that's just for practice is the one that this chart gives to your answer.
 
 ## What's checked as the page runs
