@@ -1,5 +1,47 @@
 # Reviews
 
+## 2027-01-09, a second look
+
+**No bug found.** The points in the review below still stand, and aren't repeated.
+
+### What was tried
+
+- Seeds of up to nine digits, as the drill deals them. On 96,000 charts the search ended, and no
+  train lost time before the first conflict. On 19,200, the truth's trains kept apart and passed no
+  red signal, and every answer was marked and explained. The project's own checks of labels, clicks,
+  replays and wording held on 9,600.
+- Two random sessions in the built page, of about 4,700 steps in all, mixing answers, links, bad
+  links, practices and replays. Some 490 verdicts agreed with a separate model that reads only the
+  page's words. The lists always matched the mark on the chart, and only an answer that counted
+  changed a level, the score or the logbook.
+- Taps after turning a phone, answering by keyboard alone, and high contrast. Every row of a full
+  logbook, replayed after each sort. A double click or tap on a replay's **Back to the drill**,
+  which is where **Run the trains** comes back.
+- Going to another page and back while a second tab moved on, storage that fills partway through,
+  and links with bad escapes, Devanagari digits or 50,000 characters. By arithmetic, no code with
+  one wrong digit names a chart.
+
+### For the owner to decide
+
+Each of these was seen. Nothing in the spec or README.md rules it out, but it could hurt someone.
+
+1. **Flat lines can be mastered without looking at a chart.** Press its **Practise**, and name the
+   train whose number is 2 more than the late one's, at the station that the question gives. Three
+   such answers took a newcomer to "Flat lines: mastered". That guess was right on 398 of 400 Flat
+   lines charts, and on at most a quarter of any other skill's at any level.
+2. **Missing a crossover can cost all of Flat lines.** Master Flat lines, leave Parallel tracks at
+   Midday, and open `#chart=19-97550`. F7 crosses in behind S1, so someone who misses that says
+   "Nobody is held". That's called "Flat line read as movement". Flat lines falls from Mastered to
+   Dawn, below a newcomer's level, and Parallel tracks is neither thinned nor practised.
+3. **Full storage may be owned up to only once.** Answer the first chart, fill the site's storage,
+   answer another, and dismiss "Your changes couldn't be saved on this device". Five more answers
+   brought no warning and showed "7 right out of 7". After a reload it was "1 right out of 1".
+
+### Smaller things
+
+- In high contrast, the key shows Fast and Stopping alike, and has no sample for "Crosses over". The
+  chart itself keeps its colors.
+
 ## 2027-01-09, after chart links
 
 **No bug found.**
