@@ -69,7 +69,7 @@ test "a train on the parallel track is that misreading, unless it really loses t
 test "the other misreadings are recognized on four tracks too" {
   incident = samples.crossing_in_behind(9)
   expect judge(incident, :held(2, :khar_road)) == :misread(:flat)
-  expect judge(incident, :nobody) == :misread(:flat)
+  expect judge(samples.crossing_to_pass(:mahim, 5), :nobody) == :misread(:flat)
   expect judge(incident, :held(4, :bandra)) == :misread(:opposite)
   expect judge(samples.crossing_in_behind(4), :held(2, :vile_parle)) == :misread(:spacing)
 }
@@ -85,4 +85,11 @@ test "when the late train crosses, each of the others is parallel on one side of
   answers = [Answer.held(2, :mahim), :held(1, :bandra), :held(1, :mahim), :held(2, :bandra)]
   expect answers.map(answer => judge(samples.late_and_crossing(), answer))
     == [:right, :right, :misread(:parallel), :misread(:parallel)]
+}
+
+test "saying nobody is a slip if the held train set out on the other track, even in a tie" {
+  incidents = [
+    samples.crossing_in_behind(9), samples.crossing_in_behind(7), samples.late_and_crossing(),
+  ]
+  for incident in incidents { expect judge(incident, :nobody) == :slip(:overlooked) }
 }
