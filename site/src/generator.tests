@@ -118,6 +118,18 @@ fn without_crossing(train: Train) -> Train {
   Train { ..train, route: Route.along(train.route.first) }
 }
 
+test "whoever misses only the crossover is never blamed for another skill" (
+  crowding: Crowding,
+  seed: Int,
+) {
+  incident = generate(Recipe { trap: :parallel, crowding, seed })
+  as_read = right_answers(incident, incident.timetable.trains.map(without_crossing))
+  answers = as_read.map(((train, station)) => Answer.held(train, station))
+  for answer in if answers.is_empty() { [Answer.nobody].list() } else { answers } {
+    expect verdict.judge(incident, answer) is :right | :slip(_) | :misread(:parallel)
+  }
+}
+
 fn next_to_start(incident: Incident) -> Train? {
   late = incident.booked_train()
   incident.timetable.trains

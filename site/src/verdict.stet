@@ -50,6 +50,14 @@ spec fn names_a_parallel_track(incident: Incident, answer: Answer) -> Bool {
   named.direction == late.direction and named.track_at(station).line != late.track_at(station).line
 }
 
+// The answer is nobody, but a train that's held first set out on another track than the late one.
+pub spec fn misses_a_crossing(incident: Incident, answer: Answer) -> Bool {
+  trains = incident.timetable.trains
+  answer == :nobody and any first in incident.first_conflicts() {
+    trains[first.train].route.first != trains[incident.late].route.first
+  }
+}
+
 // The follower meets the late train where it stands, but the answer is a station farther on, or
 // nobody.
 spec fn reads_flat_as_moving(incident: Incident, firsts: [Conflict], answer: Answer) -> Bool {
@@ -114,13 +122,17 @@ pub fn judge(incident: Incident, answer: Answer) -> Verdict {
     result != :misread(:parallel)
   }
 
+  // Whoever may just have missed the crossover is blamed for no misreading.
+  spec is_excused = misses_a_crossing(incident, answer)
+  claim if is_excused { result == :slip(:overlooked) }
+
   // Any other wrong answer is put down to a misreading in just these cases.
-  claim if result != :right and not names_a_parallel_track(incident, answer) {
+  claim if result != :right and not is_excused and not names_a_parallel_track(incident, answer) {
     (result == :misread(:flat))
       == reads_flat_as_moving(incident, incident.first_conflicts(), answer)
   }
 
-  claim if result != :right and result != :misread(:flat) {
+  claim if result != :right and not is_excused and result != :misread(:flat) {
     (result == :misread(:spacing))
       == forgets_spacing(incident, incident.first_conflicts(), incident.conflicts(), answer)
   }
