@@ -103,6 +103,11 @@ Every chart has a **link**, which **Copy link** copies, or shows if the browser 
 A wrong answer is put down to a misreading only in these cases. That's a guess at what you were
 thinking, so any other wrong answer is explained, and leaves your levels alone.
 
+If a train that's held first set out on a different track from the late one, slow against fast,
+"Nobody is held" is never one of them. It's the slip "A conflict was overlooked", and its correction
+names the train that crosses over. Where older progress has such an answer as a misreading, its row
+and the levels stay as they are, and it's shown and replayed as that slip.
+
 | Misreading | The answer | Its replay |
 |-|-|-|
 | A parallel track read as a conflict | You name a train that's going the late one's way, at a station where the two are on different tracks. This comes before the flat line and spacing. If that train really loses time there, it's a slip instead, and is explained as a knock-on | That train is put on the late one's track, and held there |
@@ -139,7 +144,8 @@ finishes.
 
 - An answer is marked right exactly when it names a first conflict, or says nobody when there are
   none. The train and station of any conflict can be given as an answer.
-- A wrong answer is put down to each misreading in just the cases in the table above. Finding
+- "Nobody is held" is a slip whenever a train that's held first set out on the other track. Any
+  other wrong answer is put down to each misreading in just the cases in the table above. Finding
   whether a train on the parallel track loses time at that station is only tested.
 - Choosing a train, a station or another touched train leaves the other two choices as they were.
 - The verdict that's kept for the chart on the desk is the one that this chart gives to that answer.
@@ -177,8 +183,9 @@ These are about the chart on the desk, and not one that's just for practice.
 
 - A chart is dealt only once it has passed the generator's own checks: that it sets its trap, is
   fair and fits in the hour. It's proved that a Parallel tracks chart that passes has a decoy.
-- A logbook entry is replayed only if its chart still gives the verdict that was saved. The
-  logbook's rows, the score and the levels are read from storage on trust.
+- A logbook entry is replayed only if its chart still gives the verdict that was saved, or it's a
+  missed crossover that was saved as a misreading. The logbook's rows, the score and the levels are
+  read from storage on trust.
 
 ## What's only tested
 
@@ -193,8 +200,9 @@ These are about the chart on the desk, and not one that's just for practice.
 - That the other skills' charts keep their trains, clocks and verdicts, on 300 of them, and that
   progress which was saved with three skills still opens and replays.
 - That the first conflicts match a separate minute-by-minute model, on generated charts.
-- Which kind of slip a wrong answer is, when it's no misreading. Whether a train is said to be held
-  there as a knock-on is tested against the truth's strip.
+- Which kind of slip any other wrong answer is, when it's no misreading. Whether a train is said to
+  be held there as a knock-on is tested against the truth's strip.
+- That a reader who misses nothing but the crossover is never blamed for another skill.
 - That the chart that's drawn is the one that gave the verdict beside it, or else is at its skill's
   level or just for practice. This is tested after every event in every page test.
 - What the page does with a link: copying it, opening it, saving nothing of a practice, and taking

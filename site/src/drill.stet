@@ -158,12 +158,12 @@ pub fn start_over() {
 
 pub fn review(number: Size) {
   entry = @current.logbook.first_where(it => it.number == number) else return
-  if not entry.fits_its_chart() {
+  marked = entry.as_marked_today() else {
     toasts.show("That chart was saved by another version of the page, and can't be replayed.")
     return
   }
 
-  @reviewed = entry
+  @reviewed = marked
   @practice = none
   address.drop_code()
   go_to_desk()

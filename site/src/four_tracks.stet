@@ -3,6 +3,7 @@ import random { Rng }
 import ./incident { Conflict, Incident, holds_up }
 import ./railway { Call, Direction, Route, Service, Train }
 import ./timetable { Timetable }
+import ./verdict
 
 // Trains are named where they start, and this many minutes keep two names well apart on a phone.
 const between_starts = 4
@@ -114,7 +115,7 @@ pub fn decoys(incident: Incident) -> List<Conflict> {
 // if crossing brings a first conflict's trains together, or takes a decoy from behind the late one.
 pub fn turns_on_the_crossing(incident: Incident) -> Bool {
   (trains, late) = (incident.timetable.trains, incident.booked_train())
-  incident.first_conflicts().any(first => trains[first.train].route.first != late.route.first)
+  verdict.crossing_train(incident) is not none
     or decoys(incident).any(
       decoy => decoy.train > incident.late and trains[decoy.train].route.first == late.route.first
     )

@@ -19,7 +19,11 @@ fn account_of(exercise: Exercise) -> Text {
     }
   }
 
+  // The verdict on a missed crossover has changed since these were taken.
+  routes = incident.first_conflicts().map(first => incident.timetable.trains[first.train].route)
+  turns_on_crossing = routes.any(route => route.first != incident.booked_train().route.first)
   for answer in all_answers(incident) {
+    if answer == :nobody and turns_on_crossing { continue }
     text += " {wording.headline(verdict.judge(incident, answer))}"
   }
 
@@ -39,5 +43,5 @@ test fingerprint {
   :flat     => "8549e52f5f3e5812"
   :opposite => "47404a8b9685200f"
   :spacing  => "b00b33e55a833f48"
-  :parallel => "b3e8ca120e970484"
+  :parallel => "f576d20790a5c039"
 }

@@ -3,7 +3,7 @@ import json
 import test_tabs { BrowserTab, css, open_blank_tab, open_tab }
 import ./progress { Progress }
 import ./session { Saved }
-import ./trainee { answer_nobody, headline }
+import ./trainee { answer_nobody, headline, move_on }
 
 with test_tabs
 
@@ -34,4 +34,21 @@ test "it's still a misreading when both trains set out on one track" {
   tab = open_tab("/#chart={code}")
   answer_nobody(tab)
   expect headline(tab) == heading
+}
+
+// The page saved this when it put a missed crossover down to a flat line.
+const blamed_on_flat: Str = embed "blamed_on_flat.json"
+
+test "an answer that was saved as a misreading stays answered, replays, and gets no second try" {
+  set_time_limit(120s)
+  tab = open_with(blamed_on_flat, "/")
+  expect headline(tab) == "A conflict was overlooked"
+  expect tab.texts(css(".score")) == ["0 right out of 1"]
+  expect tab.texts(css(".skills .level"))[0] == "Dawn, 3 trains"
+  move_on(tab)
+  tab.click("Replay chart 1")
+  expect tab.is_visible("Replaying chart 1")
+  expect tab.texts(css("figcaption")) == ["Nobody is held", "F7 at Vile Parle"]
+  tab.visit("/#chart=19-97550")
+  expect tab.is_visible("Just for practice")
 }

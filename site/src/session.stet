@@ -46,14 +46,30 @@ spec fn moves_by_the_chart(before: Progress, after: Progress, attempt: Attempt) 
   }
 }
 
-// Only a chart's recipe is saved, so an answer from another version of the page may not fit it.
-pub fn Attempt.fits_its_chart(self) -> Bool {
-  claim result == is_marked_by_its_chart(self)
+// Only a chart's recipe is saved, so an answer from another version of the page may not fit it, and
+// this is then none. A missed crossover that was saved as a misreading fits, as the slip that it
+// is.
+pub fn Attempt.as_marked_today(self) -> Attempt? {
+  spec today = Attempt {
+    ..self,
+    verdict: if @verdict is :misread(:flat | :spacing)
+        and verdict.misses_a_crossing(generator.generate(@recipe), @answer) {
+      :slip(:overlooked)
+    } else {
+      @verdict
+    },
+  }
+
+  claim result == if is_marked_by_its_chart(today) { today } else { none }
 
   incident = generator.generate(@recipe)
-  verdict.can_answer(incident, @answer)
-    and verdict.judge(incident, @answer) == @verdict
-    and @others.all(train => train < incident.timetable.trains.size)
+  if not verdict.can_answer(incident, @answer) { return none }
+  if @others.any(train => train >= incident.timetable.trains.size) { return none }
+  outcome = verdict.judge(incident, @answer)
+  was_blamed = @verdict is :misread(:flat | :spacing)
+    and @answer == :nobody
+    and verdict.crossing_train(incident) is not none
+  if outcome == @verdict or was_blamed { Attempt { ..self, verdict: outcome } } else { none }
 }
 
 pub type Session {
@@ -105,14 +121,19 @@ pub fn Session.restore(take saved: Saved) -> Session {
   claim (result.answered, result.right) == (saved.answered, saved.right)
 
   Saved { progress, recipe, is_trap_named, attempt, answered, right, logbook } = take saved
-  fits = attempt is some(kept) and kept.recipe == recipe and kept.fits_its_chart()
+  marked = if attempt is some(kept) and kept.recipe == recipe {
+    kept.as_marked_today()
+  } else {
+    none
+  }
+
   Session {
-    recipe: if fits {
+    recipe: if marked is not none {
       recipe
     } else {
       Recipe { ..recipe, crowding: progress.crowding(recipe.trap) }
     },
-    attempt: if fits { attempt } else { none },
+    attempt: marked,
     progress,
     is_trap_named,
     answered,

@@ -148,6 +148,7 @@ pub fn judge(incident: Incident, answer: Answer) -> Verdict {
 }
 
 fn explain_nobody(incident: Incident, firsts: [Conflict]) -> Verdict {
+  if crossing_train(incident) is not none { return :slip(:overlooked) }
   if firsts.any(first => is_on_the_flat(incident, first)) { return :misread(:flat) }
   if incident.conflicts().all(conflict => has_daylight(incident, conflict)) {
     return :misread(:spacing)
@@ -188,6 +189,17 @@ fn explain_hold(incident: Incident, firsts: [Conflict], train: Size, station: St
   })
 
   if is_tighter { :misread(:spacing) } else { :slip(:not_first) }
+}
+
+// The train that crosses over, if that's what brings a first conflict's two trains onto one track.
+pub fn crossing_train(incident: Incident) -> Size? {
+  claim (result is not none) == misses_a_crossing(incident, :nobody)
+  claim if result is some(train) { incident.timetable.trains[train].route.crosses() }
+
+  (trains, late) = (incident.timetable.trains, incident.booked_train())
+  held = try incident.first_conflicts()
+    .first_where(first => trains[first.train].route.first != late.route.first)
+  if late.route.crosses() { incident.late } else { held.train }
 }
 
 // Whether the held train is due while the late one still stands where it was delayed.

@@ -48,6 +48,10 @@ pub fn correction(exercise: Exercise, answer: Answer, outcome: Verdict) -> Text?
     }
     (:misread(:spacing), _) =>
       "Lines needn't touch. A train is held once it's less than {gap} behind."
+    (_, :nobody) if verdict.crossing_train(exercise.incident) is some(train) => {
+      track = exercise.incident.timetable.trains[train].track_at(:bandra).title()
+      "{exercise.name(train)} crosses over at Bandra, and is on the {track} track from there on."
+    }
     (_, :nobody) => "Follow the next line behind {late}{on_its_track(exercise)}, and count the minutes between them at each station."
     (:misread(:opposite), :held(train, station)) => {
       timetable = exercise.incident.timetable

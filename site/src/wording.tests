@@ -147,3 +147,10 @@ test "on four tracks, only the trains on the late one's are said to stay clear o
   expect spread(exercise_of(samples.crossing_in_behind(9)))
     == "In all, the delay touches F5 (+9 min) and F7 (+1 min)."
 }
+
+test "a missed crossover's correction names the train that crosses, and its new track" {
+  expect correct(samples.crossing_in_behind(9), :nobody)
+    == "F5 crosses over at Bandra, and is on the Down slow track from there on."
+  expect correct(samples.late_and_crossing(), :nobody)
+    == "F1 crosses over at Bandra, and is on the Down slow track from there on."
+}
