@@ -40,3 +40,31 @@ test "at each level of Flat lines, the next train at the delay's station is righ
   expect 45 * 400 <= 100 * next <= 65 * 400
   expect 10 * nobody >= 400 and 10 * elsewhere >= 400
 }
+
+// An answer as someone would give it from the question alone, by counting on from the late train's
+// number and from the delay's station.
+type Guess = nobody | held(numbers_on: Int, stations_on: Int)
+
+fn right_guesses(incident: Incident) -> List<Guess> {
+  firsts = incident.first_conflicts()
+  if firsts.is_empty() { return [:nobody] }
+  firsts.map(
+    first => Guess.held(
+      incident.timetable.number(first.train) - incident.timetable.number(incident.late),
+      (Int(first.station) - Int(incident.booked_stop().station)).abs(),
+    )
+  )
+}
+
+test "no one guess is right on more than 65% of any skill's charts, at any level" {
+  set_time_limit(120s)
+  skill = Misreading.all[each(0..4)]
+  for crowding in Crowding.all {
+    var wins = Map<Guess, Int>()
+    for guess in dealt(skill, crowding).flat_map(right_guesses) {
+      wins.get_or_insert(guess, 0) += 1
+    }
+
+    expect wins.all((_, count) => 100 * count <= 65 * 400)
+  }
+}
