@@ -60,6 +60,11 @@ The brief leaves most of these open, so they're this page's choices.
 - **The thinnest charts shade the gap,** and the most crowded leave you to carry the late line on.
   Reading one of those masters its skill, until you make that misreading again.
 
+On a little over half of the **Flat lines** charts, the next train meets the late one where it
+stands. On the rest, the first hold is farther on or nobody is held, so there's no flat line to
+misread. Older links and logbooks have an earlier series of these charts, on which nearly every
+answer is that next train. They keep their trains, but the drill deals no more of them.
+
 Charts of **Parallel tracks** have a slow and a fast track each way, and no siding trains. The other
 skills' charts have one track each way.
 
@@ -85,7 +90,7 @@ skills' charts have one track each way.
 Every chart has a **link**, which **Copy link** copies, or shows if the browser won't copy it.
 
 - **A link is the page's address,** ending in `#chart=` and a code. The code comes from the chart's
-  skill, level and seed alone, and doesn't spell out the skill.
+  skill, series, level and seed alone, and doesn't spell out the skill.
 - **Opening one asks its chart's question,** with no "Practising" line and nothing chosen. That
   never changes a level, the score or the logbook.
 - **At your level for its skill,** the chart takes the place of the one on the desk, and counts like
@@ -172,8 +177,8 @@ These are about the chart on the desk, and not one that's just for practice.
 
 **The links**
 
-- A code is worked out from a chart's skill, level and seed alone, and is read back as just those.
-  No other text is read as that chart, and a code that's cut short is read as none.
+- A code is worked out from a chart's skill, series, level and seed alone, and is read back as just
+  those. No other text is read as that chart, and a code that's cut short is read as none.
 - A linked chart goes on the desk exactly if it's at your level, isn't in your logbook, and isn't
   already on the desk with an answer. It arrives unanswered, with its skill unnamed. Whether or not
   it goes on the desk, your levels, score and logbook stay as they were.
@@ -181,15 +186,17 @@ These are about the chart on the desk, and not one that's just for practice.
 
 ## What's checked as the page runs
 
-- A chart is dealt only once it has passed the generator's own checks: that it sets its trap, is
-  fair and fits in the hour. It's proved that a Parallel tracks chart that passes has a decoy.
+- A chart is dealt only once it has passed the generator's own checks: that it sets its trap if it
+  should, is fair and fits in the hour. It's proved that a Parallel tracks chart that passes has a
+  decoy.
 - A logbook entry is replayed only if its chart still gives the verdict that was saved, or it's a
   missed crossover that was saved as a misreading. The logbook's rows, the score and the levels are
   read from storage on trust.
 
 ## What's only tested
 
-- That the search for a chart ends, and that every chart has an answer that shows its misreading.
+- That the search for a chart ends, and that every chart has an answer that shows its misreading,
+  except a Flat lines chart on which nobody is held at the delay's station.
 - That the gap's band fits on the clock, and so does the line of a train that's taken to roll on.
 - The stations that a train calls at, its halts and its name.
 - On four tracks, that stopping trains keep to the slow one, that at most one train crosses, that no
@@ -197,8 +204,11 @@ These are about the chart on the desk, and not one that's just for practice.
 - The mix of answers on Parallel tracks, over 400 charts at each level. Nobody is held on 15% to
   35%, at least a third turn on the crossing train, and the next train to start is right on 25% to
   60% of those that hold somebody.
-- That the other skills' charts keep their trains, clocks and verdicts, on 300 of them, and that
-  progress which was saved with three skills still opens and replays.
+- The mix on Flat lines, over as many. The next train at the delay's station is right on 45% to 65%,
+  nobody is held on at least 10%, and the first hold is elsewhere on at least 10%. On no skill or
+  level is one fixed guess right on more than 65%.
+- That charts keep their trains, clocks and verdicts, on 100 of each series, and that progress which
+  was saved with three skills still opens and replays.
 - That the first conflicts match a separate minute-by-minute model, on generated charts.
 - Which kind of slip any other wrong answer is, when it's no misreading. Whether a train is said to
   be held there as a knock-on is tested against the truth's strip.
@@ -207,12 +217,12 @@ These are about the chart on the desk, and not one that's just for practice.
   level or just for practice. This is tested after every event in every page test.
 - What the page does with a link: copying it, opening it, saving nothing of a practice, and taking
   the code out of the address. A stranger gets the sender's trains, delay and clock, at every level
-  of every skill. Five codes are pinned, and a code with one wrong digit names no chart.
+  of every skill. Seven codes are pinned, and a code with one wrong digit names no chart.
   test/links.py has Chromium refuse to copy, at a phone's width.
 - All that's drawn or written. The lines, labels and marks are read back by the chart's own axes, on
   six unlike charts, half of them on a phone. The question, the corrections, the band and the
   signals are read back with a gap of 4 as well as 3. Single and double lines are read back for each
-  route over the four tracks. Eighty charts are answered from the page's words alone.
+  route over the four tracks. A hundred charts are answered from the page's words alone.
 - That on the chart, no train's name is covered by another or by the delay's label, and that no
   answer's tag covers either. That wherever the replay stops, no name or state on a strip is covered
   by another's or by a train. These are measured in Chromium on busy charts, at three widths. The
@@ -250,7 +260,8 @@ It's all in site/src. The rules have no vars or views, and their lemmas are in s
 A chart is saved as the seed that makes it. So a change to the generator changes old charts, and the
 page then declines to replay an answer that no longer fits. If that answer is to the chart on the
 desk, you're asked again, at the level that you're on now. A link holds the seed too, so such a
-change would also change the chart that an old link opens.
+change would also change the chart that an old link opens. To deal other charts, add a series, as
+`Recipe.is_mixed` does.
 
 The page uses Stet's look, icons, dialog, toasts and data table. It leaves out extra/zoomable, since
 zooming the chart would take it out of level with the strips. It leaves out widgets/tooltips, since

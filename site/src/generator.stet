@@ -19,10 +19,19 @@ pub table Crowding | title: Str   | trains: Int | hour: Int {
   crush            | "Crush hour" | 11          | 18
 }
 
-// The same recipe always gives the same chart, so this is all that has to be saved.
-pub data Recipe { trap: Misreading, crowding: Crowding, seed: Int }
+// The same recipe always gives the same chart, so this is all that has to be saved. Flat lines has
+// two series. The drill deals the mixed one, whose answers vary, and older links and logbooks have
+// the other.
+pub data Recipe { trap: Misreading, crowding: Crowding, seed: Int, is_mixed: Bool = false }
+  where trap == :flat or not is_mixed
+
 pub Recipe is Json
 pub Crowding is Json
+
+// The chart that the drill deals for this seed.
+pub fn Recipe.dealt(trap: Misreading, crowding: Crowding, seed: Int) -> Recipe {
+  Recipe { trap, crowding, seed, is_mixed: trap == :flat }
+}
 
 // How many of the trains go the late train's way. The rest come the other way.
 table trains_going_the_late_way(trap: Misreading, crowding: Crowding) -> Int {
@@ -41,7 +50,14 @@ table trains_going_the_late_way(trap: Misreading, crowding: Crowding) -> Int {
 
 // What the answer is like. Without this, nearly every answer would be the station of the delay.
 // On four tracks, it says who is held first, and whether that has to turn on the crossing train.
-type Twist = plain | nobody_held | farther_on | tie | among_four(Held, by_crossing: Bool)
+type Twist =
+  | plain
+  | nobody_held
+  | on_the_flat
+  | farther_on
+  | tie
+  | among_four(Held, by_crossing: Bool)
+
 type Held = nobody | next_train | another_train
 
 // Some twists are rare, so the search drops its twist after this many timetables.
@@ -62,14 +78,16 @@ pub fn generate(recipe: Recipe) -> Incident {
     if not is_presentable(timetable.trains) { continue }
     for incident in some_delays(edit rng, timetable, direction) {
       if tries < tries_with_twist and not has_twist(incident, twist) { continue }
-      if sets_trap(incident, recipe.trap) and is_fair(incident) { return incident }
+      if sets_trap(incident, recipe) and is_fair(incident) { return incident }
     }
   }
 }
 
 fn pick_twist(edit rng: Rng, recipe: Recipe) -> Twist {
   match recipe.trap {
-    :flat => :plain
+    :flat if not recipe.is_mixed => :plain
+    :flat if rng.chance(0.55) => :on_the_flat
+    :flat => if rng.chance(0.5) { :nobody_held } else { :farther_on }
     :opposite if has_siding_trains(recipe.crowding) and rng.chance(0.4) => :tie
     :opposite => if rng.chance(0.35) { :nobody_held } else { :farther_on }
     :spacing => if rng.chance(0.75) { :farther_on } else { :plain }
@@ -162,6 +180,7 @@ fn has_twist(incident: Incident, twist: Twist) -> Bool {
   match twist {
     :plain => true
     :nobody_held => firsts.is_empty()
+    :on_the_flat => holds_on_the_flat(incident, firsts)
     :farther_on => firsts.any(first => first.station != incident.booked_stop().station)
     :tie => firsts.size > 1
     :among_four(held, by_crossing) => held == who_is_held(incident, firsts)
@@ -174,12 +193,16 @@ fn who_is_held(incident: Incident, firsts: [Conflict]) -> Held {
   if four_tracks.holds_the_next_train(incident) { :next_train } else { :another_train }
 }
 
-// Whether the chart gives its reader the chance to make this misreading.
-fn sets_trap(incident: Incident, trap: Misreading) -> Bool {
+fn holds_on_the_flat(incident: Incident, firsts: [Conflict]) -> Bool {
+  firsts.any(first => verdict.is_on_the_flat(incident, first))
+}
+
+// Whether the chart gives its reader the chance to make its misreading. A mixed one needn't, since
+// that would give its answer away.
+fn sets_trap(incident: Incident, recipe: Recipe) -> Bool {
   firsts = incident.first_conflicts()
-  match trap {
-    :flat =>
-      has_far_to_go(incident) and firsts.any(first => verdict.is_on_the_flat(incident, first))
+  match recipe.trap {
+    :flat => has_far_to_go(incident) and (recipe.is_mixed or holds_on_the_flat(incident, firsts))
     :opposite => passes_another_before(incident, firsts.first()?.minute else last_minute)
     :spacing =>
       firsts.all(first => verdict.has_daylight(incident, first)) and can_show_spacing(incident)

@@ -65,7 +65,11 @@ test "every chart has a right answer, and one that shows its misreading" (recipe
   incident = generate(recipe)
   verdicts = all_answers(incident).map(answer => verdict.judge(incident, answer))
   expect verdicts.count(it => it == :right) == max(1, incident.first_conflicts().size)
-  expect verdicts.has(:misread(recipe.trap))
+
+  // On a mixed chart, there's a flat line to misread only if somebody is held at the delay.
+  is_excused = recipe.is_mixed
+    and incident.first_conflicts().all(first => first.station != incident.booked_stop().station)
+  expect is_excused or verdicts.has(:misread(recipe.trap))
 }
 
 test "a delay touches only trains behind the late one, going its way" (recipe: Recipe) {

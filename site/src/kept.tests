@@ -30,9 +30,9 @@ fn account_of(exercise: Exercise) -> Text {
   text
 }
 
-fn fingerprint(trap: Misreading) -> Text {
+fn fingerprint(trap: Misreading, is_mixed: Bool) -> Text {
   accounts = List.filled_by(100, seed => {
-    account_of(Exercise(Recipe { trap, crowding: Crowding.all[seed % 4], seed }))
+    account_of(Exercise(Recipe { trap, crowding: Crowding.all[seed % 4], seed, is_mixed }))
   })
 
   codec.hex(sha256.sha256(accounts.join("\n")))[..16]
@@ -40,8 +40,9 @@ fn fingerprint(trap: Misreading) -> Text {
 
 // The first three were taken from the page as it was before it had four tracks.
 test fingerprint {
-  :flat     => "8549e52f5f3e5812"
-  :opposite => "47404a8b9685200f"
-  :spacing  => "b00b33e55a833f48"
-  :parallel => "f576d20790a5c039"
+  :flat, false     => "8549e52f5f3e5812"
+  :opposite, false => "47404a8b9685200f"
+  :spacing, false  => "b00b33e55a833f48"
+  :parallel, false => "f576d20790a5c039"
+  :flat, true      => "c3c81f31972590da"
 }

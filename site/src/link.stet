@@ -7,11 +7,16 @@ import ./verdict { Misreading }
 // seed, so that it gives no hint, and so that a mistyped code doesn't name some other chart.
 pub fn code_of(recipe: Recipe) -> Text { "{recipe.seed}-{tag_of(recipe)}" }
 
-// Each skill at each level is one kind of chart.
+// Each series at each level is one kind of chart. There's a series for each skill, and then the
+// mixed one of Flat lines.
 const levels = Crowding.all.size
-const kinds = Misreading.all.size * levels
+const mixed_series = Misreading.all.size
+const kinds = (mixed_series + 1) * levels
 
-fn kind_of(recipe: Recipe) -> Int { Int(recipe.trap) * levels + Int(recipe.crowding) }
+fn kind_of(recipe: Recipe) -> Int {
+  series = if recipe.is_mixed { mixed_series } else { Int(recipe.trap) }
+  series * levels + Int(recipe.crowding)
+}
 
 // The largest prime that leaves every tag with five digits.
 const tags = 89_989
@@ -37,10 +42,12 @@ pub fn read(code: Str) -> Recipe? {
       if code == code_of(sent) { kind_of(sent) >= kind }
     }
 
+    is_mixed = kind / levels == mixed_series
     recipe = Recipe {
-      trap: Misreading.all[kind / levels],
+      trap: if is_mixed { :flat } else { Misreading.all[kind / levels] },
       crowding: Crowding.all[kind % levels],
       seed,
+      is_mixed,
     }
 
     if tag_of(recipe) == tag and code_of(recipe) == code { return recipe }

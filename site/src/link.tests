@@ -41,4 +41,6 @@ test code_of {
   Recipe { trap: :spacing, crowding: :midday, seed: 20 }            => "20-34204"
   Recipe { trap: :parallel, crowding: :midday, seed: 15 }           => "15-84444"
   Recipe { trap: :parallel, crowding: :crush, seed: 18 }            => "18-60093"
+  Recipe { trap: :flat, crowding: :midday, seed: 7 }                => "7-83337"
+  Recipe.dealt(:flat, :midday, 7)                                   => "7-79860"
 }

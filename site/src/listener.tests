@@ -73,10 +73,13 @@ fn held_visits(tab: BrowserTab) -> List<Visit> {
 
 test "whoever follows the page's own words is marked right, at every level of every skill" {
   set_time_limit(120s)
-  (tab, trap) = (open_tab("/"), Misreading.all[each(0..4)])
+
+  // The last series is the mixed one of Flat lines.
+  series = each(0..5)
+  (tab, trap) = (open_tab("/"), Misreading.all[series % 4])
   for crowding in Crowding.all {
     for seed in 0..5 {
-      put_on_desk(tab, Recipe { trap, crowding, seed })
+      put_on_desk(tab, Recipe { trap, crowding, seed, is_mixed: series == 4 })
       match held_visits(tab).min_by(visit => visit.arrive) {
         some(first) => answer(tab, first.train, first.station)
         none => answer_nobody(tab)

@@ -221,11 +221,17 @@ pub fn Session.take_up(edit self, chart: Recipe) {
     identical(self, old self)
   }
 
-  if @would_count(chart) { @deal(chart.trap, chart.seed, false) }
+  if @would_count(chart) { @put_on_desk(chart, false) }
 }
 
 fn Session.deal(edit self, trap: Misreading, seed: Int, is_trap_named: Bool) {
-  @recipe = Recipe { trap, crowding: @progress.crowding(trap), seed }
+  @put_on_desk(Recipe.dealt(trap, @progress.crowding(trap), seed), is_trap_named)
+}
+
+fn Session.put_on_desk(edit self, chart: Recipe, is_trap_named: Bool) {
+  proved require chart.crowding == @progress.crowding(chart.trap)
+
+  @recipe = chart
   @is_trap_named = is_trap_named
   @attempt = none
 }

@@ -60,7 +60,7 @@ test "a saved verdict that its chart doesn't give is dropped, and one that it do
   }
 }
 
-test "a session from the first version of the page is read, and is saved with just the new skill added" {
+test "a session from the first version of the page is read, and is saved with just the new fields added" {
   recipe = `{"trap":"spacing","crowding":"midday","seed":20}`
   attempt = `{"number":1,"recipe":`
     + recipe
@@ -75,7 +75,10 @@ test "a session from the first version of the page is read, and is saved with ju
     + "]}"
   session = Session.restore(json.decode<Saved>(text))
   expect session.attempt?.verdict == :misread(:spacing) and session.progress.spacing == 0
-  expect json.encode(session.saved()) == text.replace(`"spacing":0`, `"spacing":0,"parallel":1`)
+  expect json.encode(session.saved())
+    == text
+      .replace(`"spacing":0`, `"spacing":0,"parallel":1`)
+      .replace(`"seed":20`, `"seed":20,"is_mixed":false`)
 }
 
 test "a linked chart takes the desk only at its own skill's level" {
@@ -107,4 +110,13 @@ test "a link gives no second try at a chart, on the desk or in the logbook" {
   before = copy session
   session.take_up(first_recipe)
   expect session == before and session.progress == Progress {}
+}
+
+test "Next chart deals the same Flat lines chart as Practise" {
+  var session = Session.restore(Saved { progress: Progress { flat: 0 } })
+  answer_rightly(edit session)
+  var practising = copy session
+  session.advance(7)
+  practising.practise(:flat, 7)
+  expect session.recipe == practising.recipe and session.recipe.is_mixed
 }

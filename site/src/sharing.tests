@@ -51,3 +51,15 @@ test "a copied link asks a stranger the same chart, at every level of every skil
     expect stranger.has_text(css(".logbook"), "are kept here")
   }
 }
+
+test "a Flat lines chart that's dealt now has a link of its own, and an older one keeps its chart" {
+  set_time_limit(120s)
+  (sender, stranger) = (open_tab("/"), open_tab("/", browser: "stranger"))
+  sender.click("Practise Flat lines")
+  stranger.visit("/#{copy_link(sender).cut('#').1 else ""}")
+  expect chart_in(stranger) == chart_in(sender) and not stranger.is_visible("Just for practice")
+  stranger.visit("/#chart=7-83337")
+  expect situation(stranger) == "S2 is kept at Vile Parle for 3 extra minutes, until 12:10"
+  answer(stranger, "S4", "Vile Parle")
+  expect stranger.is_visible("Flat lines: up to 8 trains")
+}

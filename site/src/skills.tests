@@ -2,6 +2,7 @@ import json
 import test_tabs { BrowserTab, css, open_tab }
 import ./four_tracks
 import ./generator { Recipe }
+import ./incident { Incident }
 import ./progress { Progress }
 import ./session { Saved }
 import ./trainee { answer, answer_nobody, answer_rightly, headline, move_on, on_desk, open_chart }
@@ -63,11 +64,16 @@ test "a slip leaves the levels alone" {
   expect tab.is_visible("Another like this next") and lit_lamps(tab) == [1, 1, 1, 1]
 }
 
-test "choosing a practice drops a half-made answer, and its chart catches its misreading" {
+fn holds_on_the_flat(incident: Incident) -> Bool {
+  incident.first_conflicts().any(first => verdict.is_on_the_flat(incident, first))
+}
+
+test "choosing a practice drops a half-made answer, and its charts catch its misreading" {
   tab = open_tab("/")
   tab.type("Train", "F7")
   tab.click("Practise Flat lines")
   expect tab.value("Train") == ""
+  while not holds_on_the_flat(on_desk(tab).incident) { tab.click("Practise Flat lines") }
   answer_nobody(tab)
   expect headline(tab) == "Flat line read as movement" and tab.count(css(".imagined")) == 1
 }
