@@ -118,6 +118,9 @@ fn change_draft(step: pure fn(edit Draft)) {
 }
 
 pub fn submit() {
+  // No truth is shown without the session knowing of it.
+  tested claim if @attempt is some(marked) { @current.has_answered(marked.recipe) }
+
   answer = @drafted_answer else return
   (answered, others) = (@recipe, @draft.touched_later())
   if edit @practice is some(linked) {

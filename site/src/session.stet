@@ -90,6 +90,14 @@ pub type Session {
     attempt.recipe == @recipe and is_marked_by_its_chart(attempt)
   }
 
+  // A chart that has been answered stays so, and never waits on the desk again, where it would count.
+  claim every method {
+    every chart: Recipe {
+      if (old self).has_answered(chart) { @has_answered(chart) }
+    }
+  }
+  claim if @attempt is none { not @has_answered(@recipe) }
+
   // Nothing but an answer moves a level or the score.
   claim every method except [record] {
     (@progress, @answered, @right, @logbook) == old (@progress, @answered, @right, @logbook)
