@@ -9,11 +9,11 @@ press **Run the trains**. The slider under the chart winds the replay back and f
 **Copy link**, by the chart's title, lets someone else open the same chart.
 
 A right answer crowds that skill's charts, from 3 trains up to 11. A misreading thins them, and is
-practised next. Passing takes all four skills. Your progress and your last 50 answers stay in your
-browser, and what was saved before there were four opens with Parallel tracks at Midday. If any part
-of it can't be read, the drill starts afresh, and says so above the question until you next answer
-a chart that counts, or choose a skill to practise. The old text is then kept under
-`session.unread`.
+practised next. Passing takes all four skills. Your progress, your last 50 answers and a list of the
+charts that you've answered stay in your browser. What was saved before there were four skills opens
+with Parallel tracks at Midday. If any part of it can't be read, the drill starts afresh, and says
+so above the question until you next answer a chart, or choose a skill to practise. The old text is
+then kept under `session.unread`.
 
     stet run --watch       # serves it at http://127.0.0.1:8080
     stet prove             # proves the claims
@@ -23,12 +23,6 @@ a chart that counts, or choose a skill to practise. The old text is then kept un
 
 It's written in Stet, whose pages are experimental. It has been tried only in Chromium. The stations
 are real, but the times, the even spacing and the layout of the tracks are a simplification.
-
-## A question for the owner
-
-A link to a chart that you've already answered can still be at your level, as after a slip. Letting
-that count would let anyone climb by answering again after seeing the truth, which the drill has
-never allowed. So such a link is just for practice. Should it count after all?
 
 ## The rules
 
@@ -95,11 +89,12 @@ Every chart has a **link**, which **Copy link** copies, or shows if the browser 
   never changes a level, the score or the logbook.
 - **At your level for its skill,** the chart takes the place of the one on the desk, and counts like
   any other. A mastered skill's level is Crush hour.
-- **At another level, it's just for practice.** It's marked and replayed, and nothing is saved.
-  **Back to the drill** returns to your own chart as you left it.
-- **A chart counts once,** so one that's in your logbook is just for practice too. But reloading
-  the page after answering a linked chart on the desk shows its verdict, as for any other. The page
-  doesn't remember a chart that was just for practice, or one from before your last 50.
+- **At another level, it's just for practice.** It's marked and replayed, and all that's saved is
+  that it was answered. **Back to the drill** returns to your own chart as you left it.
+- **Only a chart's first answer can count.** Once it's been answered in this browser, even in a
+  practice, it's just for practice until **Start over**, and the drill doesn't deal it. A chart is
+  known by its code, and older progress knows only its logbook's charts. Reloading the page after
+  an answer that counted shows its verdict, as for any other chart.
 - **A code that's cut short or can't be read** is owned up to until you answer or go on, and leaves
   the drill as it was.
 - **The code leaves the address** when you go on to another chart, even in another tab, or to a
@@ -157,8 +152,11 @@ finishes.
   That holds for a session that's read from storage too, whatever was stored. A new answer is scored
   and put in the logbook with that verdict.
 - Once the chart on the desk is answered, a second answer changes nothing. Nor does an answer to a
-  chart that has left the desk. But a link can put a chart back there, and it then counts even if
-  you've seen its truth, in a practice or before your last 50 answers.
+  dealt chart that has left the desk.
+- Nothing moves a level, the score or the logbook but the first answer to a chart at your level. A
+  chart that's been answered, even in a practice, stays so until **Start over**, and never waits on
+  the desk again. No other chart is taken to have been answered. That the page saves each answer
+  whose truth it shows is only tested.
 - Saving your progress and reading it back changes nothing. The JSON that it's stored as is only
   tested.
 
@@ -179,9 +177,11 @@ These are about the chart on the desk, and not one that's just for practice.
 
 - A code is worked out from a chart's skill, series, level and seed alone, and is read back as just
   those. No other text is read as that chart, and a code that's cut short is read as none.
-- A linked chart goes on the desk exactly if it's at your level, isn't in your logbook, and isn't
-  already on the desk with an answer. It arrives unanswered, with its skill unnamed. Whether or not
-  it goes on the desk, your levels, score and logbook stay as they were.
+- A linked chart goes on the desk exactly if it's at your level and has never been answered. It
+  arrives with its skill unnamed. Whether or not it goes on the desk, your levels, score and logbook
+  stay as they were.
+- An answer to a linked chart is scored like any other exactly if the chart is then at your level
+  and has never been answered. Otherwise all that changes is that it has been answered.
 - The verdict on a chart that's just for practice is the one that this chart gives to your answer.
 
 ## What's checked as the page runs
@@ -215,8 +215,8 @@ These are about the chart on the desk, and not one that's just for practice.
 - That a reader who misses nothing but the crossover is never blamed for another skill.
 - That the chart that's drawn is the one that gave the verdict beside it, or else is at its skill's
   level or just for practice. This is tested after every event in every page test.
-- What the page does with a link: copying it, opening it, saving nothing of a practice, and taking
-  the code out of the address. A stranger gets the sender's trains, delay and clock, at every level
+- What the page does with a link: copying it, opening it, saving a practice, and taking the code out
+  of the address. A stranger gets the sender's trains, delay and clock, at every level
   of every skill. Seven codes are pinned, and a code with one wrong digit names no chart.
   test/links.py has Chromium refuse to copy, at a phone's width.
 - All that's drawn or written. The lines, labels and marks are read back by the chart's own axes, on
@@ -259,7 +259,7 @@ It's all in site/src. The rules have no vars or views, and their lemmas are in s
 
 A chart is saved as the seed that makes it. So a change to the generator changes old charts, and the
 page then declines to replay an answer that no longer fits. If that answer is to the chart on the
-desk, you're asked again, at the level that you're on now. A link holds the seed too, so such a
+desk, you're asked a new one, at the level that you're on now. A link holds the seed too, so such a
 change would also change the chart that an old link opens. To deal other charts, add a series, as
 `Recipe.is_mixed` does.
 

@@ -41,9 +41,7 @@ view Desk() {
       <Icon name={icons.triangle_alert}/>"That link doesn't name a chart"
     </p>
   }
-  if drill.practice is some(linked) {
-    <JustForPractice is_repeat={drill.current.has_answered(linked.recipe)}/>
-  }
+  if drill.worth != :counts { <JustForPractice is_repeat={drill.worth == :repeat}/> }
   if drill.reviewed is some(attempt) {
     <Debrief exercise={drill.shown} attempt={attempt}>
       <p class="muted">"Replaying chart {attempt.number}"</p>
@@ -83,7 +81,7 @@ view JustForPractice(is_repeat: Bool) {
       <strong class="badge primary">"Just for practice"</strong>
       <span class="muted">
         if is_repeat { "You've answered this chart before. " }
-        "Nothing is saved."
+        "It won't count, and all that's saved is that you answered it."
       </span>
     </p>
     <button

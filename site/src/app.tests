@@ -145,7 +145,7 @@ test "the drill goes on when the browser's storage is full" {
   expect tab.count(css(".logbook .result")) == 2
 }
 
-test "a saved answer that doesn't fit its chart is asked again" {
+test "a saved answer that doesn't fit its chart isn't replayed, and a new chart is asked" {
   tab = open_tab("/")
   stale = Attempt {
     number: 1,
@@ -161,8 +161,9 @@ test "a saved answer that doesn't fit its chart is asked again" {
   expect tab.is_visible(
     "That chart was saved by another version of the page, and can't be replayed."
   )
-  answer(tab, "F5", "Vile Parle")
-  expect headline(tab) == "Read correctly"
+  expect not tab.has_text(css(".situation"), "S3 is kept at Bandra")
+  answer_nobody(tab)
+  expect tab.count(css(".logbook .result")) == 2
 }
 
 test "saved text that can't be read starts the drill afresh" {

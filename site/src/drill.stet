@@ -7,7 +7,7 @@ import ./exercise { Exercise }
 import ./generator { Recipe }
 import ./practice { Practice }
 import ./railway { Station }
-import ./session { Attempt, Saved, Session }
+import ./session { Attempt, Saved, Session, Worth }
 import ./verdict { Misreading }
 
 // This stands in for as long as nothing that can be read is stored.
@@ -19,14 +19,14 @@ live saved = storage.slot("session", @fresh, on.outside_change: follow_other_tab
 // full, the unreadable text outlasts that, but the slot then has a value of its own.
 pub live has_lost_progress = @saved.is_unreadable and @saved.found is none
 
-var desk_draft = Draft()
+// Each half-made answer is kept by its chart, so that no other chart can be given it.
+var drafts = Map<Recipe, Draft>()
 
 // An earlier chart from the logbook, which is shown in place of the one on the desk.
 pub var reviewed: Attempt? = none
 
 // A linked chart that doesn't count, which is shown over the one on the desk.
 pub var practice: Practice? = none
-var practice_draft = Draft()
 
 pub live current = Session.restore(@saved.value)
 pub live recipe = @reviewed?.recipe else @practice?.recipe else @current.recipe
@@ -38,7 +38,13 @@ pub live attempt = match (@reviewed, @practice) {
   (none, none) => @current.attempt
 }
 
-pub live draft = if @practice is none { @desk_draft } else { @practice_draft }
+// Until a linked chart is answered, its worth follows what other tabs do.
+pub live worth: Worth = match @practice {
+  some(linked) => linked.worth else @current.worth(linked.recipe)
+  none => :counts
+}
+
+pub live draft = @drafts.get(@recipe) else Draft()
 pub live drafted_answer = if @attempt is none { @draft.answer(@shown.incident) } else { none }
 
 // The chart that's drawn is the one that gave the verdict beside it, or else is at its skill's
@@ -75,12 +81,12 @@ fn open_link(chart: Recipe) {
   @reviewed = none
   @practice = Practice(chart)
   @saved.read_again()
-  if @current.would_count(chart) {
+  if @worth == :counts {
     put_on_desk(chart)
     @practice = none
   }
 
-  change_draft((edit it) => it = Draft())
+  @drafts.swap_remove(chart)
   go_to_desk()
 }
 
@@ -96,7 +102,9 @@ fn put_on_desk(chart: Recipe) {
 }
 
 fn follow_other_tab() {
-  @desk_draft = Draft()
+  (linked, waiting) =
+    (@practice?.recipe, if @current.attempt is none { @current.recipe } else { none })
+  @drafts.retain((chart, _) => chart == linked or chart == waiting)
   if address.chart != @recipe { address.drop_code() }
 }
 
@@ -114,7 +122,8 @@ pub fn toggle_nobody() { change_draft((edit it) => it.toggle_nobody()) }
 pub fn toggle_other(train: Size) { change_draft((edit it) => it.toggle_other(train)) }
 
 fn change_draft(step: pure fn(edit Draft)) {
-  if @practice is none { step(edit @desk_draft) } else { step(edit @practice_draft) }
+  chart = @recipe
+  step(edit @drafts.get_or_insert(chart, Draft()))
 }
 
 pub fn submit() {
@@ -123,12 +132,15 @@ pub fn submit() {
 
   answer = @drafted_answer else return
   (answered, others) = (@recipe, @draft.touched_later())
-  if edit @practice is some(linked) {
-    linked.mark(answer, others)
-  } else {
+  if @practice is none {
     change_session((edit it) => it.record(answered, answer, others: others))
+  } else {
+    outcome = change_session((edit it) => it.record_linked(answered, answer, others))
+    if outcome == :counts { @practice = none }
+    if edit @practice is some(linked) { linked.mark(answer, others, outcome) }
   }
 
+  @drafts.swap_remove(answered)
   if address.chart != @recipe { address.drop_code() }
   go_to_desk()
   outlast_double_click()
@@ -179,16 +191,17 @@ pub fn return_to_drill() {
   go_to_desk()
 }
 
-fn change_session(step: pure fn(edit Session)) {
+fn change_session<R: Owned>(step: pure fn(edit Session) -> R) -> R {
   @saved.change(stored => {
     var newest = Session.restore(stored)
-    step(edit newest)
+    outcome = step(edit newest)
     stored = newest.saved()
+    outcome
   })
 }
 
 fn open_question() {
-  @desk_draft = Draft()
+  @drafts.clear()
   return_to_drill()
 }
 

@@ -63,3 +63,23 @@ test "a chart that has left the logbook doesn't count again, until Start over" {
   answer(tab, "F5", "Vile Parle")
   expect tab.texts(css(".score")) == ["1 right out of 1"]
 }
+
+test "a practice in another tab keeps this one's half-made answer, and uses up the chart here too" {
+  (tab, other) = (open_tab("/"), open_tab(evening_link))
+  tab.type("Station", "Mahim")
+  answer_nobody(other)
+  expect tab.value("Station") == "mahim"
+  tab.visit(evening_link)
+  expect tab.has_text(css("#desk"), "You've answered this chart before.")
+}
+
+test "a practice is remembered even over progress that can't be read, whose text is kept" {
+  tab = open_tab("/")
+  tab.store(:local, "session", "spoiled")
+  tab.visit(evening_link)
+  expect tab.has_text(css("#desk"), "couldn't be read")
+  answer_nobody(tab)
+  tab.reload()
+  expect tab.has_text(css("#desk"), "You've answered this chart before.")
+  expect tab.stored(:local, "session.unread") == "spoiled"
+}

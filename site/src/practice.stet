@@ -1,17 +1,22 @@
-// A chart from a link that doesn't count. It's marked like any other, but is no part of the
-// session.
+// A chart from a link that doesn't count. It's marked like any other, but its answer is no part of
+// the session.
 import ./generator { Recipe }
-import ./session { Attempt, is_marked_by_its_chart }
+import ./session { Attempt, Worth, is_marked_by_its_chart }
 import ./verdict { Answer }
 
-pub type Practice { pub readonly recipe: Recipe, pub readonly attempt: Attempt? }
+pub type Practice {
+  pub readonly recipe: Recipe,
+  pub readonly attempt: Attempt? = none,
+  // What the answer was worth when it was given. The chart has been a repeat ever since.
+  pub readonly worth: Worth? = none,
+}
   claim if @attempt is some(attempt) {
     attempt.recipe == @recipe and is_marked_by_its_chart(attempt)
   }
 
-pub fn Practice.new(recipe: Recipe) -> Practice { Practice { recipe, attempt: none } }
+pub fn Practice.new(recipe: Recipe) -> Practice { Practice { recipe } }
 
-pub fn Practice.mark(edit self, answer: Answer, others: [Size]) {
+pub fn Practice.mark(edit self, answer: Answer, others: [Size], worth: Worth) {
   require every train in others { train < @recipe.crowding.trains }
   claim @recipe == old @recipe
   claim @attempt is some(kept) and kept.answer == answer and kept.others == others
@@ -20,4 +25,5 @@ pub fn Practice.mark(edit self, answer: Answer, others: [Size]) {
 
   // The logbook's numbers begin at 1, and this answer has no place there.
   @attempt = Attempt { number: 0, recipe: @recipe, answer, others: others.list(), verdict: outcome }
+  @worth = worth
 }

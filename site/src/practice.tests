@@ -1,6 +1,7 @@
 // Links that don't count. Most of these use the Parallel tracks chart at Crush hour with seed 18.
 import json
 import test_tabs { BrowserTab, css, open_tab }
+import ./generator { Recipe }
 import ./progress { Progress }
 import ./session { Saved }
 import ./trainee { answer, headline, move_on, situation }
@@ -15,12 +16,12 @@ const label = "Just for practice"
 
 fn expect_a_newcomer(tab: BrowserTab) {
   expect situation(tab) == first_delay and tab.is_disabled("Run the trains")
-  expect tab.address() == "/" and not tab.is_visible(label) and tab.stored_keys(:local).is_empty()
+  expect tab.address() == "/" and not tab.is_visible(label)
   expect tab.texts(css(".skills .level")) == List.filled(4, "Midday, 5 trains")
   expect tab.has_text(css(".logbook"), "are kept here")
 }
 
-test "a link at another level is marked and replayed, and nothing is saved" {
+test "a link at another level is marked and replayed, and all that's saved is that it was" {
   set_time_limit(120s)
   (train, station, verdict, foresight) = each(
     (
@@ -39,9 +40,13 @@ test "a link at another level is marked and replayed, and nothing is saved" {
   expect tab.texts(css("figcaption")) == ["{train} at {station}", "F8 at Bandra"]
   expect tab.has_text(css(".reason"), "F8 is due at Bandra at 18:24")
   expect tab.texts(css(".foresight")) == [foresight]
+  expect not tab.has_text(css("#desk"), "You've answered this chart before.")
   expect tab.count(css(".consequence")) == 0 and not tab.is_visible("Next chart")
   tab.click("Back to the drill")
   expect_a_newcomer(tab)
+  seen = Set.of([Recipe { trap: :parallel, crowding: :crush, seed: 18 }])
+  expect tab.stored_keys(:local) == ["session"]
+  expect tab.stored(:local, "session") == json.encode(Saved { seen })
 }
 
 test "before the answer, Back to the drill and the browser's Back both leave it" {
@@ -50,7 +55,7 @@ test "before the answer, Back to the drill and the browser's Back both leave it"
   tab.click("Nobody is held")
   if each(false, true) { tab.back() } else { tab.click("Back to the drill") }
   expect_a_newcomer(tab)
-  expect tab.is_focused(css("#prompt"))
+  expect tab.is_focused(css("#prompt")) and tab.stored_keys(:local).is_empty()
 }
 
 test "the trainee's own chart is kept as it was, with its skill's name and a half-made answer" {

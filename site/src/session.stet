@@ -1,4 +1,5 @@
-// All that's kept between visits: the trainee's progress, the chart on the desk, and the logbook.
+// All that's kept between visits: the trainee's progress, the chart on the desk, the logbook, and
+// which charts have been answered.
 import json { Json }
 import ./generator { Recipe }
 import ./progress { Progress }
@@ -81,6 +82,8 @@ pub type Session {
   pub readonly answered: Size,
   pub readonly right: Size,
   pub readonly logbook: List<Attempt>,
+  // Every chart whose truth has been shown, even in a practice.
+  seen: Set<Recipe>,
 }
   // A chart that's waiting for its answer is as crowded as its skill's level.
   claim if @attempt is none { @recipe.crowding == @progress.crowding(@recipe.trap) }
@@ -90,18 +93,32 @@ pub type Session {
     attempt.recipe == @recipe and is_marked_by_its_chart(attempt)
   }
 
-  // A chart that has been answered stays so, and never waits on the desk again, where it would count.
+  claim every entry in @logbook { @has_answered(entry.recipe) }
+
+  // A chart that has been answered stays so, and never waits on the desk again, where it would
+  // count.
   claim every method {
     every chart: Recipe {
       if (old self).has_answered(chart) { @has_answered(chart) }
     }
   }
-  claim if @attempt is none { not @has_answered(@recipe) }
+  claim @has_answered(@recipe) == (@attempt is not none)
 
-  // Nothing but an answer moves a level or the score.
-  claim every method except [record] {
+  // Nothing but an answer moves a level or the score, or uses up a chart.
+  claim every method except [record, record_linked] {
     (@progress, @answered, @right, @logbook) == old (@progress, @answered, @right, @logbook)
+      and @seen == old @seen
   }
+
+  // Whatever moves a level or the score is the first answer to a chart at the trainee's level.
+  claim every method {
+    if (@progress, @answered, @right, @logbook) != old (@progress, @answered, @right, @logbook) {
+      (old self).worth(@recipe) == :counts and @has_answered(@recipe)
+    }
+  }
+
+// Whether an answer to a chart moves the trainee up or down, or else why it's just for practice.
+pub type Worth = counts | other_level | repeat
 
 // A session as it's stored. It has no claims, since another version of the page may have written
 // it, and the trainee shouldn't lose their progress over one answer that no longer fits.
@@ -113,33 +130,46 @@ pub data Saved {
   answered: Size = 0,
   right: Size = 0,
   logbook: List<Attempt> = [],
+  seen: Set<Recipe> = Set(),
 }
 
 pub Saved is Json
 
 pub fn Session.saved(self) -> Saved {
-  Session { progress, recipe, is_trap_named, attempt, answered, right, logbook } = self
-  Saved { progress, recipe, is_trap_named, attempt, answered, right, logbook }
+  Session { progress, recipe, is_trap_named, attempt, answered, right, logbook, seen } = self
+  Saved { progress, recipe, is_trap_named, attempt, answered, right, logbook, seen }
 }
 
 // An answer that doesn't fit the chart on the desk is dropped. It may already have moved the
-// trainee up, so the chart that's asked in its place is dealt at the level that they're on now.
+// trainee up, so the chart that's asked in its place is a new one, at the level that they're on
+// now.
 pub fn Session.restore(take saved: Saved) -> Session {
   claim result.progress == saved.progress and result.logbook == saved.logbook
   claim (result.answered, result.right) == (saved.answered, saved.right)
+  claim every chart: Recipe {
+    result.has_answered(chart)
+      == (saved.seen.has(chart)
+        or result.attempt?.recipe == chart
+        or any entry in saved.logbook { entry.recipe == chart })
+  }
 
-  Saved { progress, recipe, is_trap_named, attempt, answered, right, logbook } = take saved
+  Saved { progress, recipe, is_trap_named, attempt, answered, right, logbook, .. } = saved
   marked = if attempt is some(kept) and kept.recipe == recipe {
     kept.as_marked_today()
   } else {
     none
   }
 
+  // Older progress knows its answered charts only by its logbook and its desk.
+  var seen = copy saved.seen
+  seen.extend(logbook.map(entry => entry.recipe))
+  if marked is not none { seen.add(recipe) }
+
   Session {
     recipe: if marked is not none {
       recipe
     } else {
-      Recipe { ..recipe, crowding: progress.crowding(recipe.trap) }
+      first_unseen(Recipe { ..recipe, crowding: progress.crowding(recipe.trap) }, seen)
     },
     attempt: marked,
     progress,
@@ -147,12 +177,34 @@ pub fn Session.restore(take saved: Saved) -> Session {
     answered,
     right,
     logbook,
+    seen,
   }
+}
+
+// This chart, or if it has been answered, the next like it that hasn't. Any seed will do for that.
+fn first_unseen(wanted: Recipe, seen: Set<Recipe>) -> Recipe {
+  claim not seen.has(result) and result == Recipe { ..wanted, seed: result.seed }
+  claim result == wanted or seen.has(wanted)
+
+  var chart = wanted
+  while seen.has(chart) { chart.seed = chart.seed +% 1 }
+  chart
 }
 
 // A session comes back from storage as it was, so a reload gives no second try.
 pub proof fn restores_what_was_saved(session: Session) {
   claim if Session.restore(session.saved()) returns restored { restored == session }
+}
+
+// This very answer to the chart on the desk is kept, scored, and put at the top of the logbook.
+spec fn is_scored(before: Session, after: Session, answer: Answer, others: [Size]) -> Bool {
+  after.attempt is some(kept)
+    and (kept.recipe, kept.answer, kept.number) == (after.recipe, answer, after.answered)
+    and kept.others == others
+    and after.answered == before.answered + 1
+    and after.right == before.right + (if kept.verdict == :right { 1 } else { 0 })
+    and after.logbook == [kept] + before.logbook[..min(before.logbook.size, 49)]
+    and moves_by_the_chart(before.progress, after.progress, kept)
 }
 
 // Marks and records an answer, if it's to the chart on the desk. Another tab may have moved on from
@@ -163,16 +215,12 @@ pub fn Session.record(edit self, recipe: Recipe, answer: Answer, others: [Size] 
   // A chart counts once, so nobody can climb by answering again after seeing the truth.
   claim if old @attempt is not none or recipe != old @recipe { identical(self, old self) }
   claim if recipe == old @recipe { @attempt is not none }
+  claim every chart: Recipe {
+    if chart != recipe { @has_answered(chart) == (old self).has_answered(chart) }
+  }
 
-  // Otherwise this very answer is kept, scored, and put at the top of the logbook.
   claim if old @attempt is none and recipe == old @recipe {
-    @attempt is some(kept)
-      and (kept.recipe, kept.answer, kept.number) == (recipe, answer, @answered)
-      and kept.others == others
-      and @answered == old @answered + 1
-      and @right == old @right + (if kept.verdict == :right { 1 } else { 0 })
-      and @logbook == [kept] + (old @logbook)[..min(old @logbook.size, 49)]
-      and moves_by_the_chart(old @progress, @progress, kept)
+    @recipe == recipe and is_scored(old self, self, answer, others)
   }
 
   if @attempt is not none or recipe != @recipe { return }
@@ -184,13 +232,46 @@ pub fn Session.record(edit self, recipe: Recipe, answer: Answer, others: [Size] 
   @attempt = attempt
   @logbook.insert(0, attempt)
   @logbook.truncate(logbook_size)
+  @seen.add(recipe)
+}
+
+// Takes an answer to a chart from a link, whatever is on the desk by now. Returns what it was
+// worth.
+pub fn Session.record_linked(edit self, chart: Recipe, answer: Answer, others: [Size]) -> Worth {
+  require every train in others { train < chart.crowding.trains }
+  claim result == (old self).worth(chart)
+  claim every other: Recipe {
+    @has_answered(other) == (other == chart or (old self).has_answered(other))
+  }
+
+  claim if result == :counts {
+    @recipe == chart and is_scored(old self, self, answer, others)
+  } else {
+    identical(self, Session { ..old self, seen: @seen })
+  }
+
+  worth = @worth(chart)
+  if worth == :counts {
+    @take_up(chart)
+    @record(chart, answer, others: others)
+  } else {
+    @seen.add(chart)
+  }
+
+  worth
+}
+
+// The chart that waits on the desk is this seed's, unless that one has been answered.
+spec fn is_dealt(session: Session, seed: Size) -> Bool {
+  session.attempt is none
+    and (session.recipe.seed == seed or session.has_answered(Recipe { ..session.recipe, seed }))
 }
 
 // Moves on from a chart that has been answered.
 pub fn Session.advance(edit self, seed: Size) {
   claim if old @attempt is none { identical(self, old self) }
   claim if old @attempt is some(answered) {
-    @attempt is none and @recipe.seed == seed and match answered.verdict {
+    is_dealt(self, seed) and match answered.verdict {
       :misread(skill) => @recipe.trap == skill and @is_trap_named
       :slip(_) => @recipe.trap == answered.recipe.trap and not @is_trap_named
       :right => not @is_trap_named
@@ -204,40 +285,39 @@ pub fn Session.advance(edit self, seed: Size) {
 }
 
 pub fn Session.practise(edit self, skill: Misreading, seed: Size) {
-  claim @attempt is none and (@recipe.trap, @recipe.seed) == (skill, seed) and @is_trap_named
+  claim is_dealt(self, seed) and @recipe.trap == skill and @is_trap_named
 
   @deal(skill, seed, true)
 }
 
-pub fn Session.has_answered(self, chart: Recipe) -> Bool {
-  @attempt?.recipe == chart or @logbook.any(entry => entry.recipe == chart)
-}
+pub fn Session.has_answered(self, chart: Recipe) -> Bool { @seen.has(chart) }
 
-// Whether a chart from a link may go on the desk, where its answer moves the trainee up or down.
-pub fn Session.would_count(self, chart: Recipe) -> Bool {
-  chart.crowding == @progress.crowding(chart.trap) and not @has_answered(chart)
+pub fn Session.worth(self, chart: Recipe) -> Worth {
+  spec is_at_level = chart.crowding.trains == @progress.crowding(chart.trap).trains
+  claim (result == :counts) == (is_at_level and not @has_answered(chart))
+
+  if @has_answered(chart) { return :repeat }
+  if chart.crowding == @progress.crowding(chart.trap) { :counts } else { :other_level }
 }
 
 // Puts a chart from a link in place of the one on the desk, if it would count.
 pub fn Session.take_up(edit self, chart: Recipe) {
-  spec is_at_level = chart.crowding.trains == old @progress.crowding(chart.trap).trains
-  spec is_new = old @attempt?.recipe != chart
-    and every entry in old @logbook { entry.recipe != chart }
-  claim if is_at_level and is_new {
+  claim if (old self).worth(chart) == :counts {
     @recipe == chart and @attempt is none and not @is_trap_named
   } else {
     identical(self, old self)
   }
 
-  if @would_count(chart) { @put_on_desk(chart, false) }
+  if @worth(chart) == :counts { @put_on_desk(chart, false) }
 }
 
 fn Session.deal(edit self, trap: Misreading, seed: Int, is_trap_named: Bool) {
-  @put_on_desk(Recipe.dealt(trap, @progress.crowding(trap), seed), is_trap_named)
+  chart = Recipe.dealt(trap, @progress.crowding(trap), seed)
+  @put_on_desk(first_unseen(chart, @seen), is_trap_named)
 }
 
 fn Session.put_on_desk(edit self, chart: Recipe, is_trap_named: Bool) {
-  proved require chart.crowding == @progress.crowding(chart.trap)
+  proved require @worth(chart) == :counts
 
   @recipe = chart
   @is_trap_named = is_trap_named

@@ -78,6 +78,7 @@ test "a session from the first version of the page is read, and is saved with ju
   expect json.encode(session.saved())
     == text
       .replace(`"spacing":0`, `"spacing":0,"parallel":1`)
+      .replace("}]}", `}],"seen":[` + recipe + "]}")
       .replace(`"seed":20`, `"seed":20,"is_mixed":false`)
 }
 
@@ -119,4 +120,11 @@ test "Next chart deals the same Flat lines chart as Practise" {
   session.advance(7)
   practising.practise(:flat, 7)
   expect session.recipe == practising.recipe and session.recipe.is_mixed
+}
+
+test "a seed whose chart has been answered deals another" {
+  var session = newcomer()
+  session.record(first_recipe, :nobody)
+  if each(false, true) { session.advance(20) } else { session.practise(:spacing, 20) }
+  expect session.recipe == Recipe { ..first_recipe, seed: 21 }
 }
