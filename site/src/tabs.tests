@@ -1,5 +1,6 @@
 // Links that are open in several tabs at once.
 import test_tabs { BrowserTab, css, open_tab }
+import ./generator { Crowding }
 import ./trainee { answer, headline, situation }
 
 with test_tabs
@@ -28,4 +29,79 @@ test "each tab keeps its own link's chart, which counts if it's at the level whe
   expect third.is_visible(label)
   answer(third, "F7", "Vile Parle")
   expect headline(third) == "Read correctly" and third.count(css(".logbook .result")) == 2
+}
+
+// Each link's skill is its place among the cards, and its train and station are the right answer.
+table Link | code: Str  | skill: Size | level: Crowding | delay: Str                 | train: Str | station: Str {
+  flat     | "7-83337"  | 0           | :midday         | "S2 is kept at Vile Parle" | "S4"       | "Vile Parle"
+  first    | "20-34204" | 2           | :midday         | "S3 is kept at Bandra"     | "F5"       | "Vile Parle"
+  evening  | "5-35458"  | 2           | :evening        | "S8 is kept at"            | "F10"      | "Mahim"
+  parallel | "15-84444" | 3           | :midday         | "F5 is kept at Mahim"      | "F7"       | "Bandra"
+  crossing | "19-97550" | 3           | :midday         | "S1 is kept at Vile Parle" | "F7"       | "Vile Parle"
+}
+
+// A tab that's asking a link's question answers it. Any other does what the step says.
+type Deed = open(Link) | practise | start_over
+data Step { tab: Int, deed: Deed } where 0 <= tab < 3
+type Steps = List<Step> where 6 <= it.size <= 10
+
+// What the ticket says that a browser knows, and the link that each of its tabs is asking.
+type Model {
+  asking: [Link?; 3] = [none; 3],
+  rungs: [Int; 4] = [1; 4],
+  seen: Set<Link> = Set(),
+  score: Int = 0,
+}
+
+fn Model.counts(self, link: Link) -> Bool {
+  @rungs[link.skill] == Int(link.level) and not @seen.has(link)
+}
+
+fn take_step(tab: BrowserTab, step: Step, edit model: Model) {
+  if model.asking[step.tab].take() is some(link) {
+    tab.click("Run the trains")
+    expect headline(tab) == "Read correctly" and tab.is_visible(label) != model.counts(link)
+    if model.counts(link) {
+      model.rungs[link.skill] += 1
+      model.score += 1
+    }
+
+    model.seen.add(link)
+    return
+  }
+
+  match step.deed {
+    :open(link) => {
+      tab.visit("/#chart={link.code}")
+      tab.type("Train", link.train)
+      tab.type("Station", link.station)
+      model.asking[step.tab] = link
+    }
+    :start_over if model.score > 0 => {
+      tab.click("Start over")
+      tab.click("Erase")
+      model = Model { asking: model.asking }
+    }
+    else => tab.click("Practise Opposite tracks")
+  }
+}
+
+test "whatever other tabs do, a link keeps its question, and counts just when it should" (
+  steps: Steps,
+) {
+  set_time_limit(120s)
+  tabs = [open_tab("/"), open_tab("/"), open_tab("/")]
+  for tab in tabs { tab.set_reduced_motion(true) }
+  var model = Model {}
+  for step in steps {
+    tab = tabs[step.tab]
+    take_step(tab, step, edit model)
+    expect tab.count(css(".logbook .result")) == model.score
+    expect tab.count(css(".lamps .lit")) == model.rungs.sum()
+    for index, other in tabs {
+      link = model.asking[index] else continue
+      expect situation(other).starts_with(link.delay) and other.address().ends_with(link.code)
+      expect other.is_enabled("Run the trains") and other.is_visible(label) != model.counts(link)
+    }
+  }
 }
