@@ -95,10 +95,14 @@ Every chart has a **link**, which **Copy link** copies, or shows if the browser 
   practice, it's just for practice until **Start over**, and the drill doesn't deal it. A chart is
   known by its code, and older progress knows only its logbook's charts. Reloading the page after
   an answer that counted shows its verdict, as for any other chart.
+- **A tab keeps its link's question,** with its code and any half-made answer, until you answer or
+  leave it there, whatever other tabs do. The answer counts if the chart is then at your level and
+  has never been answered. The tab says "Just for practice" for as long as that isn't so. Once the
+  answer has counted, the tab follows the desk, which all tabs share.
 - **A code that's cut short or can't be read** is owned up to until you answer or go on, and leaves
   the drill as it was.
-- **The code leaves the address** when you go on to another chart, even in another tab, or to a
-  replay from the logbook.
+- **The code leaves the address** when its tab goes on to another chart, or to a replay from the
+  logbook.
 
 A wrong answer is put down to a misreading only in these cases. That's a guess at what you were
 thinking, so any other wrong answer is explained, and leaves your levels alone.
@@ -219,6 +223,8 @@ These are about the chart on the desk, and not one that's just for practice.
   of the address. A stranger gets the sender's trains, delay and clock, at every level
   of every skill. Seven codes are pinned, and a code with one wrong digit names no chart.
   test/links.py has Chromium refuse to copy, at a phone's width.
+- That each tab keeps its link's question, and says whether it counts. Three tabs open links, answer,
+  practise and start over in a drawn order, against a model.
 - All that's drawn or written. The lines, labels and marks are read back by the chart's own axes, on
   six unlike charts, half of them on a phone. The question, the corrections, the band and the
   signals are read back with a gap of 4 as well as 3. Single and double lines are read back for each
@@ -251,7 +257,7 @@ It's all in site/src. The rules have no vars or views, and their lemmas are in s
 |-|-|
 | The railway | railway, timetable, incident, running |
 | The drill | generator, four_tracks, exercise, draft, verdict, forecast, progress, session, wording |
-| Links | link, practice |
+| Links | link, linked |
 | Motion and geometry | path, mover, scene, reading, replay, frame, picking |
 | Where words go | area, labels, tags, nameplates |
 | State | drill, address, playback |

@@ -87,11 +87,11 @@ test "the code leaves the address, and the query stays, on choosing a practice" 
   expect tab.address() == left and tab.is_visible("Practising: Flat lines")
 }
 
-test "it also leaves when another tab moves on, so that a reload doesn't bring its chart back" {
+test "once it has counted, it also leaves when another tab moves on" {
   set_time_limit(120s)
   (tab, other) = (open_tab(midday_link), open_tab("/"))
-  answer(other, "F7", "Bandra")
-  expect headline(tab) == "Read correctly" and tab.address() == midday_link
+  answer(tab, "F7", "Bandra")
+  expect headline(other) == "Read correctly" and tab.address() == midday_link
   move_on(other)
   expect tab.address() == "/" and situation(tab) == situation(other)
 }

@@ -27,7 +27,7 @@ view Page() {
     <Board
       exercise={drill.shown}
       attempt={drill.attempt}
-      key={(drill.recipe, drill.attempt, drill.reviewed is none, drill.practice is none)}
+      key={(drill.recipe, drill.attempt, drill.reviewed is none, drill.link is none)}
     />
     <Skills standing={@standing}/>
     <Logbook kept={drill.current}/>
@@ -51,7 +51,7 @@ view Desk() {
     </Debrief>
   } else if drill.attempt is some(attempt) {
     <Debrief exercise={drill.shown} attempt={attempt}>
-      if drill.practice is none {
+      if drill.link is none {
         <p class="consequence muted">
           {wording.consequence(drill.current.progress, attempt.recipe.trap, attempt.verdict)}
         </p>
@@ -69,7 +69,7 @@ view Desk() {
     }
     <Question
       exercise={drill.shown}
-      is_trap_named={drill.current.is_trap_named and drill.practice is none}
+      is_trap_named={drill.current.is_trap_named and drill.link is none}
     />
   }
 }

@@ -5,7 +5,7 @@ import ./address
 import ./draft { Draft }
 import ./exercise { Exercise }
 import ./generator { Recipe }
-import ./practice { Practice }
+import ./linked { Linked }
 import ./railway { Station }
 import ./session { Attempt, Saved, Session, Worth }
 import ./verdict { Misreading }
@@ -25,22 +25,22 @@ var drafts = Map<Recipe, Draft>()
 // An earlier chart from the logbook, which is shown in place of the one on the desk.
 pub var reviewed: Attempt? = none
 
-// A linked chart that doesn't count, which is shown over the one on the desk.
-pub var practice: Practice? = none
+// This is shown over the chart on the desk, until it's left or gets an answer that counts.
+pub var link: Linked? = none
 
 pub live current = Session.restore(@saved.value)
-pub live recipe = @reviewed?.recipe else @practice?.recipe else @current.recipe
+pub live recipe = @reviewed?.recipe else @link?.recipe else @current.recipe
 pub live shown = Exercise(@recipe)
 
-pub live attempt = match (@reviewed, @practice) {
+pub live attempt = match (@reviewed, @link) {
   (some(entry), _) => entry
-  (none, some(linked)) => linked.attempt
+  (none, some(own)) => own.attempt
   (none, none) => @current.attempt
 }
 
 // Until a linked chart is answered, its worth follows what other tabs do.
-pub live worth: Worth = match @practice {
-  some(linked) => linked.worth else @current.worth(linked.recipe)
+pub live worth: Worth = match @link {
+  some(own) => own.worth else @current.worth(own.recipe)
   none => :counts
 }
 
@@ -52,14 +52,14 @@ pub live drafted_answer = if @attempt is none { @draft.answer(@shown.incident) }
 tested claim match @attempt {
   some(marked) => marked.recipe == @shown.recipe
     and verdict.judge(@shown.incident, marked.answer) == marked.verdict
-  none if @practice is some(linked) => linked.recipe == @shown.recipe
+  none if @worth != :counts => @link?.recipe == @shown.recipe
   none =>
     @shown.incident.timetable.trains.size == @current.progress.crowding(@shown.recipe.trap).trains
 }
 
 task follow_links {
-  // A reload leaves the chart on the desk as it was, with its verdict if it has one.
-  if address.chart != @current.recipe or not address.is_revisit() { follow_address() }
+  // A reload leaves the verdict on the desk as it was.
+  if address.chart != @current.attempt?.recipe or not address.is_revisit() { follow_address() }
   loop {
     await Window.wait_for(["popstate"])
     follow_address()
@@ -71,7 +71,7 @@ fn follow_address() {
     open_link(chart)
   } else if address.is_bad_link {
     Window.scroll_into_view("desk")
-  } else if @practice is not none {
+  } else if @link is not none {
     return_to_drill()
   }
 }
@@ -79,13 +79,9 @@ fn follow_address() {
 fn open_link(chart: Recipe) {
   // It's shown first, so that news from another tab doesn't take its code out of the address.
   @reviewed = none
-  @practice = Practice(chart)
+  @link = Linked(chart)
   @saved.read_again()
-  if @worth == :counts {
-    put_on_desk(chart)
-    @practice = none
-  }
-
+  if @worth == :counts { put_on_desk(chart) }
   @drafts.swap_remove(chart)
   go_to_desk()
 }
@@ -102,10 +98,12 @@ fn put_on_desk(chart: Recipe) {
 }
 
 fn follow_other_tab() {
-  (linked, waiting) =
-    (@practice?.recipe, if @current.attempt is none { @current.recipe } else { none })
-  @drafts.retain((chart, _) => chart == linked or chart == waiting)
-  if address.chart != @recipe { address.drop_code() }
+  (own, waiting) =
+    (@link?.recipe, if @current.attempt is none { @current.recipe } else { none })
+  @drafts.retain((chart, _) => chart == own or chart == waiting)
+
+  // A code stays only with this tab's own chart, or with that chart's verdict.
+  if address.chart != (own else @attempt?.recipe) { address.drop_code() }
 }
 
 pub fn choose_train(train: Size?) { change_draft((edit it) => it.choose_train(train)) }
@@ -132,12 +130,12 @@ pub fn submit() {
 
   answer = @drafted_answer else return
   (answered, others) = (@recipe, @draft.touched_later())
-  if @practice is none {
+  if @link is none {
     change_session((edit it) => it.record(answered, answer, others: others))
   } else {
     outcome = change_session((edit it) => it.record_linked(answered, answer, others))
-    if outcome == :counts { @practice = none }
-    if edit @practice is some(linked) { linked.mark(answer, others, outcome) }
+    if outcome == :counts { @link = none }
+    if edit @link is some(own) { own.mark(answer, others, outcome) }
   }
 
   @drafts.swap_remove(answered)
@@ -179,14 +177,14 @@ pub fn review(number: Size) {
   }
 
   @reviewed = marked
-  @practice = none
+  @link = none
   address.drop_code()
   go_to_desk()
 }
 
 pub fn return_to_drill() {
   @reviewed = none
-  @practice = none
+  @link = none
   address.drop_code()
   go_to_desk()
 }

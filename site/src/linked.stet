@@ -1,10 +1,10 @@
-// A chart from a link that doesn't count. It's marked like any other, but its answer is no part of
-// the session.
+// The chart of a link, which a tab keeps for itself, since the desk is shared. An answer that counts
+// goes to the session, and one that's just for practice is marked here.
 import ./generator { Recipe }
 import ./session { Attempt, Worth, is_marked_by_its_chart }
 import ./verdict { Answer }
 
-pub type Practice {
+pub type Linked {
   pub readonly recipe: Recipe,
   pub readonly attempt: Attempt? = none,
   // What the answer was worth when it was given. The chart has been a repeat ever since.
@@ -14,9 +14,9 @@ pub type Practice {
     attempt.recipe == @recipe and is_marked_by_its_chart(attempt)
   }
 
-pub fn Practice.new(recipe: Recipe) -> Practice { Practice { recipe } }
+pub fn Linked.new(recipe: Recipe) -> Linked { Linked { recipe } }
 
-pub fn Practice.mark(edit self, answer: Answer, others: [Size], worth: Worth) {
+pub fn Linked.mark(edit self, answer: Answer, others: [Size], worth: Worth) {
   require every train in others { train < @recipe.crowding.trains }
   claim @recipe == old @recipe
   claim @attempt is some(kept) and kept.answer == answer and kept.others == others
