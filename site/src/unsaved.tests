@@ -35,3 +35,45 @@ test "the notice stays with every verdict and question, until a save succeeds" {
   tab.reload()
   expect tab.count(css(".logbook .result")) == 8 and not is_warned(tab)
 }
+
+// All that a trainee can do to what's saved.
+type Change = answer | next_chart | practise | open_link | answer_for_practice | start_over
+
+fn make(tab: BrowserTab, change: Change) {
+  match change {
+    :answer => answer_nobody(tab)
+    :next_chart => move_on(tab)
+    :practise => tab.click("Practise Spacing")
+    :open_link => tab.visit("/#chart=15-84444")
+    :answer_for_practice => {
+      tab.visit("/#chart=18-60093")
+      answer_nobody(tab)
+    }
+    :start_over => {
+      tab.click("Start over")
+      tab.click("Erase")
+    }
+  }
+}
+
+test "whatever goes unsaved is owned up to on every screen, even once there's room again" {
+  set_time_limit(120s)
+  change = Change.all[each(0..Change.all.size)]
+  tab = open_tab("/")
+  answer(tab, "F5", "Vile Parle")
+  if change != :next_chart { move_on(tab) }
+  stored = tab.stored(:local, "session")
+  tab.set_storage_full(true)
+  make(tab, change)
+  is_unsaved = tab.stored(:local, "session") == stored
+  expect is_warned(tab) == is_unsaved and (is_unsaved or change == :start_over)
+
+  // Neither a replay nor a link that doesn't count saves anything.
+  tab.set_storage_full(false)
+  if change != :start_over { tab.click("Replay chart 1") }
+  expect is_warned(tab) == is_unsaved
+  tab.visit("/#chart=0-10000")
+  expect is_warned(tab) == is_unsaved
+  answer_nobody(tab)
+  expect not is_warned(tab) and tab.stored(:local, "session") != stored
+}
