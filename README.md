@@ -15,6 +15,11 @@ with Parallel tracks at Midday. If any part of it can't be read, the drill start
 so above the question until you next answer a chart, or choose a skill to practise. The old text is
 then kept under `session.unread`.
 
+If a save fails, as when storage is full, the drill goes on, and a notice stays above the question
+or verdict until one succeeds. That save includes all that went unsaved. But if another tab has
+saved meanwhile, this one saves no more until it's reloaded, so as not to erase that. A reload loses
+whatever is unsaved, and a chart whose answer went unsaved can count again.
+
     stet run --watch       # serves it at http://127.0.0.1:8080
     stet prove             # proves the claims
     stet test              # runs the tests, some of them in Chromium
@@ -242,8 +247,8 @@ These are about the chart on the desk, and not one that's just for practice.
   through the truth, and in the last minute of each answer's replay.
 - That no train in the truth passes a red signal, even at the crossover, and that on either strip
   the signal before a lit crossover is green. Both are tried on generated charts.
-- The stored JSON, the notice when it can't be read, a second tab, full storage, and the layout on a
-  phone.
+- The stored JSON, the notice when it can't be read, a second tab, and the layout on a phone. With
+  storage full, the notice of unsaved progress is tried after each kind of change.
 - That a line has the key's color for its service, and that a signal at danger looks red and a clear
   one green. test/colors.py sees that in Chromium, on the first chart, in light and in dark. It
   also sees that a double line has the paper's color down its middle, on a phone too. No other color
@@ -274,4 +279,5 @@ zooming the chart would take it out of level with the strips. It leaves out widg
 the label under the pointer belongs to the nearest line and not to an element, and
 widgets/shortcuts, since each chart takes only a form and a button or two. A link that can't be
 copied is shown beside its chart and not in a dialog, so that the drill can go on. A bad link gets a
-notice and not a toast, which could be gone before a new tab is looked at.
+notice and not a toast, which could be gone before a new tab is looked at. So does unsaved progress,
+since storage's own notice can be dismissed.

@@ -42,6 +42,13 @@ view Desk() {
     </p>
   }
   if drill.worth != :counts { <JustForPractice is_repeat={drill.worth == :repeat}/> }
+  if drill.is_unsaved {
+    <p class="alert warning" role="alert">
+      <Icon name={icons.triangle_alert}/>
+      "Your latest progress isn't saved, and a reload would lose it. "
+      "This browser's storage may be full or blocked, or another tab may have saved since."
+    </p>
+  }
   if drill.reviewed is some(attempt) {
     <Debrief exercise={drill.shown} attempt={attempt}>
       <p class="muted">"Replaying chart {attempt.number}"</p>

@@ -13,7 +13,9 @@ import ./verdict { Misreading }
 // This stands in for as long as nothing that can be read is stored.
 var fresh = Saved {}
 
-live saved = storage.slot("session", @fresh, on.outside_change: follow_other_tab())
+live saved = storage.slot("session", @fresh, shows_notice: false, on.outside_change: follow_other_tab())
+
+pub live is_unsaved = @saved.has_failed
 
 // What's stored couldn't be read, and nothing has been answered or practised since. If storage is
 // full, the unreadable text outlasts that, but the slot then has a value of its own.

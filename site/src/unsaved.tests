@@ -36,6 +36,19 @@ test "the notice stays with every verdict and question, until a save succeeds" {
   expect tab.count(css(".logbook .result")) == 8 and not is_warned(tab)
 }
 
+test "if another tab saves first, its progress isn't erased, and the notice stays" {
+  set_time_limit(120s)
+  (tab, other) = (open_tab("/"), open_tab("/"))
+  tab.set_storage_full(true)
+  answer_nobody(tab)
+  tab.set_storage_full(false)
+  answer(other, "F5", "Vile Parle")
+  move_on(tab)
+  expect is_warned(tab) and tab.texts(css(".score")) == ["0 right out of 1"]
+  tab.reload()
+  expect not is_warned(tab) and tab.texts(css(".score")) == ["1 right out of 1"]
+}
+
 // All that a trainee can do to what's saved.
 type Change = answer | next_chart | practise | open_link | answer_for_practice | start_over
 
@@ -72,7 +85,7 @@ test "whatever goes unsaved is owned up to on every screen, even once there's ro
   tab.set_storage_full(false)
   if change != :start_over { tab.click("Replay chart 1") }
   expect is_warned(tab) == is_unsaved
-  tab.visit("/#chart=0-10000")
+  tab.visit("/#chart=999999999-54226")
   expect is_warned(tab) == is_unsaved
   answer_nobody(tab)
   expect not is_warned(tab) and tab.stored(:local, "session") != stored
