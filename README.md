@@ -109,11 +109,11 @@ Every chart has a **link**, which **Copy link** copies, or shows if the browser 
 - **The code leaves the address** when its tab goes on to another chart, or to a replay from the
   logbook.
 
-A wrong answer is put down to a misreading only in these cases. That's a guess at what you were
-thinking, so any other wrong answer is explained, and leaves your levels alone.
+A wrong answer is put down to a misreading only in the table's cases. That's a guess at what you
+were thinking, so any other wrong answer is explained, and leaves your levels alone.
 
 If a train that's held first set out on a different track from the late one, slow against fast,
-"Nobody is held" is never one of them. It's the slip "A conflict was overlooked", and its correction
+"Nobody is held" is never a misreading. It's the slip "A conflict was overlooked", whose correction
 names the train that crosses over. Where older progress has such an answer as a misreading, its row
 and the levels stay as they are, and it's shown and replayed as that slip.
 
@@ -162,10 +162,10 @@ finishes.
   and put in the logbook with that verdict.
 - Once the chart on the desk is answered, a second answer changes nothing. Nor does an answer to a
   dealt chart that has left the desk.
-- Nothing moves a level, the score or the logbook but the first answer to a chart at your level. A
-  chart that's been answered, even in a practice, stays so until **Start over**, and never waits on
-  the desk again. No other chart is taken to have been answered. That the page saves each answer
-  whose truth it shows is only tested.
+- Until **Start over**, nothing moves a level, the score or the logbook but the first answer to a
+  chart at your level. A chart that's been answered, even in a practice, stays so, and never waits
+  on the desk again. No other chart is taken to have been answered. That the page records each
+  answer whose truth it shows is only tested.
 - Saving your progress and reading it back changes nothing. The JSON that it's stored as is only
   tested.
 
@@ -225,11 +225,11 @@ These are about the chart on the desk, and not one that's just for practice.
 - That the chart that's drawn is the one that gave the verdict beside it, or else is at its skill's
   level or just for practice. This is tested after every event in every page test.
 - What the page does with a link: copying it, opening it, saving a practice, and taking the code out
-  of the address. A stranger gets the sender's trains, delay and clock, at every level
-  of every skill. Seven codes are pinned, and a code with one wrong digit names no chart.
-  test/links.py has Chromium refuse to copy, at a phone's width.
-- That each tab keeps its link's question, and says whether it counts. Three tabs open links, answer,
-  practise and start over in a drawn order, against a model.
+  of the address. A stranger gets the sender's trains, delay and clock, at every level of every
+  skill. Seven codes are pinned, and a code with one wrong digit names no chart. test/links.py has
+  Chromium refuse to copy, at a phone's width.
+- That each tab keeps its link's question, and says whether it counts. Three tabs open links, answer
+  them, practise and start over in a drawn order, against a model.
 - All that's drawn or written. The lines, labels and marks are read back by the chart's own axes, on
   six unlike charts, half of them on a phone. The question, the corrections, the band and the
   signals are read back with a gap of 4 as well as 3. Single and double lines are read back for each

@@ -13,7 +13,8 @@ import ./verdict { Misreading }
 // This stands in for as long as nothing that can be read is stored.
 var fresh = Saved {}
 
-live saved = storage.slot("session", @fresh, shows_notice: false, on.outside_change: follow_other_tab())
+live saved =
+  storage.slot("session", @fresh, shows_notice: false, on.outside_change: follow_other_tab())
 
 pub live is_unsaved = @saved.has_failed
 
@@ -100,8 +101,7 @@ fn put_on_desk(chart: Recipe) {
 }
 
 fn follow_other_tab() {
-  (own, waiting) =
-    (@link?.recipe, if @current.attempt is none { @current.recipe } else { none })
+  (own, waiting) = (@link?.recipe, if @current.attempt is none { @current.recipe } else { none })
   @drafts.retain((chart, _) => chart == own or chart == waiting)
 
   // A code stays only with this tab's own chart, or with that chart's verdict.

@@ -1,5 +1,5 @@
-// The chart of a link, which a tab keeps for itself, since the desk is shared. An answer that counts
-// goes to the session, and one that's just for practice is marked here.
+// The chart of a link, which a tab keeps for itself, since the desk is shared. An answer that
+// counts goes to the session, and one that's just for practice is marked here.
 import ./generator { Recipe }
 import ./session { Attempt, Worth, is_marked_by_its_chart }
 import ./verdict { Answer }

@@ -48,8 +48,7 @@ spec fn moves_by_the_chart(before: Progress, after: Progress, attempt: Attempt) 
 }
 
 // Only a chart's recipe is saved, so an answer from another version of the page may not fit it, and
-// this is then none. A missed crossover that was saved as a misreading fits, as the slip that it
-// is.
+// this is then none. A missed crossover that was saved as a misreading becomes a slip.
 pub fn Attempt.as_marked_today(self) -> Attempt? {
   spec today = Attempt {
     ..self,
@@ -93,16 +92,14 @@ pub type Session {
     attempt.recipe == @recipe and is_marked_by_its_chart(attempt)
   }
 
-  claim every entry in @logbook { @has_answered(entry.recipe) }
-
-  // A chart that has been answered stays so, and never waits on the desk again, where it would
-  // count.
+  // A chart that has been answered stays so, and never waits on the desk again.
   claim every method {
     every chart: Recipe {
       if (old self).has_answered(chart) { @has_answered(chart) }
     }
   }
   claim @has_answered(@recipe) == (@attempt is not none)
+  claim every entry in @logbook { @has_answered(entry.recipe) }
 
   // Nothing but an answer moves a level or the score, or uses up a chart.
   claim every method except [record, record_linked] {
@@ -141,8 +138,7 @@ pub fn Session.saved(self) -> Saved {
 }
 
 // An answer that doesn't fit the chart on the desk is dropped. It may already have moved the
-// trainee up, so the chart that's asked in its place is a new one, at the level that they're on
-// now.
+// trainee up, so the chart that's asked in its place is a new one, at their present level.
 pub fn Session.restore(take saved: Saved) -> Session {
   claim result.progress == saved.progress and result.logbook == saved.logbook
   claim (result.answered, result.right) == (saved.answered, saved.right)
@@ -235,8 +231,7 @@ pub fn Session.record(edit self, recipe: Recipe, answer: Answer, others: [Size] 
   @seen.add(recipe)
 }
 
-// Takes an answer to a chart from a link, whatever is on the desk by now. Returns what it was
-// worth.
+// Takes an answer to a chart from a link, whatever is on the desk by now, and returns its worth.
 pub fn Session.record_linked(edit self, chart: Recipe, answer: Answer, others: [Size]) -> Worth {
   require every train in others { train < chart.crowding.trains }
   claim result == (old self).worth(chart)
