@@ -1,15 +1,13 @@
-// Opening a link. Most of these use the Parallel tracks chart at Midday with seed 15.
+// Opening a link.
 import test_tabs { BrowserTab, css, open_tab }
-import ./trainee { answer, headline, move_on, on_desk, situation }
+import ./known_charts { first_delay, midday_delay, midday_link }
+import ./trainee {
+  answer, captions, has_empty_logbook, headline, move_on, on_desk, score, situation,
+}
 
 with test_tabs
 
-const midday_link = "/#chart=15-84444"
-const midday_delay = "F5 is kept at Mahim for 3 extra minutes, until 12:18"
-const first_delay = "S3 is kept at Bandra for 4 extra minutes, until 12:18"
-const bad_link = "That link doesn't name a chart"
-
-fn has_empty_logbook(tab: BrowserTab) -> Bool { tab.has_text(css(".logbook"), "are kept here") }
+const bad_link_notice = "That link doesn't name a chart"
 
 test "a link at the trainee's level is asked and counted, and its code goes with the next chart" {
   set_time_limit(120s)
@@ -18,7 +16,7 @@ test "a link at the trainee's level is asked and counted, and its code goes with
   expect tab.count(css(".practising, .alert")) == 0 and has_empty_logbook(tab)
   answer(tab, "F7", "Bandra")
   expect headline(tab) == "Read correctly" and tab.is_visible("Parallel tracks: up to 8 trains")
-  expect tab.texts(css(".score")) == ["1 right out of 1"] and tab.address() == midday_link
+  expect score(tab) == "1 right out of 1" and tab.address() == midday_link
   move_on(tab)
   next = tab.name_of(css(".chart"))
   expect tab.address() == "/" and tab.is_focused(css("#prompt")) and on_desk(tab).recipe.seed != 15
@@ -36,7 +34,7 @@ test "a link that's pasted over the page drops a half-made answer, and its row r
   expect tab.is_visible("Parallel tracks next, with 3 trains")
   tab.click("Replay chart 1")
   expect tab.is_visible("Replaying chart 1") and tab.address() == "/"
-  expect tab.texts(css("figcaption")) == ["F7 at Mahim", "F7 at Bandra"]
+  expect captions(tab) == ["F7 at Mahim", "F7 at Bandra"]
 }
 
 test "a link ends a replay, and takes away the line that names the skill" {
@@ -48,7 +46,7 @@ test "a link ends a replay, and takes away the line that names the skill" {
   tab.click("Replay chart 1")
   tab.visit(midday_link)
   expect situation(tab) == midday_delay and tab.count(css(".practising")) == 0
-  expect tab.texts(css(".score")) == ["0 right out of 1"]
+  expect score(tab) == "0 right out of 1"
 
   // It's the chart on the desk now, with or without its code.
   expect situation(open_tab("/")) == midday_delay
@@ -61,28 +59,28 @@ test "a code that's cut short or can't be read is owned up to, and changes nothi
   stored = tab.stored(:local, "session")
   for fragment in ["chart=", "chart=no!such", "chart=15-8444", "chart", "chart=%ff%"] {
     tab.visit("/#logbook")
-    expect not tab.is_visible(bad_link)
+    expect not tab.is_visible(bad_link_notice)
     tab.visit("/#{fragment}")
-    expect tab.is_visible(bad_link) and headline(tab) == "Read correctly"
-    expect tab.texts(css(".score")) == ["1 right out of 1"]
-    expect tab.texts(css("figcaption")) == ["F5 at Vile Parle", "F5 at Vile Parle"]
+    expect tab.is_visible(bad_link_notice) and headline(tab) == "Read correctly"
+    expect score(tab) == "1 right out of 1"
+    expect captions(tab) == ["F5 at Vile Parle", "F5 at Vile Parle"]
     expect tab.stored(:local, "session") == stored
   }
 
   move_on(tab)
-  expect not tab.is_visible(bad_link) and tab.address() == "/"
+  expect not tab.is_visible(bad_link_notice) and tab.address() == "/"
 }
 
 test "a bad link in a new tab shows the drill, and its notice goes with the next answer" {
   tab = open_tab("/#chart=15-8444")
-  expect tab.is_visible(bad_link) and situation(tab) == first_delay
+  expect tab.is_visible(bad_link_notice) and situation(tab) == first_delay
   answer(tab, "F5", "Vile Parle")
-  expect not tab.is_visible(bad_link) and tab.address() == "/"
+  expect not tab.is_visible(bad_link_notice) and tab.address() == "/"
 }
 
 test "the code leaves the address, and the query stays, on choosing a practice" {
-  (opened, left) = each(("/?class=7%20b", "/?class=7%20b"), (`/?odd=\|%`, "/?odd=%5C|%"))
-  tab = open_tab("{opened}#chart=15-84444")
+  (query, left) = each(("?class=7%20b", "/?class=7%20b"), (`?odd=\|%`, "/?odd=%5C|%"))
+  tab = open_tab(midday_link.replace("#", "{query}#"))
   tab.click("Practise Flat lines")
   expect tab.address() == left and tab.is_visible("Practising: Flat lines")
 }
@@ -116,5 +114,5 @@ test "a link opens and counts when the browser's storage is full" {
   answer(tab, "F5", "Vile Parle")
   tab.visit(midday_link)
   answer(tab, "F7", "Bandra")
-  expect tab.texts(css(".score")) == ["2 right out of 2"]
+  expect score(tab) == "2 right out of 2"
 }

@@ -2,7 +2,7 @@ import json
 import test_tabs { css, open_tab, wait }
 import ./generator { Recipe }
 import ./session { Attempt, Saved, Session }
-import ./trainee { answer, answer_nobody, headline, move_on, open_chart }
+import ./trainee { answer, answer_nobody, captions, headline, move_on, open_chart, results, score }
 
 with test_tabs
 
@@ -65,8 +65,8 @@ test "a tab that hasn't heard of another's answer can't answer that chart again"
   tab = open_tab("/")
   tab.store(:local, "session", misread_elsewhere(false), is_heard: false)
   answer(tab, "F5", "Vile Parle")
-  expect headline(tab) == "Spacing forgotten" and tab.texts(css(".score")) == ["0 right out of 1"]
-  expect tab.texts(css("figcaption")) == ["F5 at Andheri", "F5 at Vile Parle"]
+  expect headline(tab) == "Spacing forgotten" and score(tab) == "0 right out of 1"
+  expect captions(tab) == ["F5 at Andheri", "F5 at Vile Parle"]
 }
 
 test "an answer to a chart that another tab has moved on from isn't given to the new one" {
@@ -74,7 +74,7 @@ test "an answer to a chart that another tab has moved on from isn't given to the
   tab.store(:local, "session", misread_elsewhere(true), is_heard: false)
   answer_nobody(tab)
   expect tab.count(css(".chart .train")) == 3 and tab.is_disabled("Run the trains")
-  expect tab.texts(css(".score")) == ["0 right out of 1"]
+  expect score(tab) == "0 right out of 1"
 }
 
 test "a right answer is confirmed with its minute, and takes the focus" {
@@ -91,7 +91,7 @@ test "naming the place where the lines meet is forgetting the spacing" {
   answer(tab, "F5", "Andheri")
   expect headline(tab) == "Spacing forgotten"
   expect tab.has_text(css(".correction"), "once it's less than 3 minutes behind")
-  expect tab.texts(css("figcaption")) == ["F5 at Andheri", "F5 at Vile Parle"]
+  expect captions(tab) == ["F5 at Andheri", "F5 at Vile Parle"]
 }
 
 test "naming the train that crosses the late line is misreading the opposite track" {
@@ -131,8 +131,7 @@ test "a double click on Run doesn't fall through to Next, and skip the replay" {
   tab.click("Run the trains")
   wait(150ms)
   tab.click("Next chart")
-  expect headline(tab) == "A conflict was overlooked"
-    and tab.texts(css(".score")) == ["0 right out of 1"]
+  expect headline(tab) == "A conflict was overlooked" and score(tab) == "0 right out of 1"
 }
 
 test "the drill goes on when the browser's storage is full" {
@@ -142,7 +141,7 @@ test "the drill goes on when the browser's storage is full" {
   expect headline(tab) == "Read correctly"
   move_on(tab)
   answer_nobody(tab)
-  expect tab.count(css(".logbook .result")) == 2
+  expect results(tab).size == 2
 }
 
 test "a saved answer that doesn't fit its chart isn't replayed, and a new chart is asked" {
@@ -163,7 +162,7 @@ test "a saved answer that doesn't fit its chart isn't replayed, and a new chart 
   )
   expect not tab.has_text(css(".situation"), "S3 is kept at Bandra")
   answer_nobody(tab)
-  expect tab.count(css(".logbook .result")) == 2
+  expect results(tab).size == 2
 }
 
 test "saved text that can't be read starts the drill afresh" {

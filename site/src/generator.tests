@@ -101,7 +101,7 @@ test "a spacing chart with a train from the siding can still show that misreadin
   expect all_answers(incident).any(answer => verdict.judge(incident, answer) == :misread(:spacing))
 }
 
-// The right answers by the ticket's words, for trains that needn't keep their gap as booked.
+// The right answers by README.md's rules, for trains that needn't keep their gap as booked.
 fn right_answers(incident: Incident, trains: [Train]) -> List<(Size, Station)> {
   late = trains[incident.late]
   var held = List<Conflict>()

@@ -1,5 +1,8 @@
 import test_tabs { BrowserTab, css, open_tab }
-import ./trainee { answer, answer_rightly, headline, move_on }
+import ./trainee {
+  answer, answer_rightly, captions, erase_progress, has_empty_logbook, headline, move_on, results,
+  score,
+}
 
 with test_tabs
 
@@ -15,14 +18,14 @@ fn after_two_charts() -> BrowserTab {
 
 test "the logbook starts empty" {
   tab = open_tab("/")
-  expect tab.has_text(css(".logbook"), "are kept here") and not tab.is_visible("Start over")
+  expect has_empty_logbook(tab) and not tab.is_visible("Start over")
 }
 
 test "the logbook lists each chart, newest first, and outlasts a reload" {
   tab = after_two_charts()
   tab.reload()
-  expect tab.texts(css(".score")) == ["1 right out of 2"]
-  expect tab.texts(css(".logbook .result")) == ["Read correctly", "Spacing forgotten"]
+  expect score(tab) == "1 right out of 2"
+  expect results(tab) == ["Read correctly", "Spacing forgotten"]
   expect tab.has_text(css("tr", showing: "Read correctly"), "Dawn, 3 trains")
   expect tab.has_text(css("tr", showing: "Spacing forgotten"), "Midday, 5 trains")
 }
@@ -46,11 +49,11 @@ test "replaying an old chart changes nothing, and keeps a half-made answer" {
   prompt = tab.texts(css("#prompt"))
   tab.type("Station", "Mahim")
   tab.click("Replay chart 1")
-  expect tab.texts(css("figcaption")) == ["F5 at Andheri", "F5 at Vile Parle"]
+  expect captions(tab) == ["F5 at Andheri", "F5 at Vile Parle"]
   expect tab.is_focused(css("#verdict")) and not tab.is_visible("Next chart")
   tab.click("Back to the drill")
   expect tab.texts(css("#prompt")) == prompt and tab.value("Station") == "mahim"
-  expect tab.texts(css(".score")) == ["1 right out of 2"]
+  expect score(tab) == "1 right out of 2"
 }
 
 test "choosing a practice ends a replay" {
@@ -64,10 +67,9 @@ test "starting over asks first, and then returns to the first chart" {
   tab = after_two_charts()
   tab.click("Start over")
   tab.click("Cancel")
-  expect tab.count(css(".logbook .result")) == 2
-  tab.click("Start over")
-  tab.click("Erase")
-  expect tab.count(css(".logbook .result")) == 0 and tab.has_text(css(".situation"), "until 12:18")
+  expect results(tab).size == 2
+  erase_progress(tab)
+  expect results(tab).size == 0 and tab.has_text(css(".situation"), "until 12:18")
 }
 
 const notice = "Your saved progress couldn't be read, so the drill has started afresh."
@@ -97,7 +99,7 @@ test "progress that can't be read is owned up to above the question, until the n
   move_on(tab)
   expect not tab.is_visible(notice)
   tab.reload()
-  expect not tab.is_visible(notice) and tab.texts(css(".score")) == ["1 right out of 1"]
+  expect not tab.is_visible(notice) and score(tab) == "1 right out of 1"
 }
 
 test "the notice shows whatever is wrong with what's stored, and goes on choosing a practice" {
@@ -129,8 +131,7 @@ test "a first visit has no notice, and nor does starting over, though old text i
   tab = after_two_charts()
   _ = spoil(tab)
   answer(tab, "F5", "Vile Parle")
-  tab.click("Start over")
-  tab.click("Erase")
+  erase_progress(tab)
   expect tab.is_visible("Run the trains") and not tab.is_visible(notice)
   tab.reload()
   expect not tab.is_visible(notice)

@@ -1,9 +1,14 @@
 // Saying that nobody is held, when a train crosses over into the conflict.
 import json
 import test_tabs { BrowserTab, css, open_blank_tab, open_tab }
+import ./known_charts {
+  crossing_link, late_crossing_link, one_track_flat_link, one_track_spacing_link,
+}
 import ./progress { Progress }
 import ./session { Saved }
-import ./trainee { answer_nobody, headline, move_on }
+import ./trainee {
+  answer_nobody, captions, headline, is_just_for_practice, level, levels, move_on, score,
+}
 
 with test_tabs
 
@@ -15,23 +20,24 @@ fn open_with(stored: Str, address: Str) -> BrowserTab {
 }
 
 test "it's a slip that names the crossing train, and moves no level" {
-  (code, crossing, truth) = each(
-    ("19-97550", "F7", "F7 is due at Vile Parle at 12:28"),
-    // Here it's the late train that crosses.
-    ("23-20667", "F5", "S7 is due at Bandra at 12:35"),
+  (address, crossing, truth) = each(
+    (crossing_link, "F7", "F7 is due at Vile Parle at 12:28"),
+    (late_crossing_link, "F5", "S7 is due at Bandra at 12:35"),
   )
-  tab = open_with(json.encode(Saved { progress: Progress { flat: 4 } }), "/#chart={code}")
+  tab = open_with(json.encode(Saved { progress: Progress { flat: 4 } }), address)
   answer_nobody(tab)
   expect headline(tab) == "A conflict was overlooked" and tab.is_visible("Another like this next")
   expect tab.has_text(css(".correction"), "{crossing} crosses over at Bandra")
   expect tab.has_text(css(".reason"), truth)
-  expect tab.texts(css(".skills .level")) == ["Mastered"] + List<Text>.filled(3, "Midday, 5 trains")
+  expect levels(tab) == ["Mastered"] + List<Text>.filled(3, "Midday, 5 trains")
 }
 
 test "it's still a misreading when both trains set out on one track" {
-  (code, heading) =
-    each(("8-16514", "Flat line read as movement"), ("4-93397", "Spacing forgotten"))
-  tab = open_tab("/#chart={code}")
+  (address, heading) = each(
+    (one_track_flat_link, "Flat line read as movement"),
+    (one_track_spacing_link, "Spacing forgotten"),
+  )
+  tab = open_tab(address)
   answer_nobody(tab)
   expect headline(tab) == heading
 }
@@ -43,12 +49,12 @@ test "an answer that was saved as a misreading stays answered, replays, and gets
   set_time_limit(120s)
   tab = open_with(blamed_on_flat, "/")
   expect headline(tab) == "A conflict was overlooked"
-  expect tab.texts(css(".score")) == ["0 right out of 1"]
-  expect tab.texts(css(".skills .level"))[0] == "Dawn, 3 trains"
+  expect score(tab) == "0 right out of 1"
+  expect level(tab, :flat) == "Dawn, 3 trains"
   move_on(tab)
   tab.click("Replay chart 1")
   expect tab.is_visible("Replaying chart 1")
-  expect tab.texts(css("figcaption")) == ["Nobody is held", "F7 at Vile Parle"]
-  tab.visit("/#chart=19-97550")
-  expect tab.is_visible("Just for practice")
+  expect captions(tab) == ["Nobody is held", "F7 at Vile Parle"]
+  tab.visit(crossing_link)
+  expect is_just_for_practice(tab)
 }

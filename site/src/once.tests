@@ -2,17 +2,15 @@
 import json
 import test_tabs { BrowserTab, css, open_tab }
 import ./generator
+import ./known_charts { evening_link, first_link }
 import ./session { Saved, Session }
-import ./trainee { answer, answer_nobody, headline }
+import ./trainee {
+  answer, answer_nobody, erase_progress, has_empty_logbook, headline, is_just_for_practice, level,
+  says_answered_before, score,
+}
 import ./verdict { Answer }
 
 with test_tabs
-
-const evening_link = "/#chart=5-35458"
-const first_link = "/#chart=20-34204"
-const label = "Just for practice"
-
-fn spacing_level(tab: BrowserTab) -> Text { tab.texts(css(".skills .level"))[2] }
 
 test "a chart that was answered for practice doesn't count later, but one that was only opened does" {
   set_time_limit(120s)
@@ -20,16 +18,16 @@ test "a chart that was answered for practice doesn't count later, but one that w
   tab = open_tab(evening_link)
   if was_answered { answer_nobody(tab) }
   tab.click("Back to the drill")
-  expect tab.has_text(css(".logbook"), "are kept here")
+  expect has_empty_logbook(tab)
   answer(tab, "F5", "Vile Parle")
   tab.reload()
   tab.visit(evening_link)
-  expect tab.is_visible(label) == was_answered
+  expect is_just_for_practice(tab) == was_answered
   answer(tab, "F10", "Mahim")
   expect headline(tab) == "Read correctly"
   if was_answered {
-    expect spacing_level(tab) == "Evening, 8 trains"
-    expect tab.texts(css(".score")) == ["1 right out of 1"]
+    expect level(tab, :spacing) == "Evening, 8 trains"
+    expect score(tab) == "1 right out of 1"
   } else {
     expect tab.is_visible("Spacing: up to 11 trains")
   }
@@ -53,15 +51,14 @@ test "a chart that has left the logbook doesn't count again, until Start over" {
   tab = open_tab("/")
   tab.store(:local, "session", after_sixty_more())
   tab.visit(first_link)
-  expect tab.is_visible(label)
+  expect is_just_for_practice(tab)
   answer(tab, "F5", "Vile Parle")
-  expect spacing_level(tab) == "Midday, 5 trains"
-  expect tab.texts(css(".score")) == ["60 right out of 61"]
-  tab.click("Start over")
-  tab.click("Erase")
+  expect level(tab, :spacing) == "Midday, 5 trains"
+  expect score(tab) == "60 right out of 61"
+  erase_progress(tab)
   tab.visit(first_link)
   answer(tab, "F5", "Vile Parle")
-  expect tab.texts(css(".score")) == ["1 right out of 1"]
+  expect score(tab) == "1 right out of 1"
 }
 
 test "a practice in another tab keeps this one's half-made answer, and uses up the chart here too" {
@@ -70,7 +67,7 @@ test "a practice in another tab keeps this one's half-made answer, and uses up t
   answer_nobody(other)
   expect tab.value("Station") == "mahim"
   tab.visit(evening_link)
-  expect tab.has_text(css("#desk"), "You've answered this chart before.")
+  expect says_answered_before(tab)
 }
 
 test "a practice is remembered even over progress that can't be read, whose text is kept" {
@@ -80,6 +77,6 @@ test "a practice is remembered even over progress that can't be read, whose text
   expect tab.has_text(css("#desk"), "couldn't be read")
   answer_nobody(tab)
   tab.reload()
-  expect tab.has_text(css("#desk"), "You've answered this chart before.")
+  expect says_answered_before(tab)
   expect tab.stored(:local, "session.unread") == "spoiled"
 }

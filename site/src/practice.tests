@@ -1,24 +1,22 @@
-// Links that don't count. Most of these use the Parallel tracks chart at Crush hour with seed 18.
+// Links that don't count.
 import json
 import test_tabs { BrowserTab, css, open_tab }
 import ./generator { Recipe }
+import ./known_charts { crush_link, first_delay, first_link, midday_link }
 import ./progress { Progress }
 import ./session { Saved }
-import ./trainee { answer, headline, move_on, situation }
+import ./trainee {
+  answer, captions, has_empty_logbook, headline, is_just_for_practice, levels, move_on,
+  says_answered_before, score, situation,
+}
 
 with test_tabs
 
-const crush_link = "/#chart=18-60093"
-const midday_link = "/#chart=15-84444"
-const first_link = "/#chart=20-34204"
-const first_delay = "S3 is kept at Bandra for 4 extra minutes, until 12:18"
-const label = "Just for practice"
-
 fn expect_a_newcomer(tab: BrowserTab) {
   expect situation(tab) == first_delay and tab.is_disabled("Run the trains")
-  expect tab.address() == "/" and not tab.is_visible(label)
-  expect tab.texts(css(".skills .level")) == List.filled(4, "Midday, 5 trains")
-  expect tab.has_text(css(".logbook"), "are kept here")
+  expect tab.address() == "/" and not is_just_for_practice(tab)
+  expect levels(tab) == List.filled(4, "Midday, 5 trains")
+  expect has_empty_logbook(tab)
 }
 
 test "a link at another level is marked and replayed, and all that's saved is that it was" {
@@ -33,14 +31,14 @@ test "a link at another level is marked and replayed, and all that's saved is th
     ("F8", "Bandra", "Read correctly", "It doesn't reach F10."),
   )
   tab = open_tab(crush_link)
-  expect tab.count(css(".chart .train")) == 11 and tab.is_visible(label)
+  expect tab.count(css(".chart .train")) == 11 and is_just_for_practice(tab)
   tab.click("Also F10")
   answer(tab, train, station)
-  expect headline(tab) == verdict and tab.is_visible(label) and tab.address() == crush_link
-  expect tab.texts(css("figcaption")) == ["{train} at {station}", "F8 at Bandra"]
+  expect headline(tab) == verdict and is_just_for_practice(tab) and tab.address() == crush_link
+  expect captions(tab) == ["{train} at {station}", "F8 at Bandra"]
   expect tab.has_text(css(".reason"), "F8 is due at Bandra at 18:24")
   expect tab.texts(css(".foresight")) == [foresight]
-  expect not tab.has_text(css("#desk"), "You've answered this chart before.")
+  expect not says_answered_before(tab)
   expect tab.count(css(".consequence")) == 0 and not tab.is_visible("Next chart")
   tab.click("Back to the drill")
   expect_a_newcomer(tab)
@@ -75,10 +73,10 @@ test "opening the link again asks again, and a bad link leaves it as it was" {
   tab = open_tab(crush_link)
   answer(tab, "F8", "Bandra")
   tab.visit(crush_link)
-  expect tab.is_disabled("Run the trains") and tab.is_visible(label)
+  expect tab.is_disabled("Run the trains") and is_just_for_practice(tab)
   tab.type("Station", "Mahim")
   tab.visit("/#chart=")
-  expect tab.is_visible("That link doesn't name a chart") and tab.is_visible(label)
+  expect tab.is_visible("That link doesn't name a chart") and is_just_for_practice(tab)
   expect tab.value("Station") == "mahim" and tab.count(css(".chart .train")) == 11
 }
 
@@ -88,15 +86,15 @@ test "a practice, a replay or a link that counts takes its place" {
   answer(tab, "F5", "Vile Parle")
   for button in ["Replay chart 1", "Practise Spacing"] {
     tab.visit(crush_link)
-    expect tab.is_visible(label)
+    expect is_just_for_practice(tab)
     tab.click(button)
-    expect not tab.is_visible(label) and tab.address() == "/"
+    expect not is_just_for_practice(tab) and tab.address() == "/"
   }
 
   tab.visit(crush_link)
   tab.visit(midday_link)
   answer(tab, "F7", "Bandra")
-  expect not tab.is_visible(label) and tab.texts(css(".score")) == ["2 right out of 2"]
+  expect not is_just_for_practice(tab) and score(tab) == "2 right out of 2"
 }
 
 // A slip leaves the chart at the trainee's level, and shows them the truth.
@@ -107,8 +105,8 @@ test "a chart that has been answered is just for practice, even at the trainee's
   if each(false, true) { move_on(tab) }
   (own, stored) = (headline(tab), tab.stored(:local, "session"))
   again = open_tab(first_link)
-  expect situation(again) == first_delay and again.is_visible(label)
-  expect again.has_text(css("#desk"), "You've answered this chart before.")
+  expect situation(again) == first_delay and is_just_for_practice(again)
+  expect says_answered_before(again)
   answer(again, "F5", "Vile Parle")
   expect headline(again) == "Read correctly" and again.stored(:local, "session") == stored
   again.click("Back to the drill")
@@ -119,8 +117,8 @@ test "a reload shows the verdict on a linked chart that counted, though the leve
   tab = open_tab(midday_link)
   answer(tab, "F7", "Bandra")
   tab.reload()
-  expect headline(tab) == "Read correctly" and not tab.is_visible(label)
-  expect tab.is_visible("Next chart") and tab.texts(css(".score")) == ["1 right out of 1"]
+  expect headline(tab) == "Read correctly" and not is_just_for_practice(tab)
+  expect tab.is_visible("Next chart") and score(tab) == "1 right out of 1"
 }
 
 test "another tab's answers don't disturb it" {
@@ -129,7 +127,9 @@ test "another tab's answers don't disturb it" {
   tab.type("Station", "Mahim")
   answer(other, "F5", "Vile Parle")
   move_on(other)
-  expect tab.is_visible(label) and tab.value("Station") == "mahim" and tab.address() == crush_link
+  expect is_just_for_practice(tab)
+    and tab.value("Station") == "mahim"
+    and tab.address() == crush_link
   tab.click("Back to the drill")
   expect situation(tab) == situation(other)
 }
@@ -142,7 +142,7 @@ test "a tab that hasn't heard of a change of level still opens the link by the n
   stored = json.encode(Saved { progress: Progress { flat: 0, parallel: rung } })
   tab.store(:local, "session", stored, is_heard: false)
   tab.visit(address)
-  expect tab.is_visible(label) != counts and tab.address() == address
+  expect is_just_for_practice(tab) != counts and tab.address() == address
   expect tab.count(css("figure line.rail")) == 4
 }
 

@@ -1,6 +1,6 @@
 import test_tabs { BrowserTab, css, open_tab, wait }
 import ./generator { Recipe }
-import ./trainee { answer, move_on, open_chart }
+import ./trainee { answer, captions, move_on, open_chart }
 
 with test_tabs
 
@@ -35,7 +35,7 @@ test "forgotten spacing replays as a train that runs too close, beside one that'
   expect position(tab, "yours", "F5") == "translate(15.0 358.0)"
   expect tab.texts(css("figure.truth .state")) == ["held"]
   expect position(tab, "truth", "F5") == "translate(15.0 332.0)"
-  expect tab.texts(css("figcaption")) == ["F5 at Andheri", "F5 at Vile Parle"]
+  expect captions(tab) == ["F5 at Andheri", "F5 at Vile Parle"]
 }
 
 test "a misread track replays as a head-on meeting, while in truth the trains pass" {

@@ -1,6 +1,10 @@
 import test_tabs { BrowserTab, css, open_tab }
 import ./generator { Crowding, Recipe }
-import ./trainee { answer, answer_nobody, move_on, put_on_desk, situation }
+import ./known_charts { first_link, older_flat_link }
+import ./trainee {
+  answer, answer_nobody, has_empty_logbook, is_just_for_practice, levels, move_on, put_on_desk,
+  situation,
+}
 import ./verdict { Misreading }
 
 with test_tabs
@@ -16,7 +20,7 @@ test "a chart has one link, before its answer, after it and in a replay" {
   expect not tab.is_visible("Link copied")
   before = copy_link(tab)
   expect tab.is_visible("Link copied") and tab.count(css(".by-hand")) == 0
-  expect before.starts_with("http") and before.ends_with("/#chart=20-34204")
+  expect before.starts_with("http") and before.ends_with(first_link)
   expect not before.contains("spacing") and tab.address() == "/"
   answer(tab, "F5", "Andheri")
   expect copy_link(tab) == before
@@ -46,9 +50,9 @@ test "a copied link asks a stranger the same chart, at every level of every skil
     answer_nobody(sender)
     stranger.visit("/#{copy_link(sender).cut('#').1 else ""}")
     expect chart_in(stranger) == sent and stranger.is_disabled("Run the trains")
-    expect stranger.is_visible("Just for practice") == (crowding != :midday)
-    expect stranger.texts(css(".skills .level")) == List.filled(4, "Midday, 5 trains")
-    expect stranger.has_text(css(".logbook"), "are kept here")
+    expect is_just_for_practice(stranger) == (crowding != :midday)
+    expect levels(stranger) == List.filled(4, "Midday, 5 trains")
+    expect has_empty_logbook(stranger)
   }
 }
 
@@ -57,8 +61,8 @@ test "a Flat lines chart that's dealt now has a link of its own, and an older on
   (sender, stranger) = (open_tab("/"), open_tab("/", browser: "stranger"))
   sender.click("Practise Flat lines")
   stranger.visit("/#{copy_link(sender).cut('#').1 else ""}")
-  expect chart_in(stranger) == chart_in(sender) and not stranger.is_visible("Just for practice")
-  stranger.visit("/#chart=7-83337")
+  expect chart_in(stranger) == chart_in(sender) and not is_just_for_practice(stranger)
+  stranger.visit(older_flat_link)
   expect situation(stranger) == "S2 is kept at Vile Parle for 3 extra minutes, until 12:10"
   answer(stranger, "S4", "Vile Parle")
   expect stranger.is_visible("Flat lines: up to 8 trains")

@@ -5,7 +5,9 @@ import ./generator { Recipe }
 import ./incident { Incident }
 import ./progress { Progress }
 import ./session { Saved }
-import ./trainee { answer, answer_nobody, answer_rightly, headline, move_on, on_desk, open_chart }
+import ./trainee {
+  answer, answer_nobody, answer_rightly, headline, levels, move_on, on_desk, open_chart,
+}
 
 with test_tabs
 
@@ -27,7 +29,7 @@ test "a right answer crowds that skill's charts" {
   tab = open_tab("/")
   answer(tab, "F5", "Vile Parle")
   expect tab.is_visible("Spacing: up to 8 trains") and lit_lamps(tab) == [1, 1, 2, 1]
-  expect tab.texts(css(".skills .level"))
+  expect levels(tab)
     == ["Midday, 5 trains", "Midday, 5 trains", "Evening, 8 trains", "Midday, 5 trains"]
   tab.click("Practise Spacing")
   expect tab.count(css(".chart .train")) == 8 and tab.is_focused(css("#prompt"))
@@ -37,8 +39,7 @@ test "a right answer at dawn moves its skill up one step, to midday, and no othe
   tab = open_chart(Recipe { trap: :opposite, crowding: :dawn, seed: 5 })
   answer_nobody(tab)
   expect headline(tab) == "Read correctly"
-  expect tab.texts(css(".skills .level"))
-    == ["Dawn, 3 trains", "Midday, 5 trains", "Dawn, 3 trains", "Dawn, 3 trains"]
+  expect levels(tab) == ["Dawn, 3 trains", "Midday, 5 trains", "Dawn, 3 trains", "Dawn, 3 trains"]
 }
 
 test "practice deals each skill's own level, whatever the others' are" {
@@ -91,7 +92,7 @@ test "twelve right answers pass the drill, and the last four charts leave the la
   }
 
   expect tab.has_text(css(".passed"), "all four skills, with 12 of 12 charts right")
-  expect tab.texts(css(".skills .level")) == ["Mastered", "Mastered", "Mastered", "Mastered"]
+  expect levels(tab) == ["Mastered", "Mastered", "Mastered", "Mastered"]
 }
 
 // The page saved this when it had three skills, after a misreading and then ten right answers.
@@ -108,8 +109,7 @@ test "progress from before the fourth skill opens with that at midday, and its r
   set_time_limit(120s)
   tab = open_with_three_skills()
   expect tab.count(css(".alert, .passed")) == 0 and headline(tab) == "Read correctly"
-  expect tab.texts(css(".skills .level"))
-    == ["Mastered", "Mastered", "Mastered", "Midday, 5 trains"]
+  expect levels(tab) == ["Mastered", "Mastered", "Mastered", "Midday, 5 trains"]
   for number in 1..=11 {
     tab.click("Replay chart {number}")
     expect tab.is_visible("Replaying chart {number}")

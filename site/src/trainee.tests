@@ -1,19 +1,11 @@
-// What a trainee does, for the page tests to share.
-//
-// The first chart is always this one. The gap is 3, and S3 leaves Bandra at 18 in place of 14.
-//
-//               Dadar  Matunga  Mahim  Bandra  Khar   Santacruz  Vile Parle  Andheri
-//     F1        2      3        4      5-6     7      8          9           10
-//     S3, late  5      7-8      10-11  13-18   20-21  23-24      26-27       29
-//     F5        21     22       23     24-25   26     27         28          29
-//     F7        27     28       29     30-31   32     33         34          35
-//     S2        30     27-28    24-25  21-22   18-19  15-16      12-13       10
+// What a trainee does and reads, for the page tests to share.
 import json
 import test_tabs { BrowserTab, css, open_blank_tab, wait }
 import ./exercise { Exercise }
 import ./generator { Recipe }
 import ./progress { Progress }
 import ./session { Saved }
+import ./verdict { Misreading }
 
 pub fn answer(tab: BrowserTab, train: Str, station: Str) {
   tab.type("Train", train)
@@ -72,8 +64,35 @@ pub fn move_on(tab: BrowserTab) {
   tab.click("Next chart")
 }
 
+// Presses Start over, and says yes.
+pub fn erase_progress(tab: BrowserTab) {
+  tab.click("Start over")
+  tab.click("Erase")
+}
+
 // The heading over the chart. The logbook repeats a verdict, so seeing its words isn't enough.
 pub fn headline(tab: BrowserTab) -> Text { tab.texts(css("#desk h2")).join("") }
 
 // The first sentence of the question, which says who is delayed, where and for how long.
 pub fn situation(tab: BrowserTab) -> Text { tab.texts(css(".situation")).join("").cut('.').0 }
+
+pub fn is_just_for_practice(tab: BrowserTab) -> Bool { tab.is_visible("Just for practice") }
+
+pub fn says_answered_before(tab: BrowserTab) -> Bool {
+  tab.has_text(css("#desk"), "You've answered this chart before.")
+}
+
+// What's under each strip, which after an answer is that answer and then the truth.
+pub fn captions(tab: BrowserTab) -> List<Text> { tab.texts(css("figcaption")) }
+
+// The level on each skill's card, in the order of `Misreading.all`.
+pub fn levels(tab: BrowserTab) -> List<Text> { tab.texts(css(".skills .level")) }
+
+pub fn level(tab: BrowserTab, skill: Misreading) -> Text { levels(tab)[Int(skill)] }
+
+pub fn score(tab: BrowserTab) -> Text { tab.texts(css(".score")).join("") }
+
+// The verdict in each row of the logbook.
+pub fn results(tab: BrowserTab) -> List<Text> { tab.texts(css(".logbook .result")) }
+
+pub fn has_empty_logbook(tab: BrowserTab) -> Bool { tab.has_text(css(".logbook"), "are kept here") }

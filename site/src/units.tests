@@ -5,8 +5,8 @@ import ./four_tracks
 import ./generator { Recipe }
 import ./running
 import ./samples
-import ./verdict { Answer }
 import ./trainee { answer, answer_nobody, open_chart, put_on_desk }
+import ./verdict { Answer }
 
 with test_tabs
 

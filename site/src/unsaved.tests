@@ -1,6 +1,7 @@
 // The notice that progress hasn't been saved.
 import test_tabs { BrowserTab, css, open_tab }
-import ./trainee { answer, answer_nobody, move_on }
+import ./known_charts { crush_link, largest_seed_link, midday_link }
+import ./trainee { answer, answer_nobody, erase_progress, move_on, results, score }
 
 with test_tabs
 
@@ -33,7 +34,7 @@ test "the notice stays with every verdict and question, until a save succeeds" {
   answer_nobody(tab)
   expect not is_warned(tab)
   tab.reload()
-  expect tab.count(css(".logbook .result")) == 8 and not is_warned(tab)
+  expect results(tab).size == 8 and not is_warned(tab)
 }
 
 test "if another tab saves first, its progress isn't erased, and the notice stays" {
@@ -44,9 +45,9 @@ test "if another tab saves first, its progress isn't erased, and the notice stay
   tab.set_storage_full(false)
   answer(other, "F5", "Vile Parle")
   move_on(tab)
-  expect is_warned(tab) and tab.texts(css(".score")) == ["0 right out of 1"]
+  expect is_warned(tab) and score(tab) == "0 right out of 1"
   tab.reload()
-  expect not is_warned(tab) and tab.texts(css(".score")) == ["1 right out of 1"]
+  expect not is_warned(tab) and score(tab) == "1 right out of 1"
 }
 
 // All that a trainee can do to what's saved.
@@ -57,15 +58,12 @@ fn make(tab: BrowserTab, change: Change) {
     :answer => answer_nobody(tab)
     :next_chart => move_on(tab)
     :practise => tab.click("Practise Spacing")
-    :open_link => tab.visit("/#chart=15-84444")
+    :open_link => tab.visit(midday_link)
     :answer_for_practice => {
-      tab.visit("/#chart=18-60093")
+      tab.visit(crush_link)
       answer_nobody(tab)
     }
-    :start_over => {
-      tab.click("Start over")
-      tab.click("Erase")
-    }
+    :start_over => erase_progress(tab)
   }
 }
 
@@ -85,7 +83,7 @@ test "whatever goes unsaved is owned up to on every screen, even once there's ro
   tab.set_storage_full(false)
   if change != :start_over { tab.click("Replay chart 1") }
   expect is_warned(tab) == is_unsaved
-  tab.visit("/#chart=999999999-54226")
+  tab.visit(largest_seed_link)
   expect is_warned(tab) == is_unsaved
   answer_nobody(tab)
   expect not is_warned(tab) and tab.stored(:local, "session") != stored
