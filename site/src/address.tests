@@ -1,9 +1,8 @@
 // Opening a link.
-import test_tabs { BrowserTab, css, open_tab }
+import test_tabs { css, open_tab }
 import ./known_charts { first_delay, midday_delay, midday_link }
-import ./trainee {
-  answer, captions, has_empty_logbook, headline, move_on, on_desk, score, situation,
-}
+import ./storing { store_text, stored_session, stored_text, unread_text }
+import ./trainee { answer, captions, has_empty_logbook, headline, move_on, score, situation }
 
 with test_tabs
 
@@ -19,7 +18,9 @@ test "a link at the trainee's level is asked and counted, and its code goes with
   expect score(tab) == "1 right out of 1" and tab.address() == midday_link
   move_on(tab)
   next = tab.name_of(css(".chart"))
-  expect tab.address() == "/" and tab.is_focused(css("#prompt")) and on_desk(tab).recipe.seed != 15
+  expect tab.address() == "/"
+    and tab.is_focused(css("#prompt"))
+    and stored_session(tab).recipe.seed != 15
   tab.reload()
   expect tab.name_of(css(".chart")) == next and tab.is_visible("Run the trains")
 }
@@ -56,7 +57,7 @@ test "a code that's cut short or can't be read is owned up to, and changes nothi
   set_time_limit(120s)
   tab = open_tab("/")
   answer(tab, "F5", "Vile Parle")
-  stored = tab.stored(:local, "session")
+  stored = stored_text(tab)
   for fragment in ["chart=", "chart=no!such", "chart=15-8444", "chart", "chart=%ff%"] {
     tab.visit("/#logbook")
     expect not tab.is_visible(bad_link_notice)
@@ -64,7 +65,7 @@ test "a code that's cut short or can't be read is owned up to, and changes nothi
     expect tab.is_visible(bad_link_notice) and headline(tab) == "Read correctly"
     expect score(tab) == "1 right out of 1"
     expect captions(tab) == ["F5 at Vile Parle", "F5 at Vile Parle"]
-    expect tab.stored(:local, "session") == stored
+    expect stored_text(tab) == stored
   }
 
   move_on(tab)
@@ -98,14 +99,14 @@ test "opening a link keeps both the progress that can't be read, and the notice 
   set_time_limit(120s)
   notice = "Your saved progress couldn't be read, so the drill has started afresh."
   tab = open_tab("/")
-  tab.store(:local, "session", "spoiled", is_heard: false)
+  store_text(tab, "spoiled", is_heard: false)
   tab.reload()
   tab.visit(midday_link)
   if each(false, true) { tab.reload() }
   expect situation(tab) == midday_delay and tab.is_visible(notice)
-  expect tab.stored(:local, "session") == "spoiled"
+  expect stored_text(tab) == "spoiled"
   answer(tab, "F7", "Bandra")
-  expect headline(tab) == "Read correctly" and tab.stored(:local, "session.unread") == "spoiled"
+  expect headline(tab) == "Read correctly" and unread_text(tab) == "spoiled"
 }
 
 test "a link opens and counts when the browser's storage is full" {

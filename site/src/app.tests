@@ -1,8 +1,8 @@
-import json
 import test_tabs { css, open_tab, wait }
 import ./generator { Recipe }
 import ./session { Attempt, Saved, Session }
-import ./trainee { answer, answer_nobody, captions, headline, move_on, open_chart, results, score }
+import ./storing { open_chart, store_session, store_text }
+import ./trainee { answer, answer_nobody, captions, headline, move_on, results, score }
 
 with test_tabs
 
@@ -54,16 +54,16 @@ test "a second tab follows the first, and drops its half-made answer" {
 }
 
 // The session that another tab saves when it misreads the first chart, and perhaps moves on.
-fn misread_elsewhere(moves_on: Bool) -> Text {
+fn misread_elsewhere(moves_on: Bool) -> Saved {
   var other = Session.restore(Saved {})
   other.record(other.recipe, :held(2, :andheri))
   if moves_on { other.advance(1) }
-  json.encode(other.saved())
+  other.saved()
 }
 
 test "a tab that hasn't heard of another's answer can't answer that chart again" {
   tab = open_tab("/")
-  tab.store(:local, "session", misread_elsewhere(false), is_heard: false)
+  store_session(tab, misread_elsewhere(false), is_heard: false)
   answer(tab, "F5", "Vile Parle")
   expect headline(tab) == "Spacing forgotten" and score(tab) == "0 right out of 1"
   expect captions(tab) == ["F5 at Andheri", "F5 at Vile Parle"]
@@ -71,7 +71,7 @@ test "a tab that hasn't heard of another's answer can't answer that chart again"
 
 test "an answer to a chart that another tab has moved on from isn't given to the new one" {
   tab = open_tab("/")
-  tab.store(:local, "session", misread_elsewhere(true), is_heard: false)
+  store_session(tab, misread_elsewhere(true), is_heard: false)
   answer_nobody(tab)
   expect tab.count(css(".chart .train")) == 3 and tab.is_disabled("Run the trains")
   expect score(tab) == "0 right out of 1"
@@ -153,7 +153,7 @@ test "a saved answer that doesn't fit its chart isn't replayed, and a new chart 
     verdict: :right,
   }
 
-  tab.store(:local, "session", json.encode(Saved { attempt: stale, answered: 1, logbook: [stale] }))
+  store_session(tab, Saved { attempt: stale, answered: 1, logbook: [stale] })
 
   tab.reload()
   tab.click("Replay chart 1")
@@ -167,7 +167,7 @@ test "a saved answer that doesn't fit its chart isn't replayed, and a new chart 
 
 test "saved text that can't be read starts the drill afresh" {
   tab = open_tab("/")
-  tab.store(:local, "session", `{"progress":{"flat":99}}`)
+  store_text(tab, `{"progress":{"flat":99}}`)
   tab.reload()
   expect tab.is_visible("Where does S3 first hold up another train?")
 }

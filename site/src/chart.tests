@@ -4,7 +4,8 @@ import ./drawing { axes_of, classes, number, spot }
 import ./generator { Recipe }
 import ./railway { Call }
 import ./running
-import ./trainee { answer, open_chart, put_on_desk }
+import ./storing { open_chart, store_chart }
+import ./trainee { answer }
 
 with test_tabs
 
@@ -253,7 +254,7 @@ test "no label covers another, and the delay's stays by its flat, at any size of
   expect crowded.size >= 3
   parallel = List.filled_by(4, seed => Recipe { trap: :parallel, crowding: :crush, seed })
   for recipe in tight + crowded + busy[..6] + parallel {
-    put_on_desk(tab, recipe)
+    store_chart(tab, recipe)
     expect clashes(tab) == []
     (from, to) =
       (number(tab, css(".late-line .flat"), "x1"), number(tab, css(".late-line .flat"), "x2"))

@@ -2,7 +2,8 @@
 import test_tabs { BrowserTab, css }
 import ./generator { Recipe }
 import ./session { Saved }
-import ./trainee { answer_nobody, open_chart }
+import ./storing { open_chart }
+import ./trainee { answer_nobody }
 
 with test_tabs
 

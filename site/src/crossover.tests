@@ -11,7 +11,8 @@
 import test_tabs { BrowserTab, css }
 import ./drawing { axes_of, number }
 import ./generator { Recipe }
-import ./trainee { answer, answer_nobody, headline, open_chart }
+import ./storing { open_chart }
+import ./trainee { answer, answer_nobody, headline }
 
 with test_tabs
 
@@ -51,9 +52,7 @@ test "a click on the right answer's point chooses it, and the page never scrolls
   expect not tab.overflows_horizontally(css("html"))
   expect tab.texts(css("select[aria-label=Train] option"))[1..]
     == ["F1", "F5", "F7", "F9", "F11", "F13", "F2", "F4", "S6", "S8"]
-  tab.point_at(css(".chart"), axes.left + 17.0 * axes.per_minute, axes.top + 3.0 * axes.per_row)
-  tab.pointer_down()
-  tab.pointer_up()
+  axes.click_at(17.0, 3.0)
   expect tab.texts(css(".mark.yours text")) == ["F7 at Bandra, 18:17"]
   tab.click("Run the trains")
   expect headline(tab) == "Read correctly" and not tab.overflows_horizontally(css("html"))

@@ -18,6 +18,21 @@ pub fn axes_of(tab: BrowserTab) -> Axes {
   }
 }
 
+// The first chart's axes on a wide screen, as worked out by hand.
+pub fn first_axes(tab: BrowserTab) -> Axes {
+  Axes { tab, left: 104.0, per_minute: 18.9, top: 46.0, per_row: 52.0 }
+}
+
+pub fn Axes.point_at(self, minute: F64, row: F64) {
+  @tab.point_at(css(".chart"), @left + minute * @per_minute, @top + row * @per_row)
+}
+
+pub fn Axes.click_at(self, minute: F64, row: F64) {
+  @point_at(minute, row)
+  @tab.pointer_down()
+  @tab.pointer_up()
+}
+
 pub fn number(tab: BrowserTab, target: Str, name: Str) -> F64 {
   tab.attribute(target, name)?.to_float() else panic("{target} has no {name}.")
 }

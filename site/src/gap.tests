@@ -10,7 +10,8 @@
 import test_tabs { BrowserTab, css }
 import ./drawing { axes_of }
 import ./generator { Recipe }
-import ./trainee { answer, headline, open_chart }
+import ./storing { open_chart }
+import ./trainee { answer, headline }
 
 with test_tabs
 

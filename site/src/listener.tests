@@ -2,7 +2,8 @@
 // Nothing here calls the page's own rules, so it's marked right only if it was told the truth.
 import test_tabs { BrowserTab, css, open_tab }
 import ./generator { Crowding, Recipe }
-import ./trainee { answer, answer_nobody, headline, put_on_desk }
+import ./storing { store_chart }
+import ./trainee { answer, answer_nobody, headline }
 import ./verdict { Misreading }
 
 with test_tabs
@@ -79,7 +80,7 @@ test "whoever follows the page's own words is marked right, at every level of ev
   (tab, trap) = (open_tab("/"), Misreading.all[series % 4])
   for crowding in Crowding.all {
     for seed in 0..5 {
-      put_on_desk(tab, Recipe { trap, crowding, seed, is_mixed: series == 4 })
+      store_chart(tab, Recipe { trap, crowding, seed, is_mixed: series == 4 })
       match held_visits(tab).min_by(visit => visit.arrive) {
         some(first) => answer(tab, first.train, first.station)
         none => answer_nobody(tab)

@@ -1,4 +1,5 @@
 import test_tabs { BrowserTab, css, open_tab }
+import ./storing { store_text, stored_text, unread_text }
 import ./trainee {
   answer, answer_rightly, captions, erase_progress, has_empty_logbook, headline, move_on, results,
   score,
@@ -76,9 +77,9 @@ const notice = "Your saved progress couldn't be read, so the drill has started a
 
 // Spoils one row of the stored logbook and reloads. Returns the text that's then stored.
 fn spoil(tab: BrowserTab) -> Text {
-  stored = tab.stored(:local, "session") else panic("Nothing has been answered.")
+  stored = stored_text(tab) else panic("Nothing has been answered.")
   spoiled = stored.replace(`"number":1,`, `"number":"x",`)
-  tab.store(:local, "session", spoiled, is_heard: false)
+  store_text(tab, spoiled, is_heard: false)
   tab.reload()
   spoiled
 }
@@ -93,9 +94,9 @@ test "progress that can't be read is owned up to above the question, until the n
   // Neither half an answer nor a reload takes it away.
   tab.type("Train", "F5")
   tab.reload()
-  expect tab.is_visible(notice) and tab.stored(:local, "session") == spoiled
+  expect tab.is_visible(notice) and stored_text(tab) == spoiled
   answer(tab, "F5", "Vile Parle")
-  expect not tab.is_visible(notice) and tab.stored(:local, "session.unread") == spoiled
+  expect not tab.is_visible(notice) and unread_text(tab) == spoiled
   move_on(tab)
   expect not tab.is_visible(notice)
   tab.reload()
@@ -105,11 +106,11 @@ test "progress that can't be read is owned up to above the question, until the n
 test "the notice shows whatever is wrong with what's stored, and goes on choosing a practice" {
   tab = open_tab("/")
   spoiled = each("", "null", `{"answered":`, `{"progress":{"flat":99}}`, `{"recipe":{"trap":"x"}}`)
-  tab.store(:local, "session", spoiled, is_heard: false)
+  store_text(tab, spoiled, is_heard: false)
   tab.reload()
   expect tab.is_visible(notice)
   tab.click("Practise Flat lines")
-  expect not tab.is_visible(notice) and tab.stored(:local, "session.unread") == spoiled
+  expect not tab.is_visible(notice) and unread_text(tab) == spoiled
 }
 
 test "the notice goes with the next answer in every tab, and even if that can't be saved" {

@@ -2,7 +2,8 @@
 import test_tabs { BrowserTab, css }
 import ./exercise { Exercise }
 import ./generator { Recipe }
-import ./trainee { answer, open_chart, put_on_desk }
+import ./storing { open_chart, store_chart }
+import ./trainee { answer }
 
 with test_tabs
 
@@ -44,7 +45,7 @@ test "no tag covers a label, while an answer is being chosen or once it's marked
     calls = exercise.incident.timetable.trains[follower].calls
     for station in [calls[0].station, exercise.incident.booked_stop().station, :bandra] {
       if not calls.any(call => call.station == station) { continue }
-      put_on_desk(tab, exercise.recipe)
+      store_chart(tab, exercise.recipe)
       tab.type("Train", exercise.name(follower))
       tab.type("Station", station.title)
       expect covered(tab) == []

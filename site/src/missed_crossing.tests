@@ -1,30 +1,24 @@
 // Saying that nobody is held, when a train crosses over into the conflict.
 import json
-import test_tabs { BrowserTab, css, open_blank_tab, open_tab }
+import test_tabs { css, open_tab }
 import ./known_charts {
   crossing_link, late_crossing_link, one_track_flat_link, one_track_spacing_link,
 }
 import ./progress { Progress }
 import ./session { Saved }
+import ./storing { open_stored }
 import ./trainee {
   answer_nobody, captions, headline, is_just_for_practice, level, levels, move_on, score,
 }
 
 with test_tabs
 
-fn open_with(stored: Str, address: Str) -> BrowserTab {
-  tab = open_blank_tab()
-  tab.store(:local, "session", stored)
-  tab.visit(address)
-  tab
-}
-
 test "it's a slip that names the crossing train, and moves no level" {
   (address, crossing, truth) = each(
     (crossing_link, "F7", "F7 is due at Vile Parle at 12:28"),
     (late_crossing_link, "F5", "S7 is due at Bandra at 12:35"),
   )
-  tab = open_with(json.encode(Saved { progress: Progress { flat: 4 } }), address)
+  tab = open_stored(json.encode(Saved { progress: Progress { flat: 4 } }), address: address)
   answer_nobody(tab)
   expect headline(tab) == "A conflict was overlooked" and tab.is_visible("Another like this next")
   expect tab.has_text(css(".correction"), "{crossing} crosses over at Bandra")
@@ -47,7 +41,7 @@ const blamed_on_flat: Str = embed "blamed_on_flat.json"
 
 test "an answer that was saved as a misreading stays answered, replays, and gets no second try" {
   set_time_limit(120s)
-  tab = open_with(blamed_on_flat, "/")
+  tab = open_stored(blamed_on_flat)
   expect headline(tab) == "A conflict was overlooked"
   expect score(tab) == "0 right out of 1"
   expect level(tab, :flat) == "Dawn, 3 trains"

@@ -1,9 +1,10 @@
 // A chart counts only the first time that it's answered.
 import json
-import test_tabs { BrowserTab, css, open_tab }
+import test_tabs { css, open_tab }
 import ./generator
 import ./known_charts { evening_link, first_link }
 import ./session { Saved, Session }
+import ./storing { store_session, store_text, unread_text }
 import ./trainee {
   answer, answer_nobody, erase_progress, has_empty_logbook, headline, is_just_for_practice, level,
   says_answered_before, score,
@@ -34,7 +35,7 @@ test "a chart that was answered for practice doesn't count later, but one that w
 }
 
 // What's stored after a slip on the first chart, and then 60 right answers on Flat lines.
-fn after_sixty_more() -> Text {
+fn after_sixty_more() -> Saved {
   var session = Session.restore(Saved {})
   session.record(session.recipe, :nobody)
   for seed in 0..60 {
@@ -43,13 +44,13 @@ fn after_sixty_more() -> Text {
     session.record(session.recipe, first.map(it => Answer.held(it.train, it.station)) else :nobody)
   }
 
-  json.encode(session.saved())
+  session.saved()
 }
 
 test "a chart that has left the logbook doesn't count again, until Start over" {
   set_time_limit(120s)
   tab = open_tab("/")
-  tab.store(:local, "session", after_sixty_more())
+  store_session(tab, after_sixty_more())
   tab.visit(first_link)
   expect is_just_for_practice(tab)
   answer(tab, "F5", "Vile Parle")
@@ -72,11 +73,11 @@ test "a practice in another tab keeps this one's half-made answer, and uses up t
 
 test "a practice is remembered even over progress that can't be read, whose text is kept" {
   tab = open_tab("/")
-  tab.store(:local, "session", "spoiled")
+  store_text(tab, "spoiled")
   tab.visit(evening_link)
   expect tab.has_text(css("#desk"), "couldn't be read")
   answer_nobody(tab)
   tab.reload()
   expect says_answered_before(tab)
-  expect tab.stored(:local, "session.unread") == "spoiled"
+  expect unread_text(tab) == "spoiled"
 }

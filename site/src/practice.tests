@@ -5,9 +5,10 @@ import ./generator { Recipe }
 import ./known_charts { crush_link, first_delay, first_link, midday_link }
 import ./progress { Progress }
 import ./session { Saved }
+import ./storing { session_key, store_session, stored_text }
 import ./trainee {
-  answer, captions, has_empty_logbook, headline, is_just_for_practice, levels, move_on,
-  says_answered_before, score, situation,
+  answer, answer_rightly, captions, has_empty_logbook, headline, is_just_for_practice, levels,
+  move_on, says_answered_before, score, situation,
 }
 
 with test_tabs
@@ -43,8 +44,8 @@ test "a link at another level is marked and replayed, and all that's saved is th
   tab.click("Back to the drill")
   expect_a_newcomer(tab)
   seen = Set.of([Recipe { trap: :parallel, crowding: :crush, seed: 18 }])
-  expect tab.stored_keys(:local) == ["session"]
-  expect tab.stored(:local, "session") == json.encode(Saved { seen })
+  expect tab.stored_keys(:local) == [session_key]
+  expect stored_text(tab) == json.encode(Saved { seen })
 }
 
 test "before the answer, Back to the drill and the browser's Back both leave it" {
@@ -103,12 +104,12 @@ test "a chart that has been answered is just for practice, even at the trainee's
   tab = open_tab("/")
   answer(tab, "F1", "Mahim")
   if each(false, true) { move_on(tab) }
-  (own, stored) = (headline(tab), tab.stored(:local, "session"))
+  (own, stored) = (headline(tab), stored_text(tab))
   again = open_tab(first_link)
   expect situation(again) == first_delay and is_just_for_practice(again)
   expect says_answered_before(again)
   answer(again, "F5", "Vile Parle")
-  expect headline(again) == "Read correctly" and again.stored(:local, "session") == stored
+  expect headline(again) == "Read correctly" and stored_text(again) == stored
   again.click("Back to the drill")
   expect headline(again) == own and again.address() == "/"
 }
@@ -139,8 +140,7 @@ test "a tab that hasn't heard of a change of level still opens the link by the n
   tab = open_tab("/")
   (rung, address, counts) =
     each((2, midday_link, false), (3, crush_link, true), (1, midday_link, true))
-  stored = json.encode(Saved { progress: Progress { flat: 0, parallel: rung } })
-  tab.store(:local, "session", stored, is_heard: false)
+  store_session(tab, Saved { progress: Progress { flat: 0, parallel: rung } }, is_heard: false)
   tab.visit(address)
   expect is_just_for_practice(tab) != counts and tab.address() == address
   expect tab.count(css("figure line.rail")) == 4
@@ -154,4 +154,10 @@ test "it fits a phone, and Back to the drill is never where Run was" {
   answer(tab, "F8", "Bandra")
   expect not tab.overflows_horizontally(css("html"))
   expect not tab.bounding_box("Back to the drill").overlaps(run)
+}
+
+test "the right answer is the one to the link's chart, and not to the desk's" {
+  tab = open_tab(crush_link)
+  answer_rightly(tab)
+  expect headline(tab) == "Read correctly" and captions(tab) == ["F8 at Bandra", "F8 at Bandra"]
 }

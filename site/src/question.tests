@@ -1,6 +1,7 @@
 import test_tabs { css, open_tab }
 import ./generator { Recipe }
-import ./trainee { answer, answer_nobody, headline, open_chart }
+import ./storing { open_chart }
+import ./trainee { answer, answer_nobody, headline }
 
 with test_tabs
 

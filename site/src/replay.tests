@@ -1,6 +1,7 @@
 import test_tabs { BrowserTab, css, open_tab, wait }
 import ./generator { Recipe }
-import ./trainee { answer, captions, move_on, open_chart }
+import ./storing { open_chart }
+import ./trainee { answer, captions, move_on }
 
 with test_tabs
 

@@ -1,9 +1,9 @@
 import test_tabs { BrowserTab, css, open_tab }
 import ./generator { Crowding, Recipe }
 import ./known_charts { first_link, older_flat_link }
+import ./storing { store_chart }
 import ./trainee {
-  answer, answer_nobody, has_empty_logbook, is_just_for_practice, levels, move_on, put_on_desk,
-  situation,
+  answer, answer_nobody, has_empty_logbook, is_just_for_practice, levels, move_on, situation,
 }
 import ./verdict { Misreading }
 
@@ -45,7 +45,7 @@ test "a copied link asks a stranger the same chart, at every level of every skil
   trap = Misreading.all[each(0..4)]
   seeds = [0, 999_999_999, Int.max_value(), Int.min_value()]
   for index, crowding in Crowding.all {
-    put_on_desk(sender, Recipe { trap, crowding, seed: seeds[(index + Int(trap)) % 4] })
+    store_chart(sender, Recipe { trap, crowding, seed: seeds[(index + Int(trap)) % 4] })
     sent = chart_in(sender)
     answer_nobody(sender)
     stranger.visit("/#{copy_link(sender).cut('#').1 else ""}")

@@ -1,13 +1,11 @@
-import json
 import test_tabs { BrowserTab, css, open_tab }
 import ./four_tracks
 import ./generator { Recipe }
 import ./incident { Incident }
 import ./progress { Progress }
 import ./session { Saved }
-import ./trainee {
-  answer, answer_nobody, answer_rightly, headline, levels, move_on, on_desk, open_chart,
-}
+import ./storing { open_chart, open_stored, store_session }
+import ./trainee { answer, answer_nobody, answer_rightly, asked_chart, headline, levels, move_on }
 
 with test_tabs
 
@@ -50,7 +48,7 @@ test "practice deals each skill's own level, whatever the others' are" {
     (Progress { flat: 2, opposite: 3, spacing: 1, parallel: 0 }, [8, 11, 5, 3]),
     (Progress { flat: 3, opposite: 1, spacing: 0, parallel: 2 }, [11, 5, 3, 8]),
   ] {
-    tab.store(:local, "session", json.encode(Saved { progress }))
+    store_session(tab, Saved { progress })
     for index, skill in ["Flat lines", "Opposite tracks", "Spacing", "Parallel tracks"] {
       tab.click("Practise {skill}")
       expect tab.texts(css(".practising")) == ["Practising: {skill}"]
@@ -74,7 +72,7 @@ test "choosing a practice drops a half-made answer, and its charts catch its mis
   tab.type("Train", "F7")
   tab.click("Practise Flat lines")
   expect tab.value("Train") == ""
-  while not holds_on_the_flat(on_desk(tab).incident) { tab.click("Practise Flat lines") }
+  while not holds_on_the_flat(asked_chart(tab).incident) { tab.click("Practise Flat lines") }
   answer_nobody(tab)
   expect headline(tab) == "Flat line read as movement" and tab.count(css(".imagined")) == 1
 }
@@ -98,16 +96,9 @@ test "twelve right answers pass the drill, and the last four charts leave the la
 // The page saved this when it had three skills, after a misreading and then ten right answers.
 const three_skills: Str = embed "three_skills.json"
 
-fn open_with_three_skills() -> BrowserTab {
-  tab = open_tab("/")
-  tab.store(:local, "session", three_skills, is_heard: false)
-  tab.reload()
-  tab
-}
-
 test "progress from before the fourth skill opens with that at midday, and its rows still replay" {
   set_time_limit(120s)
-  tab = open_with_three_skills()
+  tab = open_stored(three_skills)
   expect tab.count(css(".alert, .passed")) == 0 and headline(tab) == "Read correctly"
   expect levels(tab) == ["Mastered", "Mastered", "Mastered", "Midday, 5 trains"]
   for number in 1..=11 {
@@ -119,7 +110,7 @@ test "progress from before the fourth skill opens with that at midday, and its r
 
 test "from there, passing takes right answers on parallel tracks at 5, 8 and 11 trains" {
   set_time_limit(120s)
-  tab = open_with_three_skills()
+  tab = open_stored(three_skills)
   for trains in [5, 8, 11] {
     move_on(tab)
     expect tab.count(css(".chart .train")) == trains and tab.count(css(".passed")) == 0
@@ -132,7 +123,7 @@ test "from there, passing takes right answers on parallel tracks at 5, 8 and 11 
 
 test "naming the decoy at 8 trains thins Parallel tracks, and no other skill" {
   tab = open_chart(Recipe { trap: :parallel, crowding: :evening, seed: 0 })
-  exercise = on_desk(tab)
+  exercise = asked_chart(tab)
   decoy = four_tracks.decoys(exercise.incident)[0]
   answer(tab, exercise.name(decoy.train), decoy.station.title)
   expect tab.is_visible("Parallel tracks next, with 5 trains") and lit_lamps(tab) == [2, 2, 2, 1]

@@ -9,7 +9,8 @@
 import test_tabs { BrowserTab, css, wait }
 import ./drawing { axes_of, classes, number }
 import ./generator { Recipe }
-import ./trainee { answer, open_chart }
+import ./storing { open_chart }
+import ./trainee { answer }
 
 with test_tabs
 
@@ -80,10 +81,9 @@ test "the chart's cursor has a dot for each train that's out on the line" {
 test "a click chooses the call under it, at either scale" {
   tab = open()
   axes = axes_of(tab)
-  tab.point_at(css(".chart"), axes.left + 14.0 * axes.per_minute, axes.top + 4.0 * axes.per_row)
+  axes.point_at(14.0, 4.0)
   expect axes.corners(".pointed polyline") == axes.corners(".chart [data-train=S6] .booked")
-  tab.pointer_down()
-  tab.pointer_up()
+  axes.click_at(14.0, 4.0)
   expect tab.texts(css(".mark.yours text")) == ["S6 at Khar Road, 16:14"]
   expect axes.center(".mark.yours circle") == (14.0, 4.0)
 }

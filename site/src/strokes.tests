@@ -4,7 +4,8 @@ import ./drawing { axes_of, classes }
 import ./railway { Route }
 import ./running
 import ./samples { chart_where }
-import ./trainee { answer_nobody, open_chart }
+import ./storing { open_chart }
+import ./trainee { answer_nobody }
 import ./verdict
 
 with test_tabs

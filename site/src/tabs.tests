@@ -8,6 +8,7 @@ import ./known_charts {
 }
 import ./progress { Progress }
 import ./session { Saved }
+import ./storing { store_session }
 import ./trainee {
   answer, captions, erase_progress, headline, is_just_for_practice, results, says_answered_before,
   score, situation,
@@ -54,8 +55,7 @@ test "a tab that hasn't heard of a change of level still counts its answer by th
   (address, train, rung, counts) = each((midday_link, "F7", 2, false), (crush_link, "F8", 3, true))
   tab = open_tab(address)
   expect is_just_for_practice(tab) == counts
-  stored = json.encode(Saved { progress: Progress { parallel: rung } })
-  tab.store(:local, "session", stored, is_heard: false)
+  store_session(tab, Saved { progress: Progress { parallel: rung } }, is_heard: false)
   answer(tab, train, "Bandra")
   expect headline(tab) == "Read correctly" and is_just_for_practice(tab) != counts
   expect results(tab).size == if counts { 1 } else { 0 }

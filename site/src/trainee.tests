@@ -1,10 +1,8 @@
 // What a trainee does and reads, for the page tests to share.
-import json
-import test_tabs { BrowserTab, css, open_blank_tab, wait }
+import test_tabs { BrowserTab, css, wait }
 import ./exercise { Exercise }
-import ./generator { Recipe }
-import ./progress { Progress }
-import ./session { Saved }
+import ./link
+import ./storing { stored_session }
 import ./verdict { Misreading }
 
 pub fn answer(tab: BrowserTab, train: Str, station: Str) {
@@ -13,25 +11,20 @@ pub fn answer(tab: BrowserTab, train: Str, station: Str) {
   tab.click("Run the trains")
 }
 
-// Points at a minute and a station's row on the first chart, on a wide screen.
-pub fn point_at(tab: BrowserTab, minute: F64, row: F64) {
-  tab.point_at(css(".chart"), 104.0 + 18.9 * minute, 46.0 + 52.0 * row)
-}
-
-pub fn click_at(tab: BrowserTab, minute: F64, row: F64) {
-  point_at(tab, minute, row)
-  tab.pointer_down()
-  tab.pointer_up()
-}
-
-// The chart on the desk, made again from the recipe that the page has saved.
-pub fn on_desk(tab: BrowserTab) -> Exercise {
-  saved = json.try_decode<Saved>(tab.stored(:local, "session") else "") else Saved {}
-  Exercise(saved.recipe)
+// The chart that this tab is asking, made again from the code in its address, or else from the
+// recipe that's stored for the desk.
+pub fn asked_chart(tab: BrowserTab) -> Exercise {
+  address = tab.address()
+  linked = link.read(address.cut_text("#chart=").1 else "")
+  exercise = Exercise(linked else stored_session(tab).recipe)
+  (incident, late) = (exercise.incident, exercise.late_name())
+  expect situation(tab)
+    .starts_with("{late} is kept at {incident.booked_stop().station.title} for {incident.minutes} ")
+  exercise
 }
 
 pub fn answer_rightly(tab: BrowserTab) {
-  exercise = on_desk(tab)
+  exercise = asked_chart(tab)
   match exercise.incident.first_conflicts().last() {
     some(first) => answer(tab, exercise.name(first.train), first.station.title)
     none => answer_nobody(tab)
@@ -41,22 +34,6 @@ pub fn answer_rightly(tab: BrowserTab) {
 pub fn answer_nobody(tab: BrowserTab) {
   tab.click("Nobody is held")
   tab.click("Run the trains")
-}
-
-// Opens the page with this chart on the desk.
-pub fn open_chart(recipe: Recipe, width: Int = 1280) -> BrowserTab {
-  tab = open_blank_tab()
-  tab.resize(width, 800)
-  put_on_desk(tab, recipe)
-  tab.visit("/")
-  tab
-}
-
-// This puts every skill at the chart's level. An open page hears of it as it would of another tab.
-pub fn put_on_desk(tab: BrowserTab, recipe: Recipe) {
-  rung = Int(recipe.crowding)
-  progress = Progress { flat: rung, opposite: rung, spacing: rung, parallel: rung }
-  tab.store(:local, "session", json.encode(Saved { progress, recipe }))
 }
 
 pub fn move_on(tab: BrowserTab) {

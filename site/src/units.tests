@@ -5,7 +5,8 @@ import ./four_tracks
 import ./generator { Recipe }
 import ./running
 import ./samples
-import ./trainee { answer, answer_nobody, open_chart, put_on_desk }
+import ./storing { open_chart, store_chart }
+import ./trainee { answer, answer_nobody }
 import ./verdict { Answer }
 
 with test_tabs
@@ -69,7 +70,7 @@ test "no label is covered wherever the replay stops, in queues and by the siding
   tab = open_chart(busy[0].recipe, width: each(360, 800, 1280))
   tab.set_reduced_motion(true)
   for exercise in by_siding[..3] + queues[..2] {
-    put_on_desk(tab, exercise.recipe)
+    store_chart(tab, exercise.recipe)
     expect_readable(tab, exercise, none)
 
     // If nobody is held, the trains behind run through the late one.
@@ -77,7 +78,7 @@ test "no label is covered wherever the replay stops, in queues and by the siding
     expect_readable(tab, exercise, Answer.nobody)
 
     // By the time that the last of them is held, the others are queuing on the truth's strip.
-    put_on_desk(tab, exercise.recipe)
+    store_chart(tab, exercise.recipe)
     last = running.knock_ons(exercise.incident).last()?.train else panic("A flat holds somebody.")
     answer(tab, exercise.name(last), "Bandra")
     expect_readable(tab, exercise, Answer.held(last, :bandra))
@@ -102,7 +103,7 @@ test "on four tracks too, with the crossing train held, and whichever misreading
     (decoy.train, decoy.station),
     (10, :bandra),
   ] {
-    put_on_desk(tab, exercise.recipe)
+    store_chart(tab, exercise.recipe)
     answer(tab, exercise.name(train), station.title)
     expect_readable(tab, exercise, Answer.held(train, station))
     for strip in ["yours", "truth"] {

@@ -1,6 +1,7 @@
 // The notice that progress hasn't been saved.
 import test_tabs { BrowserTab, css, open_tab }
 import ./known_charts { crush_link, largest_seed_link, midday_link }
+import ./storing { stored_text }
 import ./trainee { answer, answer_nobody, erase_progress, move_on, results, score }
 
 with test_tabs
@@ -73,10 +74,10 @@ test "whatever goes unsaved is owned up to on every screen, even once there's ro
   tab = open_tab("/")
   answer(tab, "F5", "Vile Parle")
   if change != :next_chart { move_on(tab) }
-  stored = tab.stored(:local, "session")
+  stored = stored_text(tab)
   tab.set_storage_full(true)
   make(tab, change)
-  is_unsaved = tab.stored(:local, "session") == stored
+  is_unsaved = stored_text(tab) == stored
   expect is_warned(tab) == is_unsaved and (is_unsaved or change == :start_over)
 
   // Neither a replay nor a link that doesn't count saves anything.
@@ -86,5 +87,5 @@ test "whatever goes unsaved is owned up to on every screen, even once there's ro
   tab.visit(largest_seed_link)
   expect is_warned(tab) == is_unsaved
   answer_nobody(tab)
-  expect not is_warned(tab) and tab.stored(:local, "session") != stored
+  expect not is_warned(tab) and stored_text(tab) != stored
 }
