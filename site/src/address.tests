@@ -1,8 +1,10 @@
-// Opening a link.
+// Opening a link that counts or a bad one, and how long its code stays in the address.
 import test_tabs { css, open_tab }
 import ./known_charts { first_delay, midday_delay, midday_link }
-import ./storing { store_text, stored_session, stored_text, unread_text }
-import ./trainee { answer, captions, has_empty_logbook, headline, move_on, score, situation }
+import ./storing { stored_session, stored_text }
+import ./trainee {
+  answer, captions, has_empty_logbook, headline, is_just_for_practice, move_on, score, situation,
+}
 
 with test_tabs
 
@@ -79,41 +81,27 @@ test "a bad link in a new tab shows the drill, and its notice goes with the next
   expect not tab.is_visible(bad_link_notice) and tab.address() == "/"
 }
 
-test "the code leaves the address, and the query stays, on choosing a practice" {
+test "the code leaves the address, and the query stays, on pressing Practise" {
   (query, left) = each(("?class=7%20b", "/?class=7%20b"), (`?odd=\|%`, "/?odd=%5C|%"))
   tab = open_tab(midday_link.replace("#", "{query}#"))
   tab.click("Practise Flat lines")
   expect tab.address() == left and tab.is_visible("Practising: Flat lines")
 }
 
-test "once it has counted, it also leaves when another tab moves on" {
-  set_time_limit(120s)
-  (tab, other) = (open_tab(midday_link), open_tab("/"))
-  answer(tab, "F7", "Bandra")
-  expect headline(other) == "Read correctly" and tab.address() == midday_link
-  move_on(other)
-  expect tab.address() == "/" and situation(tab) == situation(other)
-}
-
-test "opening a link keeps both the progress that can't be read, and the notice of it" {
-  set_time_limit(120s)
-  notice = "Your saved progress couldn't be read, so the drill has started afresh."
+test "a link that counts keeps its half-made answer through a replay" {
   tab = open_tab("/")
-  store_text(tab, "spoiled", is_heard: false)
-  tab.reload()
-  tab.visit(midday_link)
-  if each(false, true) { tab.reload() }
-  expect situation(tab) == midday_delay and tab.is_visible(notice)
-  expect stored_text(tab) == "spoiled"
-  answer(tab, "F7", "Bandra")
-  expect headline(tab) == "Read correctly" and unread_text(tab) == "spoiled"
-}
-
-test "a link opens and counts when the browser's storage is full" {
-  tab = open_tab("/")
-  tab.set_storage_full(true)
   answer(tab, "F5", "Vile Parle")
   tab.visit(midday_link)
+  tab.type("Station", "Mahim")
+  tab.click("Replay chart 1")
+  tab.click("Back to the drill")
+  expect situation(tab).starts_with("F5 is kept at Mahim") and tab.value("Station") == "mahim"
+}
+
+test "a reload shows the verdict on a linked chart that counted, though the level has moved on" {
+  tab = open_tab(midday_link)
   answer(tab, "F7", "Bandra")
-  expect score(tab) == "2 right out of 2"
+  tab.reload()
+  expect headline(tab) == "Read correctly" and not is_just_for_practice(tab)
+  expect tab.is_visible("Next chart") and score(tab) == "1 right out of 1"
 }

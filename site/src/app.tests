@@ -1,8 +1,7 @@
 import test_tabs { css, open_tab, wait }
 import ./generator { Recipe }
-import ./session { Attempt, Saved, Session }
-import ./storing { open_chart, store_session, store_text }
-import ./trainee { answer, answer_nobody, captions, headline, move_on, results, score }
+import ./storing { open_chart }
+import ./trainee { answer, answer_nobody, captions, headline, move_on, score }
 
 with test_tabs
 
@@ -42,39 +41,6 @@ test "a reload gives no second try, and the next chart starts with an empty answ
   expect headline(tab) == "Read correctly" and not tab.is_visible("Run the trains")
   move_on(tab)
   expect tab.is_disabled("Run the trains") and tab.value("Train") == ""
-}
-
-test "a second tab follows the first, and drops its half-made answer" {
-  (first, second) = (open_tab("/"), open_tab("/"))
-  second.click("Nobody is held")
-  answer(first, "F5", "Vile Parle")
-  expect headline(second) == "Read correctly"
-  move_on(first)
-  expect second.is_disabled("Run the trains")
-}
-
-// The session that another tab saves when it misreads the first chart, and perhaps moves on.
-fn misread_elsewhere(moves_on: Bool) -> Saved {
-  var other = Session.restore(Saved {})
-  other.record(other.recipe, :held(2, :andheri))
-  if moves_on { other.advance(1) }
-  other.saved()
-}
-
-test "a tab that hasn't heard of another's answer can't answer that chart again" {
-  tab = open_tab("/")
-  store_session(tab, misread_elsewhere(false), is_heard: false)
-  answer(tab, "F5", "Vile Parle")
-  expect headline(tab) == "Spacing forgotten" and score(tab) == "0 right out of 1"
-  expect captions(tab) == ["F5 at Andheri", "F5 at Vile Parle"]
-}
-
-test "an answer to a chart that another tab has moved on from isn't given to the new one" {
-  tab = open_tab("/")
-  store_session(tab, misread_elsewhere(true), is_heard: false)
-  answer_nobody(tab)
-  expect tab.count(css(".chart .train")) == 3 and tab.is_disabled("Run the trains")
-  expect score(tab) == "0 right out of 1"
 }
 
 test "a right answer is confirmed with its minute, and takes the focus" {
@@ -132,44 +98,6 @@ test "a double click on Run doesn't fall through to Next, and skip the replay" {
   wait(150ms)
   tab.click("Next chart")
   expect headline(tab) == "A conflict was overlooked" and score(tab) == "0 right out of 1"
-}
-
-test "the drill goes on when the browser's storage is full" {
-  tab = open_tab("/")
-  tab.set_storage_full(true)
-  answer(tab, "F5", "Vile Parle")
-  expect headline(tab) == "Read correctly"
-  move_on(tab)
-  answer_nobody(tab)
-  expect results(tab).size == 2
-}
-
-test "a saved answer that doesn't fit its chart isn't replayed, and a new chart is asked" {
-  tab = open_tab("/")
-  stale = Attempt {
-    number: 1,
-    recipe: (Saved {}).recipe,
-    answer: :held(9, :mahim),
-    verdict: :right,
-  }
-
-  store_session(tab, Saved { attempt: stale, answered: 1, logbook: [stale] })
-
-  tab.reload()
-  tab.click("Replay chart 1")
-  expect tab.is_visible(
-    "That chart was saved by another version of the page, and can't be replayed."
-  )
-  expect not tab.has_text(css(".situation"), "S3 is kept at Bandra")
-  answer_nobody(tab)
-  expect results(tab).size == 2
-}
-
-test "saved text that can't be read starts the drill afresh" {
-  tab = open_tab("/")
-  store_text(tab, `{"progress":{"flat":99}}`)
-  tab.reload()
-  expect tab.is_visible("Where does S3 first hold up another train?")
 }
 
 test "clicking at random never breaks the page" {

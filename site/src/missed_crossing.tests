@@ -7,9 +7,7 @@ import ./known_charts {
 import ./progress { Progress }
 import ./session { Saved }
 import ./storing { open_stored }
-import ./trainee {
-  answer_nobody, captions, headline, is_just_for_practice, level, levels, move_on, score,
-}
+import ./trainee { answer_nobody, headline, levels }
 
 with test_tabs
 
@@ -34,21 +32,4 @@ test "it's still a misreading when both trains set out on one track" {
   tab = open_tab(address)
   answer_nobody(tab)
   expect headline(tab) == heading
-}
-
-// The page saved this when it put a missed crossover down to a flat line.
-const blamed_on_flat: Str = embed "blamed_on_flat.json"
-
-test "an answer that was saved as a misreading stays answered, replays, and gets no second try" {
-  set_time_limit(120s)
-  tab = open_stored(blamed_on_flat)
-  expect headline(tab) == "A conflict was overlooked"
-  expect score(tab) == "0 right out of 1"
-  expect level(tab, :flat) == "Dawn, 3 trains"
-  move_on(tab)
-  tab.click("Replay chart 1")
-  expect tab.is_visible("Replaying chart 1")
-  expect captions(tab) == ["Nobody is held", "F7 at Vile Parle"]
-  tab.visit(crossing_link)
-  expect is_just_for_practice(tab)
 }

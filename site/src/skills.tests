@@ -4,7 +4,7 @@ import ./generator { Recipe }
 import ./incident { Incident }
 import ./progress { Progress }
 import ./session { Saved }
-import ./storing { open_chart, open_stored, store_session }
+import ./storing { open_chart, store_session }
 import ./trainee { answer, answer_nobody, answer_rightly, asked_chart, headline, levels, move_on }
 
 with test_tabs
@@ -40,7 +40,7 @@ test "a right answer at dawn moves its skill up one step, to midday, and no othe
   expect levels(tab) == ["Dawn, 3 trains", "Midday, 5 trains", "Dawn, 3 trains", "Dawn, 3 trains"]
 }
 
-test "practice deals each skill's own level, whatever the others' are" {
+test "Practise deals each skill's own level, whatever the others' are" {
   set_time_limit(120s)
   tab = open_tab("/")
   for (progress, trains) in [
@@ -67,7 +67,7 @@ fn holds_on_the_flat(incident: Incident) -> Bool {
   incident.first_conflicts().any(first => verdict.is_on_the_flat(incident, first))
 }
 
-test "choosing a practice drops a half-made answer, and its charts catch its misreading" {
+test "pressing Practise drops a half-made answer, and its charts catch its misreading" {
   tab = open_tab("/")
   tab.type("Train", "F7")
   tab.click("Practise Flat lines")
@@ -91,34 +91,6 @@ test "twelve right answers pass the drill, and the last four charts leave the la
 
   expect tab.has_text(css(".passed"), "all four skills, with 12 of 12 charts right")
   expect levels(tab) == ["Mastered", "Mastered", "Mastered", "Mastered"]
-}
-
-// The page saved this when it had three skills, after a misreading and then ten right answers.
-const three_skills: Str = embed "three_skills.json"
-
-test "progress from before the fourth skill opens with that at midday, and its rows still replay" {
-  set_time_limit(120s)
-  tab = open_stored(three_skills)
-  expect tab.count(css(".alert, .passed")) == 0 and headline(tab) == "Read correctly"
-  expect levels(tab) == ["Mastered", "Mastered", "Mastered", "Midday, 5 trains"]
-  for number in 1..=11 {
-    tab.click("Replay chart {number}")
-    expect tab.is_visible("Replaying chart {number}")
-    expect headline(tab) == if number == 1 { "Spacing forgotten" } else { "Read correctly" }
-  }
-}
-
-test "from there, passing takes right answers on parallel tracks at 5, 8 and 11 trains" {
-  set_time_limit(120s)
-  tab = open_stored(three_skills)
-  for trains in [5, 8, 11] {
-    move_on(tab)
-    expect tab.count(css(".chart .train")) == trains and tab.count(css(".passed")) == 0
-    expect tab.count(css("figure line.rail")) == 4
-    answer_rightly(tab)
-  }
-
-  expect tab.is_visible("Parallel tracks: mastered") and tab.count(css(".passed")) == 1
 }
 
 test "naming the decoy at 8 trains thins Parallel tracks, and no other skill" {

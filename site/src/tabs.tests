@@ -1,4 +1,4 @@
-// Links that are open in several tabs at once.
+// Several tabs at once. They share the desk, and each keeps its own link or replay.
 import json
 import random
 import test_tabs { BrowserTab, css, open_tab }
@@ -7,14 +7,47 @@ import ./known_charts {
   crossing_link, crush_link, evening_link, first_link, midday_link, older_flat_link,
 }
 import ./progress { Progress }
-import ./session { Saved }
+import ./session { Saved, Session }
 import ./storing { store_session }
 import ./trainee {
-  answer, captions, erase_progress, headline, is_just_for_practice, results, says_answered_before,
-  score, situation,
+  answer, answer_nobody, captions, erase_progress, headline, is_just_for_practice, move_on, results,
+  says_answered_before, score, situation,
 }
 
 with test_tabs
+
+test "a second tab follows the first, and drops its half-made answer" {
+  (first, second) = (open_tab("/"), open_tab("/"))
+  second.click("Nobody is held")
+  answer(first, "F5", "Vile Parle")
+  expect headline(second) == "Read correctly"
+  move_on(first)
+  expect second.is_disabled("Run the trains")
+}
+
+// The session that another tab saves when it misreads the first chart, and perhaps moves on.
+fn misread_elsewhere(moves_on: Bool) -> Saved {
+  var other = Session.restore(Saved {})
+  other.record(other.recipe, :held(2, :andheri))
+  if moves_on { other.advance(1) }
+  other.saved()
+}
+
+test "a tab that hasn't heard of another's answer can't answer that chart again" {
+  tab = open_tab("/")
+  store_session(tab, misread_elsewhere(false), is_heard: false)
+  answer(tab, "F5", "Vile Parle")
+  expect headline(tab) == "Spacing forgotten" and score(tab) == "0 right out of 1"
+  expect captions(tab) == ["F5 at Andheri", "F5 at Vile Parle"]
+}
+
+test "an answer to a chart that another tab has moved on from isn't given to the new one" {
+  tab = open_tab("/")
+  store_session(tab, misread_elsewhere(true), is_heard: false)
+  answer_nobody(tab)
+  expect tab.count(css(".chart .train")) == 3 and tab.is_disabled("Run the trains")
+  expect score(tab) == "0 right out of 1"
+}
 
 test "each tab keeps its own link's chart, which counts if it's at the level when it's answered" {
   set_time_limit(120s)
@@ -50,6 +83,48 @@ test "a link that's answered in another tab is still asked in this one, just for
   expect score(tab) == "1 right out of 1" and headline(other) == "Read correctly"
 }
 
+test "once a link has counted, its code leaves the address when another tab moves on" {
+  set_time_limit(120s)
+  (tab, other) = (open_tab(midday_link), open_tab("/"))
+  answer(tab, "F7", "Bandra")
+  expect headline(other) == "Read correctly" and tab.address() == midday_link
+  move_on(other)
+  expect tab.address() == "/" and situation(tab) == situation(other)
+}
+
+test "another tab's answers don't disturb a chart that's just for practice" {
+  set_time_limit(120s)
+  (tab, other) = (open_tab(crush_link), open_tab("/"))
+  tab.type("Station", "Mahim")
+  answer(other, "F5", "Vile Parle")
+  move_on(other)
+  expect is_just_for_practice(tab)
+    and tab.value("Station") == "mahim"
+    and tab.address() == crush_link
+  tab.click("Back to the drill")
+  expect situation(tab) == situation(other)
+}
+
+test "another tab's answer just for practice keeps this one's draft, and uses up the chart here" {
+  (tab, other) = (open_tab("/"), open_tab(evening_link))
+  tab.type("Station", "Mahim")
+  answer_nobody(other)
+  expect tab.value("Station") == "mahim"
+  tab.visit(evening_link)
+  expect says_answered_before(tab)
+}
+
+test "a tab that hasn't heard of a change of level still opens the link by the new one" {
+  set_time_limit(120s)
+  tab = open_tab("/")
+  (rung, address, counts) =
+    each((2, midday_link, false), (3, crush_link, true), (1, midday_link, true))
+  store_session(tab, Saved { progress: Progress { flat: 0, parallel: rung } }, is_heard: false)
+  tab.visit(address)
+  expect is_just_for_practice(tab) != counts and tab.address() == address
+  expect tab.count(css("figure line.rail")) == 4
+}
+
 test "a tab that hasn't heard of a change of level still counts its answer by the new one" {
   set_time_limit(120s)
   (address, train, rung, counts) = each((midday_link, "F7", 2, false), (crush_link, "F8", 3, true))
@@ -59,16 +134,6 @@ test "a tab that hasn't heard of a change of level still counts its answer by th
   answer(tab, train, "Bandra")
   expect headline(tab) == "Read correctly" and is_just_for_practice(tab) != counts
   expect results(tab).size == if counts { 1 } else { 0 }
-}
-
-test "a link that counts keeps its half-made answer through a replay" {
-  tab = open_tab("/")
-  answer(tab, "F5", "Vile Parle")
-  tab.visit(midday_link)
-  tab.type("Station", "Mahim")
-  tab.click("Replay chart 1")
-  tab.click("Back to the drill")
-  expect situation(tab).starts_with("F5 is kept at Mahim") and tab.value("Station") == "mahim"
 }
 
 // Each link's skill is its place among the cards, and its train and station are the right answer.

@@ -1,5 +1,5 @@
 // What a trainee does and reads, for the page tests to share.
-import test_tabs { BrowserTab, css, wait }
+import test_tabs { BrowserTab, css, open_tab, wait }
 import ./exercise { Exercise }
 import ./link
 import ./storing { stored_session }
@@ -45,6 +45,16 @@ pub fn move_on(tab: BrowserTab) {
 pub fn erase_progress(tab: BrowserTab) {
   tab.click("Start over")
   tab.click("Erase")
+}
+
+// Misreads the first chart, gets the second right, and leaves the third unanswered.
+pub fn after_two_charts() -> BrowserTab {
+  tab = open_tab("/")
+  answer(tab, "F5", "Andheri")
+  move_on(tab)
+  answer_rightly(tab)
+  move_on(tab)
+  tab
 }
 
 // The heading over the chart. The logbook repeats a verdict, so seeing its words isn't enough.

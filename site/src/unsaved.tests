@@ -1,8 +1,8 @@
-// The notice that progress hasn't been saved.
+// A save that fails, as when storage is full, and the notice of it.
 import test_tabs { BrowserTab, css, open_tab }
 import ./known_charts { crush_link, largest_seed_link, midday_link }
 import ./storing { stored_text }
-import ./trainee { answer, answer_nobody, erase_progress, move_on, results, score }
+import ./trainee { answer, answer_nobody, erase_progress, headline, move_on, results, score }
 
 with test_tabs
 
@@ -38,6 +38,16 @@ test "the notice stays with every verdict and question, until a save succeeds" {
   expect results(tab).size == 8 and not is_warned(tab)
 }
 
+test "answers are marked and logged when storage is full, and a link opens and counts" {
+  tab = open_tab("/")
+  tab.set_storage_full(true)
+  answer(tab, "F5", "Vile Parle")
+  expect headline(tab) == "Read correctly"
+  tab.visit(midday_link)
+  answer(tab, "F7", "Bandra")
+  expect score(tab) == "2 right out of 2" and results(tab).size == 2
+}
+
 test "if another tab saves first, its progress isn't erased, and the notice stays" {
   set_time_limit(120s)
   (tab, other) = (open_tab("/"), open_tab("/"))
@@ -52,7 +62,7 @@ test "if another tab saves first, its progress isn't erased, and the notice stay
 }
 
 // All that a trainee can do to what's saved.
-type Change = answer | next_chart | practise | open_link | answer_for_practice | start_over
+type Change = answer | next_chart | practise | open_link | answer_just_for_practice | start_over
 
 fn make(tab: BrowserTab, change: Change) {
   match change {
@@ -60,7 +70,7 @@ fn make(tab: BrowserTab, change: Change) {
     :next_chart => move_on(tab)
     :practise => tab.click("Practise Spacing")
     :open_link => tab.visit(midday_link)
-    :answer_for_practice => {
+    :answer_just_for_practice => {
       tab.visit(crush_link)
       answer_nobody(tab)
     }

@@ -1,19 +1,35 @@
 // A chart counts only the first time that it's answered.
 import json
-import test_tabs { css, open_tab }
+import test_tabs { open_tab }
 import ./generator
-import ./known_charts { evening_link, first_link }
+import ./known_charts { evening_link, first_delay, first_link }
 import ./session { Saved, Session }
-import ./storing { store_session, store_text, unread_text }
+import ./storing { store_session, stored_text }
 import ./trainee {
   answer, answer_nobody, erase_progress, has_empty_logbook, headline, is_just_for_practice, level,
-  says_answered_before, score,
+  move_on, says_answered_before, score, situation,
 }
 import ./verdict { Answer }
 
 with test_tabs
 
-test "a chart that was answered for practice doesn't count later, but one that was only opened does" {
+// A slip leaves the chart at the trainee's level, and shows them the truth.
+test "a chart that has been answered is just for practice, even at the trainee's level" {
+  set_time_limit(120s)
+  tab = open_tab("/")
+  answer(tab, "F1", "Mahim")
+  if each(false, true) { move_on(tab) }
+  (own, stored) = (headline(tab), stored_text(tab))
+  again = open_tab(first_link)
+  expect situation(again) == first_delay and is_just_for_practice(again)
+  expect says_answered_before(again)
+  answer(again, "F5", "Vile Parle")
+  expect headline(again) == "Read correctly" and stored_text(again) == stored
+  again.click("Back to the drill")
+  expect headline(again) == own and again.address() == "/"
+}
+
+test "a chart answered just for practice doesn't count later, but one that was only opened does" {
   set_time_limit(120s)
   was_answered = each(true, false)
   tab = open_tab(evening_link)
@@ -60,24 +76,4 @@ test "a chart that has left the logbook doesn't count again, until Start over" {
   tab.visit(first_link)
   answer(tab, "F5", "Vile Parle")
   expect score(tab) == "1 right out of 1"
-}
-
-test "a practice in another tab keeps this one's half-made answer, and uses up the chart here too" {
-  (tab, other) = (open_tab("/"), open_tab(evening_link))
-  tab.type("Station", "Mahim")
-  answer_nobody(other)
-  expect tab.value("Station") == "mahim"
-  tab.visit(evening_link)
-  expect says_answered_before(tab)
-}
-
-test "a practice is remembered even over progress that can't be read, whose text is kept" {
-  tab = open_tab("/")
-  store_text(tab, "spoiled")
-  tab.visit(evening_link)
-  expect tab.has_text(css("#desk"), "couldn't be read")
-  answer_nobody(tab)
-  tab.reload()
-  expect says_answered_before(tab)
-  expect unread_text(tab) == "spoiled"
 }

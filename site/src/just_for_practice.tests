@@ -1,14 +1,15 @@
-// Links that don't count.
+// A link whose chart is just for practice, so that its answer doesn't count. A chart from the
+// Practise button does count, and is in skills.tests.
 import json
 import test_tabs { BrowserTab, css, open_tab }
 import ./generator { Recipe }
-import ./known_charts { crush_link, first_delay, first_link, midday_link }
-import ./progress { Progress }
+import ./known_charts { crush_link, first_delay, midday_link }
+import ./progress
 import ./session { Saved }
-import ./storing { session_key, store_session, stored_text }
+import ./storing { session_key, stored_text }
 import ./trainee {
   answer, answer_rightly, captions, has_empty_logbook, headline, is_just_for_practice, levels,
-  move_on, says_answered_before, score, situation,
+  says_answered_before, score, situation,
 }
 
 with test_tabs
@@ -81,7 +82,7 @@ test "opening the link again asks again, and a bad link leaves it as it was" {
   expect tab.value("Station") == "mahim" and tab.count(css(".chart .train")) == 11
 }
 
-test "a practice, a replay or a link that counts takes its place" {
+test "a chart from Practise, a replay or a link that counts takes its place" {
   set_time_limit(120s)
   tab = open_tab("/")
   answer(tab, "F5", "Vile Parle")
@@ -96,54 +97,6 @@ test "a practice, a replay or a link that counts takes its place" {
   tab.visit(midday_link)
   answer(tab, "F7", "Bandra")
   expect not is_just_for_practice(tab) and score(tab) == "2 right out of 2"
-}
-
-// A slip leaves the chart at the trainee's level, and shows them the truth.
-test "a chart that has been answered is just for practice, even at the trainee's level" {
-  set_time_limit(120s)
-  tab = open_tab("/")
-  answer(tab, "F1", "Mahim")
-  if each(false, true) { move_on(tab) }
-  (own, stored) = (headline(tab), stored_text(tab))
-  again = open_tab(first_link)
-  expect situation(again) == first_delay and is_just_for_practice(again)
-  expect says_answered_before(again)
-  answer(again, "F5", "Vile Parle")
-  expect headline(again) == "Read correctly" and stored_text(again) == stored
-  again.click("Back to the drill")
-  expect headline(again) == own and again.address() == "/"
-}
-
-test "a reload shows the verdict on a linked chart that counted, though the level has moved on" {
-  tab = open_tab(midday_link)
-  answer(tab, "F7", "Bandra")
-  tab.reload()
-  expect headline(tab) == "Read correctly" and not is_just_for_practice(tab)
-  expect tab.is_visible("Next chart") and score(tab) == "1 right out of 1"
-}
-
-test "another tab's answers don't disturb it" {
-  set_time_limit(120s)
-  (tab, other) = (open_tab(crush_link), open_tab("/"))
-  tab.type("Station", "Mahim")
-  answer(other, "F5", "Vile Parle")
-  move_on(other)
-  expect is_just_for_practice(tab)
-    and tab.value("Station") == "mahim"
-    and tab.address() == crush_link
-  tab.click("Back to the drill")
-  expect situation(tab) == situation(other)
-}
-
-test "a tab that hasn't heard of a change of level still opens the link by the new one" {
-  set_time_limit(120s)
-  tab = open_tab("/")
-  (rung, address, counts) =
-    each((2, midday_link, false), (3, crush_link, true), (1, midday_link, true))
-  store_session(tab, Saved { progress: Progress { flat: 0, parallel: rung } }, is_heard: false)
-  tab.visit(address)
-  expect is_just_for_practice(tab) != counts and tab.address() == address
-  expect tab.count(css("figure line.rail")) == 4
 }
 
 test "it fits a phone, and Back to the drill is never where Run was" {

@@ -1,0 +1,77 @@
+// Progress that another version of the page saved.
+import test_tabs { css, open_tab }
+import ./known_charts { crossing_link }
+import ./session { Attempt, Saved }
+import ./storing { open_stored, store_session }
+import ./trainee {
+  answer_nobody, answer_rightly, captions, headline, is_just_for_practice, level, levels, move_on,
+  results, score,
+}
+
+with test_tabs
+
+// The page saved this when it had three skills, after a misreading and then ten right answers.
+const three_skills: Str = embed "three_skills.json"
+
+test "progress from before the fourth skill opens with that at midday, and its rows still replay" {
+  set_time_limit(120s)
+  tab = open_stored(three_skills)
+  expect tab.count(css(".alert, .passed")) == 0 and headline(tab) == "Read correctly"
+  expect levels(tab) == ["Mastered", "Mastered", "Mastered", "Midday, 5 trains"]
+  for number in 1..=11 {
+    tab.click("Replay chart {number}")
+    expect tab.is_visible("Replaying chart {number}")
+    expect headline(tab) == if number == 1 { "Spacing forgotten" } else { "Read correctly" }
+  }
+}
+
+test "from there, passing takes right answers on parallel tracks at 5, 8 and 11 trains" {
+  set_time_limit(120s)
+  tab = open_stored(three_skills)
+  for trains in [5, 8, 11] {
+    move_on(tab)
+    expect tab.count(css(".chart .train")) == trains and tab.count(css(".passed")) == 0
+    expect tab.count(css("figure line.rail")) == 4
+    answer_rightly(tab)
+  }
+
+  expect tab.is_visible("Parallel tracks: mastered") and tab.count(css(".passed")) == 1
+}
+
+// The page saved this when it put a missed crossover down to a flat line.
+const blamed_on_flat: Str = embed "blamed_on_flat.json"
+
+test "an answer that was saved as a misreading stays answered, replays, and gets no second try" {
+  set_time_limit(120s)
+  tab = open_stored(blamed_on_flat)
+  expect headline(tab) == "A conflict was overlooked"
+  expect score(tab) == "0 right out of 1"
+  expect level(tab, :flat) == "Dawn, 3 trains"
+  move_on(tab)
+  tab.click("Replay chart 1")
+  expect tab.is_visible("Replaying chart 1")
+  expect captions(tab) == ["Nobody is held", "F7 at Vile Parle"]
+  tab.visit(crossing_link)
+  expect is_just_for_practice(tab)
+}
+
+test "a saved answer that doesn't fit its chart isn't replayed, and a new chart is asked" {
+  tab = open_tab("/")
+  stale = Attempt {
+    number: 1,
+    recipe: (Saved {}).recipe,
+    answer: :held(9, :mahim),
+    verdict: :right,
+  }
+
+  store_session(tab, Saved { attempt: stale, answered: 1, logbook: [stale] })
+
+  tab.reload()
+  tab.click("Replay chart 1")
+  expect tab.is_visible(
+    "That chart was saved by another version of the page, and can't be replayed."
+  )
+  expect not tab.has_text(css(".situation"), "S3 is kept at Bandra")
+  answer_nobody(tab)
+  expect results(tab).size == 2
+}
