@@ -30,11 +30,22 @@ pub const late_crossing_link = "/#chart=23-20667"
 pub const one_track_flat_link = "/#chart=8-16514"
 pub const one_track_spacing_link = "/#chart=4-93397"
 
+// Parallel tracks at Dawn. S4 at Khar Road ties with F6 at Bandra.
+pub const crossover_tie_link = "/#chart=1070-71168"
+
 // Parallel tracks at Crush hour. F8 is held at Bandra.
 pub const crush_link = "/#chart=18-60093"
 
 // The older series of Flat lines, at Midday. S4 is held at Vile Parle.
 pub const older_flat_link = "/#chart=7-83337"
+
+// The older series of Flat lines, at Evening. S6 waits in the siding behind the late S4.
+pub const siding_link = "/#chart=1321-74593"
+
+// The mixed series of Flat lines, at Midday. F5 is held at Vile Parle on the first, and nobody is
+// held on the second.
+pub const farther_on_link = "/#chart=3-66754"
+pub const nobody_held_link = "/#chart=7-79860"
 
 // Opposite tracks at Evening, with the largest seed that the drill deals.
 pub const largest_seed_link = "/#chart=999999999-54226"

@@ -4,8 +4,8 @@ import ./known_charts { crossing_link }
 import ./session { Attempt, Saved }
 import ./storing { open_stored, store_session }
 import ./trainee {
-  answer_nobody, answer_rightly, captions, headline, is_just_for_practice, level, levels, move_on,
-  results, score,
+  answer_nobody, answer_rightly, asked_chart, captions, headline, is_just_for_practice, level,
+  levels, move_on, results, score,
 }
 
 with test_tabs
@@ -53,6 +53,17 @@ test "an answer that was saved as a misreading stays answered, replays, and gets
   expect captions(tab) == ["Nobody is held", "F7 at Vile Parle"]
   tab.visit(crossing_link)
   expect is_just_for_practice(tab)
+}
+
+test "the drill goes on from it as from a slip, and its row and the level stay as they were" {
+  set_time_limit(120s)
+  tab = open_stored(blamed_on_flat)
+  move_on(tab)
+  recipe = asked_chart(tab).recipe
+  expect (recipe.trap, recipe.crowding.trains) == (:parallel, 5)
+  expect tab.count(css(".practising")) == 0 and results(tab) == ["Flat line read as movement"]
+  tab.click("Replay chart 1")
+  expect headline(tab) == "A conflict was overlooked" and level(tab, :flat) == "Dawn, 3 trains"
 }
 
 test "a saved answer that doesn't fit its chart isn't replayed, and a new chart is asked" {

@@ -1,7 +1,8 @@
 import test_tabs { css, open_tab }
 import ./generator { Recipe }
+import ./known_charts { crossover_tie_link, farther_on_link, nobody_held_link, siding_link }
 import ./storing { open_chart }
-import ./trainee { answer, answer_nobody, headline }
+import ./trainee { answer, answer_nobody, captions, headline, is_just_for_practice, situation }
 
 with test_tabs
 
@@ -16,6 +17,18 @@ test "either answer to a tie is accepted" {
   answer(tab, train, station)
   expect headline(tab) == "Read correctly" and tab.is_visible("S4 at Bandra, or S6 at Santacruz")
   expect tab.texts(css(".mark text")) == ["S4 held 16:11", "S6 held 16:11"]
+}
+
+test "so is either answer to a tie that comes from the crossover" {
+  tab = open_tab(crossover_tie_link)
+  (train, station) = each(("S4", "Khar Road"), ("F6", "Bandra"))
+  expect is_just_for_practice(tab)
+  answer(tab, train, station)
+  expect headline(tab) == "Read correctly"
+  expect captions(tab) == ["{train} at {station}", "S4 at Khar Road, or F6 at Bandra"]
+  expect tab.has_text(css(".reason"), "S4 is due at Khar Road at 05:21")
+  expect tab.has_text(css(".reason"), "F6 is due at Bandra at 05:21")
+  expect tab.texts(css(".spread")) == ["In all, the delay touches S4 (+1 min) and F6 (+3 min)."]
 }
 
 test "a busy chart asks who else is touched, and marks that too" {
@@ -36,6 +49,16 @@ test "a wrong guess at the others is pointed out, and doesn't spoil a right answ
   expect tab.texts(css(".foresight")) == ["You missed S6. It doesn't reach S3."]
 }
 
+test "a train that keeps its booked turn in the siding is among those that are touched" {
+  tab = open_tab(siding_link)
+  tab.click("Also F10")
+  answer(tab, "S8", "Santacruz")
+  expect headline(tab) == "Read correctly"
+  expect tab.texts(css(".spread"))
+    == ["In all, the delay touches S6 (+9 min), S8 (+9 min) and F10 (+8 min)."]
+  expect tab.texts(css(".foresight")) == ["You missed S6."]
+}
+
 test "a thin chart doesn't ask" {
   tab = open_tab("/")
   expect tab.count(css(".others")) == 0
@@ -50,6 +73,26 @@ test "a delay that's absorbed is answered with nobody, however many lines it cro
   expect tab.is_visible(
     "Nobody is held. Every train behind F3 stays at least 4 minutes clear of it."
   )
+}
+
+test "on a mixed Flat lines chart, the first hold may be farther on than the delay" {
+  tab = open_tab(farther_on_link)
+  expect situation(tab) == "S3 is kept at Mahim for 5 extra minutes, until 12:20"
+  answer(tab, "F5", "Vile Parle")
+  expect headline(tab) == "Read correctly" and tab.is_visible("Flat lines: up to 8 trains")
+  expect tab.is_visible("F5 is due at Vile Parle at 12:33, 1 minute after S3 leaves.")
+
+  other = open_tab(farther_on_link, browser: "another newcomer")
+  answer(other, "F5", "Mahim")
+  expect headline(other) == "The late train left room there"
+  expect other.is_visible("Another like this next")
+}
+
+test "on another, nobody is held" {
+  tab = open_tab(nobody_held_link)
+  expect situation(tab).starts_with("F4 is kept at Mahim for 7 extra minutes")
+  answer_nobody(tab)
+  expect headline(tab) == "Read correctly"
 }
 
 // An arrow key chooses each train that it passes. S4 is from the siding, and misses Santacruz.

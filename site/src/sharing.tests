@@ -2,7 +2,9 @@ import test_tabs { BrowserTab, css, open_tab }
 import ./generator { Crowding, Recipe }
 import ./known_charts { first_link, older_flat_link }
 import ./storing { store_chart }
-import ./trainee { answer, answer_nobody, has_empty_logbook, is_just_for_practice, levels, move_on, situation }
+import ./trainee {
+  answer, answer_nobody, has_empty_logbook, is_just_for_practice, levels, move_on, situation,
+}
 import ./verdict { Misreading }
 
 with test_tabs

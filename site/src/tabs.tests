@@ -4,14 +4,14 @@ import random
 import test_tabs { BrowserTab, css, open_tab }
 import ./generator { Crowding }
 import ./known_charts {
-  crossing_link, crush_link, evening_link, first_link, midday_link, older_flat_link,
+  crossing_link, crush_link, evening_link, first_delay, first_link, midday_link, older_flat_link,
 }
 import ./progress { Progress }
 import ./session { Saved, Session }
 import ./storing { store_session }
 import ./trainee {
-  answer, answer_nobody, captions, erase_progress, headline, is_just_for_practice, move_on, results,
-  says_answered_before, score, situation,
+  answer, answer_nobody, captions, erase_progress, has_empty_logbook, headline,
+  is_just_for_practice, level, levels, move_on, results, says_answered_before, score, situation,
 }
 
 with test_tabs
@@ -134,6 +134,46 @@ test "a tab that hasn't heard of a change of level still counts its answer by th
   answer(tab, train, "Bandra")
   expect headline(tab) == "Read correctly" and is_just_for_practice(tab) != counts
   expect results(tab).size == if counts { 1 } else { 0 }
+}
+
+test "a verdict that was just for practice stays as it was, though the level catches up with it" {
+  set_time_limit(120s)
+  tab = open_tab(evening_link)
+  answer(tab, "F10", "Mahim")
+  other = open_tab("/")
+  answer(other, "F5", "Vile Parle")
+  expect level(tab, :spacing) == "Evening, 8 trains" and headline(tab) == "Read correctly"
+  expect is_just_for_practice(tab) and not says_answered_before(tab)
+  tab.reload()
+  expect tab.is_visible("Run the trains") and says_answered_before(tab)
+  expect score(tab) == "1 right out of 1"
+}
+
+test "starting over in another tab keeps a link's half-made answer, which then counts" {
+  set_time_limit(120s)
+  other = open_tab("/")
+  answer(other, "F5", "Vile Parle")
+  tab = open_tab(first_link)
+  expect is_just_for_practice(tab)
+  tab.type("Train", "F5")
+  tab.type("Station", "Vile Parle")
+  erase_progress(other)
+  expect tab.address() == first_link and not is_just_for_practice(tab)
+  tab.click("Run the trains")
+  expect tab.is_visible("Spacing: up to 8 trains") and score(tab) == "1 right out of 1"
+}
+
+test "starting over in another tab leaves a replay running, over an empty logbook" {
+  set_time_limit(120s)
+  other = open_tab("/")
+  answer(other, "F5", "Vile Parle")
+  tab = open_tab("/")
+  tab.click("Replay chart 1")
+  erase_progress(other)
+  expect tab.is_visible("Replaying chart 1") and headline(tab) == "Read correctly"
+  expect has_empty_logbook(tab)
+  tab.click("Back to the drill")
+  expect situation(tab) == first_delay and levels(tab) == List.filled(4, "Midday, 5 trains")
 }
 
 // Each link's skill is its place among the cards, and its train and station are the right answer.
