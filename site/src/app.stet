@@ -26,8 +26,8 @@ view Page() {
     <div id="desk"><Desk/></div>
     <Board
       exercise={drill.shown}
-      attempt={drill.attempt}
-      key={(drill.recipe, drill.attempt, drill.reviewed is none, drill.link is none)}
+      marked={drill.marked}
+      key={(drill.recipe, drill.marked, drill.reviewed is none, drill.link is none)}
     />
     <Skills standing={@standing}/>
     <Logbook kept={drill.current}/>
@@ -50,17 +50,17 @@ view Desk() {
     </p>
   }
   if drill.reviewed is some(attempt) {
-    <Debrief exercise={drill.shown} attempt={attempt}>
+    <Debrief exercise={drill.shown} marked={attempt.marked()}>
       <p class="muted">"Replaying chart {attempt.number}"</p>
       <button class="primary" on.click={drill.return_to_drill()}>
         <Icon name={icons.arrow_left}/>"Back to the drill"
       </button>
     </Debrief>
-  } else if drill.attempt is some(attempt) {
-    <Debrief exercise={drill.shown} attempt={attempt}>
+  } else if drill.marked is some(marked) {
+    <Debrief exercise={drill.shown} marked={marked}>
       if drill.link is none {
         <p class="consequence muted">
-          {wording.consequence(drill.current.progress, attempt.recipe.trap, attempt.verdict)}
+          {wording.consequence(drill.current.progress, marked.recipe.trap, marked.verdict)}
         </p>
         <button class="primary" on.click={drill.next_chart()}>
           "Next chart"<Icon name={icons.arrow_right}/>
@@ -94,7 +94,7 @@ view JustForPractice(is_repeat: Bool) {
     <button
       type="button"
       class="small"
-      class.primary={drill.attempt is not none}
+      class.primary={drill.marked is not none}
       on.click={drill.return_to_drill()}
     >
       <Icon name={icons.arrow_left}/>"Back to the drill"

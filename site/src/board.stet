@@ -1,4 +1,5 @@
 // The chart, with the pointing that answers on it, and the track strips beside it.
+import ./attempt { Marked }
 import ./chart { Chart }
 import ./controls { Controls }
 import ./drill
@@ -9,7 +10,6 @@ import ./panels { Panels }
 import ./picking { Pick, Spot }
 import ./playback
 import ./replay { Replay }
-import ./session { Attempt }
 import ./sharing { CopyLink }
 
 const narrow_screen = "(width < 760px)"
@@ -24,14 +24,14 @@ task follow_screen_width {
 }
 
 // Give it a key that changes with the chart or its answer, so that it starts its replay over.
-pub view Board(exercise: Exercise, attempt: Attempt?) {
+pub view Board(exercise: Exercise, marked: Marked?) {
   live frame = Frame.of(exercise, @is_narrow)
-  live film = Replay(exercise, attempt)
+  live film = Replay(exercise, marked)
 
   <section
     class="board"
     class.four-tracks={@frame.has_four_tracks}
-    class.answered={attempt is not none}
+    class.answered={marked is not none}
     aria-label="The chart and the track"
     on.mount={playback.autoplay(@film.start, @film.stops)}
   >
@@ -41,16 +41,16 @@ pub view Board(exercise: Exercise, attempt: Attempt?) {
           "{exercise.recipe.crowding.title}, {exercise.incident.timetable.trains.size} trains"
         </h3>
         <CopyLink recipe={exercise.recipe}/>
-        <Legend exercise={exercise} attempt={attempt}/>
+        <Legend exercise={exercise} marked={marked}/>
       </header>
-      if attempt is some(answered) {
-        <MarkedChart exercise={exercise} frame={@frame} film={@film} attempt={answered}/>
+      if marked is some(answered) {
+        <MarkedChart exercise={exercise} frame={@frame} film={@film} marked={answered}/>
       } else {
         <OpenChart exercise={exercise} frame={@frame} film={@film}/>
       }
       <Controls exercise={exercise} frame={@frame} film={@film}/>
     </div>
-    <Panels exercise={exercise} frame={@frame} film={@film} attempt={attempt}/>
+    <Panels exercise={exercise} frame={@frame} film={@film} marked={marked}/>
   </section>
 }
 
@@ -82,22 +82,22 @@ view OpenChart(exercise: Exercise, frame: Frame, film: Replay) {
   </div>
 }
 
-view MarkedChart(exercise: Exercise, frame: Frame, film: Replay, attempt: Attempt) {
+view MarkedChart(exercise: Exercise, frame: Frame, film: Replay, marked: Marked) {
   <Chart exercise={exercise} frame={frame} is_revealed={true}>
     <marks.Cursor truth={film.truth} frame={frame} minute={playback.minute}/>
-    if attempt.verdict == :misread(:flat) and film.yours is some(yours) {
+    if marked.verdict == :misread(:flat) and film.yours is some(yours) {
       <marks.Imagined yours={yours} frame={frame} exercise={exercise}/>
     }
     <marks.Truth
       exercise={exercise}
       frame={frame}
-      wrong={if attempt.verdict == :right { none } else { attempt.answer }}
+      wrong={if marked.verdict == :right { none } else { marked.answer }}
     />
   </Chart>
 }
 
-view Legend(exercise: Exercise, attempt: Attempt?) {
-  is_revealed = attempt is not none
+view Legend(exercise: Exercise, marked: Marked?) {
+  is_revealed = marked is not none
 
   <ul class="legend" aria-label="Key">
     <li class="fast">"Fast"</li>
@@ -111,6 +111,6 @@ view Legend(exercise: Exercise, attempt: Attempt?) {
     <li class="booked">"As booked"</li>
     if is_revealed or exercise.shades_gap() { <li class="band">"The gap"</li> }
     if is_revealed { <li class="knocked">"Held up"</li> }
-    if attempt?.verdict == :misread(:flat) { <li class="as-read">"As you read it"</li> }
+    if marked?.verdict == :misread(:flat) { <li class="as-read">"As you read it"</li> }
   </ul>
 }

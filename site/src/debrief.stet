@@ -1,20 +1,20 @@
 // What the trainee is told once they've answered.
 import icons { Icon }
+import ./attempt { Marked }
 import ./exercise { Exercise }
-import ./session { Attempt }
 import ./wording
 
 // `children` holds the button that leads on from here.
-pub view Debrief(exercise: Exercise, attempt: Attempt, children: view()) {
-  is_right = attempt.verdict == :right
+pub view Debrief(exercise: Exercise, marked: Marked, children: view()) {
+  is_right = marked.verdict == :right
 
   <section class="desk" aria-labelledby="verdict">
     <div class="words">
       <h2 id="verdict" tabindex="-1" class.right={is_right}>
         <Icon name={if is_right { icons.circle_check } else { icons.triangle_alert }}/>
-        {wording.headline(attempt.verdict)}
+        {wording.headline(marked.verdict)}
       </h2>
-      if wording.correction(exercise, attempt.answer, attempt.verdict) is some(correction) {
+      if wording.correction(exercise, marked.answer, marked.verdict) is some(correction) {
         <p class="correction">{correction}</p>
       }
       <p>
@@ -23,7 +23,7 @@ pub view Debrief(exercise: Exercise, attempt: Attempt, children: view()) {
         if exercise.asks_for_others() {
           " "
           <strong class="foresight">
-            {wording.foresight(exercise, attempt.answer, attempt.others)}
+            {wording.foresight(exercise, marked.answer, marked.others)}
           </strong>
         }
       </p>

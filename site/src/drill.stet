@@ -2,12 +2,13 @@
 import storage
 import widgets/toasts
 import ./address
+import ./attempt { Attempt }
 import ./draft { Draft }
 import ./exercise { Exercise }
 import ./generator { Recipe }
 import ./linked { Linked }
 import ./railway { Station }
-import ./session { Attempt, Saved, Session, Worth }
+import ./session { Saved, Session, Worth }
 import ./verdict { Misreading }
 
 // This stands in for as long as nothing that can be read is stored.
@@ -35,24 +36,24 @@ pub live current = Session.restore(@saved.value)
 pub live recipe = @reviewed?.recipe else @link?.recipe else @current.recipe
 pub live shown = Exercise(@recipe)
 
-pub live attempt = match (@reviewed, @link) {
-  (some(entry), _) => entry
-  (none, some(own)) => own.attempt
-  (none, none) => @current.attempt
+pub live marked = match (@reviewed, @link) {
+  (some(entry), _) => entry.marked()
+  (none, some(own)) => own.outcome?.marked
+  (none, none) => @current.attempt?.marked()
 }
 
 // Until a linked chart is answered, its worth follows what other tabs do.
 pub live worth: Worth = match @link {
-  some(own) => own.worth else @current.worth(own.recipe)
+  some(own) => own.outcome?.worth else @current.worth(own.recipe)
   none => :counts
 }
 
 pub live draft = @drafts.get(@recipe) else Draft()
-pub live drafted_answer = if @attempt is none { @draft.answer(@shown.incident) } else { none }
+pub live drafted_answer = if @marked is none { @draft.answer(@shown.incident) } else { none }
 
 // The chart that's drawn is the one that gave the verdict beside it, or else is at its skill's
 // level, or is just for practice.
-tested claim match @attempt {
+tested claim match @marked {
   some(marked) => marked.recipe == @shown.recipe
     and verdict.judge(@shown.incident, marked.answer) == marked.verdict
   none if @worth != :counts => @link?.recipe == @shown.recipe
@@ -105,7 +106,7 @@ fn follow_other_tab() {
   @drafts.retain((chart, _) => chart == own or chart == waiting)
 
   // A code stays only with this tab's own chart, or with that chart's verdict.
-  if address.chart != (own else @attempt?.recipe) { address.drop_code() }
+  if address.chart != (own else @marked?.recipe) { address.drop_code() }
 }
 
 pub fn choose_train(train: Size?) { change_draft((edit it) => it.choose_train(train)) }
@@ -128,7 +129,7 @@ fn change_draft(step: pure fn(edit Draft)) {
 
 pub fn submit() {
   // No truth is shown without the session knowing of it.
-  tested claim if @attempt is some(marked) { @current.has_answered(marked.recipe) }
+  tested claim if @marked is some(marked) { @current.has_answered(marked.recipe) }
 
   answer = @drafted_answer else return
   (answered, others) = (@recipe, @draft.touched_later())
@@ -173,12 +174,12 @@ pub fn start_over() {
 
 pub fn review(number: Size) {
   entry = @current.logbook.first_where(it => it.number == number) else return
-  marked = entry.as_marked_today() else {
+  today = session.as_marked_today(entry) else {
     toasts.show("That chart was saved by another version of the page, and can't be replayed.")
     return
   }
 
-  @reviewed = marked
+  @reviewed = today
   @link = none
   address.drop_code()
   go_to_desk()
@@ -208,7 +209,7 @@ fn open_question() {
 // The control that was pressed may have gone, or be far down the page, so the focus and the view
 // move to the heading that has just changed.
 fn go_to_desk() {
-  Window.focus(if @attempt is none { "prompt" } else { "verdict" })
+  Window.focus(if @marked is none { "prompt" } else { "verdict" })
   Window.scroll_into_view("desk")
 }
 

@@ -2,8 +2,9 @@
 import fields
 import extra/data_table
 import widgets/dialog
+import ./attempt { Attempt }
 import ./drill
-import ./session { Attempt, Session }
+import ./session { Session }
 import ./wording
 
 data Entry { number: Size, chart: Text, trap: Text, result: Text, is_right: Bool }

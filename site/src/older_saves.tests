@@ -1,7 +1,8 @@
 // Progress that another version of the page saved.
 import test_tabs { css, open_tab }
+import ./attempt { Attempt }
 import ./known_charts { crossing_link }
-import ./session { Attempt, Saved }
+import ./session { Saved }
 import ./storing { open_stored, store_session }
 import ./trainee {
   answer_nobody, answer_rightly, asked_chart, captions, headline, is_just_for_practice, level,

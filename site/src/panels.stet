@@ -1,16 +1,16 @@
 // The strips beside the chart, each with its title and its clock.
 import icons { Icon }
+import ./attempt { Marked }
 import ./exercise { Exercise }
 import ./frame { Frame }
 import ./playback
 import ./replay { Replay }
 import ./scene { Scene }
-import ./session { Attempt }
 import ./strip { Strip }
 import ./wording
 
-pub view Panels(exercise: Exercise, frame: Frame, film: Replay, attempt: Attempt?) {
-  if attempt is some(answered) and film.yours is some(yours) {
+pub view Panels(exercise: Exercise, frame: Frame, film: Replay, marked: Marked?) {
+  if marked is some(answered) and film.yours is some(yours) {
     <Panel class="yours" title="Your reading" exercise={exercise} frame={frame} shown={yours}>
       {wording.answer_text(exercise, answered.answer)}
     </Panel>

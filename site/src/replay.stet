@@ -1,19 +1,19 @@
 // What the board plays: the run up to the delay before an answer, and both scenes after it.
+import ./attempt { Marked }
 import ./exercise { Exercise }
 import ./reading
 import ./scene { Scene }
-import ./session { Attempt }
 
 // It plays by itself from `start` through `stops`, which are the moments worth seeing, and can be
 // wound on as far as `limit`.
 pub data Replay { truth: Scene, yours: Scene?, start: F64, stops: List<F64>, limit: F64 }
 
-pub fn Replay.new(exercise: Exercise, attempt: Attempt?) -> Replay {
+pub fn Replay.new(exercise: Exercise, marked: Marked?) -> Replay {
   truth = scene.truth(exercise)
   delayed = F64(exercise.incident.booked_stop().leave)
 
   // Any later minute would begin to give the answer away.
-  answered = attempt else return Replay {
+  answered = marked else return Replay {
     truth,
     yours: none,
     start: max(delayed - 8.0, 0.0),

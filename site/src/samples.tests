@@ -1,10 +1,10 @@
 // Incidents that are small enough to work out by hand, for other tests to share.
+import ./attempt { Marked }
 import ./exercise { Exercise }
 import ./generator { Crowding, Recipe }
 import ./incident { Incident }
 import ./railway { Station, Track, Train }
 import ./replay { Replay }
-import ./session { Attempt }
 import ./timetable { Timetable }
 import ./verdict { Answer }
 
@@ -41,7 +41,7 @@ pub fn all_answers(incident: Incident) -> List<Answer> {
 pub fn replay_of(exercise: Exercise, given: Answer?) -> Replay {
   answer = given else return Replay(exercise, none)
   outcome = verdict.judge(exercise.incident, answer)
-  Replay(exercise, Attempt { number: 1, recipe: exercise.recipe, answer, verdict: outcome })
+  Replay(exercise, Marked { recipe: exercise.recipe, answer, verdict: outcome })
 }
 
 // Play carries on from the last stop to the limit, and stops there too.

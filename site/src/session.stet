@@ -1,6 +1,7 @@
 // All that's kept between visits: the trainee's progress, the chart on the desk, the logbook, and
 // which charts have been answered.
 import json { Json }
+import ./attempt { Attempt, Marked, is_marked_by_its_chart }
 import ./generator { Recipe }
 import ./progress { Progress }
 import ./verdict { Answer, Misreading, Verdict }
@@ -9,25 +10,6 @@ const logbook_size = 50
 
 // The first chart is always this one, which has a clear example of a fast train catching up.
 const first_recipe = Recipe { trap: :spacing, crowding: :midday, seed: 20 }
-
-// `number` counts the charts that have been answered, from 1. `others` are the trains that the
-// trainee expected the delay to go on to touch, which don't affect the verdict.
-pub data Attempt {
-  number: Size,
-  recipe: Recipe,
-  answer: Answer,
-  others: List<Size> = [],
-  verdict: Verdict,
-}
-
-Attempt is Json
-
-pub spec fn is_marked_by_its_chart(attempt: Attempt) -> Bool {
-  incident = generator.generate(attempt.recipe)
-  verdict.can_answer(incident, attempt.answer)
-    and verdict.judge(incident, attempt.answer) == attempt.verdict
-    and every train in attempt.others { train < attempt.recipe.crowding.trains }
-}
 
 // How an answer moves each skill, by the trains that were really on its chart.
 spec fn moves_by_the_chart(before: Progress, after: Progress, attempt: Attempt) -> Bool {
@@ -49,27 +31,27 @@ spec fn moves_by_the_chart(before: Progress, after: Progress, attempt: Attempt) 
 
 // Only a chart's recipe is saved, so an answer from another version of the page may not fit it, and
 // this is then none. A missed crossover that was saved as a misreading becomes a slip.
-pub fn Attempt.as_marked_today(self) -> Attempt? {
+pub fn as_marked_today(saved: Attempt) -> Attempt? {
   spec today = Attempt {
-    ..self,
-    verdict: if @verdict is :misread(:flat | :spacing)
-        and verdict.misses_a_crossing(generator.generate(@recipe), @answer) {
+    ..saved,
+    verdict: if saved.verdict is :misread(:flat | :spacing)
+        and verdict.misses_a_crossing(generator.generate(saved.recipe), saved.answer) {
       :slip(:overlooked)
     } else {
-      @verdict
+      saved.verdict
     },
   }
 
-  claim result == if is_marked_by_its_chart(today) { today } else { none }
+  claim result == if is_marked_by_its_chart(today.marked()) { today } else { none }
 
-  incident = generator.generate(@recipe)
-  if not verdict.can_answer(incident, @answer) { return none }
-  if @others.any(train => train >= incident.timetable.trains.size) { return none }
-  outcome = verdict.judge(incident, @answer)
-  was_blamed = @verdict is :misread(:flat | :spacing)
-    and @answer == :nobody
+  incident = generator.generate(saved.recipe)
+  if not verdict.can_answer(incident, saved.answer) { return none }
+  if saved.others.any(train => train >= incident.timetable.trains.size) { return none }
+  outcome = verdict.judge(incident, saved.answer)
+  was_blamed = saved.verdict is :misread(:flat | :spacing)
+    and saved.answer == :nobody
     and verdict.crossing_train(incident) is not none
-  if outcome == @verdict or was_blamed { Attempt { ..self, verdict: outcome } } else { none }
+  if outcome == saved.verdict or was_blamed { Attempt { ..saved, verdict: outcome } } else { none }
 }
 
 pub type Session {
@@ -89,7 +71,7 @@ pub type Session {
 
   // Once it's answered, the verdict is the one that this chart gives to that answer.
   claim if @attempt is some(attempt) {
-    attempt.recipe == @recipe and is_marked_by_its_chart(attempt)
+    attempt.recipe == @recipe and is_marked_by_its_chart(attempt.marked())
   }
 
   // A chart that has been answered stays so, and never waits on the desk again.
@@ -151,7 +133,7 @@ pub fn Session.restore(take saved: Saved) -> Session {
 
   Saved { progress, recipe, is_trap_named, attempt, answered, right, logbook, .. } = saved
   marked = if attempt is some(kept) and kept.recipe == recipe {
-    kept.as_marked_today()
+    as_marked_today(kept)
   } else {
     none
   }
@@ -220,11 +202,11 @@ pub fn Session.record(edit self, recipe: Recipe, answer: Answer, others: [Size] 
   }
 
   if @attempt is not none or recipe != @recipe { return }
-  outcome = verdict.judge(generator.generate(recipe), answer)
+  marked = Marked(recipe, answer, others)
   @answered += 1
-  if outcome == :right { @right += 1 }
-  @progress.learn(recipe.trap, outcome)
-  attempt = Attempt { number: @answered, recipe, answer, others: others.list(), verdict: outcome }
+  if marked.verdict == :right { @right += 1 }
+  @progress.learn(recipe.trap, marked.verdict)
+  attempt = marked.numbered(@answered)
   @attempt = attempt
   @logbook.insert(0, attempt)
   @logbook.truncate(logbook_size)
