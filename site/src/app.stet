@@ -2,6 +2,7 @@ import icons { Icon }
 import widgets/dialog
 import widgets/toasts
 import ./address
+import ./attempt { Marked }
 import ./board { Board }
 import ./debrief { Debrief }
 import ./drill
@@ -27,7 +28,7 @@ view Page() {
     <Board
       exercise={drill.shown}
       marked={drill.marked}
-      key={(drill.recipe, drill.marked, drill.reviewed is none, drill.link is none)}
+      key={(drill.showing, drill.recipe, drill.marked)}
     />
     <Skills standing={@standing}/>
     <Logbook kept={drill.current}/>
@@ -49,24 +50,8 @@ view Desk() {
       "This browser's storage may be full or blocked, or another tab may have saved since."
     </p>
   }
-  if drill.reviewed is some(attempt) {
-    <Debrief exercise={drill.shown} marked={attempt.marked()}>
-      <p class="muted">"Replaying chart {attempt.number}"</p>
-      <button class="primary" on.click={drill.return_to_drill()}>
-        <Icon name={icons.arrow_left}/>"Back to the drill"
-      </button>
-    </Debrief>
-  } else if drill.marked is some(marked) {
-    <Debrief exercise={drill.shown} marked={marked}>
-      if drill.link is none {
-        <p class="consequence muted">
-          {wording.consequence(drill.current.progress, marked.recipe.trap, marked.verdict)}
-        </p>
-        <button class="primary" on.click={drill.next_chart()}>
-          "Next chart"<Icon name={icons.arrow_right}/>
-        </button>
-      }
-    </Debrief>
+  if drill.marked is some(marked) {
+    <Debrief exercise={drill.shown} marked={marked}><Onward marked={marked}/></Debrief>
   } else {
     if drill.has_lost_progress {
       <p class="alert warning" role="status">
@@ -76,8 +61,29 @@ view Desk() {
     }
     <Question
       exercise={drill.shown}
-      is_trap_named={drill.current.is_trap_named and drill.link is none}
+      is_trap_named={drill.current.is_trap_named and drill.showing is :desk}
     />
+  }
+}
+
+// What leads on from a verdict. For a link, that's the button in `JustForPractice`.
+view Onward(marked: Marked) {
+  match drill.showing {
+    :desk => {
+      <p class="consequence muted">
+        {wording.consequence(drill.current.progress, marked.recipe.trap, marked.verdict)}
+      </p>
+      <button class="primary" on.click={drill.next_chart()}>
+        "Next chart"<Icon name={icons.arrow_right}/>
+      </button>
+    }
+    :replay(attempt) => {
+      <p class="muted">"Replaying chart {attempt.number}"</p>
+      <button class="primary" on.click={drill.return_to_drill()}>
+        <Icon name={icons.arrow_left}/>"Back to the drill"
+      </button>
+    }
+    :link(_) => {}
   }
 }
 

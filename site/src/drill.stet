@@ -2,14 +2,14 @@
 import storage
 import widgets/toasts
 import ./address
-import ./attempt { Attempt }
 import ./draft { Draft }
 import ./exercise { Exercise }
 import ./generator { Recipe }
 import ./linked { Linked }
 import ./railway { Station }
-import ./session { Saved, Session, Worth }
-import ./verdict { Misreading }
+import ./session { Saved, Session }
+import ./showing { Showing }
+import ./verdict { Answer, Misreading }
 
 // This stands in for as long as nothing that can be read is stored.
 var fresh = Saved {}
@@ -26,27 +26,14 @@ pub live has_lost_progress = @saved.is_unreadable and @saved.found is none
 // Each half-made answer is kept by its chart, so that no other chart can be given it.
 var drafts = Map<Recipe, Draft>()
 
-// An earlier chart from the logbook, which is shown in place of the one on the desk.
-pub var reviewed: Attempt? = none
-
-// This is shown over the chart on the desk, until it's left or gets an answer that counts.
-pub var link: Linked? = none
+pub var showing = Showing.desk
 
 pub live current = Session.restore(@saved.value)
-pub live recipe = @reviewed?.recipe else @link?.recipe else @current.recipe
+live sheet = @showing.sheet(@current)
+pub live recipe = @sheet.recipe
+pub live marked = @sheet.marked
+pub live worth = @sheet.worth
 pub live shown = Exercise(@recipe)
-
-pub live marked = match (@reviewed, @link) {
-  (some(entry), _) => entry.marked()
-  (none, some(own)) => own.outcome?.marked
-  (none, none) => @current.attempt?.marked()
-}
-
-// Until a linked chart is answered, its worth follows what other tabs do.
-pub live worth: Worth = match @link {
-  some(own) => own.outcome?.worth else @current.worth(own.recipe)
-  none => :counts
-}
 
 pub live draft = @drafts.get(@recipe) else Draft()
 pub live drafted_answer = if @marked is none { @draft.answer(@shown.incident) } else { none }
@@ -56,7 +43,7 @@ pub live drafted_answer = if @marked is none { @draft.answer(@shown.incident) } 
 tested claim match @marked {
   some(marked) => marked.recipe == @shown.recipe
     and verdict.judge(@shown.incident, marked.answer) == marked.verdict
-  none if @worth != :counts => @link?.recipe == @shown.recipe
+  none if @worth != :counts => @showing.linked_chart() == @shown.recipe
   none =>
     @shown.incident.timetable.trains.size == @current.progress.crowding(@shown.recipe.trap).trains
 }
@@ -75,15 +62,14 @@ fn follow_address() {
     open_link(chart)
   } else if address.is_bad_link {
     Window.scroll_into_view("desk")
-  } else if @link is not none {
+  } else if @showing is :link(_) {
     return_to_drill()
   }
 }
 
 fn open_link(chart: Recipe) {
   // It's shown first, so that news from another tab doesn't take its code out of the address.
-  @reviewed = none
-  @link = Linked(chart)
+  @showing = :link(Linked(chart))
   @saved.read_again()
   if @worth == :counts { put_on_desk(chart) }
   @drafts.swap_remove(chart)
@@ -102,7 +88,8 @@ fn put_on_desk(chart: Recipe) {
 }
 
 fn follow_other_tab() {
-  (own, waiting) = (@link?.recipe, if @current.attempt is none { @current.recipe } else { none })
+  own = @showing.linked_chart()
+  waiting = if @current.attempt is none { @current.recipe } else { none }
   @drafts.retain((chart, _) => chart == own or chart == waiting)
 
   // A code stays only with this tab's own chart, or with that chart's verdict.
@@ -132,16 +119,28 @@ pub fn submit() {
   tested claim if @marked is some(marked) { @current.has_answered(marked.recipe) }
 
   answer = @drafted_answer else return
-  (answered, others) = (@recipe, @draft.touched_later())
-  if @link is none {
-    change_session((edit it) => it.record(answered, answer, others: others))
+  (chart, others) = (@recipe, @draft.touched_later())
+  if @showing is :link(_) {
+    answer_link(chart, answer, others)
   } else {
-    outcome = change_session((edit it) => it.record_linked(answered, answer, others))
-    if outcome == :counts { @link = none }
-    if edit @link is some(own) { own.mark(answer, others, outcome) }
+    change_session((edit it) => it.record(chart, answer, others: others))
   }
 
-  @drafts.swap_remove(answered)
+  close_question(chart)
+}
+
+// Once its answer has counted, the link's chart is the one on the desk.
+fn answer_link(chart: Recipe, answer: Answer, others: [Size]) {
+  earned = change_session((edit it) => it.record_linked(chart, answer, others))
+  @showing = if earned == :counts {
+    :desk
+  } else {
+    :link(Linked.answered(chart, answer, others, earned))
+  }
+}
+
+fn close_question(chart: Recipe) {
+  @drafts.swap_remove(chart)
   if address.chart != @recipe { address.drop_code() }
   go_to_desk()
   outlast_double_click()
@@ -179,15 +178,13 @@ pub fn review(number: Size) {
     return
   }
 
-  @reviewed = today
-  @link = none
+  @showing = :replay(today)
   address.drop_code()
   go_to_desk()
 }
 
 pub fn return_to_drill() {
-  @reviewed = none
-  @link = none
+  @showing = :desk
   address.drop_code()
   go_to_desk()
 }

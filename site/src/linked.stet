@@ -15,10 +15,12 @@ pub type Linked { pub readonly recipe: Recipe, pub readonly outcome: Outcome? = 
 
 pub fn Linked.new(recipe: Recipe) -> Linked { Linked { recipe } }
 
-pub fn Linked.mark(edit self, answer: Answer, others: [Size], worth: Worth) {
-  require every train in others { train < @recipe.crowding.trains }
-  claim @recipe == old @recipe
-  claim @outcome is some(kept) and kept.marked.answer == answer and kept.marked.others == others
+pub fn Linked.answered(recipe: Recipe, answer: Answer, others: [Size], worth: Worth) -> Linked {
+  require every train in others { train < recipe.crowding.trains }
+  claim result.recipe == recipe
+  claim result.outcome is some(kept)
+    and kept.marked.answer == answer
+    and kept.marked.others == others
 
-  @outcome = Outcome { marked: Marked(@recipe, answer, others), worth }
+  Linked { recipe, outcome: Outcome { marked: Marked(recipe, answer, others), worth } }
 }
