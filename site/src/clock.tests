@@ -1,7 +1,7 @@
 // The clock along the top of the chart, whose length mustn't hint at the answer.
 import test_tabs { BrowserTab, css }
 import ./generator { Recipe }
-import ./session { Saved }
+import ./saved { first_recipe }
 import ./storing { open_chart }
 import ./trainee { answer_nobody }
 
@@ -18,7 +18,7 @@ test "the clock leaves room for the delay whether or not anyone is held, and an 
     // F4 is booked to end at 12:30, and the delay is 9.
     (Recipe { trap: :opposite, crowding: :midday, seed: 6 }, "12:40"),
     // On the first chart, F7 is booked to end at 12:35, and the delay is 4.
-    ((Saved {}).recipe, "12:40"),
+    (first_recipe, "12:40"),
     // The last train on the late one's track is booked to end at 18:52, and the delay is 8.
     (Recipe { trap: :opposite, crowding: :crush, seed: 1 }, "18:55"),
   )

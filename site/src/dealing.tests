@@ -3,7 +3,8 @@ import random
 import ./generator { Crowding }
 import ./incident { Incident }
 import ./progress { Progress }
-import ./session { Saved, Session }
+import ./saved { Saved }
+import ./session { Session }
 import ./verdict { Misreading }
 
 // What Practise deals for 400 seeds, of the size that the page draws.

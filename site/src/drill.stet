@@ -6,8 +6,10 @@ import ./draft { Draft }
 import ./exercise { Exercise }
 import ./generator { Recipe }
 import ./linked { Linked }
+import ./older_saves
 import ./railway { Station }
-import ./session { Saved, Session }
+import ./saved { Saved }
+import ./session { Session }
 import ./showing { Showing }
 import ./verdict { Answer, Misreading }
 
@@ -173,7 +175,7 @@ pub fn start_over() {
 
 pub fn review(number: Size) {
   entry = @current.logbook.first_where(it => it.number == number) else return
-  today = session.as_marked_today(entry) else {
+  today = older_saves.as_marked_today(entry) else {
     toasts.show("That chart was saved by another version of the page, and can't be replayed.")
     return
   }

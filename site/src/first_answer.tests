@@ -3,7 +3,8 @@ import json
 import test_tabs { open_tab }
 import ./generator
 import ./known_charts { evening_link, first_delay, first_link }
-import ./session { Saved, Session }
+import ./saved { Saved }
+import ./session { Session }
 import ./storing { store_session, stored_text }
 import ./trainee {
   answer, answer_nobody, erase_progress, has_empty_logbook, headline, is_just_for_practice, level,

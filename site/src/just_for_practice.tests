@@ -5,7 +5,7 @@ import test_tabs { BrowserTab, css, open_tab }
 import ./generator { Recipe }
 import ./known_charts { crush_link, first_delay, midday_link }
 import ./progress
-import ./session { Saved }
+import ./saved { Saved }
 import ./storing { session_key, stored_text }
 import ./trainee {
   answer, answer_rightly, captions, has_empty_logbook, headline, is_just_for_practice, levels,

@@ -5,7 +5,7 @@ import ./known_charts {
   crossing_link, late_crossing_link, one_track_flat_link, one_track_spacing_link,
 }
 import ./progress { Progress }
-import ./session { Saved }
+import ./saved { Saved }
 import ./storing { open_stored }
 import ./trainee { answer_nobody, headline, levels }
 

@@ -1,13 +1,16 @@
 // Progress that another version of the page saved.
+import json
 import test_tabs { css, open_tab }
-import ./attempt { Attempt }
 import ./known_charts { crossing_link }
-import ./session { Saved }
+import ./progress { Progress }
+import ./saved { first_recipe }
+import ./session { Session }
 import ./storing { open_stored, store_session }
 import ./trainee {
   answer_nobody, answer_rightly, asked_chart, captions, headline, is_just_for_practice, level,
   levels, move_on, results, score,
 }
+import ./verdict { Verdict }
 
 with test_tabs
 
@@ -69,12 +72,7 @@ test "the drill goes on from it as from a slip, and its row and the level stay a
 
 test "a saved answer that doesn't fit its chart isn't replayed, and a new chart is asked" {
   tab = open_tab("/")
-  stale = Attempt {
-    number: 1,
-    recipe: (Saved {}).recipe,
-    answer: :held(9, :mahim),
-    verdict: :right,
-  }
+  stale = Attempt { number: 1, recipe: first_recipe, answer: :held(9, :mahim), verdict: :right }
 
   store_session(tab, Saved { attempt: stale, answered: 1, logbook: [stale] })
 
@@ -86,4 +84,50 @@ test "a saved answer that doesn't fit its chart isn't replayed, and a new chart 
   expect not tab.has_text(css(".situation"), "S3 is kept at Bandra")
   answer_nobody(tab)
   expect results(tab).size == 2
+}
+
+// This once asked the chart of 8 trains again, and a right answer to that mastered the skill.
+test "when a saved answer no longer fits, the chart in its place is at the trainee's level" {
+  recipe = Recipe { trap: :spacing, crowding: :evening, seed: 1 }
+  stale = Attempt { number: 1, recipe, answer: :held(20, :mahim), verdict: :right }
+  saved = Saved { progress: Progress { spacing: 3 }, recipe, attempt: stale }
+  var session = Session.restore(saved)
+  expect session.attempt is none and session.recipe == Recipe { ..recipe, crowding: :crush }
+  session.record(recipe, :nobody)
+  expect session.attempt is none
+}
+
+test "a saved verdict that its chart doesn't give is dropped, and one that it does is kept" {
+  for (outcome, is_kept) in [(Verdict.right, false), (Verdict.misread(:spacing), true)] {
+    attempt = Attempt {
+      number: 1,
+      recipe: first_recipe,
+      answer: :held(2, :andheri),
+      verdict: outcome,
+    }
+
+    expect (Session.restore(Saved { attempt }).attempt == attempt) == is_kept
+  }
+}
+
+test "a session from the first version of the page is read, and is saved with just the new fields added" {
+  recipe = `{"trap":"spacing","crowding":"midday","seed":20}`
+  attempt = `{"number":1,"recipe":`
+    + recipe
+    + `,"answer":{"held":[2,"andheri"]},"others":[3],`
+    + `"verdict":{"misread":"spacing"}}`
+  text = `{"progress":{"flat":1,"opposite":1,"spacing":0},"recipe":`
+    + recipe
+    + `,"is_trap_named":false,"attempt":`
+    + attempt
+    + `,"answered":1,"right":0,"logbook":[`
+    + attempt
+    + "]}"
+  session = Session.restore(json.decode<Saved>(text))
+  expect session.attempt?.verdict == :misread(:spacing) and session.progress.spacing == 0
+  expect json.encode(session.saved())
+    == text
+      .replace(`"spacing":0`, `"spacing":0,"parallel":1`)
+      .replace("}]}", `}],"seen":[` + recipe + "]}")
+      .replace(`"seed":20`, `"seed":20,"is_mixed":false`)
 }

@@ -1,15 +1,13 @@
 // All that's kept between visits: the trainee's progress, the chart on the desk, the logbook, and
 // which charts have been answered.
-import json { Json }
 import ./attempt { Attempt, Marked, is_marked_by_its_chart }
 import ./generator { Recipe }
+import ./older_saves
 import ./progress { Progress }
+import ./saved { Saved }
 import ./verdict { Answer, Misreading, Verdict }
 
 const logbook_size = 50
-
-// The first chart is always this one, which has a clear example of a fast train catching up.
-const first_recipe = Recipe { trap: :spacing, crowding: :midday, seed: 20 }
 
 // How an answer moves each skill, by the trains that were really on its chart.
 spec fn moves_by_the_chart(before: Progress, after: Progress, attempt: Attempt) -> Bool {
@@ -27,31 +25,6 @@ spec fn moves_by_the_chart(before: Progress, after: Progress, attempt: Attempt) 
       after.rung(skill) == before.rung(skill)
     }
   }
-}
-
-// Only a chart's recipe is saved, so an answer from another version of the page may not fit it, and
-// this is then none. A missed crossover that was saved as a misreading becomes a slip.
-pub fn as_marked_today(saved: Attempt) -> Attempt? {
-  spec today = Attempt {
-    ..saved,
-    verdict: if saved.verdict is :misread(:flat | :spacing)
-        and verdict.misses_a_crossing(generator.generate(saved.recipe), saved.answer) {
-      :slip(:overlooked)
-    } else {
-      saved.verdict
-    },
-  }
-
-  claim result == if is_marked_by_its_chart(today.marked()) { today } else { none }
-
-  incident = generator.generate(saved.recipe)
-  if not verdict.can_answer(incident, saved.answer) { return none }
-  if saved.others.any(train => train >= incident.timetable.trains.size) { return none }
-  outcome = verdict.judge(incident, saved.answer)
-  was_blamed = saved.verdict is :misread(:flat | :spacing)
-    and saved.answer == :nobody
-    and verdict.crossing_train(incident) is not none
-  if outcome == saved.verdict or was_blamed { Attempt { ..saved, verdict: outcome } } else { none }
 }
 
 pub type Session {
@@ -99,21 +72,6 @@ pub type Session {
 // Whether an answer to a chart moves the trainee up or down, or else why it's just for practice.
 pub type Worth = counts | other_level | repeat
 
-// A session as it's stored. It has no claims, since another version of the page may have written
-// it, and the trainee shouldn't lose their progress over one answer that no longer fits.
-pub data Saved {
-  progress: Progress = Progress {},
-  recipe: Recipe = first_recipe,
-  is_trap_named: Bool = false,
-  attempt: Attempt? = none,
-  answered: Size = 0,
-  right: Size = 0,
-  logbook: List<Attempt> = [],
-  seen: Set<Recipe> = Set(),
-}
-
-pub Saved is Json
-
 pub fn Session.saved(self) -> Saved {
   Session { progress, recipe, is_trap_named, attempt, answered, right, logbook, seen } = self
   Saved { progress, recipe, is_trap_named, attempt, answered, right, logbook, seen }
@@ -131,25 +89,16 @@ pub fn Session.restore(take saved: Saved) -> Session {
         or any entry in saved.logbook { entry.recipe == chart })
   }
 
-  Saved { progress, recipe, is_trap_named, attempt, answered, right, logbook, .. } = saved
-  marked = if attempt is some(kept) and kept.recipe == recipe {
-    as_marked_today(kept)
-  } else {
-    none
-  }
-
-  // Older progress knows its answered charts only by its logbook and its desk.
-  var seen = copy saved.seen
-  seen.extend(logbook.map(entry => entry.recipe))
-  if marked is not none { seen.add(recipe) }
-
+  attempt = older_saves.desk_attempt(saved)
+  seen = older_saves.answered_charts(saved, attempt)
+  Saved { progress, recipe, is_trap_named, answered, right, logbook, .. } = saved
   Session {
-    recipe: if marked is not none {
+    recipe: if attempt is not none {
       recipe
     } else {
       first_unseen(Recipe { ..recipe, crowding: progress.crowding(recipe.trap) }, seen)
     },
-    attempt: marked,
+    attempt,
     progress,
     is_trap_named,
     answered,

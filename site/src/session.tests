@@ -1,4 +1,5 @@
 import ./generator { Crowding }
+import ./saved { first_recipe }
 
 fn newcomer() -> Session { Session.restore(Saved {}) }
 
@@ -34,52 +35,6 @@ test "the logbook keeps the newest fifty, and the totals keep counting" {
 
   expect session.logbook.map(attempt => attempt.number) == List.filled_by(50, i => Size(60 - i))
   expect session.right == 60
-}
-
-// This once asked the chart of 8 trains again, and a right answer to that mastered the skill.
-test "when a saved answer no longer fits, the chart in its place is at the trainee's level" {
-  recipe = Recipe { trap: :spacing, crowding: :evening, seed: 1 }
-  stale = Attempt { number: 1, recipe, answer: :held(20, :mahim), verdict: :right }
-  saved = Saved { progress: Progress { spacing: 3 }, recipe, attempt: stale }
-  var session = Session.restore(saved)
-  expect session.attempt is none and session.recipe == Recipe { ..recipe, crowding: :crush }
-  session.record(recipe, :nobody)
-  expect session.attempt is none
-}
-
-test "a saved verdict that its chart doesn't give is dropped, and one that it does is kept" {
-  for (outcome, is_kept) in [(Verdict.right, false), (Verdict.misread(:spacing), true)] {
-    attempt = Attempt {
-      number: 1,
-      recipe: first_recipe,
-      answer: :held(2, :andheri),
-      verdict: outcome,
-    }
-
-    expect (Session.restore(Saved { attempt }).attempt == attempt) == is_kept
-  }
-}
-
-test "a session from the first version of the page is read, and is saved with just the new fields added" {
-  recipe = `{"trap":"spacing","crowding":"midday","seed":20}`
-  attempt = `{"number":1,"recipe":`
-    + recipe
-    + `,"answer":{"held":[2,"andheri"]},"others":[3],`
-    + `"verdict":{"misread":"spacing"}}`
-  text = `{"progress":{"flat":1,"opposite":1,"spacing":0},"recipe":`
-    + recipe
-    + `,"is_trap_named":false,"attempt":`
-    + attempt
-    + `,"answered":1,"right":0,"logbook":[`
-    + attempt
-    + "]}"
-  session = Session.restore(json.decode<Saved>(text))
-  expect session.attempt?.verdict == :misread(:spacing) and session.progress.spacing == 0
-  expect json.encode(session.saved())
-    == text
-      .replace(`"spacing":0`, `"spacing":0,"parallel":1`)
-      .replace("}]}", `}],"seen":[` + recipe + "]}")
-      .replace(`"seed":20`, `"seed":20,"is_mixed":false`)
 }
 
 test "a linked chart takes the desk only at its own skill's level" {

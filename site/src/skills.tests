@@ -3,7 +3,7 @@ import ./four_tracks
 import ./generator { Recipe }
 import ./incident { Incident }
 import ./progress { Progress }
-import ./session { Saved }
+import ./saved { Saved }
 import ./storing { open_chart, store_session }
 import ./trainee { answer, answer_nobody, answer_rightly, asked_chart, headline, levels, move_on }
 

@@ -3,7 +3,7 @@ import json
 import test_tabs { BrowserTab, open_blank_tab }
 import ./generator { Recipe }
 import ./progress { Progress }
-import ./session { Saved }
+import ./saved { Saved }
 
 pub const session_key = "session"
 

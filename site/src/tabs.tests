@@ -7,7 +7,8 @@ import ./known_charts {
   crossing_link, crush_link, evening_link, first_delay, first_link, midday_link, older_flat_link,
 }
 import ./progress { Progress }
-import ./session { Saved, Session }
+import ./saved { Saved }
+import ./session { Session }
 import ./storing { store_session }
 import ./trainee {
   answer, answer_nobody, captions, erase_progress, has_empty_logbook, headline,
