@@ -22,7 +22,7 @@ view Page() {
   <main>
     <Masthead standing={@standing}/>
     if @standing.is_complete() {
-      <Passed right={drill.current.right} answered={drill.current.answered}/>
+      <Passed right={drill.current.right_count} answered={drill.current.answer_count}/>
     }
     <div id="desk"><Desk/></div>
     <Board

@@ -21,8 +21,8 @@ live saved =
 
 pub live is_unsaved = @saved.has_failed
 
-// What's stored couldn't be read, and nothing has been answered or practised since. If storage is
-// full, the unreadable text outlasts that, but the slot then has a value of its own.
+// What's stored couldn't be read, and there's been no answer or press of Practise since. If storage
+// is full, the unreadable text outlasts that, but the slot then has a value of its own.
 pub live has_lost_progress = @saved.is_unreadable and @saved.found is none
 
 // Each half-made answer is kept by its chart, so that no other chart can be given it.
@@ -73,12 +73,12 @@ fn open_link(chart: Recipe) {
   // It's shown first, so that news from another tab doesn't take its code out of the address.
   @showing = :link(Linked(chart))
   @saved.read_again()
-  if @worth == :counts { put_on_desk(chart) }
+  if @worth == :counts { take_up(chart) }
   @drafts.swap_remove(chart)
   go_to_desk()
 }
 
-fn put_on_desk(chart: Recipe) {
+fn take_up(chart: Recipe) {
   if @has_lost_progress {
     // Saving would take away the notice before it had been seen.
     var session = copy @current

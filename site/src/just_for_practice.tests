@@ -44,9 +44,9 @@ test "a link at another level is marked and replayed, and all that's saved is th
   expect tab.count(css(".consequence")) == 0 and not tab.is_visible("Next chart")
   tab.click("Back to the drill")
   expect_a_newcomer(tab)
-  seen = Set.of([Recipe { trap: :parallel, crowding: :crush, seed: 18 }])
+  answered_charts = Set.of([Recipe { trap: :parallel, crowding: :crush, seed: 18 }])
   expect tab.stored_keys(:local) == [session_key]
-  expect stored_text(tab) == json.encode(Saved { seen })
+  expect stored_text(tab) == json.encode(Saved { answered_charts })
 }
 
 test "before the answer, Back to the drill and the browser's Back both leave it" {

@@ -39,8 +39,8 @@ pub view Logbook(kept: Session) {
   <section class="logbook" aria-labelledby="logbook">
     <header>
       <h2 id="logbook">"Logbook"</h2>
-      if kept.answered > 0 {
-        <p class="score muted">"{kept.right} right out of {kept.answered}"</p>
+      if kept.answer_count > 0 {
+        <p class="score muted">"{kept.right_count} right out of {kept.answer_count}"</p>
         <button type="button" class="ghost small" on.click={await start_over()}>
           "Start over"
         </button>

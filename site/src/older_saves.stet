@@ -47,7 +47,7 @@ pub fn desk_attempt(saved: Saved) -> Attempt? {
 
 // Progress from before these were listed knows them only by its logbook and its desk.
 pub fn answered_charts(saved: Saved, on_desk: Attempt?) -> Set<Recipe> {
-  var charts = copy saved.seen
+  var charts = copy saved.answered_charts
   charts.extend(saved.logbook.map(entry => entry.recipe))
   if on_desk is some(attempt) { charts.add(attempt.recipe) }
   charts

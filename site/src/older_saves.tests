@@ -74,7 +74,7 @@ test "a saved answer that doesn't fit its chart isn't replayed, and a new chart 
   tab = open_tab("/")
   stale = Attempt { number: 1, recipe: first_recipe, answer: :held(9, :mahim), verdict: :right }
 
-  store_session(tab, Saved { attempt: stale, answered: 1, logbook: [stale] })
+  store_session(tab, Saved { attempt: stale, answer_count: 1, logbook: [stale] })
 
   tab.reload()
   tab.click("Replay chart 1")

@@ -14,10 +14,14 @@ pub data Saved {
   recipe: Recipe = first_recipe,
   is_trap_named: Bool = false,
   attempt: Attempt? = none,
-  answered: Size = 0,
-  right: Size = 0,
+  answer_count: Size = 0,
+  right_count: Size = 0,
   logbook: List<Attempt> = [],
-  seen: Set<Recipe> = Set(),
+  answered_charts: Set<Recipe> = Set(),
 }
 
-pub Saved is Json
+pub Saved is Json {
+  answer_count as "answered"
+  right_count as "right"
+  answered_charts as "seen"
+}

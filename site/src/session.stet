@@ -1,5 +1,5 @@
-// All that's kept between visits: the trainee's progress, the chart on the desk, the logbook, and
-// which charts have been answered.
+// The rules of a session: the trainee's progress, the chart on the desk, the logbook, and which
+// charts have been answered.
 import ./attempt { Attempt, Marked, is_marked_by_its_chart }
 import ./generator { Recipe }
 import ./older_saves
@@ -11,16 +11,16 @@ const logbook_size = 50
 
 // How an answer moves each skill, by the trains that were really on its chart.
 spec fn moves_by_the_chart(before: Progress, after: Progress, attempt: Attempt) -> Bool {
-  seen = generator.generate(attempt.recipe).timetable.trains.size
+  trains = generator.generate(attempt.recipe).timetable.trains.size
   every skill: Misreading {
-    next = after.crowding(skill).trains
+    next_trains = after.crowding(skill).trains
     if attempt.verdict == :right and skill == attempt.recipe.trap {
-      after.has_mastered(skill) == (seen == 11)
-        and (seen, next) is (3, 5) | (5, 8) | (8, 11) | (11, 11)
+      after.has_mastered(skill) == (trains == 11)
+        and (trains, next_trains) is (3, 5) | (5, 8) | (8, 11) | (11, 11)
     } else if attempt.verdict == :misread(skill) {
       after.rung(skill) <= before.rung(skill)
         and not after.has_mastered(skill)
-        and (next < seen or next == 3)
+        and (next_trains < trains or next_trains == 3)
     } else {
       after.rung(skill) == before.rung(skill)
     }
@@ -30,14 +30,15 @@ spec fn moves_by_the_chart(before: Progress, after: Progress, attempt: Attempt) 
 pub type Session {
   pub readonly progress: Progress,
   pub readonly recipe: Recipe,
-  // Knowing the trap is half the answer, so it's only named when it's being practised on purpose.
+  // Knowing the trap is half the answer, so it's only named after Practise or a misreading.
   pub readonly is_trap_named: Bool,
   pub readonly attempt: Attempt?,
-  pub readonly answered: Size,
-  pub readonly right: Size,
+  // The score, which is of the answers that counted.
+  pub readonly answer_count: Size,
+  pub readonly right_count: Size,
   pub readonly logbook: List<Attempt>,
-  // Every chart whose truth has been shown, even in a practice.
-  seen: Set<Recipe>,
+  // Every chart whose truth has been shown, even if it was just for practice.
+  answered_charts: Set<Recipe>,
 }
   // A chart that's waiting for its answer is as crowded as its skill's level.
   claim if @attempt is none { @recipe.crowding == @progress.crowding(@recipe.trap) }
@@ -58,13 +59,15 @@ pub type Session {
 
   // Nothing but an answer moves a level or the score, or uses up a chart.
   claim every method except [record, record_linked] {
-    (@progress, @answered, @right, @logbook) == old (@progress, @answered, @right, @logbook)
-      and @seen == old @seen
+    (@progress, @answer_count, @right_count, @logbook)
+        == old (@progress, @answer_count, @right_count, @logbook)
+      and @answered_charts == old @answered_charts
   }
 
   // Whatever moves a level or the score is the first answer to a chart at the trainee's level.
   claim every method {
-    if (@progress, @answered, @right, @logbook) != old (@progress, @answered, @right, @logbook) {
+    if (@progress, @answer_count, @right_count, @logbook)
+        != old (@progress, @answer_count, @right_count, @logbook) {
       (old self).worth(@recipe) == :counts and @has_answered(@recipe)
     }
   }
@@ -73,48 +76,70 @@ pub type Session {
 pub type Worth = counts | other_level | repeat
 
 pub fn Session.saved(self) -> Saved {
-  Session { progress, recipe, is_trap_named, attempt, answered, right, logbook, seen } = self
-  Saved { progress, recipe, is_trap_named, attempt, answered, right, logbook, seen }
+  Session {
+    progress,
+    recipe,
+    is_trap_named,
+    attempt,
+    answer_count,
+    right_count,
+    logbook,
+    answered_charts,
+  } = self
+
+  Saved {
+    progress,
+    recipe,
+    is_trap_named,
+    attempt,
+    answer_count,
+    right_count,
+    logbook,
+    answered_charts,
+  }
 }
 
 // An answer that doesn't fit the chart on the desk is dropped. It may already have moved the
 // trainee up, so the chart that's asked in its place is a new one, at their present level.
 pub fn Session.restore(take saved: Saved) -> Session {
   claim result.progress == saved.progress and result.logbook == saved.logbook
-  claim (result.answered, result.right) == (saved.answered, saved.right)
+  claim (result.answer_count, result.right_count) == (saved.answer_count, saved.right_count)
   claim every chart: Recipe {
     result.has_answered(chart)
-      == (saved.seen.has(chart)
+      == (saved.answered_charts.has(chart)
         or result.attempt?.recipe == chart
         or any entry in saved.logbook { entry.recipe == chart })
   }
 
   attempt = older_saves.desk_attempt(saved)
-  seen = older_saves.answered_charts(saved, attempt)
-  Saved { progress, recipe, is_trap_named, answered, right, logbook, .. } = saved
+  answered_charts = older_saves.answered_charts(saved, attempt)
+  Saved { progress, recipe, is_trap_named, answer_count, right_count, logbook, .. } = saved
   Session {
     recipe: if attempt is not none {
       recipe
     } else {
-      first_unseen(Recipe { ..recipe, crowding: progress.crowding(recipe.trap) }, seen)
+      first_unanswered(
+        Recipe { ..recipe, crowding: progress.crowding(recipe.trap) },
+        answered_charts,
+      )
     },
     attempt,
     progress,
     is_trap_named,
-    answered,
-    right,
+    answer_count,
+    right_count,
     logbook,
-    seen,
+    answered_charts,
   }
 }
 
 // This chart, or if it has been answered, the next like it that hasn't. Any seed will do for that.
-fn first_unseen(wanted: Recipe, seen: Set<Recipe>) -> Recipe {
-  claim not seen.has(result) and result == Recipe { ..wanted, seed: result.seed }
-  claim result == wanted or seen.has(wanted)
+fn first_unanswered(wanted: Recipe, answered_charts: Set<Recipe>) -> Recipe {
+  claim not answered_charts.has(result) and result == Recipe { ..wanted, seed: result.seed }
+  claim result == wanted or answered_charts.has(wanted)
 
   var chart = wanted
-  while seen.has(chart) { chart.seed = chart.seed +% 1 }
+  while answered_charts.has(chart) { chart.seed = chart.seed +% 1 }
   chart
 }
 
@@ -126,10 +151,10 @@ pub proof fn restores_what_was_saved(session: Session) {
 // This very answer to the chart on the desk is kept, scored, and put at the top of the logbook.
 spec fn is_scored(before: Session, after: Session, answer: Answer, others: [Size]) -> Bool {
   after.attempt is some(kept)
-    and (kept.recipe, kept.answer, kept.number) == (after.recipe, answer, after.answered)
+    and (kept.recipe, kept.answer, kept.number) == (after.recipe, answer, after.answer_count)
     and kept.others == others
-    and after.answered == before.answered + 1
-    and after.right == before.right + (if kept.verdict == :right { 1 } else { 0 })
+    and after.answer_count == before.answer_count + 1
+    and after.right_count == before.right_count + (if kept.verdict == :right { 1 } else { 0 })
     and after.logbook == [kept] + before.logbook[..min(before.logbook.size, 49)]
     and moves_by_the_chart(before.progress, after.progress, kept)
 }
@@ -152,14 +177,14 @@ pub fn Session.record(edit self, recipe: Recipe, answer: Answer, others: [Size] 
 
   if @attempt is not none or recipe != @recipe { return }
   marked = Marked(recipe, answer, others)
-  @answered += 1
-  if marked.verdict == :right { @right += 1 }
+  @answer_count += 1
+  if marked.verdict == :right { @right_count += 1 }
   @progress.learn(recipe.trap, marked.verdict)
-  attempt = marked.numbered(@answered)
+  attempt = marked.numbered(@answer_count)
   @attempt = attempt
   @logbook.insert(0, attempt)
   @logbook.truncate(logbook_size)
-  @seen.add(recipe)
+  @answered_charts.add(recipe)
 }
 
 // Takes an answer to a chart from a link, whatever is on the desk by now, and returns its worth.
@@ -173,7 +198,7 @@ pub fn Session.record_linked(edit self, chart: Recipe, answer: Answer, others: [
   claim if result == :counts {
     @recipe == chart and is_scored(old self, self, answer, others)
   } else {
-    identical(self, Session { ..old self, seen: @seen })
+    identical(self, Session { ..old self, answered_charts: @answered_charts })
   }
 
   worth = @worth(chart)
@@ -181,7 +206,7 @@ pub fn Session.record_linked(edit self, chart: Recipe, answer: Answer, others: [
     @take_up(chart)
     @record(chart, answer, others: others)
   } else {
-    @seen.add(chart)
+    @answered_charts.add(chart)
   }
 
   worth
@@ -196,10 +221,10 @@ spec fn is_dealt(session: Session, seed: Size) -> Bool {
 // Moves on from a chart that has been answered.
 pub fn Session.advance(edit self, seed: Size) {
   claim if old @attempt is none { identical(self, old self) }
-  claim if old @attempt is some(answered) {
-    is_dealt(self, seed) and match answered.verdict {
+  claim if old @attempt is some(last) {
+    is_dealt(self, seed) and match last.verdict {
       :misread(skill) => @recipe.trap == skill and @is_trap_named
-      :slip(_) => @recipe.trap == answered.recipe.trap and not @is_trap_named
+      :slip(_) => @recipe.trap == last.recipe.trap and not @is_trap_named
       :right => not @is_trap_named
         and every skill: Misreading { @progress.rung(@recipe.trap) <= @progress.rung(skill) }
     }
@@ -210,13 +235,14 @@ pub fn Session.advance(edit self, seed: Size) {
   @deal(trap, seed, attempt.verdict is :misread(_))
 }
 
+// Deals a chart for the Practise button. Its answer counts like any other.
 pub fn Session.practise(edit self, skill: Misreading, seed: Size) {
   claim is_dealt(self, seed) and @recipe.trap == skill and @is_trap_named
 
   @deal(skill, seed, true)
 }
 
-pub fn Session.has_answered(self, chart: Recipe) -> Bool { @seen.has(chart) }
+pub fn Session.has_answered(self, chart: Recipe) -> Bool { @answered_charts.has(chart) }
 
 pub fn Session.worth(self, chart: Recipe) -> Worth {
   spec is_at_level = chart.crowding.trains == @progress.crowding(chart.trap).trains
@@ -239,7 +265,7 @@ pub fn Session.take_up(edit self, chart: Recipe) {
 
 fn Session.deal(edit self, trap: Misreading, seed: Int, is_trap_named: Bool) {
   chart = Recipe.dealt(trap, @progress.crowding(trap), seed)
-  @put_on_desk(first_unseen(chart, @seen), is_trap_named)
+  @put_on_desk(first_unanswered(chart, @answered_charts), is_trap_named)
 }
 
 fn Session.put_on_desk(edit self, chart: Recipe, is_trap_named: Bool) {

@@ -17,7 +17,7 @@ test "a misreading is named on the next chart, which is thinner" {
   answer_rightly(edit session)
   session.advance(9)
   expect session.recipe.crowding == :midday and not session.is_trap_named
-  expect (session.right, session.answered) == (1, 2)
+  expect (session.right_count, session.answer_count) == (1, 2)
 }
 
 test "a chart can't be moved on from until it's answered" {
@@ -34,7 +34,7 @@ test "the logbook keeps the newest fifty, and the totals keep counting" {
   }
 
   expect session.logbook.map(attempt => attempt.number) == List.filled_by(50, i => Size(60 - i))
-  expect session.right == 60
+  expect session.right_count == 60
 }
 
 test "a linked chart takes the desk only at its own skill's level" {
@@ -71,10 +71,10 @@ test "a link gives no second try at a chart, on the desk or in the logbook" {
 test "Next chart deals the same Flat lines chart as Practise" {
   var session = Session.restore(Saved { progress: Progress { flat: 0 } })
   answer_rightly(edit session)
-  var practising = copy session
+  var by_practise = copy session
   session.advance(7)
-  practising.practise(:flat, 7)
-  expect session.recipe == practising.recipe and session.recipe.is_mixed
+  by_practise.practise(:flat, 7)
+  expect session.recipe == by_practise.recipe and session.recipe.is_mixed
 }
 
 test "a seed whose chart has been answered deals another" {

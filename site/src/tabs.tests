@@ -201,12 +201,12 @@ fn draw_steps(seed: Int) -> List<Step> {
 type Model {
   asking: [Link?; 3] = [none; 3],
   rungs: [Int; 4] = [1; 4],
-  seen: Set<Link> = Set(),
+  answered: Set<Link> = Set(),
   score: Int = 0,
 }
 
 fn Model.counts(self, link: Link) -> Bool {
-  @rungs[link.skill] == Int(link.level) and not @seen.has(link)
+  @rungs[link.skill] == Int(link.level) and not @answered.has(link)
 }
 
 fn take_step(tab: BrowserTab, step: Step, edit model: Model) {
@@ -218,7 +218,7 @@ fn take_step(tab: BrowserTab, step: Step, edit model: Model) {
       model.score += 1
     }
 
-    model.seen.add(link)
+    model.answered.add(link)
     return
   }
 
