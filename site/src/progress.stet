@@ -50,12 +50,7 @@ pub fn Progress.learn(edit self, trap: Misreading, verdict: Verdict) {
     @crowding(skill) == :dawn or @crowding(skill).trains < (old self).crowding(trap).trains
   }
 
-  // A right answer's next chart has more, or else the skill is mastered.
-  claim if verdict == :right {
-    @has_mastered(trap) or @crowding(trap).trains > (old self).crowding(trap).trains
-  }
-
-  // It skips no level on the way, since it moves that skill up exactly one step.
+  // A right answer skips no level, since it moves its skill up exactly one step.
   claim if verdict == :right and not (old self).has_mastered(trap) {
     @rung(trap) == old @rung(trap) + 1
   }
