@@ -5,13 +5,14 @@ import ./four_tracks
 import ./incident { Conflict, Incident }
 import ./railway { Service, Station, Direction, Train }
 import ./running
+import ./series { Series }
 import ./timetable { Timetable }
 import ./verdict { Answer, Misreading }
 
 // Every chart fits in one hour of the clock, with room for the last train to run off the strip.
 pub const last_minute = 54
 
-// From the thinnest chart to the most crowded.
+// From the thinnest chart to the most crowded. Links' codes count on these four, in this order.
 pub table Crowding | title: Str   | trains: Int | hour: Int {
   dawn             | "Dawn"       | 3           | 5
   midday           | "Midday"     | 5           | 12
@@ -19,18 +20,23 @@ pub table Crowding | title: Str   | trains: Int | hour: Int {
   crush            | "Crush hour" | 11          | 18
 }
 
-// The same recipe always gives the same chart, so this is all that has to be saved. Flat lines has
-// two series. The drill deals the mixed one, whose answers vary, and older links and logbooks have
-// the other.
+// The same recipe always gives the same chart, so this is all that has to be saved. `trap` and
+// `is_mixed` are how its series is stored, so go by `Recipe.of` and `Recipe.series`.
 pub data Recipe { trap: Misreading, crowding: Crowding, seed: Int, is_mixed: Bool = false }
   where trap == :flat or not is_mixed
 
 pub Recipe is Json
 pub Crowding is Json
 
+pub fn Recipe.of(series: Series, crowding: Crowding, seed: Int) -> Recipe {
+  Recipe { trap: series.trap, crowding, seed, is_mixed: series.is_mixed }
+}
+
+pub fn Recipe.series(self) -> Series { series.stored_as(@trap, @is_mixed) }
+
 // The chart that the drill deals for this seed.
 pub fn Recipe.dealt(trap: Misreading, crowding: Crowding, seed: Int) -> Recipe {
-  Recipe { trap, crowding, seed, is_mixed: trap == :flat }
+  Recipe.of(series.dealt_for(trap), crowding, seed)
 }
 
 // How many of the trains go the late train's way. The rest come the other way.
@@ -84,10 +90,10 @@ pub fn generate(recipe: Recipe) -> Incident {
 }
 
 fn pick_twist(edit rng: Rng, recipe: Recipe) -> Twist {
-  match recipe.trap {
-    :flat if not recipe.is_mixed => :plain
-    :flat if rng.chance(0.55) => :on_the_flat
-    :flat => if rng.chance(0.5) { :nobody_held } else { :farther_on }
+  match recipe.series() {
+    :plain_flat => :plain
+    :mixed_flat if rng.chance(0.55) => :on_the_flat
+    :mixed_flat => if rng.chance(0.5) { :nobody_held } else { :farther_on }
     :opposite if has_siding_trains(recipe.crowding) and rng.chance(0.4) => :tie
     :opposite => if rng.chance(0.35) { :nobody_held } else { :farther_on }
     :spacing => if rng.chance(0.75) { :farther_on } else { :plain }
@@ -201,8 +207,9 @@ fn holds_on_the_flat(incident: Incident, firsts: [Conflict]) -> Bool {
 // that would give its answer away.
 fn sets_trap(incident: Incident, recipe: Recipe) -> Bool {
   firsts = incident.first_conflicts()
-  match recipe.trap {
-    :flat => has_far_to_go(incident) and (recipe.is_mixed or holds_on_the_flat(incident, firsts))
+  match recipe.series() {
+    :plain_flat => has_far_to_go(incident) and holds_on_the_flat(incident, firsts)
+    :mixed_flat => has_far_to_go(incident)
     :opposite => passes_another_before(incident, firsts.first()?.minute else last_minute)
     :spacing =>
       firsts.all(first => verdict.has_daylight(incident, first)) and can_show_spacing(incident)

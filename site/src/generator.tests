@@ -67,7 +67,7 @@ test "every chart has a right answer, and one that shows its misreading" (recipe
   expect verdicts.count(it => it == :right) == max(1, incident.first_conflicts().size)
 
   // On a mixed chart, there's a flat line to misread only if somebody is held at the delay.
-  is_excused = recipe.is_mixed
+  is_excused = recipe.series() == :mixed_flat
     and incident.first_conflicts().all(first => first.station != incident.booked_stop().station)
   expect is_excused or verdicts.has(:misread(recipe.trap))
 }

@@ -1,21 +1,15 @@
 // The code that names a chart in a link, such as "20-34204". People keep links, so a chart's code
 // must never change.
 import ./generator { Crowding, Recipe }
-import ./verdict { Misreading }
+import ./series { Series }
 
-// A code is the seed and a tag of five digits. The tag stirs the skill and the level in with the
+// A code is the seed and a tag of five digits. The tag stirs the series and the level in with the
 // seed, so that it gives no hint, and so that a mistyped code doesn't name some other chart.
 pub fn code_of(recipe: Recipe) -> Text { "{recipe.seed}-{tag_of(recipe)}" }
 
-// Each series at each level is one kind of chart. There's a series for each skill, and then the
-// mixed one of Flat lines.
-const levels = Crowding.all.size
-const mixed_series = Misreading.all.size
-const kinds = (mixed_series + 1) * levels
-
+// Each series at each level is one kind of chart.
 fn kind_of(recipe: Recipe) -> Int {
-  series = if recipe.is_mixed { mixed_series } else { Int(recipe.trap) }
-  series * levels + Int(recipe.crowding)
+  recipe.series().number * Crowding.all.size + Int(recipe.crowding)
 }
 
 // The largest prime that leaves every tag with five digits.
@@ -37,20 +31,19 @@ pub fn read(code: Str) -> Recipe? {
     if code == code_of(sent) { seed == sent.seed and tag == tag_of(sent) }
   }
 
-  for kind in 0..kinds {
+  for row, series in Series.all {
     invariant every sent: Recipe {
-      if code == code_of(sent) { kind_of(sent) >= kind }
+      if code == code_of(sent) { Int(sent.series()) >= row }
     }
 
-    is_mixed = kind / levels == mixed_series
-    recipe = Recipe {
-      trap: if is_mixed { :flat } else { Misreading.all[kind / levels] },
-      crowding: Crowding.all[kind % levels],
-      seed,
-      is_mixed,
-    }
+    for level, crowding in Crowding.all {
+      invariant every sent: Recipe {
+        if code == code_of(sent) and sent.series() == series { Int(sent.crowding) >= level }
+      }
 
-    if tag_of(recipe) == tag and code_of(recipe) == code { return recipe }
+      recipe = Recipe.of(series, crowding, seed)
+      if tag_of(recipe) == tag and code_of(recipe) == code { return recipe }
+    }
   }
 
   none

@@ -2,9 +2,9 @@
 // Nothing here calls the page's own rules, so it's marked right only if it was told the truth.
 import test_tabs { BrowserTab, css, open_tab }
 import ./generator { Crowding, Recipe }
+import ./series { Series }
 import ./storing { store_chart }
 import ./trainee { answer, answer_nobody, headline }
-import ./verdict { Misreading }
 
 with test_tabs
 
@@ -72,15 +72,13 @@ fn held_visits(tab: BrowserTab) -> List<Visit> {
   held
 }
 
-test "whoever follows the page's own words is marked right, at every level of every skill" {
+test "whoever follows the page's own words is marked right, at every level of every series" {
   set_time_limit(120s)
-
-  // The last series is the mixed one of Flat lines.
-  series = each(0..5)
-  (tab, trap) = (open_tab("/"), Misreading.all[series % 4])
+  series = Series.all[each(0..Series.all.size)]
+  tab = open_tab("/")
   for crowding in Crowding.all {
     for seed in 0..5 {
-      store_chart(tab, Recipe { trap, crowding, seed, is_mixed: series == 4 })
+      store_chart(tab, Recipe.of(series, crowding, seed))
       match held_visits(tab).min_by(visit => visit.arrive) {
         some(first) => answer(tab, first.train, first.station)
         none => answer_nobody(tab)

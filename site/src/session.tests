@@ -74,7 +74,7 @@ test "Next chart deals the same Flat lines chart as Practise" {
   var by_practise = copy session
   session.advance(7)
   by_practise.practise(:flat, 7)
-  expect session.recipe == by_practise.recipe and session.recipe.is_mixed
+  expect session.recipe == by_practise.recipe and session.recipe.series() == :mixed_flat
 }
 
 test "a seed whose chart has been answered deals another" {

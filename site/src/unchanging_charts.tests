@@ -1,11 +1,13 @@
-// A logbook keeps only the seed of each chart, so a chart that has been dealt must never change.
+// Links and logbooks keep only the recipe of each chart, so one that has been dealt must never
+// change.
 import codec
 import sha256
 import ./exercise { Exercise }
 import ./generator { Crowding, Recipe }
 import ./running
 import ./samples { all_answers }
-import ./verdict { Misreading }
+import ./series { Series }
+import ./verdict
 import ./wording
 
 // A chart's clock, its trains as they're booked and as they run, and the verdict on every answer.
@@ -30,9 +32,9 @@ fn account_of(exercise: Exercise) -> Text {
   text
 }
 
-fn fingerprint(trap: Misreading, is_mixed: Bool) -> Text {
+fn fingerprint(series: Series) -> Text {
   accounts = List.filled_by(100, seed => {
-    account_of(Exercise(Recipe { trap, crowding: Crowding.all[seed % 4], seed, is_mixed }))
+    account_of(Exercise(Recipe.of(series, Crowding.all[seed % 4], seed)))
   })
 
   codec.hex(sha256.sha256(accounts.join("\n")))[..16]
@@ -40,9 +42,9 @@ fn fingerprint(trap: Misreading, is_mixed: Bool) -> Text {
 
 // The first three were taken from the page as it was before it had four tracks.
 test fingerprint {
-  :flat, false     => "8549e52f5f3e5812"
-  :opposite, false => "47404a8b9685200f"
-  :spacing, false  => "b00b33e55a833f48"
-  :parallel, false => "f576d20790a5c039"
-  :flat, true      => "c3c81f31972590da"
+  :plain_flat => "8549e52f5f3e5812"
+  :opposite   => "47404a8b9685200f"
+  :spacing    => "b00b33e55a833f48"
+  :parallel   => "f576d20790a5c039"
+  :mixed_flat => "c3c81f31972590da"
 }
