@@ -1,5 +1,9 @@
 // What the generator needs for the charts that have a slow and a fast track each way.
+//
+// As in generator.stet, old links and saves depend on the order of the random draws here, and on
+// which charts pass these checks.
 import random { Rng }
+import ./booking { Booking }
 import ./incident { Conflict, Incident, holds_up }
 import ./railway { Call, Direction, Route, Service, Train }
 import ./timetable { Timetable }
@@ -20,16 +24,16 @@ pub fn book(
 
   crossing = if rng.chance(0.8) { rng.below(sharing) } else { -1 }
   for index in 0..sharing {
-    book_train(edit rng, edit timetable, late_direction, 12, index == crossing)
+    book_on_four_tracks(edit rng, edit timetable, late_direction, 12, index == crossing)
   }
 
   for _ in 0..opposing {
-    book_train(edit rng, edit timetable, late_direction.opposite(), 18, false)
+    book_on_four_tracks(edit rng, edit timetable, late_direction.opposite(), 18, false)
   }
 }
 
 // Books a train as early as the gap allows, and then up to about `most_slack` minutes later.
-fn book_train(
+fn book_on_four_tracks(
   edit rng: Rng,
   edit timetable: Timetable,
   direction: Direction,
@@ -45,15 +49,13 @@ fn book_train(
     :fast => if rng.chance(0.8) { :fast } else { :slow }
   }
 
-  var start = 1
-  while not timetable.has_room_for(Train(direction, service, start, route: route)) { start += 1 }
+  booking = Booking { direction, service, route }
+  var start = booking.earliest_start(timetable)
 
   // Half of them follow closely, or a train would seldom have to wait behind a crossing one.
   if rng.chance(0.5) { start += rng.between(0, most_slack) }
   while starts_near(timetable.trains, direction, start) { start += 1 }
-  if not timetable.add(Train(direction, service, start, route: route)) {
-    panic("A later start only widens the gap.")
-  }
+  booking.add_to(edit timetable, start)
 }
 
 fn starts_near(trains: [Train], direction: Direction, minute: Int) -> Bool {

@@ -1,6 +1,11 @@
 // Makes up a chart that tempts its reader into one misreading.
+//
+// A link or a save holds only a chart's recipe, so the order of the random draws here is what keeps
+// it alive. Adding, dropping or moving a draw changes old charts, and so does changing which tries
+// are accepted. To deal other charts, add a series, as series.stet says.
 import json { Json }
 import random { Rng }
+import ./booking { Booking }
 import ./four_tracks
 import ./incident { Conflict, Incident }
 import ./railway { Service, Station, Direction, Train }
@@ -127,19 +132,19 @@ fn book_timetable(edit rng: Rng, recipe: Recipe, late_direction: Direction) -> T
 
   siding_chance = if has_siding_trains(recipe.crowding) { 0.2 } else { 0.0 }
   for _ in 0..sharing {
-    book_train(edit rng, edit timetable, late_direction, 3, siding_chance)
+    book_on_two_tracks(edit rng, edit timetable, late_direction, 3, siding_chance)
   }
 
   // The fewer trains come the other way, the more they're spread out.
   for _ in 0..opposing {
-    book_train(edit rng, edit timetable, late_direction.opposite(), 15 / opposing, 0.0)
+    book_on_two_tracks(edit rng, edit timetable, late_direction.opposite(), 15 / opposing, 0.0)
   }
 
   timetable
 }
 
 // Books a train as early as the gap allows, and then up to `most_slack` minutes later.
-fn book_train(
+fn book_on_two_tracks(
   edit rng: Rng,
   edit timetable: Timetable,
   direction: Direction,
@@ -153,10 +158,9 @@ fn book_train(
     and not timetable.trains.any(train => train.starts_from_siding())
   origin: Station? = if has_siding and rng.chance(siding_chance) { :bandra } else { none }
   service = if rng.chance(0.45) { Service.fast } else { Service.stopping }
-  var start = 1
-  while not timetable.has_room_for(Train(direction, service, start, origin: origin)) { start += 1 }
-  train = Train(direction, service, start + rng.between(0, most_slack), origin: origin)
-  if not timetable.add(train) { panic("A later start only widens the gap.") }
+  booking = Booking { direction, service, origin }
+  start = booking.earliest_start(timetable) + rng.between(0, most_slack)
+  booking.add_to(edit timetable, start)
 }
 
 fn is_presentable(trains: [Train]) -> Bool {
