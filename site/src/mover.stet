@@ -27,7 +27,7 @@ pub fn Mover.new(
 ) -> Mover {
   end = path.point_at(actual.last_call().leave, actual.last_call().station)
   away = Point {
-    minute: end.minute + pace(actual),
+    minute: end.minute + F64(actual.service.section_minutes),
     place: end.place + path.heading(actual.direction),
   }
 
@@ -41,8 +41,6 @@ pub fn Mover.new(
   }
 }
 
-fn pace(train: Train) -> F64 { F64(train.service.section_minutes) }
-
 // A train begins in the siding, or runs in from beyond the strip as far as the first signal.
 fn approach(booked: Train, actual: Train, ahead: [Train]) -> List<Point> {
   due = booked.first_call()
@@ -50,21 +48,22 @@ fn approach(booked: Train, actual: Train, ahead: [Train]) -> List<Point> {
     return [path.point_at(due.arrive - siding_minutes, due.station)]
   }
 
-  (place, heading) = (path.place_of(due.station), path.heading(booked.direction))
-  signal = place - heading / 2.0
   ready = due.arrive - booked.service.section_minutes
-  sets_off = F64(running.released(ahead, booked, due.station, ready))
-  [
-    Point { minute: sets_off, place: place - heading },
-    Point { minute: sets_off + pace(booked) / 2.0, place: signal },
-    Point { minute: F64(actual.first_call().arrive) - pace(booked) / 2.0, place: signal },
-  ]
+  sets_off = running.released(ahead, booked, due.station, ready)
+  beyond = path.place_of(due.station) - path.heading(booked.direction)
+  [Point { minute: F64(sets_off), place: beyond }] + path.wait_at_signal(booked, sets_off, actual.first_call())
 }
 
 // Where it's shown to be waiting, if it is. A wait may end in the very minute that the replay stops
 // to show it, so it counts for a moment longer.
 pub fn Mover.waits_at(self, minute: F64) -> F64? {
   @path.place_at(try [minute, minute - 0.02].first_where(moment => @is_waiting(moment)))
+}
+
+// Whether it's waiting at this track's signal for this station. Its path has that very place from
+// `signal_place`, and doesn't drift while it stands.
+pub fn Mover.waits_at_signal(self, track: Track, station: Station, minute: F64) -> Bool {
+  @signal_for(station) == track and @waits_at(minute) == path.signal_place(track.direction, station)
 }
 
 // Whether it's standing still where the timetable has it moving.
@@ -105,7 +104,7 @@ pub fn Mover.lane(self, place: F64) -> Track {
 pub fn Mover.fast_offset(self, place: F64) -> F64 {
   to_go = (path.place_of(:bandra) - place) * path.heading(@side)
   (from, to) = (offset_of(@route.first), offset_of(@route.last))
-  to + (from - to) * (to_go * 2.0).clamp(0.0, 1.0)
+  to + (from - to) * (to_go / path.signal_setback).clamp(0.0, 1.0)
 }
 
 pub fn offset_of(line: Line) -> F64 {

@@ -1,5 +1,5 @@
 // A train's way through time and along the line. The chart draws it, and the strips follow it.
-import ./railway { Direction, Line, Station, Train }
+import ./railway { Call, Direction, Line, Station, Train }
 
 // `place` counts stations from Dadar, so 2.5 is halfway between Mahim and Bandra.
 pub data Point { minute: F64, place: F64 }
@@ -20,15 +20,36 @@ pub fn heading(direction: Direction) -> F64 {
   if direction == :down { 1.0 } else { -1.0 }
 }
 
-// A train that takes longer than usual between two stations spends the extra at the signal halfway.
+// How far short of its station a signal stands, in stations.
+pub const signal_setback = 0.5
+
+// Where a train stands while it's held outside this station.
+pub fn signal_place(direction: Direction, station: Station) -> F64 {
+  place_of(station) - heading(direction) * signal_setback
+}
+
+// How long a train takes to run in from a signal to its station.
+pub fn minutes_from_signal(train: Train) -> F64 {
+  F64(train.service.section_minutes) * signal_setback
+}
+
+// When a train stops at the signal before this call and when it moves off, if it `left` the station
+// before in that minute.
+pub fn wait_at_signal(train: Train, left: Int, call: Call) -> List<Point> {
+  (place, to_go) = (signal_place(train.direction, call.station), minutes_from_signal(train))
+  [
+    Point { minute: F64(left + train.service.section_minutes) - to_go, place },
+    Point { minute: F64(call.arrive) - to_go, place },
+  ]
+}
+
+// A train that takes longer than usual between two stations spends the extra at the signal.
 pub fn Path.of(train: Train) -> Path {
   usual = train.service.section_minutes
   var points = List<Point>()
   for stop, call in train.calls {
     if stop > 0 and call.arrive - train.calls[stop - 1].leave > usual {
-      place = place_of(call.station) - heading(train.direction) / 2.0
-      points.push(Point { minute: F64(train.calls[stop - 1].leave) + F64(usual) / 2.0, place })
-      points.push(Point { minute: F64(call.arrive) - F64(usual) / 2.0, place })
+      points.extend(wait_at_signal(train, train.calls[stop - 1].leave, call))
     }
 
     points.push(point_at(call.arrive, call.station))

@@ -93,7 +93,8 @@ fn meeting(imagined: Scene, train: Size, station: Station) -> F64? {
   (late, other) = (imagined.movers[imagined.late], imagined.movers[train])
 
   // The search begins at the signal before its first station, since they may meet at that station.
-  first_tick = other.actual.first_call().arrive * 20 - other.actual.service.section_minutes * 10
+  at_signal = F64(other.actual.first_call().arrive) - path.minutes_from_signal(other.actual)
+  first_tick = (at_signal * 20.0).to_int() else panic("It's a minute of the chart.")
   var were_apart = false
   for tick in first_tick..other.actual.last_call().arrive * 20 {
     minute = F64(tick) / 20.0

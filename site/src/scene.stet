@@ -137,12 +137,11 @@ fn Scene.is_too_close(self, train: Size, minute: F64) -> Bool {
 // before the gap ends, since the signal stands short of the station, or when one that's held at it
 // moves off. The train that has come in is no danger to one that the crossover takes away from it.
 pub fn Scene.is_red(self, track: Track, station: Station, minute: F64) -> Bool {
-  signal = path.place_of(station) - path.heading(track.direction) / 2.0
   is_set_to_cross = station == :bandra and @crossing(minute)?.signal_for(station) == track
   @movers.any(mover => {
     call = mover.actual.call_at(station) else return false
     is_occupied = F64(call.arrive) <= minute < F64(call.leave + @gap - 1)
     (is_occupied and mover.track_at(station) == track and not is_set_to_cross)
-      or (mover.signal_for(station) == track and mover.waits_at(minute) == signal)
+      or mover.waits_at_signal(track, station, minute)
   })
 }

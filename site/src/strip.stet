@@ -90,8 +90,6 @@ view StationName(station: Station, frame: Frame, x: F64, plates: [Nameplate]) {
 
 // All four are always drawn, and one is lit while a train is cleared over it.
 view Crossovers(shown: Scene, minute: F64, frame: Frame) {
-  bandra = path.place_of(:bandra)
-
   for direction in Direction.all {
     for route in Route.all.filter(it => it.crosses()) {
       <line
@@ -100,9 +98,9 @@ view Crossovers(shown: Scene, minute: F64, frame: Frame) {
           shown.crossing(minute) is some(it) and it.side == direction and it.route == route
         }
         x1={lane_x(Track { direction, line: route.first })}
-        y1={frame.y(bandra - path.heading(direction) / 2.0)}
+        y1={frame.y(path.signal_place(direction, :bandra))}
         x2={lane_x(Track { direction, line: route.last })}
-        y2={frame.y(bandra)}
+        y2={frame.row(:bandra)}
       />
     }
   }
@@ -133,6 +131,7 @@ fn signal_x(lane: Track) -> F64 {
   lane_x(lane) + path.heading(lane.direction) * if lane.line == :slow { -10.5 } else { 9.5 }
 }
 
+// The lamp is drawn nearer the station than `signal_place`, which is where a held train's middle is.
 view Signal(frame: Frame, lane: Track, station: Station, is_red: Bool) {
   y = frame.y(path.place_of(station) - path.heading(lane.direction) * 0.29)
 
