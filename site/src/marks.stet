@@ -52,7 +52,7 @@ pub view Cursor(truth: Scene, frame: Frame, minute: F64) {
   <g class="cursor">
     <line x1={x} x2={x} y1={frame.top() - 4.0} y2={frame.height()}/>
     for train in truth.sightings(minute) {
-      if 0.0 <= train.place <= 7.0 and train.siding_offset < 1.0 {
+      if 0.0 <= train.place <= 7.0 and train.siding_share < 1.0 {
         <circle
           class={train.service.name}
           class.late={train.train == truth.late}

@@ -78,7 +78,7 @@ fn Mover.is_waiting(self, minute: F64) -> Bool {
 }
 
 // How far it is into the siding, from 0 on the running line to 1.
-pub fn Mover.siding_offset(self, place: F64) -> F64 {
+pub fn Mover.siding_share(self, place: F64) -> F64 {
   if not @booked.starts_from_siding() { return 0.0 }
   run = (place - path.place_of(@booked.first_call().station)).abs()
   (1.5 - run * 2.0).clamp(0.0, 1.0)
@@ -95,19 +95,19 @@ pub fn Mover.track_at(self, station: Station) -> Track { @route.track_at(@side, 
 pub fn Mover.signal_for(self, station: Station) -> Track { @route.signal_for(@side, station) }
 
 // The track that it's on, or is nearer to while it crosses.
-pub fn Mover.lane(self, place: F64) -> Track {
-  Track { direction: @side, line: if @fast_offset(place) < 0.5 { :slow } else { :fast } }
+pub fn Mover.track_near(self, place: F64) -> Track {
+  Track { direction: @side, line: if @fast_share(place) < 0.5 { :slow } else { :fast } }
 }
 
 // How far over it is, from 0 on the slow track to 1 on the fast. It crosses between the signal
 // outside Bandra and the station.
-pub fn Mover.fast_offset(self, place: F64) -> F64 {
+pub fn Mover.fast_share(self, place: F64) -> F64 {
   to_go = (path.place_of(:bandra) - place) * path.heading(@side)
-  (from, to) = (offset_of(@route.first), offset_of(@route.last))
+  (from, to) = (fast_share_of(@route.first), fast_share_of(@route.last))
   to + (from - to) * (to_go / path.signal_setback).clamp(0.0, 1.0)
 }
 
-pub fn offset_of(line: Line) -> F64 {
+pub fn fast_share_of(line: Line) -> F64 {
   if line == :slow { 0.0 } else { 1.0 }
 }
 

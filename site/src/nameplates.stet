@@ -6,9 +6,11 @@ import ./path
 import ./railway { Direction, Track }
 import ./scene { Sighting }
 
-const lane_offset = 15.0
-const fast_offset = 22.0
-pub const siding_offset = 40.0
+// These are distances across a strip: from its middle to a slow track, and from that to the fast
+// track and to the siding.
+const slow_distance = 15.0
+const fast_distance = 22.0
+pub const siding_distance = 40.0
 
 // On four tracks, every plate is beyond the fast one's signals.
 const four_track_margin = 51.0
@@ -29,16 +31,16 @@ pub table Anchor | share: F64 {
 pub data Nameplate { train: Sighting, body: Area, anchor: Anchor, x: F64, y: F64, slid: F64 = 0.0 }
 
 // Trains keep left, so the Down tracks are on the right of the screen. The fast ones are outermost.
-pub fn lane_x(lane: Track) -> F64 {
-  path.heading(lane.direction) * (lane_offset + fast_offset * mover.offset_of(lane.line))
+pub fn track_x(track: Track) -> F64 {
+  path.heading(track.direction) * (slow_distance + fast_distance * mover.fast_share_of(track.line))
 }
 
 fn body_of(train: Sighting, frame: Frame) -> Area {
-  out = lane_offset + fast_offset * train.fast_offset + siding_offset * train.siding_offset
+  out = slow_distance + fast_distance * train.fast_share + siding_distance * train.siding_share
   Area { x: out * side_of(train), y: frame.y(train.place), width: 12.0, height: 25.0 }
 }
 
-fn side_of(train: Sighting) -> F64 { path.heading(train.lane.direction) }
+fn side_of(train: Sighting) -> F64 { path.heading(train.track.direction) }
 
 pub fn Nameplate.name_y(self) -> F64 {
   @y + @slid - if @train.state == :running { 0.0 } else { 6.0 }
@@ -47,7 +49,7 @@ pub fn Nameplate.name_y(self) -> F64 {
 pub fn Nameplate.state_y(self) -> F64 { @y + @slid + 7.0 }
 
 // Whether it's so far from its train, or across another track, that it needs a line to lead there.
-pub fn Nameplate.is_adrift(self) -> Bool { @slid.abs() > 14.0 or @x.abs() > fast_offset }
+pub fn Nameplate.is_adrift(self) -> Bool { @slid.abs() > 14.0 or @x.abs() > fast_distance }
 
 pub fn Nameplate.areas(self) -> List<Area> {
   name = @area_of(@train.name, name_size, @name_y())
@@ -64,7 +66,7 @@ fn Nameplate.area_of(self, text: Str, size: F64, y: F64) -> Area {
 // train.
 pub fn arrange(trains: [Sighting], frame: Frame, width: F64) -> List<Nameplate> {
   plates = Direction.all.flat_map(side => {
-    column = trains.filter(train => train.lane.direction == side).sorted_by(train => train.place)
+    column = trains.filter(train => train.track.direction == side).sorted_by(train => train.place)
     best_spread(column, frame, width)
   })
 
@@ -109,7 +111,7 @@ fn spread(
     plate = if is_in_siding(train) {
       at_an_end(train, body, width, taken)
     } else {
-      anchor = if train.lane.direction == :down { Anchor.start } else { Anchor.end }
+      anchor = if train.track.direction == :down { Anchor.start } else { Anchor.end }
       x = side_of(train)
         * if frame.has_four_tracks { four_track_margin - body.x.abs() } else { 12.0 }
       slid = if plates.is_empty() { head_start * way } else { 0.0 }
@@ -125,7 +127,7 @@ fn spread(
   plates
 }
 
-fn is_in_siding(train: Sighting) -> Bool { train.siding_offset > 0.5 }
+fn is_in_siding(train: Sighting) -> Bool { train.siding_share > 0.5 }
 
 // The siding has no room beside it, so its plate is ahead. If that's taken, it goes behind, or
 // nearer the strip's edge.

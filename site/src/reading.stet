@@ -17,8 +17,8 @@ pub fn replay(exercise: Exercise, answer: Answer, outcome: Verdict) -> Scene {
   :held(train, station) = answer else return imagined
   if outcome == :misread(:opposite) and meeting(imagined, train, station) is some(minute) {
     late = imagined.movers[imagined.late]
-    lane = late.lane(late.path.place_at(minute) else panic("It's there to be met."))
-    imagined.movers[train].put_on(lane)
+    track = late.track_near(late.path.place_at(minute) else panic("It's there to be met."))
+    imagined.movers[train].put_on(track)
     return Scene { ..imagined, ends: minute, oncoming: train }
   }
 

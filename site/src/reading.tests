@@ -39,7 +39,7 @@ test "with the spacing forgotten, the follower runs too close before it's stoppe
 test "with the tracks confused, two trains meet head on, on one track" {
   imagined = replay_of(samples.fast_behind_stopping(5), :held(2, :bandra))
   trains = imagined.sightings(imagined.clock(40.0))
-  expect trains.map(train => (train.name, train.lane.direction, train.state))
+  expect trains.map(train => (train.name, train.track.direction, train.state))
     == [("S1", :down, :running), ("S2", :down, :head_on)]
   expect 2.5 < trains[0].place < trains[1].place < 3.5
 }
@@ -90,7 +90,7 @@ fn room_when_head_on(exercise: Exercise, train: Size, station: Station) -> F64? 
   trains = imagined.sightings(imagined.clock(F64(exercise.span)))
   other = try trains.first_where(it => it.train == train and it.state == :head_on)
   late = trains.first_where(it => it.train == imagined.late) else panic("It meets nothing.")
-  expect (late.lane, late.siding_offset) == (other.lane, other.siding_offset)
+  expect (late.track, late.siding_share) == (other.track, other.siding_share)
   (other.place - late.place) * path.heading(late.direction)
 }
 
@@ -142,7 +142,7 @@ test "on four tracks, a head-on meeting clears only the late train's" {
   imagined = replay_of(samples.crossing_in_behind(9), :held(4, :bandra))
   trains = imagined.sightings(imagined.clock(40.0))
   expect imagined.tracks().size == 4
-  expect trains.map(train => (train.name, train.lane, train.state)) == [
+  expect trains.map(train => (train.name, train.track, train.state)) == [
     ("S1", samples.down_slow, :delayed),
     ("F3", samples.down_fast, :running),
     ("S2", samples.down_slow, :head_on),
@@ -152,7 +152,7 @@ test "on four tracks, a head-on meeting clears only the late train's" {
 test "with parallel tracks confused, the named train is held on the late one's" {
   imagined = replay_of(samples.crossing_in_behind(9), :held(1, :bandra))
   expect imagined.ends == 12.0 and imagined.is_red(samples.down_slow, :bandra, 12.0)
-  expect imagined.sightings(12.0)[..2].map(it => (it.name, it.lane, it.place, it.state))
+  expect imagined.sightings(12.0)[..2].map(it => (it.name, it.track, it.place, it.state))
     == [("S1", samples.down_slow, 3.0, :delayed), ("F3", samples.down_slow, 2.5, :held)]
 }
 
@@ -166,7 +166,7 @@ test "that's the track that the late train is on at the named station" (
     if verdict.judge(exercise.incident, answer) != :misread(:parallel) { continue }
     imagined = replay(exercise, answer, :misread(:parallel))
     named = imagined.sightings(imagined.clock(60.0)).first_where(it => it.train == train)
-    expect named?.lane == exercise.incident.booked_train().track_at(station)
+    expect named?.track == exercise.incident.booked_train().track_at(station)
       and named?.state == :held
   }
 }

@@ -33,10 +33,11 @@ pub data Sighting {
   name: Text,
   service: Service,
   direction: Direction,
-  lane: Track,
+  track: Track,
   place: F64,
-  fast_offset: F64,
-  siding_offset: F64,
+  // How far over it is from the slow track to the fast one, and into the siding, each from 0 to 1.
+  fast_share: F64,
+  siding_share: F64,
   state: State,
 }
 
@@ -102,10 +103,10 @@ pub fn Scene.sightings(self, minute: F64) -> List<Sighting> {
       name: mover.name,
       service: mover.actual.service,
       direction: mover.actual.direction,
-      lane: mover.lane(place),
+      track: mover.track_near(place),
       place,
-      fast_offset: mover.fast_offset(place),
-      siding_offset: if @oncoming is none { mover.siding_offset(place) } else { 0.0 },
+      fast_share: mover.fast_share(place),
+      siding_share: if @oncoming is none { mover.siding_share(place) } else { 0.0 },
       state: @state(train, minute),
     })
   }

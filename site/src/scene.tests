@@ -45,24 +45,24 @@ fn expect_safe_running(exercise: Exercise) {
   scene = truth(exercise)
   for tick in 0..exercise.span * 4 {
     minute = F64(tick) / 4.0
-    trains = scene.sightings(minute).filter(train => train.siding_offset < 1.0)
+    trains = scene.sightings(minute).filter(train => train.siding_share < 1.0)
     for train in trains {
       expect train.state != :too_close
 
       // A train is half as wide as parallel tracks are apart.
       expect not trains.any(
         other => other.train < train.train
-          and other.lane.direction == train.lane.direction
-          and (other.fast_offset - train.fast_offset).abs() < 0.5
+          and other.track.direction == train.track.direction
+          and (other.fast_share - train.fast_share).abs() < 0.5
           and (other.place - train.place).abs() < 0.45
       )
       ahead = train.place + path.heading(train.direction) / 4.0
       if Station.all.first_where(station => path.place_of(station) == ahead) is some(station)
-          and train.siding_offset == 0.0 {
+          and train.siding_share == 0.0 {
         // A crossing train goes by the signal of the track that it's leaving.
-        is_crossing = 0.0 < train.fast_offset < 1.0
+        is_crossing = 0.0 < train.fast_share < 1.0
         if is_crossing { expect scene.crossing(minute)?.name == train.name }
-        track = if is_crossing { old_track(scene.movers[train.train]) } else { train.lane }
+        track = if is_crossing { old_track(scene.movers[train.train]) } else { train.track }
         expect not scene.is_red(track, station, minute)
       }
     }
@@ -171,7 +171,7 @@ test "a queue that reaches back past the first station doesn't put two trains at
 
 fn where_is(scene: Scene, name: Str, minute: F64) -> (Track, F64, State)? {
   train = try scene.sightings(minute).first_where(it => it.name == name)
-  (train.lane, train.place, train.state)
+  (train.track, train.place, train.state)
 }
 
 test "a crossing train is held at its old track's signal, and reaches Bandra on its new track" {
@@ -179,8 +179,7 @@ test "a crossing train is held at its old track's signal, and reaches Bandra on 
   expect where_is(scene, "F5", 20.0) == (down_fast, 2.5, State.held)
   expect scene.is_red(down_fast, :bandra, 20.0)
   expect where_is(scene, "F5", 22.0) == (down_slow, 3.0, State.running)
-  expect [21.5, 21.75, 22.0].map(minute => scene.sightings(minute)[1].fast_offset)
-    == [1.0, 0.5, 0.0]
+  expect [21.5, 21.75, 22.0].map(minute => scene.sightings(minute)[1].fast_share) == [1.0, 0.5, 0.0]
 
   // F7 waits behind it at Mahim, and then has a clear signal.
   expect [21.0, 21.75].all(minute => where_is(scene, "F7", minute) == (down_fast, 2.0, State.held))

@@ -15,7 +15,7 @@ fn expect_red_for_the_held(shown: Scene, minute: F64) {
     ahead = train.place + path.heading(train.direction) / 2.0
     for station in Station.all {
       if (path.place_of(station) - ahead).abs() < 0.25 {
-        expect shown.is_red(train.lane, station, minute)
+        expect shown.is_red(train.track, station, minute)
       }
     }
   }

@@ -1,7 +1,7 @@
 // A track strip: the line seen from above, with its trains where they are at one moment.
 import ./area { Area }
 import ./frame { Frame }
-import ./nameplates { Nameplate, lane_x, siding_offset }
+import ./nameplates { Nameplate, siding_distance, track_x }
 import ./path
 import ./railway { Direction, Route, Station, Track }
 import ./scene { Scene }
@@ -13,14 +13,14 @@ pub view Strip(shown: Scene, minute: F64, frame: Frame, is_wide: Bool, label: St
 
   <svg viewBox="{-@width / 2.0} 0 {@width} {frame.height()}" role="img" aria-label={label}>
     <Platforms frame={frame} width={@width} plates={@plates}/>
-    for lane in shown.tracks() key lane {
-      <Rails shown={shown} frame={frame} lane={lane}/>
+    for track in shown.tracks() key track {
+      <Rails shown={shown} frame={frame} track={track}/>
       for station in Station.all {
         <Signal
           frame={frame}
-          lane={lane}
+          track={track}
           station={station}
-          is_red={shown.is_red(lane, station, minute)}
+          is_red={shown.is_red(track, station, minute)}
         />
       }
     }
@@ -31,7 +31,7 @@ pub view Strip(shown: Scene, minute: F64, frame: Frame, is_wide: Bool, label: St
       if minute >= hold.minute {
         <circle
           class="ring"
-          cx={lane_x(shown.movers[hold.train].track_at(hold.station))}
+          cx={track_x(shown.movers[hold.train].track_at(hold.station))}
           cy={frame.row(hold.station)}
           r="11"
         />
@@ -97,28 +97,28 @@ view Crossovers(shown: Scene, minute: F64, frame: Frame) {
         class.set={
           shown.crossing(minute) is some(it) and it.side == direction and it.route == route
         }
-        x1={lane_x(Track { direction, line: route.first })}
+        x1={track_x(Track { direction, line: route.first })}
         y1={frame.y(path.signal_place(direction, :bandra))}
-        x2={lane_x(Track { direction, line: route.last })}
+        x2={track_x(Track { direction, line: route.last })}
         y2={frame.row(:bandra)}
       />
     }
   }
 }
 
-view Rails(shown: Scene, frame: Frame, lane: Track) {
-  (x, heading) = (lane_x(lane), path.heading(lane.direction))
+view Rails(shown: Scene, frame: Frame, track: Track) {
+  (x, heading) = (track_x(track), path.heading(track.direction))
 
   <line class="sleepers" x1={x} x2={x} y1="0" y2={frame.height()}/>
-  <line class="rail" class.double={lane.line == :fast} x1={x} x2={x} y1="0" y2={frame.height()}/>
-  if lane.line == :fast {
+  <line class="rail" class.double={track.line == :fast} x1={x} x2={x} y1="0" y2={frame.height()}/>
+  if track.line == :fast {
     <line class="core" x1={x} x2={x} y1="0" y2={frame.height()}/>
   }
   if shown.oncoming is none
       and shown.movers.any(
-        mover => mover.side == lane.direction and mover.booked.starts_from_siding()
+        mover => mover.side == track.direction and mover.booked.starts_from_siding()
       ) {
-    (side, bandra) = (x + heading * siding_offset, path.place_of(:bandra))
+    (side, bandra) = (x + heading * siding_distance, path.place_of(:bandra))
     <polyline
       class="rail"
       points="{side},{frame.y(bandra - heading * 0.3)} {side},{frame.y(bandra + heading * 0.25)} {x},{frame.y(bandra + heading * 0.75)}"
@@ -127,15 +127,16 @@ view Rails(shown: Scene, frame: Frame, lane: Track) {
 }
 
 // A track's signals are in line with its platforms, inside a slow one and outside a fast one.
-fn signal_x(lane: Track) -> F64 {
-  lane_x(lane) + path.heading(lane.direction) * if lane.line == :slow { -10.5 } else { 9.5 }
+fn signal_x(track: Track) -> F64 {
+  track_x(track) + path.heading(track.direction) * if track.line == :slow { -10.5 } else { 9.5 }
 }
 
-// The lamp is drawn nearer the station than `signal_place`, which is where a held train's middle is.
-view Signal(frame: Frame, lane: Track, station: Station, is_red: Bool) {
-  y = frame.y(path.place_of(station) - path.heading(lane.direction) * 0.29)
+// The lamp is drawn nearer the station than `signal_place`, which is where a held train's middle
+// is.
+view Signal(frame: Frame, track: Track, station: Station, is_red: Bool) {
+  y = frame.y(path.place_of(station) - path.heading(track.direction) * 0.29)
 
-  <circle class="signal" class.red={is_red} cx={signal_x(lane)} cy={y} r="2.6"/>
+  <circle class="signal" class.red={is_red} cx={signal_x(track)} cy={y} r="2.6"/>
 }
 
 view Unit(plate: Nameplate, is_late: Bool) {
