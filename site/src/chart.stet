@@ -55,7 +55,7 @@ view Grid(exercise: Exercise, frame: Frame) {
       y = frame.row(station)
       <line class="major" x1={frame.left()} x2={frame.right()} y1={y} y2={y}/>
       <text class="station" class.major={station.is_major} x={frame.left() - 8.0} y={y}>
-        if frame.is_narrow { {station.title.replace(" Road", "")} } else { {station.title} }
+        if frame.is_narrow { {station.short_title()} } else { {station.title} }
       </text>
     }
   </g>

@@ -111,13 +111,8 @@ fn spread(
     plate = if is_in_siding(train) {
       at_an_end(train, body, width, taken)
     } else {
-      anchor = if train.track.direction == :down { Anchor.start } else { Anchor.end }
-      x = side_of(train)
-        * if frame.has_four_tracks { four_track_margin - body.x.abs() } else { 12.0 }
       slid = if plates.is_empty() { head_start * way } else { 0.0 }
-      beside = Nameplate { train, body, anchor, x, y: 0.0, slid }
-      placed = if frame.has_four_tracks { beside.off_the_ends(frame) } else { beside }
-      placed.inside(width).slid_clear(way, taken)
+      at_the_side(train, body, slid, frame).inside(width).slid_clear(way, taken)
     }
 
     taken.extend(plate.areas())
@@ -128,6 +123,14 @@ fn spread(
 }
 
 fn is_in_siding(train: Sighting) -> Bool { train.siding_share > 0.5 }
+
+// It's next to its train, or on four tracks beyond them all.
+fn at_the_side(train: Sighting, body: Area, slid: F64, frame: Frame) -> Nameplate {
+  anchor = if train.track.direction == :down { Anchor.start } else { Anchor.end }
+  out = if frame.has_four_tracks { four_track_margin - body.x.abs() } else { 12.0 }
+  plate = Nameplate { train, body, anchor, x: side_of(train) * out, y: 0.0, slid }
+  if frame.has_four_tracks { plate.off_the_ends(frame) } else { plate }
+}
 
 // The siding has no room beside it, so its plate is ahead. If that's taken, it goes behind, or
 // nearer the strip's edge.

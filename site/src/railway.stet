@@ -12,6 +12,9 @@ pub table Station | title: Str     | is_major: Bool {
   andheri         | "Andheri"      | true
 }
 
+// Its name where there's little room.
+pub fn Station.short_title(self) -> Text { @title.replace(" Road", "") }
+
 // Down is away from Churchgate, which is also down the chart.
 pub table Direction | title: Str {
   down              | "Down"

@@ -42,13 +42,7 @@ fn unhindered(exercise: Exercise, late: Mover) -> Scene {
     }
   })
 
-  Scene {
-    movers,
-    late: incident.late,
-    gap: incident.timetable.gap,
-    has_four_tracks: incident.timetable.has_four_tracks(),
-    holds: [],
-  }
+  Scene.of(incident, movers, [])
 }
 
 // The late train as the trainee saw it. To someone who reads its flat line as movement, it never

@@ -1,5 +1,6 @@
 // What a track strip shows at each moment: the truth, or the world as an answer would have it.
 import ./exercise { Exercise }
+import ./incident { Incident }
 import ./mover { Mover }
 import ./path { Path }
 import ./railway { Direction, Line, Service, Station, Track }
@@ -41,6 +42,16 @@ pub data Sighting {
   state: State,
 }
 
+pub fn Scene.of(incident: Incident, take movers: List<Mover>, take holds: List<Hold>) -> Scene {
+  Scene {
+    movers,
+    late: incident.late,
+    gap: incident.timetable.gap,
+    has_four_tracks: incident.timetable.has_four_tracks(),
+    holds,
+  }
+}
+
 pub fn truth(exercise: Exercise) -> Scene {
   incident = exercise.incident
   actual = running.actual_trains(incident)
@@ -56,13 +67,7 @@ pub fn truth(exercise: Exercise) -> Scene {
 
   holds = incident.first_conflicts()
     .map(first => Hold { train: first.train, station: first.station, minute: F64(first.minute) })
-  Scene {
-    movers,
-    late: incident.late,
-    gap: incident.timetable.gap,
-    has_four_tracks: incident.timetable.has_four_tracks(),
-    holds,
-  }
+  Scene.of(incident, movers, holds)
 }
 
 // The minute that the scene shows when the replay's clock reads `minute`.

@@ -1,5 +1,4 @@
 import ./generator { Recipe }
-import ./incident { Incident }
 import ./railway { Train }
 import ./samples { down_fast, down_slow, up_slow }
 import ./timetable { Gap, Timetable }

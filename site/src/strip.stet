@@ -80,7 +80,7 @@ view Platform(station: Station, x: F64, y: F64, width: F64) {
 
 // On a phone, four tracks push the Up trains' plates out among these names, which then give way.
 view StationName(station: Station, frame: Frame, x: F64, plates: [Nameplate]) {
-  (name, y) = (station.title.replace(" Road", ""), frame.row(station) - 7.0)
+  (name, y) = (station.short_title(), frame.row(station) - 7.0)
   centered = Area.of_text(name, 10.5, x, y)
   area = Area { ..centered, x: x + centered.width / 2.0 }
   gives_way = frame.has_four_tracks and plates.any(plate => not area.is_clear_of(plate.areas()))
