@@ -1,8 +1,13 @@
-// A train that the generator has chosen, but hasn't yet given a start. Nothing here draws at random.
+// A train that the generator has chosen, but hasn't yet given a start.
 import ./railway { Direction, Route, Service, Station, Train }
 import ./timetable { Timetable }
 
-pub data Booking { direction: Direction, service: Service, origin: Station? = none, route: Route = :slow }
+pub data Booking {
+  direction: Direction,
+  service: Service,
+  origin: Station? = none,
+  route: Route = :slow,
+}
 
 fn Booking.train(self, start: Int) -> Train {
   Train(@direction, @service, start, origin: @origin, route: @route)

@@ -10,7 +10,7 @@ import ./older_saves
 import ./railway { Station }
 import ./saved { Saved }
 import ./session { Session }
-import ./showing { Showing }
+import ./showing { Sheet, Showing }
 import ./verdict { Answer, Misreading }
 
 // This stands in for as long as nothing that can be read is stored.
@@ -31,7 +31,20 @@ var drafts = Map<Recipe, Draft>()
 pub var showing = Showing.desk
 
 pub live current = Session.restore(@saved.value)
-live sheet = @showing.sheet(@current)
+
+// This reads the session only where it has to, since a large one is slow to restore.
+live sheet = match @showing {
+  :desk => Sheet { recipe: @current.recipe, marked: @current.attempt?.marked(), worth: :counts }
+  :replay(attempt) => Sheet { recipe: attempt.recipe, marked: attempt.marked(), worth: :counts }
+
+  // Until it's answered, a link's worth follows what other tabs do.
+  :link(link) => Sheet {
+    recipe: link.recipe,
+    marked: link.outcome?.marked,
+    worth: link.outcome?.worth else @current.worth(link.recipe),
+  }
+}
+
 pub live recipe = @sheet.recipe
 pub live marked = @sheet.marked
 pub live worth = @sheet.worth

@@ -51,7 +51,8 @@ fn approach(booked: Train, actual: Train, ahead: [Train]) -> List<Point> {
   ready = due.arrive - booked.service.section_minutes
   sets_off = running.released(ahead, booked, due.station, ready)
   beyond = path.place_of(due.station) - path.heading(booked.direction)
-  [Point { minute: F64(sets_off), place: beyond }] + path.wait_at_signal(booked, sets_off, actual.first_call())
+  [Point { minute: F64(sets_off), place: beyond }]
+    + path.wait_at_signal(booked, sets_off, actual.first_call())
 }
 
 // Where it's shown to be waiting, if it is. A wait may end in the very minute that the replay stops
