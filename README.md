@@ -1,135 +1,193 @@
 # Reading the Train Graph
 
-A drill for trainee railway controllers, on the Dadar to Andheri stretch of Mumbai's Western line.
-Each train is a line through time and stations. One train is delayed, and you say where it first
-holds up another. Two track strips then run your answer beside the truth.
+This is a drill for trainee railway controllers, on the Dadar to Andheri stretch of Mumbai's Western
+line. It shows a chart on which each train is a line through time and stations. One train is
+delayed, and you say where it first holds up another. Two track strips then run your answer beside
+the truth, so that you can see what you misread.
 
-Click a line where it reaches a station, or choose from the lists, or say that nobody is held. Then
-press **Run the trains**. The slider under the chart winds the replay back and forth.
-**Copy link**, by the chart's title, lets someone else open the same chart.
+The stations are real, but the times, the even spacing and the layout of the tracks are a
+simplification.
 
-A right answer crowds that skill's charts, from 3 trains up to 11. A misreading thins them, and is
-practised next. Passing takes all four skills. Your progress, your last 50 answers and a list of the
-charts that you've answered stay in your browser. What was saved before there were four skills opens
-with Parallel tracks at Midday. If any part of it can't be read, the drill starts afresh, and says
-so above the question until you next answer a chart, or choose a skill to practise. The old text is
-then kept under `session.unread`.
+## Running it
 
-If a save fails, as when storage is full, the drill goes on, and a notice stays above the question
-or verdict until one succeeds. That save includes all that went unsaved. But if another tab has
-saved meanwhile, this one saves no more until it's reloaded, so as not to erase that. A reload loses
-whatever is unsaved, and a chart whose answer went unsaved can count again.
+The drill is a web page with no server. It's written in Stet, whose pages are experimental, and has
+been tried only in Chromium. With Stet and Node 22.15 or later, run this in the project's folder:
 
-    stet run --watch       # serves it at http://127.0.0.1:8080
+    stet run --watch
+
+Then open http://127.0.0.1:8080. The first chart is always the same, and asks:
+
+> **Where does S3 first hold up another train?**
+>
+> S3 is kept at Bandra for 4 extra minutes, until 12:18. The gap is 3 minutes: no train may reach a
+> station sooner than that after the one ahead on its track has left.
+
+Choose **F5** and **Vile Parle** from the lists, and press **Run the trains**. The page says:
+
+> **Read correctly**
+>
+> F5 is due at Vile Parle at 12:28, 1 minute after S3 leaves. In all, the delay touches F5 (+3 min).
+>
+> Spacing: up to 8 trains
+
+You can also answer by clicking a line where it reaches a station, or say that nobody is held. The
+slider under the chart winds the replay back and forth, and **Next chart** goes on.
+
+These commands check the page and build it:
+
     stet prove             # proves the claims
     stet test              # runs the tests, some of them in Chromium
     stet test --scripts    # also checks the built page's colors and a refused copy, with Python
     stet release           # writes the site to site/dist
 
-It's written in Stet, whose pages are experimental. It has been tried only in Chromium. The stations
-are real, but the times, the even spacing and the layout of the tracks are a simplification.
-
 ## The rules
 
-The brief leaves most of these open, so they're this page's choices.
+SPEC.md leaves most of these open, so they're this page's choices.
+
+### The railway
 
 - **The gap** is 3 or 4 minutes, and each chart states it. It's counted at stations, from one train
   leaving to the next on its track arriving or running through. Exactly the gap is enough.
-- **Trains keep their booked order** on each track, and make up no time.
-- **A train in the siding keeps its booked turn,** even behind a late train that hasn't reached
-  Bandra. No first conflict depends on that, but "Who else will it touch?" can, and those charts
-  stay in the drill.
 - **A conflict** is a train that's due at a station less than the gap after the late one leaves. Its
   minute is the one in which it's due. The first conflict has the earliest minute, and if several
   share that, any of them is right. Ties come from the siding at Bandra, or rarely the crossover.
-- **Lines on different tracks never conflict,** wherever they cross.
+- **Lines on different tracks never conflict,** wherever they cross. The gap, the booked order and
+  conflicts go by the track that each train is on at that station.
+- **Trains keep their booked order** on each track, and make up no time. One that comes out of the
+  siding or crosses over keeps its booked turn, even behind a late train that hasn't reached that
+  station. No first conflict depends on that. "Who else will it touch?" can, and those charts stay
+  in the drill.
 - **A held train waits** at the signal before the station, and may hold up others in turn. There's
-  room for one there, so the next waits at the platform before it. Charts of 8 or 11 trains also ask
-  which trains end up late. That's marked, but doesn't move you up or down.
-- **A signal is red** from a train's arrival until a minute before the gap behind it ends, and for
-  as long as a strip marks a train as held at it. One that's held in the siding or at a platform
-  isn't at a signal. While the crossover is lit for a train, its old track's signal outside Bandra
-  is green, even with another train at the platform.
-- **The clock** is set by what's shown, so its length is no hint. Take each train's booked arrival
-  at its last station, and add the delay if it's going the late train's way. The clock ends at the
-  first five-minute mark after the latest of those, or at :55 if that's sooner.
-- **Labels make way.** An answer's tag goes round the trains' names, the delay's label and the other
-  tags. On a strip, a train's name and state slide clear of the other trains and their labels, and
-  a line leads to them if they've gone far.
-- **The thinnest charts shade the gap,** and the most crowded leave you to carry the late line on.
-  Reading one of those masters its skill, until you make that misreading again.
-
-On a little over half of the **Flat lines** charts, the next train meets the late one where it
-stands. On the rest, the first hold is farther on or nobody is held, so there's no flat line to
-misread. Older links and logbooks have an earlier series of these charts, on which nearly every
-answer is that next train. They keep their trains, but the drill deals no more of them.
-
-Charts of **Parallel tracks** have a slow and a fast track each way, and no siding trains. The other
-skills' charts have one track each way.
-
-- **Stopping trains keep to the slow track,** and a fast train may be booked on either. Each way,
-  trains start at least 4 minutes apart, which leaves room for their names, and are numbered in that
-  order.
+  room for one there, so the next waits at the platform before it.
+- **Most charts have one track each way.** Those of Parallel tracks have a slow and a fast one each
+  way, and no siding trains. There, stopping trains keep to the slow track, and a fast train may be
+  booked on either.
 - **At most one train crosses over.** It's a fast train, and is on its old track as far as the
   signal outside Bandra, and on its new one from Bandra on. If it's held for Bandra, it waits at its
   old track's signal, so the next train on that track may have to wait at the platform before.
-- **The gap, the booked order and conflicts** go by the track that each train is on at that station.
-  As with the siding, a train keeps its booked turn, but no first conflict depends on a late train
-  that hasn't yet reached that station.
-- **Every chart has a decoy.** That's a train on the parallel track, due at the delay's station or
-  beyond, no earlier than the late train arrives there, less than the gap after it leaves, and in an
-  earlier minute than any first conflict.
-- **A line is double on a fast track,** and single on a slow one. Before the answer, no two sloping
-  stretches lie on top of each other, and no train on another track shares a right answer's point.
-- **On the strips, the fast tracks are outermost.** The crossover is lit while a train is cleared
-  over it. Names and states stand outside all four tracks, with a line across to a train on a slow
-  one, and on a phone a station's name gives way to them. A head-on meeting hides only the trains
-  that use the same tracks as its two.
 
-Every chart has a **link**, which **Copy link** copies, or shows if the browser won't copy it.
+### Marking
 
+The drill has four skills, and each is about one misreading. A wrong answer is put down to a
+misreading only in the cases in this table.
+
+| Skill | The wrong answer | Its replay |
+|-|-|-|
+| Flat lines | The follower meets the late train where it stands, but you name it at a station farther on, or say nobody. That's a flat line read as movement. | The late train rolls on. |
+| Opposite tracks | You name a train that's going the other way. That's the opposite track read as a conflict. | The two meet head on, if they cross near that station. |
+| Spacing | The lines are still apart at the first conflict, and you name that train where they're closer, or say nobody when they never touch. That's spacing forgotten. | The follower runs too close. |
+| Parallel tracks | You name a train that's going the late one's way, at a station where the two are on different tracks. That's a parallel track read as a conflict, and it comes before Flat lines and Spacing. | That train is put on the late one's track, and held there. |
+
+A misreading is only a guess at what you were thinking, so any other wrong answer is a **slip**,
+which is explained and leaves your levels alone. These two are slips even where they fit the table:
+
+- You say that nobody is held, when a train that's held first set out on a different track from the
+  late one, slow against fast. That's "A conflict was overlooked", and its correction names the
+  train that crosses over.
+- You name a train on the parallel track that really loses time there. That's explained as a
+  knock-on.
+
+Charts of 8 or 11 trains also ask which trains end up late. That's marked, but doesn't move you up
+or down.
+
+### Levels
+
+- **Each skill has a level,** which is Dawn, Midday, Evening or Crush hour, with 3, 5, 8 or 11
+  trains. You start at Midday.
+- **A right answer crowds that skill's charts.** A misreading thins its own skill's, and that skill
+  comes next.
+- **Reading a Crush hour chart masters its skill,** until you make that misreading again. A mastered
+  skill's level is still Crush hour, and passing takes all four skills.
+- **Practise,** on a skill's card, deals a chart of that skill at your level, and its answer counts
+  like any other. A chart that's **just for practice** is another thing: it comes from a link, and
+  doesn't count.
+- **Only a chart's first answer can count.** Once a chart has been answered in this browser, even
+  just for practice, it stays just for practice until **Start over**, and the drill doesn't deal it.
+  A chart is known by its link's code.
+
+The chart that the drill is asking you, or has just marked, is said to be **on the desk**.
+
+### The charts that are dealt
+
+- **On a little over half of the Flat lines charts,** the next train meets the late one where it
+  stands. On the rest, the first hold is farther on or nobody is held, so there's no flat line to
+  misread.
+- **Every Parallel tracks chart has a decoy.** That's a train on the parallel track, due at the
+  delay's station or beyond, no earlier than the late train arrives there, less than the gap after
+  it leaves, and in an earlier minute than any first conflict.
+- **On four tracks,** the trains going each way start at least 4 minutes apart, which leaves room
+  for their names, and are numbered in that order. Before the answer, no two sloping stretches lie
+  on top of each other, and no train on another track shares a right answer's point.
+
+### What's drawn
+
+- **Dawn charts shade the gap,** and Crush hour charts leave you to carry the late line on.
+- **The clock** is set by what's shown, so its length is no hint. Take each train's booked arrival
+  at its last station, and add the delay if it's going the late train's way. The clock ends at the
+  first five-minute mark after the latest of those, or at :55 if that's sooner.
+- **A line is double on a fast track,** and single on a slow one. On the strips, the fast tracks are
+  outermost, and the crossover is lit while a train is cleared over it.
+- **A signal is red** from a train's arrival until a minute before the gap behind it ends, and for
+  as long as a strip marks a train as held at it. A train that's held in the siding or at a platform
+  isn't at a signal. While the crossover is lit for a train, its old track's signal outside Bandra
+  is green, even with another train at the platform.
+- **On four tracks, a head-on meeting** hides only the trains that use the same tracks as its two.
+- **Labels make way.** An answer's tag goes round the trains' names, the delay's label and the other
+  tags. On a strip, a train's name and state slide clear of the other trains and their labels, and a
+  line leads to them if they've gone far. On four tracks they stand outside them all, with a line
+  across to a train on a slow one, and on a phone a station's name gives way to them.
+
+### Links
+
+- **Every chart has a link,** which lets someone else open it. **Copy link**, by the chart's title,
+  copies it, or shows it if the browser won't copy it.
 - **A link is the page's address,** ending in `#chart=` and a code. The code comes from the chart's
   skill, series, level and seed alone, and doesn't spell out the skill.
 - **Opening one asks its chart's question,** with no "Practising" line and nothing chosen. That
   never changes a level, the score or the logbook.
-- **At your level for its skill,** the chart takes the place of the one on the desk, and counts like
-  any other. A mastered skill's level is Crush hour.
-- **At another level, it's just for practice.** It's marked and replayed, and all that's saved is
-  that it was answered. **Back to the drill** returns to your own chart as you left it.
-- **Only a chart's first answer can count.** Once it's been answered in this browser, even in a
-  practice, it's just for practice until **Start over**, and the drill doesn't deal it. A chart is
-  known by its code, and older progress knows only its logbook's charts. Reloading the page after
-  an answer that counted shows its verdict, as for any other chart.
-- **A tab keeps its link's question,** with its code and any half-made answer, until you answer or
-  leave it there, whatever other tabs do. The answer counts if the chart is then at your level and
-  has never been answered. The tab says "Just for practice" for as long as that isn't so. Once the
-  answer has counted, the tab follows the desk, which all tabs share.
-- **A code that's cut short or can't be read** is owned up to until you answer or go on, and leaves
+- **If the chart is at your level and has never been answered,** it takes the place of the one on
+  the desk, and counts like any other. Reloading the page after an answer that counted shows its
+  verdict, as for any other chart.
+- **Otherwise it's just for practice.** It's marked and replayed, and all that's saved is that it
+  was answered. **Back to the drill** returns to your own chart as you left it.
+- **All tabs share the desk, but a tab keeps its link's question,** with its code and any half-made
+  answer, until you answer or leave it there. Whether it counts is settled when you answer, and
+  until then the tab says "Just for practice" whenever it wouldn't. Once the answer has counted, the
+  tab follows the desk.
+- **A code that's cut short or can't be read** gets a notice until you answer or go on, and leaves
   the drill as it was.
 - **The code leaves the address** when its tab goes on to another chart, or to a replay from the
   logbook.
 
-A wrong answer is put down to a misreading only in the table's cases. That's a guess at what you
-were thinking, so any other wrong answer is explained, and leaves your levels alone.
+### Saving
 
-If a train that's held first set out on a different track from the late one, slow against fast,
-"Nobody is held" is never a misreading. It's the slip "A conflict was overlooked", whose correction
-names the train that crosses over. Where older progress has such an answer as a misreading, its row
-and the levels stay as they are, and it's shown and replayed as that slip.
+- **Your browser keeps** your progress, a logbook of your last 50 answers, and a list of the charts
+  that you've answered.
+- **If a save fails,** as when storage is full, the drill goes on, and a notice stays above the
+  question or verdict until one succeeds. That save includes all that went unsaved. But if another
+  tab has saved meanwhile, this one saves no more until it's reloaded, so as not to erase that. A
+  reload loses whatever is unsaved, and a chart whose answer went unsaved can count again.
+- **If any part of what's saved can't be read,** the drill starts afresh, and says so above the
+  question until you next answer a chart or press **Practise**. The old text is then kept under
+  `session.unread`.
 
-| Misreading | The answer | Its replay |
-|-|-|-|
-| A parallel track read as a conflict | You name a train that's going the late one's way, at a station where the two are on different tracks. This comes before the flat line and spacing. If that train really loses time there, it's a slip instead, and is explained as a knock-on | That train is put on the late one's track, and held there |
-| A flat line read as movement | The follower meets the late train where it stands, but you name it at a station farther on, or say nobody | The late train rolls on |
-| The opposite track read as a conflict | You name a train that's going the other way | The two meet head on, if they cross near that station |
-| Spacing forgotten | The lines are still apart at the first conflict, and you name that train where they're closer, or say nobody when they never touch | The follower runs too close |
+### Older progress
+
+- Progress from before there were four skills opens with Parallel tracks at Midday.
+- Progress from before answered charts were listed knows only those in its logbook.
+- Older links and logbooks have an earlier series of Flat lines charts, on which nearly every answer
+  is the next train at the delay's station. They keep their trains, but the drill deals no more.
+- If a missed crossover was saved as a misreading, its row and the levels stay as they are, and it's
+  shown and replayed as the slip that it is now.
+- Any other saved answer that no longer fits its chart isn't replayed. If it's to the chart on the
+  desk, you're asked a new one, at the level that you're on now.
 
 ## What's proved
 
 The proofs are about what the page works out. None says what it draws, or that the working always
 finishes.
 
-**The railway**
+### Of the railway
 
 - Every timetable has a gap of 3 or 4, and keeps it between trains on the same track, at every
   station that both reach. A train can always be added to a timetable if it keeps that gap. A
@@ -149,40 +207,32 @@ finishes.
 - The clock's length is the one that its rule gives, whoever is held. Every train ends its run
   before the clock does, both as it's booked and as it really runs.
 
-**The marking**
+### Of the marking
 
 - An answer is marked right exactly when it names a first conflict, or says nobody when there are
   none. The train and station of any conflict can be given as an answer.
-- "Nobody is held" is a slip whenever a train that's held first set out on the other track. Any
-  other wrong answer is put down to each misreading in just the cases in the table above. Finding
-  whether a train on the parallel track loses time at that station is only tested.
+- A wrong answer is put down to each misreading in just the table's cases, apart from the two slips
+  under it. Finding whether a train on the parallel track loses time at that station is only tested.
 - Choosing a train, a station or another touched train leaves the other two choices as they were.
-- The verdict that's kept for the chart on the desk is the one that this chart gives to that answer.
-  That holds for a session that's read from storage too, whatever was stored. A new answer is scored
-  and put in the logbook with that verdict.
+- The verdict that's kept for a chart, on the desk or just for practice, is the one that this chart
+  gives to your answer. That holds for a session that's read from storage too, whatever was stored.
+  A new answer on the desk is scored and put in the logbook with that verdict.
 - Once the chart on the desk is answered, a second answer changes nothing. Nor does an answer to a
   dealt chart that has left the desk.
-- Until **Start over**, nothing moves a level, the score or the logbook but the first answer to a
-  chart at your level. A chart that's been answered, even in a practice, stays so, and never waits
-  on the desk again. No other chart is taken to have been answered. That the page records each
-  answer whose truth it shows is only tested.
-- Saving your progress and reading it back changes nothing. The JSON that it's stored as is only
-  tested.
 
-**The levels**
-
-These are about the chart on the desk, and not one that's just for practice.
+### Of the levels
 
 - A chart that's waiting on the desk for its answer has the trains of its skill's level.
-- After a misreading, that skill isn't mastered, and its level has fewer trains than the chart that
-  you misread, or is the thinnest. A right answer moves its skill up exactly one step, from 3 trains
-  to 5, 5 to 8, or 8 to 11. It's mastered exactly if that chart had 11 trains.
-- No other skill moves, a wrong answer never moves you up, and dealing a chart moves nothing.
-- After a misreading, **Next chart** practises that skill. After a slip it gives the same skill
-  again, and after a right answer, one of your weakest.
-- **Start over** erases your progress only after you've said yes.
+- Until **Start over**, nothing moves a level, the score or the logbook but the first answer to a
+  chart at your level.
+- When such an answer is right, it moves its skill up exactly one step, from 3 trains to 5, 5 to 8,
+  or 8 to 11. The skill is mastered exactly if that chart had 11 trains.
+- When it's a misreading, that skill isn't mastered, and its level has fewer trains than the chart
+  that you misread, or is the thinnest. No other skill moves, and a wrong answer never moves you up.
+- After a misreading, **Next chart** deals that skill. After a slip it gives the same skill again,
+  and after a right answer, one of your weakest.
 
-**The links**
+### Of links and saving
 
 - A code is worked out from a chart's skill, series, level and seed alone, and is read back as just
   those. No other text is read as that chart, and a code that's cut short is read as none.
@@ -191,88 +241,101 @@ These are about the chart on the desk, and not one that's just for practice.
   stay as they were.
 - An answer to a linked chart is scored like any other exactly if the chart is then at your level
   and has never been answered. Otherwise all that changes is that it has been answered.
-- The verdict on a chart that's just for practice is the one that this chart gives to your answer.
+- Until **Start over**, a chart that's been answered, even just for practice, stays so, and never
+  waits on the desk again. No other chart is taken to have been answered. That the page records each
+  answer whose truth it shows is only tested.
+- Saving your progress and reading it back changes nothing. The JSON that it's stored as is only
+  tested.
+- **Start over** erases your progress only after you've said yes.
 
-## What's checked as the page runs
+### Checked as the page runs
 
 - A chart is dealt only once it has passed the generator's own checks: that it sets its trap if it
   should, is fair and fits in the hour. It's proved that a Parallel tracks chart that passes has a
   decoy.
-- A logbook entry is replayed only if its chart still gives the verdict that was saved, or it's a
-  missed crossover that was saved as a misreading. The logbook's rows, the score and the levels are
-  read from storage on trust.
+- A logbook entry is checked against its chart before it's replayed. The logbook's rows, the score
+  and the levels are read from storage on trust.
 
 ## What's only tested
 
-- That the search for a chart ends, and that every chart has an answer that shows its misreading,
-  except a Flat lines chart on which nobody is held at the delay's station.
-- That the gap's band fits on the clock, and so does the line of a train that's taken to roll on.
-- The stations that a train calls at, its halts and its name.
-- On four tracks, that stopping trains keep to the slow one, that at most one train crosses, that no
-  slope hides another, and that a right answer has its point to itself.
-- The mix of answers on Parallel tracks, over 400 charts at each level. Nobody is held on 15% to
-  35%, at least a third turn on the crossing train, and the next train to start is right on 25% to
-  60% of those that hold somebody.
-- The mix on Flat lines, over as many. The next train at the delay's station is right on 45% to 65%,
-  nobody is held on at least 10%, and the first hold is elsewhere on at least 10%. On no skill or
-  level is one fixed guess right on more than 65%.
-- That charts keep their trains, clocks and verdicts, on 100 of each series, and that progress which
-  was saved with three skills still opens and replays.
-- That the first conflicts match a separate minute-by-minute model, on generated charts.
-- Which kind of slip any other wrong answer is, when it's no misreading. Whether a train is said to
-  be held there as a knock-on is tested against the truth's strip.
-- That a reader who misses nothing but the crossover is never blamed for another skill.
-- That the chart that's drawn is the one that gave the verdict beside it, or else is at its skill's
-  level or just for practice. This is tested after every event in every page test.
-- What the page does with a link: copying it, opening it, saving a practice, and taking the code out
-  of the address. A stranger gets the sender's trains, delay and clock, at every level of every
-  skill. Seven codes are pinned, and a code with one wrong digit names no chart. test/links.py has
-  Chromium refuse to copy, at a phone's width.
-- That each tab keeps its link's question, and says whether it counts. Three tabs open links, answer
-  them, practise and start over in a drawn order, against a model.
-- All that's drawn or written. The lines, labels and marks are read back by the chart's own axes, on
-  six unlike charts, half of them on a phone. The question, the corrections, the band and the
-  signals are read back with a gap of 4 as well as 3. Single and double lines are read back for each
-  route over the four tracks. A hundred charts are answered from the page's words alone.
-- That on the chart, no train's name is covered by another or by the delay's label, and that no
-  answer's tag covers either. That wherever the replay stops, no name or state on a strip is covered
-  by another's or by a train. These are measured in Chromium on busy charts, at three widths. The
-  tags and the strips are also tried with every answer to generated charts, by the page's own
-  estimate of the lettering. A much wider font than Arial could still make labels touch.
-- The replays of wrong answers, the strips, and which train a click means. Trains that meet head on
-  are nose to nose, and on the truth's strip no two overlap, even in a queue past the first station.
-  That's tried at every quarter of a minute. In between, a train that's changing track can brush the
-  corner of one that's next to the crossover.
-- That no strip marks a train as held at a green signal. On generated charts, that's tried all
-  through the truth, and in the last minute of each answer's replay.
-- That no train in the truth passes a red signal, even at the crossover, and that on either strip
-  the signal before a lit crossover is green. Both are tried on generated charts.
-- The stored JSON, the notice when it can't be read, a second tab, and the layout on a phone. With
-  storage full, the notice of unsaved progress is tried after each kind of change.
-- That a line has the key's color for its service, and that a signal at danger looks red and a clear
-  one green. test/colors.py sees that in Chromium, on the first chart, in light and in dark. It
-  also sees that a double line has the paper's color down its middle, on a phone too. No other color
-  is tested.
+### In the charts and the marking
+
+- The search for a chart ends, and every chart has an answer that shows its misreading, except a
+  Flat lines chart on which nobody is held at the delay's station.
+- The first conflicts match a separate minute-by-minute model, on generated charts.
+- Each train has the right stations, halts and name. On four tracks, stopping trains keep to the
+  slow one, at most one train crosses, no slope hides another, and a right answer has its point to
+  itself.
+- The answers are mixed, over 400 charts at each level. On no skill or level is one fixed guess
+  right on more than 65%.
+  - On Parallel tracks, nobody is held on 15% to 35%, at least a third turn on the crossing train,
+    and the next train to start is right on 25% to 60% of those that hold somebody.
+  - On Flat lines, the next train at the delay's station is right on 45% to 65%, nobody is held on
+    at least 10%, and the first hold is elsewhere on at least 10%.
+- Charts keep their trains, clocks and verdicts, on 100 of each series.
+- Each slip is of the right kind, and whether a train is said to be held as a knock-on agrees with
+  the truth's strip. A reader who misses nothing but the crossover is never blamed for another
+  skill.
+
+### In links and saving
+
+- A link is copied and opened, an answer that's just for practice is remembered, and the code leaves
+  the address. A stranger gets the sender's trains, delay and clock, at every level of every skill.
+  Seven codes are pinned, and a code with one wrong digit names no chart. test/links.py has Chromium
+  refuse to copy, at a phone's width.
+- Each tab keeps its link's question, and says whether it counts. Three tabs open links, answer
+  them, press **Practise** and start over in a drawn order, against a model.
+- The stored JSON is read back, a second tab follows the first, and older progress still opens and
+  replays. Progress that can't be read gets its notice. With storage full, the notice of unsaved
+  progress is tried after each kind of change.
+
+### In what's drawn and written
+
+- The chart that's drawn is the one that gave the verdict beside it, or else is at its skill's level
+  or just for practice. This is tested after every event in every page test.
+- The lines, labels and marks are read back by the chart's own axes, on six unlike charts, half of
+  them on a phone. The question, the corrections, the band and the signals are read back with a gap
+  of 4 as well as 3. Single and double lines are read back for each route over the four tracks. A
+  hundred charts are answered from the page's words alone.
+- The page fits a phone, and a click means the right train. The gap's band fits on the clock, and so
+  does the line of a train that's taken to roll on.
+- On the chart, no train's name is covered by another or by the delay's label, and no answer's tag
+  covers either. Wherever the replay stops, no name or state on a strip is covered by another's or
+  by a train. These are measured in Chromium on busy charts, at three widths. The tags and the
+  strips are also tried with every answer to generated charts, by the page's own estimate of the
+  lettering. A much wider font than Arial could still make labels touch.
+- Wrong answers replay as the table says, and trains that meet head on are nose to nose. On the
+  truth's strip no two overlap, even in a queue past the first station. That's tried at every
+  quarter of a minute. In between, a train that's changing track can brush the corner of one that's
+  next to the crossover.
+- On generated charts, no strip marks a train as held at a green signal. That's tried all through
+  the truth, and in the last minute of each answer's replay. No train in the truth passes a red
+  signal, even at the crossover, and on either strip the signal before a lit crossover is green.
+- A line has the key's color for its service, a signal at danger looks red, and a clear one green.
+  test/colors.py sees that in Chromium, on the first chart, in light and in dark. It also sees that
+  a double line has the paper's color down its middle, on a phone too. No other color is tested.
 
 ## The code
 
 It's all in site/src. The rules have no vars or views, and their lemmas are in site/src/proofs.
 
-| | |
+| Subject | Files |
 |-|-|
 | The railway | railway, timetable, incident, running |
-| The drill | generator, four_tracks, exercise, draft, verdict, forecast, progress, session, wording |
-| Links | link, linked |
+| Making a chart | series, generator, four_tracks, booking, exercise |
+| Answers | draft, verdict, forecast, attempt, wording |
+| Progress and saving | progress, session, saved, older_saves |
+| Links and tabs | link, linked, showing |
 | Motion and geometry | path, mover, scene, reading, replay, frame, picking |
 | Where words go | area, labels, tags, nameplates |
 | State | drill, address, playback |
 | Views | app, masthead, question, debrief, board, chart, strokes, marks, panels, strip, controls, sharing, skills, logbook |
+| What the tests share | trainee, storing, drawing, known_charts, samples |
 
-A chart is saved as the seed that makes it. So a change to the generator changes old charts, and the
-page then declines to replay an answer that no longer fits. If that answer is to the chart on the
-desk, you're asked a new one, at the level that you're on now. A link holds the seed too, so such a
-change would also change the chart that an old link opens. To deal other charts, add a series, as
-`Recipe.is_mixed` does.
+Each other .tests file is named for its module or its subject.
+
+Saves and links hold a chart as the seed that makes it, so a change to the generator would change
+old charts. To deal other charts, or to add a skill, add a series as series.stet says.
 
 The page uses Stet's look, icons, dialog, toasts and data table. It leaves out extra/zoomable, since
 zooming the chart would take it out of level with the strips. It leaves out widgets/tooltips, since

@@ -15,6 +15,21 @@ test "the first screen states the delay and the gap" {
   expect tab.texts(css("select[aria-label=Train] option")) == ["Train…", "F1", "F5", "F7", "S2"]
 }
 
+test "the example in README.md runs as shown" {
+  tab = open_tab("/")
+  expect tab.texts(css("#desk :is(h2, .situation)")) == [
+    "Where does S3 first hold up another train?",
+    "S3 is kept at Bandra for 4 extra minutes, until 12:18. The gap is 3 minutes: no train may "
+      + "reach a station sooner than that after the one ahead on its track has left.",
+  ]
+  answer(tab, "F5", "Vile Parle")
+  expect tab.texts(css("#desk :is(h2, p)")) == [
+    "Read correctly",
+    "F5 is due at Vile Parle at 12:28, 1 minute after S3 leaves. In all, the delay touches F5 (+3 min).",
+    "Spacing: up to 8 trains",
+  ]
+}
+
 test "half an answer can't be run" {
   tab = open_tab("/")
   tab.type("Train", "F5")

@@ -92,7 +92,7 @@ pub fn Progress.learn(edit self, trap: Misreading, verdict: Verdict) {
   }
 }
 
-// A misreading is practised at once, and a slip gets another chart of the same kind. Otherwise it's
+// A misreading's skill comes next, and a slip gets another chart of the same kind. Otherwise it's
 // the weakest skill's turn, and `roll` picks among equals.
 pub fn Progress.next_trap(self, trap: Misreading, verdict: Verdict, roll: Size) -> Misreading {
   claim if verdict is :misread(skill) { result == skill }
