@@ -31,7 +31,7 @@ Choose **F5** and **Vile Parle** from the lists, and press **Run the trains**. T
 > Spacing: up to 8 trains
 
 You can also answer by clicking a line where it reaches a station, or say that nobody is held. The
-slider under the chart winds the replay back and forth, and **Next chart** goes on.
+slider under the chart winds the replay back and forth.
 
 These commands check the page and build it:
 
@@ -42,7 +42,8 @@ These commands check the page and build it:
 
 ## The rules
 
-SPEC.md leaves most of these open, so they're this page's choices.
+SPEC.md leaves most of these open, so they're this page's choices. The chart that the drill is
+asking you, or has just marked, is said to be **on the desk**.
 
 ### The railway
 
@@ -94,8 +95,9 @@ or down.
 
 - **Each skill has a level,** which is Dawn, Midday, Evening or Crush hour, with 3, 5, 8 or 11
   trains. You start at Midday.
-- **A right answer crowds that skill's charts.** A misreading thins its own skill's, and that skill
-  comes next.
+- **A right answer crowds that skill's charts.** A misreading thins its own skill's.
+- **Next chart** deals the skill that you've just misread. After a slip it deals the same skill
+  again, and after a right answer, one of your weakest.
 - **Reading a Crush hour chart masters its skill,** until you make that misreading again. A mastered
   skill's level is still Crush hour, and passing takes all four skills.
 - **Practise,** on a skill's card, deals a chart of that skill at your level, and its answer counts
@@ -104,8 +106,7 @@ or down.
 - **Only a chart's first answer can count.** Once a chart has been answered in this browser, even
   just for practice, it stays just for practice until **Start over**, and the drill doesn't deal it.
   A chart is known by its link's code.
-
-The chart that the drill is asking you, or has just marked, is said to be **on the desk**.
+- **Start over** erases all your progress, after asking.
 
 ### The charts that are dealt
 
@@ -187,133 +188,78 @@ The chart that the drill is asking you, or has just marked, is said to be **on t
 The proofs are about what the page works out. None says what it draws, or that the working always
 finishes.
 
-### Of the railway
-
-- Every timetable has a gap of 3 or 4, and keeps it between trains on the same track, at every
-  station that both reach. A train can always be added to a timetable if it keeps that gap. A
-  crossing train counts on its old track before Bandra, and on its new one from there.
-- The first conflicts that are found are real, none is earlier, and none that ties is left out. None
-  is with a train that's on another track at that station, and a delay of no minutes causes none.
-- After the delay, the times that the trains really keep still leave the gap at every station. The
-  late train loses just the delay. No train is early or makes up time, and none waits a minute
-  longer than a train ahead demands, on its own track or at its own signal. A train's signal is that
-  of the track that it was on at the station before. Which trains queue for one signal is only
+- **Every timetable keeps its gap** on each track, crossing trains included, and any train that
+  keeps the gap can be added.
+- **The first conflicts** that are found are exactly those that the rules give, with every tie. A
+  delay of no minutes causes none.
+- **After the delay,** the trains still keep the gap. The late train loses just the delay, no other
+  loses more, and those ahead of it or going the other way lose nothing. No train is early, makes up
+  time, or waits longer than one ahead demands, on its track or at its signal. Which trains queue
+  for one signal is only tested.
+- **The trains that the delay is said to touch** are exactly the others that are late anywhere, each
+  with how late it ends. They include whoever is held first, and there are none if nobody is. Your
+  forecast is faulted for just those that you missed or named in vain.
+- **The clock** follows its rule, and outlasts every train, both as booked and as really run.
+- **An answer is marked right** exactly when it names a first conflict, or says nobody when there's
+  none. Any conflict can be given as an answer, and choosing a train, a station or a touched train
+  leaves the other two choices alone.
+- **Misreadings** follow the table and the two slips under it. Finding whether a train on the
+  parallel track loses time at that station is only tested.
+- **A chart's verdict,** on the desk or just for practice, is the one that this chart gives to your
+  answer, whatever was stored. An answer that counts is scored and logged with that verdict.
+- **Nothing moves a level, the score or the logbook** but Start over, or the first answer to a chart
+  at your level. A chart that waits on the desk has its level's trains, and an answer to a dealt
+  chart that has left the desk changes nothing.
+- **A right answer that counts** moves its skill up exactly one step, or masters it if the chart had
+  11 trains. After a misreading that counts, that skill isn't mastered, and has fewer trains than
+  the chart that you misread, or is at Dawn. No other skill moves, and no wrong answer moves you up.
+  **Next chart** then deals the skill that the rules give.
+- **A code** is read back as just its own chart, and no other text is. One that's cut short is read
+  as none.
+- **A linked chart** goes on the desk, with its skill unnamed, exactly if it would count. Its answer
+  is scored exactly if it counts then, and otherwise changes nothing but that it has been answered.
+- **An answered chart** stays so until Start over, and never waits on the desk again. No other is
+  taken to have been answered. That the page records each answer whose truth it shows is only
   tested.
-- No train is later than the delay itself. One that's ahead of the late train, or going the other
-  way, keeps its booked times.
-- The trains that the delay is said to touch are exactly the others that are late anywhere, each
-  with how late it ends. They include whoever is held first, and there are none if nobody is held.
-  Your forecast is faulted for just those that you missed, and those that you named in vain.
-- The clock's length is the one that its rule gives, whoever is held. Every train ends its run
-  before the clock does, both as it's booked and as it really runs.
+- **Saving your progress** and reading it back changes nothing, though its JSON is only tested.
+  Start over erases it only after you've said yes.
 
-### Of the marking
-
-- An answer is marked right exactly when it names a first conflict, or says nobody when there are
-  none. The train and station of any conflict can be given as an answer.
-- A wrong answer is put down to each misreading in just the table's cases, apart from the two slips
-  under it. Finding whether a train on the parallel track loses time at that station is only tested.
-- Choosing a train, a station or another touched train leaves the other two choices as they were.
-- The verdict that's kept for a chart, on the desk or just for practice, is the one that this chart
-  gives to your answer. That holds for a session that's read from storage too, whatever was stored.
-  A new answer on the desk is scored and put in the logbook with that verdict.
-- Once the chart on the desk is answered, a second answer changes nothing. Nor does an answer to a
-  dealt chart that has left the desk.
-
-### Of the levels
-
-- A chart that's waiting on the desk for its answer has the trains of its skill's level.
-- Until **Start over**, nothing moves a level, the score or the logbook but the first answer to a
-  chart at your level.
-- When such an answer is right, it moves its skill up exactly one step, from 3 trains to 5, 5 to 8,
-  or 8 to 11. The skill is mastered exactly if that chart had 11 trains.
-- When it's a misreading, that skill isn't mastered, and its level has fewer trains than the chart
-  that you misread, or is the thinnest. No other skill moves, and a wrong answer never moves you up.
-- After a misreading, **Next chart** deals that skill. After a slip it gives the same skill again,
-  and after a right answer, one of your weakest.
-
-### Of links and saving
-
-- A code is worked out from a chart's skill, series, level and seed alone, and is read back as just
-  those. No other text is read as that chart, and a code that's cut short is read as none.
-- A linked chart goes on the desk exactly if it's at your level and has never been answered. It
-  arrives with its skill unnamed. Whether or not it goes on the desk, your levels, score and logbook
-  stay as they were.
-- An answer to a linked chart is scored like any other exactly if the chart is then at your level
-  and has never been answered. Otherwise all that changes is that it has been answered.
-- Until **Start over**, a chart that's been answered, even just for practice, stays so, and never
-  waits on the desk again. No other chart is taken to have been answered. That the page records each
-  answer whose truth it shows is only tested.
-- Saving your progress and reading it back changes nothing. The JSON that it's stored as is only
-  tested.
-- **Start over** erases your progress only after you've said yes.
-
-### Checked as the page runs
-
-- A chart is dealt only once it has passed the generator's own checks: that it sets its trap if it
-  should, is fair and fits in the hour. It's proved that a Parallel tracks chart that passes has a
-  decoy.
-- A logbook entry is checked against its chart before it's replayed. The logbook's rows, the score
-  and the levels are read from storage on trust.
+Two things are checked as the page runs. A chart is dealt only once the generator finds that it sets
+its trap if it should, is fair and fits in the hour, and it's proved that a Parallel tracks chart
+then has a decoy. A logbook entry is checked against its chart before it's replayed. The logbook's
+rows, the score and the levels are read from storage on trust.
 
 ## What's only tested
 
-### In the charts and the marking
+Every other rule is only tested. These are the main tests, and their limits.
 
-- The search for a chart ends, and every chart has an answer that shows its misreading, except a
-  Flat lines chart on which nobody is held at the delay's station.
-- The first conflicts match a separate minute-by-minute model, on generated charts.
-- Each train has the right stations, halts and name. On four tracks, stopping trains keep to the
-  slow one, at most one train crosses, no slope hides another, and a right answer has its point to
-  itself.
-- The answers are mixed, over 400 charts at each level. On no skill or level is one fixed guess
-  right on more than 65%.
-  - On Parallel tracks, nobody is held on 15% to 35%, at least a third turn on the crossing train,
-    and the next train to start is right on 25% to 60% of those that hold somebody.
-  - On Flat lines, the next train at the delay's station is right on 45% to 65%, nobody is held on
-    at least 10%, and the first hold is elsewhere on at least 10%.
-- Charts keep their trains, clocks and verdicts, on 100 of each series.
-- Each slip is of the right kind, and whether a train is said to be held as a knock-on agrees with
-  the truth's strip. A reader who misses nothing but the crossover is never blamed for another
-  skill.
-
-### In links and saving
-
-- A link is copied and opened, an answer that's just for practice is remembered, and the code leaves
-  the address. A stranger gets the sender's trains, delay and clock, at every level of every skill.
-  Seven codes are pinned, and a code with one wrong digit names no chart. test/links.py has Chromium
-  refuse to copy, at a phone's width.
-- Each tab keeps its link's question, and says whether it counts. Three tabs open links, answer
-  them, press **Practise** and start over in a drawn order, against a model.
-- The stored JSON is read back, a second tab follows the first, and older progress still opens and
-  replays. Progress that can't be read gets its notice. With storage full, the notice of unsaved
-  progress is tried after each kind of change.
-
-### In what's drawn and written
-
-- The chart that's drawn is the one that gave the verdict beside it, or else is at its skill's level
-  or just for practice. This is tested after every event in every page test.
-- The lines, labels and marks are read back by the chart's own axes, on six unlike charts, half of
-  them on a phone. The question, the corrections, the band and the signals are read back with a gap
-  of 4 as well as 3. Single and double lines are read back for each route over the four tracks. A
-  hundred charts are answered from the page's words alone.
-- The page fits a phone, and a click means the right train. The gap's band fits on the clock, and so
-  does the line of a train that's taken to roll on.
-- On the chart, no train's name is covered by another or by the delay's label, and no answer's tag
-  covers either. Wherever the replay stops, no name or state on a strip is covered by another's or
-  by a train. These are measured in Chromium on busy charts, at three widths. The tags and the
-  strips are also tried with every answer to generated charts, by the page's own estimate of the
-  lettering. A much wider font than Arial could still make labels touch.
-- Wrong answers replay as the table says, and trains that meet head on are nose to nose. On the
-  truth's strip no two overlap, even in a queue past the first station. That's tried at every
-  quarter of a minute. In between, a train that's changing track can brush the corner of one that's
-  next to the crossover.
-- On generated charts, no strip marks a train as held at a green signal. That's tried all through
-  the truth, and in the last minute of each answer's replay. No train in the truth passes a red
-  signal, even at the crossover, and on either strip the signal before a lit crossover is green.
-- A line has the key's color for its service, a signal at danger looks red, and a clear one green.
-  test/colors.py sees that in Chromium, on the first chart, in light and in dark. It also sees that
-  a double line has the paper's color down its middle, on a phone too. No other color is tested.
+- **On generated charts,** the search ends, the first conflicts match a minute-by-minute model, and
+  some answer shows the chart's misreading if it has one to show. A reader who misses only the
+  crossover is never blamed for another skill. A hundred charts of each series are pinned.
+- **The mix of answers** is counted over 400 charts at each level, and no fixed guess is right on
+  more than 65% for any skill. On Flat lines, the next train at the delay's station is right on 45%
+  to 65%, and nobody and a hold elsewhere each on at least 10%. On Parallel tracks, nobody is held
+  on 15% to 35%, at least a third turn on the crossing train, and the next train to start is right
+  on 25% to 60% of those that hold somebody.
+- **Links** give a stranger the sender's chart at every level of every skill. Seven codes are
+  pinned, and a code with one wrong digit names no chart. Three tabs open links, answer, press
+  Practise and start over in a drawn order, against a model.
+- **Storage** is tried with older and unreadable progress, and when it's full after each kind of
+  change.
+- **The chart that's drawn** is the one that gave the verdict beside it, or else is at its skill's
+  level or just for practice. That's tested after every event in every page test.
+- **Lines, marks and words** are read back on unlike charts, with both gaps, every route and on a
+  phone. The gap's band and a rolling train's line fit on the clock, and a hundred charts are
+  answered from the page's words alone.
+- **Labels** are measured in Chromium on busy charts, at three widths. Tags and strips are also
+  tried with every answer to generated charts, by the page's own estimate of the lettering. A much
+  wider font than Arial could still make labels touch.
+- **On the truth's strip,** no two trains overlap and none passes a red signal. That's tried at
+  every quarter of a minute, and in between a train that's changing track can brush the corner of
+  another. No train is marked as held at a green signal, all through the truth and in the last
+  minute of each answer's replay. Trains that meet head on are nose to nose.
+- **The colors** of the lines, of a double line's middle and of the signals are seen in Chromium, in
+  light and in dark, by test/colors.py. No other color is tested.
 
 ## The code
 
