@@ -95,7 +95,7 @@ or down.
 
 - **Each skill has a level,** which is Dawn, Midday, Evening or Crush hour, with 3, 5, 8 or 11
   trains. You start at Midday.
-- **A right answer crowds that skill's charts.** A misreading thins its own skill's.
+- **A right answer crowds that skill's charts.** A misreading thins those of the skill misread.
 - **Next chart** deals the skill that you've just misread. After a slip it deals the same skill
   again, and after a right answer, one of your weakest.
 - **Reading a Crush hour chart masters its skill,** until you make that misreading again. A mastered
@@ -214,8 +214,8 @@ finishes.
   11 trains. After a misreading that counts, that skill isn't mastered, and has fewer trains than
   the chart that you misread, or is at Dawn. No other skill moves, and no wrong answer moves you up.
   **Next chart** then deals the skill that the rules give.
-- **A code** is read back as just its own chart, and no other text is. One that's cut short is read
-  as none.
+- **A code** is read back as its own chart, and no other text is read as that chart. A code that's
+  cut short is read as none.
 - **A linked chart** goes on the desk, with its skill unnamed, exactly if it would count. Its answer
   is scored exactly if it counts then, and otherwise changes nothing but that it has been answered.
 - **An answered chart** stays so until Start over, and never waits on the desk again. No other is
