@@ -1,8 +1,7 @@
 // A chart counts only the first time that it's answered.
-import json
 import test_tabs { open_tab }
-import ./generator
 import ./known_charts { evening_link, first_delay, first_link }
+import ./samples { right_answer }
 import ./saved { Saved }
 import ./session { Session }
 import ./storing { store_session, stored_text }
@@ -10,7 +9,6 @@ import ./trainee {
   answer, answer_nobody, erase_progress, has_empty_logbook, headline, is_just_for_practice, level,
   move_on, says_answered_before, score, situation,
 }
-import ./verdict { Answer }
 
 with test_tabs
 
@@ -57,8 +55,7 @@ fn after_sixty_more() -> Saved {
   session.record(session.recipe, :nobody)
   for seed in 0..60 {
     session.practise(:flat, seed)
-    first = generator.generate(session.recipe).first_conflicts().first()
-    session.record(session.recipe, first.map(it => Answer.held(it.train, it.station)) else :nobody)
+    session.record(session.recipe, right_answer(session.recipe))
   }
 
   session.saved()

@@ -4,7 +4,6 @@ import json
 import test_tabs { BrowserTab, css, open_tab }
 import ./generator { Recipe }
 import ./known_charts { crush_link, first_delay, midday_link }
-import ./progress
 import ./saved { Saved }
 import ./storing { session_key, stored_text }
 import ./trainee {

@@ -37,6 +37,12 @@ pub fn all_answers(incident: Incident) -> List<Answer> {
   answers
 }
 
+// The first of a chart's right answers.
+pub fn right_answer(recipe: Recipe) -> Answer {
+  first = generator.generate(recipe).first_conflicts().first() else return :nobody
+  :held(first.train, first.station)
+}
+
 // What the board plays once this answer has been given, or before any.
 pub fn replay_of(exercise: Exercise, given: Answer?) -> Replay {
   answer = given else return Replay(exercise, none)

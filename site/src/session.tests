@@ -1,11 +1,11 @@
 import ./generator { Crowding }
+import ./samples { right_answer }
 import ./saved { first_recipe }
 
 fn newcomer() -> Session { Session.restore(Saved {}) }
 
-fn answer_rightly(edit session: Session) {
-  first = generator.generate(session.recipe).first_conflicts().first()
-  session.record(session.recipe, first.map(it => Answer.held(it.train, it.station)) else :nobody)
+fn record_right_answer(edit session: Session) {
+  session.record(session.recipe, right_answer(session.recipe))
 }
 
 test "a misreading is named on the next chart, which is thinner" {
@@ -14,7 +14,7 @@ test "a misreading is named on the next chart, which is thinner" {
   session.advance(7)
   expect session.recipe == Recipe { trap: :opposite, crowding: :dawn, seed: 7 }
     and session.is_trap_named
-  answer_rightly(edit session)
+  record_right_answer(edit session)
   session.advance(9)
   expect session.recipe.crowding == :midday and not session.is_trap_named
   expect (session.right_count, session.answer_count) == (1, 2)
@@ -29,7 +29,7 @@ test "a chart can't be moved on from until it's answered" {
 test "the logbook keeps the newest fifty, and the totals keep counting" {
   var session = newcomer()
   for seed in 0..60 {
-    answer_rightly(edit session)
+    record_right_answer(edit session)
     session.advance(seed)
   }
 
@@ -70,7 +70,7 @@ test "a link gives no second try at a chart, on the desk or in the logbook" {
 
 test "Next chart deals the same Flat lines chart as Practise" {
   var session = Session.restore(Saved { progress: Progress { flat: 0 } })
-  answer_rightly(edit session)
+  record_right_answer(edit session)
   var by_practise = copy session
   session.advance(7)
   by_practise.practise(:flat, 7)

@@ -1,5 +1,4 @@
 // Several tabs at once. They share the desk, and each keeps its own link or replay.
-import json
 import random
 import test_tabs { BrowserTab, css, open_tab }
 import ./generator { Crowding }
